@@ -1,0 +1,19 @@
+# Notes
+
+## Open questions about the spec
+- **Does a spot go away when its demand does?** The spec only lets an allowed spot go for a better
+  one, so it stays in the advice, and asks for 0 couriers. A caller who wants it gone can leave it
+  out of the spots that they pass back.
+- **Is separation measured in a straight line?** We measure the ride, which goes round rivers and
+  toll roads. So two spots may face each other across a river, as they serve different orders.
+- **What if two existing spots become too close,** because a crossing opened or the separation was
+  raised? The spec's promise about existing spots wins: both stay until one is better by the margin.
+
+## Rules that must always hold
+1. Smoothing never makes or loses an order or a courier: both totals are exact.
+2. Nothing crosses a river or a toll road, except at a crossing.
+3. No courier is sent to wait where waiting is forbidden.
+4. A spot that's still allowed is only replaced by one that's better by the margin.
+5. A new spot is a peak of unmet demand, and is never nearer to another spot than the separation.
+6. Two spots never ask for couriers for the same orders.
+7. The same orders and couriers never change the advice that they led to.

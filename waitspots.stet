@@ -1,0 +1,3 @@
+// Recommends where idle couriers should wait, on a hexagonal grid of a city.
+
+pub module

@@ -1,0 +1,41 @@
+fn neighbors_text(cell: Cell) -> Text {
+  Direction.all.map(direction => "{cell.neighbor(direction)}").join(" ")
+}
+
+test neighbors_text {
+  Cell { column: 5, row: 2 }  => "(6, 2) (5, 3) (4, 3) (4, 2) (4, 1) (5, 1)"
+  Cell { column: 5, row: 3 }  => "(6, 3) (6, 4) (5, 4) (4, 3) (5, 2) (6, 2)"
+  Cell { column: 0, row: -1 } => "(1, -1) (1, 0) (0, 0) (-1, -1) (0, -2) (1, -2)"
+}
+
+fn expect_sound_slot(layout: Layout, cell: Cell) {
+  slot = layout.slot(cell) else panic("the cell is on the grid")
+  expect layout.cell(slot) == cell
+  expect layout.border() <= slot < layout.slot_count() - layout.border()
+
+  stride = layout.stride()
+  offsets = [1, stride, stride - 1, -1, -stride, 1 - stride]
+  for direction in Direction.all {
+    if layout.slot(cell.neighbor(direction)) is some(other) {
+      expect other - slot == offsets[Int(direction)]
+    }
+  }
+}
+
+test "every cell has its own slot, with its neighbors at fixed offsets" {
+  layout = Layout { columns: each(1, 2, 3, 15, 16, 17), rows: each(1, 2, 3, 8) }
+  for row in 0..layout.rows {
+    for column in 0..layout.columns { expect_sound_slot(layout, Cell { column, row }) }
+  }
+}
+
+test "the largest grid's slots fit in 32 bits" {
+  layout = Layout { columns: 65_000, rows: 65_000 }
+  expect_sound_slot(layout, Cell { column: 64_999, row: 64_999 })
+  expect layout.slot_count() < 1 << 32
+}
+
+test "a cell off the grid has no slot" {
+  (column, row) = each((-1, 0), (0, -1), (4, 0), (0, 3), (Int.max_value(), Int.min_value()))
+  expect Layout { columns: 4, rows: 3 }.slot(Cell { column, row }) is none
+}

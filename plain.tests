@@ -1,0 +1,94 @@
+// A slow, plain version of the package, written from SPEC.md and README.md, for tests to compare it
+// with. It shares the package's data types, but none of its geometry, layout or arithmetic.
+
+import random
+import ./city { City }
+import ./hex { Cell, Direction }
+
+pub data PlainCity {
+  columns: Int,
+  rows: Int,
+  closed: Set<(Cell, Cell)> = Set(),
+  forbidden: Set<Cell> = Set(),
+}
+
+pub fn at(column: Int, row: Int) -> Cell { Cell { column, row } }
+
+// Goes by the cells' centers, in half cells from the west.
+pub fn beside(cell: Cell, direction: Direction) -> Cell {
+  (across, down) = [(2, 0), (1, 1), (-1, 1), (-2, 0), (-1, -1), (1, -1)][Int(direction)]
+  center = 2 * cell.column + cell.row.floor_mod(2) + across
+  at(center.floor_div(2), cell.row + down)
+}
+
+// Lists the cells in reading order.
+pub fn PlainCity.cells(self) -> List<Cell> {
+  List.filled_by(@columns * @rows, i => at(i % @columns, i / @columns))
+}
+
+pub fn PlainCity.has(self, cell: Cell) -> Bool {
+  0 <= cell.column < @columns and 0 <= cell.row < @rows
+}
+
+pub fn PlainCity.can_wait(self, cell: Cell) -> Bool { @has(cell) and not @forbidden.has(cell) }
+
+pub fn PlainCity.open_neighbors(self, cell: Cell) -> List<Cell> {
+  Direction.all
+    .map(direction => beside(cell, direction))
+    .filter(other => @has(other) and not @closed.has((cell, other)))
+}
+
+// One city in both forms, with a way to make each change to both.
+pub data Twins { real: City, plain: PlainCity }
+
+pub fn Twins.new(columns: Int, rows: Int) -> Twins {
+  Twins { real: City.new(columns, rows), plain: PlainCity { columns, rows } }
+}
+
+pub fn Twins.any_cell(self, edit rng: random.Rng) -> Cell {
+  at(rng.below(@plain.columns), rng.below(@plain.rows))
+}
+
+pub fn Twins.change_at_random(edit self, edit rng: random.Rng) {
+  cell = @any_cell(edit rng)
+  direction = Direction.all[rng.below(6)]
+  other = beside(cell, direction)
+  match rng.below(12) {
+    0 => {
+      @real.close_around(each_cell => is_west_of(each_cell, cell))
+      for a in @plain.cells() {
+        for b in @plain.open_neighbors(a) {
+          if is_west_of(a, cell) != is_west_of(b, cell) { @plain.closed.extend([(a, b), (b, a)]) }
+        }
+      }
+    }
+    1..=4 => {
+      @real.close(cell, direction)
+      @plain.closed.extend([(cell, other), (other, cell)])
+    }
+    5..=7 => if @plain.has(other) {
+      @real.open(cell, direction)
+      @plain.closed.retain(pair => pair != (cell, other) and pair != (other, cell))
+    }
+    8..=10 => {
+      @real.forbid_waiting(cell)
+      @plain.forbidden.add(cell)
+    }
+    else => {
+      @real.allow_waiting(cell)
+      @plain.forbidden.retain(banned => banned != cell)
+    }
+  }
+}
+
+// Whether a cell is west of a slanted line through another.
+fn is_west_of(cell: Cell, line: Cell) -> Bool {
+  cell.column < line.column + (cell.row - line.row) * (line.row % 3 - 1)
+}
+
+// Its rows are up to a little over one vector wide, so the vectors' ends fall all over the grid.
+pub fn any_city(edit rng: random.Rng) -> Twins {
+  var twins = Twins.new(1 + rng.below(19), 1 + rng.below(10))
+  for _ in 0..rng.below(30) { twins.change_at_random(edit rng) }
+  twins
+}

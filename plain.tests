@@ -92,3 +92,16 @@ pub fn any_city(edit rng: random.Rng) -> Twins {
   for _ in 0..rng.below(30) { twins.change_at_random(edit rng) }
   twins
 }
+
+// One pass, in which each cell hands an eighth of what it began with to each open neighbor.
+pub fn PlainCity.smoothed(self, values: Map<Cell, Int>) -> Map<Cell, Int> {
+  var next = copy values
+  for cell, value in values {
+    for other in @open_neighbors(cell) {
+      next[cell] -= value / 8
+      next[other] += value / 8
+    }
+  }
+
+  next
+}

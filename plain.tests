@@ -3,7 +3,9 @@
 
 import random
 import ./city { City }
+import ./heatmap { OrderCount }
 import ./hex { Cell, Direction }
+import ./settings { Orders, Settings }
 
 pub data PlainCity {
   columns: Int,
@@ -105,3 +107,38 @@ pub fn PlainCity.smoothed(self, values: Map<Cell, Int>) -> Map<Cell, Int> {
 
   next
 }
+
+// What's happening in a city at one time.
+pub data Scene { orders: List<OrderCount> = [], couriers: List<Cell> = [] }
+
+// Some scenes are sparse and some crowded, and the small counts make ties likely.
+pub fn any_scene(twins: Twins, edit rng: random.Rng) -> Scene {
+  var scene = Scene {}
+  most = [2, 4, 40][rng.below(3)]
+  for _ in 0..rng.below(30) {
+    scene.orders.push(OrderCount { cell: twins.any_cell(edit rng), count: rng.below(most) })
+  }
+
+  for _ in 0..rng.below(20) { scene.couriers.push(twins.any_cell(edit rng)) }
+  scene
+}
+
+pub fn any_settings(edit rng: random.Rng) -> Settings {
+  Settings {
+    passes: rng.below(5),
+    orders_per_courier: Orders.units([3_333, 10_000, 10_000, 25_000][rng.below(4)]),
+  }
+}
+
+// The values are in ten-thousandths of an order.
+pub data PlainHeatmap { demand: Map<Cell, Int>, supply: Map<Cell, Int> }
+
+pub fn PlainCity.heatmap(self, scene: Scene, settings: Settings) -> PlainHeatmap {
+  var demand = Map.of(@cells(), cell => (cell, 0)), supply = Map.of(@cells(), cell => (cell, 0))
+  for order in scene.orders { demand[order.cell] += order.count * 10_000 }
+  for cell in scene.couriers { supply[cell] += settings.orders_per_courier.units }
+  for _ in 0..settings.passes { (demand, supply) = (@smoothed(demand), @smoothed(supply)) }
+  PlainHeatmap { demand, supply }
+}
+
+pub fn PlainHeatmap.unmet(self, cell: Cell) -> Int { max(@demand[cell] - @supply[cell], 0) }

@@ -2,12 +2,13 @@
 
 import ./hex { Cell }
 
-pub type Problem = off_grid(Cell)
+pub type Problem = off_grid(Cell) | overfull(Cell)
 
 Problem is Shown {
   fn text(self) -> Text {
     match self {
       :off_grid(cell) => "cell {cell} is off the grid"
+      :overfull(cell) => "cell {cell} has over 429,496.7295 orders, or couriers for that many"
     }
   }
 }

@@ -1,0 +1,74 @@
+import random
+import ./plain { any_city, any_scene, any_settings, at }
+
+fn orders_at(column: Int, row: Int, count: Size) -> OrderCount {
+  OrderCount { cell: at(column, row), count }
+}
+
+test "orders and couriers spread one cell in each pass" {
+  var heatmap = Heatmap.new()
+  settings = Settings { passes: 1, orders_per_courier: 1.5 }
+  heatmap.update(City.new(9, 9), [orders_at(4, 4, 3), orders_at(4, 4, 5)], [at(5, 4)], settings)
+  row = [2, 3, 4, 5, 6, 7].map(column => at(column, 4))
+  expect row.map(cell => heatmap.demand(cell)) == [0, 1, 2, 1, 0, 0]
+  expect row.map(cell => heatmap.supply(cell)) == [0, 0, 0.1875, 0.375, 0.1875, 0]
+  expect row.map(cell => heatmap.unmet(cell)) == [0, 1, 1.8125, 0.625, 0, 0]
+  expect heatmap.unmet(at(-1, 4)) == 0
+}
+
+test "orders only cross a river by its bridge" {
+  var city = City.new(8, 6), heatmap = Heatmap.new()
+  far_bank = List.filled_by(24, i => at(i % 8, 3 + i / 8))
+  city.close_around(cell => cell.row < 3)
+  heatmap.update(city, [orders_at(2, 2, 1000)], [], Settings { passes: 50 })
+  expect far_bank.all(cell => heatmap.demand(cell) == 0)
+
+  city.open(at(2, 2), :south_east)
+  heatmap.update(city, [orders_at(2, 2, 1000)], [], Settings { passes: 1 })
+  expect far_bank.filter(cell => heatmap.demand(cell) > 0) == [at(2, 3)]
+}
+
+test "a cell can be filled to its limit" {
+  var heatmap = Heatmap.new()
+  settings = Settings { passes: 0, orders_per_courier: 429_496.7295 }
+  heatmap.update(City.new(2, 2), [orders_at(0, 0, 429_496)], [at(1, 1)], settings)
+  expect heatmap.demand(at(0, 0)) == 429_496 and heatmap.supply(at(1, 1)) == 429_496.7295
+}
+
+test "bad input is refused, and leaves the last heatmap as it was" {
+  var heatmap = Heatmap.new()
+  heatmap.update(City.new(5, 5), [orders_at(1, 1, 9)], [at(2, 2)], Settings {})
+  before = copy heatmap.layers
+
+  city = City.new(3, 3)
+  settings = Settings { orders_per_courier: 300_000 }
+  expect heatmap.update(city, [orders_at(3, 0, 1)], [], settings) fails :off_grid(_)
+  expect heatmap.update(city, [], [at(0, -1)], settings) fails :off_grid(_)
+  expect heatmap.update(city, [orders_at(0, 0, 1 << 56)], [], settings) fails :overfull(_)
+  expect heatmap.update(city, [], [at(1, 1), at(1, 1)], settings) fails :overfull(_)
+  too_many = [orders_at(0, 0, 429_496), orders_at(0, 0, 1)]
+  expect heatmap.update(city, too_many, [], settings) fails :overfull(_)
+  expect heatmap.layers == before and heatmap.layout == Layout { columns: 5, rows: 5 }
+}
+
+test "a heatmap has exact totals and the plain version's values, in city after city" (seed: u32) {
+  var rng = random.new(seed), heatmap = Heatmap.new()
+  for _ in 0..2 {
+    twins = any_city(edit rng)
+    scene = any_scene(twins, edit rng)
+    settings = any_settings(edit rng)
+    heatmap.update(twins.real, scene.orders, scene.couriers, settings)
+
+    cells = twins.plain.cells()
+    expect cells.sum(cell => heatmap.demand(cell)) == Orders(scene.orders.sum(order => order.count))
+    expect cells.sum(cell => heatmap.supply(cell))
+      == settings.orders_per_courier * scene.couriers.size
+
+    expected = twins.plain.heatmap(scene, settings)
+    for cell in cells {
+      expect heatmap.demand(cell).units == expected.demand[cell]
+      expect heatmap.supply(cell).units == expected.supply[cell]
+      expect heatmap.unmet(cell).units == expected.unmet(cell)
+    }
+  }
+}

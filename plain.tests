@@ -142,3 +142,12 @@ pub fn PlainCity.heatmap(self, scene: Scene, settings: Settings) -> PlainHeatmap
 }
 
 pub fn PlainHeatmap.unmet(self, cell: Cell) -> Int { max(@demand[cell] - @supply[cell], 0) }
+
+pub fn PlainCity.peaks(self, heatmap: PlainHeatmap) -> List<Cell> {
+  @cells().filter(cell => {
+    rivals = @open_neighbors(cell).filter(other => @can_wait(other))
+    @can_wait(cell)
+      and heatmap.unmet(cell) > 0
+      and rivals.all(other => heatmap.unmet(other) <= heatmap.unmet(cell))
+  })
+}

@@ -1,0 +1,37 @@
+import random
+import ./heatmap { Heatmap, OrderCount }
+import ./hex { Cell }
+import ./plain { any_city, any_scene, any_settings, at }
+import ./settings { Settings }
+
+// Finds the peaks among the unsmoothed counts of a city's first row.
+fn peak_columns(city: City, counts: [Size]) -> List<Int> {
+  var heatmap = Heatmap.new(), finder = PeakFinder.new()
+  orders = List.filled_by(counts.size, i => OrderCount { cell: at(i, 0), count: counts[i] })
+  heatmap.update(city, orders, [], Settings { passes: 0 })
+  finder.find(city, heatmap.layers).map(slot => city.layout.cell(slot).column)
+}
+
+test "a peak has unmet demand, and no higher neighbor" {
+  expect peak_columns(City.new(9, 1), [1, 3, 2, 0, 0, 0, 5, 5, 4]) == [1, 6, 7]
+  expect peak_columns(City.new(9, 1), []) == []
+}
+
+test "a neighbor doesn't count if it's across a closed boundary, or waiting is forbidden there" {
+  var city = City.new(6, 1)
+  city.close(at(1, 0), :east)
+  city.forbid_waiting(at(4, 0))
+  expect peak_columns(city, [1, 2, 3, 4, 5, 4]) == [1, 3, 5]
+}
+
+test "the peaks are the plain version's, in city after city" (seed: u32) {
+  var rng = random.new(seed), heatmap = Heatmap.new(), finder = PeakFinder.new()
+  for _ in 0..2 {
+    twins = any_city(edit rng)
+    scene = any_scene(twins, edit rng)
+    settings = any_settings(edit rng)
+    heatmap.update(twins.real, scene.orders, scene.couriers, settings)
+    peaks = finder.find(twins.real, heatmap.layers).map(slot => twins.real.layout.cell(slot))
+    expect peaks == twins.plain.peaks(twins.plain.heatmap(scene, settings))
+  }
+}

@@ -151,3 +151,13 @@ pub fn PlainCity.peaks(self, heatmap: PlainHeatmap) -> List<Cell> {
       and rivals.all(other => heatmap.unmet(other) <= heatmap.unmet(cell))
   })
 }
+
+// The cells that a courier can reach in at most this many steps.
+pub fn PlainCity.within(self, start: Cell, steps: Int) -> Set<Cell> {
+  var reached = Set.of([start])
+  for _ in 0..steps {
+    for cell in reached.keys() { reached.extend(@open_neighbors(cell)) }
+  }
+
+  reached
+}

@@ -38,7 +38,10 @@ pub fn Heatmap.supply(self, cell: Cell) -> Orders {
 }
 
 // How far a cell's demand outruns its supply, or 0 if it doesn't.
-pub fn Heatmap.unmet(self, cell: Cell) -> Orders { max(@demand(cell) - @supply(cell), 0) }
+pub fn Heatmap.unmet(self, cell: Cell) -> Orders {
+  slot = @layout.slot(cell) else return 0
+  Orders.units(@layers.unmet(slot))
+}
 
 // Replaces the heatmap with one of these orders and couriers.
 internal fn Heatmap.update(

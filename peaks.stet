@@ -20,16 +20,16 @@ internal fn PeakFinder.find(edit self, city: City, layers: Layers) -> List<u32> 
 
   @heights.truncate(city.flags.size)
   @heights.grow_to(city.flags.size, 0)
-  write_heights(city.flags, layers.demand, layers.supply, edit @heights)
+  write_heights(city.flags, layers, edit @heights)
   peak_slots(city.flags, city.layout.stride(), @heights)
 }
 
-simd fn write_heights(flags: [u8], demand: [u32], supply: [u32], edit heights: [u32]) {
-  require demand.size == flags.size, supply.size == flags.size, heights.size == flags.size
+simd fn write_heights(flags: [u8], layers: Layers, edit heights: [u32]) {
+  require layers.demand.size == flags.size, layers.supply.size == flags.size
+  require heights.size == flags.size
 
   for slot in 0..flags.size {
-    unmet = max(demand[slot], supply[slot]) - supply[slot]
-    heights[slot] = height_if(flags[slot], waiting_is_allowed, unmet)
+    heights[slot] = height_if(flags[slot], waiting_is_allowed, layers.unmet(slot))
   }
 }
 

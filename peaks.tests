@@ -1,6 +1,5 @@
 import random
 import ./heatmap { Heatmap, OrderCount }
-import ./hex { Cell }
 import ./plain { any_city, any_scene, any_settings, at }
 import ./settings { Settings }
 

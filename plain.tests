@@ -6,6 +6,7 @@ import ./city { City }
 import ./heatmap { OrderCount }
 import ./hex { Cell, Direction }
 import ./settings { Orders, Settings }
+import ./spots { Spot }
 
 pub data PlainCity {
   columns: Int,
@@ -127,6 +128,8 @@ pub fn any_settings(edit rng: random.Rng) -> Settings {
   Settings {
     passes: rng.below(5),
     orders_per_courier: Orders.units([3_333, 10_000, 10_000, 25_000][rng.below(4)]),
+    max_spots: rng.below(9),
+    separation: 1 + rng.below(7),
   }
 }
 
@@ -160,4 +163,24 @@ pub fn PlainCity.within(self, start: Cell, steps: Int) -> Set<Cell> {
   }
 
   reached
+}
+
+pub fn PlainCity.advise(self, scene: Scene, settings: Settings) -> List<Spot> {
+  heatmap = @heatmap(scene, settings)
+  load = settings.orders_per_courier.units
+  var spots = List<Spot>()
+  for cell in @peaks(heatmap).sorted_by(peak => -heatmap.unmet(peak)) {
+    if spots.size == settings.max_spots { break }
+    too_near = @within(cell, settings.separation - 1)
+    if spots.any(spot => too_near.has(spot.cell)) { continue }
+
+    area = @within(cell, (settings.separation - 1) / 2).keys()
+    shortfall = area.sum(served => heatmap.demand[served] - heatmap.supply[served])
+    couriers = (2 * shortfall + load).floor_div(2 * load)
+    if couriers > 0 {
+      spots.push(Spot { cell, couriers, unmet: Orders.units(heatmap.unmet(cell)) })
+    }
+  }
+
+  spots
 }

@@ -8,10 +8,21 @@ pub type CellOrders = Orders where 0 <= it <= 429_496.7295
 
 pub type CourierLoad = CellOrders where it > 0
 
+pub type Separation = Size where it >= 1
+
 pub data Settings {
   // Each pass spreads orders and couriers one cell further.
   passes: Size = 4,
 
   // How many of the recent orders one idle courier makes up for.
   orders_per_courier: CourierLoad = 1,
+
+  max_spots: Size = 20,
+
+  // The shortest ride from a new spot to any other, in steps from cell to cell.
+  separation: Separation = 7,
 }
+
+// A spot serves the cells within this many steps. It's the longest ride at which the areas of two
+// separated spots can't overlap.
+pub fn Settings.reach(self) -> Size { (@separation - 1) / 2 }

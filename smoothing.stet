@@ -18,6 +18,11 @@ internal fn Layers.reset(edit self, slot_count: Size) {
   @supply.grow_to(slot_count, 0)
 }
 
+// How far demand outruns supply in a slot, or 0 if it doesn't.
+internal inline fn Layers.unmet(self, slot: Size) -> u32 {
+  max(@demand[slot], @supply[slot]) - @supply[slot]
+}
+
 // Writes the smoothed layers to `to`, apart from its borders, which it leaves alone.
 internal fn smooth_once(city: City, from: Layers, edit to: Layers) {
   require from.demand.size == city.flags.size, to.demand.size == city.flags.size

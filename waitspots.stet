@@ -3,12 +3,44 @@
 pub module
 
 import ./city
+import ./heatmap
 import ./hex
 import ./problem
+import ./settings
+import ./spots { Chooser }
 
-pub type Side = hex.Side
+pub type Separation = settings.Separation
+
+pub type CellOrders = settings.CellOrders
+
+pub type CourierLoad = settings.CourierLoad
 
 pub type Cell = hex.Cell
 pub type Direction = hex.Direction
+pub type Side = hex.Side
 pub type City = city.City
+pub type Orders = settings.Orders
+pub type Settings = settings.Settings
+pub type OrderCount = heatmap.OrderCount
+pub type Heatmap = heatmap.Heatmap
+pub type Spot = spots.Spot
 pub type Problem = problem.Problem
+
+// Holds the last call's heatmap, and memory that the next call reuses. No call's advice depends on
+// the calls before it, so one planner can serve any number of cities.
+pub type Planner { pub readonly heatmap: Heatmap, chooser: Chooser }
+
+pub fn Planner.new() -> Planner { Planner { heatmap: Heatmap.new(), chooser: Chooser.new() } }
+
+// Returns the spots where couriers should wait, best first. `couriers` has each idle courier's
+// cell.
+pub fn Planner.advise(
+  edit self,
+  city: City,
+  orders: [OrderCount],
+  couriers: [Cell],
+  settings: Settings = Settings {},
+) -> List<Spot> fails Problem {
+  @heatmap.update(city, orders, couriers, settings)
+  @chooser.choose(city, @heatmap.layers, settings)
+}

@@ -130,6 +130,7 @@ pub fn any_settings(edit rng: random.Rng) -> Settings {
     orders_per_courier: Orders.units([3_333, 10_000, 10_000, 25_000][rng.below(4)]),
     max_spots: rng.below(9),
     separation: 1 + rng.below(7),
+    margin: Orders.units([0, 1, 2_500, 10_000, 50_000][rng.below(5)]),
   }
 }
 
@@ -165,22 +166,39 @@ pub fn PlainCity.within(self, start: Cell, steps: Int) -> Set<Cell> {
   reached
 }
 
-pub fn PlainCity.advise(self, scene: Scene, settings: Settings) -> List<Spot> {
+pub fn PlainCity.advise(self, scene: Scene, existing: [Spot], settings: Settings) -> List<Spot> {
   heatmap = @heatmap(scene, settings)
   load = settings.orders_per_courier.units
-  var spots = List<Spot>()
-  for cell in @peaks(heatmap).sorted_by(peak => -heatmap.unmet(peak)) {
-    if spots.size == settings.max_spots { break }
-    too_near = @within(cell, settings.separation - 1)
-    if spots.any(spot => too_near.has(spot.cell)) { continue }
 
-    area = @within(cell, (settings.separation - 1) / 2).keys()
-    shortfall = area.sum(served => heatmap.demand[served] - heatmap.supply[served])
-    couriers = (2 * shortfall + load).floor_div(2 * load)
-    if couriers > 0 {
-      spots.push(Spot { cell, couriers, unmet: Orders.units(heatmap.unmet(cell)) })
-    }
+  // The existing spots and the peaks wait in two lines, best first.
+  var held = @cells()
+    .filter(cell => @can_wait(cell) and existing.any(spot => spot.cell == cell))
+    .sorted_by(cell => -heatmap.unmet(cell))
+  var peaks = @peaks(heatmap).sorted_by(cell => -heatmap.unmet(cell))
+
+  var spots = List<Spot>(), served = Set<Cell>()
+  while spots.size < settings.max_spots and held.size + peaks.size > 0 {
+    is_new =
+      held.is_empty() or (not peaks.is_empty() and heatmap.beats(peaks[0], held[0], settings))
+    cell = if is_new { peaks.remove(0) } else { held.remove(0) }
+
+    too_near = @within(cell, settings.separation - 1)
+    rivals = spots.filter(spot => too_near.has(spot.cell))
+    if rivals.any(rival => is_new or heatmap.beats(rival.cell, cell, settings)) { continue }
+
+    area = @within(cell, (settings.separation - 1) / 2).difference(served).keys()
+    shortfall = area.sum(part => heatmap.demand[part] - heatmap.supply[part])
+    couriers = max((2 * shortfall + load).floor_div(2 * load), 0)
+    if is_new and couriers == 0 { continue }
+
+    served.extend(area)
+    spots.push(Spot { cell, couriers, unmet: Orders.units(heatmap.unmet(cell)) })
   }
 
-  spots
+  @cells().flat_map(cell => spots.filter(spot => spot.cell == cell)).sorted_by(spot => -spot.unmet)
+}
+
+fn PlainHeatmap.beats(self, challenger: Cell, holder: Cell, settings: Settings) -> Bool {
+  gain = @unmet(challenger) - @unmet(holder)
+  gain > 0 and gain >= settings.margin.units
 }

@@ -1,6 +1,7 @@
 // Finds the cells within a short ride of another, going round closed boundaries.
 
 import ./city { City, east_is_open, south_east_is_open, south_west_is_open }
+import ./hex { Cell }
 
 // `is_found` is true for just the slots in `found`. So a search only costs as much as it finds.
 internal type RideFinder { internal readonly found: List<u32> = [], is_found: List<Bool> = [] }
@@ -32,6 +33,11 @@ internal fn RideFinder.search(edit self, city: City, start: Size, steps: Size) {
 
     ring_start = ring_end
   }
+}
+
+// Whether the last search found a cell.
+internal fn RideFinder.has(self, city: City, cell: Cell) -> Bool {
+  city.layout.slot(cell) is some(slot) and @is_found[slot]
 }
 
 inline fn RideFinder.visit(edit self, slot: Int) {

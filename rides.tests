@@ -1,5 +1,4 @@
 import random
-import ./hex { Cell }
 import ./plain { any_city, at }
 
 fn RideFinder.within(edit self, city: City, start: Cell, steps: Size) -> List<Cell> {

@@ -21,6 +21,10 @@ pub data Settings {
 
   // The shortest ride from a new spot to any other, in steps from cell to cell.
   separation: Separation = 7,
+
+  // How much more unmet demand a cell needs, after smoothing, to replace an existing spot. At four
+  // passes, one order adds about 0.09 to its own cell.
+  margin: CellOrders = 0.25,
 }
 
 // A spot serves the cells within this many steps. It's the longest ride at which the areas of two

@@ -33,14 +33,18 @@ pub type Planner { pub readonly heatmap: Heatmap, chooser: Chooser }
 pub fn Planner.new() -> Planner { Planner { heatmap: Heatmap.new(), chooser: Chooser.new() } }
 
 // Returns the spots where couriers should wait, best first. `couriers` has each idle courier's
-// cell.
+// cell, and `existing` is the advice that's in force, which is usually the last call's result.
 pub fn Planner.advise(
   edit self,
   city: City,
   orders: [OrderCount],
   couriers: [Cell],
+  existing: [Spot],
   settings: Settings = Settings {},
 ) -> List<Spot> fails Problem {
+  // Some would have to go with nothing better in their place, which is for the caller to decide.
+  if existing.size > settings.max_spots { fail :too_many_existing_spots }
+
   @heatmap.update(city, orders, couriers, settings)
-  @chooser.choose(city, @heatmap.layers, settings)
+  @chooser.choose(city, @heatmap.layers, existing, settings)
 }

@@ -9,11 +9,11 @@ fn on_street(counts: [(Int, Size)]) -> List<OrderCount> {
 }
 
 // With no smoothing, a cell's unmet demand is just its orders.
-const unsmoothed = Settings { passes: 0, separation: 5 }
+const unsmoothed = Settings { passes: 0, separation: 5, margin: 3 }
 
 fn advise(city: City, orders: [OrderCount], couriers: [Cell], settings: Settings) -> List<Spot> {
   var planner = Planner.new()
-  planner.advise(city, orders, couriers, settings)
+  planner.advise(city, orders, couriers, [], settings)
 }
 
 // Each spot's column and couriers.
@@ -61,13 +61,73 @@ test "orders where waiting is forbidden are served from next door" {
   expect summary(advise(city, on_street([(10, 6)]), [], Settings {})) == [(9, 6)]
 }
 
-test "the advice is the plain version's, in city after city" (seed: u32) {
-  var rng = random.new(seed), planner = Planner.new()
-  for _ in 0..2 {
-    twins = any_city(edit rng)
+fn spots_at(columns: [Int]) -> List<Spot> {
+  columns.map(column => Spot { cell: at(column, 0), couriers: 0, unmet: 0 })
+}
+
+// The columns of the spots that follow those at `existing`.
+fn revise(city: City, existing: [Int], counts: [(Int, Size)], settings: Settings) -> List<Int> {
+  var planner = Planner.new()
+  planner.advise(city, on_street(counts), [], spots_at(existing), settings)
+    .map(spot => spot.cell.column)
+}
+
+test "a spot only moves to a nearby peak that's better by the margin" {
+  expect revise(street(), [10], [(10, 5), (12, 7)], unsmoothed) == [10]
+  expect revise(street(), [10], [(10, 5), (12, 8)], unsmoothed) == [12]
+}
+
+test "a peak only replaces the nearby spots if it beats each of them" {
+  expect revise(street(), [10, 16], [(10, 5), (13, 8), (16, 6)], unsmoothed) == [16, 10]
+  expect revise(street(), [10, 16], [(10, 5), (13, 9), (16, 6)], unsmoothed) == [13]
+}
+
+test "a full list only gives up its worst spot to a peak that's better by the margin" {
+  two = Settings { ..unsmoothed, max_spots: 2 }
+  expect revise(street(), [0, 10], [(0, 6), (10, 5), (30, 7)], two) == [0, 10]
+  expect revise(street(), [0, 10], [(0, 6), (10, 5), (30, 8)], two) == [30, 0]
+}
+
+test "with a margin of 0, a tie still changes nothing" {
+  eager = Settings { ..unsmoothed, margin: 0 }
+  expect revise(street(), [10], [(8, 5), (10, 5)], eager) == [10]
+  expect revise(street(), [10], [(8, 6), (10, 5)], eager) == [8]
+}
+
+test "a spot whose demand has gone stays, and asks for nobody" {
+  var planner = Planner.new()
+  expect summary(planner.advise(street(), [], [], spots_at([10]))) == [(10, 0)]
+}
+
+test "a spot that's now forbidden or off the grid goes at once" {
+  var city = street()
+  city.forbid_waiting(at(10, 0))
+  expect revise(city, [10, 40], [(10, 9), (12, 1)], unsmoothed) == [12]
+}
+
+test "existing spots that have become too near share out their orders, until one is better" {
+  var planner = Planner.new()
+  orders = on_street([(10, 5), (11, 1), (12, 4)])
+  advice = planner.advise(street(), orders, [], spots_at([12, 10, 12]), unsmoothed)
+  expect summary(advice) == [(10, 10), (12, 0)]
+  expect revise(street(), [10, 12], [(10, 7), (12, 4)], unsmoothed) == [10]
+}
+
+test "more existing spots than the limit are refused" {
+  one = Settings { ..unsmoothed, max_spots: 1 }
+  expect revise(street(), [0, 10], [], one) fails :too_many_existing_spots
+}
+
+test "the advice is the plain version's, as the city and the settings change" (seed: u32) {
+  var rng = random.new(seed), planner = Planner.new(), advice = List<Spot>()
+  var twins = any_city(edit rng)
+  for _ in 0..4 {
+    if rng.chance(0.1) { twins = any_city(edit rng) } else { twins.change_at_random(edit rng) }
     scene = any_scene(twins, edit rng)
     settings = any_settings(edit rng)
-    advice = planner.advise(twins.real, scene.orders, scene.couriers, settings)
-    expect advice == twins.plain.advise(scene, settings)
+    advice.truncate(settings.max_spots)
+    expected = twins.plain.advise(scene, advice, settings)
+    advice = planner.advise(twins.real, scene.orders, scene.couriers, advice, settings)
+    expect advice == expected
   }
 }

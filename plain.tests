@@ -188,7 +188,13 @@ pub fn PlainCity.advise(self, scene: Scene, existing: [Spot], settings: Settings
 
     area = @within(cell, (settings.separation - 1) / 2).difference(served).keys()
     shortfall = area.sum(part => heatmap.demand[part] - heatmap.supply[part])
-    couriers = max((2 * shortfall + load).floor_div(2 * load), 0)
+    var couriers = max((2 * shortfall + load).floor_div(2 * load), 0)
+    if existing.last_where(spot => spot.cell == cell) is some(spot) {
+      if (F64(max(shortfall, 0)) / F64(load) - F64(spot.couriers)).abs() <= 0.75 {
+        couriers = spot.couriers
+      }
+    }
+
     if is_new and couriers == 0 { continue }
 
     served.extend(area)

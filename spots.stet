@@ -49,8 +49,10 @@ internal fn Chooser.choose(
   set_all_false(edit @is_near_spot, city.flags.size)
   set_all_false(edit @is_served, city.flags.size)
 
+  advised = Map.of(existing, spot => (spot.cell, spot.couriers))
+
   // A heap saves sorting the many peaks that are never reached.
-  var queue = Heap.of(@contenders(city, layers, existing, settings.margin), goes_before)
+  var queue = Heap.of(@contenders(city, layers, advised.keys(), settings.margin), goes_before)
   var spots = List<Spot>()
   while spots.size < settings.max_spots {
     contender = queue.pop(goes_before) else break
@@ -70,7 +72,7 @@ internal fn Chooser.choose(
     }
 
     @rides.search(city, slot, settings.reach())
-    couriers = couriers_for(@shortfall(layers), settings.orders_per_courier)
+    couriers = couriers_for(@shortfall(layers), settings.orders_per_courier, advised.get(cell))
     if couriers == 0 and not contender.is_existing { continue }
 
     spots.push(Spot { cell, couriers, unmet })
@@ -87,14 +89,14 @@ fn Chooser.contenders(
   edit self,
   city: City,
   layers: Layers,
-  existing: [Spot],
+  existing: [Cell],
   margin: CellOrders,
 ) -> List<Contender> {
   require layers.demand.size == city.flags.size, layers.supply.size == city.flags.size
 
   var contenders = @peaks.find(city, layers)
     .map(slot => Contender { rank: layers.unmet(slot), slot, is_existing: false })
-  for cell in Set.of(existing.map(spot => spot.cell)) {
+  for cell in existing {
     if city.can_wait(cell) and city.layout.slot(cell) is some(slot) {
       rank = Int(layers.unmet(slot)) + head_start(margin)
       contenders.push(Contender { rank, slot: u32(slot), is_existing: true })
@@ -126,9 +128,17 @@ fn goes_before(a: Contender, b: Contender) -> Bool {
   a.slot < b.slot
 }
 
-// The nearest whole number of couriers to a shortfall, which is in ten-thousandths of an order.
-fn couriers_for(shortfall: Int, load: CourierLoad) -> Size {
-  (max(shortfall, 0) + load.units / 2) / load.units
+// The nearest whole number of couriers to a shortfall, which is in ten-thousandths of an order. A
+// number that's already advised stands while it's within three quarters of a courier, so that a
+// need for about 4.5 doesn't flicker between 4 and 5.
+fn couriers_for(shortfall: Int, load: CourierLoad, advised: Size?) -> Size {
+  need = i128(max(shortfall, 0))
+  if advised is some(couriers) {
+    error = need - i128(couriers) * load.units
+    if 4 * max(error, -error) <= 3 * load.units { return couriers }
+  }
+
+  Size((need + load.units / 2) / load.units)
 }
 
 fn set_all_false(edit marks: List<Bool>, size: Size) {

@@ -99,6 +99,17 @@ test "a spot whose demand has gone stays, and asks for nobody" {
   expect summary(planner.advise(street(), [], [], spots_at([10]))) == [(10, 0)]
 }
 
+test "a spot's couriers only change when they're out by over three quarters of one" {
+  var planner = Planner.new(), advice = List<Spot>(), history = List<Int>()
+  settings = Settings { ..unsmoothed, orders_per_courier: 4 }
+  for count in [17, 18, 19, 20, 18, 17, 16, 3, 1, 0, 3, 4] {
+    advice = planner.advise(street(), on_street([(10, count)]), [], advice, settings)
+    history.push(advice[0].couriers)
+  }
+
+  expect history == [4, 4, 4, 5, 5, 5, 4, 1, 1, 0, 0, 1]
+}
+
 test "a spot that's now forbidden or off the grid goes at once" {
   var city = street()
   city.forbid_waiting(at(10, 0))

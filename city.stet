@@ -44,6 +44,8 @@ pub fn City.can_wait(self, cell: Cell) -> Bool {
 
 // Keeps spots out of a cell. Its orders still count, and couriers can still ride through it.
 pub fn City.forbid_waiting(edit self, cell: Cell) fails Problem {
+  claim not @can_wait(cell)
+
   @set_flag(@slot(cell), waiting_is_allowed, false)
 }
 
@@ -60,6 +62,8 @@ pub fn City.is_open(self, cell: Cell, direction: Direction) -> Bool {
 
 // Closes the boundary between a cell and its neighbor, both ways. The grid's rim is always closed.
 pub fn City.close(edit self, cell: Cell, direction: Direction) fails Problem {
+  claim not @is_open(cell, direction)
+
   here = @slot(cell)
   there = @layout.slot(cell.neighbor(direction)) else return
   @set_flag(min(here, there), boundary_bit(direction), false)

@@ -49,6 +49,9 @@ pub fn Layout.slot_count(self) -> Size {
 }
 
 pub fn Layout.slot(self, cell: Cell) -> Size? {
+  claim (result is not none) == @has(cell)
+  claim if result is some(slot) { @cell(slot) == cell }
+
   if not @has(cell) { return none }
   @border() + cell.row * @stride() - cell.row / 2 + cell.column
 }

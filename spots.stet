@@ -45,6 +45,8 @@ internal fn Chooser.choose(
   settings: Settings,
 ) -> List<Spot> {
   require layers.demand.size == city.flags.size, layers.supply.size == city.flags.size
+  claim result.size <= settings.max_spots
+  claim every spot in result { city.can_wait(spot.cell) }
 
   set_all_false(edit @is_near_spot, city.flags.size)
   set_all_false(edit @is_served, city.flags.size)
@@ -58,6 +60,8 @@ internal fn Chooser.choose(
     contender = queue.pop(goes_before) else break
     slot = contender.slot
     cell = city.layout.cell(slot)
+    if not city.can_wait(cell) { continue }
+
     unmet = Orders.units(layers.unmet(slot))
     if @is_near_spot[slot] {
       if not contender.is_existing { continue }
@@ -84,7 +88,7 @@ internal fn Chooser.choose(
   spots.sorted_by(spot => (-spot.unmet, spot.cell.row, spot.cell.column))
 }
 
-// Lists the peaks, and the existing spots that are still allowed.
+// Lists the peaks, and the existing spots that are on the grid.
 fn Chooser.contenders(
   edit self,
   city: City,
@@ -97,7 +101,7 @@ fn Chooser.contenders(
   var contenders = @peaks.find(city, layers)
     .map(slot => Contender { rank: layers.unmet(slot), slot, is_existing: false })
   for cell in existing {
-    if city.can_wait(cell) and city.layout.slot(cell) is some(slot) {
+    if city.layout.slot(cell) is some(slot) {
       rank = Int(layers.unmet(slot)) + head_start(margin)
       contenders.push(Contender { rank, slot: u32(slot), is_existing: true })
     }
@@ -132,6 +136,12 @@ fn goes_before(a: Contender, b: Contender) -> Bool {
 // number that's already advised stands while it's within three quarters of a courier, so that a
 // need for about 4.5 doesn't flicker between 4 and 5.
 fn couriers_for(shortfall: Int, load: CourierLoad, advised: Size?) -> Size {
+  // The answer is never out by more than three quarters of a courier, or half of one at a new spot.
+  claim 4 * (result * load.units - max(shortfall, 0)).abs() <= 3 * load.units
+  claim if advised is none {
+    2 * (result * load.units - max(shortfall, 0)).abs() <= load.units
+  }
+
   need = i128(max(shortfall, 0))
   if advised is some(couriers) {
     error = need - i128(couriers) * load.units

@@ -42,6 +42,11 @@ pub fn Planner.advise(
   existing: [Spot],
   settings: Settings = Settings {},
 ) -> List<Spot> fails Problem {
+  claim if succeeds { result.size <= settings.max_spots }
+  claim if succeeds {
+    every spot in result { city.can_wait(spot.cell) }
+  }
+
   // Some would have to go with nothing better in their place, which is for the caller to decide.
   if existing.size > settings.max_spots { fail :too_many_existing_spots }
 

@@ -22,6 +22,13 @@ pub fn Cell.neighbor(self, direction: Direction) -> Cell {
   }
 }
 
+// The number of steps to another cell, if nothing is in the way.
+pub fn Cell.distance(self, other: Cell) -> Int {
+  down = other.row - @row
+  across = other.column - other.row.floor_div(2) - (@column - @row.floor_div(2))
+  (across.abs() + down.abs() + (across + down).abs()) / 2
+}
+
 // The vector loops handle this many cells at a time.
 pub const lanes = 16
 
@@ -58,6 +65,8 @@ pub fn Layout.slot(self, cell: Cell) -> Size? {
 
 // The inverse of `slot`.
 pub fn Layout.cell(self, slot: Size) -> Cell {
+  claim if @has(result) { @slot(result) == slot }
+
   two_rows = 2 * @stride() - 1
   even_row = (slot - @border()) / two_rows * 2
   along = (slot - @border()) % two_rows

@@ -1,3 +1,5 @@
+import ./plain { PlainCity, at }
+
 fn neighbors_text(cell: Cell) -> Text {
   Direction.all.map(direction => "{cell.neighbor(direction)}").join(" ")
 }
@@ -6,6 +8,15 @@ test neighbors_text {
   Cell { column: 5, row: 2 }  => "(6, 2) (5, 3) (4, 3) (4, 2) (4, 1) (5, 1)"
   Cell { column: 5, row: 3 }  => "(6, 3) (6, 4) (5, 4) (4, 3) (5, 2) (6, 2)"
   Cell { column: 0, row: -1 } => "(1, -1) (1, 0) (0, 0) (-1, -1) (0, -2) (1, -2)"
+}
+
+test "the distance is the ride's length on open ground" {
+  start = at(4, each(3, 4))
+  open_ground = PlainCity { columns: 9, rows: 9 }
+  for steps in 0..8 {
+    reached = open_ground.within(start, steps)
+    expect open_ground.cells().all(cell => reached.has(cell) == (start.distance(cell) <= steps))
+  }
 }
 
 fn expect_sound_slot(layout: Layout, cell: Cell) {

@@ -45,34 +45,58 @@ internal fn Chooser.choose(
   settings: Settings,
 ) -> List<Spot> {
   require layers.demand.size == city.flags.size, layers.supply.size == city.flags.size
+  require existing.size <= settings.max_spots
   claim result.size <= settings.max_spots
   claim every spot in result { city.can_wait(spot.cell) }
+  claim every spot in result { spot.unmet.units == unmet_at(city, layers, spot.cell) }
+  claim every held in existing {
+    bar = unmet_at(city, layers, held.cell) + max(settings.margin.units, 1)
+    not city.can_wait(held.cell)
+      or stays_or_moves(held.cell, bar, result, settings)
+      or is_crowded_out(bar, existing, result, settings)
+  }
 
   set_all_false(edit @is_near_spot, city.flags.size)
   set_all_false(edit @is_served, city.flags.size)
-
   advised = Map.of(existing, spot => (spot.cell, spot.couriers))
 
   // A heap saves sorting the many peaks that are never reached.
   var queue = Heap.of(@contenders(city, layers, advised.keys(), settings.margin), goes_before)
   var spots = List<Spot>()
   while spots.size < settings.max_spots {
+    invariant is_heap(queue.items(), goes_before)
+    invariant every waiting in queue.items() { is_ranked(waiting, city, layers, settings.margin) }
+    invariant every waiting in queue.items() {
+      not waiting.is_existing or advised.has(city.layout.cell(waiting.slot))
+    }
+
+    invariant every spot in spots { spot.unmet.units == unmet_at(city, layers, spot.cell) }
+
+    // Each existing spot has been dealt with fairly, or is still in the queue.
+    invariant every held in existing {
+      bar = unmet_at(city, layers, held.cell) + max(settings.margin.units, 1)
+      not city.can_wait(held.cell)
+        or stays_or_moves(held.cell, bar, spots, settings)
+        or is_waiting(held.cell, queue.items(), city)
+    }
+
+    // A new spot outranks the whole queue, and until there's one, there's room for all the others.
+    invariant every spot in spots { advised.has(spot.cell) or outranks(spot, queue.items()) }
+    invariant spots.size + queue.items().count(waiting => waiting.is_existing) <= settings.max_spots
+      or any spot in spots { outranks(spot, queue.items()) }
+
     contender = queue.pop(goes_before) else break
     slot = contender.slot
     cell = city.layout.cell(slot)
     if not city.can_wait(cell) { continue }
 
+    // An existing spot can also be near one that isn't better, if the city or settings have
+    // changed.
     unmet = Orders.units(layers.unmet(slot))
     if @is_near_spot[slot] {
-      if not contender.is_existing { continue }
-
-      // Two existing spots can be too near, if the city or the settings have changed.
-      @rides.search(city, slot, settings.separation - 1)
-      is_replaced = spots.any(spot => {
-        is_better(spot.unmet, unmet, settings.margin) and @rides.has(city, spot.cell)
-      })
-
-      if is_replaced { continue }
+      if not contender.is_existing or @has_better_near(city, slot, unmet, spots, settings) {
+        continue
+      }
     }
 
     @rides.search(city, slot, settings.reach())
@@ -88,6 +112,35 @@ internal fn Chooser.choose(
   spots.sorted_by(spot => (-spot.unmet, spot.cell.row, spot.cell.column))
 }
 
+// Whether one of the spots is too near a slot, and is better than it by the margin.
+fn Chooser.has_better_near(
+  edit self,
+  city: City,
+  slot: Size,
+  unmet: Orders,
+  spots: [Spot],
+  settings: Settings,
+) -> Bool {
+  claim if result {
+    stays_or_moves(
+      city.layout.cell(slot),
+      unmet.units + max(settings.margin.units, 1),
+      spots,
+      settings,
+    )
+  }
+
+  // No ride is shorter than the straight line, so that rules most of them out without a search.
+  cell = city.layout.cell(slot)
+  rivals = spots.filter(spot => {
+    is_better(spot.unmet, unmet, settings.margin) and spot.cell.distance(cell) < settings.separation
+  })
+
+  if rivals.is_empty() { return false }
+  @rides.search(city, slot, settings.separation - 1)
+  rivals.any(rival => @rides.has(city, rival.cell))
+}
+
 // Lists the peaks, and the existing spots that are on the grid.
 fn Chooser.contenders(
   edit self,
@@ -97,6 +150,12 @@ fn Chooser.contenders(
   margin: CellOrders,
 ) -> List<Contender> {
   require layers.demand.size == city.flags.size, layers.supply.size == city.flags.size
+  claim every contender in result { is_ranked(contender, city, layers, margin) }
+  claim result.count(contender => contender.is_existing) <= existing.size
+  claim every cell in existing { not city.has(cell) or is_waiting(cell, result, city) }
+  claim every contender in result {
+    not contender.is_existing or existing.has(city.layout.cell(contender.slot))
+  }
 
   var contenders = @peaks.find(city, layers)
     .map(slot => Contender { rank: layers.unmet(slot), slot, is_existing: false })
@@ -154,4 +213,51 @@ fn couriers_for(shortfall: Int, load: CourierLoad, advised: Size?) -> Size {
 fn set_all_false(edit marks: List<Bool>, size: Size) {
   marks.clear()
   marks.grow_to(size, false)
+}
+
+// The claims above are written in terms of these definitions, which are never compiled.
+
+// A cell's unmet demand, in ten-thousandths of an order.
+spec fn unmet_at(city: City, layers: Layers, cell: Cell) -> Int {
+  slot = city.layout.slot(cell) else return 0
+  max((layers.demand.get(slot) else 0) - (layers.supply.get(slot) else 0), 0)
+}
+
+// The advice has a spot at this cell, or a nearby one whose unmet demand reaches the bar.
+internal spec fn stays_or_moves(cell: Cell, bar: Int, advice: [Spot], settings: Settings) -> Bool {
+  any spot in advice {
+    spot.cell == cell
+      or (spot.unmet.units >= bar and spot.cell.distance(cell) < settings.separation)
+  }
+}
+
+// The advice is full, and has a spot that reaches the bar, as each of its new spots does.
+internal spec fn is_crowded_out(
+  bar: Int,
+  existing: [Spot],
+  advice: [Spot],
+  settings: Settings,
+) -> Bool {
+  advice.size == settings.max_spots
+    and (any spot in advice { spot.unmet.units >= bar })
+    and every spot in advice {
+      spot.unmet.units >= bar or existing.any(held => held.cell == spot.cell)
+    }
+}
+
+spec fn is_waiting(cell: Cell, queue: [Contender], city: City) -> Bool {
+  any waiting in queue {
+    waiting.is_existing and city.layout.cell(waiting.slot) == cell
+  }
+}
+
+spec fn outranks(spot: Spot, queue: [Contender]) -> Bool {
+  every waiting in queue { waiting.rank <= spot.unmet.units }
+}
+
+spec fn is_ranked(contender: Contender, city: City, layers: Layers, margin: CellOrders) -> Bool {
+  cell = city.layout.cell(contender.slot)
+  not city.has(cell)
+    or contender.rank
+      == unmet_at(city, layers, cell) + if contender.is_existing { max(margin.units, 1) } else { 0 }
 }

@@ -7,7 +7,7 @@ import ./heatmap
 import ./hex
 import ./problem
 import ./settings
-import ./spots { Chooser }
+import ./spots { Chooser, is_crowded_out, stays_or_moves }
 
 pub type Separation = settings.Separation
 
@@ -45,6 +45,20 @@ pub fn Planner.advise(
   claim if succeeds { result.size <= settings.max_spots }
   claim if succeeds {
     every spot in result { city.can_wait(spot.cell) }
+  }
+
+  claim if succeeds {
+    every spot in result { spot.unmet == @heatmap.unmet(spot.cell) }
+  }
+
+  // A spot that's still allowed only goes for one that's better by the margin.
+  claim if succeeds {
+    every held in existing {
+      bar = @heatmap.unmet(held.cell).units + max(settings.margin.units, 1)
+      not city.can_wait(held.cell)
+        or stays_or_moves(held.cell, bar, result, settings)
+        or is_crowded_out(bar, existing, result, settings)
+    }
   }
 
   // Some would have to go with nothing better in their place, which is for the caller to decide.

@@ -13,7 +13,9 @@ test "orders and couriers spread one cell in each pass" {
   expect row.map(cell => heatmap.demand(cell)) == [0, 1, 2, 1, 0, 0]
   expect row.map(cell => heatmap.supply(cell)) == [0, 0, 0.1875, 0.375, 0.1875, 0]
   expect row.map(cell => heatmap.unmet(cell)) == [0, 1, 1.8125, 0.625, 0, 0]
-  expect heatmap.unmet(at(-1, 4)) == 0
+
+  off_grid = at(-1, 4)
+  expect [heatmap.demand(off_grid), heatmap.supply(off_grid), heatmap.unmet(off_grid)] == [0, 0, 0]
 }
 
 test "orders only cross a river by its bridge" {

@@ -27,6 +27,10 @@ internal inline fn Layers.unmet(self, slot: Size) -> u32 {
 internal fn smooth_once(city: City, from: Layers, edit to: Layers) {
   require from.demand.size == city.flags.size, to.demand.size == city.flags.size
   require from.supply.size == city.flags.size, to.supply.size == city.flags.size
+  tested claim if has_closed_borders(city) {
+    total_inside(city, to.demand) == total_inside(city, from.demand)
+      and total_inside(city, to.supply) == total_inside(city, from.supply)
+  }
 
   smooth_slots(
     city.flags,
@@ -87,4 +91,24 @@ inline fn smoothed_row(flags: [u8], stride: Stride, values: [u32], start: Size) 
 // What a cell gets from one side: its neighbor's eighth, or its own back if the side is closed.
 inline fn eighth_from(flags: u8, is_open: u8, neighbor: u32, own: u32) -> u32 {
   (if (u32(flags) & u32(is_open)) != 0 { neighbor } else { own }) >> 3
+}
+
+// The claim above is written in terms of these definitions, which are never compiled.
+
+// No open boundary leads into or out of the list's borders. That's so in any city that a caller can
+// make.
+spec fn has_closed_borders(city: City) -> Bool {
+  border = city.layout.border()
+  stride = city.layout.stride()
+  every slot, flags in city.flags {
+    is_inside = border <= slot
+    room = city.flags.size - border - slot
+    ((flags & east_is_open) == 0 or (is_inside and 1 < room))
+      and ((flags & south_east_is_open) == 0 or (is_inside and stride < room))
+      and ((flags & south_west_is_open) == 0 or (is_inside and stride - 1 < room))
+  }
+}
+
+spec fn total_inside(city: City, values: [u32]) -> Int {
+  values[city.layout.border()..values.size - city.layout.border()].sum()
 }

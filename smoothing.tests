@@ -48,6 +48,7 @@ test "a cell gives an eighth to each open neighbor, and keeps the rest" {
 test "a pass gives the plain version's values" (seed: u32) {
   var rng = random.new(seed)
   twins = any_city(edit rng)
+  claim has_closed_borders(twins.real)
   before = any_layers(twins, edit rng)
   after = smoothed(twins.real, before, 1)
   expect by_cell(twins, after.demand) == twins.plain.smoothed(by_cell(twins, before.demand))

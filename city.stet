@@ -12,6 +12,8 @@ internal const waiting_is_allowed: u8 = 8
 
 pub type City { internal readonly layout: Layout, internal readonly flags: List<u8> }
   where flags.size == layout.slot_count()
+  // Nothing lifts a ban on waiting by accident.
+  claim every pub method except [allow_waiting] { @keeps_bans_of(old self) }
 
 // Makes a city with no barriers, in which couriers may wait anywhere.
 pub fn City.new(columns: Side, rows: Side) -> City {
@@ -50,6 +52,10 @@ pub fn City.forbid_waiting(edit self, cell: Cell) fails Problem {
 }
 
 pub fn City.allow_waiting(edit self, cell: Cell) fails Problem {
+  claim every other: Cell {
+    other == cell or @can_wait(other) == (old self).can_wait(other)
+  }
+
   @set_flag(@slot(cell), waiting_is_allowed, true)
 }
 
@@ -80,11 +86,17 @@ pub fn City.open(edit self, cell: Cell, direction: Direction) fails Problem {
 // say which cells are on one side of it.
 pub fn City.close_around(edit self, is_inside: fn(Cell) -> Bool) {
   for row in 0..@rows() {
+    invariant @keeps_bans_of(old self)
+
     for column in 0..@columns() {
+      invariant @keeps_bans_of(old self)
+
       cell = Cell { column, row }
       slot = @layout.slot(cell) else panic("the loops stay on the grid")
       cell_is_inside = is_inside(cell)
       for direction in onward {
+        invariant @keeps_bans_of(old self)
+
         neighbor = cell.neighbor(direction)
         if @has(neighbor) and is_inside(neighbor) != cell_is_inside {
           @set_flag(slot, boundary_bit(direction), false)
@@ -109,4 +121,10 @@ table boundary_bit(direction: Direction) -> u8 {
   :east or :west             => east_is_open
   :south_east or :north_west => south_east_is_open
   :south_west or :north_east => south_west_is_open
+}
+
+spec fn City.keeps_bans_of(self, earlier: City) -> Bool {
+  @layout == earlier.layout and every slot, flags in earlier.flags {
+    (flags & waiting_is_allowed) != 0 or (@flags[slot] & waiting_is_allowed) == 0
+  }
 }

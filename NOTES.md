@@ -17,3 +17,15 @@
 5. A new spot is a peak of unmet demand, and is never nearer to another spot than the separation.
 6. Two spots never ask for couriers for the same orders.
 7. The same orders and couriers never change the advice that they led to.
+
+## Other rules that a user would notice
+- A new spot has to be able to use at least half a courier. So a peak gets none if idle couriers
+  elsewhere in its area cover its orders, which is likelier the larger the separation is.
+- Among equally good cells, the first in reading order wins, from the north-west.
+- With a margin of 0, a cell still has to be strictly better to replace a spot.
+- One new spot may replace several nearby ones, if it's better than each by the margin.
+- If existing spots' areas overlap, the orders that they share go to the better spot.
+- An existing spot that's off the grid counts as forbidden, and is dropped. One that's listed twice
+  comes back once.
+- A cell that's listed twice in the orders has both counts.
+- The grid's rim is closed. Closing it again does nothing, and opening it fails with `:off_grid`.

@@ -1,3 +1,110 @@
 # waitspots
 
-A Stet package that tells couriers where to wait. SPEC.md says what it's for.
+A Stet package that tells food couriers where to wait. It smooths recent orders and idle couriers
+over a hexagonal grid, without crossing rivers or toll roads, and picks well-separated peaks of
+unmet demand. It says how many couriers each spot could use, and ignores tiny differences.
+
+Add it to a program with `stet add DIR local/waitspots`, where DIR is this folder.
+
+```stet
+import local/waitspots { Cell, City, OrderCount, Planner, Settings, Spot }
+
+fn main() {
+  var city = City.new(30, 20)
+  city.close_around(cell => cell.column < 15)  // A river, from north to south.
+  city.open(Cell { column: 14, row: 18 }, :east)  // A bridge.
+  city.forbid_waiting(Cell { column: 5, row: 5 })
+
+  orders = [
+    OrderCount { cell: Cell { column: 5, row: 5 }, count: 12 },
+    OrderCount { cell: Cell { column: 16, row: 4 }, count: 6 },
+  ]
+
+  couriers = [Cell { column: 14, row: 4 }, Cell { column: 6, row: 5 }]
+
+  // Keep the planner and the spots, and repeat this call as orders come in.
+  var planner = Planner.new(), spots = List<Spot>()
+  spots = planner.advise(city, orders, couriers, spots, Settings { max_spots: 10 })
+  for spot in spots { Console.print("{spot.cell} could use {spot.couriers} more couriers") }
+}
+```
+```text
+(15, 4) could use 6 more couriers
+(4, 5) could use 10 more couriers
+```
+
+The demo draws a lunch hour as a map: `stet run demo/main.stet`.
+
+## The city
+Cells are counted from the north-west corner, and odd rows lie half a cell to the east. A side may
+have up to 65,000 cells. Barriers run between cells, and a city can be changed between rounds.
+
+| Call | What it does |
+|-|-|
+| `close_around(is_inside)` | Closes every boundary of a region, which draws a river with no gaps |
+| `close(cell, direction)`, `open(cell, direction)` | Closes or opens one boundary, both ways |
+| `forbid_waiting(cell)`, `allow_waiting(cell)` | Bans or allows spots in a cell. Its orders still count |
+| `has(cell)`, `can_wait(cell)`, `is_open(cell, direction)` | Read the map |
+
+## The advice
+`advise` takes the spots that are in force, and returns the next ones, best first. Afterward,
+`planner.heatmap` has each cell's smoothed `demand`, `supply` and `unmet` demand, in orders.
+
+1. **Smoothing.** In each pass, a cell gives an eighth of what it has to each neighbor across an
+   open boundary. It counts in whole ten-thousandths of an order, so the totals stay exact.
+2. **Peaks.** A peak has unmet demand, allows waiting, and has no such open neighbor with more.
+3. **Spots.** The best peaks are taken, skipping any that's too short a ride from a spot or couldn't
+   use a courier. An existing spot only gives way to one that's better by the margin.
+4. **Couriers.** A spot's area is a ride of up to `(separation - 1) / 2` steps. It asks for the
+   area's demand less its supply, to the nearest courier. That number then stands until it's out by
+   more than three quarters of a courier.
+
+| Setting | Default | Meaning |
+|-|-|-|
+| `passes` | 4 | Each spreads orders and couriers one cell further |
+| `orders_per_courier` | 1 | How many recent orders one courier makes up for, such as 1.5 |
+| `max_spots` | 20 | The most spots to advise |
+| `separation` | 7 | The shortest ride from a new spot to any other, in steps |
+| `margin` | 0.25 | How much more unmet demand, in its own cell, it takes to replace a spot |
+
+At four passes, an order leaves about 0.08 in its own cell, so the default margin is about three
+orders. With more passes, lower the margin, and raise the separation so that a spot's area still
+holds most of the orders that made its peak.
+
+`advise` fails, and changes nothing, with `:off_grid(cell)` for an order or a courier outside the
+city, `:overfull(cell)` for over 429,496 orders in a cell or couriers for that many, and
+`:too_many_existing_spots` if it's given more than `max_spots`. After lowering that limit, pass
+`spots.first_items(max_spots)`.
+
+## Speed
+One round, on one core of an AMD EPYC, with four passes, an order for each cell and a courier for
+every two. To measure it, run `stet build bench/main.stet -o tmp/bench && tmp/bench`.
+
+| Cells, at 150 m each | Spots | AVX-512 | AVX2 |
+|-|-:|-:|-:|
+| 185 x 185, about Jakarta | 100 | 0.2 ms | 0.2 ms |
+| 570 x 570, about Greater Jakarta | 1,000 | 2.4 ms | 2.9 ms |
+| 2,000 x 2,000 | 10,000 | 67 ms | 76 ms |
+
+A city and its planner take about 24 bytes for each cell.
+
+## What's proved
+These hold whenever `advise` returns.
+- No spot is where waiting has been forbidden, and only `allow_waiting` lifts a ban.
+- There are never more spots than `max_spots`.
+- An existing spot that's still allowed stays, with two exceptions. Either a spot that's better by
+  the margin is nearer than the separation in a straight line, or the list is full, has a spot
+  that's better by the margin, and has no new spot that isn't. "Better" goes by the heatmap.
+- Rounding a shortfall is out by at most half a courier, or three quarters where a number was
+  already advised. Adding up the shortfall is only tested.
+
+## What's only tested
+- Smoothing keeps the exact totals, and nothing crosses a closed boundary.
+- New spots are the best peaks, and are the separation apart by the ride. A spot that's replaced by
+  a nearby one is near it by the ride too.
+- `advise` only fails for the reasons above.
+- No two spots ask for couriers for the same orders, and the same input never changes the advice.
+
+The tests compare each stage with a slow, plain version (plain.tests) on generated cities, check the
+rules directly (rules.tests), and run a city of a million cells. Indexes and sums that the compiler
+couldn't prove safe are checked at run time.

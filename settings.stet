@@ -23,7 +23,7 @@ pub data Settings {
   separation: Separation = 7,
 
   // How much more unmet demand a cell needs, after smoothing, to replace an existing spot. At four
-  // passes, one order adds about 0.09 to its own cell.
+  // passes, one order adds about 0.08 to its own cell.
   margin: CellOrders = 0.25,
 }
 

@@ -33,7 +33,7 @@ pub fn lunch_rush(side: Side) -> Rush {
   Rush { city: draw_city(side, edit rng), orders, couriers }
 }
 
-fn draw_city(side: Side, edit rng: random.Rng) -> City {
+pub fn draw_city(side: Side, edit rng: random.Rng) -> City {
   var city = City.new(side, side)
   city.close_around(cell => (cell.column + cell.row / 7 % 3) * (rivers + 1) / side % 2 == 0)
   city.close_around(cell => {
@@ -49,12 +49,12 @@ fn draw_city(side: Side, edit rng: random.Rng) -> City {
   city
 }
 
-fn any_cell(side: Side, edit rng: random.Rng) -> Cell {
+pub fn any_cell(side: Side, edit rng: random.Rng) -> Cell {
   Cell { column: rng.below(side), row: rng.below(side) }
 }
 
 // A cell within two rows and columns of another.
-fn near(cell: Cell, side: Side, edit rng: random.Rng) -> Cell {
+pub fn near(cell: Cell, side: Side, edit rng: random.Rng) -> Cell {
   Cell {
     column: (cell.column + rng.below(5) - 2).clamp(0, side - 1),
     row: (cell.row + rng.below(5) - 2).clamp(0, side - 1),

@@ -1,0 +1,57 @@
+// Times inputs that are unlike a usual round, so that tuning for one doesn't slow the others. It
+// prints what each asks for, so that two builds can be compared, and logs the times.
+
+import waitspots { City, OrderCount, Planner, Settings, Spot }
+import ./jakarta { Rush, lunch_rush }
+
+// With `keeps_spots`, each call is given the last one's spots.
+fn time_advice(title: Str, rush: Rush, settings: Settings, keeps_spots: Bool = true) {
+  var planner = Planner.new(), spots = List<Spot>(), times = List<Duration>()
+  for _ in 0..11 {
+    if not keeps_spots { spots.clear() }
+    start = Clock.monotonic()
+    spots = planner.advise(rush.city, rush.orders, rush.couriers, spots, settings)
+    times.push(Clock.monotonic() - start)
+  }
+
+  Console.print("{title}: {spots.size} spots for {spots.sum(spot => spot.couriers)} couriers")
+  Log.line("{title}: {times.sorted()[times.size / 2]}")
+}
+
+// The same orders and couriers, in a city that's 3 cells wide.
+fn in_corridor(rush: Rush) -> Rush {
+  var corridor = Rush { ..rush, city: City.new(3, 60_000) }
+  for edit order in corridor.orders {
+    (order.cell.column, order.cell.row) = (order.cell.column % 3, order.cell.row * 100)
+  }
+
+  for edit cell in corridor.couriers { (cell.column, cell.row) = (cell.column % 3, cell.row * 100) }
+  corridor
+}
+
+fn main() {
+  rush = lunch_rush(570)
+  usual = Settings { max_spots: 1000 }
+  time_advice("10 x 10", lunch_rush(10), Settings {})
+  time_advice("40 x 40", lunch_rush(40), Settings {})
+  time_advice("a corridor", in_corridor(rush), usual)
+  time_advice("no existing spots", rush, usual, keeps_spots: false)
+  time_advice("no orders", Rush { ..rush, orders: [] }, usual)
+  time_advice("no smoothing", rush, Settings { ..usual, passes: 0 })
+  time_advice("300 passes", rush, Settings { ..usual, passes: 300 })
+  time_advice("every peak", rush, Settings { max_spots: 1_000_000, separation: 1 })
+  time_advice("separation 41", rush, Settings { ..usual, separation: 41 })
+  time_advice("separation 201", rush, Settings { ..usual, separation: 201 })
+  time_advice("too many couriers", rush, Settings {
+    ..usual,
+    orders_per_courier: 7,
+    separation: 21,
+  })
+
+  heavy = rush.orders.map(order => OrderCount { ..order, count: order.count * 1000 })
+  time_advice("huge counts", Rush { ..rush, orders: heavy }, usual)
+
+  var maze = copy rush
+  maze.city.close_around(cell => (cell.column * 7 + cell.row * cell.row / 3) % 11 < 3)
+  time_advice("a maze", maze, usual)
+}

@@ -1,36 +1,37 @@
 // The map: which boundaries between cells are closed, and where waiting is forbidden.
 
-import ./hex { Cell, Direction, Layout, Side }
+import ./bitmap { Bitmap }
+import ./hex { Cell, Direction, Layout, Side, lanes }
 import ./problem { Problem }
 
-// The bits of a slot's flags. Each boundary is recorded only in the earlier of its two slots, so it
-// can't be open one way and closed the other. Padding has no flags, and the grid's rim is closed.
-internal const east_is_open: u8 = 1
-internal const south_east_is_open: u8 = 2
-internal const south_west_is_open: u8 = 4
-internal const waiting_is_allowed: u8 = 8
+// Each open boundary has one bit, so it can't be open one way and closed the other. The bit is at
+// the lesser row and the lesser column of its two cells. The grid's rim is closed.
+pub type City {
+  internal readonly layout: Layout,
 
-pub type City { internal readonly layout: Layout, internal readonly flags: List<u8> }
-  where flags.size == layout.slot_count()
+  // The boundaries between cells of the same row, and those between cells of the same column.
+  internal readonly across: Bitmap,
+  internal readonly down: Bitmap,
+
+  // The rest, which join a cell of an odd row to one of an even row that's a column further east.
+  internal readonly slanted: Bitmap,
+
+  // The cells where waiting is allowed.
+  internal readonly waiting: Bitmap,
+}
   // Nothing lifts a ban on waiting by accident.
   claim every pub method except [allow_waiting] { @keeps_bans_of(old self) }
 
 // Makes a city with no barriers, in which couriers may wait anywhere.
 pub fn City.new(columns: Side, rows: Side) -> City {
   layout = Layout { columns, rows }
-  var flags = List.filled(layout.slot_count(), u8(0))
-  for row in 0..rows {
-    for column in 0..columns {
-      cell = Cell { column, row }
-      slot = layout.slot(cell) else panic("the loops stay on the grid")
-      flags[slot] = waiting_is_allowed
-      for direction in onward {
-        if layout.has(cell.neighbor(direction)) { flags[slot] |= boundary_bit(direction) }
-      }
-    }
+  City {
+    layout,
+    across: Bitmap.filled(layout, columns - 1, rows),
+    down: Bitmap.filled(layout, columns, rows - 1),
+    slanted: Bitmap.filled(layout, columns - 1, rows - 1),
+    waiting: Bitmap.filled(layout, columns, rows),
   }
-
-  City { layout, flags }
 }
 
 pub fn City.columns(self) -> Side { @layout.columns }
@@ -40,15 +41,14 @@ pub fn City.rows(self) -> Side { @layout.rows }
 pub fn City.has(self, cell: Cell) -> Bool { @layout.has(cell) }
 
 // Whether a courier may wait in a cell. Nobody may wait off the grid.
-pub fn City.can_wait(self, cell: Cell) -> Bool {
-  @layout.slot(cell) is some(slot) and (@flags[slot] & waiting_is_allowed) != 0
-}
+pub fn City.can_wait(self, cell: Cell) -> Bool { @has(cell) and @waiting.has(cell) }
 
 // Keeps spots out of a cell. Its orders still count, and couriers can still ride through it.
 pub fn City.forbid_waiting(edit self, cell: Cell) fails Problem {
   claim not @can_wait(cell)
 
-  @set_flag(@slot(cell), waiting_is_allowed, false)
+  @check(cell)
+  @waiting.set(cell, false)
 }
 
 pub fn City.allow_waiting(edit self, cell: Cell) fails Problem {
@@ -56,75 +56,102 @@ pub fn City.allow_waiting(edit self, cell: Cell) fails Problem {
     other == cell or @can_wait(other) == (old self).can_wait(other)
   }
 
-  @set_flag(@slot(cell), waiting_is_allowed, true)
+  @check(cell)
+  @waiting.set(cell, true)
 }
 
 // Whether a courier can ride straight from a cell to its neighbor.
 pub fn City.is_open(self, cell: Cell, direction: Direction) -> Bool {
-  here = @layout.slot(cell) else return false
-  there = @layout.slot(cell.neighbor(direction)) else return false
-  (@flags[min(here, there)] & boundary_bit(direction)) != 0
+  if not @has(cell) { return false }
+  other = cell.neighbor(direction)
+  if not @has(other) { return false }
+  if other.row == cell.row { return @across.has(corner(cell, other)) }
+  if other.column == cell.column { return @down.has(corner(cell, other)) }
+  @slanted.has(corner(cell, other))
 }
 
 // Closes the boundary between a cell and its neighbor, both ways. The grid's rim is always closed.
 pub fn City.close(edit self, cell: Cell, direction: Direction) fails Problem {
   claim not @is_open(cell, direction)
 
-  here = @slot(cell)
-  there = @layout.slot(cell.neighbor(direction)) else return
-  @set_flag(min(here, there), boundary_bit(direction), false)
+  @check(cell)
+  other = cell.neighbor(direction)
+  if @has(other) { @set_boundary(cell, other, false) }
 }
 
 // Opens the boundary between a cell and its neighbor, both ways, as for a bridge.
 pub fn City.open(edit self, cell: Cell, direction: Direction) fails Problem {
-  here = @slot(cell)
-  there = @slot(cell.neighbor(direction))
-  @set_flag(min(here, there), boundary_bit(direction), true)
+  @check(cell)
+  other = cell.neighbor(direction)
+  @check(other)
+  @set_boundary(cell, other, true)
 }
 
 // Closes every boundary between a region and the rest of the city. To draw a river with no gaps,
 // say which cells are on one side of it.
 pub fn City.close_around(edit self, is_inside: fn(Cell) -> Bool) {
   for row in 0..@rows() {
-    invariant @keeps_bans_of(old self)
-
     for column in 0..@columns() {
-      invariant @keeps_bans_of(old self)
-
       cell = Cell { column, row }
-      slot = @layout.slot(cell) else panic("the loops stay on the grid")
       cell_is_inside = is_inside(cell)
       for direction in onward {
-        invariant @keeps_bans_of(old self)
-
         neighbor = cell.neighbor(direction)
         if @has(neighbor) and is_inside(neighbor) != cell_is_inside {
-          @set_flag(slot, boundary_bit(direction), false)
+          @set_boundary(cell, neighbor, false)
         }
       }
     }
   }
 }
 
-internal fn City.slot(self, cell: Cell) -> Size fails Problem {
-  @layout.slot(cell) else fail :off_grid(cell)
+// For each side of a tile's cells, a bit for each cell that's open on that side. The cells above
+// and below are in the same column. The slanted ones are `lean(row)` columns to the east.
+internal data Exits {
+  east: u32,
+  west: u32,
+  above: u32,
+  below: u32,
+  slanted_above: u32,
+  slanted_below: u32,
 }
 
-fn City.set_flag(edit self, slot: Size, bit: u8, is_set: Bool) {
-  @flags[slot] = if is_set { @flags[slot] | bit } else { @flags[slot] & ~bit }
+internal inline fn lean(row: Int) -> Int { 2 * (row & 1) - 1 }
+
+internal inline fn City.exits(self, tile: Int, row: Int) -> Exits {
+  column = tile * lanes
+  slanted_column = column + min(lean(row), 0)
+  Exits {
+    east: @across.word(tile, row),
+    west: @across.bits_from(column - 1, row),
+    above: @down.word(tile, row - 1),
+    below: @down.word(tile, row),
+    slanted_above: @slanted.bits_from(slanted_column, row - 1),
+    slanted_below: @slanted.bits_from(slanted_column, row),
+  }
 }
 
-// The directions that lead to a later slot.
+fn City.check(self, cell: Cell) fails Problem {
+  if not @has(cell) { fail :off_grid(cell) }
+}
+
+fn City.set_boundary(edit self, cell: Cell, other: Cell, is_open: Bool) {
+  if other.row == cell.row {
+    @across.set(corner(cell, other), is_open)
+  } else if other.column == cell.column {
+    @down.set(corner(cell, other), is_open)
+  } else {
+    @slanted.set(corner(cell, other), is_open)
+  }
+}
+
+// Where the bit for the boundary between two neighbors is.
+fn corner(cell: Cell, other: Cell) -> Cell {
+  Cell { column: min(cell.column, other.column), row: min(cell.row, other.row) }
+}
+
+// The directions that lead to a later cell in reading order.
 const onward: [Direction; 3] = [:east, :south_east, :south_west]
 
-table boundary_bit(direction: Direction) -> u8 {
-  :east or :west             => east_is_open
-  :south_east or :north_west => south_east_is_open
-  :south_west or :north_east => south_west_is_open
-}
-
 spec fn City.keeps_bans_of(self, earlier: City) -> Bool {
-  @layout == earlier.layout and every slot, flags in earlier.flags {
-    (flags & waiting_is_allowed) != 0 or (@flags[slot] & waiting_is_allowed) == 0
-  }
+  @layout == earlier.layout and every cell: Cell { earlier.can_wait(cell) or not @can_wait(cell) }
 }

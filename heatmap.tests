@@ -40,7 +40,7 @@ test "a cell can be filled to its limit" {
 test "bad input is refused, and leaves the last heatmap as it was" {
   var heatmap = Heatmap.new()
   heatmap.update(City.new(5, 5), [orders_at(1, 1, 9)], [at(2, 2)], Settings {})
-  before = copy heatmap.layers
+  before = copy heatmap.band
 
   city = City.new(3, 3)
   settings = Settings { orders_per_courier: 300_000 }
@@ -50,7 +50,7 @@ test "bad input is refused, and leaves the last heatmap as it was" {
   expect heatmap.update(city, [], [at(1, 1), at(1, 1)], settings) fails :overfull(_)
   too_many = [orders_at(0, 0, 429_496), orders_at(0, 0, 1)]
   expect heatmap.update(city, too_many, [], settings) fails :overfull(_)
-  expect heatmap.layers == before and heatmap.layout == Layout { columns: 5, rows: 5 }
+  expect heatmap.band == before and heatmap.layout == Layout { columns: 5, rows: 5 }
 }
 
 test "a heatmap has exact totals and the plain version's values, in city after city" (seed: u32) {

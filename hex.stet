@@ -29,50 +29,50 @@ pub fn Cell.distance(self, other: Cell) -> Int {
   (across.abs() + down.abs() + (across + down).abs()) / 2
 }
 
-// The vector loops handle this many cells at a time.
-pub const lanes = 16
+// The vector loops handle this many cells of a row at a time, which are called a tile.
+pub const lanes = 32
+
+pub type Lane = Int where 0 <= it < lanes
 
 // The limit keeps every slot's number within 32 bits.
 pub type Side = Int where 1 <= it <= 65_000
-pub type Stride = Int where 2 <= it <= 65_001
+pub type Tiles = Int where 1 <= it <= 2032
+pub type Stride = Int where lanes <= it <= 65_024
 
-// Gives each cell a slot in a flat list. The rows are placed so that, in odd and even rows alike, a
-// cell's neighbors are 1, stride - 1 and stride slots away on either side. A vector loop can then
-// run over the whole grid as one row. The slots that belong to no cell are padding.
+// Gives each cell a slot in a flat list, in reading order. Each row is padded to whole tiles.
 pub data Layout { columns: Side, rows: Side }
 
 pub fn Layout.has(self, cell: Cell) -> Bool {
   0 <= cell.column < @columns and 0 <= cell.row < @rows
 }
 
-pub fn Layout.stride(self) -> Stride { @columns + 1 }
+pub fn Layout.tiles(self) -> Tiles { (@columns + lanes - 1) / lanes }
 
-// The padding at each end of the list, which lets a loop read any cell's neighbors without a test.
-pub fn Layout.border(self) -> Size { Int(@stride()).round_up(lanes) }
+pub fn Layout.stride(self) -> Stride { @tiles() * lanes }
 
-// The size of the list. The part between its borders is a whole number of vectors.
-pub fn Layout.slot_count(self) -> Size {
-  2 * @border() + (@rows * @stride() - @rows / 2).round_up(lanes)
-}
+pub fn Layout.slot_count(self) -> Size { @rows * @stride() }
 
 pub fn Layout.slot(self, cell: Cell) -> Size? {
   claim (result is not none) == @has(cell)
   claim if result is some(slot) { @cell(slot) == cell }
 
   if not @has(cell) { return none }
-  @border() + cell.row * @stride() - cell.row / 2 + cell.column
+  cell.row * @stride() + cell.column
 }
 
 // The inverse of `slot`.
 pub fn Layout.cell(self, slot: Size) -> Cell {
   claim if @has(result) { @slot(result) == slot }
 
-  two_rows = 2 * @stride() - 1
-  even_row = (slot - @border()) / two_rows * 2
-  along = (slot - @border()) % two_rows
-  if along < @stride() {
-    Cell { column: along, row: even_row }
-  } else {
-    Cell { column: along - @stride(), row: even_row + 1 }
-  }
+  Cell { column: slot % @stride(), row: slot / @stride() }
+}
+
+// The rows from `start` up to, but not including, `end`.
+pub data Rows { start: Int, end: Int }
+
+pub fn Rows.has(self, row: Int) -> Bool { @start <= row < @end }
+
+// The grid's rows that are at most `steps` from some others.
+pub fn Layout.rows_near(self, rows: Rows, steps: Size) -> Rows {
+  Rows { start: max(rows.start - steps, 0), end: min(rows.end + steps, @rows) }
 }

@@ -22,19 +22,11 @@ test "the distance is the ride's length on open ground" {
 fn expect_sound_slot(layout: Layout, cell: Cell) {
   slot = layout.slot(cell) else panic("the cell is on the grid")
   expect layout.cell(slot) == cell
-  expect layout.border() <= slot < layout.slot_count() - layout.border()
-
-  stride = layout.stride()
-  offsets = [1, stride, stride - 1, -1, -stride, 1 - stride]
-  for direction in Direction.all {
-    if layout.slot(cell.neighbor(direction)) is some(other) {
-      expect other - slot == offsets[Int(direction)]
-    }
-  }
+  expect slot < layout.slot_count() and slot % lanes == cell.column % lanes
 }
 
-test "every cell has its own slot, with its neighbors at fixed offsets" {
-  layout = Layout { columns: each(1, 2, 3, 15, 16, 17), rows: each(1, 2, 3, 8) }
+test "every cell has its own slot, and every row begins a tile" {
+  layout = Layout { columns: each(1, 2, 3, 31, 32, 33), rows: each(1, 2, 3, 8) }
   for row in 0..layout.rows {
     for column in 0..layout.columns { expect_sound_slot(layout, Cell { column, row }) }
   }

@@ -5,74 +5,89 @@
 // edge.
 
 import masks
-import ./city { City, east_is_open, south_east_is_open, south_west_is_open, waiting_is_allowed }
-import ./hex { Stride, lanes }
-import ./smoothing { Layers }
+import ./bitmap { has_lane }
+import ./city { City, lean }
+import ./heatmap { Band }
+import ./hex { Cell, Lane, lanes }
 
-// A slot's height is its unmet demand, or 0 where waiting is forbidden.
-internal type PeakFinder { heights: List<u32> = [] }
-
-internal fn PeakFinder.new() -> PeakFinder { PeakFinder {} }
-
-// Returns the peaks' slots, in order.
-internal fn PeakFinder.find(edit self, city: City, layers: Layers) -> List<u32> {
-  require layers.demand.size == city.flags.size, layers.supply.size == city.flags.size
-
-  @heights.truncate(city.flags.size)
-  @heights.grow_to(city.flags.size, 0)
-  write_heights(city.flags, layers, edit @heights)
-  peak_slots(city.flags, city.layout.stride(), @heights)
-}
-
-simd fn write_heights(flags: [u8], layers: Layers, edit heights: [u32]) {
-  require layers.demand.size == flags.size, layers.supply.size == flags.size
-  require heights.size == flags.size
-
-  for slot in 0..flags.size {
-    heights[slot] = height_if(flags[slot], waiting_is_allowed, layers.unmet(slot))
+// Returns a band's peaks, in reading order.
+internal simd fn find_peaks(city: City, band: Band) -> List<Cell> {
+  // A cell's height is its unmet demand, or 0 where waiting is forbidden. Only three rows of them
+  // are kept, with an empty tile at each end.
+  size = city.layout.stride() + 2 * lanes
+  var heights = List.filled(3 * size, u32(0)), peaks = List<Cell>()
+  for row in band.rows.start - 1..band.rows.end + 1 {
+    first = band.demand.index(Cell { column: 0, row })
+    edit newest = heights.chunk((row + 3) % 3, size)
+    write_heights(city, row, band.demand.values[first..], band.supply.values[first..], edit newest)
+    if row > band.rows.start {
+      above = heights.chunk((row + 1) % 3, size)
+      middle = heights.chunk((row + 2) % 3, size)
+      add_peaks(city, row - 1, above, middle, heights.chunk(row % 3, size), edit peaks)
+    }
   }
+
+  peaks
 }
 
-simd fn peak_slots(flags: [u8], stride: Stride, heights: [u32]) -> List<u32> {
-  require heights.size == flags.size
+inline fn write_heights(city: City, row: Int, demand: [u32], supply: [u32], edit heights: [u32]) {
+  require demand.size >= city.layout.stride(), supply.size >= city.layout.stride()
+  require heights.size == city.layout.stride() + 2 * lanes
 
-  var slots = List<u32>(), start: Size = Int(stride).round_up(lanes)
-  while start + lanes + stride <= flags.size {
-    var found = u64(peak_mask(flags, stride, heights, start))
-    while found != 0 {
-      slots.push(u32(start + masks.first_set_bit(found)))
-      found = masks.clear_first_set_bit(found)
+  for tile in 0..city.layout.tiles() {
+    start = tile * lanes
+    waiting = city.waiting.word(tile, row)
+    var unmet = [u32(0); lanes]
+    for lane in 0..lanes {
+      excess = max(demand[start + lane], supply[start + lane]) - supply[start + lane]
+      unmet[lane] = height_if(waiting, lane, excess)
     }
 
-    start += lanes
+    for lane in 0..lanes { heights[lanes + start + lane] = unmet[lane] }
   }
-
-  slots
 }
 
-// Has a bit set for each peak in the vector that begins at `start`.
-inline fn peak_mask(flags: [u8], stride: Stride, heights: [u32], start: Size) -> u16 {
-  require heights.size == flags.size, stride <= start, start + lanes + stride <= flags.size
+inline fn add_peaks(
+  city: City,
+  row: Int,
+  above: [u32],
+  heights: [u32],
+  below: [u32],
+  edit peaks: List<Cell>,
+) {
+  require heights.size == city.layout.stride() + 2 * lanes
+  require above.size == heights.size, below.size == heights.size
 
-  // The height that each cell has to reach. It starts at 1, since a cell of height 0 is no peak.
-  var bar = [u32(1); lanes]
-  for lane in 0..lanes {
-    slot = start + lane
-    north_west = slot - stride
-    south_east = slot + stride
-    var most = bar[lane]
-    most = max(most, height_if(flags[slot], east_is_open, heights[slot + 1]))
-    most = max(most, height_if(flags[slot], south_east_is_open, heights[south_east]))
-    most = max(most, height_if(flags[slot], south_west_is_open, heights[south_east - 1]))
-    most = max(most, height_if(flags[slot - 1], east_is_open, heights[slot - 1]))
-    most = max(most, height_if(flags[north_west], south_east_is_open, heights[north_west]))
-    most = max(most, height_if(flags[north_west + 1], south_west_is_open, heights[north_west + 1]))
-    bar[lane] = most
+  for tile in 0..city.layout.tiles() {
+    start = lanes + tile * lanes
+    slanted = start + lean(row)
+    exits = city.exits(tile, row)
+
+    // The height that each cell has to reach. It starts at 1, since a cell of height 0 is no peak.
+    var bar = [u32(1); lanes]
+    for lane in 0..lanes {
+      var most = bar[lane]
+      most = raised(most, exits.east, lane, heights[start + lane + 1])
+      most = raised(most, exits.west, lane, heights[start + lane - 1])
+      most = raised(most, exits.above, lane, above[start + lane])
+      most = raised(most, exits.below, lane, below[start + lane])
+      most = raised(most, exits.slanted_above, lane, above[slanted + lane])
+      most = raised(most, exits.slanted_below, lane, below[slanted + lane])
+      bar[lane] = most
+    }
+
+    var found = u64(masks.bitmask_x32(lane => heights[start + lane] >= bar[lane]))
+    while found != 0 {
+      peaks.push(Cell { column: tile * lanes + masks.first_set_bit(found), row })
+      found = masks.clear_first_set_bit(found)
+    }
   }
-
-  masks.bitmask_x16(lane => heights[start + lane] >= bar[lane])
 }
 
-inline fn height_if(flags: u8, bit: u8, height: u32) -> u32 {
-  if (u32(flags) & u32(bit)) != 0 { height } else { 0 }
+inline fn height_if(word: u32, lane: Lane, height: u32) -> u32 {
+  if has_lane(word, lane) { height } else { 0 }
+}
+
+inline fn raised(bar: u32, open: u32, lane: Lane, neighbor: u32) -> u32 {
+  if has_lane(open, lane) { max(bar, neighbor) } else { bar }
 }

@@ -5,10 +5,10 @@ import ./settings { Settings }
 
 // Finds the peaks among the unsmoothed counts of a city's first row.
 fn peak_columns(city: City, counts: [Size]) -> List<Int> {
-  var heatmap = Heatmap.new(), finder = PeakFinder.new()
+  var heatmap = Heatmap.new()
   orders = List.filled_by(counts.size, i => OrderCount { cell: at(i, 0), count: counts[i] })
   heatmap.update(city, orders, [], Settings { passes: 0 })
-  finder.find(city, heatmap.layers).map(slot => city.layout.cell(slot).column)
+  find_peaks(city, heatmap.band).map(cell => cell.column)
 }
 
 test "a peak has unmet demand, and no higher neighbor" {
@@ -24,13 +24,13 @@ test "a neighbor doesn't count if it's across a closed boundary, or waiting is f
 }
 
 test "the peaks are the plain version's, in city after city" (seed: u32) {
-  var rng = random.new(seed), heatmap = Heatmap.new(), finder = PeakFinder.new()
+  var rng = random.new(seed), heatmap = Heatmap.new()
   for _ in 0..2 {
     twins = any_city(edit rng)
     scene = any_scene(twins, edit rng)
     settings = any_settings(edit rng)
     heatmap.update(twins.real, scene.orders, scene.couriers, settings)
-    peaks = finder.find(twins.real, heatmap.layers).map(slot => twins.real.layout.cell(slot))
+    peaks = find_peaks(twins.real, heatmap.band)
     expect peaks == twins.plain.peaks(twins.plain.heatmap(scene, settings))
   }
 }

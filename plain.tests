@@ -89,9 +89,11 @@ fn is_west_of(cell: Cell, line: Cell) -> Bool {
   cell.column < line.column + (cell.row - line.row) * (line.row % 3 - 1)
 }
 
-// Its rows are up to a little over one vector wide, so the vectors' ends fall all over the grid.
+// Some are over one or two vectors wide.
 pub fn any_city(edit rng: random.Rng) -> Twins {
-  var twins = Twins.new(1 + rng.below(19), 1 + rng.below(10))
+  columns =
+    [1 + rng.below(19), 1 + rng.below(19), 30 + rng.below(6), 62 + rng.below(5)][rng.below(4)]
+  var twins = Twins.new(columns, 1 + rng.below(if columns < 40 { 10 } else { 5 }))
   for _ in 0..rng.below(30) { twins.change_at_random(edit rng) }
   twins
 }

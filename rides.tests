@@ -2,7 +2,8 @@ import random
 import ./plain { any_city, at }
 
 fn RideFinder.within(edit self, city: City, start: Cell, steps: Size) -> List<Cell> {
-  @search(city, city.slot(start), steps)
+  @reset(city)
+  @search(city.layout.slot(start) else panic("it's on the grid"), steps)
   @found.map(slot => city.layout.cell(slot))
 }
 

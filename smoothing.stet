@@ -1,114 +1,116 @@
 // One pass of smoothing, in vector code.
 //
 // Each cell gives an eighth of its value, rounded down, to each neighbor across an open boundary,
-// and keeps the rest. What one cell gives is just what another gets, so rounding loses nothing.
+// and keeps the rest. So what flows across a boundary is the difference of two eighths. Each flow
+// is worked out once, added on one side and subtracted on the other, and rounding loses nothing.
 
-import ./city { City, east_is_open, south_east_is_open, south_west_is_open }
-import ./hex { Stride, lanes }
+import ./bitmap { Height, has_lane }
+import ./city { City }
+import ./hex { Lane, Rows, Tiles, lanes }
 
-// A value for each of a city's slots: the orders there, and the orders that the couriers there
-// could take. The two are smoothed together, so that each boundary is only looked up once.
-internal data Layers { demand: List<u32> = [], supply: List<u32> = [] }
+// The number of rows that are smoothed together. A group begins with an odd row.
+const group = 4
 
-// Makes every value 0, and reuses the lists' memory.
-internal fn Layers.reset(edit self, slot_count: Size) {
-  @demand.clear()
-  @demand.grow_to(slot_count, 0)
-  @supply.clear()
-  @supply.grow_to(slot_count, 0)
+// The rows that `smooth_rows` uses in order to get some rows right. The last is its scratch space.
+internal fn working_rows(rows: Rows) -> Rows {
+  Rows { start: (rows.start - 2) | 1, end: rows.end + group + 1 }
 }
 
-// How far demand outruns supply in a slot, or 0 if it doesn't.
-internal inline fn Layers.unmet(self, slot: Size) -> u32 {
-  max(@demand[slot], @supply[slot]) - @supply[slot]
-}
-
-// Writes the smoothed layers to `to`, apart from its borders, which it leaves alone.
-internal fn smooth_once(city: City, from: Layers, edit to: Layers) {
-  require from.demand.size == city.flags.size, to.demand.size == city.flags.size
-  require from.supply.size == city.flags.size, to.supply.size == city.flags.size
-  tested claim if has_closed_borders(city) {
-    total_inside(city, to.demand) == total_inside(city, from.demand)
-      and total_inside(city, to.supply) == total_inside(city, from.supply)
-  }
-
-  smooth_slots(
-    city.flags,
-    city.layout.stride(),
-    from.demand,
-    from.supply,
-    edit to.demand,
-    edit to.supply,
-  )
-}
-
-// A branch that skips the flags where all boundaries are open would seldom be taken, as a city with
-// a dozen rivers has one in most vectors.
-simd fn smooth_slots(
-  flags: [u8],
-  stride: Stride,
-  demand: [u32],
-  supply: [u32],
-  edit next_demand: [u32],
-  edit next_supply: [u32],
-) {
-  require demand.size == flags.size, next_demand.size == flags.size
-  require supply.size == flags.size, next_supply.size == flags.size
-
-  var start: Size = Int(stride).round_up(lanes)
-  while start + lanes + stride <= flags.size {
-    demand_row = smoothed_row(flags, stride, demand, start)
-    supply_row = smoothed_row(flags, stride, supply, start)
-    for lane in 0..lanes { next_demand[start + lane] = demand_row[lane] }
-    for lane in 0..lanes { next_supply[start + lane] = supply_row[lane] }
-    start += lanes
-  }
-}
-
-inline fn smoothed_row(flags: [u8], stride: Stride, values: [u32], start: Size) -> [u32; lanes] {
-  require values.size == flags.size, stride <= start, start + lanes + stride <= flags.size
-
-  var row = [u32(0); lanes]
-  for lane in 0..lanes {
-    slot = start + lane
-    own = values[slot]
-
-    // A cell gives six eighths away, and gets one from each side. The sum always fits, since it's
-    // at most the largest of the seven values with its low three bits set.
-    row[lane] = own
-      - 6 * (own >> 3)
-      + eighth_from(flags[slot], east_is_open, values[slot + 1], own)
-      + eighth_from(flags[slot], south_east_is_open, values[slot + stride], own)
-      + eighth_from(flags[slot], south_west_is_open, values[slot + stride - 1], own)
-      + eighth_from(flags[slot - 1], east_is_open, values[slot - 1], own)
-      + eighth_from(flags[slot - stride], south_east_is_open, values[slot - stride], own)
-      + eighth_from(flags[slot - stride + 1], south_west_is_open, values[slot - stride + 1], own)
-  }
-
-  row
-}
-
-// What a cell gets from one side: its neighbor's eighth, or its own back if the side is closed.
-inline fn eighth_from(flags: u8, is_open: u8, neighbor: u32, own: u32) -> u32 {
-  (if (u32(flags) & u32(is_open)) != 0 { neighbor } else { own }) >> 3
-}
-
-// The claim above is written in terms of these definitions, which are never compiled.
-
-// No open boundary leads into or out of the list's borders. That's so in any city that a caller can
-// make.
-spec fn has_closed_borders(city: City) -> Bool {
-  border = city.layout.border()
+// Smooths some rows in place. `values` begins with the row `top`, and has at least their working
+// rows. The rows just above and below have to be right beforehand, and are spoiled.
+internal simd fn smooth_rows(city: City, rows: Rows, top: Int, edit values: [u32]) {
   stride = city.layout.stride()
-  every slot, flags in city.flags {
-    is_inside = border <= slot
-    room = city.flags.size - border - slot
-    ((flags & east_is_open) == 0 or (is_inside and 1 < room))
-      and ((flags & south_east_is_open) == 0 or (is_inside and stride < room))
-      and ((flags & south_west_is_open) == 0 or (is_inside and stride - 1 < room))
+  scratch = values.size - stride
+  values[scratch..].fill(0)
+  for row in working_rows(rows).start..rows.end by group {
+    first_word = city.across.index(0, row)
+    smooth_group(
+      city.across.words[first_word..],
+      city.down.words[first_word..],
+      city.slanted.words[first_word..],
+      city.across.height,
+      city.layout.tiles(),
+      edit values[(row - top) * stride..scratch],
+      edit values[scratch..],
+    )
   }
 }
 
-spec fn total_inside(city: City, values: [u32]) -> Int {
-  values[city.layout.border()..values.size - city.layout.border()].sum()
+// Smooths the first four rows of `values`, and reads the fifth. `inflow` is what the first row gets
+// from the row above, and becomes what the fifth gets from the fourth.
+//
+// A flow may be negative, so the sums wrap. A cell's new value always fits, since it's at most the
+// largest of the seven values around it with its low three bits set.
+inline fn smooth_group(
+  across: [u32],
+  down: [u32],
+  slanted: [u32],
+  height: Height,
+  tiles: Tiles,
+  edit values: [u32],
+  edit inflow: [u32],
+) {
+  require values.size >= (group + 1) * lanes * tiles, inflow.size == lanes * tiles
+  require across.size >= (tiles - 1) * height + group
+  require down.size == across.size, slanted.size == across.size
+
+  stride = lanes * tiles
+  var last_taken = [[u32(0); lanes]; group]
+  for tile in 0..tiles {
+    start = tile * lanes
+
+    // The eighths of the tile's cells, and of the cells one column to their east.
+    var own = [[u32(0); lanes]; group + 1], east = [[u32(0); lanes]; group]
+    for row in 0..group + 1 {
+      for lane in 0..lanes { own[row][lane] = values[row * stride + start + lane] >> 3 }
+    }
+
+    for row in 0..group {
+      for lane in 0..lanes {
+        east[row][lane] = values[row * stride + start + lane + 1] >> 3
+      }
+    }
+
+    var from_above = [u32(0); lanes], taken_by_above = [u32(0); lanes]
+    for lane in 0..lanes { from_above[lane] = inflow[start + lane] }
+    for row in 0..group {
+      word = tile * height + row
+      (across_word, down_word, slanted_word) = (across[word], down[word], slanted[word])
+
+      // `taken` is what flows out of the cells one column to the east, which is subtracted last.
+      var sum = [u32(0); lanes], taken = [u32(0); lanes]
+      for lane in 0..lanes {
+        from_east = flow(across_word, lane, east[row][lane], own[row][lane])
+        to_below = flow(down_word, lane, own[row][lane], own[row + 1][lane])
+        value = values[row * stride + start + lane] +% from_east -% to_below +% from_above[lane]
+        if row % 2 == 0 {
+          from_slant = flow(slanted_word, lane, east[row + 1][lane], own[row][lane])
+          (sum[lane], taken[lane]) = (value +% from_slant, from_east)
+          (from_above[lane], taken_by_above[lane]) = (to_below, from_slant)
+        } else {
+          to_slant = flow(slanted_word, lane, east[row][lane], own[row + 1][lane])
+          (sum[lane], taken[lane]) = (value, from_east +% to_slant +% taken_by_above[lane])
+          from_above[lane] = to_below +% to_slant
+        }
+      }
+
+      var lost = [u32(0); lanes]
+      for lane in 0..lanes {
+        lost[lane] = if lane == 0 { last_taken[row][lanes - 1] } else { taken[lane - 1] }
+      }
+
+      for lane in 0..lanes {
+        values[row * stride + start + lane] = sum[lane] -% lost[lane]
+      }
+
+      last_taken[row] = taken
+    }
+
+    for lane in 0..lanes { inflow[start + lane] = from_above[lane] }
+  }
+}
+
+// What crosses a boundary from one cell to another, given their eighths.
+inline fn flow(open: u32, lane: Lane, from: u32, to: u32) -> u32 {
+  if has_lane(open, lane) { from -% to } else { 0 }
 }

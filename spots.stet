@@ -4,11 +4,11 @@
 // whatever crowds one out, by being near it or by filling the list, is better by the margin.
 
 import ./city { City }
+import ./heatmap { Heatmap }
 import ./hex { Cell }
-import ./peaks { PeakFinder }
+import ./peaks { find_peaks }
 import ./rides { RideFinder }
 import ./settings { CellOrders, CourierLoad, Orders, Settings }
-import ./smoothing { Layers }
 
 pub data Spot {
   cell: Cell,
@@ -26,55 +26,52 @@ data Contender { rank: Int, slot: u32, is_existing: Bool }
 
 // Working memory, which is kept from one call to the next only to save allocating it.
 internal type Chooser {
-  peaks: PeakFinder,
   rides: RideFinder,
   is_near_spot: List<Bool> = [],
   is_served: List<Bool> = [],
 }
 
-internal fn Chooser.new() -> Chooser {
-  Chooser { peaks: PeakFinder.new(), rides: RideFinder.new() }
-}
+internal fn Chooser.new() -> Chooser { Chooser { rides: RideFinder.new() } }
 
 // Returns the spots, best first.
 internal fn Chooser.choose(
   edit self,
   city: City,
-  layers: Layers,
+  heatmap: Heatmap,
   existing: [Spot],
   settings: Settings,
 ) -> List<Spot> {
-  require layers.demand.size == city.flags.size, layers.supply.size == city.flags.size
   require existing.size <= settings.max_spots
   claim result.size <= settings.max_spots
   claim every spot in result { city.can_wait(spot.cell) }
-  claim every spot in result { spot.unmet.units == unmet_at(city, layers, spot.cell) }
+  claim every spot in result { spot.unmet.units == heatmap.unmet(spot.cell).units }
   claim every held in existing {
-    bar = unmet_at(city, layers, held.cell) + max(settings.margin.units, 1)
+    bar = heatmap.unmet(held.cell).units + max(settings.margin.units, 1)
     not city.can_wait(held.cell)
       or stays_or_moves(held.cell, bar, result, settings)
       or is_crowded_out(bar, existing, result, settings)
   }
 
-  set_all_false(edit @is_near_spot, city.flags.size)
-  set_all_false(edit @is_served, city.flags.size)
+  @rides.reset(city)
+  set_all_false(edit @is_near_spot, city.layout.slot_count())
+  set_all_false(edit @is_served, city.layout.slot_count())
   advised = Map.of(existing, spot => (spot.cell, spot.couriers))
 
   // A heap saves sorting the many peaks that are never reached.
-  var queue = Heap.of(@contenders(city, layers, advised.keys(), settings.margin), goes_before)
+  var queue = Heap.of(contenders(city, heatmap, advised.keys(), settings.margin), goes_before)
   var spots = List<Spot>()
   while spots.size < settings.max_spots {
     invariant is_heap(queue.items(), goes_before)
-    invariant every waiting in queue.items() { is_ranked(waiting, city, layers, settings.margin) }
+    invariant every waiting in queue.items() { is_ranked(waiting, city, heatmap, settings.margin) }
     invariant every waiting in queue.items() {
       not waiting.is_existing or advised.has(city.layout.cell(waiting.slot))
     }
 
-    invariant every spot in spots { spot.unmet.units == unmet_at(city, layers, spot.cell) }
+    invariant every spot in spots { spot.unmet.units == heatmap.unmet(spot.cell).units }
 
     // Each existing spot has been dealt with fairly, or is still in the queue.
     invariant every held in existing {
-      bar = unmet_at(city, layers, held.cell) + max(settings.margin.units, 1)
+      bar = heatmap.unmet(held.cell).units + max(settings.margin.units, 1)
       not city.can_wait(held.cell)
         or stays_or_moves(held.cell, bar, spots, settings)
         or is_waiting(held.cell, queue.items(), city)
@@ -92,20 +89,21 @@ internal fn Chooser.choose(
 
     // An existing spot can also be near one that isn't better, if the city or settings have
     // changed.
-    unmet = Orders.units(layers.unmet(slot))
+    unmet = heatmap.unmet(cell)
     if @is_near_spot[slot] {
       if not contender.is_existing or @has_better_near(city, slot, unmet, spots, settings) {
         continue
       }
     }
 
-    @rides.search(city, slot, settings.reach())
-    couriers = couriers_for(@shortfall(layers), settings.orders_per_courier, advised.get(cell))
+    @rides.search(slot, settings.reach())
+    couriers =
+      couriers_for(@shortfall(city, heatmap), settings.orders_per_courier, advised.get(cell))
     if couriers == 0 and not contender.is_existing { continue }
 
     spots.push(Spot { cell, couriers, unmet })
     for served in @rides.found { @is_served[served] = true }
-    @rides.search(city, slot, settings.separation - 1)
+    @rides.search(slot, settings.separation - 1)
     for near in @rides.found { @is_near_spot[near] = true }
   }
 
@@ -137,42 +135,44 @@ fn Chooser.has_better_near(
   })
 
   if rivals.is_empty() { return false }
-  @rides.search(city, slot, settings.separation - 1)
-  rivals.any(rival => @rides.has(city, rival.cell))
+  @rides.search(slot, settings.separation - 1)
+  rivals.any(rival => @rides.has(rival.cell))
 }
 
 // Lists the peaks, and the existing spots that are on the grid.
-fn Chooser.contenders(
-  edit self,
+fn contenders(
   city: City,
-  layers: Layers,
+  heatmap: Heatmap,
   existing: [Cell],
   margin: CellOrders,
 ) -> List<Contender> {
-  require layers.demand.size == city.flags.size, layers.supply.size == city.flags.size
-  claim every contender in result { is_ranked(contender, city, layers, margin) }
+  claim every contender in result { is_ranked(contender, city, heatmap, margin) }
   claim result.count(contender => contender.is_existing) <= existing.size
   claim every cell in existing { not city.has(cell) or is_waiting(cell, result, city) }
   claim every contender in result {
     not contender.is_existing or existing.has(city.layout.cell(contender.slot))
   }
 
-  var contenders = @peaks.find(city, layers)
-    .map(slot => Contender { rank: layers.unmet(slot), slot, is_existing: false })
+  var found = find_peaks(city, heatmap.band).map(cell => {
+    slot = city.layout.slot(cell) else panic("a peak is on the grid")
+    Contender { rank: heatmap.unmet(cell).units, slot: u32(slot), is_existing: false }
+  })
+
   for cell in existing {
     if city.layout.slot(cell) is some(slot) {
-      rank = Int(layers.unmet(slot)) + head_start(margin)
-      contenders.push(Contender { rank, slot: u32(slot), is_existing: true })
+      rank = heatmap.unmet(cell).units + head_start(margin)
+      found.push(Contender { rank, slot: u32(slot), is_existing: true })
     }
   }
 
-  contenders
+  found
 }
 
 // Demand less supply in the area that was last searched, apart from what another spot serves.
-fn Chooser.shortfall(self, layers: Layers) -> Int {
+fn Chooser.shortfall(self, city: City, heatmap: Heatmap) -> Int {
   @rides.found.sum(slot => {
-    if @is_served[slot] { 0 } else { Int(layers.demand[slot]) - layers.supply[slot] }
+    cell = city.layout.cell(slot)
+    if @is_served[slot] { 0 } else { (heatmap.demand(cell) - heatmap.supply(cell)).units }
   })
 }
 
@@ -217,12 +217,6 @@ fn set_all_false(edit marks: List<Bool>, size: Size) {
 
 // The claims above are written in terms of these definitions, which are never compiled.
 
-// A cell's unmet demand, in ten-thousandths of an order.
-spec fn unmet_at(city: City, layers: Layers, cell: Cell) -> Int {
-  slot = city.layout.slot(cell) else return 0
-  max((layers.demand.get(slot) else 0) - (layers.supply.get(slot) else 0), 0)
-}
-
 // The advice has a spot at this cell, or a nearby one whose unmet demand reaches the bar.
 internal spec fn stays_or_moves(cell: Cell, bar: Int, advice: [Spot], settings: Settings) -> Bool {
   any spot in advice {
@@ -255,9 +249,9 @@ spec fn outranks(spot: Spot, queue: [Contender]) -> Bool {
   every waiting in queue { waiting.rank <= spot.unmet.units }
 }
 
-spec fn is_ranked(contender: Contender, city: City, layers: Layers, margin: CellOrders) -> Bool {
+spec fn is_ranked(contender: Contender, city: City, heatmap: Heatmap, margin: CellOrders) -> Bool {
   cell = city.layout.cell(contender.slot)
   not city.has(cell)
     or contender.rank
-      == unmet_at(city, layers, cell) + if contender.is_existing { max(margin.units, 1) } else { 0 }
+      == heatmap.unmet(cell).units + if contender.is_existing { max(margin.units, 1) } else { 0 }
 }

@@ -65,5 +65,5 @@ pub fn Planner.advise(
   if existing.size > settings.max_spots { fail :too_many_existing_spots }
 
   @heatmap.update(city, orders, couriers, settings)
-  @chooser.choose(city, @heatmap.layers, existing, settings)
+  @chooser.choose(city, @heatmap, existing, settings)
 }

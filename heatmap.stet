@@ -28,12 +28,11 @@ internal fn Band.unmet(self, cell: Cell) -> u32 {
   max(@demand.get(cell), supply) - supply
 }
 
-// Each update writes `spare`, and swaps the two.
-pub type Heatmap { layout: Layout, internal readonly band: Band, spare: Band }
+pub type Heatmap { layout: Layout, internal readonly band: Band }
 
 internal fn Heatmap.new() -> Heatmap {
   layout = Layout { columns: 1, rows: 1 }
-  Heatmap { layout, band: Band.new(layout), spare: Band.new(layout) }
+  Heatmap { layout, band: Band.new(layout) }
 }
 
 // A cell's share of the orders. It's 0 off the grid.
@@ -66,30 +65,44 @@ internal fn Heatmap.update(
         == couriers.size * settings.orders_per_courier.units
   }
 
-  // The counts go in the spare band, so that a failure leaves the last heatmap as it was.
-  rows = Rows { start: 0, end: city.rows() }
-  @spare.rows = rows
-  @spare.demand.reset(city.layout, rows)
-  @spare.supply.reset(city.layout, rows)
-  for order in orders {
-    units = order.count.checked_mul(units_per_order) else fail :overfull(order.cell)
-    add_units(edit @spare.demand, city, order.cell, units)
-  }
+  // This comes first, so that a failure leaves the last heatmap as it was.
+  load = u32(settings.orders_per_courier.units)
+  check_input(city.layout, orders, couriers, load)
 
-  for cell in couriers {
-    add_units(edit @spare.supply, city, cell, settings.orders_per_courier.units)
-  }
-
-  swap(edit @band, edit @spare)
   @layout = city.layout
+  rows = Rows { start: 0, end: city.rows() }
+  @band.rows = rows
+  @band.demand.reset(@layout, rows)
+  for order in orders {
+    @band.demand.add(checked_slot(@layout, order.cell), u32(order.count * units_per_order))
+  }
+
   @band.demand.smooth(city, rows, settings.passes)
+  @band.supply.reset(@layout, rows)
+  for cell in couriers { @band.supply.add(checked_slot(@layout, cell), load) }
   @band.supply.smooth(city, rows, settings.passes)
 }
 
-inline fn add_units(edit layer: Layer, city: City, cell: Cell, units: Int) fails Problem {
-  slot = city.layout.slot(cell) else fail :off_grid(cell)
-  if units > u32.max_value() - layer.get(cell) { fail :overfull(cell) }
-  layer.add(slot, u32(units))
+// Fails for the first order or courier that's off the grid, or that overfills its cell.
+fn check_input(layout: Layout, orders: [OrderCount], couriers: [Cell], load: u32) fails Problem {
+  var totals = List.filled(layout.slot_count(), u32(0))
+  for order in orders {
+    units = order.count.checked_mul(units_per_order) else fail :overfull(order.cell)
+    add_units(edit totals, layout, order.cell, units)
+  }
+
+  totals.fill(0)
+  for cell in couriers { add_units(edit totals, layout, cell, load) }
+}
+
+inline fn add_units(edit totals: [u32], layout: Layout, cell: Cell, units: Int) fails Problem {
+  slot = checked_slot(layout, cell)
+  if units > u32.max_value() - totals[slot] { fail :overfull(cell) }
+  totals[slot] += u32(units)
+}
+
+inline fn checked_slot(layout: Layout, cell: Cell) -> Size fails Problem {
+  layout.slot(cell) else fail :off_grid(cell)
 }
 
 spec fn total(city: City, value: fn(Cell) -> Int) -> Int {

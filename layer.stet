@@ -1,14 +1,30 @@
 // The orders in some rows of a city, or the orders that the couriers there could take.
+//
+// A value needs 32 bits, but 16 hold over six orders, which is enough for nearly every cell, and
+// are smoothed twice as fast. So a layer starts narrow, and lists what doesn't fit as spills. A
+// spill divides by 8 exactly, so it can be spread by itself without changing how the rest is
+// rounded. A layer is widened if it has many spills, or has any left after the last pass.
 
-import ./city { City }
+import hint
+import ./bitmap { has_lane }
+import ./city { City, lean }
 import ./hex { Cell, Layout, Rows, Stride, lanes }
 import ./smoothing { smooth_rows, working_rows }
 
+// A multiple of 65,536 that's missing from one of the narrow values.
+data Spill { index: u32, units: u32 }
+
+// Spreading a spill takes about as long as narrow values save on this many slots.
+const slots_per_spill = 128
+
 // The values are in ten-thousandths of an order, in the order of their slots from the row `top` on.
+// They're in `wide` if it has any, and otherwise in `narrow`.
 internal type Layer {
   top: Int = 0,
   stride: Stride = lanes,
-  internal readonly values: List<u32> = [],
+  internal readonly narrow: List<u16> = [],
+  internal readonly wide: List<u32> = [],
+  spills: List<Spill> = [],
 }
 
 internal fn Layer.new() -> Layer { Layer {} }
@@ -17,24 +33,92 @@ internal fn Layer.new() -> Layer { Layer {} }
 internal fn Layer.reset(edit self, layout: Layout, rows: Rows) {
   stored = working_rows(rows)
   (@top, @stride) = (stored.start, layout.stride())
-  @values.clear()
-  @values.grow_to((stored.end - stored.start) * @stride, 0)
+  size = (stored.end - stored.start) * @stride
+  @narrow.clear()
+  @narrow.reserve_exact(size)
+  @narrow.grow_to(size, 0)
+  @wide.clear()
+  @spills.clear()
 }
+
+internal inline fn Layer.is_wide(self) -> Bool { not @wide.is_empty() }
 
 internal inline fn Layer.index(self, cell: Cell) -> Int {
   (cell.row - @top) * @stride + cell.column
 }
 
-internal fn Layer.get(self, cell: Cell) -> u32 { @values[@index(cell)] }
+// This leaves out any spills, so it's for a layer that has been smoothed.
+internal inline fn Layer.get(self, cell: Cell) -> u32 {
+  if @is_wide() { @wide[@index(cell)] } else { @narrow[@index(cell)] }
+}
 
-// The sum has to fit in 32 bits.
+// Adds to a slot, before the layer is smoothed. The sum has to fit in 32 bits.
 internal inline fn Layer.add(edit self, slot: Size, units: u32) {
-  @values[slot - @top * @stride] += units
+  add_narrow(edit @narrow, edit @spills, slot - @top * @stride, units)
 }
 
 // Leaves `rows` smoothed. The layer has to have every row that's within `passes` of them.
 internal fn Layer.smooth(edit self, city: City, rows: Rows, passes: Size) {
   for passes_left in reverse 0..passes {
-    smooth_rows(city, city.layout.rows_near(rows, passes_left), @top, edit @values)
+    if @spills.size > @narrow.size / slots_per_spill { @widen() }
+    needed = city.layout.rows_near(rows, passes_left)
+    if @is_wide() {
+      smooth_rows(city, needed, @top, edit @wide)
+    } else {
+      smooth_rows(city, needed, @top, edit @narrow)
+      @spread_spills(city, city.layout.rows_near(needed, 1))
+    }
+  }
+
+  if not @spills.is_empty() { @widen() }
+}
+
+// Does for the spills in some rows what a pass has done for the rest, and drops any others.
+fn Layer.spread_spills(edit self, city: City, rows: Rows) {
+  count = @spills.size
+  for number in 0..count {
+    spill = @spills[number]
+    index = Int(spill.index)
+    cell = Cell { column: index % @stride, row: @top + index / @stride }
+    if not rows.has(cell.row) { continue }
+
+    exits = city.exits(cell.column / lanes, cell.row)
+    slanted = lean(cell.row)
+    sides = [
+      (exits.east, 1),
+      (exits.west, -1),
+      (exits.above, -@stride),
+      (exits.below, @stride),
+      (exits.slanted_above, slanted - @stride),
+      (exits.slanted_below, slanted + @stride),
+    ]
+
+    var kept = spill.units
+    for (open, offset) in sides {
+      if has_lane(open, cell.column % lanes) {
+        add_narrow(edit @narrow, edit @spills, index + offset, spill.units / 8)
+        kept -= spill.units / 8
+      }
+    }
+
+    add_narrow(edit @narrow, edit @spills, index, kept)
+  }
+
+  @spills.remove_range(0, count)
+}
+
+simd fn Layer.widen(edit self) {
+  @wide.reserve_exact(@narrow.size)
+  for value in @narrow { @wide.push(value) }
+  for spill in @spills { @wide[spill.index] += spill.units }
+  @spills.clear()
+}
+
+inline fn add_narrow(edit narrow: [u16], edit spills: List<Spill>, index: Int, units: u32) {
+  sum = Int(narrow[index]) + units
+  narrow[index] = u16.wrap(sum)
+  if sum > u16.max_value() {
+    hint.cold_path()
+    spills.push(Spill { index: u32(index), units: u32(sum >> 16 << 16) })
   }
 }

@@ -15,12 +15,19 @@ fn smoothed(city: City, values: Map<Cell, Int>, passes: Int) -> Map<Cell, Int> {
 }
 
 // Favors the values at which rounding or overflow could go wrong.
-fn any_value(edit rng: random.Rng) -> Int {
-  [0, rng.below(17), rng.below(1 << 32), (1 << 32) - 1 - rng.below(9)][rng.below(4)]
+fn any_value(bits: Int, edit rng: random.Rng) -> Int {
+  [0, rng.below(17), rng.below(1 << bits), (1 << bits) - 1 - rng.below(9)][rng.below(4)]
 }
 
+// The values may all be narrow, have a few spills, or need a wide layer.
 fn any_values(twins: Twins, edit rng: random.Rng) -> Map<Cell, Int> {
-  Map.of(twins.plain.cells(), cell => (cell, any_value(edit rng)))
+  bits = [12, 16, 16, 32][rng.below(4)]
+  var values = Map.of(twins.plain.cells(), cell => (cell, any_value(bits, edit rng)))
+  for _ in 0..rng.below(4) {
+    values[twins.any_cell(edit rng)] = any_value([17, 19, 32][rng.below(3)], edit rng)
+  }
+
+  values
 }
 
 test "a cell gives an eighth to each open neighbor, and keeps the rest" {
@@ -32,11 +39,15 @@ test "a cell gives an eighth to each open neighbor, and keeps the rest" {
   expect rows.map(row => row.join(" ")) == ["0 10 10", "0 37 10", "0 10 10"]
 }
 
-test "a pass gives the plain version's values" (seed: u32) {
+test "each pass gives the plain version's values" (seed: u32) {
   var rng = random.new(seed)
   twins = any_city(edit rng)
   before = any_values(twins, edit rng)
-  expect smoothed(twins.real, before, 1) == twins.plain.smoothed(before)
+  var expected = copy before
+  for passes in 0..4 {
+    expect smoothed(twins.real, before, passes) == expected
+    expected = twins.plain.smoothed(expected)
+  }
 }
 
 test "each side of a closed boundary keeps its exact total" (seed: u32) {
@@ -54,4 +65,15 @@ test "a city of full cells doesn't overflow" {
   twins = Twins.new(40, 5)
   full = Map.of(twins.plain.cells(), cell => (cell, 0xffff_ffff))
   expect smoothed(twins.real, full, 3) == full
+}
+
+test "a layer stays narrow if its spills have spread out by the last pass" {
+  city = City.new(9, 9)
+  rows = Rows { start: 0, end: 9 }
+  (passes, is_wide, middle) = each((0, true, 320_000), (1, true, 80_000), (2, false, 50_000))
+  var layer = Layer.new()
+  layer.reset(city.layout, rows)
+  layer.add(4 * lanes + 4, 320_000)
+  layer.smooth(city, rows, passes)
+  expect layer.is_wide() == is_wide and layer.get(at(4, 4)) == middle
 }

@@ -9,17 +9,36 @@ import ./bitmap { has_lane }
 import ./city { City, lean }
 import ./heatmap { Band }
 import ./hex { Cell, Lane, lanes }
+import ./width { Width }
 
 // Returns a band's peaks, in reading order.
-internal simd fn find_peaks(city: City, band: Band) -> List<Cell> {
+internal fn find_peaks(city: City, band: Band) -> List<Cell> {
+  demand = band.demand
+  supply = band.supply
+  match (demand.is_wide(), supply.is_wide()) {
+    (false, false) => scan(city, band, demand.narrow, supply.narrow)
+    (false, true) => scan(city, band, demand.narrow, supply.wide)
+    (true, false) => scan(city, band, demand.wide, supply.narrow)
+    (true, true) => scan(city, band, demand.wide, supply.wide)
+  }
+}
+
+simd fn scan<D: Width + Number, S: Width + Number>(
+  city: City,
+  band: Band,
+  demand: [D],
+  supply: [S],
+) -> List<Cell> {
+  zero: D = 0
+
   // A cell's height is its unmet demand, or 0 where waiting is forbidden. Only three rows of them
   // are kept, with an empty tile at each end.
   size = city.layout.stride() + 2 * lanes
-  var heights = List.filled(3 * size, u32(0)), peaks = List<Cell>()
+  var heights = List.filled(3 * size, zero), peaks = List<Cell>()
   for row in band.rows.start - 1..band.rows.end + 1 {
     first = band.demand.index(Cell { column: 0, row })
     edit newest = heights.chunk((row + 3) % 3, size)
-    write_heights(city, row, band.demand.values[first..], band.supply.values[first..], edit newest)
+    write_heights(city, row, demand[first..], supply[first..], edit newest)
     if row > band.rows.start {
       above = heights.chunk((row + 1) % 3, size)
       middle = heights.chunk((row + 2) % 3, size)
@@ -30,29 +49,35 @@ internal simd fn find_peaks(city: City, band: Band) -> List<Cell> {
   peaks
 }
 
-inline fn write_heights(city: City, row: Int, demand: [u32], supply: [u32], edit heights: [u32]) {
+inline fn write_heights<D: Width + Number, S: Width + Number>(
+  city: City,
+  row: Int,
+  demand: [D],
+  supply: [S],
+  edit heights: [D],
+) {
   require demand.size >= city.layout.stride(), supply.size >= city.layout.stride()
   require heights.size == city.layout.stride() + 2 * lanes
 
   for tile in 0..city.layout.tiles() {
     start = tile * lanes
     waiting = city.waiting.word(tile, row)
-    var unmet = [u32(0); lanes]
+    var unmet: [D; lanes] = [0; lanes]
     for lane in 0..lanes {
-      excess = max(demand[start + lane], supply[start + lane]) - supply[start + lane]
-      unmet[lane] = height_if(waiting, lane, excess)
+      met = min(demand[start + lane], D.nearest(supply[start + lane].widened()))
+      unmet[lane] = if has_lane(waiting, lane) { demand[start + lane].minus(met) } else { 0 }
     }
 
     for lane in 0..lanes { heights[lanes + start + lane] = unmet[lane] }
   }
 }
 
-inline fn add_peaks(
+inline fn add_peaks<T: Width + Number>(
   city: City,
   row: Int,
-  above: [u32],
-  heights: [u32],
-  below: [u32],
+  above: [T],
+  heights: [T],
+  below: [T],
   edit peaks: List<Cell>,
 ) {
   require heights.size == city.layout.stride() + 2 * lanes
@@ -64,7 +89,7 @@ inline fn add_peaks(
     exits = city.exits(tile, row)
 
     // The height that each cell has to reach. It starts at 1, since a cell of height 0 is no peak.
-    var bar = [u32(1); lanes]
+    var bar = [T.nearest(1); lanes]
     for lane in 0..lanes {
       var most = bar[lane]
       most = raised(most, exits.east, lane, heights[start + lane + 1])
@@ -84,10 +109,6 @@ inline fn add_peaks(
   }
 }
 
-inline fn height_if(word: u32, lane: Lane, height: u32) -> u32 {
-  if has_lane(word, lane) { height } else { 0 }
-}
-
-inline fn raised(bar: u32, open: u32, lane: Lane, neighbor: u32) -> u32 {
+inline fn raised<T: Number>(bar: T, open: u32, lane: Lane, neighbor: T) -> T {
   if has_lane(open, lane) { max(bar, neighbor) } else { bar }
 }

@@ -1,62 +1,71 @@
 // Orders and idle couriers, smoothed over a city.
+//
+// The city is cut into bands of rows, which are smoothed on all cores. A band also keeps the rows
+// around it that its own depend on, so the cores don't have to wait for each other between passes.
 
 import ./city { City }
-import ./hex { Cell, Layout, Rows }
+import ./hex { Cell, Layout, Rows, Side }
 import ./layer { Layer }
 import ./problem { Problem }
 import ./settings { Orders, Settings }
+import ./tally { OrderCount, Tally, units_per_order }
 
-// A cell may be listed more than once, and its counts are then added up.
-pub data OrderCount { cell: Cell, count: Size }
-
-const units_per_order = Orders(1).units
-
-// The orders in some rows of the city, and the orders that the couriers there could take.
+// The orders in some rows of the city, and the orders that the couriers there could take. Both
+// layers are also right for one more row on either side.
 internal data Band { rows: Rows, demand: Layer, supply: Layer }
 
-internal fn Band.new(layout: Layout) -> Band {
-  rows = Rows { start: 0, end: layout.rows }
-  var band = Band { rows, demand: Layer.new(), supply: Layer.new() }
-  band.demand.reset(layout, rows)
-  band.supply.reset(layout, rows)
-  band
+fn Band.new() -> Band {
+  Band { rows: Rows { start: 0, end: 1 }, demand: Layer.new(), supply: Layer.new() }
 }
 
 // How far demand outruns supply in a cell, or 0 if it doesn't.
-internal fn Band.unmet(self, cell: Cell) -> u32 {
+internal inline fn Band.unmet(self, cell: Cell) -> u32 {
   supply = @supply.get(cell)
   max(@demand.get(cell), supply) - supply
 }
 
-pub type Heatmap { layout: Layout, internal readonly band: Band }
+// Each band but the last has `band_height` rows.
+pub type Heatmap {
+  layout: Layout,
+  band_height: Side,
+  internal readonly bands: List<Band>,
+  tally: Tally,
+}
 
 internal fn Heatmap.new() -> Heatmap {
   layout = Layout { columns: 1, rows: 1 }
-  Heatmap { layout, band: Band.new(layout) }
+  var band = Band.new()
+  band.demand.reset(layout, band.rows)
+  band.supply.reset(layout, band.rows)
+  Heatmap { layout, band_height: 1, bands: [band], tally: Tally.new() }
 }
 
 // A cell's share of the orders. It's 0 off the grid.
 pub fn Heatmap.demand(self, cell: Cell) -> Orders {
-  if @layout.has(cell) { Orders.units(@band.demand.get(cell)) } else { 0 }
+  if @layout.has(cell) { Orders.units(@band_of(cell.row).demand.get(cell)) } else { 0 }
 }
 
 // A cell's share of the orders that the idle couriers could take. It's 0 off the grid.
 pub fn Heatmap.supply(self, cell: Cell) -> Orders {
-  if @layout.has(cell) { Orders.units(@band.supply.get(cell)) } else { 0 }
+  if @layout.has(cell) { Orders.units(@band_of(cell.row).supply.get(cell)) } else { 0 }
 }
 
 // How far a cell's demand outruns its supply, or 0 if it doesn't.
 pub fn Heatmap.unmet(self, cell: Cell) -> Orders {
-  if @layout.has(cell) { Orders.units(@band.unmet(cell)) } else { 0 }
+  if @layout.has(cell) { Orders.units(@band_of(cell.row).unmet(cell)) } else { 0 }
 }
 
-// Replaces the heatmap with one of these orders and couriers.
+internal inline fn Heatmap.band_of(self, row: Int) -> read Band { @bands[row / @band_height] }
+
+// Replaces the heatmap with one of these orders and couriers. Its values don't depend on the bands'
+// height, which tests set so that a small city has several.
 internal fn Heatmap.update(
   edit self,
   city: City,
   orders: [OrderCount],
   couriers: [Cell],
   settings: Settings,
+  forced_band_height: Side? = none,
 ) fails Problem {
   // Smoothing keeps both totals.
   tested claim if succeeds {
@@ -65,44 +74,40 @@ internal fn Heatmap.update(
         == couriers.size * settings.orders_per_courier.units
   }
 
+  layout = city.layout
+  band_height = forced_band_height else best_band_height(layout, settings.passes)
+  own_rows = List.filled_by(layout.rows.ceil_div(band_height), number => {
+    Rows { start: number * band_height, end: min((number + 1) * band_height, layout.rows) }
+  })
+
+  kept_rows = own_rows.map(rows => layout.rows_near(layout.rows_near(rows, 1), settings.passes))
+
   // This comes first, so that a failure leaves the last heatmap as it was.
   load = u32(settings.orders_per_courier.units)
-  check_input(city.layout, orders, couriers, load)
+  @tally.sort(layout, kept_rows, orders, couriers, load)
 
-  @layout = city.layout
-  rows = Rows { start: 0, end: city.rows() }
-  @band.rows = rows
-  @band.demand.reset(@layout, rows)
-  for order in orders {
-    @band.demand.add(checked_slot(@layout, order.cell), u32(order.count * units_per_order))
-  }
-
-  @band.demand.smooth(city, rows, settings.passes)
-  @band.supply.reset(@layout, rows)
-  for cell in couriers { @band.supply.add(checked_slot(@layout, cell), load) }
-  @band.supply.smooth(city, rows, settings.passes)
+  (@layout, @band_height) = (layout, band_height)
+  @bands.truncate(own_rows.size)
+  @bands.grow_to(own_rows.size, Band.new())
+  tally = @tally
+  @bands.parallel_each((number, edit band) => {
+    band.rows = own_rows[number]
+    needed = layout.rows_near(band.rows, 1)
+    band.demand.reset(layout, kept_rows[number])
+    tally.add_demand(kept_rows[number], edit band.demand)
+    band.demand.smooth(city, needed, settings.passes)
+    band.supply.reset(layout, kept_rows[number])
+    tally.add_supply(kept_rows[number], load, edit band.supply)
+    band.supply.smooth(city, needed, settings.passes)
+  })
 }
 
-// Fails for the first order or courier that's off the grid, or that overfills its cell.
-fn check_input(layout: Layout, orders: [OrderCount], couriers: [Cell], load: u32) fails Problem {
-  var totals = List.filled(layout.slot_count(), u32(0))
-  for order in orders {
-    units = order.count.checked_mul(units_per_order) else fail :overfull(order.cell)
-    add_units(edit totals, layout, order.cell, units)
-  }
-
-  totals.fill(0)
-  for cell in couriers { add_units(edit totals, layout, cell, load) }
-}
-
-inline fn add_units(edit totals: [u32], layout: Layout, cell: Cell, units: Int) fails Problem {
-  slot = checked_slot(layout, cell)
-  if units > u32.max_value() - totals[slot] { fail :overfull(cell) }
-  totals[slot] += u32(units)
-}
-
-inline fn checked_slot(layout: Layout, cell: Cell) -> Size fails Problem {
-  layout.slot(cell) else fail :off_grid(cell)
+// Each band repeats some of its neighbors' work, so there are only as many as it takes to use four
+// cores, and to keep a band in a core's cache.
+fn best_band_height(layout: Layout, passes: Size) -> Side {
+  if layout.slot_count() < 16_384 { return layout.rows }
+  wanted = 4 * layout.slot_count().ceil_div(1 << 20)
+  layout.rows.ceil_div((layout.rows / (2 * passes + 2)).clamp(1, wanted))
 }
 
 spec fn total(city: City, value: fn(Cell) -> Int) -> Int {

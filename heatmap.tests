@@ -1,5 +1,5 @@
 import random
-import ./plain { any_city, any_scene, any_settings, at }
+import ./plain { Scene, Twins, any_city, any_scene, any_settings, at }
 
 fn orders_at(column: Int, row: Int, count: Size) -> OrderCount {
   OrderCount { cell: at(column, row), count }
@@ -40,7 +40,7 @@ test "a cell can be filled to its limit" {
 test "bad input is refused, and leaves the last heatmap as it was" {
   var heatmap = Heatmap.new()
   heatmap.update(City.new(5, 5), [orders_at(1, 1, 9)], [at(2, 2)], Settings {})
-  before = copy heatmap.band
+  before = copy heatmap.bands
 
   city = City.new(3, 3)
   settings = Settings { orders_per_courier: 300_000 }
@@ -50,7 +50,7 @@ test "bad input is refused, and leaves the last heatmap as it was" {
   expect heatmap.update(city, [], [at(1, 1), at(1, 1)], settings) fails :overfull(_)
   too_many = [orders_at(0, 0, 429_496), orders_at(0, 0, 1)]
   expect heatmap.update(city, too_many, [], settings) fails :overfull(_)
-  expect heatmap.band == before and heatmap.layout == Layout { columns: 5, rows: 5 }
+  expect heatmap.bands == before and heatmap.layout == Layout { columns: 5, rows: 5 }
 }
 
 test "a heatmap has exact totals and the plain version's values, in city after city" (seed: u32) {
@@ -59,7 +59,7 @@ test "a heatmap has exact totals and the plain version's values, in city after c
     twins = any_city(edit rng)
     scene = any_scene(twins, edit rng)
     settings = any_settings(edit rng)
-    heatmap.update(twins.real, scene.orders, scene.couriers, settings)
+    heatmap.update(twins.real, scene.orders, scene.couriers, settings, 1 + rng.below(10))
 
     cells = twins.plain.cells()
     expect cells.sum(cell => heatmap.demand(cell)) == Orders(scene.orders.sum(order => order.count))
@@ -73,4 +73,45 @@ test "a heatmap has exact totals and the plain version's values, in city after c
       expect heatmap.unmet(cell).units == expected.unmet(cell)
     }
   }
+}
+
+test "a long input is counted in full, whether or not its orders come one at a time" {
+  var rng = random.new(1), heatmap = Heatmap.new(), scene = Scene {}
+  twins = Twins.new(35, 9)
+  for number in 0..12_000 {
+    count = if number % 2000 == 700 { rng.below(9) } else { 1 }
+    scene.orders.push(OrderCount { cell: twins.any_cell(edit rng), count })
+    if number % 2 == 0 { scene.couriers.push(twins.any_cell(edit rng)) }
+  }
+
+  settings = Settings { passes: 1 }
+  heatmap.update(twins.real, scene.orders, scene.couriers, settings, 3)
+  expected = twins.plain.heatmap(scene, settings)
+  for cell in twins.plain.cells() {
+    expect heatmap.demand(cell).units == expected.demand[cell]
+    expect heatmap.supply(cell).units == expected.supply[cell]
+  }
+}
+
+test "the first fault in a long input is the one that's reported" {
+  var orders = List.filled(20_000, orders_at(1, 1, 1)), couriers = List.filled(9000, at(2, 2))
+  city = City.new(5, 5)
+  far = each(at(5, 0), at(0, 5), at(Int.min_value(), 0), at(0, Int.max_value()), at(1 << 32, 0))
+  couriers[8999] = far
+  expect refusal(city, orders, couriers) == :off_grid(far)
+  orders[19_000].cell = at(-1, 3)
+  expect refusal(city, orders, couriers) == :off_grid(at(-1, 3))
+  orders[3].count = 420_000
+  expect refusal(city, orders, couriers) == :overfull(at(1, 1))
+}
+
+fn refusal(city: City, orders: [OrderCount], couriers: [Cell]) -> Problem? {
+  var heatmap = Heatmap.new()
+  heatmap.update(city, orders, couriers, Settings {}) catch problem { return problem }
+  none
+}
+
+test "a band may hold more than a cell could" {
+  orders = [orders_at(0, 0, 429_496), orders_at(1, 0, 429_496)]
+  expect refusal(City.new(2, 2), orders, []) is none
 }

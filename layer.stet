@@ -52,9 +52,20 @@ internal inline fn Layer.get(self, cell: Cell) -> u32 {
   if @is_wide() { @wide[@index(cell)] } else { @narrow[@index(cell)] }
 }
 
-// Adds to a slot, before the layer is smoothed. The sum has to fit in 32 bits.
-internal inline fn Layer.add(edit self, slot: Size, units: u32) {
-  add_narrow(edit @narrow, edit @spills, slot - @top * @stride, units)
+// Adds to some cells, before the layer is smoothed. `unpack` gives an item's offset from the start
+// of `row`, and what to add there. Each sum has to fit in 32 bits.
+internal inline fn Layer.add_each<T: Plain>(
+  edit self,
+  row: Int,
+  items: [T],
+  unpack: fn(T) -> (u16, u32),
+) {
+  first = Size(@index(Cell { column: 0, row }))
+  edit narrow = @narrow[..]
+  for item in items {
+    (offset, units) = unpack(item)
+    add_narrow(edit narrow, edit @spills, first + offset, units)
+  }
 }
 
 // Leaves `rows` smoothed. The layer has to have every row that's within `passes` of them.

@@ -1,14 +1,15 @@
 import random
-import ./heatmap { Heatmap, OrderCount }
+import ./heatmap { Heatmap }
 import ./plain { any_city, any_scene, any_settings, at }
 import ./settings { Settings }
+import ./tally { OrderCount }
 
 // Finds the peaks among the unsmoothed counts of a city's first row.
 fn peak_columns(city: City, counts: [Size]) -> List<Int> {
   var heatmap = Heatmap.new()
   orders = List.filled_by(counts.size, i => OrderCount { cell: at(i, 0), count: counts[i] })
   heatmap.update(city, orders, [], Settings { passes: 0 })
-  find_peaks(city, heatmap.band).map(cell => cell.column)
+  heatmap.bands.flat_map(band => find_peaks(city, band)).map(cell => cell.column)
 }
 
 test "a peak has unmet demand, and no higher neighbor" {
@@ -29,8 +30,8 @@ test "the peaks are the plain version's, in city after city" (seed: u32) {
     twins = any_city(edit rng)
     scene = any_scene(twins, edit rng)
     settings = any_settings(edit rng)
-    heatmap.update(twins.real, scene.orders, scene.couriers, settings)
-    peaks = find_peaks(twins.real, heatmap.band)
+    heatmap.update(twins.real, scene.orders, scene.couriers, settings, 1 + rng.below(10))
+    peaks = heatmap.bands.flat_map(band => find_peaks(twins.real, band))
     expect peaks == twins.plain.peaks(twins.plain.heatmap(scene, settings))
   }
 }

@@ -3,10 +3,10 @@
 
 import random
 import ./city { City }
-import ./heatmap { OrderCount }
 import ./hex { Cell, Direction }
 import ./settings { Orders, Settings }
 import ./spots { Spot }
+import ./tally { OrderCount }
 
 pub data PlainCity {
   columns: Int,

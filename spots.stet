@@ -153,7 +153,7 @@ fn contenders(
     not contender.is_existing or existing.has(city.layout.cell(contender.slot))
   }
 
-  var found = find_peaks(city, heatmap.band).map(cell => {
+  var found = heatmap.bands.flat_map(band => find_peaks(city, band)).map(cell => {
     slot = city.layout.slot(cell) else panic("a peak is on the grid")
     Contender { rank: heatmap.unmet(cell).units, slot: u32(slot), is_existing: false }
   })

@@ -8,6 +8,7 @@ import ./hex
 import ./problem
 import ./settings
 import ./spots { Chooser, is_crowded_out, stays_or_moves }
+import ./tally
 
 pub type Separation = settings.Separation
 
@@ -21,7 +22,7 @@ pub type Side = hex.Side
 pub type City = city.City
 pub type Orders = settings.Orders
 pub type Settings = settings.Settings
-pub type OrderCount = heatmap.OrderCount
+pub type OrderCount = tally.OrderCount
 pub type Heatmap = heatmap.Heatmap
 pub type Spot = spots.Spot
 pub type Problem = problem.Problem

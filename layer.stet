@@ -21,7 +21,7 @@ const slots_per_spill = 128
 // They're in `wide` if it has any, and otherwise in `narrow`.
 internal type Layer {
   top: Int = 0,
-  stride: Stride = lanes,
+  internal readonly stride: Stride = lanes,
   internal readonly narrow: List<u16> = [],
   internal readonly wide: List<u32> = [],
   spills: List<Spill> = [],

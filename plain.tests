@@ -131,7 +131,7 @@ pub fn any_settings(edit rng: random.Rng) -> Settings {
     passes: rng.below(5),
     orders_per_courier: Orders.units([3_333, 10_000, 10_000, 25_000][rng.below(4)]),
     max_spots: rng.below(9),
-    separation: 1 + rng.below(7),
+    separation: 1 + rng.below([7, 7, 20][rng.below(3)]),
     margin: Orders.units([0, 1, 2_500, 10_000, 50_000][rng.below(5)]),
   }
 }

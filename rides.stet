@@ -75,11 +75,6 @@ internal fn RideFinder.search(edit self, start: Size, steps: Size) {
   }
 }
 
-// Whether the last search found a cell.
-internal fn RideFinder.has(self, cell: Cell) -> Bool {
-  @layout.slot(cell) is some(slot) and (@flags[slot] & is_found) != 0
-}
-
 inline fn RideFinder.visit(edit self, slot: Int) {
   if (@flags[slot] & is_found) != 0 { return }
   @flags[slot] |= is_found

@@ -43,17 +43,17 @@ pub fn Planner.advise(
   existing: [Spot],
   settings: Settings = Settings {},
 ) -> List<Spot> fails Problem {
-  claim if succeeds { result.size <= settings.max_spots }
-  claim if succeeds {
+  tested claim if succeeds { result.size <= settings.max_spots }
+  tested claim if succeeds {
     every spot in result { city.can_wait(spot.cell) }
   }
 
-  claim if succeeds {
+  tested claim if succeeds {
     every spot in result { spot.unmet == @heatmap.unmet(spot.cell) }
   }
 
   // A spot that's still allowed only goes for one that's better by the margin.
-  claim if succeeds {
+  tested claim if succeeds {
     every held in existing {
       bar = @heatmap.unmet(held.cell).units + max(settings.margin.units, 1)
       not city.can_wait(held.cell)

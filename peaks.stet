@@ -11,25 +11,30 @@ import ./heatmap { Band }
 import ./hex { Cell, Lane, lanes }
 import ./width { Width }
 
-// Returns a band's peaks, in reading order.
-internal fn find_peaks(city: City, band: Band) -> List<Cell> {
+// Returns a band's peaks that have at least `floor` unmet demand, in reading order.
+internal fn find_peaks(city: City, band: Band, floor: u32) -> List<Cell> {
+  require floor >= 1
+
   demand = band.demand
   supply = band.supply
   match (demand.is_wide(), supply.is_wide()) {
-    (false, false) => scan(city, band, demand.narrow, supply.narrow)
-    (false, true) => scan(city, band, demand.narrow, supply.wide)
-    (true, false) => scan(city, band, demand.wide, supply.narrow)
-    (true, true) => scan(city, band, demand.wide, supply.wide)
+    (false, false) => scan(city, band, floor, demand.narrow, supply.narrow)
+    (false, true) => scan(city, band, floor, demand.narrow, supply.wide)
+    (true, false) => scan(city, band, floor, demand.wide, supply.narrow)
+    (true, true) => scan(city, band, floor, demand.wide, supply.wide)
   }
 }
 
 simd fn scan<D: Width + Number, S: Width + Number>(
   city: City,
   band: Band,
+  floor: u32,
   demand: [D],
   supply: [S],
 ) -> List<Cell> {
   zero: D = 0
+  least = D.nearest(floor)
+  if least.widened() < floor { return [] }
 
   // A cell's height is its unmet demand, or 0 where waiting is forbidden. Only three rows of them
   // are kept, with an empty tile at each end.
@@ -42,7 +47,7 @@ simd fn scan<D: Width + Number, S: Width + Number>(
     if row > band.rows.start {
       above = heights.chunk((row + 1) % 3, size)
       middle = heights.chunk((row + 2) % 3, size)
-      add_peaks(city, row - 1, above, middle, heights.chunk(row % 3, size), edit peaks)
+      add_peaks(city, row - 1, least, above, middle, heights.chunk(row % 3, size), edit peaks)
     }
   }
 
@@ -75,6 +80,7 @@ inline fn write_heights<D: Width + Number, S: Width + Number>(
 inline fn add_peaks<T: Width + Number>(
   city: City,
   row: Int,
+  floor: T,
   above: [T],
   heights: [T],
   below: [T],
@@ -88,8 +94,8 @@ inline fn add_peaks<T: Width + Number>(
     slanted = start + lean(row)
     exits = city.exits(tile, row)
 
-    // The height that each cell has to reach. It starts at 1, since a cell of height 0 is no peak.
-    var bar = [T.nearest(1); lanes]
+    // The height that each cell has to reach.
+    var bar = [floor; lanes]
     for lane in 0..lanes {
       var most = bar[lane]
       most = raised(most, exits.east, lane, heights[start + lane + 1])

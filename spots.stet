@@ -4,10 +4,10 @@
 // whatever crowds one out, by being near it or by filling the list, is better by the margin.
 
 import ./city { City }
-import ./coverage { Coverage }
+import ./contenders { Contender, line_up }
+import ./coverage { Coverage, fits_in_patch }
 import ./heatmap { Heatmap }
 import ./hex { Cell }
-import ./peaks { find_peaks }
 import ./settings { CellOrders, CourierLoad, Orders, Settings }
 
 pub data Spot {
@@ -20,12 +20,9 @@ pub data Spot {
   unmet: Orders,
 }
 
-// A cell that could be a spot. Its rank is its unmet demand, in ten-thousandths of an order, plus
-// any head start.
-data Contender { rank: Int, slot: u32, is_existing: Bool }
-
-// Working memory, which is kept from one call to the next only to save allocating it.
-internal type Chooser { coverage: Coverage }
+// What's kept from one call to the next only saves time. Most peaks are too low ever to be reached,
+// so a call first tries without those under `floor`, which is a little under the last call's cut.
+internal type Chooser { coverage: Coverage, floor: u32 = 1 }
 
 internal fn Chooser.new() -> Chooser { Chooser { coverage: Coverage.new() } }
 
@@ -48,36 +45,66 @@ internal fn Chooser.choose(
       or is_crowded_out(bar, existing, result, settings)
   }
 
-  @coverage.reset(city, settings)
-  advised = Map.of(existing, spot => (spot.cell, spot.couriers))
+  loop {
+    (spots, cut) = @choose_above_floor(city, heatmap, existing, settings)
+    if @floor == 1 or cut >= @floor {
+      @floor = u32((cut - cut / 8).clamp(1, u32.max_value()))
+      return spots
+    }
 
-  // A heap saves sorting the many peaks that are never reached.
-  var queue = Heap.of(contenders(city, heatmap, advised.keys(), settings.margin), goes_before)
-  var spots = List<Spot>()
-  while spots.size < settings.max_spots {
-    contender = queue.pop(goes_before) else break
-    slot = contender.slot
-    cell = city.layout.cell(slot)
-    if not city.can_wait(cell) { continue }
+    @floor = 1
+  }
+}
+
+// Also returns the cut, which is the rank of the spot that filled the list, or 0 if none did. No
+// peak with less unmet demand than that could have been chosen.
+fn Chooser.choose_above_floor(
+  edit self,
+  city: City,
+  heatmap: Heatmap,
+  existing: [Spot],
+  settings: Settings,
+) -> (List<Spot>, Int) {
+  @coverage.reset(city, settings)
+  var (held, peaks) = line_up(city, heatmap, existing, @floor, settings)
+  var kept = List<Spot>(), added = List<Spot>(), rank = Int.max_value()
+  kept.reserve_exact(existing.size)
+  head_start = max(settings.margin.units, 1)
+  while kept.size + added.size < settings.max_spots {
+    // A peak that's better by just the margin goes before an existing spot.
+    held_rank = held.best().map(unmet => unmet + head_start) else 0
+    peak_rank = Int(peaks.best() else 0)
+    rank = max(held_rank, peak_rank)
+    if rank == 0 { break }
+
+    is_existing = held_rank > peak_rank
+    contender = if is_existing { held.take_best() } else { peaks.take_best() }
+    cell = contender.cell()
 
     // An existing spot can also be near one that isn't better, if the city or settings have
     // changed.
-    unmet = heatmap.unmet(cell)
-    if @coverage.is_near_spot(city, cell) {
-      if not contender.is_existing or @has_better_near(city, heatmap, cell, settings.margin) {
-        continue
-      }
+    is_near_spot = @coverage.is_near_spot(city, cell)
+    if is_near_spot {
+      if not is_existing or @has_better_near(city, heatmap, cell, settings.margin) { continue }
     }
 
-    shortfall = @coverage.shortfall(city, heatmap, cell)
-    couriers = couriers_for(shortfall, settings.orders_per_courier, advised.get(cell))
-    if couriers == 0 and not contender.is_existing { continue }
+    // Only a spot that's too near can serve some of the area.
+    shortfall = if is_near_spot or not fits_in_patch(settings.separation) {
+      @coverage.shortfall(city, heatmap, cell)
+    } else {
+      contender.shortfall
+    }
 
-    spots.push(Spot { cell, couriers, unmet })
+    advised = if is_existing { some(contender.advised) } else { none }
+    couriers = couriers_for(shortfall, settings.orders_per_courier, advised)
+    if couriers == 0 and not is_existing { continue }
+
+    spot = Spot { cell, couriers, unmet: Orders.units(contender.unmet) }
+    if is_existing { kept.push(spot) } else { added.push(spot) }
     @coverage.add_spot(city, cell)
   }
 
-  spots.sorted_by(spot => (-spot.unmet, spot.cell.row, spot.cell.column))
+  (merged(kept, added), rank)
 }
 
 // Whether one of the spots is too near a cell, and is better than it by the margin.
@@ -92,41 +119,28 @@ fn Chooser.has_better_near(
   @coverage.spots_near(city, cell).any(rival => is_better(heatmap.unmet(rival), unmet, margin))
 }
 
-// Lists the peaks, and the existing spots that are on the grid.
-fn contenders(
-  city: City,
-  heatmap: Heatmap,
-  existing: [Cell],
-  margin: CellOrders,
-) -> List<Contender> {
-  var found = heatmap.bands.flat_map(band => find_peaks(city, band)).map(cell => {
-    slot = city.layout.slot(cell) else panic("a peak is on the grid")
-    Contender { rank: heatmap.unmet(cell).units, slot: u32(slot), is_existing: false }
-  })
-
-  for cell in existing {
-    if city.layout.slot(cell) is some(slot) {
-      rank = heatmap.unmet(cell).units + head_start(margin)
-      found.push(Contender { rank, slot: u32(slot), is_existing: true })
-    }
-  }
-
-  found
-}
-
 // Even with a margin of 0, a tie isn't better.
 fn is_better(challenger: Orders, existing: Orders, margin: CellOrders) -> Bool {
   challenger > existing and challenger - existing >= margin
 }
 
-fn head_start(margin: CellOrders) -> Int { max(margin.units, 1) }
+// Joins two lists that are each best first. Ties go to the cell that's first in reading order.
+fn merged(kept: [Spot], added: [Spot]) -> List<Spot> {
+  var spots = List<Spot>(), from: Size = 0
+  spots.reserve_exact(kept.size + added.size)
+  for spot in added {
+    count = kept[from..].partition_point(other => {
+      (-other.unmet, other.cell.row, other.cell.column)
+        < (-spot.unmet, spot.cell.row, spot.cell.column)
+    })
 
-// A peak that's better by just the margin goes before an existing spot. Other ties go to the cell
-// that's first in reading order.
-fn goes_before(a: Contender, b: Contender) -> Bool {
-  if a.rank != b.rank { return a.rank > b.rank }
-  if a.is_existing != b.is_existing { return b.is_existing }
-  a.slot < b.slot
+    spots.extend(kept[from..from + count])
+    spots.push(spot)
+    from += count
+  }
+
+  spots.extend(kept[from..])
+  spots
 }
 
 // The nearest whole number of couriers to a shortfall, which is in ten-thousandths of an order. A
@@ -139,13 +153,13 @@ fn couriers_for(shortfall: Int, load: CourierLoad, advised: Size?) -> Size {
     2 * (result * load.units - max(shortfall, 0)).abs() <= load.units
   }
 
-  need = i128(max(shortfall, 0))
+  need = max(shortfall, 0)
   if advised is some(couriers) {
     error = need - i128(couriers) * load.units
     if 4 * max(error, -error) <= 3 * load.units { return couriers }
   }
 
-  Size((need + load.units / 2) / load.units)
+  Size((u64(need) + u64(load.units / 2)) / u64(load.units))
 }
 
 // The claims above are written in terms of these definitions, which are never compiled.

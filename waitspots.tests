@@ -142,3 +142,29 @@ test "the advice is the plain version's, as the city and the settings change" (s
     expect advice == expected
   }
 }
+
+test "a quiet round after a rush finds the low peaks that the rush had no room for" {
+  var planner = Planner.new()
+  two = Settings { ..unsmoothed, max_spots: 2 }
+  rush = on_street([(0, 90), (10, 80), (20, 3), (30, 2)])
+  expect summary(planner.advise(street(), rush, [], [], two)) == [(0, 90), (10, 80)]
+  expect summary(planner.advise(street(), rush[1..], [], [], two)) == [(10, 80), (20, 3)]
+  expect summary(planner.advise(street(), rush, [], [], two)) == [(0, 90), (10, 80)]
+
+  // The list fills without the low peaks, but only by reaching a spot that one of them beats.
+  quiet = on_street([(0, 90), (20, 5)])
+  expect summary(planner.advise(street(), quiet, [], spots_at([0, 10]), two)) == [(0, 90), (20, 5)]
+}
+
+test "the advice is the plain version's in a city of several bands" (seed: u32) {
+  var rng = random.new(seed), planner = Planner.new(), advice = List<Spot>()
+  twins = any_city(edit rng)
+  settings = any_settings(edit rng)
+  for _ in 0..3 {
+    scene = any_scene(twins, edit rng)
+    expected = twins.plain.advise(scene, advice, settings)
+    planner.heatmap.update(twins.real, scene.orders, scene.couriers, settings, 1 + rng.below(4))
+    advice = planner.chooser.choose(twins.real, planner.heatmap, advice, settings)
+    expect advice == expected
+  }
+}

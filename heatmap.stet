@@ -35,8 +35,8 @@ pub type Heatmap {
 internal fn Heatmap.new() -> Heatmap {
   layout = Layout { columns: 1, rows: 1 }
   var band = Band.new()
-  band.demand.reset(layout, band.rows)
-  band.supply.reset(layout, band.rows)
+  band.demand.reset(layout, band.rows, [], 1)
+  band.supply.reset(layout, band.rows, [], 1)
   Heatmap { layout, band_height: 1, bands: [band], tally: Tally.new() }
 }
 
@@ -76,28 +76,26 @@ internal fn Heatmap.update(
 
   layout = city.layout
   band_height = forced_band_height else best_band_height(layout, settings.passes)
-  own_rows = List.filled_by(layout.rows.ceil_div(band_height), number => {
-    Rows { start: number * band_height, end: min((number + 1) * band_height, layout.rows) }
-  })
-
-  kept_rows = own_rows.map(rows => layout.rows_near(layout.rows_near(rows, 1), settings.passes))
 
   // This comes first, so that a failure leaves the last heatmap as it was.
   load = u32(settings.orders_per_courier.units)
-  @tally.sort(layout, kept_rows, orders, couriers, load)
+  @tally.count(layout, orders, couriers, load)
 
   (@layout, @band_height) = (layout, band_height)
-  @bands.truncate(own_rows.size)
-  @bands.grow_to(own_rows.size, Band.new())
+  @bands.truncate(layout.rows.ceil_div(band_height))
+  @bands.grow_to(layout.rows.ceil_div(band_height), Band.new())
   tally = @tally
   @bands.parallel_each((number, edit band) => {
-    band.rows = own_rows[number]
+    band.rows = Rows {
+      start: number * band_height,
+      end: min((number + 1) * band_height, layout.rows),
+    }
+
     needed = layout.rows_near(band.rows, 1)
-    band.demand.reset(layout, kept_rows[number])
-    tally.add_demand(kept_rows[number], edit band.demand)
+    sources = layout.rows_near(needed, settings.passes)
+    tally.write_demand(layout, sources, edit band.demand)
     band.demand.smooth(city, needed, settings.passes)
-    band.supply.reset(layout, kept_rows[number])
-    tally.add_supply(kept_rows[number], load, edit band.supply)
+    tally.write_supply(layout, sources, load, edit band.supply)
     band.supply.smooth(city, needed, settings.passes)
   })
 }

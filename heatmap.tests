@@ -75,17 +75,17 @@ test "a heatmap has exact totals and the plain version's values, in city after c
   }
 }
 
-test "a long input is counted in full, whether or not its orders come one at a time" {
+test "a long input is counted in full, on one, two or three sheets" {
   var rng = random.new(1), heatmap = Heatmap.new(), scene = Scene {}
-  twins = Twins.new(35, 9)
-  for number in 0..12_000 {
-    count = if number % 2000 == 700 { rng.below(9) } else { 1 }
+  twins = Twins.new(35, 4)
+  for number in 0..each(9000, 17_000, 25_000) {
+    count = if number % 2000 == 700 { rng.below(900) } else { 1 }
     scene.orders.push(OrderCount { cell: twins.any_cell(edit rng), count })
-    if number % 2 == 0 { scene.couriers.push(twins.any_cell(edit rng)) }
+    if number % 8 == 0 { scene.couriers.extend([twins.any_cell(edit rng), at(33, 2)]) }
   }
 
   settings = Settings { passes: 1 }
-  heatmap.update(twins.real, scene.orders, scene.couriers, settings, 3)
+  heatmap.update(twins.real, scene.orders, scene.couriers, settings, 2)
   expected = twins.plain.heatmap(scene, settings)
   for cell in twins.plain.cells() {
     expect heatmap.demand(cell).units == expected.demand[cell]
@@ -97,7 +97,7 @@ test "the first fault in a long input is the one that's reported" {
   var orders = List.filled(20_000, orders_at(1, 1, 1)), couriers = List.filled(9000, at(2, 2))
   city = City.new(5, 5)
   far = each(at(5, 0), at(0, 5), at(Int.min_value(), 0), at(0, Int.max_value()), at(1 << 32, 0))
-  couriers[8999] = far
+  couriers[each(4000, 8999)] = far
   expect refusal(city, orders, couriers) == :off_grid(far)
   orders[19_000].cell = at(-1, 3)
   expect refusal(city, orders, couriers) == :off_grid(at(-1, 3))
@@ -111,7 +111,7 @@ fn refusal(city: City, orders: [OrderCount], couriers: [Cell]) -> Problem? {
   none
 }
 
-test "a band may hold more than a cell could" {
+test "several cells can each be full" {
   orders = [orders_at(0, 0, 429_496), orders_at(1, 0, 429_496)]
   expect refusal(City.new(2, 2), orders, []) is none
 }

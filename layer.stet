@@ -6,6 +6,7 @@
 // rounded. A layer is widened if it has many spills, or has any left after the last pass.
 
 import hint
+import masks
 import ./bitmap { has_lane }
 import ./city { City, lean }
 import ./hex { Cell, Layout, Rows, Stride, lanes }
@@ -29,16 +30,61 @@ internal type Layer {
 
 internal fn Layer.new() -> Layer { Layer {} }
 
-// Makes every value in some rows 0, and reuses the memory.
-internal fn Layer.reset(edit self, layout: Layout, rows: Rows) {
+// Starts again with some rows, and reuses the memory. Each of `sheets` has a count for each of
+// their slots, and a count of 1 is worth `units`. Each value has to fit in 32 bits.
+internal fn Layer.reset(edit self, layout: Layout, rows: Rows, sheets: [[u8]], units: u32) {
   stored = working_rows(rows)
   (@top, @stride) = (stored.start, layout.stride())
   size = (stored.end - stored.start) * @stride
-  @narrow.clear()
-  @narrow.reserve_exact(size)
+  @narrow.truncate(size)
+  @narrow.reserve_exact(size - @narrow.size)
   @narrow.grow_to(size, 0)
   @wide.clear()
   @spills.clear()
+
+  start = (rows.start - @top) * @stride
+  end = (rows.end - @top) * @stride
+  @narrow[..start].fill(0)
+  @narrow[end..].fill(0)
+  match sheets {
+    [] => @narrow.fill(0)
+    [a] => add_up([a], units, start, edit @narrow[start..end], edit @spills)
+    [a, b] => add_up([a, b], units, start, edit @narrow[start..end], edit @spills)
+    [a, b, c] => add_up([a, b, c], units, start, edit @narrow[start..end], edit @spills)
+    else => panic("a tally has at most three sheets for a layer")
+  }
+}
+
+// `values` begins at the index `first`.
+simd fn add_up<n>(
+  sheets: [[u8]; n],
+  units: u32,
+  first: Size,
+  edit values: [u16],
+  edit spills: List<Spill>,
+) {
+  require units > 0, every sheet in sheets { sheet.size == values.size }
+
+  most = u16(u16.max_value() / units)
+  var start: Size = 0
+  while start + lanes <= values.size {
+    var counts = [u16(0); lanes]
+    for number in 0..n {
+      for lane in 0..lanes { counts[lane] += sheets[number][start + lane] }
+    }
+
+    // The low 16 bits of each value stay here.
+    for lane in 0..lanes { values[start + lane] = counts[lane] *% u16.wrap(units) }
+    var too_large = u64(masks.bitmask_x32(lane => counts[lane] > most))
+    while too_large != 0 {
+      index = start + masks.first_set_bit(too_large)
+      value = sheets.sum(sheet => u32(sheet[index])) * units
+      spills.push(Spill { index: u32(first + index), units: u32(value & 0xffff_0000) })
+      too_large = masks.clear_first_set_bit(too_large)
+    }
+
+    start += lanes
+  }
 }
 
 internal inline fn Layer.is_wide(self) -> Bool { not @wide.is_empty() }
@@ -52,20 +98,9 @@ internal inline fn Layer.get(self, cell: Cell) -> u32 {
   if @is_wide() { @wide[@index(cell)] } else { @narrow[@index(cell)] }
 }
 
-// Adds to some cells, before the layer is smoothed. `unpack` gives an item's offset from the start
-// of `row`, and what to add there. Each sum has to fit in 32 bits.
-internal inline fn Layer.add_each<T: Plain>(
-  edit self,
-  row: Int,
-  items: [T],
-  unpack: fn(T) -> (u16, u32),
-) {
-  first = Size(@index(Cell { column: 0, row }))
-  edit narrow = @narrow[..]
-  for item in items {
-    (offset, units) = unpack(item)
-    add_narrow(edit narrow, edit @spills, first + offset, units)
-  }
+// Adds to a slot, before the layer is smoothed. The sum has to fit in 32 bits.
+internal fn Layer.add(edit self, slot: Size, units: u32) {
+  add_narrow(edit @narrow, edit @spills, slot - @top * @stride, units)
 }
 
 // Leaves `rows` smoothed. The layer has to have every row that's within `passes` of them.

@@ -1,16 +1,12 @@
 import random
 import ./plain { Twins, any_city, at }
 
-fn Layer.add(edit self, cell: Cell, units: u32) {
-  @add_each(cell.row, [cell.column], column => (u16(column), units))
-}
-
 // Smooths a value for each of a city's cells.
 fn smoothed(city: City, values: Map<Cell, Int>, passes: Int) -> Map<Cell, Int> {
   rows = Rows { start: 0, end: city.rows() }
   var layer = Layer.new()
-  layer.reset(city.layout, rows)
-  for cell, value in values { layer.add(cell, u32(value)) }
+  layer.reset(city.layout, rows, [], 1)
+  for cell, value in values { layer.add(cell.row * layer.stride + cell.column, u32(value)) }
   layer.smooth(city, rows, passes)
   Map.of(values.keys(), cell => (cell, Int(layer.get(cell))))
 }
@@ -73,8 +69,8 @@ test "a layer stays narrow if its spills have spread out by the last pass" {
   rows = Rows { start: 0, end: 9 }
   (passes, is_wide, middle) = each((0, true, 320_000), (1, true, 80_000), (2, false, 50_000))
   var layer = Layer.new()
-  layer.reset(city.layout, rows)
-  layer.add(at(4, 4), 320_000)
+  layer.reset(city.layout, rows, [], 1)
+  layer.add(4 * lanes + 4, 320_000)
   layer.smooth(city, rows, passes)
   expect layer.is_wide() == is_wide and layer.get(at(4, 4)) == middle
 }

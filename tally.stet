@@ -1,10 +1,10 @@
-// Checks the orders and couriers, and sorts them by the part of the city that they're in.
+// Checks the orders and couriers, and counts them in each cell.
 //
-// The input is cut into batches, which are sorted into zones on all cores. A zone is a run of rows
-// that each band needs either all or none of. So a band can add up its share and skip the rest.
+// The couriers and up to three shares of the orders are counted at the same time, each on a sheet
+// of its own. A sheet has only a byte for each cell, so that it stays in its core's cache.
 
 import hint
-import ./hex { Cell, Layout, Rows, Side }
+import ./hex { Cell, Layout, Rows }
 import ./layer { Layer }
 import ./problem { Problem }
 import ./settings { Orders }
@@ -15,175 +15,152 @@ pub data OrderCount { cell: Cell, count: Size }
 internal const units_per_order = Orders(1).units
 const most_orders = Int(u32.max_value()) / units_per_order
 
-const batch_size = 8192
-const most_batches = 16
+// Fewer items than this aren't worth waking another core for.
+const least_share = 8192
 
-// A cell's offset from the start of its zone fits in 16 bits.
-const zone_size = 65_536
+// A multiple of 256 that didn't fit in a slot's byte.
+data Carry { slot: u32, count: u32 }
 
-// The zone that a row is in, and the offset of its first cell.
-data RowStart { zone: u16, offset: u16 }
+// A sheet is sound if its cells were on the grid, and no count was too large by itself.
+data Sheet { counts: List<u8> = [], carries: List<Carry> = [], is_sound: Bool = true }
 
-// What one batch has for one zone. Each order has a count in its high half, and an offset in its
-// low half. A larger count is split over several.
-data Parcel { orders: List<u32> = [], couriers: List<u16> = [], order_total: Int = 0 }
-
-// A batch is sound if its cells are on the grid, and none of its counts is too large by itself.
-data Batch { parcels: List<Parcel> = [], is_sound: Bool = true }
-
-// `zones` has the first row of each.
-internal type Tally {
-  zones: List<Int> = [],
-  row_starts: List<RowStart> = [],
-  batches: List<Batch> = [],
-}
+// The first sheet has the couriers, and the others have the orders.
+internal type Tally { sheets: List<Sheet> = [] }
 
 internal fn Tally.new() -> Tally { Tally {} }
 
-// `bands` has the rows that each band needs, which may overlap. A courier counts for `load`.
-internal fn Tally.sort(
+// A courier counts for `load`.
+internal fn Tally.count(
   edit self,
   layout: Layout,
-  bands: [Rows],
   orders: [OrderCount],
   couriers: [Cell],
   load: u32,
 ) fails Problem {
-  @draw_zones(layout, bands)
-  count = min(1 + (orders.size + couriers.size) / batch_size, most_batches)
-  @batches.truncate(count)
-  @batches.grow_to(count, Batch {})
-  zone_count = @zones.size
-  row_starts = @row_starts[..]
-  @batches.parallel_each((number, edit batch) => {
-    batch.reset(zone_count)
-    batch.is_sound = sort_orders(
-      layout.columns,
-      row_starts,
-      share(orders, number, count),
-      edit batch.parcels,
-    )
-      and sort_couriers(
-        layout.columns,
-        row_starts,
-        share(couriers, number, count),
-        edit batch.parcels,
-      )
-  })
+  shares = (orders.size / max(least_share, layout.slot_count() / 16)).clamp(1, 3)
+  @sheets.truncate(1 + shares)
+  @sheets.grow_to(1 + shares, Sheet {})
+  if orders.size + couriers.size < least_share {
+    for number, edit sheet in @sheets { sheet.fill_in(number, shares, layout, orders, couriers) }
+  } else {
+    @sheets.parallel_each((number, edit sheet) => {
+      sheet.fill_in(number, shares, layout, orders, couriers)
+    })
+  }
 
-  // No cell can be overfull unless its zone has that much in all.
-  if not @batches.all(batch => batch.is_sound) or @has_crowded_zone(load) {
+  if not @sheets.all(sheet => sheet.is_sound)
+      or @sheets[1..].sum(sheet => sheet.most_in_a_cell()) > most_orders
+      or i128(@sheets[0].most_in_a_cell()) * load > u32.max_value() {
     check_input(layout, orders, couriers, load)
   }
 }
 
-// Adds the orders in one of the bands' rows to a layer.
-internal fn Tally.add_demand(self, rows: Rows, edit layer: Layer) {
-  for zone, row in @zones {
-    if not rows.has(row) { continue }
-    for batch in @batches {
-      layer.add_each(row, batch.parcels[zone].orders, order => {
-        (u16.wrap(order), (order >> 16) * u32(units_per_order))
-      })
+internal fn Tally.write_demand(self, layout: Layout, rows: Rows, edit layer: Layer) {
+  write_layer(@sheets[1..], layout, rows, u32(units_per_order), edit layer)
+}
+
+internal fn Tally.write_supply(self, layout: Layout, rows: Rows, load: u32, edit layer: Layer) {
+  write_layer(@sheets[..1], layout, rows, load, edit layer)
+}
+
+fn write_layer(sheets: [Sheet], layout: Layout, rows: Rows, units: u32, edit layer: Layer) {
+  start = rows.start * layout.stride()
+  end = rows.end * layout.stride()
+  layer.reset(layout, rows, sheets.map(sheet => sheet.counts[start..end]), units)
+  for sheet in sheets {
+    for carry in sheet.carries {
+      if start <= carry.slot < end { layer.add(carry.slot, carry.count * units) }
     }
   }
 }
 
-internal fn Tally.add_supply(self, rows: Rows, load: u32, edit layer: Layer) {
-  for zone, row in @zones {
-    if not rows.has(row) { continue }
-    for batch in @batches {
-      layer.add_each(row, batch.parcels[zone].couriers, offset => (offset, load))
-    }
-  }
-}
+// No cell's count is more than this.
+fn Sheet.most_in_a_cell(self) -> Int { 255 + @carries.sum(carry => Int(carry.count)) }
 
-fn Tally.draw_zones(edit self, layout: Layout, bands: [Rows]) {
-  edges = bands.flat_map(rows => [rows.start, rows.end]).sorted()
-  stride = layout.stride()
-  @zones.clear()
-  @row_starts.clear()
-  for edge in 1..edges.size {
-    for first in edges[edge - 1]..edges[edge] by zone_size / stride {
-      for offset in 0..min(edges[edge] - first, zone_size / stride) * stride by stride {
-        @row_starts.push(RowStart { zone: u16(@zones.size), offset: u16(offset) })
-      }
-
-      @zones.push(first)
-    }
-  }
-}
-
-fn Tally.has_crowded_zone(self, load: u32) -> Bool {
-  for zone in 0..@zones.size {
-    orders = @batches.sum(batch => batch.parcels[zone].order_total)
-    couriers = @batches.sum(batch => batch.parcels[zone].couriers.size)
-    if orders > most_orders or i128(couriers) * load > u32.max_value() { return true }
-  }
-
-  false
-}
-
-inline fn share<T>(items: [T], number: Int, count: Int) -> [T] {
-  items[items.size * number / count..items.size * (number + 1) / count]
-}
-
-fn Batch.reset(edit self, zone_count: Size) {
-  @parcels.truncate(zone_count)
-  @parcels.grow_to(zone_count, Parcel {})
-  for edit parcel in @parcels {
-    parcel.orders.clear()
-    parcel.couriers.clear()
-  }
-}
-
-// Returns whether the orders are sound.
-fn sort_orders(
-  columns: Side,
-  row_starts: [RowStart],
+fn Sheet.fill_in(
+  edit self,
+  number: Int,
+  shares: Int,
+  layout: Layout,
   orders: [OrderCount],
-  edit parcels: [Parcel],
+  couriers: [Cell],
+) {
+  @counts.clear()
+  @counts.reserve_exact(layout.slot_count())
+  @counts.grow_to(layout.slot_count(), 0)
+  @carries.clear()
+  @is_sound = if number == 0 {
+    count_items(layout, couriers, cell => cell, _ => 1, edit @counts, edit @carries)
+  } else {
+    share = orders[orders.size * (number - 1) / shares..orders.size * number / shares]
+    count_items(
+      layout,
+      share,
+      order => order.cell,
+      order => order.count,
+      edit @counts,
+      edit @carries,
+    )
+  }
+}
+
+// Returns whether the items are sound.
+inline fn count_items<T: Plain>(
+  layout: Layout,
+  items: [T],
+  cell_of: fn(T) -> Cell,
+  count_of: fn(T) -> Size,
+  edit counts: [u8],
+  edit carries: List<Carry>,
 ) -> Bool {
-  hint.no_inline()
-  for index, order in orders {
-    orders.prefetch(index + 100)
-    start = row_starts.get(order.cell.row) else return false
-    if not (0 <= order.cell.column < columns) { return false }
-    offset = u32(start.offset + order.cell.column)
-    edit sorted = parcels[start.zone].orders
-    var count = order.count
-    while count > 0xffff {
-      hint.cold_path()
-      if count > most_orders { return false }
-      sorted.push(0xffff << 16 | offset)
-      count -= 0xffff
+  var done: Size = 0
+  while done < items.size {
+    done += count_run(layout, items[done..], cell_of, count_of, edit counts)
+    item = items.get(done) else break
+    slot = layout.slot(cell_of(item)) else return false
+    if count_of(item) > most_orders { return false }
+    sum = counts[slot] + count_of(item)
+    counts[slot] = u8(sum % 256)
+    if sum > 255 {
+      carries.push(Carry { slot: u32(slot), count: u32(sum - sum % 256) })
     }
 
-    sorted.push(u32(count) << 16 | offset)
+    done += 1
   }
 
-  for edit parcel in parcels { parcel.order_total = total_count(parcel.orders) }
   true
 }
 
-simd fn total_count(orders: [u32]) -> Int { orders.sum(order => Int(order >> 16)) }
+// Counts the items up to one that's off the grid, needs a carry or is among the last few, and
+// returns how many that was. Leaving those out keeps the loop short.
+fn count_run<T: Plain>(
+  layout: Layout,
+  items: [T],
+  cell_of: fn(T) -> Cell,
+  count_of: fn(T) -> Size,
+  edit counts: [u8],
+) -> Size {
+  require counts.size == layout.slot_count()
 
-// Returns whether the couriers are all on the grid.
-fn sort_couriers(
-  columns: Side,
-  row_starts: [RowStart],
-  couriers: [Cell],
-  edit parcels: [Parcel],
-) -> Bool {
   hint.no_inline()
-  for index, cell in couriers {
-    couriers.prefetch(index + 150)
-    start = row_starts.get(cell.row) else return false
-    if not (0 <= cell.column < columns) { return false }
-    parcels[start.zone].couriers.push(u16(start.offset + cell.column))
+  stride = layout.stride()
+  var start: Size = 0
+  while start + 8 <= items.size {
+    for ahead in [96, 99, 101] { items.prefetch(start + ahead) }
+    for index in 0..8 {
+      cell = cell_of(items[start + index])
+      if u64.wrap(cell.column) >= u64(layout.columns) { return start + index }
+      if u64.wrap(cell.row) >= u64(layout.rows) { return start + index }
+      slot = cell.row * stride + cell.column
+      sum = counts[slot] + count_of(items[start + index])
+      if sum > 255 { return start + index }
+      counts[slot] = u8(sum)
+    }
+
+    start += 8
   }
 
-  true
+  start
 }
 
 // Fails for the first order or courier that's off the grid, or that overfills its cell.

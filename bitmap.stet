@@ -59,4 +59,19 @@ internal fn Bitmap.set(edit self, cell: Cell, is_set: Bool) {
   word = if is_set { word | bit } else { word & ~bit }
 }
 
+// Sets the bits of 16 rows, each of 32 cells that begin at the corner's column.
+internal inline fn Bitmap.add_rows(edit self, corner: Cell, rows: [u32]) {
+  require rows.size == 16
+
+  start = @index(corner.column >> 5, corner.row)
+  shift = corner.column & 31
+  var west = [u32(0); 16], east = [u32(0); 16]
+  for row in 0..16 { west[row] = rows[row] <<% shift }
+  for row in 0..16 { east[row] = rows[row] >> 1 >> (31 - shift) }
+  edit west_words = @words[start..start + 16]
+  for row in 0..16 { west_words[row] |= west[row] }
+  edit east_words = @words[start + @height..start + @height + 16]
+  for row in 0..16 { east_words[row] |= east[row] }
+}
+
 internal inline fn has_lane(word: u32, lane: Lane) -> Bool { (word >> lane) & 1 != 0 }

@@ -13,41 +13,62 @@ import ./layer { Layer }
 // A patch of 16 rows holds the rides of up to 7 steps from its middle, and one of 32 up to 15.
 internal type Reach = Int where 0 <= it <= 7
 internal type Radius = Int where 0 <= it <= 15
+type Inset = Int where 0 <= it <= 8
 
 // The city's open boundaries in a patch. `is_even` is 1 in the even rows, and 0 in the others.
 data Streets<n> { across: [u32; n], down: [u32; n], slanted: [u32; n], is_even: [u32; n] }
 
-// Whether one of the spots is at most `steps` from a cell.
-internal simd fn has_spot_within(city: City, spots: Bitmap, cell: Cell, steps: Radius) -> Bool {
-  if steps <= 7 {
-    finds_spot<16>(city, spots, cell, steps)
-  } else {
-    finds_spot<32>(city, spots, cell, steps)
-  }
+// The number of rows in the patch for rides of this many steps.
+internal fn patch_height(steps: Radius) -> Size {
+  if steps <= 7 { 16 } else { 32 }
 }
 
-inline fn finds_spot<n>(city: City, spots: Bitmap, cell: Cell, steps: Radius) -> Bool {
-  corner = corner_of(cell, steps)
-  targets = cut_out<n>(spots, corner)
-
-  // No ride is shorter than the straight line, which usually settles it.
-  if not overlap(targets, hexagon<n>(cell.row, steps)) { return false }
-
-  streets = streets_in<n>(city, corner)
-  var reached = just_middle<n>(steps)
-  for _ in 0..steps {
-    if overlap(targets, reached) { return true }
-    reached = streets.step(reached)
+// Appends the patch of the cells that are at most `steps` from one, and returns demand less supply
+// in those that are at most half as far. That's in ten-thousandths of an order.
+internal simd fn survey(
+  city: City,
+  heatmap: Heatmap,
+  cell: Cell,
+  steps: Radius,
+  edit patches: List<u32>,
+) -> Int {
+  area = if steps <= 7 {
+    ride_on<16>(city, cell, steps, edit patches)
+  } else {
+    ride_on<32>(city, cell, steps, edit patches)
   }
 
-  overlap(targets, reached)
+  shortfall_in(city, heatmap, area, cell, steps / 2)
+}
+
+// Appends the patch for the whole ride, and returns the smaller one for its first half.
+inline fn ride_on<n>(city: City, cell: Cell, steps: Radius, edit patches: List<u32>) -> [u32; 16] {
+  streets = streets_in<n>(city, corner_of(cell, steps))
+  halfway = streets.ride(just_middle<n>(steps), steps / 2)
+  rest = steps - steps / 2
+  patches.extend(streets.ride(halfway, rest))
+  inner(halfway, rest)
+}
+
+// The patch of the cells that are at most `steps` from one.
+internal simd fn ride_within(city: City, cell: Cell, steps: Radius) -> [u32; 32] {
+  streets_in<32>(city, corner_of(cell, steps)).ride(just_middle<32>(steps), steps)
+}
+
+// Sets the bits of a patch for rides of this many steps from a cell.
+internal simd fn paint(edit bitmap: Bitmap, cell: Cell, steps: Radius, patch: [u32]) {
+  corner = corner_of(cell, steps)
+  bitmap.add_rows(corner, patch[..16])
+  if steps > 7 {
+    bitmap.add_rows(Cell { ..corner, row: corner.row + 16 }, patch[16..32])
+  }
 }
 
 // Lists the spots that are at most `steps` from a cell.
 internal simd fn spots_within(city: City, spots: Bitmap, cell: Cell, steps: Radius) -> List<Cell> {
   corner = corner_of(cell, steps)
   targets = cut_out<32>(spots, corner)
-  reached = streets_in<32>(city, corner).ride(just_middle<32>(steps), steps)
+  reached = ride_within(city, cell, steps)
   var found = List<Cell>()
   var rows = u64(masks.bitmask_x32(row => (targets[row] & reached[row]) != 0))
   while rows != 0 {
@@ -68,13 +89,7 @@ internal simd fn spots_within(city: City, spots: Bitmap, cell: Cell, steps: Radi
   found
 }
 
-// Demand less supply in the cells within reach of one, in ten-thousandths of an order.
-internal simd fn shortfall_within(city: City, heatmap: Heatmap, cell: Cell, reach: Reach) -> Int {
-  area = streets_in<16>(city, corner_of(cell, reach)).ride(just_middle<16>(reach), reach)
-  shortfall_in(city, heatmap, area, cell, reach)
-}
-
-// The same, but without the cells that are within reach of one of the spots.
+// Demand less supply in the cells that are within reach of one, but not of any of the spots.
 internal simd fn unserved_shortfall_within(
   city: City,
   heatmap: Heatmap,
@@ -86,12 +101,17 @@ internal simd fn unserved_shortfall_within(
   streets = streets_in<32>(city, corner)
   whole = streets.ride(just_middle<32>(2 * reach), reach)
   served = streets.ride(cut_out<32>(spots, corner), reach)
-  var area = [u32(0); 16]
-  for row in 0..16 {
-    area[row] = (whole[row + reach] & ~served[row + reach]) >> reach
-  }
+  var unserved = [u32(0); 32]
+  for row in 0..32 { unserved[row] = whole[row] & ~served[row] }
+  shortfall_in(city, heatmap, inner(unserved, reach), cell, reach)
+}
 
-  shortfall_in(city, heatmap, area, cell, reach)
+// Moves a patch's corner in by some rows and columns.
+inline fn inner<n>(patch: [u32; n], inset: Inset) -> [u32; 16] {
+  var padded = [u32(0); n + 8], moved = [u32(0); 16]
+  for row in 0..n { padded[row] = patch[row] >> inset }
+  for row in 0..16 { moved[row] = padded[row + inset] }
+  moved
 }
 
 inline fn shortfall_in(
@@ -159,20 +179,6 @@ inline fn just_middle<n>(steps: Radius) -> [u32; n] {
   patch
 }
 
-// The cells that are at most `steps` from the middle in a straight line.
-inline fn hexagon<n>(middle_row: Int, steps: Radius) -> [u32; n] {
-  shift = u32(middle_row & 1)
-  diameter = u32.max_value() >> (31 - 2 * steps)
-  var patch = [u32(0); n]
-  for row in 0..n {
-    away = max(u32(row), u32(steps)) - min(u32(row), u32(steps))
-    cells = (diameter >> Int(away & 31)) <<% Int(((away + shift) >> 1) & 31)
-    patch[row] = if away <= u32(steps) { cells } else { 0 }
-  }
-
-  patch
-}
-
 inline fn cut_out<n>(bitmap: Bitmap, corner: Cell) -> [u32; n] {
   start = bitmap.index(corner.column >> 5, corner.row)
   west = bitmap.words[start..start + n]
@@ -230,9 +236,4 @@ inline fn Streets.step(self, reached: [u32; n]) -> [u32; n] {
 
   for row in 0..n { next[row] |= from_above[row] }
   next
-}
-
-inline fn overlap<n>(a: [u32; n], b: [u32; n]) -> Bool {
-  if n == 16 { return masks.bitmask_x16(row => (a[row] & b[row]) != 0) != 0 }
-  masks.bitmask_x16(row => ((a[row] & b[row]) | (a[row + n - 16] & b[row + n - 16])) != 0) != 0
 }

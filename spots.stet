@@ -4,7 +4,7 @@
 // whatever crowds one out, by being near it or by filling the list, is better by the margin.
 
 import ./city { City }
-import ./contenders { Contender, line_up }
+import ./contenders { Contenders, cell_at, line_up }
 import ./coverage { Coverage, fits_in_patch }
 import ./heatmap { Heatmap }
 import ./hex { Cell }
@@ -66,45 +66,74 @@ fn Chooser.choose_above_floor(
   settings: Settings,
 ) -> (List<Spot>, Int) {
   @coverage.reset(city, settings)
-  var (held, peaks) = line_up(city, heatmap, existing, @floor, settings)
+  var contenders = line_up(city, heatmap, existing, @floor, settings)
   var kept = List<Spot>(), added = List<Spot>(), rank = Int.max_value()
   kept.reserve_exact(existing.size)
   head_start = max(settings.margin.units, 1)
   while kept.size + added.size < settings.max_spots {
-    // A peak that's better by just the margin goes before an existing spot.
-    held_rank = held.best().map(unmet => unmet + head_start) else 0
-    peak_rank = Int(peaks.best() else 0)
+    held_rank = contenders.held_line.best().map(unmet => unmet + head_start) else 0
+    peak_rank = Int(contenders.peak_line.best() else 0)
     rank = max(held_rank, peak_rank)
     if rank == 0 { break }
 
-    is_existing = held_rank > peak_rank
-    contender = if is_existing { held.take_best() } else { peaks.take_best() }
-    cell = contender.cell()
-
-    // An existing spot can also be near one that isn't better, if the city or settings have
-    // changed.
-    is_near_spot = @coverage.is_near_spot(city, cell)
-    if is_near_spot {
-      if not is_existing or @has_better_near(city, heatmap, cell, settings.margin) { continue }
-    }
-
-    // Only a spot that's too near can serve some of the area.
-    shortfall = if is_near_spot or not fits_in_patch(settings.separation) {
-      @coverage.shortfall(city, heatmap, cell)
+    // A peak that's better by just the margin goes before an existing spot.
+    if peak_rank >= held_rank {
+      cell = cell_at(contenders.peak_line.take_best())
+      if @offer_peak(city, heatmap, cell, settings) is some(couriers) {
+        added.push(Spot { cell, couriers, unmet: Orders.units(peak_rank) })
+      }
     } else {
-      contender.shortfall
+      index = contenders.held_line.take_best()
+      if @offer_held(city, heatmap, contenders, index, settings) is some(couriers) {
+        cell = cell_at(contenders.held[index].place)
+        kept.push(Spot { cell, couriers, unmet: Orders.units(held_rank - head_start) })
+      }
     }
-
-    advised = if is_existing { some(contender.advised) } else { none }
-    couriers = couriers_for(shortfall, settings.orders_per_courier, advised)
-    if couriers == 0 and not is_existing { continue }
-
-    spot = Spot { cell, couriers, unmet: Orders.units(contender.unmet) }
-    if is_existing { kept.push(spot) } else { added.push(spot) }
-    @coverage.add_spot(city, cell)
   }
 
   (merged(kept, added), rank)
+}
+
+// Makes a peak a spot if it can be one, and then returns its couriers.
+inline fn Chooser.offer_peak(
+  edit self,
+  city: City,
+  heatmap: Heatmap,
+  cell: Cell,
+  settings: Settings,
+) -> Size? {
+  if @coverage.is_near_spot(cell) { return none }
+  couriers =
+    couriers_for(@coverage.shortfall(city, heatmap, cell), settings.orders_per_courier, none)
+  if couriers == 0 { return none }
+  @coverage.add_spot(city, cell)
+  couriers
+}
+
+// Keeps an existing spot unless a better one is too near, and then returns its couriers.
+inline fn Chooser.offer_held(
+  edit self,
+  city: City,
+  heatmap: Heatmap,
+  contenders: Contenders,
+  index: u32,
+  settings: Settings,
+) -> Size? {
+  held = contenders.held[index]
+  cell = cell_at(held.place)
+
+  // If no spot is near it, none serves any of its area.
+  is_near_spot = @coverage.is_near_spot(cell)
+  if not is_near_spot and fits_in_patch(settings.separation) {
+    @coverage.add_surveyed_spot(cell, contenders.patch(index, settings))
+    return couriers_for(held.shortfall, settings.orders_per_courier, held.couriers)
+  }
+
+  // It can also be near one that isn't better, if the city or settings have changed.
+  if is_near_spot and @has_better_near(city, heatmap, cell, settings.margin) { return none }
+  shortfall = @coverage.shortfall(city, heatmap, cell)
+  @coverage.add_spot(city, cell)
+  couriers_for(shortfall, settings.orders_per_courier, held.couriers)
 }
 
 // Whether one of the spots is too near a cell, and is better than it by the margin.

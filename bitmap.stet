@@ -43,6 +43,9 @@ internal inline fn Bitmap.index(self, tile: Int, row: Int) -> Int {
 
 internal inline fn Bitmap.word(self, tile: Int, row: Int) -> u32 { @words[@index(tile, row)] }
 
+// The words from the first tile's on. The row's word for each next tile is `height` further on.
+internal inline fn Bitmap.words_from(self, row: Int) -> [u32] { @words[@index(0, row)..] }
+
 // The bits of the 32 cells that begin at any column.
 internal inline fn Bitmap.bits_from(self, column: Int, row: Int) -> u32 {
   tile = column >> 5

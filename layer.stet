@@ -3,7 +3,7 @@
 // A value needs 32 bits, but 16 hold over six orders, which is enough for nearly every cell, and
 // are smoothed twice as fast. So a layer starts narrow, and lists what doesn't fit as spills. A
 // spill divides by 8 exactly, so it can be spread by itself without changing how the rest is
-// rounded. A layer is widened if it has many spills, or has any left after the last pass.
+// rounded. A layer is only widened if it has many spills.
 
 import hint
 import masks
@@ -13,19 +13,22 @@ import ./hex { Cell, Layout, Rows, Stride, lanes }
 import ./smoothing { smooth_rows, working_rows }
 
 // A multiple of 65,536 that's missing from one of the narrow values.
-data Spill { index: u32, units: u32 }
+internal data Spill { index: u32, units: u32 }
 
 // Spreading a spill takes about as long as narrow values save on this many slots.
 const slots_per_spill = 128
 
+// Each read of a layer looks through the spills that are left after the last pass.
+const most_lasting_spills = 16
+
 // The values are in ten-thousandths of an order, in the order of their slots from the row `top` on.
-// They're in `wide` if it has any, and otherwise in `narrow`.
+// They're in `wide` if it has any, and otherwise in `narrow` and `spills`.
 internal type Layer {
   top: Int = 0,
   internal readonly stride: Stride = lanes,
   internal readonly narrow: List<u16> = [],
   internal readonly wide: List<u32> = [],
-  spills: List<Spill> = [],
+  internal readonly spills: List<Spill> = [],
 }
 
 internal fn Layer.new() -> Layer { Layer {} }
@@ -70,6 +73,7 @@ simd fn add_up<n>(
   while start + lanes <= values.size {
     var counts = [u16(0); lanes]
     for number in 0..n {
+      sheets[number].prefetch(start + 2048)
       for lane in 0..lanes { counts[lane] += sheets[number][start + lane] }
     }
 
@@ -93,9 +97,19 @@ internal inline fn Layer.index(self, cell: Cell) -> Int {
   (cell.row - @top) * @stride + cell.column
 }
 
-// This leaves out any spills, so it's for a layer that has been smoothed.
+internal inline fn Layer.cell(self, index: u32) -> Cell {
+  Cell { column: index % @stride, row: @top + index / @stride }
+}
+
 internal inline fn Layer.get(self, cell: Cell) -> u32 {
-  if @is_wide() { @wide[@index(cell)] } else { @narrow[@index(cell)] }
+  index = @index(cell)
+  if @is_wide() { return @wide[index] }
+  var value = u32(@narrow[index])
+  for spill in @spills {
+    if spill.index == index { value += spill.units }
+  }
+
+  value
 }
 
 // Adds to a slot, before the layer is smoothed. The sum has to fit in 32 bits.
@@ -116,7 +130,7 @@ internal fn Layer.smooth(edit self, city: City, rows: Rows, passes: Size) {
     }
   }
 
-  if not @spills.is_empty() { @widen() }
+  if @spills.size > most_lasting_spills { @widen() }
 }
 
 // Does for the spills in some rows what a pass has done for the rest, and drops any others.
@@ -125,7 +139,7 @@ fn Layer.spread_spills(edit self, city: City, rows: Rows) {
   for number in 0..count {
     spill = @spills[number]
     index = Int(spill.index)
-    cell = Cell { column: index % @stride, row: @top + index / @stride }
+    cell = @cell(spill.index)
     if not rows.has(cell.row) { continue }
 
     exits = city.exits(cell.column / lanes, cell.row)

@@ -64,13 +64,18 @@ test "a city of full cells doesn't overflow" {
   expect smoothed(twins.real, full, 3) == full
 }
 
-test "a layer stays narrow if its spills have spread out by the last pass" {
-  city = City.new(9, 9)
-  rows = Rows { start: 0, end: 9 }
-  (passes, is_wide, middle) = each((0, true, 320_000), (1, true, 80_000), (2, false, 50_000))
+test "a layer stays narrow unless many spills are left after the last pass" {
+  city = City.new(64, 64)
+  rows = Rows { start: 0, end: 64 }
+  (rushes, passes, is_wide, middle) =
+    each((16, 1, false, 80_000), (17, 1, true, 80_000), (17, 2, false, 50_000))
+
   var layer = Layer.new()
   layer.reset(city.layout, rows, [], 1)
-  layer.add(4 * lanes + 4, 320_000)
+  for rush in 0..rushes {
+    layer.add((4 + rush / 6 * 8) * 64 + 4 + rush % 6 * 8, 320_000)
+  }
+
   layer.smooth(city, rows, passes)
   expect layer.is_wide() == is_wide and layer.get(at(4, 4)) == middle
 }

@@ -140,7 +140,8 @@ inline fn shortfall_in(
 inline fn total(layer: Layer, corner: Cell, area: [u32]) -> Int {
   start = layer.index(corner)
   if not layer.is_wide() {
-    return total_by(layer.narrow[start..], layer.stride, area, value => u32(value))
+    narrow = total_by(layer.narrow[start..], layer.stride, area, value => u32(value))
+    return narrow + spilled(layer, start, area)
   }
 
   values = layer.wide[start..]
@@ -148,14 +149,27 @@ inline fn total(layer: Layer, corner: Cell, area: [u32]) -> Int {
     + 0x1_0000 * total_by(values, layer.stride, area, value => value >> 16)
 }
 
+inline fn spilled(layer: Layer, start: Int, area: [u32]) -> Int {
+  var sum = 0
+  for spill in layer.spills {
+    offset = spill.index - start
+    if not (0 <= offset < area.size * layer.stride) { continue }
+    column = offset % layer.stride
+    if column < 16 and has_lane(area[offset / layer.stride], column) { sum += spill.units }
+  }
+
+  sum
+}
+
 // Adds up 16 bits of each value. There are at most 256 of them, so no sum wraps.
 inline fn total_by<T: Plain>(values: [T], stride: Stride, area: [u32], bits: fn(T) -> u32) -> Int {
+  require area.size <= 16, values.size >= (area.size - 1) * stride + 16
+
   var sums = [u32(0); 16]
   for row, word in area {
-    cells = values[row * stride..row * stride + 16]
     columns = u16.wrap(word)
     for lane in 0..16 {
-      value = bits(cells[lane])
+      value = bits(values[row * stride + lane])
       sums[lane] = if (columns >> lane) & 1 != 0 { sums[lane] +% value } else { sums[lane] }
     }
   }

@@ -9,7 +9,7 @@ fn peak_columns(city: City, counts: [Size]) -> List<Int> {
   var heatmap = Heatmap.new()
   orders = List.filled_by(counts.size, i => OrderCount { cell: at(i, 0), count: counts[i] })
   heatmap.update(city, orders, [], Settings { passes: 0 })
-  heatmap.bands.flat_map(band => find_peaks(city, band, 1)).map(cell => cell.column)
+  heatmap.bands.flat_map(band => find_peaks(city, band, 1)).map(cell => cell.column).sorted()
 }
 
 test "a peak has unmet demand, and no higher neighbor" {
@@ -34,6 +34,7 @@ test "the peaks are the plain version's, in city after city" (seed: u32) {
     floor = u32([1, 1 + rng.below(20_000), 65_535, 65_536][rng.below(4)])
     peaks = heatmap.bands.flat_map(band => find_peaks(twins.real, band, floor))
     expected = twins.plain.heatmap(scene, settings)
-    expect peaks == twins.plain.peaks(expected).filter(cell => expected.unmet(cell) >= floor)
+    expect peaks.sorted_by(cell => (cell.row, cell.column))
+      == twins.plain.peaks(expected).filter(cell => expected.unmet(cell) >= floor)
   }
 }

@@ -29,11 +29,10 @@ internal simd fn smooth_rows<T: Width + Number>(
   scratch = values.size - stride
   values[scratch..].fill(0)
   for row in working_rows(rows).start..rows.end by group {
-    first_word = city.across.index(0, row)
     smooth_group(
-      city.across.words[first_word..],
-      city.down.words[first_word..],
-      city.slanted.words[first_word..],
+      city.across.words_from(row),
+      city.down.words_from(row),
+      city.slanted.words_from(row),
       city.across.height,
       city.layout.tiles(),
       edit values[(row - top) * stride..scratch],

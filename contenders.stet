@@ -1,6 +1,5 @@
 // Lists the cells that could be spots, best first. Each band's are found on a core of its own.
 
-import parallel
 import sorted/numbers
 import ./city { City }
 import ./coverage { fits_in_patch }
@@ -21,12 +20,22 @@ internal type Line { keys: List<u64> = [], taken: Size = 0 }
 
 inline fn Line.add(edit self, unmet: u32, number: u32) { @keys.push(u64(~unmet) << 32 | number) }
 
+fn Line.clear(edit self) {
+  @keys.clear()
+  @taken = 0
+}
+
 // The unmet demand of the number at the front.
 internal inline fn Line.best(self) -> u32? { @keys.get(@taken).map(key => ~u32(key >> 32)) }
 
 internal inline fn Line.take_best(edit self) -> u32 {
   @taken += 1
   u32.wrap(@keys[@taken - 1])
+}
+
+// Skips numbers from the front for as long as they pass a test.
+internal inline fn Line.skip_while(edit self, is_skipped: fn(u32) -> Bool) {
+  while @taken < @keys.size and is_skipped(u32.wrap(@keys[@taken])) { @taken += 1 }
 }
 
 // `peak_line` has places. `held_line` has indexes into `held`, which is in reading order, and whose
@@ -38,55 +47,76 @@ internal data Contenders {
   patches: List<u32> = [],
 }
 
+internal fn Contenders.new() -> Contenders { Contenders {} }
+
 // A place is a cell in 32 bits. Places are in reading order.
 inline fn place_of(cell: Cell) -> u32 { u32(cell.row << 16 | cell.column) }
 
 internal inline fn cell_at(place: u32) -> Cell { Cell { column: place & 0xffff, row: place >> 16 } }
 
-// Leaves out the peaks that have less than `floor` unmet.
-internal fn line_up(
+// Lines up the existing spots, and the peaks that have at least `floor` unmet. `parts` is only
+// working memory.
+internal fn Contenders.line_up(
+  edit self,
   city: City,
   heatmap: Heatmap,
   existing: [Spot],
   floor: u32,
   settings: Settings,
-) -> Contenders {
-  parts = parallel.map(heatmap.bands, band => {
-    var part = Contenders {}
+  edit parts: List<Contenders>,
+) {
+  parts.truncate(heatmap.bands.size)
+  parts.grow_to(heatmap.bands.size, Contenders {})
+  parts.parallel_each((number, edit part) => {
+    // The parts are side by side in memory, so each is moved away from the others while it changes.
+    var own = replace(edit part, Contenders {})
+    own.clear()
+    band = heatmap.bands[number]
     for cell in find_peaks(city, band, floor) {
-      part.peak_line.add(band.unmet(cell), place_of(cell))
+      own.peak_line.add(band.unmet(cell), place_of(cell))
     }
 
-    for spot in held_in(city, band, existing) {
-      part.hold(city, heatmap, band, existing[spot], settings)
+    for index in held_in(city, band, existing) {
+      own.hold(city, heatmap, band, existing[index], settings)
     }
 
-    part
+    part = own
   })
 
-  var all = Contenders {}
-  all.held.reserve_exact(parts.sum(part => part.held.size))
-  all.patches.reserve_exact(parts.sum(part => part.patches.size))
+  @clear()
   for part in parts {
-    all.peak_line.keys.extend(part.peak_line.keys)
-    for key in part.held_line.keys { all.held_line.keys.push(key + u64(all.held.size)) }
-    all.held.extend(part.held)
-    all.patches.extend(part.patches)
+    @peak_line.keys.extend(part.peak_line.keys)
+    for key in part.held_line.keys { @held_line.keys.push(key + u64(@held.size)) }
+    @held.extend(part.held)
+    @patches.extend(part.patches)
   }
 
-  numbers.sort_u64s(edit all.peak_line.keys)
-  numbers.sort_u64s(edit all.held_line.keys)
-  all
+  numbers.sort_u64s(edit @peak_line.keys)
+  numbers.sort_u64s(edit @held_line.keys)
+}
+
+fn Contenders.clear(edit self) {
+  @peak_line.clear()
+  @held_line.clear()
+  @held.clear()
+  @patches.clear()
 }
 
 // The indexes of a band's existing spots that are still allowed, in reading order. If a cell is
 // listed twice, the last one counts.
 fn held_in(city: City, band: Band, existing: [Spot]) -> List<u32> {
-  var keys = List<u64>()
+  // The spots come in no order of rows, so a branch here would often be mispredicted.
+  var indexes = List.filled(existing.size + 1, u32(0)), count = 0
   for index, spot in existing {
-    if band.rows.has(spot.cell.row) and city.can_wait(spot.cell) {
-      keys.push(u64(place_of(spot.cell)) << 32 | ~u32(index))
-    }
+    indexes[count] = u32(index)
+    count += Int((band.rows.start <= spot.cell.row) & (spot.cell.row < band.rows.end))
+  }
+
+  var keys = List<u64>()
+  keys.reserve_exact(count)
+  for index in indexes[..count] {
+    cell = existing[index].cell
+    if city.can_wait(cell) { keys.push(u64(place_of(cell)) << 32 | ~index) }
   }
 
   numbers.sort_u64s(edit keys)

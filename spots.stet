@@ -4,7 +4,7 @@
 // whatever crowds one out, by being near it or by filling the list, is better by the margin.
 
 import ./city { City }
-import ./contenders { Contenders, cell_at, line_up }
+import ./contenders { Contenders, cell_at }
 import ./coverage { Coverage, fits_in_patch }
 import ./heatmap { Heatmap }
 import ./hex { Cell }
@@ -22,9 +22,16 @@ pub data Spot {
 
 // What's kept from one call to the next only saves time. Most peaks are too low ever to be reached,
 // so a call first tries without those under `floor`, which is a little under the last call's cut.
-internal type Chooser { coverage: Coverage, floor: u32 = 1 }
+internal type Chooser {
+  coverage: Coverage,
+  contenders: Contenders,
+  parts: List<Contenders> = [],
+  floor: u32 = 1,
+}
 
-internal fn Chooser.new() -> Chooser { Chooser { coverage: Coverage.new() } }
+internal fn Chooser.new() -> Chooser {
+  Chooser { coverage: Coverage.new(), contenders: Contenders.new() }
+}
 
 // Returns the spots, best first.
 internal fn Chooser.choose(
@@ -45,15 +52,14 @@ internal fn Chooser.choose(
       or is_crowded_out(bar, existing, result, settings)
   }
 
-  loop {
-    (spots, cut) = @choose_above_floor(city, heatmap, existing, settings)
-    if @floor == 1 or cut >= @floor {
-      @floor = u32((cut - cut / 8).clamp(1, u32.max_value()))
-      return spots
-    }
-
+  var (spots, cut) = @choose_above_floor(city, heatmap, existing, settings)
+  if @floor > 1 and cut < @floor {
     @floor = 1
+    (spots, cut) = @choose_above_floor(city, heatmap, existing, settings)
   }
+
+  @floor = u32((cut - cut / 8).clamp(1, u32.max_value()))
+  spots
 }
 
 // Also returns the cut, which is the rank of the spot that filled the list, or 0 if none did. No
@@ -66,26 +72,29 @@ fn Chooser.choose_above_floor(
   settings: Settings,
 ) -> (List<Spot>, Int) {
   @coverage.reset(city, settings)
-  var contenders = line_up(city, heatmap, existing, @floor, settings)
+  @contenders.line_up(city, heatmap, existing, @floor, settings, edit @parts)
   var kept = List<Spot>(), added = List<Spot>(), rank = Int.max_value()
   kept.reserve_exact(existing.size)
   head_start = max(settings.margin.units, 1)
   while kept.size + added.size < settings.max_spots {
-    held_rank = contenders.held_line.best().map(unmet => unmet + head_start) else 0
-    peak_rank = Int(contenders.peak_line.best() else 0)
+    held_rank = @contenders.held_line.best().map(unmet => unmet + head_start) else 0
+    peak_rank = Int(@contenders.peak_line.best() else 0)
     rank = max(held_rank, peak_rank)
     if rank == 0 { break }
 
     // A peak that's better by just the margin goes before an existing spot.
     if peak_rank >= held_rank {
-      cell = cell_at(contenders.peak_line.take_best())
+      cell = cell_at(@contenders.peak_line.take_best())
       if @offer_peak(city, heatmap, cell, settings) is some(couriers) {
         added.push(Spot { cell, couriers, unmet: Orders.units(peak_rank) })
       }
+
+      // A peak that's near a spot stays so, and needn't wait for its turn to be turned down.
+      @contenders.peak_line.skip_while(place => @coverage.is_near_spot(cell_at(place)))
     } else {
-      index = contenders.held_line.take_best()
-      if @offer_held(city, heatmap, contenders, index, settings) is some(couriers) {
-        cell = cell_at(contenders.held[index].place)
+      index = @contenders.held_line.take_best()
+      if @offer_held(city, heatmap, index, settings) is some(couriers) {
+        cell = cell_at(@contenders.held[index].place)
         kept.push(Spot { cell, couriers, unmet: Orders.units(held_rank - head_start) })
       }
     }
@@ -115,17 +124,16 @@ inline fn Chooser.offer_held(
   edit self,
   city: City,
   heatmap: Heatmap,
-  contenders: Contenders,
   index: u32,
   settings: Settings,
 ) -> Size? {
-  held = contenders.held[index]
+  held = @contenders.held[index]
   cell = cell_at(held.place)
 
   // If no spot is near it, none serves any of its area.
   is_near_spot = @coverage.is_near_spot(cell)
   if not is_near_spot and fits_in_patch(settings.separation) {
-    @coverage.add_surveyed_spot(cell, contenders.patch(index, settings))
+    @coverage.add_surveyed_spot(cell, @contenders.patch(index, settings))
     return couriers_for(held.shortfall, settings.orders_per_courier, held.couriers)
   }
 

@@ -7,7 +7,7 @@
 import ./bitmap { Bitmap }
 import ./city { City }
 import ./heatmap { Heatmap }
-import ./hex { Cell }
+import ./hex { Cell, Rows }
 import ./patches { paint, ride_within, spots_within, unserved_shortfall_within }
 import ./rides { RideFinder }
 import ./settings { Separation, Settings }
@@ -18,12 +18,13 @@ internal type Coverage {
   settings: Settings = Settings {},
   spots: Bitmap,
 
-  // The cells that are nearer to a spot than the separation.
+  // With a short separation, the cells that are nearer to a spot than that.
   near: Bitmap,
 
-  // These are only used with a long separation.
-  rides: RideFinder,
+  // With a long one, the same for each slot, and whether it's in a spot's area.
+  is_near: List<Bool> = [],
   is_served: List<Bool> = [],
+  rides: RideFinder,
 }
 
 internal fn Coverage.new() -> Coverage {
@@ -38,8 +39,8 @@ internal fn Coverage.reset(edit self, city: City, settings: Settings) {
   if fits_in_patch(settings.separation) { return }
 
   @rides.reset(city)
-  @is_served.clear()
-  @is_served.grow_to(city.layout.slot_count(), false)
+  set_all_false(edit @is_near, city.layout.slot_count())
+  set_all_false(edit @is_served, city.layout.slot_count())
 }
 
 internal fn Coverage.add_spot(edit self, city: City, cell: Cell) {
@@ -52,8 +53,8 @@ internal fn Coverage.add_spot(edit self, city: City, cell: Cell) {
   @spots.set(cell, true)
   @rides.search(slot_of(city, cell), @settings.reach())
   for slot in @rides.found { @is_served[slot] = true }
-  @rides.search(slot_of(city, cell), steps)
-  for slot in @rides.found { @near.set(city.layout.cell(slot), true) }
+  @rides.go_further(steps - @settings.reach())
+  for slot in @rides.found { @is_near[slot] = true }
 }
 
 // Adds a spot whose patch is already known.
@@ -63,7 +64,9 @@ internal inline fn Coverage.add_surveyed_spot(edit self, cell: Cell, patch: [u32
 }
 
 // Whether a spot is nearer to a cell than the separation.
-internal inline fn Coverage.is_near_spot(self, cell: Cell) -> Bool { @near.has(cell) }
+internal inline fn Coverage.is_near_spot(self, city: City, cell: Cell) -> Bool {
+  if fits_in_patch(@settings.separation) { @near.has(cell) } else { @is_near[slot_of(city, cell)] }
+}
 
 // Lists the spots that are nearer to a cell than the separation.
 internal fn Coverage.spots_near(edit self, city: City, cell: Cell) -> List<Cell> {
@@ -80,13 +83,25 @@ internal fn Coverage.shortfall(edit self, city: City, heatmap: Heatmap, cell: Ce
   }
 
   @rides.search(slot_of(city, cell), @settings.reach())
-  @rides.found.sum(slot => {
-    part = city.layout.cell(slot)
-    band = heatmap.band_of(part.row)
-    if @is_served[slot] { 0 } else { Int(band.demand.get(part)) - band.supply.get(part) }
+  stride = city.layout.stride()
+  reach = city.layout.rows_near(Rows { start: cell.row, end: cell.row + 1 }, @settings.reach())
+  heatmap.bands.sum(band => {
+    if band.rows.end <= reach.start or reach.end <= band.rows.start { return 0 }
+    @rides.found.sum(slot => {
+      if not (band.rows.start * stride <= slot < band.rows.end * stride) or @is_served[slot] {
+        return 0
+      }
+
+      Int(band.demand.at_slot(slot)) - band.supply.at_slot(slot)
+    })
   })
 }
 
 fn slot_of(city: City, cell: Cell) -> Size {
   city.layout.slot(cell) else panic("a spot or a peak is on the grid")
+}
+
+fn set_all_false(edit marks: List<Bool>, size: Size) {
+  marks.clear()
+  marks.grow_to(size, false)
 }

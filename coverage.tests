@@ -17,7 +17,7 @@ test "what spots cover is the plain version's, at short and long separations" (s
   for _ in 0..4 {
     cell = twins.any_cell(edit rng)
     near = plain.within(cell, settings.separation - 1).intersection(spots)
-    expect coverage.is_near_spot(cell) == (near.size > 0)
+    expect coverage.is_near_spot(city, cell) == (near.size > 0)
     expect Set.of(coverage.spots_near(city, cell)) == near
 
     area = plain.within(cell, settings.reach()).difference(served).keys()
@@ -40,7 +40,7 @@ test "on open ground, a spot is near just the cells that are less than the separ
   for row in 0..36 {
     for column in 13..50 {
       cell = Cell { column, row }
-      expect coverage.is_near_spot(cell) == (cell.distance(spot) < separation)
+      expect coverage.is_near_spot(city, cell) == (cell.distance(spot) < separation)
     }
   }
 }

@@ -101,8 +101,10 @@ internal inline fn Layer.cell(self, index: u32) -> Cell {
   Cell { column: index % @stride, row: @top + index / @stride }
 }
 
-internal inline fn Layer.get(self, cell: Cell) -> u32 {
-  index = @index(cell)
+internal inline fn Layer.get(self, cell: Cell) -> u32 { @at_slot(cell.row * @stride + cell.column) }
+
+internal inline fn Layer.at_slot(self, slot: Int) -> u32 {
+  index = slot - @top * @stride
   if @is_wide() { return @wide[index] }
   var value = u32(@narrow[index])
   for spill in @spills {

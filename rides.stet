@@ -19,6 +19,9 @@ internal type RideFinder {
   layout: Layout = Layout { columns: 1, rows: 1 },
   flags: List<u8> = [],
   internal readonly found: List<u32> = [],
+
+  // Where the slots that the last step found begin.
+  ring_start: Size = 0,
 }
 
 internal fn RideFinder.new() -> RideFinder { RideFinder {} }
@@ -53,13 +56,17 @@ internal fn RideFinder.search(edit self, start: Size, steps: Size) {
   for slot in @found { @flags[slot] &= ~is_found }
   @found.clear()
   @visit(start)
+  @ring_start = 0
+  @go_further(steps)
+}
 
+// Carries the last search on for some more steps.
+internal fn RideFinder.go_further(edit self, steps: Size) {
   stride = @layout.stride()
-  var ring_start = 0
   for _ in 0..steps {
     ring_end = @found.size
-    if ring_start == ring_end { break }
-    for index in ring_start..ring_end {
+    if @ring_start == ring_end { break }
+    for index in @ring_start..ring_end {
       slot = Int(@found[index])
       flags = @flags[slot]
       slanted = slot + lean(Int((flags & is_in_odd_row) != 0))
@@ -71,7 +78,7 @@ internal fn RideFinder.search(edit self, start: Size, steps: Size) {
       if (flags & slanted_below) != 0 { @visit(slanted + stride) }
     }
 
-    ring_start = ring_end
+    @ring_start = ring_end
   }
 }
 

@@ -90,7 +90,7 @@ fn Chooser.choose_above_floor(
       }
 
       // A peak that's near a spot stays so, and needn't wait for its turn to be turned down.
-      @contenders.peak_line.skip_while(place => @coverage.is_near_spot(cell_at(place)))
+      @contenders.peak_line.skip_while(place => @coverage.is_near_spot(city, cell_at(place)))
     } else {
       index = @contenders.held_line.take_best()
       if @offer_held(city, heatmap, index, settings) is some(couriers) {
@@ -111,7 +111,7 @@ inline fn Chooser.offer_peak(
   cell: Cell,
   settings: Settings,
 ) -> Size? {
-  if @coverage.is_near_spot(cell) { return none }
+  if @coverage.is_near_spot(city, cell) { return none }
   couriers =
     couriers_for(@coverage.shortfall(city, heatmap, cell), settings.orders_per_courier, none)
   if couriers == 0 { return none }
@@ -131,7 +131,7 @@ inline fn Chooser.offer_held(
   cell = cell_at(held.place)
 
   // If no spot is near it, none serves any of its area.
-  is_near_spot = @coverage.is_near_spot(cell)
+  is_near_spot = @coverage.is_near_spot(city, cell)
   if not is_near_spot and fits_in_patch(settings.separation) {
     @coverage.add_surveyed_spot(cell, @contenders.patch(index, settings))
     return couriers_for(held.shortfall, settings.orders_per_courier, held.couriers)

@@ -37,6 +37,11 @@ internal fn Bitmap.reset(edit self, layout: Layout) {
   @words.grow_to((layout.tiles() + 2) * @height, 0)
 }
 
+// Whether it's the right size for a grid.
+internal fn Bitmap.fits(self, layout: Layout) -> Bool {
+  @height == layout.rows + 2 * margin and @words.size == (layout.tiles() + 2) * @height
+}
+
 internal inline fn Bitmap.index(self, tile: Int, row: Int) -> Int {
   (tile + 1) * @height + margin + row
 }
@@ -57,6 +62,13 @@ internal fn Bitmap.has(self, cell: Cell) -> Bool {
 }
 
 internal fn Bitmap.set(edit self, cell: Cell, is_set: Bool) {
+  claim @has(cell) == is_set
+  claim every other: Cell {
+    if other != cell and @has_room_for(cell) and @has_room_for(other) {
+      @has(other) == (old self).has(other)
+    }
+  }
+
   bit = u32(1) << (cell.column & 31)
   edit word = @words[@index(cell.column >> 5, cell.row)]
   word = if is_set { word | bit } else { word & ~bit }
@@ -78,3 +90,9 @@ internal inline fn Bitmap.add_rows(edit self, corner: Cell, rows: [u32]) {
 }
 
 internal inline fn has_lane(word: u32, lane: Lane) -> Bool { (word >> lane) & 1 != 0 }
+
+spec fn Bitmap.has_room_for(self, cell: Cell) -> Bool {
+  0 <= cell.column
+    and 0 <= cell.row < @height - margin
+    and @index(cell.column >> 5, cell.row) < @words.size
+}

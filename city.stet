@@ -18,7 +18,7 @@ pub type City {
 
   // The cells where waiting is allowed.
   internal readonly waiting: Bitmap,
-}
+} where across.fits(layout) and down.fits(layout) and slanted.fits(layout) and waiting.fits(layout)
   // Nothing lifts a ban on waiting by accident.
   claim every pub method except [allow_waiting] { @keeps_bans_of(old self) }
 

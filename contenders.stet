@@ -10,7 +10,7 @@ import ./peaks { find_peaks }
 import ./settings { Settings }
 import ./spots { Spot }
 
-// An existing spot that's still allowed. Nearly all of them stay, so if the separation fits in a
+// An existing spot that's on the grid. Nearly all of them stay, so if the separation fits in a
 // patch, each is surveyed in advance. `shortfall` is then demand less supply in its whole area.
 internal data Held { place: u32, couriers: Size, shortfall: Int }
 
@@ -102,7 +102,7 @@ fn Contenders.clear(edit self) {
   @patches.clear()
 }
 
-// The indexes of a band's existing spots that are still allowed, in reading order. If a cell is
+// The indexes of a band's existing spots that are on the grid, in reading order. If a cell is
 // listed twice, the last one counts.
 fn held_in(city: City, band: Band, existing: [Spot]) -> List<u32> {
   // The spots come in no order of rows, so a branch here would often be mispredicted.
@@ -116,7 +116,7 @@ fn held_in(city: City, band: Band, existing: [Spot]) -> List<u32> {
   keys.reserve_exact(count)
   for index in indexes[..count] {
     cell = existing[index].cell
-    if city.can_wait(cell) { keys.push(u64(place_of(cell)) << 32 | ~index) }
+    if city.has(cell) { keys.push(u64(place_of(cell)) << 32 | ~index) }
   }
 
   numbers.sort_u64s(edit keys)

@@ -1,6 +1,6 @@
 // Chooses waiting spots from a heatmap's peaks and the existing spots.
 //
-// All of them compete in one queue, in which an existing spot has a head start of the margin. So
+// All of them are taken in order of rank, and an existing spot has a head start of the margin. So
 // whatever crowds one out, by being near it or by filling the list, is better by the margin.
 
 import ./city { City }
@@ -42,8 +42,8 @@ internal fn Chooser.choose(
   settings: Settings,
 ) -> List<Spot> {
   require existing.size <= settings.max_spots
-  tested claim result.size <= settings.max_spots
-  tested claim every spot in result { city.can_wait(spot.cell) }
+  claim result.size <= settings.max_spots
+  claim every spot in result { city.can_wait(spot.cell) }
   tested claim every spot in result { spot.unmet.units == heatmap.unmet(spot.cell).units }
   tested claim every held in existing {
     bar = heatmap.unmet(held.cell).units + max(settings.margin.units, 1)
@@ -71,12 +71,19 @@ fn Chooser.choose_above_floor(
   existing: [Spot],
   settings: Settings,
 ) -> (List<Spot>, Int) {
+  claim result.0.size <= settings.max_spots
+  claim every spot in result.0 { city.can_wait(spot.cell) }
+
   @coverage.reset(city, settings)
   @contenders.line_up(city, heatmap, existing, @floor, settings, edit @parts)
   var kept = List<Spot>(), added = List<Spot>(), rank = Int.max_value()
   kept.reserve_exact(existing.size)
   head_start = max(settings.margin.units, 1)
   while kept.size + added.size < settings.max_spots {
+    invariant kept.size + added.size <= settings.max_spots
+    invariant every spot in kept { city.can_wait(spot.cell) }
+    invariant every spot in added { city.can_wait(spot.cell) }
+
     held_rank = @contenders.held_line.best().map(unmet => unmet + head_start) else 0
     peak_rank = Int(@contenders.peak_line.best() else 0)
     rank = max(held_rank, peak_rank)
@@ -85,6 +92,7 @@ fn Chooser.choose_above_floor(
     // A peak that's better by just the margin goes before an existing spot.
     if peak_rank >= held_rank {
       cell = cell_at(@contenders.peak_line.take_best())
+      if not city.can_wait(cell) { continue }
       if @offer_peak(city, heatmap, cell, settings) is some(couriers) {
         added.push(Spot { cell, couriers, unmet: Orders.units(peak_rank) })
       }
@@ -93,8 +101,9 @@ fn Chooser.choose_above_floor(
       @contenders.peak_line.skip_while(place => @coverage.is_near_spot(city, cell_at(place)))
     } else {
       index = @contenders.held_line.take_best()
+      cell = cell_at(@contenders.held[index].place)
+      if not city.can_wait(cell) { continue }
       if @offer_held(city, heatmap, index, settings) is some(couriers) {
-        cell = cell_at(@contenders.held[index].place)
         kept.push(Spot { cell, couriers, unmet: Orders.units(held_rank - head_start) })
       }
     }
@@ -104,7 +113,7 @@ fn Chooser.choose_above_floor(
 }
 
 // Makes a peak a spot if it can be one, and then returns its couriers.
-inline fn Chooser.offer_peak(
+fn Chooser.offer_peak(
   edit self,
   city: City,
   heatmap: Heatmap,
@@ -120,7 +129,7 @@ inline fn Chooser.offer_peak(
 }
 
 // Keeps an existing spot unless a better one is too near, and then returns its couriers.
-inline fn Chooser.offer_held(
+fn Chooser.offer_held(
   edit self,
   city: City,
   heatmap: Heatmap,
@@ -163,9 +172,15 @@ fn is_better(challenger: Orders, existing: Orders, margin: CellOrders) -> Bool {
 
 // Joins two lists that are each best first. Ties go to the cell that's first in reading order.
 fn merged(kept: [Spot], added: [Spot]) -> List<Spot> {
+  claim result.size == kept.size + added.size
+  claim every spot in result { kept.has(spot) or added.has(spot) }
+
   var spots = List<Spot>(), from: Size = 0
   spots.reserve_exact(kept.size + added.size)
-  for spot in added {
+  for done, spot in added {
+    invariant from <= kept.size and spots.size == from + done
+    invariant every other in spots { kept.has(other) or added.has(other) }
+
     count = kept[from..].partition_point(other => {
       (-other.unmet, other.cell.row, other.cell.column)
         < (-spot.unmet, spot.cell.row, spot.cell.column)

@@ -43,8 +43,8 @@ pub fn Planner.advise(
   existing: [Spot],
   settings: Settings = Settings {},
 ) -> List<Spot> fails Problem {
-  tested claim if succeeds { result.size <= settings.max_spots }
-  tested claim if succeeds {
+  claim if succeeds { result.size <= settings.max_spots }
+  claim if succeeds {
     every spot in result { city.can_wait(spot.cell) }
   }
 

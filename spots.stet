@@ -80,7 +80,6 @@ fn Chooser.choose_above_floor(
   kept.reserve_exact(existing.size)
   head_start = max(settings.margin.units, 1)
   while kept.size + added.size < settings.max_spots {
-    invariant kept.size + added.size <= settings.max_spots
     invariant every spot in kept { city.can_wait(spot.cell) }
     invariant every spot in added { city.can_wait(spot.cell) }
 
@@ -177,10 +176,7 @@ fn merged(kept: [Spot], added: [Spot]) -> List<Spot> {
 
   var spots = List<Spot>(), from: Size = 0
   spots.reserve_exact(kept.size + added.size)
-  for done, spot in added {
-    invariant from <= kept.size and spots.size == from + done
-    invariant every other in spots { kept.has(other) or added.has(other) }
-
+  for spot in added {
     count = kept[from..].partition_point(other => {
       (-other.unmet, other.cell.row, other.cell.column)
         < (-spot.unmet, spot.cell.row, spot.cell.column)

@@ -5,7 +5,6 @@
 // spill divides by 8 exactly, so it can be spread by itself without changing how the rest is
 // rounded. A layer is only widened if it has many spills.
 
-import hint
 import masks
 import ./bitmap { has_lane }
 import ./city { City, lean }
@@ -180,7 +179,6 @@ inline fn add_narrow(edit narrow: [u16], edit spills: List<Spill>, index: Int, u
   sum = Int(narrow[index]) + units
   narrow[index] = u16.wrap(sum)
   if sum > u16.max_value() {
-    hint.cold_path()
     spills.push(Spill { index: u32(index), units: u32(sum >> 16 << 16) })
   }
 }

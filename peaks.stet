@@ -4,7 +4,6 @@
 // of that kind with more unmet demand. So a busy place where waiting is forbidden gets peaks at its
 // edge.
 
-import hint
 import masks
 import ./bitmap { Height, has_lane }
 import ./city { City }
@@ -149,7 +148,6 @@ simd fn mark_peaks<T: Width + Number>(
     below.size == heights.size
   require found.size >= tiles
 
-  hint.no_inline()
   var east = u64(0), slanted_above = u64(0), slanted_below = u64(0)
   for tile in 0..tiles {
     start = lanes + tile * lanes

@@ -3,7 +3,6 @@
 // The couriers and up to three shares of the orders are counted at the same time, each on a sheet
 // of its own. A sheet has only a byte for each cell, so that it stays in its core's cache.
 
-import hint
 import ./hex { Cell, Layout, Rows }
 import ./layer { Layer }
 import ./problem { Problem }
@@ -142,7 +141,6 @@ fn count_run<T: Plain>(
 ) -> Size {
   require counts.size == layout.slot_count()
 
-  hint.no_inline()
   stride = layout.stride()
   var start: Size = 0
   while start + 8 <= items.size {

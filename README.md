@@ -77,34 +77,46 @@ city, `:overfull(cell)` for over 429,496 orders in a cell or couriers for that m
 `spots.first_items(max_spots)`.
 
 ## Speed
-One round, on one core of an AMD EPYC, with four passes, an order for each cell and a courier for
-every two. To measure it, run `stet build bench/main.stet -o tmp/bench && tmp/bench`.
+`advise` uses several cores: four for a city the size of Greater Jakarta, and more for a larger one.
+Set `STET_CORES=1` to keep a program to one. The advice is the same on any number.
 
-| Cells, at 150 m each | Spots | AVX-512 | AVX2 |
+These are the times for one round in Greater Jakarta, which is 570 x 570 cells of 150 m, with
+100,000 orders, 50,000 couriers and 1,000 spots. They're from a shared Intel Xeon, and vary by about
+a fifth. To measure them, run `stet build bench/rounds.stet -o tmp/bench && tmp/bench`.
+
+| Settings | 4 cores, AVX-512 | 4 cores, AVX2 | 1 core, AVX-512 |
 |-|-:|-:|-:|
-| 185 x 185, about Jakarta | 100 | 0.2 ms | 0.2 ms |
-| 570 x 570, about Greater Jakarta | 1,000 | 2.4 ms | 2.9 ms |
-| 2,000 x 2,000 | 10,000 | 67 ms | 76 ms |
+| The defaults | 0.65 ms | 1.1 ms | 1.5 ms |
+| 12 passes and a separation of 13 | 1.0 ms | 1.9 ms | 2.5 ms |
 
-A city and its planner take about 24 bytes for each cell.
+With an order for each cell, 185 x 185 cells take 0.1 ms, and 2,000 x 2,000 take 16 ms
+(bench/main.stet). bench/odd.stet times unusual inputs. These are the slow ones:
+- **A separation over 16** is searched cell by cell on one core. At 41, a round takes 14 ms.
+- **Many cells with over six orders** each, or couriers for that many, are smoothed at half speed.
+- **A very narrow city** costs as much as one that's 32 cells wide.
+
+Keep the planner from round to round, as it reuses its memory and learns which peaks to skip. It
+takes about 4 MB for Greater Jakarta. A city and its planner need about 9 bytes for each cell, and
+up to 20 with crowded cells and a long separation.
 
 ## What's proved
 These hold whenever `advise` returns.
 - No spot is where waiting has been forbidden, and only `allow_waiting` lifts a ban.
 - There are never more spots than `max_spots`.
-- An existing spot that's still allowed stays, with two exceptions. Either a spot that's better by
-  the margin is nearer than the separation in a straight line, or the list is full, has a spot
-  that's better by the margin, and has no new spot that isn't. "Better" goes by the heatmap.
 - Rounding a shortfall is out by at most half a courier, or three quarters where a number was
   already advised. Adding up the shortfall is only tested.
 
 ## What's only tested
 - Smoothing keeps the exact totals, and nothing crosses a closed boundary.
-- New spots are the best peaks, and are the separation apart by the ride. A spot that's replaced by
-  a nearby one is near it by the ride too.
+- An existing spot that's still allowed stays, unless a spot that's better by the margin is nearer
+  than the separation, or the list is full and each of its new spots is better by the margin.
+- A spot's `unmet` is the heatmap's.
+- New spots are the best peaks, and are the separation apart by the ride.
 - `advise` only fails for the reasons above.
 - No two spots ask for couriers for the same orders, and the same input never changes the advice.
+- The advice doesn't depend on the planner's earlier calls.
 
-The tests compare each stage with a slow, plain version (plain.tests) on generated cities, check the
-rules directly (rules.tests), and run a city of a million cells. Indexes and sums that the compiler
-couldn't prove safe are checked at run time.
+The tests compare each stage with a slow, plain version (plain.tests) on generated cities, and check
+the rules directly (rules.tests). Two scripts run the built package on several cores: one checks the
+rules on a million cells, and the other compares its answers with those of the first, untuned
+version. Indexes and sums that the compiler couldn't prove safe are checked at run time.

@@ -19,12 +19,30 @@ internal fn Bitmap.new() -> Bitmap { Bitmap {} }
 
 // Makes a bitmap in which just the first columns of the first rows are set.
 internal fn Bitmap.filled(layout: Layout, columns: Size, rows: Size) -> Bitmap {
+  proved require columns <= layout.columns, rows <= layout.rows
+  claim result.fits(layout)
+  claim every column: Int {
+    every row: Int {
+      result.bit(column, row) == (0 <= column < columns and 0 <= row < rows)
+    }
+  }
+
   var bitmap = Bitmap {}
   bitmap.reset(layout)
   for tile in 0..columns.ceil_div(lanes) {
+    invariant bitmap.fits(layout)
+    invariant every column: Int {
+      every row: Int {
+        bitmap.bit(column, row) == (0 <= column < min(columns, tile * lanes) and 0 <= row < rows)
+      }
+    }
+
     word = u32.max_value() >> max((tile + 1) * lanes - columns, 0)
+    prove every lane in 0..lanes { has_bit(word, lane) == (tile * lanes + lane < columns) }
     start = bitmap.index(tile, 0)
+    spec before = bitmap
     bitmap.words[start..start + rows].fill(word)
+    proof bits_after_write(before, bitmap, tile, 0, rows)
   }
 
   bitmap
@@ -32,6 +50,11 @@ internal fn Bitmap.filled(layout: Layout, columns: Size, rows: Size) -> Bitmap {
 
 // Clears every bit, and reuses the memory.
 internal fn Bitmap.reset(edit self, layout: Layout) {
+  claim @fits(layout)
+  claim every column: Int {
+    every row: Int { not @bit(column, row) }
+  }
+
   @height = layout.rows + 2 * margin
   @words.clear()
   @words.grow_to((layout.tiles() + 2) * @height, 0)
@@ -46,32 +69,50 @@ internal inline fn Bitmap.index(self, tile: Int, row: Int) -> Int {
   (tile + 1) * @height + margin + row
 }
 
-internal inline fn Bitmap.word(self, tile: Int, row: Int) -> u32 { @words[@index(tile, row)] }
+internal inline fn Bitmap.word(self, tile: Int, row: Int) -> u32 {
+  claim if @has_row(row) {
+    every lane in 0..lanes { has_bit(result, lane) == @bit(tile * lanes + lane, row) }
+  }
+
+  @words[@index(tile, row)]
+}
 
 // The words from the first tile's on. The row's word for each next tile is `height` further on.
 internal inline fn Bitmap.words_from(self, row: Int) -> [u32] { @words[@index(0, row)..] }
 
 // The bits of the 32 cells that begin at any column.
 internal inline fn Bitmap.bits_from(self, column: Int, row: Int) -> u32 {
+  claim if @has_row(row) {
+    every lane in 0..lanes { has_bit(result, lane) == @bit(column + lane, row) }
+  }
+
   tile = column >> 5
   u32.wrap((u64(@word(tile + 1, row)) << 32 | u64(@word(tile, row))) >> (column & 31))
 }
 
 internal fn Bitmap.has(self, cell: Cell) -> Bool {
+  claim if @has_row(cell.row) { result == @bit(cell.column, cell.row) }
+
   has_lane(@word(cell.column >> 5, cell.row), cell.column & 31)
 }
 
 internal fn Bitmap.set(edit self, cell: Cell, is_set: Bool) {
-  claim @has(cell) == is_set
-  claim every other: Cell {
-    if other != cell and @has_room_for(cell) and @has_room_for(other) {
-      @has(other) == (old self).has(other)
+  claim @height == old @height and @words.size == old @words.size
+  claim if @has_row(cell.row) {
+    every column: Int {
+      every row: Int {
+        is_here = column == cell.column and row == cell.row
+        @bit(column, row) == if is_here { is_set } else { (old self).bit(column, row) }
+      }
     }
   }
 
   bit = u32(1) << (cell.column & 31)
   edit word = @words[@index(cell.column >> 5, cell.row)]
   word = if is_set { word | bit } else { word & ~bit }
+  proof if @has_row(cell.row) {
+    bits_after_write(old self, self, cell.column >> 5, cell.row, cell.row + 1)
+  }
 }
 
 // Sets the bits of 16 rows, each of 32 cells that begin at the corner's column.
@@ -89,10 +130,41 @@ internal inline fn Bitmap.add_rows(edit self, corner: Cell, rows: [u32]) {
   for row in 0..16 { east_words[row] |= east[row] }
 }
 
-internal inline fn has_lane(word: u32, lane: Lane) -> Bool { (word >> lane) & 1 != 0 }
+internal inline fn has_lane(word: u32, lane: Lane) -> Bool {
+  claim result == has_bit(word, lane)
 
-spec fn Bitmap.has_room_for(self, cell: Cell) -> Bool {
-  0 <= cell.column
-    and 0 <= cell.row < @height - margin
-    and @index(cell.column >> 5, cell.row) < @words.size
+  (word >> lane) & 1 != 0
+}
+
+// Whether it has room for a row, which may be one of the empty ones.
+internal spec fn Bitmap.has_row(self, row: Int) -> Bool { -margin <= row < @height - margin }
+
+// What claims mean by a cell's bit. It's clear wherever the bitmap has no room.
+internal spec fn Bitmap.bit(self, column: Int, row: Int) -> Bool {
+  opaque
+
+  claim if result { @has_row(row) and -lanes <= column < 1 << 56 }
+
+  @has_row(row) and has_bit(@word_at(column.floor_div(lanes), row), column.floor_mod(lanes))
+}
+
+spec fn Bitmap.word_at(self, tile: Int, row: Int) -> u32 {
+  @words.get((tile + 1) * @height + margin + row) else 0
+}
+
+// Writing some rows of one tile leaves the bits of every other cell alone.
+proof fn bits_after_write(before: Bitmap, after: Bitmap, tile: Int, start: Int, end: Int) {
+  require after.height == before.height, after.words.size == before.words.size
+  require -margin <= start <= end <= after.height - margin
+  require every index in 0..after.words.size {
+    start <= index - (tile + 1) * after.height - margin < end
+      or after.words[index] == before.words[index]
+  }
+
+  claim every column: Int {
+    every row: Int {
+      (column.floor_div(lanes) == tile and start <= row < end)
+        or after.bit(column, row) == before.bit(column, row)
+    }
+  }
 }

@@ -1,7 +1,7 @@
 // The map: which boundaries between cells are closed, and where waiting is forbidden.
 
 import ./bitmap { Bitmap }
-import ./hex { Cell, Direction, Layout, Side, lanes }
+import ./hex { Cell, Direction, Layout, Side, are_adjacent, lanes }
 import ./problem { Problem }
 
 // Each open boundary has one bit, so it can't be open one way and closed the other. The bit is at
@@ -22,8 +22,30 @@ pub type City {
   // Nothing lifts a ban on waiting by accident.
   claim every pub method except [allow_waiting] { @keeps_bans_of(old self) }
 
+  // Nor does anything open a boundary by accident.
+  claim every pub method except [open] { @keeps_barriers_of(old self) }
+
+  // A refused call changes nothing.
+  claim every pub method except [close_around] {
+    if fails { identical(self, old self) }
+  }
+
+  // No bit leads off the grid. The vector code relies on that, as it doesn't test for the rim.
+  claim has_bits_only_in(@across, @layout.columns - 1, @layout.rows)
+  claim has_bits_only_in(@down, @layout.columns, @layout.rows - 1)
+  claim has_bits_only_in(@slanted, @layout.columns - 1, @layout.rows - 1)
+  claim has_bits_only_in(@waiting, @layout.columns, @layout.rows)
+
 // Makes a city with no barriers, in which couriers may wait anywhere.
 pub fn City.new(columns: Side, rows: Side) -> City {
+  claim result.layout == Layout { columns, rows }
+  claim every cell: Cell { result.allows(cell) == result.has(cell) }
+  claim every a: Cell {
+    every b: Cell {
+      result.joins(a, b) == (result.has(a) and result.has(b) and are_adjacent(a, b))
+    }
+  }
+
   layout = Layout { columns, rows }
   City {
     layout,
@@ -41,19 +63,29 @@ pub fn City.rows(self) -> Side { @layout.rows }
 pub fn City.has(self, cell: Cell) -> Bool { @layout.has(cell) }
 
 // Whether a courier may wait in a cell. Nobody may wait off the grid.
-pub fn City.can_wait(self, cell: Cell) -> Bool { @has(cell) and @waiting.has(cell) }
+pub fn City.can_wait(self, cell: Cell) -> Bool {
+  claim result == @allows(cell)
+
+  @has(cell) and @waiting.has(cell)
+}
 
 // Keeps spots out of a cell. Its orders still count, and couriers can still ride through it.
 pub fn City.forbid_waiting(edit self, cell: Cell) fails Problem {
-  claim not @can_wait(cell)
+  claim fails == not @has(cell)
+  claim every other: Cell {
+    @allows(other) == (other != cell and (old self).allows(other))
+  }
 
   @check(cell)
   @waiting.set(cell, false)
 }
 
 pub fn City.allow_waiting(edit self, cell: Cell) fails Problem {
-  claim every other: Cell {
-    other == cell or @can_wait(other) == (old self).can_wait(other)
+  claim fails == not @has(cell)
+  claim if succeeds {
+    every other: Cell {
+      @allows(other) == (other == cell or (old self).allows(other))
+    }
   }
 
   @check(cell)
@@ -62,6 +94,8 @@ pub fn City.allow_waiting(edit self, cell: Cell) fails Problem {
 
 // Whether a courier can ride straight from a cell to its neighbor.
 pub fn City.is_open(self, cell: Cell, direction: Direction) -> Bool {
+  claim result == (@has(cell) and @joins(cell, cell.neighbor(direction)))
+
   if not @has(cell) { return false }
   other = cell.neighbor(direction)
   if not @has(other) { return false }
@@ -72,7 +106,8 @@ pub fn City.is_open(self, cell: Cell, direction: Direction) -> Bool {
 
 // Closes the boundary between a cell and its neighbor, both ways. The grid's rim is always closed.
 pub fn City.close(edit self, cell: Cell, direction: Direction) fails Problem {
-  claim not @is_open(cell, direction)
+  claim fails == not @has(cell)
+  claim if succeeds { @differs_at(old self, cell, cell.neighbor(direction), false) }
 
   @check(cell)
   other = cell.neighbor(direction)
@@ -81,6 +116,9 @@ pub fn City.close(edit self, cell: Cell, direction: Direction) fails Problem {
 
 // Opens the boundary between a cell and its neighbor, both ways, as for a bridge.
 pub fn City.open(edit self, cell: Cell, direction: Direction) fails Problem {
+  claim fails == not (@has(cell) and @has(cell.neighbor(direction)))
+  claim if succeeds { @differs_at(old self, cell, cell.neighbor(direction), true) }
+
   @check(cell)
   other = cell.neighbor(direction)
   @check(other)
@@ -90,11 +128,23 @@ pub fn City.open(edit self, cell: Cell, direction: Direction) fails Problem {
 // Closes every boundary between a region and the rest of the city. To draw a river with no gaps,
 // say which cells are on one side of it.
 pub fn City.close_around(edit self, is_inside: fn(Cell) -> Bool) {
+  claim every a: Cell {
+    every b: Cell {
+      @joins(a, b) == ((old self).joins(a, b) and is_inside(a) == is_inside(b))
+    }
+  }
+
   for row in 0..@rows() {
+    invariant @is_closed_up_to(old self, is_inside, 0, row, 0)
+
     for column in 0..@columns() {
+      invariant @is_closed_up_to(old self, is_inside, column, row, 0)
+
       cell = Cell { column, row }
       cell_is_inside = is_inside(cell)
-      for direction in onward {
+      for turn, direction in onward {
+        invariant @is_closed_up_to(old self, is_inside, column, row, turn)
+
         neighbor = cell.neighbor(direction)
         if @has(neighbor) and is_inside(neighbor) != cell_is_inside {
           @set_boundary(cell, neighbor, false)
@@ -135,6 +185,10 @@ fn City.check(self, cell: Cell) fails Problem {
 }
 
 fn City.set_boundary(edit self, cell: Cell, other: Cell, is_open: Bool) {
+  proved require @has(cell), @has(other), are_adjacent(cell, other)
+  claim @layout == old @layout and @waiting == old @waiting
+  claim @differs_at(old self, cell, other, is_open)
+
   if other.row == cell.row {
     @across.set(corner(cell, other), is_open)
   } else if other.column == cell.column {
@@ -152,6 +206,83 @@ fn corner(cell: Cell, other: Cell) -> Cell {
 // The directions that lead to a later cell in reading order.
 const onward: [Direction; 3] = [:east, :south_east, :south_west]
 
+// What claims say for `can_wait`.
+internal spec fn City.allows(self, cell: Cell) -> Bool { @waiting.bit(cell.column, cell.row) }
+
+// What claims say for `is_open`: the cells are neighbors, and the boundary between them is open.
+internal spec fn City.joins(self, a: Cell, b: Cell) -> Bool {
+  (column, row) = (min(a.column, b.column), min(a.row, b.row))
+  are_adjacent(a, b)
+    and if a.row == b.row {
+      @across.bit(column, row)
+    } else if a.column == b.column {
+      @down.bit(column, row)
+    } else {
+      @slanted.bit(column, row)
+    }
+}
+
 spec fn City.keeps_bans_of(self, earlier: City) -> Bool {
-  @layout == earlier.layout and every cell: Cell { earlier.can_wait(cell) or not @can_wait(cell) }
+  @layout == earlier.layout and every cell: Cell { earlier.allows(cell) or not @allows(cell) }
+}
+
+spec fn City.keeps_barriers_of(self, earlier: City) -> Bool {
+  every a: Cell {
+    every b: Cell { earlier.joins(a, b) or not @joins(a, b) }
+  }
+}
+
+// The boundary between two cells is as given, both ways, and every other is as it was.
+spec fn City.differs_at(self, earlier: City, cell: Cell, other: Cell, is_open: Bool) -> Bool {
+  every a: Cell {
+    every b: Cell {
+      is_changed = (a == cell and b == other) or (a == other and b == cell)
+      @joins(a, b) == if is_changed { is_open } else { earlier.joins(a, b) }
+    }
+  }
+}
+
+// What `close_around` has done when it's at a cell, and has tried some of the directions there.
+spec fn City.is_closed_up_to(
+  self,
+  earlier: City,
+  is_inside: fn(Cell) -> Bool,
+  column: Int,
+  row: Int,
+  turns: Int,
+) -> Bool {
+  @layout == earlier.layout and @waiting == earlier.waiting and every a: Cell {
+    every b: Cell {
+      is_closed = is_inside(a) != is_inside(b) and is_passed(a, b, column, row, turns)
+      @joins(a, b) == (earlier.joins(a, b) and not is_closed)
+    }
+  }
+}
+
+// Whether it has been to the boundary between two neighbors by then.
+spec fn is_passed(a: Cell, b: Cell, column: Int, row: Int, turns: Int) -> Bool {
+  (first, second) = if a.row < b.row or (a.row == b.row and a.column < b.column) {
+    (a, b)
+  } else {
+    (b, a)
+  }
+
+  turn = if first.row == second.row {
+    0
+  } else if second.column == first.column + first.row.floor_mod(2) {
+    1
+  } else {
+    2
+  }
+
+  first.row < row
+    or (first.row == row and (first.column < column or (first.column == column and turn < turns)))
+}
+
+spec fn has_bits_only_in(bitmap: Bitmap, columns: Int, rows: Int) -> Bool {
+  every column: Int {
+    every row: Int {
+      if bitmap.bit(column, row) { 0 <= column < columns and 0 <= row < rows }
+    }
+  }
 }

@@ -11,6 +11,8 @@ pub type Direction = east | south_east | south_west | west | north_west | north_
 
 // Returns the adjacent cell in a direction, which may be off the grid.
 pub fn Cell.neighbor(self, direction: Direction) -> Cell {
+  claim are_adjacent(self, result)
+
   shift = @row.floor_mod(2)
   match direction {
     :east => Cell { column: @column + 1, row: @row }
@@ -20,6 +22,12 @@ pub fn Cell.neighbor(self, direction: Direction) -> Cell {
     :north_west => Cell { column: @column + shift - 1, row: @row - 1 }
     :north_east => Cell { column: @column + shift, row: @row - 1 }
   }
+}
+
+// Whether two cells share a boundary. It goes by their centers, in half cells from the west.
+internal spec fn are_adjacent(a: Cell, b: Cell) -> Bool {
+  across = 2 * (a.column - b.column) + a.row.floor_mod(2) - b.row.floor_mod(2)
+  (a.row == b.row and across.abs() == 2) or ((a.row - b.row).abs() == 1 and across.abs() == 1)
 }
 
 // The number of steps to another cell, if nothing is in the way.

@@ -168,3 +168,32 @@ proof fn bits_after_write(before: Bitmap, after: Bitmap, tile: Int, start: Int, 
     }
   }
 }
+
+// The words are those of some rows from `first` on, for each tile, as `words_from` gives them.
+internal spec fn Bitmap.has_words(
+  self,
+  words: [u32],
+  height: Int,
+  tiles: Int,
+  first: Int,
+  rows: Int,
+) -> Bool {
+  every tile in 0..tiles {
+    every row in 0..rows {
+      words.get(tile * height + row) is some(word) and every lane in 0..lanes {
+        has_bit(word, lane) == @bit(tile * lanes + lane, first + row)
+      }
+    }
+  }
+}
+
+internal proof fn words_hold(bitmap: Bitmap, layout: Layout, first: Int) {
+  require bitmap.fits(layout), -1 <= first <= layout.rows
+  claim bitmap.has_words(
+    bitmap.words[bitmap.height + margin + first..],
+    bitmap.height,
+    layout.tiles(),
+    first,
+    4,
+  )
+}

@@ -168,6 +168,10 @@ internal data Exits {
 internal inline fn lean(row: Int) -> Int { 2 * (row & 1) - 1 }
 
 internal inline fn City.exits(self, tile: Int, row: Int) -> Exits {
+  claim if 0 <= row < @layout.rows {
+    every column in tile * lanes..(tile + 1) * lanes { @has_exits(result, column, row) }
+  }
+
   column = tile * lanes
   slanted_column = column + min(lean(row), 0)
   Exits {
@@ -211,15 +215,40 @@ internal spec fn City.allows(self, cell: Cell) -> Bool { @waiting.bit(cell.colum
 
 // What claims say for `is_open`: the cells are neighbors, and the boundary between them is open.
 internal spec fn City.joins(self, a: Cell, b: Cell) -> Bool {
-  (column, row) = (min(a.column, b.column), min(a.row, b.row))
-  are_adjacent(a, b)
-    and if a.row == b.row {
-      @across.bit(column, row)
-    } else if a.column == b.column {
-      @down.bit(column, row)
-    } else {
-      @slanted.bit(column, row)
-    }
+  claim result == (are_adjacent(a, b) and @joins_at(b.column, b.row, a.column, a.row))
+  claim if result { @has(a) and @has(b) }
+
+  @joins_at(a.column, a.row, b.column, b.row)
+}
+
+internal spec fn City.joins_at(
+  self,
+  column: Int,
+  row: Int,
+  other_column: Int,
+  other_row: Int,
+) -> Bool {
+  (west, north) = (min(column, other_column), min(row, other_row))
+  if other_row == row {
+    return (other_column - column).abs() == 1 and @across.bit(west, north)
+  }
+
+  if (other_row - row).abs() != 1 { return false }
+  if other_column == column { return @down.bit(west, north) }
+  other_column == column + (if row.floor_mod(2) == 1 { 1 } else { -1 })
+    and @slanted.bit(west, north)
+}
+
+// The exits are right for one of their tile's cells.
+internal spec fn City.has_exits(self, exits: Exits, column: Int, row: Int) -> Bool {
+  lane = column.floor_mod(lanes)
+  corner = if row.floor_mod(2) == 1 { column } else { column - 1 }
+  has_bit(exits.east, lane) == @across.bit(column, row)
+    and has_bit(exits.west, lane) == @across.bit(column - 1, row)
+    and has_bit(exits.above, lane) == @down.bit(column, row - 1)
+    and has_bit(exits.below, lane) == @down.bit(column, row)
+    and has_bit(exits.slanted_above, lane) == @slanted.bit(corner, row - 1)
+    and has_bit(exits.slanted_below, lane) == @slanted.bit(corner, row)
 }
 
 spec fn City.keeps_bans_of(self, earlier: City) -> Bool {

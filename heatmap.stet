@@ -8,7 +8,8 @@ import ./hex { Cell, Layout, Rows, Side }
 import ./layer { Layer }
 import ./problem { Problem }
 import ./settings { Orders, Settings }
-import ./tally { OrderCount, Tally, units_per_order }
+import ./spreading { Amount }
+import ./tally { OrderCount, Tally, demand_of, supply_of, units_per_order }
 
 // The orders in some rows of the city, and the orders that the couriers there could take. Both
 // layers are also right for one more row on either side.
@@ -85,6 +86,8 @@ internal fn Heatmap.update(
   @bands.truncate(layout.rows.ceil_div(band_height))
   @bands.grow_to(layout.rows.ceil_div(band_height), Band.new())
   tally = @tally
+  demand: ProofOnly<List<Amount>> = proof_only(demand_of(orders))
+  supply: ProofOnly<List<Amount>> = proof_only(supply_of(couriers, load))
   @bands.parallel_each((number, edit band) => {
     band.rows = Rows {
       start: number * band_height,
@@ -94,9 +97,9 @@ internal fn Heatmap.update(
     needed = layout.rows_near(band.rows, 1)
     sources = layout.rows_near(needed, settings.passes)
     tally.write_demand(layout, sources, edit band.demand)
-    band.demand.smooth(city, needed, settings.passes)
+    band.demand.smooth(city, needed, settings.passes, demand)
     tally.write_supply(layout, sources, load, edit band.supply)
-    band.supply.smooth(city, needed, settings.passes)
+    band.supply.smooth(city, needed, settings.passes, supply)
   })
 }
 

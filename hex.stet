@@ -84,3 +84,21 @@ pub fn Rows.has(self, row: Int) -> Bool { @start <= row < @end }
 pub fn Layout.rows_near(self, rows: Rows, steps: Size) -> Rows {
   Rows { start: max(rows.start - steps, 0), end: min(rows.end + steps, @rows) }
 }
+
+// No two cells have the same index in a list of rows.
+internal proof fn index_is_unique(
+  stride: Int,
+  column: Int,
+  row: Int,
+  other_column: Int,
+  other_row: Int,
+) {
+  require 0 <= column < stride, 0 <= other_column < stride
+  claim (row * stride + column == other_row * stride + other_column)
+    == (row == other_row and column == other_column)
+}
+
+internal proof fn index_is_inside(stride: Int, rows: Int, column: Int, row: Int) {
+  require 0 <= column < stride
+  claim (0 <= row * stride + column < rows * stride) == (0 <= row < rows)
+}

@@ -2,12 +2,12 @@ import random
 import ./plain { Twins, any_city, at }
 
 // Smooths a value for each of a city's cells.
-fn smoothed(city: City, values: Map<Cell, Int>, passes: Int) -> Map<Cell, Int> {
+fn after_passes(city: City, values: Map<Cell, Int>, passes: Int) -> Map<Cell, Int> {
   rows = Rows { start: 0, end: city.rows() }
   var layer = Layer.new()
   layer.reset(city.layout, rows, [], 1)
   for cell, value in values { layer.add(cell.row * layer.stride + cell.column, u32(value)) }
-  layer.smooth(city, rows, passes)
+  layer.smooth(city, rows, passes, proof_only([]))
   Map.of(values.keys(), cell => (cell, Int(layer.get(cell))))
 }
 
@@ -31,7 +31,7 @@ test "a cell gives an eighth to each open neighbor, and keeps the rest" {
   var twins = Twins.new(3, 3)
   twins.real.close(at(1, 1), :west)
   before = Map.of(twins.plain.cells(), cell => (cell, if cell == at(1, 1) { 87 } else { 0 }))
-  after = smoothed(twins.real, before, 1)
+  after = after_passes(twins.real, before, 1)
   rows = [0, 1, 2].map(row => [0, 1, 2].map(column => "{after[at(column, row)]}"))
   expect rows.map(row => row.join(" ")) == ["0 10 10", "0 37 10", "0 10 10"]
 }
@@ -42,7 +42,7 @@ test "each pass gives the plain version's values" (seed: u32) {
   before = any_values(twins, edit rng)
   var expected = copy before
   for passes in 0..4 {
-    expect smoothed(twins.real, before, passes) == expected
+    expect after_passes(twins.real, before, passes) == expected
     expected = twins.plain.smoothed(expected)
   }
 }
@@ -53,7 +53,7 @@ test "each side of a closed boundary keeps its exact total" (seed: u32) {
   region = Set.of(twins.plain.cells().filter(cell => cell.column < 4 or rng.chance(0.2)))
   twins.real.close_around(cell => region.has(cell))
   before = any_values(twins, edit rng)
-  after = smoothed(twins.real, before, rng.below(20))
+  after = after_passes(twins.real, before, rng.below(20))
   expect after.values().sum() == before.values().sum()
   expect region.keys().sum(cell => after[cell]) == region.keys().sum(cell => before[cell])
 }
@@ -61,7 +61,7 @@ test "each side of a closed boundary keeps its exact total" (seed: u32) {
 test "a city of full cells doesn't overflow" {
   twins = Twins.new(40, 5)
   full = Map.of(twins.plain.cells(), cell => (cell, 0xffff_ffff))
-  expect smoothed(twins.real, full, 3) == full
+  expect after_passes(twins.real, full, 3) == full
 }
 
 test "a layer stays narrow unless many spills are left after the last pass" {
@@ -76,6 +76,6 @@ test "a layer stays narrow unless many spills are left after the last pass" {
     layer.add((4 + rush / 6 * 8) * 64 + 4 + rush % 6 * 8, 320_000)
   }
 
-  layer.smooth(city, rows, passes)
+  layer.smooth(city, rows, passes, proof_only([]))
   expect layer.is_wide() == is_wide and layer.get(at(4, 4)) == middle
 }

@@ -7,6 +7,7 @@ import ./hex { Cell, Layout, Rows }
 import ./layer { Layer }
 import ./problem { Problem }
 import ./settings { Orders }
+import ./spreading { Amount }
 
 // A cell may be listed more than once, and its counts are then added up.
 pub data OrderCount { cell: Cell, count: Size }
@@ -177,4 +178,13 @@ inline fn add_units(edit totals: [u32], layout: Layout, cell: Cell, units: Int) 
   slot = layout.slot(cell) else fail :off_grid(cell)
   if units > u32.max_value() - totals[slot] { fail :overfull(cell) }
   totals[slot] += u32(units)
+}
+
+// The orders, and the orders that the couriers could take, as amounts to smooth.
+internal spec fn demand_of(orders: [OrderCount]) -> List<Amount> {
+  orders.map(order => Amount { cell: order.cell, units: order.count * units_per_order })
+}
+
+internal spec fn supply_of(couriers: [Cell], load: Int) -> List<Amount> {
+  couriers.map(cell => Amount { cell, units: load })
 }

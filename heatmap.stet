@@ -3,12 +3,14 @@
 // The city is cut into bands of rows, which are smoothed on all cores. A band also keeps the rows
 // around it that its own depend on, so the cores don't have to wait for each other between passes.
 
+part proofs/heatmap
+
 import ./city { City }
 import ./hex { Cell, Layout, Rows, Side }
 import ./layer { Layer }
 import ./problem { Problem }
 import ./settings { Orders, Settings }
-import ./spreading { Amount }
+import ./spreading { is_enclosed, smoothed, smoothing_keeps_total, total_in, units_in }
 import ./tally { OrderCount, Tally, demand_of, supply_of, units_per_order }
 
 // The orders in some rows of the city, and the orders that the couriers there could take. Both
@@ -21,6 +23,9 @@ fn Band.new() -> Band {
 
 // How far demand outruns supply in a cell, or 0 if it doesn't.
 internal inline fn Band.unmet(self, cell: Cell) -> u32 {
+  claim result
+    == max(@demand.value(cell.column, cell.row) - @supply.value(cell.column, cell.row), 0)
+
   supply = @supply.get(cell)
   max(@demand.get(cell), supply) - supply
 }
@@ -43,16 +48,22 @@ internal fn Heatmap.new() -> Heatmap {
 
 // A cell's share of the orders. It's 0 off the grid.
 pub fn Heatmap.demand(self, cell: Cell) -> Orders {
+  claim result.units == @demand_at(cell.column, cell.row)
+
   if @layout.has(cell) { Orders.units(@band_of(cell.row).demand.get(cell)) } else { 0 }
 }
 
 // A cell's share of the orders that the idle couriers could take. It's 0 off the grid.
 pub fn Heatmap.supply(self, cell: Cell) -> Orders {
+  claim result.units == @supply_at(cell.column, cell.row)
+
   if @layout.has(cell) { Orders.units(@band_of(cell.row).supply.get(cell)) } else { 0 }
 }
 
 // How far a cell's demand outruns its supply, or 0 if it doesn't.
 pub fn Heatmap.unmet(self, cell: Cell) -> Orders {
+  claim result.units == @unmet_at(cell)
+
   if @layout.has(cell) { Orders.units(@band_of(cell.row).unmet(cell)) } else { 0 }
 }
 
@@ -68,12 +79,8 @@ internal fn Heatmap.update(
   settings: Settings,
   forced_band_height: Side? = none,
 ) fails Problem {
-  // Smoothing keeps both totals.
-  tested claim if succeeds {
-    total(city, cell => @demand(cell).units) == orders.sum(order => order.count) * units_per_order
-      and total(city, cell => @supply(cell).units)
-        == couriers.size * settings.orders_per_courier.units
-  }
+  claim if succeeds { @fits(city) and @shows(city, orders, couriers, settings) }
+  claim if succeeds { @keeps_totals(city, orders, couriers, settings) }
 
   layout = city.layout
   band_height = forced_band_height else best_band_height(layout, settings.passes)
@@ -86,21 +93,54 @@ internal fn Heatmap.update(
   @bands.truncate(layout.rows.ceil_div(band_height))
   @bands.grow_to(layout.rows.ceil_div(band_height), Band.new())
   tally = @tally
-  demand: ProofOnly<List<Amount>> = proof_only(demand_of(orders))
-  supply: ProofOnly<List<Amount>> = proof_only(supply_of(couriers, load))
+  counted_orders: ProofOnly<List<OrderCount>> = proof_only(orders)
+  counted_couriers: ProofOnly<List<Cell>> = proof_only(couriers)
   @bands.parallel_each((number, edit band) => {
-    band.rows = Rows {
-      start: number * band_height,
-      end: min((number + 1) * band_height, layout.rows),
+    invariant every done in 0..number {
+      @bands[done].is_number(done, band_height, city)
+        and @bands[done].is_smoothed(city, orders, couriers, settings)
     }
 
-    needed = layout.rows_near(band.rows, 1)
-    sources = layout.rows_near(needed, settings.passes)
-    tally.write_demand(layout, sources, edit band.demand)
-    band.demand.smooth(city, needed, settings.passes, demand)
-    tally.write_supply(layout, sources, load, edit band.supply)
-    band.supply.smooth(city, needed, settings.passes, supply)
+    band.smooth(
+      city,
+      band_rows(layout, band_height, number),
+      tally,
+      settings,
+      counted_orders,
+      counted_couriers,
+    )
   })
+
+  proof bands_show(self, city, orders, couriers, settings)
+  proof totals_are_kept(self, city, orders, couriers, settings)
+}
+
+inline fn band_rows(layout: Layout, band_height: Side, number: Int) -> Rows {
+  Rows { start: number * band_height, end: min((number + 1) * band_height, layout.rows) }
+}
+
+// The orders and couriers are those that the tally has counted.
+inline fn Band.smooth(
+  edit self,
+  city: City,
+  rows: Rows,
+  tally: Tally,
+  settings: Settings,
+  orders: ProofOnly<List<OrderCount>>,
+  couriers: ProofOnly<List<Cell>>,
+) {
+  proved require 0 <= rows.start < rows.end <= city.layout.rows
+  proved require tally.has_orders(city.layout, orders), tally.has_couriers(city.layout, couriers)
+  claim @rows == rows and @is_smoothed(city, orders, couriers, settings)
+
+  @rows = rows
+  load = u32(settings.orders_per_courier.units)
+  needed = city.layout.rows_near(rows, 1)
+  sources = city.layout.rows_near(needed, settings.passes)
+  tally.write_demand(city.layout, sources, edit @demand, orders)
+  @demand.smooth(city, needed, settings.passes, proof_only(demand_of(orders)))
+  tally.write_supply(city.layout, sources, load, edit @supply, couriers)
+  @supply.smooth(city, needed, settings.passes, proof_only(supply_of(couriers, load)))
 }
 
 // Each band repeats some of its neighbors' work, so there are only as many as it takes to use four
@@ -111,8 +151,102 @@ fn best_band_height(layout: Layout, passes: Size) -> Side {
   layout.rows.ceil_div((layout.rows / (2 * passes + 2)).clamp(1, wanted))
 }
 
-spec fn total(city: City, value: fn(Cell) -> Int) -> Int {
-  range_list(0, city.rows()).sum(row => {
-    range_list(0, city.columns()).sum(column => value(Cell { column, row }))
-  })
+// What claims say for `demand`, `supply` and `unmet`, in ten-thousandths of an order.
+internal spec fn Heatmap.demand_at(self, column: Int, row: Int) -> Int {
+  opaque
+  if @band_at(column, row) is some(band) { band.demand.value(column, row) } else { 0 }
+}
+
+internal spec fn Heatmap.supply_at(self, column: Int, row: Int) -> Int {
+  opaque
+  if @band_at(column, row) is some(band) { band.supply.value(column, row) } else { 0 }
+}
+
+internal spec fn Heatmap.unmet_at(self, cell: Cell) -> Int {
+  max(@demand_at(cell.column, cell.row) - @supply_at(cell.column, cell.row), 0)
+}
+
+spec fn Heatmap.band_at(self, column: Int, row: Int) -> Band? {
+  if 0 <= column < @layout.columns and 0 <= row < @layout.rows {
+    @bands.get(row / @band_height)
+  } else {
+    none
+  }
+}
+
+// Each cell has exactly what the passes make of the orders, and of the couriers.
+internal spec fn Heatmap.shows(
+  self,
+  city: City,
+  orders: [OrderCount],
+  couriers: [Cell],
+  settings: Settings,
+) -> Bool {
+  demand = demand_of(orders)
+  supply = supply_of(couriers, settings.orders_per_courier.units)
+  every row in 0..city.layout.rows {
+    every column in 0..city.layout.columns {
+      @demand_at(column, row) == smoothed(city, demand, settings.passes, column, row)
+        and @supply_at(column, row) == smoothed(city, supply, settings.passes, column, row)
+    }
+  }
+}
+
+// The whole city has both of its totals exactly, and so does any region that's closed all round.
+internal spec fn Heatmap.keeps_totals(
+  self,
+  city: City,
+  orders: [OrderCount],
+  couriers: [Cell],
+  settings: Settings,
+) -> Bool {
+  @has_totals_in(city, _ => true, orders, couriers, settings) and every region: Set<Cell> {
+    if is_enclosed(city, cell => region.has(cell)) {
+      @has_totals_in(city, cell => region.has(cell), orders, couriers, settings)
+    }
+  }
+}
+
+spec fn Heatmap.has_totals_in(
+  self,
+  city: City,
+  is_inside: fn(Cell) -> Bool,
+  orders: [OrderCount],
+  couriers: [Cell],
+  settings: Settings,
+) -> Bool {
+  total_in(city, is_inside, (column, row) => @demand_at(column, row))
+      == orders.sum(order => if is_inside(order.cell) { order.count } else { 0 }) * units_per_order
+    and total_in(city, is_inside, (column, row) => @supply_at(column, row))
+      == couriers.count(is_inside) * settings.orders_per_courier.units
+}
+
+// Each of the city's rows is in just one band, and the bands are in order.
+internal spec fn Heatmap.fits(self, city: City) -> Bool {
+  @layout == city.layout
+    and (every row in 0..@layout.rows {
+      @bands.get(row / @band_height) is some(band) and band.rows.has(row)
+    })
+    and (every later in 0..@bands.size {
+      every earlier in 0..later { @bands[earlier].rows.end <= @bands[later].rows.start }
+    })
+    and every band in @bands { @agrees_with(city, band) }
+}
+
+// A band has the heatmap's values in its own rows, and in the row on either side.
+internal spec fn Heatmap.agrees_with(self, city: City, band: Band) -> Bool {
+  band.is_shaped_for(city)
+    and every row in max(band.rows.start - 1, 0)..min(band.rows.end + 1, city.layout.rows) {
+      every column in 0..city.layout.columns {
+        band.demand.value(column, row) == @demand_at(column, row)
+          and band.supply.value(column, row) == @supply_at(column, row)
+      }
+    }
+}
+
+internal spec fn Band.is_shaped_for(self, city: City) -> Bool {
+  0 <= @rows.start < @rows.end <= city.layout.rows
+    and @demand.top == @supply.top
+    and @demand.stride == city.layout.stride()
+    and @supply.stride == city.layout.stride()
 }

@@ -68,6 +68,9 @@ pub fn Layout.slot(self, cell: Cell) -> Size? {
   cell.row * @stride() + cell.column
 }
 
+// What claims say for `slot`, of a cell that's on the grid.
+internal spec fn Layout.slot_at(self, cell: Cell) -> Int { cell.row * @stride() + cell.column }
+
 // The inverse of `slot`.
 pub fn Layout.cell(self, slot: Size) -> Cell {
   claim if @has(result) { @slot(result) == slot }

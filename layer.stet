@@ -12,7 +12,7 @@ import ./bitmap { has_lane }
 import ./city { City, Exits, lean }
 import ./hex { Cell, Layout, Rows, Stride, index_is_inside, index_is_unique, lanes }
 import ./smoothing { smooth_rows, value_at, working_rows }
-import ./spreading { Amount, after_pass, gain, one_more_pass, smoothed }
+import ./spreading { Amount, after_pass, gain, one_more_pass, placed, smoothed }
 
 // A multiple of 65,536 that's missing from one of the narrow values.
 internal type Spill { internal readonly index: u32, internal readonly units: u32 }
@@ -41,7 +41,7 @@ internal fn Layer.new() -> Layer { Layer {} }
 // their slots, and a count of 1 is worth `units`. Each value has to fit in 32 bits.
 internal fn Layer.reset(edit self, layout: Layout, rows: Rows, sheets: [[u8]], units: u32) {
   proved require 0 <= rows.start <= rows.end <= layout.rows
-  claim @has_room(layout, rows) and @wide.is_empty() and @top == working_rows(rows).start
+  claim @is_made_for(layout, rows) and @wide.is_empty()
   claim every index in 0..(rows.end - rows.start) * @stride {
     @at((rows.start - @top) * @stride + index) == count_at(sheets, index) * units
   }
@@ -194,8 +194,8 @@ internal fn Layer.smooth(
   amounts: ProofOnly<List<Amount>>,
 ) {
   spec sources = city.layout.rows_near(rows, passes)
-  proved require 0 <= rows.start <= rows.end <= city.layout.rows, @has_room(city.layout, sources)
-  proved require @holds(city, amounts, 0, sources.start, sources.end)
+  proved require 0 <= rows.start <= rows.end <= city.layout.rows
+  proved require @begins_with(city.layout, sources, amounts)
   claim @has_shape_of(old self)
   claim @holds(city, amounts, passes, rows.start, rows.end)
 
@@ -416,6 +416,17 @@ internal spec fn Layer.has_room(self, layout: Layout, rows: Rows) -> Bool {
   @stride == layout.stride()
     and @top <= rows.start - 1 - rows.start.floor_mod(2)
     and @narrow.size >= (rows.end + 5 - @top) * @stride
+}
+
+internal spec fn Layer.is_made_for(self, layout: Layout, rows: Rows) -> Bool {
+  @has_room(layout, rows) and @top == rows.start - 1 - rows.start.floor_mod(2)
+}
+
+// It's made for some rows, and each of their cells has just the amounts that are in it.
+internal spec fn Layer.begins_with(self, layout: Layout, rows: Rows, amounts: [Amount]) -> Bool {
+  @is_made_for(layout, rows) and every row in rows.start..rows.end {
+    every column in 0..layout.columns { @value(column, row) == placed(amounts, column, row) }
+  }
 }
 
 internal spec fn Layer.has_shape_of(self, other: Layer) -> Bool {

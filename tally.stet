@@ -3,11 +3,13 @@
 // The couriers and up to three shares of the orders are counted at the same time, each on a sheet
 // of its own. A sheet has only a byte for each cell, so that it stays in its core's cache.
 
-import ./hex { Cell, Layout, Rows }
-import ./layer { Layer }
+part proofs/tally
+
+import ./hex { Cell, Layout, Rows, index_is_inside, index_is_unique }
+import ./layer { Layer, count_at }
 import ./problem { Problem }
 import ./settings { Orders }
-import ./spreading { Amount }
+import ./spreading { Amount, placed }
 
 // A cell may be listed more than once, and its counts are then added up.
 pub data OrderCount { cell: Cell, count: Size }
@@ -37,6 +39,10 @@ internal fn Tally.count(
   couriers: [Cell],
   load: u32,
 ) fails Problem {
+  claim if succeeds {
+    @has_orders(layout, orders) and @has_couriers(layout, couriers)
+  }
+
   shares = (orders.size / max(least_share, layout.slot_count() / 16)).clamp(1, 3)
   @sheets.truncate(1 + shares)
   @sheets.grow_to(1 + shares, Sheet {})
@@ -48,6 +54,12 @@ internal fn Tally.count(
     })
   }
 
+  prove every number, sheet in @sheets {
+    sheet.is_filled_in(number, shares, layout, orders, couriers)
+  }
+
+  proof shares_add_up(layout, @sheets, orders, couriers, shares)
+  proof unfold @sheets[0].has_couriers(layout, couriers)
   if not @sheets.all(sheet => sheet.is_sound)
       or @sheets[1..].sum(sheet => sheet.most_in_a_cell()) > most_orders
       or i128(@sheets[0].most_in_a_cell()) * load > u32.max_value() {
@@ -55,22 +67,101 @@ internal fn Tally.count(
   }
 }
 
-internal fn Tally.write_demand(self, layout: Layout, rows: Rows, edit layer: Layer) {
+internal fn Tally.write_demand(
+  self,
+  layout: Layout,
+  rows: Rows,
+  edit layer: Layer,
+  orders: ProofOnly<List<OrderCount>>,
+) {
+  proved require 0 <= rows.start <= rows.end <= layout.rows, @has_orders(layout, orders)
+  claim layer.begins_with(layout, rows, demand_of(orders))
+
   write_layer(@sheets[1..], layout, rows, u32(units_per_order), edit layer)
+  prove every row in rows.start..rows.end {
+    every column in 0..layout.columns {
+      layer.value(column, row) == placed(demand_of(orders), column, row)
+    }
+  } by {
+    orders_are_placed(layout, orders, column, row)
+    index_is_inside(layout.stride(), layout.rows, column, row)
+  }
 }
 
-internal fn Tally.write_supply(self, layout: Layout, rows: Rows, load: u32, edit layer: Layer) {
+internal fn Tally.write_supply(
+  self,
+  layout: Layout,
+  rows: Rows,
+  load: u32,
+  edit layer: Layer,
+  couriers: ProofOnly<List<Cell>>,
+) {
+  proved require 0 <= rows.start <= rows.end <= layout.rows, @has_couriers(layout, couriers)
+  claim layer.begins_with(layout, rows, supply_of(couriers, load))
+
   write_layer(@sheets[..1], layout, rows, load, edit layer)
+  prove every row in rows.start..rows.end {
+    every column in 0..layout.columns {
+      layer.value(column, row) == placed(supply_of(couriers, load), column, row)
+    }
+  } by {
+    couriers_are_placed(layout, couriers, load, column, row)
+    index_is_inside(layout.stride(), layout.rows, column, row)
+  }
 }
 
 fn write_layer(sheets: [Sheet], layout: Layout, rows: Rows, units: u32, edit layer: Layer) {
+  proved require 0 <= rows.start <= rows.end <= layout.rows
+  claim layer.is_made_for(layout, rows)
+  claim every row in rows.start..rows.end {
+    every column in 0..layout.columns {
+      layer.value(column, row)
+        == sheets.sum(sheet => sheet.count(row * layout.stride() + column)) * units
+    }
+  }
+
   start = rows.start * layout.stride()
   end = rows.end * layout.stride()
-  layer.reset(layout, rows, sheets.map(sheet => sheet.counts[start..end]), units)
-  for sheet in sheets {
-    for carry in sheet.carries {
+  parts = sheets.map(sheet => sheet.counts[start..end])
+  layer.reset(layout, rows, parts, units)
+  spec first = layer.top * layer.stride
+  prove every slot in start..end {
+    count_at(parts, slot - start) == sheets.sum(sheet => sheet.counts.get(slot) else 0)
+  }
+
+  prove every slot in start..end {
+    layer.at(slot - first) == count_at(parts, slot - start) * units
+  }
+
+  spec bytes = layer
+  for number, sheet in sheets {
+    invariant layer.has_shape_of(bytes) and layer.wide.is_empty()
+    invariant every slot in start..end {
+      layer.at(slot - first)
+        == bytes.at(slot - first)
+          + sheets[..number].sum(done => carried(done.carries, slot)) * units
+    }
+
+    spec earlier = layer
+    for index, carry in sheet.carries {
+      invariant layer.has_shape_of(bytes) and layer.wide.is_empty()
+      invariant every slot in start..end {
+        layer.at(slot - first)
+          == earlier.at(slot - first) + carried(sheet.carries[..index], slot) * units
+      }
+
       if start <= carry.slot < end { layer.add(carry.slot, carry.count * units) }
     }
+  }
+
+  prove every slot in start..end {
+    layer.at(slot - first) == sheets.sum(sheet => sheet.count(slot)) * units
+  } by {
+    bytes_and_carries(sheets, slot, units)
+  }
+
+  prove every row in rows.start..rows.end {
+    every column in 0..layout.columns { start <= row * layout.stride() + column < end }
   }
 }
 
@@ -85,6 +176,9 @@ fn Sheet.fill_in(
   orders: [OrderCount],
   couriers: [Cell],
 ) {
+  proved require 0 <= number <= shares, 1 <= shares <= 3
+  claim @is_filled_in(number, shares, layout, orders, couriers)
+
   @counts.clear()
   @counts.reserve_exact(layout.slot_count())
   @counts.grow_to(layout.slot_count(), 0)
@@ -113,9 +207,35 @@ inline fn count_items<T: Plain>(
   edit counts: [u8],
   edit carries: List<Carry>,
 ) -> Bool {
+  proved require carries.is_empty(),
+    counts.size == layout.slot_count(),
+    every count in counts { count == 0 }
+  claim result
+    == every item in items { layout.has(cell_of(item)) and count_of(item) <= most_orders }
+  claim if result {
+    every slot in 0..counts.size {
+      counts[slot] + carried(carries, slot) == tallied(layout, items, cell_of, count_of, slot)
+    }
+  }
+
   var done: Size = 0
   while done < items.size {
+    invariant done <= items.size
+    invariant every item in items[..done] {
+      layout.has(cell_of(item)) and count_of(item) <= most_orders
+    }
+
+    invariant every slot in 0..counts.size {
+      counts[slot] + carried(carries, slot)
+        == tallied(layout, items[..done], cell_of, count_of, slot)
+    }
+
     done += count_run(layout, items[done..], cell_of, count_of, edit counts)
+    prove every slot in 0..counts.size {
+      counts[slot] + carried(carries, slot)
+        == tallied(layout, items[..done], cell_of, count_of, slot)
+    }
+
     item = items.get(done) else break
     slot = layout.slot(cell_of(item)) else return false
     if count_of(item) > most_orders { return false }
@@ -141,12 +261,19 @@ fn count_run<T: Plain>(
   edit counts: [u8],
 ) -> Size {
   require counts.size == layout.slot_count()
+  claim result <= items.size
+    and is_counted(layout, items[..result], cell_of, count_of, old counts, counts)
 
   stride = layout.stride()
   var start: Size = 0
   while start + 8 <= items.size {
+    invariant start <= items.size
+      and is_counted(layout, items[..start], cell_of, count_of, old counts, counts)
+
     for ahead in [96, 99, 101] { items.prefetch(start + ahead) }
     for index in 0..8 {
+      invariant is_counted(layout, items[..start + index], cell_of, count_of, old counts, counts)
+
       cell = cell_of(items[start + index])
       if u64.wrap(cell.column) >= u64(layout.columns) { return start + index }
       if u64.wrap(cell.row) >= u64(layout.rows) { return start + index }
@@ -164,6 +291,10 @@ fn count_run<T: Plain>(
 
 // Fails for the first order or courier that's off the grid, or that overfills its cell.
 fn check_input(layout: Layout, orders: [OrderCount], couriers: [Cell], load: u32) fails Problem {
+  claim if succeeds {
+    are_sound(layout, orders) and every cell in couriers { layout.has(cell) }
+  }
+
   var totals = List.filled(layout.slot_count(), u32(0))
   for order in orders {
     units = order.count.checked_mul(units_per_order) else fail :overfull(order.cell)
@@ -187,4 +318,21 @@ internal spec fn demand_of(orders: [OrderCount]) -> List<Amount> {
 
 internal spec fn supply_of(couriers: [Cell], load: Int) -> List<Amount> {
   couriers.map(cell => Amount { cell, units: load })
+}
+
+// The orders are all on the grid, and the sheets have each cell's count of them.
+internal spec fn Tally.has_orders(self, layout: Layout, orders: [OrderCount]) -> Bool {
+  @sheets.size >= 1
+    and (every order in orders { layout.has(order.cell) })
+    and every slot in 0..layout.slot_count() {
+      @sheets[1..].sum(sheet => sheet.count(slot)) == orders_in(layout, orders, slot)
+    }
+}
+
+internal spec fn Tally.has_couriers(self, layout: Layout, couriers: [Cell]) -> Bool {
+  @sheets.size >= 1
+    and (every cell in couriers { layout.has(cell) })
+    and every slot in 0..layout.slot_count() {
+      @sheets[0].count(slot) == couriers_in(layout, couriers, slot)
+    }
 }

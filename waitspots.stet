@@ -43,6 +43,10 @@ pub fn Planner.advise(
   existing: [Spot],
   settings: Settings = Settings {},
 ) -> List<Spot> fails Problem {
+  // Smoothing makes and loses nothing, and nothing crosses a closed boundary.
+  claim if succeeds { @heatmap.shows(city, orders, couriers, settings) }
+  claim if succeeds { @heatmap.keeps_totals(city, orders, couriers, settings) }
+
   claim if succeeds { result.size <= settings.max_spots }
   claim if succeeds {
     every spot in result { city.can_wait(spot.cell) }

@@ -8,11 +8,35 @@ internal proof fn smoothing_keeps_total(
   amounts: [Amount],
   passes: Int,
   is_inside: fn(Cell) -> Bool,
+  value: fn(Int, Int) -> Int,
+) {
+  require is_enclosed(city, is_inside), every amount in amounts { city.has(amount.cell) }
+  require every row in 0..city.layout.rows {
+    every column in 0..city.layout.columns {
+      value(column, row) == smoothed(city, amounts, passes, column, row)
+    }
+  }
+
+  claim total_in(city, is_inside, value) == units_in(amounts, is_inside)
+
+  passes_keep_total(city, amounts, passes, is_inside)
+  same_total(city, is_inside, value, (column, row) => smoothed(city, amounts, passes, column, row))
+}
+
+internal spec fn units_in(amounts: [Amount], is_inside: fn(Cell) -> Bool) -> Int {
+  amounts.sum(amount => if is_inside(amount.cell) { amount.units } else { 0 })
+}
+
+proof fn passes_keep_total(
+  city: City,
+  amounts: [Amount],
+  passes: Int,
+  is_inside: fn(Cell) -> Bool,
 ) {
   require is_enclosed(city, is_inside), every amount in amounts { city.has(amount.cell) }
   decreases passes
   claim total_in(city, is_inside, (column, row) => smoothed(city, amounts, passes, column, row))
-    == amounts.sum(amount => if is_inside(amount.cell) { amount.units } else { 0 })
+    == units_in(amounts, is_inside)
 
   if passes <= 0 {
     placing_keeps_total(city, amounts, is_inside)
@@ -23,7 +47,7 @@ internal proof fn smoothing_keeps_total(
       (column, row) => placed(amounts, column, row),
     )
   } else {
-    smoothing_keeps_total(city, amounts, passes - 1, is_inside)
+    passes_keep_total(city, amounts, passes - 1, is_inside)
     one_more_pass(city, amounts, passes - 1)
     pass_keeps_total(
       city,
@@ -46,7 +70,7 @@ internal proof fn one_more_pass(city: City, amounts: [Amount], passes: Int) {
   }
 }
 
-internal proof fn same_total(
+proof fn same_total(
   city: City,
   is_inside: fn(Cell) -> Bool,
   a: fn(Int, Int) -> Int,
@@ -63,7 +87,7 @@ proof fn placing_keeps_total(city: City, amounts: [Amount], is_inside: fn(Cell) 
   require every amount in amounts { city.has(amount.cell) }
   decreases amounts.size
   claim total_in(city, is_inside, (column, row) => placed(amounts, column, row))
-    == amounts.sum(amount => if is_inside(amount.cell) { amount.units } else { 0 })
+    == units_in(amounts, is_inside)
 
   if amounts.last() is some(last) {
     rest = amounts[..amounts.size - 1]
@@ -79,7 +103,7 @@ proof fn placing_keeps_total(city: City, amounts: [Amount], is_inside: fn(Cell) 
   }
 }
 
-internal proof fn total_differs_at(
+proof fn total_differs_at(
   city: City,
   cell: Cell,
   more: Int,

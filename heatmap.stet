@@ -11,7 +11,7 @@ import ./layer { Layer }
 import ./problem { Problem }
 import ./settings { Orders, Settings }
 import ./spreading { is_enclosed, smoothed, smoothing_keeps_total, total_in, units_in }
-import ./tally { OrderCount, Tally, demand_of, supply_of, units_per_order }
+import ./tally { OrderCount, Tally, demand_of, is_fault_of, supply_of, units_per_order }
 
 // The orders in some rows of the city, and the orders that the couriers there could take. Both
 // layers are also right for one more row on either side.
@@ -79,6 +79,11 @@ internal fn Heatmap.update(
   settings: Settings,
   forced_band_height: Side? = none,
 ) fails Problem {
+  claim if fails { @reads_like(old self) }
+  claim if fails problem {
+    is_fault_of(problem, city.layout, orders, couriers, settings.orders_per_courier.units)
+  }
+
   claim if succeeds { @fits(city) and @shows(city, orders, couriers, settings) }
   claim if succeeds { @keeps_totals(city, orders, couriers, settings) }
 
@@ -172,6 +177,11 @@ spec fn Heatmap.band_at(self, column: Int, row: Int) -> Band? {
   } else {
     none
   }
+}
+
+// All that a caller can read is the same. The tally is only working memory.
+internal spec fn Heatmap.reads_like(self, other: Heatmap) -> Bool {
+  identical(self, Heatmap { ..other, tally: @tally })
 }
 
 // Each cell has exactly what the passes make of the orders, and of the couriers.

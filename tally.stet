@@ -39,6 +39,7 @@ internal fn Tally.count(
   couriers: [Cell],
   load: u32,
 ) fails Problem {
+  claim if fails problem { is_fault_of(problem, layout, orders, couriers, load) }
   claim if succeeds {
     @has_orders(layout, orders) and @has_couriers(layout, couriers)
   }
@@ -295,20 +296,81 @@ fn check_input(layout: Layout, orders: [OrderCount], couriers: [Cell], load: u32
     are_sound(layout, orders) and every cell in couriers { layout.has(cell) }
   }
 
+  claim if fails problem { is_fault_of(problem, layout, orders, couriers, load) }
+
   var totals = List.filled(layout.slot_count(), u32(0))
-  for order in orders {
+  for done, order in orders {
+    invariant are_sound(layout, orders[..done]) and totals.size == layout.slot_count()
+    invariant every cell: Cell {
+      if layout.has(cell) {
+        totals[layout.slot_at(cell)] == orders_at(orders[..done], cell) * units_per_order
+      }
+    }
+
+    prove orders_at(orders[..done], order.cell) + order.count <= orders_at(orders, order.cell)
     units = order.count.checked_mul(units_per_order) else fail :overfull(order.cell)
     add_units(edit totals, layout, order.cell, units)
   }
 
   totals.fill(0)
-  for cell in couriers { add_units(edit totals, layout, cell, load) }
+  for done, cell in couriers {
+    invariant every earlier in couriers[..done] { layout.has(earlier) }
+    invariant totals.size == layout.slot_count() and every other: Cell {
+      if layout.has(other) {
+        totals[layout.slot_at(other)] == couriers[..done].count(at => at == other) * load
+      }
+    }
+
+    prove couriers[..done].count(at => at == cell) + 1 <= couriers.count(at => at == cell)
+    add_units(edit totals, layout, cell, load)
+  }
 }
 
 inline fn add_units(edit totals: [u32], layout: Layout, cell: Cell, units: Int) fails Problem {
+  proved require totals.size == layout.slot_count()
+  claim if fails problem {
+    if layout.has(cell) {
+      problem == :overfull(cell) and old totals[layout.slot_at(cell)] + units > u32.max_value()
+    } else {
+      problem == :off_grid(cell)
+    }
+  }
+
+  claim if succeeds {
+    layout.has(cell) and units <= u32.max_value() and every other: Cell {
+      if layout.has(other) {
+        totals[layout.slot_at(other)]
+          == (old totals)[layout.slot_at(other)] + if other == cell { units } else { 0 }
+      }
+    }
+  }
+
   slot = layout.slot(cell) else fail :off_grid(cell)
   if units > u32.max_value() - totals[slot] { fail :overfull(cell) }
   totals[slot] += u32(units)
+}
+
+// The input really has this problem.
+internal spec fn is_fault_of(
+  problem: Problem,
+  layout: Layout,
+  orders: [OrderCount],
+  couriers: [Cell],
+  load: Int,
+) -> Bool {
+  match problem {
+    :off_grid(cell) =>
+      not layout.has(cell) and (orders.any(order => order.cell == cell) or couriers.has(cell))
+    :overfull(cell) =>
+      orders_at(orders, cell) > 429_496 or couriers.count(at => at == cell) * load > u32.max_value()
+    :too_many_existing_spots => false
+  }
+}
+
+spec fn orders_at(orders: [OrderCount], cell: Cell) -> Int {
+  claim result >= 0
+
+  orders.sum(order => if order.cell == cell { order.count } else { 0 })
 }
 
 // The orders, and the orders that the couriers could take, as amounts to smooth.

@@ -8,7 +8,7 @@ import ./hex
 import ./problem
 import ./settings
 import ./spots { Chooser, is_crowded_out, stays_or_moves }
-import ./tally
+import ./tally { is_fault_of }
 
 pub type Separation = settings.Separation
 
@@ -43,6 +43,19 @@ pub fn Planner.advise(
   existing: [Spot],
   settings: Settings = Settings {},
 ) -> List<Spot> fails Problem {
+  // A call is only refused for a fault that its input has, and then changes nothing.
+  claim if fails problem {
+    if existing.size > settings.max_spots {
+      problem == :too_many_existing_spots
+    } else {
+      is_fault_of(problem, city.layout, orders, couriers, settings.orders_per_courier.units)
+    }
+  }
+
+  claim if fails {
+    @heatmap.reads_like(old @heatmap) and identical(@chooser, old @chooser)
+  }
+
   // Smoothing makes and loses nothing, and nothing crosses a closed boundary.
   claim if succeeds { @heatmap.shows(city, orders, couriers, settings) }
   claim if succeeds { @heatmap.keeps_totals(city, orders, couriers, settings) }

@@ -168,3 +168,22 @@ test "the advice is the plain version's in a city of several bands" (seed: u32) 
     expect advice == expected
   }
 }
+
+test "a refused call leaves the heatmap as it was, and doesn't affect the next call" {
+  var planner = Planner.new()
+  one = Settings { ..unsmoothed, max_spots: 1 }
+  orders = on_street([(10, 5), (30, 4)])
+  advice = planner.advise(street(), orders, [at(30, 0)], [], one)
+
+  (bad_orders, bad_couriers, existing) = each(
+    (on_street([(3, 9), (40, 1)]), List<Cell>(), advice),
+    (on_street([(3, 429_497)]), List<Cell>(), advice),
+    (on_street([(3, 9)]), List.filled(1, at(0, 2)), advice),
+    (on_street([(3, 9)]), List<Cell>(), spots_at([0, 10])),
+  )
+
+  expect planner.advise(City.new(20, 2), bad_orders, bad_couriers, existing, one) fails
+  expect planner.heatmap.demand(at(10, 0)) == 5 and planner.heatmap.supply(at(30, 0)) == 1
+  expect planner.heatmap.demand(at(3, 0)) == 0
+  expect planner.advise(street(), orders, [at(30, 0)], advice, one) == advice
+}

@@ -169,6 +169,11 @@ proof fn bits_after_write(before: Bitmap, after: Bitmap, tile: Int, start: Int, 
   }
 }
 
+// A word has the bits of the 32 cells from one on.
+internal spec fn Bitmap.has_run(self, word: u32, column: Int, row: Int) -> Bool {
+  every lane in 0..lanes { has_bit(word, lane) == @bit(column + lane, row) }
+}
+
 // The words are those of some rows from `first` on, for each tile, as `words_from` gives them.
 internal spec fn Bitmap.has_words(
   self,

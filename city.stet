@@ -1,7 +1,7 @@
 // The map: which boundaries between cells are closed, and where waiting is forbidden.
 
 import ./bitmap { Bitmap }
-import ./hex { Cell, Direction, Layout, Side, are_adjacent, lanes }
+import ./hex { Cell, Direction, Layout, Side, are_adjacent, lanes, turn_to }
 import ./problem { Problem }
 
 // Each open boundary has one bit, so it can't be open one way and closed the other. The bit is at
@@ -239,6 +239,22 @@ internal spec fn City.joins_at(
     and @slanted.bit(west, north)
 }
 
+// A cell is joined to just those of its six neighbors whose boundaries have a bit.
+internal proof fn six_neighbors(city: City, cell: Cell) {
+  require city.has(cell)
+
+  spec (column, row) = (cell.column, cell.row)
+  spec slanted = if row.floor_mod(2) == 1 { column + 1 } else { column - 1 }
+  claim city.joins(cell, Cell { column: column + 1, row }) == city.across.bit(column, row)
+  claim city.joins(cell, Cell { column: column - 1, row }) == city.across.bit(column - 1, row)
+  claim city.joins(cell, Cell { column, row: row + 1 }) == city.down.bit(column, row)
+  claim city.joins(cell, Cell { column, row: row - 1 }) == city.down.bit(column, row - 1)
+  claim city.joins(cell, Cell { column: slanted, row: row + 1 })
+    == city.slanted.bit(min(column, slanted), row)
+  claim city.joins(cell, Cell { column: slanted, row: row - 1 })
+    == city.slanted.bit(min(column, slanted), row - 1)
+}
+
 // The exits are right for one of their tile's cells.
 internal spec fn City.has_exits(self, exits: Exits, column: Int, row: Int) -> Bool {
   lane = column.floor_mod(lanes)
@@ -296,14 +312,7 @@ spec fn is_passed(a: Cell, b: Cell, column: Int, row: Int, turns: Int) -> Bool {
     (b, a)
   }
 
-  turn = if first.row == second.row {
-    0
-  } else if second.column == first.column + first.row.floor_mod(2) {
-    1
-  } else {
-    2
-  }
-
+  turn = turn_to(first, second)
   first.row < row
     or (first.row == row and (first.column < column or (first.column == column and turn < turns)))
 }

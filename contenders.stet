@@ -65,6 +65,9 @@ internal fn Contenders.line_up(
   settings: Settings,
   edit parts: List<Contenders>,
 ) {
+  proved require heatmap.fits(city)
+
+  whole: ProofOnly<Heatmap> = proof_only(heatmap)
   parts.truncate(heatmap.bands.size)
   parts.grow_to(heatmap.bands.size, Contenders {})
   parts.parallel_each((number, edit part) => {
@@ -72,7 +75,7 @@ internal fn Contenders.line_up(
     var own = replace(edit part, Contenders {})
     own.clear()
     band = heatmap.bands[number]
-    for cell in find_peaks(city, band, floor) {
+    for cell in find_peaks(city, band, floor, whole) {
       own.peak_line.add(band.unmet(cell), place_of(cell))
     }
 

@@ -11,7 +11,7 @@ pub type Direction = east | south_east | south_west | west | north_west | north_
 
 // Returns the adjacent cell in a direction, which may be off the grid.
 pub fn Cell.neighbor(self, direction: Direction) -> Cell {
-  claim are_adjacent(self, result)
+  claim are_adjacent(self, result) and turn_to(self, result) == Int(direction)
 
   shift = @row.floor_mod(2)
   match direction {
@@ -28,6 +28,27 @@ pub fn Cell.neighbor(self, direction: Direction) -> Cell {
 internal spec fn are_adjacent(a: Cell, b: Cell) -> Bool {
   across = 2 * (a.column - b.column) + a.row.floor_mod(2) - b.row.floor_mod(2)
   (a.row == b.row and across.abs() == 2) or ((a.row - b.row).abs() == 1 and across.abs() == 1)
+}
+
+// The position in `Direction.all` of the direction from a cell to its neighbor.
+internal spec fn turn_to(cell: Cell, other: Cell) -> Int {
+  is_east = other.column == cell.column + cell.row.floor_mod(2)
+  if other.row == cell.row {
+    return if other.column > cell.column { 0 } else { 3 }
+  }
+
+  if other.row > cell.row {
+    return if is_east { 1 } else { 2 }
+  }
+
+  if is_east { 5 } else { 4 }
+}
+
+// Whether another cell is this one or a neighbor.
+internal inline fn Cell.is_beside(self, other: Cell) -> Bool {
+  claim result == (self == other or are_adjacent(self, other))
+
+  (@row - other.row).abs() <= 1 and @distance(other) <= 1
 }
 
 // The number of steps to another cell, if nothing is in the way.

@@ -383,6 +383,11 @@ internal spec fn Layer.at(self, index: Int) -> Int {
   }
 }
 
+// The same without its spills.
+internal spec fn Layer.stored(self, index: Int) -> Int {
+  if @wide.is_empty() { Int(@narrow.get(index) else 0) } else { Int(@wide.get(index) else 0) }
+}
+
 internal spec fn Layer.value(self, column: Int, row: Int) -> Int {
   @at((row - @top) * @stride + column)
 }

@@ -4,19 +4,34 @@
 // of that kind with more unmet demand. So a busy place where waiting is forbidden gets peaks at its
 // edge.
 
+part proofs/peaks
+
 import masks
-import ./bitmap { Height, has_lane }
-import ./city { City }
-import ./heatmap { Band }
-import ./hex { Cell, Direction, Lane, Tiles, lanes }
+import ./bitmap { Bitmap, Height, has_lane, words_hold }
+import ./city { City, six_neighbors }
+import ./heatmap { Band, Heatmap }
+import ./hex { Cell, Direction, Lane, Tiles, are_adjacent, index_is_unique, lanes, turn_to }
+import ./layer { Layer }
 import ./width { Width }
 
 // A row's number modulo 2.
 type Parity = Int where 0 <= it <= 1
 
 // Returns a band's peaks that have at least `floor` unmet demand, in no particular order.
-internal fn find_peaks(city: City, band: Band, floor: u32) -> List<Cell> {
+internal fn find_peaks(
+  city: City,
+  band: Band,
+  floor: u32,
+  heatmap: ProofOnly<Heatmap>,
+) -> List<Cell> {
   require floor >= 1
+  proved require heatmap.agrees_with(city, band)
+  claim every cell: Cell {
+    result.has(cell)
+      == (band.rows.has(cell.row)
+        and is_peak_of(city, heatmap, cell)
+        and heatmap.unmet_at(cell) >= floor)
+  }
 
   demand = band.demand
   supply = band.supply
@@ -30,30 +45,85 @@ internal fn find_peaks(city: City, band: Band, floor: u32) -> List<Cell> {
   // The scan doesn't see spills, so the cells around them are judged again.
   spilled = demand.spills.map(spill => demand.cell(spill.index))
     + supply.spills.map(spill => supply.cell(spill.index))
-  if spilled.is_empty() { return peaks }
-
-  var doubtful = List<Cell>()
-  for cell in spilled {
-    doubtful.push_unique(cell)
-    for direction in Direction.all { doubtful.push_unique(cell.neighbor(direction)) }
+  spec relief = Relief { city, band }
+  prove lists_spills(spilled, demand) and lists_spills(spilled, supply)
+  prove every cell: Cell {
+    if band.rows.has(cell.row) and not is_near_any(spilled, cell) {
+      peaks.has(cell) == (is_peak_of(city, heatmap, cell) and heatmap.unmet_at(cell) >= floor)
+    }
+  } by {
+    top_is_peak(city, heatmap, band, spilled, floor, cell)
   }
 
-  peaks.retain(
-    peak => not spilled.any(cell => (cell.row - peak.row).abs() <= 1 and cell.distance(peak) <= 1)
-  )
-  peaks.append(
-    doubtful.filter(cell => band.rows.has(cell.row) and is_peak(city, band, cell, floor))
-  )
+  if spilled.is_empty() { return peaks }
+
+  doubtful = with_neighbors(spilled)
+  spec scanned = peaks
+  peaks.retain(peak => not spilled.any(cell => cell.is_beside(peak)))
+  prove every cell: Cell {
+    peaks.has(cell) == (scanned.has(cell) and not is_near_any(spilled, cell))
+  }
+
+  spec sure = peaks
+  for done, cell in doubtful {
+    invariant every other: Cell {
+      peaks.has(other)
+        == (sure.has(other)
+          or (doubtful[..done].has(other)
+            and band.rows.has(other.row)
+            and is_peak_of(city, heatmap, other)
+            and heatmap.unmet_at(other) >= floor))
+    }
+
+    if band.rows.has(cell.row) and is_peak(city, band, cell, floor, heatmap) { peaks.push(cell) }
+  }
+
   peaks
 }
 
-fn is_peak(city: City, band: Band, cell: Cell, floor: u32) -> Bool {
+fn with_neighbors(cells: [Cell]) -> List<Cell> {
+  claim every other: Cell { result.has(other) == is_near_any(cells, other) }
+
+  var around = List<Cell>()
+  for done, cell in cells {
+    invariant every other: Cell { around.has(other) == is_near_any(cells[..done], other) }
+
+    around.push_unique(cell)
+    spec earlier = around
+    for turn, direction in Direction.all {
+      invariant every other: Cell {
+        around.has(other)
+          == (earlier.has(other) or (are_adjacent(cell, other) and turn_to(cell, other) < turn))
+      }
+
+      around.push_unique(cell.neighbor(direction))
+    }
+  }
+
+  around
+}
+
+fn is_peak(city: City, band: Band, cell: Cell, floor: u32, heatmap: ProofOnly<Heatmap>) -> Bool {
+  proved require heatmap.agrees_with(city, band), band.rows.has(cell.row), floor >= 1
+  claim result == (is_peak_of(city, heatmap, cell) and heatmap.unmet_at(cell) >= floor)
+
   if not city.can_wait(cell) { return false }
   height = band.unmet(cell)
-  height >= floor and Direction.all.all(direction => {
+  if height < floor { return false }
+  for turn, direction in Direction.all {
+    invariant every other: Cell {
+      if city.joins(cell, other) and city.allows(other) and turn_to(cell, other) < turn {
+        heatmap.unmet_at(other) <= height
+      }
+    }
+
     other = cell.neighbor(direction)
-    not city.can_wait(other) or band.unmet(other) <= height or not city.is_open(cell, direction)
-  })
+    if city.can_wait(other) and band.unmet(other) > height and city.is_open(cell, direction) {
+      return false
+    }
+  }
+
+  true
 }
 
 simd fn scan<D: Width + Number, S: Width + Number>(
@@ -63,6 +133,19 @@ simd fn scan<D: Width + Number, S: Width + Number>(
   demand: [D],
   supply: [S],
 ) -> List<Cell> {
+  proved require floor >= 1,
+    band.is_shaped_for(city),
+    is_stored_in(band.demand, 0, demand),
+    is_stored_in(band.supply, 0, supply)
+  proved require every index in 0..1 << 56 { band.demand.stored(index) == 0 or index < demand.size }
+  claim every cell: Cell {
+    result.has(cell)
+      == (band.rows.has(cell.row) and Relief { city, band }.is_top(floor, cell.column, cell.row))
+  }
+
+  relief: ProofOnly<Relief> = proof_only(Relief { city, band })
+  proof tops_are_on_grid(relief, floor)
+
   zero: D = 0
   least = D.nearest(floor)
   if least.widened() < floor { return [] }
@@ -75,12 +158,37 @@ simd fn scan<D: Width + Number, S: Width + Number>(
   var heights = List.filled(3 * size, zero), found = List.filled(tiles.round_up(16), u32(0))
   var peaks = List<Cell>()
   for row in band.rows.start - 1..band.rows.end + 1 {
+    invariant heights.size == 3 * size and found.size == tiles.round_up(16)
+    invariant every tile in tiles..found.size { found[tile] == 0 }
+    invariant row < band.rows.start or relief.has_row(heights.chunk((row + 2) % 3, size), row - 1)
+    invariant row <= band.rows.start or relief.has_row(heights.chunk((row + 1) % 3, size), row - 2)
+    invariant every cell: Cell {
+      peaks.has(cell)
+        == (band.rows.start <= cell.row < row - 1 and relief.is_top(floor, cell.column, cell.row))
+    }
+
+    spec earlier = heights
+    proof words_hold(city.waiting, city.layout, row)
     first = band.demand.index(Cell { column: 0, row })
     waiting = city.waiting.words_from(row)
     edit newest = heights.chunk((row + 3) % 3, size)
-    write_heights(waiting, height, tiles, demand[first..], supply[first..], edit newest)
+    write_heights(
+      waiting,
+      height,
+      tiles,
+      demand[first..],
+      supply[first..],
+      edit newest,
+      relief,
+      proof_only(row),
+    )
     if row > band.rows.start {
       middle = row - 1
+      prove heights.chunk(middle % 3, size) == earlier.chunk((row + 2) % 3, size)
+      prove heights.chunk((middle + 2) % 3, size) == earlier.chunk((row + 1) % 3, size)
+      proof words_hold(city.across, city.layout, middle - 1)
+      proof words_hold(city.down, city.layout, middle - 1)
+      proof words_hold(city.slanted, city.layout, middle - 1)
       mark_peaks(
         city.across.words_from(middle - 1),
         city.down.words_from(middle - 1),
@@ -93,6 +201,8 @@ simd fn scan<D: Width + Number, S: Width + Number>(
         heights.chunk(middle % 3, size),
         heights.chunk(row % 3, size),
         edit found,
+        relief,
+        proof_only(middle),
       )
 
       list_cells(found, middle, edit peaks)
@@ -109,17 +219,38 @@ inline fn write_heights<D: Width + Number, S: Width + Number>(
   demand: [D],
   supply: [S],
   edit heights: [D],
+  relief: ProofOnly<Relief>,
+  row: ProofOnly<Int>,
 ) {
   require waiting.size > (tiles - 1) * height, heights.size == (tiles + 2) * lanes
   require demand.size >= tiles * lanes, supply.size >= tiles * lanes
+  spec first = (row - relief.band.demand.top) * relief.city.layout.stride()
+  proved require tiles == relief.city.layout.tiles(),
+    relief.city.waiting.has_words(waiting, height, tiles, row, 4)
+  proved require is_stored_in(relief.band.demand, first, demand),
+    is_stored_in(relief.band.supply, first, supply)
+
+  claim relief.has_row(heights, row)
 
   for tile in 0..tiles {
+    invariant every column in 0..tile * lanes {
+      heights[lanes + column].widened() == relief.height(column, row)
+    }
+
     start = tile * lanes
     word = waiting[tile * height]
     var unmet: [D; lanes] = [0; lanes]
     for lane in 0..lanes {
       met = min(demand[start + lane], D.nearest(supply[start + lane].widened()))
       unmet[lane] = if has_lane(word, lane) { demand[start + lane].minus(met) } else { 0 }
+    }
+
+    prove every lane in 0..lanes {
+      has_bit(word, lane) == relief.city.waiting.bit(start + lane, row)
+    }
+
+    prove every lane in 0..lanes { unmet[lane].widened() == relief.height(start + lane, row) } by {
+      unfold relief.height(start + lane, row)
     }
 
     for lane in 0..lanes { heights[lanes + start + lane] = unmet[lane] }
@@ -139,6 +270,8 @@ simd fn mark_peaks<T: Width + Number>(
   heights: [T],
   below: [T],
   edit found: [u32],
+  relief: ProofOnly<Relief>,
+  row: ProofOnly<Int>,
 ) {
   require across.size > (tiles - 1) * height + 1,
     down.size == across.size,
@@ -147,11 +280,43 @@ simd fn mark_peaks<T: Width + Number>(
     above.size == heights.size,
     below.size == heights.size
   require found.size >= tiles
+  spec city = relief.city
+  proved require tiles == city.layout.tiles(), parity == row.floor_mod(2)
+  proved require city.across.has_words(across, height, tiles, row - 1, 4)
+  proved require city.down.has_words(down, height, tiles, row - 1, 4)
+  proved require city.slanted.has_words(slanted, height, tiles, row - 1, 4)
+  proved require relief.has_row(above, row - 1),
+    relief.has_row(heights, row),
+    relief.has_row(below, row + 1)
+  claim every column in 0..tiles * lanes {
+    is_marked(found, column) == relief.is_top(floor.widened(), column, row)
+  }
+
+  claim every tile in tiles..found.size { found[tile] == (old found)[tile] }
 
   var east = u64(0), slanted_above = u64(0), slanted_below = u64(0)
   for tile in 0..tiles {
+    invariant every column in 0..tile * lanes {
+      is_marked(found, column) == relief.is_top(floor.widened(), column, row)
+    }
+
+    invariant every later in tiles..found.size { found[later] == (old found)[later] }
+    invariant has_bit(east, 63) == city.across.bit(tile * lanes - 1, row)
+    invariant has_bit(slanted_above, 63) == city.slanted.bit(tile * lanes - 1, row - 1)
+    invariant has_bit(slanted_below, 63) == city.slanted.bit(tile * lanes - 1, row)
+
     start = lanes + tile * lanes
     word = tile * height
+
+    spec first = tile * lanes
+    prove city.across.has_run(across[word + 1], first, row)
+    prove city.down.has_run(down[word], first, row - 1)
+      and city.down.has_run(down[word + 1], first, row)
+    prove city.slanted.has_run(slanted[word], first, row - 1)
+      and city.slanted.has_run(slanted[word + 1], first, row)
+    proof carried_run(city.across, east, across[word + 1], first, row, 0)
+    proof carried_run(city.slanted, slanted_above, slanted[word], first, row - 1, parity)
+    proof carried_run(city.slanted, slanted_below, slanted[word + 1], first, row, parity)
 
     // A boundary that leads west has its bit a column to the west, which may be in the last tile.
     // So each of these has the tile's word in its high half, and the last tile's in its low half.
@@ -163,6 +328,11 @@ simd fn mark_peaks<T: Width + Number>(
     // The height that each cell has to reach.
     var bar = [floor; lanes]
     for lane in 0..lanes {
+      invariant every k in 0..lane {
+        (heights[start + k] >= bar[k]) == relief.is_top(floor.widened(), first + k, row)
+      }
+
+      proof unfold relief.is_top(floor.widened(), first + lane, row)
       bar[lane] = floor
         .larger(if_open(across[word + 1], lane, heights[start + lane + 1]))
         .larger(if_open(u32.wrap(east >> 31), lane, heights[start + lane - 1]))
@@ -183,20 +353,56 @@ inline fn if_open<T: Number>(open: u32, lane: Lane, height: T) -> T {
 // Lists the cells of a row whose bits are set. Most words have none, so they're skipped 16 at a
 // time.
 inline fn list_cells(words: [u32], row: Int, edit cells: List<Cell>) {
+  proved require words.size % 16 == 0
+  claim has_listed(words, row, old cells, cells, words.size * lanes)
+
   var start: Size = 0
   while start + 16 <= words.size {
+    invariant start % 16 == 0
+      and start <= words.size
+      and has_listed(words, row, old cells, cells, start * lanes)
+
     var tiles = u64(masks.bitmask_x16(tile => words[start + tile] != 0))
+    spec var next_tile = 0
     while tiles != 0 {
+      invariant 0 <= next_tile <= 16
+        and has_listed(words, row, old cells, cells, (start + next_tile) * lanes)
+      invariant every k in 0..64 {
+        has_bit(tiles, k) == (next_tile <= k < 16 and words[start + k] != 0)
+      }
+
       tile = start + masks.first_set_bit(tiles)
       var columns = u64(words[tile])
+      spec var next_lane = 0
       while columns != 0 {
+        invariant 0 <= next_lane <= lanes
+          and has_listed(words, row, old cells, cells, tile * lanes + next_lane)
+        invariant every k in 0..64 {
+          has_bit(columns, k) == (next_lane <= k and has_bit(words[tile], k))
+        }
+
         cells.push(Cell { column: tile * lanes + masks.first_set_bit(columns), row })
+        spec next_lane = masks.first_set_bit(columns) + 1
         columns = masks.clear_first_set_bit(columns)
       }
 
+      spec next_tile = tile - start + 1
       tiles = masks.clear_first_set_bit(tiles)
     }
 
     start += 16
+  }
+}
+
+// What claims mean by a peak.
+internal spec fn is_peak_of(city: City, heatmap: Heatmap, cell: Cell) -> Bool {
+  opaque
+
+  claim if result { city.allows(cell) and heatmap.unmet_at(cell) > 0 }
+
+  city.allows(cell) and heatmap.unmet_at(cell) > 0 and every other: Cell {
+    if city.joins(cell, other) and city.allows(other) {
+      heatmap.unmet_at(other) <= heatmap.unmet_at(cell)
+    }
   }
 }

@@ -1,15 +1,19 @@
 import random
-import ./heatmap { Heatmap }
 import ./plain { any_city, any_scene, any_settings, at }
 import ./settings { Settings }
 import ./tally { OrderCount }
+
+fn all_peaks(city: City, heatmap: Heatmap, floor: u32) -> List<Cell> {
+  whole: ProofOnly<Heatmap> = proof_only(heatmap)
+  heatmap.bands.flat_map(band => find_peaks(city, band, floor, whole))
+}
 
 // Finds the peaks among the unsmoothed counts of a city's first row.
 fn peak_columns(city: City, counts: [Size]) -> List<Int> {
   var heatmap = Heatmap.new()
   orders = List.filled_by(counts.size, i => OrderCount { cell: at(i, 0), count: counts[i] })
   heatmap.update(city, orders, [], Settings { passes: 0 })
-  heatmap.bands.flat_map(band => find_peaks(city, band, 1)).map(cell => cell.column).sorted()
+  all_peaks(city, heatmap, 1).map(cell => cell.column).sorted()
 }
 
 test "a peak has unmet demand, and no higher neighbor" {
@@ -32,7 +36,7 @@ test "the peaks are the plain version's, in city after city" (seed: u32) {
     settings = any_settings(edit rng)
     heatmap.update(twins.real, scene.orders, scene.couriers, settings, 1 + rng.below(10))
     floor = u32([1, 1 + rng.below(20_000), 65_535, 65_536][rng.below(4)])
-    peaks = heatmap.bands.flat_map(band => find_peaks(twins.real, band, floor))
+    peaks = all_peaks(twins.real, heatmap, floor)
     expected = twins.plain.heatmap(scene, settings)
     expect peaks.sorted_by(cell => (cell.row, cell.column))
       == twins.plain.peaks(expected).filter(cell => expected.unmet(cell) >= floor)

@@ -42,6 +42,7 @@ internal fn Chooser.choose(
   settings: Settings,
 ) -> List<Spot> {
   require existing.size <= settings.max_spots
+  proved require heatmap.fits(city)
   claim result.size <= settings.max_spots
   claim every spot in result { city.can_wait(spot.cell) }
   tested claim every spot in result { spot.unmet.units == heatmap.unmet(spot.cell).units }
@@ -71,6 +72,7 @@ fn Chooser.choose_above_floor(
   existing: [Spot],
   settings: Settings,
 ) -> (List<Spot>, Int) {
+  proved require heatmap.fits(city)
   claim result.0.size <= settings.max_spots
   claim every spot in result.0 { city.can_wait(spot.cell) }
 

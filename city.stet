@@ -1,5 +1,7 @@
 // The map: which boundaries between cells are closed, and where waiting is forbidden.
 
+part proofs/city
+
 import ./bitmap { Bitmap }
 import ./hex { Cell, Direction, Layout, Side, are_adjacent, lanes, turn_to }
 import ./problem { Problem }
@@ -221,6 +223,18 @@ internal spec fn City.joins(self, a: Cell, b: Cell) -> Bool {
   @joins_at(a.column, a.row, b.column, b.row)
 }
 
+// A courier can ride from one cell to another in at most this many steps, without crossing a closed
+// boundary.
+internal spec fn City.is_within(self, from: Cell, steps: Int, to: Cell) -> Bool {
+  opaque
+
+  decreases steps
+  claim if from == to { result }
+
+  from == to
+    or (steps > 0 and any via: Cell { @joins(via, to) and @is_within(from, steps - 1, via) })
+}
+
 internal spec fn City.joins_at(
   self,
   column: Int,
@@ -237,22 +251,6 @@ internal spec fn City.joins_at(
   if other_column == column { return @down.bit(west, north) }
   other_column == column + (if row.floor_mod(2) == 1 { 1 } else { -1 })
     and @slanted.bit(west, north)
-}
-
-// A cell is joined to just those of its six neighbors whose boundaries have a bit.
-internal proof fn six_neighbors(city: City, cell: Cell) {
-  require city.has(cell)
-
-  spec (column, row) = (cell.column, cell.row)
-  spec slanted = if row.floor_mod(2) == 1 { column + 1 } else { column - 1 }
-  claim city.joins(cell, Cell { column: column + 1, row }) == city.across.bit(column, row)
-  claim city.joins(cell, Cell { column: column - 1, row }) == city.across.bit(column - 1, row)
-  claim city.joins(cell, Cell { column, row: row + 1 }) == city.down.bit(column, row)
-  claim city.joins(cell, Cell { column, row: row - 1 }) == city.down.bit(column, row - 1)
-  claim city.joins(cell, Cell { column: slanted, row: row + 1 })
-    == city.slanted.bit(min(column, slanted), row)
-  claim city.joins(cell, Cell { column: slanted, row: row - 1 })
-    == city.slanted.bit(min(column, slanted), row - 1)
 }
 
 // The exits are right for one of their tile's cells.
@@ -285,36 +283,6 @@ spec fn City.differs_at(self, earlier: City, cell: Cell, other: Cell, is_open: B
       @joins(a, b) == if is_changed { is_open } else { earlier.joins(a, b) }
     }
   }
-}
-
-// What `close_around` has done when it's at a cell, and has tried some of the directions there.
-spec fn City.is_closed_up_to(
-  self,
-  earlier: City,
-  is_inside: fn(Cell) -> Bool,
-  column: Int,
-  row: Int,
-  turns: Int,
-) -> Bool {
-  @layout == earlier.layout and @waiting == earlier.waiting and every a: Cell {
-    every b: Cell {
-      is_closed = is_inside(a) != is_inside(b) and is_passed(a, b, column, row, turns)
-      @joins(a, b) == (earlier.joins(a, b) and not is_closed)
-    }
-  }
-}
-
-// Whether it has been to the boundary between two neighbors by then.
-spec fn is_passed(a: Cell, b: Cell, column: Int, row: Int, turns: Int) -> Bool {
-  (first, second) = if a.row < b.row or (a.row == b.row and a.column < b.column) {
-    (a, b)
-  } else {
-    (b, a)
-  }
-
-  turn = turn_to(first, second)
-  first.row < row
-    or (first.row == row and (first.column < column or (first.column == column and turn < turns)))
 }
 
 spec fn has_bits_only_in(bitmap: Bitmap, columns: Int, rows: Int) -> Bool {

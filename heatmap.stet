@@ -10,7 +10,9 @@ import ./hex { Cell, Layout, Rows, Side }
 import ./layer { Layer }
 import ./problem { Problem }
 import ./settings { Orders, Settings }
-import ./spreading { is_enclosed, smoothed, smoothing_keeps_total, total_in, units_in }
+import ./spreading {
+  is_enclosed, smoothed, smoothing_follows_rides, smoothing_keeps_total, total_in, units_in,
+}
 import ./tally { OrderCount, Tally, demand_of, is_fault_of, supply_of, units_per_order }
 
 // The orders in some rows of the city, and the orders that the couriers there could take. Both
@@ -86,6 +88,7 @@ internal fn Heatmap.update(
 
   claim if succeeds { @fits(city) and @shows(city, orders, couriers, settings) }
   claim if succeeds { @keeps_totals(city, orders, couriers, settings) }
+  claim if succeeds { @has_no_leak(city, orders, couriers, settings) }
 
   layout = city.layout
   band_height = forced_band_height else best_band_height(layout, settings.passes)
@@ -118,6 +121,7 @@ internal fn Heatmap.update(
 
   proof bands_show(self, city, orders, couriers, settings)
   proof totals_are_kept(self, city, orders, couriers, settings)
+  proof nothing_leaks(self, city, orders, couriers, settings)
 }
 
 inline fn band_rows(layout: Layout, band_height: Side, number: Int) -> Rows {
@@ -214,6 +218,23 @@ internal spec fn Heatmap.keeps_totals(
     if is_enclosed(city, cell => region.has(cell)) {
       @has_totals_in(city, cell => region.has(cell), orders, couriers, settings)
     }
+  }
+}
+
+// A cell only has demand or supply if there's an order or a courier within a ride of one step for
+// each pass.
+internal spec fn Heatmap.has_no_leak(
+  self,
+  city: City,
+  orders: [OrderCount],
+  couriers: [Cell],
+  settings: Settings,
+) -> Bool {
+  every cell: Cell {
+    (@demand_at(cell.column, cell.row) == 0
+        or any order in orders { city.is_within(order.cell, settings.passes, cell) })
+      and (@supply_at(cell.column, cell.row) == 0
+        or any courier in couriers { city.is_within(courier, settings.passes, cell) })
   }
 }
 

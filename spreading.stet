@@ -2,7 +2,7 @@
 
 part proofs/spreading
 
-import ./city { City }
+import ./city { City, one_step_further, six_neighbors }
 import ./hex { Cell }
 
 // Some orders, or the orders that a courier could take, in ten-thousandths of an order.

@@ -59,6 +59,7 @@ pub fn Planner.advise(
   // Smoothing makes and loses nothing, and nothing crosses a closed boundary.
   claim if succeeds { @heatmap.shows(city, orders, couriers, settings) }
   claim if succeeds { @heatmap.keeps_totals(city, orders, couriers, settings) }
+  claim if succeeds { @heatmap.has_no_leak(city, orders, couriers, settings) }
 
   claim if succeeds { result.size <= settings.max_spots }
   claim if succeeds {

@@ -50,6 +50,34 @@ proof fn bands_show(
   }
 }
 
+proof fn nothing_leaks(
+  heatmap: Heatmap,
+  city: City,
+  orders: [OrderCount],
+  couriers: [Cell],
+  settings: Settings,
+) {
+  require heatmap.layout == city.layout, heatmap.shows(city, orders, couriers, settings)
+  claim heatmap.has_no_leak(city, orders, couriers, settings)
+
+  (passes, load) = (settings.passes, settings.orders_per_courier.units)
+  prove every cell: Cell {
+    if city.has(cell) and every order in orders { not city.is_within(order.cell, passes, cell) } {
+      heatmap.demand_at(cell.column, cell.row) == 0
+    }
+  } by {
+    smoothing_follows_rides(city, demand_of(orders), passes, cell)
+  }
+
+  prove every cell: Cell {
+    if city.has(cell) and every courier in couriers { not city.is_within(courier, passes, cell) } {
+      heatmap.supply_at(cell.column, cell.row) == 0
+    }
+  } by {
+    smoothing_follows_rides(city, supply_of(couriers, load), passes, cell)
+  }
+}
+
 proof fn totals_are_kept(
   heatmap: Heatmap,
   city: City,

@@ -1,4 +1,4 @@
-// Why smoothing keeps the total of any enclosed region.
+// Why smoothing keeps the total of any enclosed region, and only moves things along a ride.
 
 part of spreading
 
@@ -21,6 +21,32 @@ internal proof fn smoothing_keeps_total(
 
   passes_keep_total(city, amounts, passes, is_inside)
   same_total(city, is_inside, value, (column, row) => smoothed(city, amounts, passes, column, row))
+}
+
+// A cell gets nothing unless a courier could ride there from an amount, in a step for each pass.
+internal proof fn smoothing_follows_rides(city: City, amounts: [Amount], passes: Int, cell: Cell) {
+  require passes >= 0,
+    city.has(cell),
+    every amount in amounts { not city.is_within(amount.cell, passes, cell) }
+  decreases passes
+  claim smoothed(city, amounts, passes, cell.column, cell.row) == 0
+
+  unfold smoothed(city, amounts, passes, cell.column, cell.row)
+  if passes > 0 {
+    prove every via: Cell {
+      if via == cell or city.joins(cell, via) {
+        smoothed(city, amounts, passes - 1, via.column, via.row) == 0
+      }
+    } by {
+      prove every amount in amounts { not city.is_within(amount.cell, passes - 1, via) } by {
+        one_step_further(city, amount.cell, passes - 1, cell)
+      }
+
+      smoothing_follows_rides(city, amounts, passes - 1, via)
+    }
+
+    six_neighbors(city, cell)
+  }
 }
 
 internal spec fn units_in(amounts: [Amount], is_inside: fn(Cell) -> Bool) -> Int {

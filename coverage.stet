@@ -51,9 +51,9 @@ internal fn Coverage.add_spot(edit self, city: City, cell: Cell) {
   }
 
   @spots.set(cell, true)
-  @rides.search(slot_of(city, cell), @settings.reach())
+  @rides.search(city, cell, @settings.reach())
   for slot in @rides.found { @is_served[slot] = true }
-  @rides.go_further(steps - @settings.reach())
+  @rides.go_further(city, steps - @settings.reach())
   for slot in @rides.found { @is_near[slot] = true }
 }
 
@@ -72,7 +72,7 @@ internal inline fn Coverage.is_near_spot(self, city: City, cell: Cell) -> Bool {
 internal fn Coverage.spots_near(edit self, city: City, cell: Cell) -> List<Cell> {
   steps = @settings.separation - 1
   if fits_in_patch(@settings.separation) { return spots_within(city, @spots, cell, steps) }
-  @rides.search(slot_of(city, cell), steps)
+  @rides.search(city, cell, steps)
   @rides.found.map(slot => city.layout.cell(slot)).filter(near => @spots.has(near))
 }
 
@@ -82,7 +82,7 @@ internal fn Coverage.shortfall(edit self, city: City, heatmap: Heatmap, cell: Ce
     return unserved_shortfall_within(city, heatmap, @spots, cell, @settings.reach())
   }
 
-  @rides.search(slot_of(city, cell), @settings.reach())
+  @rides.search(city, cell, @settings.reach())
   stride = city.layout.stride()
   reach = city.layout.rows_near(Rows { start: cell.row, end: cell.row + 1 }, @settings.reach())
   heatmap.bands.sum(band => {

@@ -3,7 +3,7 @@ import ./plain { any_city, at }
 
 fn RideFinder.within(edit self, city: City, start: Cell, steps: Size) -> List<Cell> {
   @reset(city)
-  @search(city.layout.slot(start) else panic("it's on the grid"), steps)
+  @search(city, start, steps)
   @found.map(slot => city.layout.cell(slot))
 }
 

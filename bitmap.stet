@@ -118,16 +118,35 @@ internal fn Bitmap.set(edit self, cell: Cell, is_set: Bool) {
 // Sets the bits of 16 rows, each of 32 cells that begin at the corner's column.
 internal inline fn Bitmap.add_rows(edit self, corner: Cell, rows: [u32]) {
   require rows.size == 16
+  proved require @has_row(corner.row), @has_row(corner.row + 15)
+  claim @height == old @height and @words.size == old @words.size
+  claim every column: Int {
+    every row: Int {
+      @bit(column, row)
+        == ((old self).bit(column, row)
+          or has_bit(rows.get(row - corner.row) else 0, column - corner.column))
+    }
+  }
 
   start = @index(corner.column >> 5, corner.row)
   shift = corner.column & 31
   var west = [u32(0); 16], east = [u32(0); 16]
   for row in 0..16 { west[row] = rows[row] <<% shift }
   for row in 0..16 { east[row] = rows[row] >> 1 >> (31 - shift) }
+  prove every row in 0..16 {
+    every lane in 0..lanes {
+      has_bit(west[row], lane) == has_bit(rows[row], lane - shift)
+        and has_bit(east[row], lane) == has_bit(rows[row], lane - shift + lanes)
+    }
+  }
+
   edit west_words = @words[start..start + 16]
   for row in 0..16 { west_words[row] |= west[row] }
+  spec half = self
+  proof bits_after_adding(old self, half, corner.column >> 5, corner.row, west)
   edit east_words = @words[start + @height..start + @height + 16]
   for row in 0..16 { east_words[row] |= east[row] }
+  proof bits_after_adding(half, self, (corner.column >> 5) + 1, corner.row, east)
 }
 
 internal inline fn has_lane(word: u32, lane: Lane) -> Bool {
@@ -201,4 +220,29 @@ internal proof fn words_hold(bitmap: Bitmap, layout: Layout, first: Int) {
     first,
     4,
   )
+}
+
+proof fn bits_after_adding(before: Bitmap, after: Bitmap, tile: Int, first: Int, added: [u32]) {
+  spec start = (tile + 1) * after.height + margin + first
+
+  require after.height == before.height, after.words.size == before.words.size, added.size == 16
+  require after.has_row(first), after.has_row(first + 15), 0 <= start <= after.words.size - 16
+  require every index in 0..after.words.size {
+    after.words[index]
+      == if 0 <= index - start < 16 {
+        before.words[index] | added[index - start]
+      } else {
+        before.words[index]
+      }
+  }
+
+  claim every column: Int {
+    every row: Int {
+      after.bit(column, row)
+        == (before.bit(column, row)
+          or has_bit(added.get(row - first) else 0, column - tile * lanes))
+    }
+  }
+
+  bits_after_write(before, after, tile, first, first + 16)
 }

@@ -3,9 +3,11 @@
 // A patch has a bit for each cell of a small square, with a row in each lane. One step of every
 // possible ride is then a few shifts and masks.
 
+part proofs/patches
+
 import masks
 import ./bitmap { Bitmap, has_lane }
-import ./city { City }
+import ./city { City, are_within, one_step_further, ride_is_short, six_neighbors }
 import ./heatmap { Heatmap }
 import ./hex { Cell, Lane, Stride }
 import ./layer { Layer }
@@ -16,7 +18,20 @@ internal type Radius = Int where 0 <= it <= 15
 type Inset = Int where 0 <= it <= 8
 
 // The city's open boundaries in a patch. `is_even` is 1 in the even rows, and 0 in the others.
-data Streets<n> { across: [u32; n], down: [u32; n], slanted: [u32; n], is_even: [u32; n] }
+type Streets<n> {
+  across: [u32; n],
+  down: [u32; n],
+  slanted: [u32; n],
+  is_even: [u32; n],
+  city: ProofOnly<City>,
+  corner: ProofOnly<Cell>,
+}
+  claim is_cut_from(@city.across, @corner, @across)
+  claim is_cut_from(@city.down, @corner, @down)
+  claim is_cut_from(@city.slanted, @corner, @slanted)
+  claim every row in 0..n {
+    has_bit(@is_even[row], 0) == ((@corner.row + row).floor_mod(2) == 0)
+  }
 
 // The number of rows in the patch for rides of this many steps.
 internal fn patch_height(steps: Radius) -> Size {
@@ -32,6 +47,11 @@ internal simd fn survey(
   steps: Radius,
   edit patches: List<u32>,
 ) -> Int {
+  proved require city.has(cell)
+  claim patches.size == old patches.size + patch_height(steps)
+    and (old patches).is_prefix_of(patches)
+  claim is_ride(city, patches[old patches.size..], cell, steps)
+
   area = if steps <= 7 {
     ride_on<16>(city, cell, steps, edit patches)
   } else {
@@ -43,20 +63,50 @@ internal simd fn survey(
 
 // Appends the patch for the whole ride, and returns the smaller one for its first half.
 inline fn ride_on<n>(city: City, cell: Cell, steps: Radius, edit patches: List<u32>) -> [u32; 16] {
-  streets = streets_in<n>(city, corner_of(cell, steps))
-  halfway = streets.ride(just_middle<n>(steps), steps / 2)
+  proved require city.has(cell), n == patch_height(steps)
+  claim patches.size == old patches.size + n and (old patches).is_prefix_of(patches)
+  claim is_ride(city, patches[old patches.size..], cell, steps)
+
+  corner = corner_of(cell, steps)
+  streets = streets_in<n>(city, corner)
+  middle = just_middle<n>(steps)
+  halfway = streets.ride(middle, steps / 2)
+  proof whole_ride(city, corner, middle, halfway, cell, 0, steps / 2)
   rest = steps - steps / 2
-  patches.extend(streets.ride(halfway, rest))
+  whole = streets.ride(halfway, rest)
+  proof whole_ride(city, corner, halfway, whole, cell, steps / 2, rest)
+  patches.extend(whole)
   inner(halfway, rest)
 }
 
 // The patch of the cells that are at most `steps` from one.
 internal simd fn ride_within(city: City, cell: Cell, steps: Radius) -> [u32; 32] {
-  streets_in<32>(city, corner_of(cell, steps)).ride(just_middle<32>(steps), steps)
+  proved require city.has(cell)
+  claim is_ride(city, result, cell, steps)
+
+  corner = corner_of(cell, steps)
+  middle = just_middle<32>(steps)
+  patch = streets_in<32>(city, corner).ride(middle, steps)
+  proof whole_ride(city, corner, middle, patch, cell, 0, steps)
+  patch
 }
 
 // Sets the bits of a patch for rides of this many steps from a cell.
-internal simd fn paint(edit bitmap: Bitmap, cell: Cell, steps: Radius, patch: [u32]) {
+internal simd fn paint(
+  edit bitmap: Bitmap,
+  cell: Cell,
+  steps: Radius,
+  patch: [u32],
+  city: ProofOnly<City>,
+) {
+  proved require city.has(cell), bitmap.fits(city.layout), is_ride(city, patch, cell, steps)
+  claim bitmap.fits(city.layout)
+  claim every other: Cell {
+    bitmap.bit(other.column, other.row)
+      == ((old bitmap).bit(other.column, other.row) or city.is_within(cell, steps, other))
+  }
+
+  proof ride_fits(city, cell, steps)
   corner = corner_of(cell, steps)
   bitmap.add_rows(corner, patch[..16])
   if steps > 7 {
@@ -66,26 +116,47 @@ internal simd fn paint(edit bitmap: Bitmap, cell: Cell, steps: Radius, patch: [u
 
 // Lists the spots that are at most `steps` from a cell.
 internal simd fn spots_within(city: City, spots: Bitmap, cell: Cell, steps: Radius) -> List<Cell> {
+  proved require city.has(cell), spots.fits(city.layout)
+  claim every other: Cell {
+    result.has(other) == (spots.bit(other.column, other.row) and city.is_within(cell, steps, other))
+  }
+
   corner = corner_of(cell, steps)
   targets = cut_out<32>(spots, corner)
   reached = ride_within(city, cell, steps)
   var found = List<Cell>()
   var rows = u64(masks.bitmask_x32(row => (targets[row] & reached[row]) != 0))
+  spec var next_row = 0
   while rows != 0 {
+    invariant 0 <= next_row <= 32 and has_listed(found, targets, reached, corner, next_row, 0)
+    invariant every k in 0..64 {
+      has_bit(rows, k) == (next_row <= k < 32 and (targets[k] & reached[k]) != 0)
+    }
+
     row = masks.first_set_bit(rows)
     var columns = u64(targets[row] & reached[row])
+    spec var next_lane = 0
     while columns != 0 {
+      invariant 0 <= next_lane <= 32 and has_listed(found, targets, reached, corner, row, next_lane)
+      invariant every k in 0..64 {
+        has_bit(columns, k)
+          == (next_lane <= k and has_bit(targets[row], k) and has_bit(reached[row], k))
+      }
+
       found.push(Cell {
         column: corner.column + masks.first_set_bit(columns),
         row: corner.row + row,
       })
 
+      spec next_lane = masks.first_set_bit(columns) + 1
       columns = masks.clear_first_set_bit(columns)
     }
 
+    spec next_row = row + 1
     rows = masks.clear_first_set_bit(rows)
   }
 
+  prove has_listed(found, targets, reached, corner, 32, 0)
   found
 }
 
@@ -97,6 +168,8 @@ internal simd fn unserved_shortfall_within(
   cell: Cell,
   reach: Reach,
 ) -> Int {
+  proved require city.has(cell), spots.fits(city.layout)
+
   corner = corner_of(cell, 2 * reach)
   streets = streets_in<32>(city, corner)
   whole = streets.ride(just_middle<32>(2 * reach), reach)
@@ -185,6 +258,13 @@ inline fn corner_of(cell: Cell, steps: Radius) -> Cell {
 }
 
 inline fn just_middle<n>(steps: Radius) -> [u32; n] {
+  proved require steps < n
+  claim every row in 0..n {
+    every lane in 0..32 {
+      has_bit(result[row], lane) == (row == steps and lane == steps)
+    }
+  }
+
   var patch = [u32(0); n]
   for row in 0..n {
     patch[row] = if u32(row) == u32(steps) { u32(1) << steps } else { 0 }
@@ -194,19 +274,35 @@ inline fn just_middle<n>(steps: Radius) -> [u32; n] {
 }
 
 inline fn cut_out<n>(bitmap: Bitmap, corner: Cell) -> [u32; n] {
+  proved require bitmap.has_row(corner.row), bitmap.has_row(corner.row + n - 1)
+  claim is_cut_from(bitmap, corner, result)
+
   start = bitmap.index(corner.column >> 5, corner.row)
   west = bitmap.words[start..start + n]
   east = bitmap.words[start + bitmap.height..start + bitmap.height + n]
   shift = corner.column & 31
   var patch = [u32(0); n]
   for row in 0..n {
+    invariant every done in 0..row {
+      bitmap.has_run(patch[done], corner.column, corner.row + done)
+    }
+
     patch[row] = west[row] >> shift | (east[row] <<% 1) <<% (31 - shift)
+    prove bitmap.has_run(west[row], corner.column - shift, corner.row + row)
+    prove bitmap.has_run(east[row], corner.column - shift + 32, corner.row + row)
+    prove every lane in 0..32 {
+      has_bit(patch[row], lane)
+        == (has_bit(west[row], lane + shift) or has_bit(east[row], lane + shift - 32))
+    }
   }
 
   patch
 }
 
 inline fn streets_in<n>(city: City, corner: Cell) -> Streets<n> {
+  proved require -15 <= corner.row < city.layout.rows, n <= 32
+  claim result.city == city and result.corner == corner
+
   var is_even = [u32(0); n]
   for row in 0..n { is_even[row] = (u32(row) ^ u32.wrap(corner.row) ^ 1) & 1 }
   Streets {
@@ -214,23 +310,44 @@ inline fn streets_in<n>(city: City, corner: Cell) -> Streets<n> {
     down: cut_out<n>(city.down, corner),
     slanted: cut_out<n>(city.slanted, corner),
     is_even,
+    city: proof_only(city),
+    corner: proof_only(corner),
   }
 }
 
 inline fn Streets.ride(self, start: [u32; n], steps: Radius) -> [u32; n] {
+  claim every cell: Cell {
+    shows(result, @corner, cell) == gets_to(@city, @corner, start, steps, cell)
+  }
+
   var reached = start
-  for _ in 0..steps { reached = @step(reached) }
+  for done in 0..steps {
+    invariant every cell: Cell {
+      shows(reached, @corner, cell) == gets_to(@city, @corner, start, done, cell)
+    }
+
+    spec earlier = reached
+    reached = @step(reached)
+    proof one_more_step(self, start, done, earlier, reached)
+  }
+
   reached
 }
 
 // Adds the cells that are one step further. Whatever leaves the patch is lost.
 inline fn Streets.step(self, reached: [u32; n]) -> [u32; n] {
+  claim every row in 0..n {
+    every lane in 0..32 { marks(result, row, lane) == @leads_to(reached, row, lane) }
+  }
+
   var from_below = [u32(0); n], to_below = [u32(0); n], next = [u32(0); n]
   for row in 0..n {
     from_below[row] = if row == n - 1 { 0 } else { reached[row + 1] }
   }
 
   for row in 0..n {
+    invariant every done in 0..row { @is_stepped(reached, to_below[done], next[done], done) }
+
     // A slanted boundary's bit is a column to the west of its cell in the even row.
     even = Int(@is_even[row] & 1)
     odd = Int((@is_even[row] ^ 1) & 1)
@@ -241,6 +358,7 @@ inline fn Streets.step(self, reached: [u32; n]) -> [u32; n] {
       | ((here >> 1) & @across[row])
       | (from_below[row] & @down[row])
       | ((from_below[row] >> odd) & @slanted[row]) <<% even
+    proof row_is_stepped(self, reached, from_below[row], to_below[row], next[row], row)
   }
 
   var from_above = [u32(0); n]
@@ -248,6 +366,28 @@ inline fn Streets.step(self, reached: [u32; n]) -> [u32; n] {
     from_above[row] = if row == 0 { 0 } else { to_below[row - 1] }
   }
 
+  spec level = next
   for row in 0..n { next[row] |= from_above[row] }
+  prove every row in 0..n {
+    every lane in 0..32 {
+      has_bit(next[row], lane) == (has_bit(level[row], lane) or marks(to_below, row - 1, lane))
+    }
+  }
+
+  proof rows_are_stepped(self, reached, to_below, level, next)
   next
+}
+
+// Whether a cell's bit is set in a patch.
+spec fn shows(patch: [u32], corner: Cell, cell: Cell) -> Bool {
+  marks(patch, cell.row - corner.row, cell.column - corner.column)
+}
+
+// A patch has just the cells that are within a ride of its middle.
+internal spec fn is_ride(city: City, patch: [u32], from: Cell, steps: Int) -> Bool {
+  opaque
+  every cell: Cell {
+    marks(patch, cell.row - from.row + steps, cell.column - from.column + steps)
+      == city.is_within(from, steps, cell)
+  }
 }

@@ -143,7 +143,7 @@ fn Chooser.offer_held(
   // If no spot is near it, none serves any of its area.
   is_near_spot = @coverage.is_near_spot(city, cell)
   if not is_near_spot and fits_in_patch(settings.separation) {
-    @coverage.add_surveyed_spot(cell, @contenders.patch(index, settings))
+    @coverage.add_surveyed_spot(city, cell, @contenders.patch(index, settings))
     return couriers_for(held.shortfall, settings.orders_per_courier, held.couriers)
   }
 

@@ -1,12 +1,14 @@
 // Lists the cells that could be spots, best first. Each band's are found on a core of its own.
 
+part proofs/contenders
+
 import sorted/numbers
 import ./city { City }
 import ./coverage { fits_in_patch }
 import ./heatmap { Band, Heatmap }
-import ./hex { Cell }
-import ./patches { patch_height, survey }
-import ./peaks { find_peaks }
+import ./hex { Cell, Rows }
+import ./patches { is_ride, patch_height, survey }
+import ./peaks { find_peaks, is_peak_of }
 import ./settings { Settings }
 import ./spots { Spot }
 
@@ -16,9 +18,16 @@ internal data Held { place: u32, couriers: Size, shortfall: Int }
 
 // Numbers that leave in order of their unmet demand, and then with the least first. Each key has
 // the inverse of the unmet demand in its high half, and the number in its low half.
-internal type Line { keys: List<u64> = [], taken: Size = 0 }
+internal type Line { internal readonly keys: List<u64> = [], internal readonly taken: Size = 0 }
 
-inline fn Line.add(edit self, unmet: u32, number: u32) { @keys.push(u64(~unmet) << 32 | number) }
+inline fn Line.add(edit self, unmet: u32, number: u32) {
+  claim @keys.size == old @keys.size + 1
+    and (old @keys).is_prefix_of(@keys)
+    and @taken == old @taken
+  claim unmet_of(@keys[old @keys.size]) == unmet and number_of(@keys[old @keys.size]) == number
+
+  @keys.push(u64(~unmet) << 32 | number)
+}
 
 fn Line.clear(edit self) {
   @keys.clear()
@@ -26,16 +35,29 @@ fn Line.clear(edit self) {
 }
 
 // The unmet demand of the number at the front.
-internal inline fn Line.best(self) -> u32? { @keys.get(@taken).map(key => ~u32(key >> 32)) }
+internal inline fn Line.best(self) -> u32? {
+  claim if @taken < @keys.size {
+    result is some(unmet) and unmet == unmet_of(@keys[@taken])
+  } else {
+    result is none
+  }
+
+  @keys.get(@taken).map(key => ~u32(key >> 32))
+}
 
 internal inline fn Line.take_best(edit self) -> u32 {
+  claim @keys == old @keys and @taken == old @taken + 1 and @taken <= @keys.size
+  claim result == number_of(@keys[old @taken])
+
   @taken += 1
   u32.wrap(@keys[@taken - 1])
 }
 
-// Skips numbers from the front for as long as they pass a test.
-internal inline fn Line.skip_while(edit self, is_skipped: fn(u32) -> Bool) {
-  while @taken < @keys.size and is_skipped(u32.wrap(@keys[@taken])) { @taken += 1 }
+// The number at the front, which stays in line.
+internal inline fn Line.peek(self) -> u32? {
+  claim if @taken < @keys.size { result == number_of(@keys[@taken]) } else { result is none }
+
+  @keys.get(@taken).map(key => u32.wrap(key))
 }
 
 // `peak_line` has places. `held_line` has indexes into `held`, which is in reading order, and whose
@@ -50,7 +72,11 @@ internal data Contenders {
 internal fn Contenders.new() -> Contenders { Contenders {} }
 
 // A place is a cell in 32 bits. Places are in reading order.
-inline fn place_of(cell: Cell) -> u32 { u32(cell.row << 16 | cell.column) }
+inline fn place_of(cell: Cell) -> u32 {
+  claim if 0 <= cell.column < 1 << 16 and 0 <= cell.row < 1 << 16 { cell_at(result) == cell }
+
+  u32(cell.row << 16 | cell.column)
+}
 
 internal inline fn cell_at(place: u32) -> Cell { Cell { column: place & 0xffff, row: place >> 16 } }
 
@@ -65,37 +91,109 @@ internal fn Contenders.line_up(
   settings: Settings,
   edit parts: List<Contenders>,
 ) {
+  spec drawn = Field { city, heatmap, existing, floor, settings }
   proved require heatmap.fits(city)
+  claim @are_in_line(drawn) and @peak_line.taken == 0 and @held_line.taken == 0
 
-  whole: ProofOnly<Heatmap> = proof_only(heatmap)
+  field: ProofOnly<Field> = proof_only(drawn)
   parts.truncate(heatmap.bands.size)
   parts.grow_to(heatmap.bands.size, Contenders {})
   parts.parallel_each((number, edit part) => {
+    invariant every done in 0..number {
+      parts[done].are_from(field, heatmap.bands[done].rows.start, heatmap.bands[done].rows.end)
+    }
+
     // The parts are side by side in memory, so each is moved away from the others while it changes.
     var own = replace(edit part, Contenders {})
-    own.clear()
-    band = heatmap.bands[number]
-    for cell in find_peaks(city, band, floor, whole) {
-      own.peak_line.add(band.unmet(cell), place_of(cell))
-    }
-
-    for index in held_in(city, band, existing) {
-      own.hold(city, heatmap, band, existing[index], settings)
-    }
-
+    own.gather(city, heatmap, heatmap.bands[number], existing, floor, settings)
     part = own
   })
 
   @clear()
-  for part in parts {
-    @peak_line.keys.extend(part.peak_line.keys)
-    for key in part.held_line.keys { @held_line.keys.push(key + u64(@held.size)) }
-    @held.extend(part.held)
-    @patches.extend(part.patches)
+  proof unfold field.has_patches(@patches, @held)
+  for number, part in parts {
+    invariant @are_from(field, 0, heatmap.rows_before(number))
+      and @peak_line.taken == 0
+      and @held_line.taken == 0
+
+    @append(part, field, proof_only(heatmap.bands[number].rows))
   }
 
+  spec unsorted = self
   numbers.sort_u64s(edit @peak_line.keys)
   numbers.sort_u64s(edit @held_line.keys)
+  proof sorted_peaks(field, unsorted.peak_line.keys, self)
+  proof sorted_held(field, unsorted.held_line.keys, self)
+}
+
+// Starts again with a band's contenders.
+inline fn Contenders.gather(
+  edit self,
+  city: City,
+  heatmap: Heatmap,
+  band: Band,
+  existing: [Spot],
+  floor: u32,
+  settings: Settings,
+) {
+  spec field = Field { city, heatmap, existing, floor, settings }
+  proved require heatmap.fits(city), heatmap.agrees_with(city, band)
+  claim @are_from(field, band.rows.start, band.rows.end)
+
+  @clear()
+  peaks = find_peaks(city, band, floor, proof_only(heatmap))
+  for done, cell in peaks {
+    invariant @peak_line.keys.size == done and every index, key in @peak_line.keys {
+      cell_at(number_of(key)) == peaks[index] and unmet_of(key) == heatmap.unmet_at(peaks[index])
+    }
+
+    prove peaks.has(cell) and city.has(cell) and band.rows.has(cell.row)
+    @peak_line.add(band.unmet(cell), place_of(cell))
+  }
+
+  prove field.has_peaks(@peak_line.keys, band.rows.start, band.rows.end)
+  spec peak_keys = @peak_line.keys
+  proof unfold field.has_patches(@patches, @held)
+  indexes = held_in(city, band, existing)
+  for done, index in indexes {
+    invariant @peak_line.keys == peak_keys
+      and field.has_held_keys(@held_line.keys, @held)
+      and field.has_patches(@patches, @held)
+    invariant @held.size == done and every number, held in @held {
+      cell_at(held.place) == existing[indexes[number]].cell and field.is_held(held)
+    }
+
+    @hold(city, heatmap, band, existing[index], settings, proof_only(field))
+  }
+
+  prove field.has_held(@held, band.rows.start, band.rows.end)
+}
+
+// Adds the contenders of the next rows.
+inline fn Contenders.append(
+  edit self,
+  part: Contenders,
+  field: ProofOnly<Field>,
+  rows: ProofOnly<Rows>,
+) {
+  proved require 0 <= rows.start <= rows.end,
+    @are_from(field, 0, rows.start),
+    part.are_from(field, rows.start, rows.end)
+  claim @are_from(field, 0, rows.end)
+  claim @peak_line.taken == old @peak_line.taken and @held_line.taken == old @held_line.taken
+
+  proof joined_peaks(field, @peak_line.keys, part.peak_line.keys, rows.start, rows.end)
+  proof joined_held(field, @held, part.held, rows.start, rows.end)
+  proof joined_patches(field, @patches, @held, part.patches, part.held)
+  @peak_line.keys.extend(part.peak_line.keys)
+  for done, key in part.held_line.keys {
+    invariant field.has_held_keys(@held_line.keys, @held + part.held[..done])
+
+    @held_line.add(~u32(key >> 32), u32(@held_line.keys.size))
+  }
+
+  @held.extend(part.held)
+  @patches.extend(part.patches)
 }
 
 fn Contenders.clear(edit self) {
@@ -108,22 +206,71 @@ fn Contenders.clear(edit self) {
 // The indexes of a band's existing spots that are on the grid, in reading order. If a cell is
 // listed twice, the last one counts.
 fn held_in(city: City, band: Band, existing: [Spot]) -> List<u32> {
+  claim every index in result {
+    index < existing.size
+      and city.has(existing[index].cell)
+      and band.rows.has(existing[index].cell.row)
+  }
+
+  claim every later in 0..result.size {
+    every earlier in 0..later {
+      existing[result[earlier]].cell != existing[result[later]].cell
+    }
+  }
+
+  claim every spot in existing {
+    if city.has(spot.cell) and band.rows.has(spot.cell.row) {
+      any index in result { existing[index].cell == spot.cell }
+    }
+  }
+
   // The spots come in no order of rows, so a branch here would often be mispredicted.
   var indexes = List.filled(existing.size + 1, u32(0)), count = 0
   for index, spot in existing {
+    invariant 0 <= count <= index and indexes.size == existing.size + 1
+    invariant every k in 0..count {
+      indexes[k] < index and band.rows.has(existing[indexes[k]].cell.row)
+    }
+
+    invariant every earlier in 0..index {
+      if band.rows.has(existing[earlier].cell.row) {
+        any k in 0..count { indexes[k] == earlier }
+      }
+    }
+
     indexes[count] = u32(index)
     count += Int((band.rows.start <= spot.cell.row) & (spot.cell.row < band.rows.end))
   }
 
   var keys = List<u64>()
   keys.reserve_exact(count)
-  for index in indexes[..count] {
+  for done, index in indexes[..count] {
+    invariant every key in keys { is_key_for(key, city, band, existing) }
+    invariant every k in 0..done {
+      listed = existing[indexes[k]].cell
+      if city.has(listed) {
+        any key in keys { cell_at(u32(key >> 32)) == listed }
+      }
+    }
+
     cell = existing[index].cell
-    if city.has(cell) { keys.push(u64(place_of(cell)) << 32 | ~index) }
+    if city.has(cell) {
+      key = u64(place_of(cell)) << 32 | ~index
+      prove key >> 32 == place_of(cell) and ~u32.wrap(key) == index
+      keys.push(key)
+    }
   }
 
   numbers.sort_u64s(edit keys)
+  prove every spot in existing {
+    if city.has(spot.cell) and band.rows.has(spot.cell.row) {
+      any key in keys { cell_at(u32(key >> 32)) == spot.cell }
+    }
+  }
+
+  proof one_for_each_place(keys)
   keys.dedup_by(key => key >> 32)
+  prove every key in keys { is_key_for(key, city, band, existing) }
   keys.map(key => ~u32.wrap(key))
 }
 
@@ -134,7 +281,19 @@ inline fn Contenders.hold(
   band: Band,
   spot: Spot,
   settings: Settings,
+  field: ProofOnly<Field>,
 ) {
+  proved require field.is_of(city, heatmap, settings),
+    heatmap.fits(city),
+    heatmap.agrees_with(city, band)
+  proved require city.has(spot.cell), band.rows.has(spot.cell.row), field.is_existing(spot.cell)
+  proved require field.has_held_keys(@held_line.keys, @held), field.has_patches(@patches, @held)
+  claim field.has_held_keys(@held_line.keys, @held)
+    and field.has_patches(@patches, @held)
+    and @peak_line == old @peak_line
+  claim @held.size == old @held.size + 1 and (old @held).is_prefix_of(@held)
+  claim cell_at(@held[old @held.size].place) == spot.cell and field.is_held(@held[old @held.size])
+
   shortfall = if fits_in_patch(settings.separation) {
     survey(city, heatmap, spot.cell, settings.separation - 1, edit @patches)
   } else {
@@ -143,8 +302,81 @@ inline fn Contenders.hold(
 
   @held_line.add(band.unmet(spot.cell), u32(@held.size))
   @held.push(Held { place: place_of(spot.cell), couriers: spot.couriers, shortfall })
+  spec (patch, held) = (@patches[old @patches.size..], @held[old @held.size..])
+  proof unfold field.has_patches(patch, held)
+  proof joined_patches(field, old @patches, old @held, patch, held)
 }
 
-internal inline fn Contenders.patch(self, index: u32, settings: Settings) -> [u32] {
+internal inline fn Contenders.patch(
+  self,
+  index: u32,
+  settings: Settings,
+  field: ProofOnly<Field>,
+) -> [u32] {
+  proved require field.has_patches(@patches, @held),
+    field.settings == settings,
+    fits_in_patch(settings.separation),
+    index < @held.size
+  claim is_ride(field.city, result, cell_at(@held[index].place), settings.separation - 1)
+
+  proof unfold field.has_patches(@patches, @held)
   @patches.chunk(index, patch_height(settings.separation - 1))
+}
+
+internal spec fn Field.is_of(self, city: City, heatmap: Heatmap, settings: Settings) -> Bool {
+  @city == city and @heatmap == heatmap and @settings == settings
+}
+
+// The cells in the two lines, including those that have been taken.
+internal spec fn Contenders.peaks(self) -> List<Cell> {
+  @peak_line.keys.map(key => cell_at(number_of(key)))
+}
+
+internal spec fn Contenders.holders(self) -> List<Cell> {
+  @held_line.keys.map(key => cell_at(@held.get(number_of(key))?.place else 0))
+}
+
+internal spec fn Contenders.are_in_line(self, field: Field) -> Bool {
+  @has_peaks_in_line(field) and @has_held_in_line(field) and field.has_patches(@patches, @held)
+}
+
+spec fn Contenders.has_peaks_in_line(self, field: Field) -> Bool {
+  field.are_peaks(@peaks()) and field.are_keys_of(@peak_line.keys, @peaks())
+}
+
+spec fn Contenders.has_held_in_line(self, field: Field) -> Bool {
+  field.are_holders(@holders())
+    and field.are_keys_of(@held_line.keys, @holders())
+    and (every key in @held_line.keys { number_of(key) < @held.size })
+    and every held in @held { field.is_held(held) }
+}
+
+internal spec fn Field.are_keys_of(self, keys: [u64], cells: [Cell]) -> Bool {
+  keys.size == cells.size
+    and every index, key in keys { unmet_of(key) == @heatmap.unmet_at(cells[index]) }
+}
+
+// They're peaks, best first, and no peak that reaches the floor is missing.
+internal spec fn Field.are_peaks(self, cells: [Cell]) -> Bool {
+  @are_best_first(cells)
+    and (every cell in cells { is_peak_of(@city, @heatmap, cell) })
+    and every cell: Cell {
+      if is_peak_of(@city, @heatmap, cell) and @heatmap.unmet_at(cell) >= @floor { cells.has(cell) }
+    }
+}
+
+// They're the existing spots that are on the grid, best first, and once each.
+internal spec fn Field.are_holders(self, cells: [Cell]) -> Bool {
+  @are_best_first(cells)
+    and cells.all_distinct(cell => cell)
+    and (every cell in cells { @is_existing(cell) })
+    and every spot in @existing { not @city.has(spot.cell) or cells.has(spot.cell) }
+}
+
+spec fn Field.are_best_first(self, cells: [Cell]) -> Bool {
+  every later in 0..cells.size {
+    every earlier in 0..later {
+      @heatmap.unmet_at(cells[earlier]) >= @heatmap.unmet_at(cells[later])
+    }
+  }
 }

@@ -258,10 +258,14 @@ internal spec fn Heatmap.fits(self, city: City) -> Bool {
     and (every row in 0..@layout.rows {
       @bands.get(row / @band_height) is some(band) and band.rows.has(row)
     })
-    and (every later in 0..@bands.size {
-      every earlier in 0..later { @bands[earlier].rows.end <= @bands[later].rows.start }
-    })
+    and (every number, band in @bands { band.rows.start == @rows_before(number) })
+    and @rows_before(@bands.size) == @layout.rows
     and every band in @bands { @agrees_with(city, band) }
+}
+
+// How many rows there are in the bands before one.
+internal spec fn Heatmap.rows_before(self, number: Int) -> Int {
+  @bands.get(number - 1)?.rows.end else 0
 }
 
 // A band has the heatmap's values in its own rows, and in the row on either side.

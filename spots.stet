@@ -4,7 +4,7 @@
 // whatever crowds one out, by being near it or by filling the list, is better by the margin.
 
 import ./city { City }
-import ./contenders { Contenders, cell_at }
+import ./contenders { Contenders, Field, cell_at }
 import ./coverage { Coverage, fits_in_patch }
 import ./heatmap { Heatmap }
 import ./hex { Cell }
@@ -44,8 +44,8 @@ internal fn Chooser.choose(
   require existing.size <= settings.max_spots
   proved require heatmap.fits(city)
   claim result.size <= settings.max_spots
-  claim every spot in result { city.can_wait(spot.cell) }
-  tested claim every spot in result { spot.unmet.units == heatmap.unmet(spot.cell).units }
+  claim every spot in result { city.allows(spot.cell) }
+  claim every spot in result { spot.unmet.units == heatmap.unmet_at(spot.cell) }
   tested claim every held in existing {
     bar = heatmap.unmet(held.cell).units + max(settings.margin.units, 1)
     not city.can_wait(held.cell)
@@ -74,16 +74,25 @@ fn Chooser.choose_above_floor(
 ) -> (List<Spot>, Int) {
   proved require heatmap.fits(city)
   claim result.0.size <= settings.max_spots
-  claim every spot in result.0 { city.can_wait(spot.cell) }
+  claim every spot in result.0 {
+    city.allows(spot.cell) and spot.unmet.units == heatmap.unmet_at(spot.cell)
+  }
 
+  field: ProofOnly<Field> = proof_only(Field { city, heatmap, existing, floor: @floor, settings })
   @coverage.reset(city, settings)
   @contenders.line_up(city, heatmap, existing, @floor, settings, edit @parts)
   var kept = List<Spot>(), added = List<Spot>(), rank = Int.max_value()
   kept.reserve_exact(existing.size)
   head_start = max(settings.margin.units, 1)
   while kept.size + added.size < settings.max_spots {
-    invariant every spot in kept { city.can_wait(spot.cell) }
-    invariant every spot in added { city.can_wait(spot.cell) }
+    invariant @is_set_for(field)
+    invariant every spot in kept {
+      city.allows(spot.cell) and spot.unmet.units == heatmap.unmet_at(spot.cell)
+    }
+
+    invariant every spot in added {
+      city.allows(spot.cell) and spot.unmet.units == heatmap.unmet_at(spot.cell)
+    }
 
     held_rank = @contenders.held_line.best().map(unmet => unmet + head_start) else 0
     peak_rank = Int(@contenders.peak_line.best() else 0)
@@ -94,23 +103,35 @@ fn Chooser.choose_above_floor(
     if peak_rank >= held_rank {
       cell = cell_at(@contenders.peak_line.take_best())
       if not city.can_wait(cell) { continue }
-      if @offer_peak(city, heatmap, cell, settings) is some(couriers) {
+      if @offer_peak(city, heatmap, cell, settings, field) is some(couriers) {
         added.push(Spot { cell, couriers, unmet: Orders.units(peak_rank) })
       }
 
-      // A peak that's near a spot stays so, and needn't wait for its turn to be turned down.
-      @contenders.peak_line.skip_while(place => @coverage.is_near_spot(city, cell_at(place)))
+      @skip_near_peaks(city, field)
     } else {
       index = @contenders.held_line.take_best()
       cell = cell_at(@contenders.held[index].place)
       if not city.can_wait(cell) { continue }
-      if @offer_held(city, heatmap, index, settings) is some(couriers) {
+      if @offer_held(city, heatmap, index, settings, field) is some(couriers) {
         kept.push(Spot { cell, couriers, unmet: Orders.units(held_rank - head_start) })
       }
     }
   }
 
   (merged(kept, added), rank)
+}
+
+// A peak that's near a spot stays so, and needn't wait for its turn to be turned down.
+inline fn Chooser.skip_near_peaks(edit self, city: City, field: ProofOnly<Field>) {
+  proved require @is_set_for(field), field.city == city
+  claim @is_set_for(field)
+
+  while @contenders.peak_line.peek() is some(place)
+      and @coverage.is_near_spot(city, cell_at(place)) {
+    invariant @is_set_for(field)
+
+    _ = @contenders.peak_line.take_best()
+  }
 }
 
 // Makes a peak a spot if it can be one, and then returns its couriers.
@@ -120,7 +141,11 @@ fn Chooser.offer_peak(
   heatmap: Heatmap,
   cell: Cell,
   settings: Settings,
+  field: ProofOnly<Field>,
 ) -> Size? {
+  proved require @is_set_for(field), field.is_of(city, heatmap, settings), city.has(cell)
+  claim @is_set_for(field) and @contenders == old @contenders and @floor == old @floor
+
   if @coverage.is_near_spot(city, cell) { return none }
   couriers =
     couriers_for(@coverage.shortfall(city, heatmap, cell), settings.orders_per_courier, none)
@@ -136,14 +161,20 @@ fn Chooser.offer_held(
   heatmap: Heatmap,
   index: u32,
   settings: Settings,
+  field: ProofOnly<Field>,
 ) -> Size? {
+  proved require @is_set_for(field),
+    field.is_of(city, heatmap, settings),
+    index < @contenders.held.size
+  claim @is_set_for(field) and @contenders == old @contenders and @floor == old @floor
+
   held = @contenders.held[index]
   cell = cell_at(held.place)
 
   // If no spot is near it, none serves any of its area.
   is_near_spot = @coverage.is_near_spot(city, cell)
   if not is_near_spot and fits_in_patch(settings.separation) {
-    @coverage.add_surveyed_spot(city, cell, @contenders.patch(index, settings))
+    @coverage.add_surveyed_spot(city, cell, @contenders.patch(index, settings, field))
     return couriers_for(held.shortfall, settings.orders_per_courier, held.couriers)
   }
 
@@ -162,6 +193,12 @@ fn Chooser.has_better_near(
   cell: Cell,
   margin: CellOrders,
 ) -> Bool {
+  proved require @coverage.is_right(city), city.has(cell)
+  claim @coverage.is_right(city)
+    and @coverage.settings == old @coverage.settings
+    and @coverage.cells == old @coverage.cells
+  claim @contenders == old @contenders and @floor == old @floor
+
   unmet = heatmap.unmet(cell)
   @coverage.spots_near(city, cell).any(rival => is_better(heatmap.unmet(rival), unmet, margin))
 }
@@ -234,4 +271,12 @@ internal spec fn is_crowded_out(
     and every spot in advice {
       spot.unmet.units >= bar or existing.any(held => held.cell == spot.cell)
     }
+}
+
+// The contenders are in line, and the coverage is that of the spots so far.
+spec fn Chooser.is_set_for(self, field: Field) -> Bool {
+  field.heatmap.fits(field.city)
+    and @contenders.are_in_line(field)
+    and @coverage.is_right(field.city)
+    and @coverage.settings == field.settings
 }

@@ -66,8 +66,8 @@ pub fn Planner.advise(
     every spot in result { city.can_wait(spot.cell) }
   }
 
-  tested claim if succeeds {
-    every spot in result { spot.unmet == @heatmap.unmet(spot.cell) }
+  claim if succeeds {
+    every spot in result { spot.unmet.units == @heatmap.unmet_at(spot.cell) }
   }
 
   // A spot that's still allowed only goes for one that's better by the margin.

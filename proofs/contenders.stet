@@ -1,0 +1,177 @@
+// Why the lines have every contender, with its own unmet demand, best first.
+
+part of contenders
+
+// What a call's contenders are drawn from.
+internal spec data Field {
+  city: City,
+  heatmap: Heatmap,
+  existing: List<Spot>,
+  floor: Int,
+  settings: Settings,
+}
+
+internal spec fn Field.is_existing(self, cell: Cell) -> Bool {
+  any spot in @existing { spot.cell == cell }
+}
+
+// The two halves of a key.
+internal spec fn unmet_of(key: u64) -> Int { u32.max_value() - key / (1 << 32) }
+
+internal spec fn number_of(key: u64) -> u32 { u32(key % (1 << 32)) }
+
+// The keys are those of the peaks in some rows that reach the floor.
+spec fn Field.has_peaks(self, keys: [u64], start: Int, end: Int) -> Bool {
+  (every key in keys { @is_peak_key(key) }) and every cell: Cell {
+    if start <= cell.row < end
+        and is_peak_of(@city, @heatmap, cell)
+        and @heatmap.unmet_at(cell) >= @floor {
+      any key in keys { cell_at(number_of(key)) == cell }
+    }
+  }
+}
+
+spec fn Field.is_peak_key(self, key: u64) -> Bool {
+  cell = cell_at(number_of(key))
+  is_peak_of(@city, @heatmap, cell) and unmet_of(key) == @heatmap.unmet_at(cell)
+}
+
+// They're the existing spots in some rows, once each.
+spec fn Field.has_held(self, held: [Held], start: Int, end: Int) -> Bool {
+  held.all_distinct(one => cell_at(one.place))
+    and (every one in held { start <= cell_at(one.place).row < end and @is_held(one) })
+    and every spot in @existing {
+      if @city.has(spot.cell) and start <= spot.cell.row < end {
+        any one in held { cell_at(one.place) == spot.cell }
+      }
+    }
+}
+
+internal spec fn Field.is_held(self, held: Held) -> Bool {
+  cell = cell_at(held.place)
+  @city.has(cell) and @is_existing(cell)
+}
+
+// Before the line is sorted, each existing spot's key is at its own index.
+spec fn Field.has_held_keys(self, keys: [u64], held: [Held]) -> Bool {
+  keys.size == held.size and every index, key in keys {
+    number_of(key) == index and unmet_of(key) == @heatmap.unmet_at(cell_at(held[index].place))
+  }
+}
+
+spec fn Field.has_patches(self, patches: [u32], held: [Held]) -> Bool {
+  opaque
+  if not fits_in_patch(@settings.separation) { return true }
+  steps = @settings.separation - 1
+  height = patch_height(steps)
+  patches.size == held.size * height and every index, one in held {
+    is_ride(@city, patches[index * height..(index + 1) * height], cell_at(one.place), steps)
+  }
+}
+
+// They're the contenders of some rows, in no particular order.
+spec fn Contenders.are_from(self, field: Field, start: Int, end: Int) -> Bool {
+  field.has_peaks(@peak_line.keys, start, end)
+    and field.has_held(@held, start, end)
+    and field.has_held_keys(@held_line.keys, @held)
+    and field.has_patches(@patches, @held)
+}
+
+proof fn joined_patches(
+  field: Field,
+  first: [u32],
+  first_held: [Held],
+  second: [u32],
+  second_held: [Held],
+) {
+  require field.has_patches(first, first_held), field.has_patches(second, second_held)
+  claim field.has_patches(first + second, first_held + second_held)
+
+  unfold field.has_patches(first, first_held)
+  unfold field.has_patches(second, second_held)
+  unfold field.has_patches(first + second, first_held + second_held)
+  if fits_in_patch(field.settings.separation) {
+    height = patch_height(field.settings.separation - 1)
+    prove every index in 0..first_held.size + second_held.size {
+      later = index - first_held.size
+      (first + second)[index * height..(index + 1) * height]
+        == if later < 0 {
+          first[index * height..(index + 1) * height]
+        } else {
+          second[later * height..(later + 1) * height]
+        }
+    } by {
+      cases height == 16
+    }
+  }
+}
+
+proof fn joined_peaks(field: Field, first: [u64], second: [u64], middle: Int, end: Int) {
+  require field.has_peaks(first, 0, middle), field.has_peaks(second, middle, end)
+  claim field.has_peaks(first + second, 0, end)
+}
+
+proof fn joined_held(field: Field, first: [Held], second: [Held], middle: Int, end: Int) {
+  require 0 <= middle <= end, field.has_held(first, 0, middle), field.has_held(second, middle, end)
+  claim field.has_held(first + second, 0, end)
+}
+
+spec fn is_ascending(keys: [u64]) -> Bool {
+  every later in 0..keys.size {
+    every earlier in 0..later { keys[earlier] <= keys[later] }
+  }
+}
+
+// A key has an existing spot's place in its high half, and the inverse of its index in the low one.
+spec fn is_key_for(key: u64, city: City, band: Band, existing: [Spot]) -> Bool {
+  existing.get(~u32.wrap(key)) is some(spot)
+    and spot.cell == cell_at(u32(key >> 32))
+    and city.has(spot.cell)
+    and band.rows.has(spot.cell.row)
+}
+
+// Of sorted keys, just one is kept for each high half.
+proof fn one_for_each_place(keys: [u64]) {
+  require is_ascending(keys)
+  decreases keys.size
+
+  spec kept = keys.deduped_by(key => key >> 32)
+  claim every key in kept { keys.has(key) }
+  claim every key in keys {
+    any other in kept { other >> 32 == key >> 32 }
+  }
+
+  claim kept.all_distinct(key => key >> 32)
+
+  if keys.size > 0 { one_for_each_place(keys[..keys.size - 1]) }
+}
+
+proof fn sorted_peaks(field: Field, keys: [u64], sorted: Contenders) {
+  require field.has_peaks(keys, 0, field.city.layout.rows),
+    is_permutation(sorted.peak_line.keys, keys),
+    is_ascending(sorted.peak_line.keys)
+  claim sorted.has_peaks_in_line(field)
+
+  prove field.has_peaks(sorted.peak_line.keys, 0, field.city.layout.rows)
+}
+
+proof fn sorted_held(field: Field, keys: [u64], sorted: Contenders) {
+  spec line = sorted.held_line.keys
+
+  require field.has_held(sorted.held, 0, field.city.layout.rows),
+    field.has_held_keys(keys, sorted.held)
+  require is_permutation(line, keys), is_ascending(line)
+
+  claim sorted.has_held_in_line(field)
+
+  prove every key in line {
+    number_of(key) < sorted.held.size
+      and unmet_of(key) == field.heatmap.unmet_at(cell_at(sorted.held[number_of(key)].place))
+  }
+
+  prove keys.all_distinct(key => number_of(key))
+  prove line.all_distinct(key => number_of(key))
+  prove every index, one in sorted.held {
+    line.has(keys[index]) and sorted.holders().has(cell_at(one.place))
+  }
+}

@@ -235,6 +235,11 @@ internal spec fn City.is_within(self, from: Cell, steps: Int, to: Cell) -> Bool 
     or (steps > 0 and any via: Cell { @joins(via, to) and @is_within(from, steps - 1, via) })
 }
 
+// One of some cells is within such a ride.
+internal spec fn City.is_near_any(self, cells: [Cell], steps: Int, to: Cell) -> Bool {
+  any from in cells { @is_within(from, steps, to) }
+}
+
 internal spec fn City.joins_at(
   self,
   column: Int,

@@ -4,13 +4,16 @@
 // With a short separation, rides are worked out in patches. With a long one, they're searched cell
 // by cell.
 
+part proofs/coverage
+
 import ./bitmap { Bitmap }
-import ./city { City }
-import ./heatmap { Heatmap }
-import ./hex { Cell, Rows }
+import ./city { City, ride_is_short }
+import ./heatmap { Band, Heatmap, is_in_share }
+import ./hex { Cell, Rows, index_is_inside }
 import ./patches { is_ride, paint, ride_within, spots_within, unserved_shortfall_within }
 import ./rides { RideFinder }
 import ./settings { Separation, Settings }
+import ./spreading { listed_total }
 
 internal fn fits_in_patch(separation: Separation) -> Bool { separation <= 16 }
 
@@ -100,7 +103,7 @@ internal inline fn Coverage.add_surveyed_spot(edit self, city: City, cell: Cell,
 // Whether a spot is nearer to a cell than the separation.
 internal inline fn Coverage.is_near_spot(self, city: City, cell: Cell) -> Bool {
   proved require @is_right(city), city.has(cell)
-  claim result == is_near_any(city, @cells, @settings.separation - 1, cell)
+  claim result == city.is_near_any(@cells, @settings.separation - 1, cell)
 
   if fits_in_patch(@settings.separation) { @near.has(cell) } else { @is_near[slot_of(city, cell)] }
 }
@@ -123,26 +126,68 @@ internal fn Coverage.spots_near(edit self, city: City, cell: Cell) -> List<Cell>
 
 // Demand less supply in a cell's area, apart from what a spot serves.
 internal fn Coverage.shortfall(edit self, city: City, heatmap: Heatmap, cell: Cell) -> Int {
-  proved require @is_right(city), city.has(cell)
+  proved require @is_right(city), city.has(cell), heatmap.fits(city)
   claim @is_right(city) and @settings == old @settings and @cells == old @cells
+  claim result == heatmap.shortfall_around(city, cell, @settings.reach(), @cells)
 
   if fits_in_patch(@settings.separation) {
-    return unserved_shortfall_within(city, heatmap, @spots, cell, @settings.reach())
+    return unserved_shortfall_within(city, heatmap, @spots, cell, @settings.reach(), @cells)
   }
 
   @rides.search(city, cell, @settings.reach())
-  stride = city.layout.stride()
   reach = city.layout.rows_near(Rows { start: cell.row, end: cell.row + 1 }, @settings.reach())
-  heatmap.bands.sum(band => {
-    if band.rows.end <= reach.start or reach.end <= band.rows.start { return 0 }
-    @rides.found.sum(slot => {
-      if not (band.rows.start * stride <= slot < band.rows.end * stride) or @is_served[slot] {
-        return 0
-      }
+  prove every other in @rides.cells { reach.has(other.row) } by {
+    ride_is_short(city, cell, @settings.reach(), other)
+  }
 
-      Int(band.demand.at_slot(slot)) - band.supply.at_slot(slot)
-    })
-  })
+  var shortfall = 0
+  for number, band in heatmap.bands {
+    invariant shortfall
+      == unserved_in(city, heatmap, @is_served, @rides.cells, 0, heatmap.rows_before(number))
+
+    proof rows_add_up(city, heatmap, @is_served, @rides.cells, band.rows)
+    if band.rows.end <= reach.start or reach.end <= band.rows.start { continue }
+    shortfall += found_shortfall(city, band, @rides, @is_served, proof_only(heatmap))
+  }
+
+  proof found_adds_up(city, heatmap, @is_served, @rides.cells, cell, @settings.reach(), @cells)
+  shortfall
+}
+
+// Demand less supply in the cells of a band that a search has found, and that no spot serves.
+inline fn found_shortfall(
+  city: City,
+  band: Band,
+  rides: RideFinder,
+  is_served: [Bool],
+  heatmap: ProofOnly<Heatmap>,
+) -> Int {
+  proved require rides.lists_cells(city), heatmap.agrees_with(city, band)
+  claim result == unserved_in(city, heatmap, is_served, rides.cells, band.rows.start, band.rows.end)
+
+  stride = city.layout.stride()
+  var shortfall = 0
+  for done, slot in rides.found {
+    invariant shortfall
+      == unserved_in(city, heatmap, is_served, rides.cells[..done], band.rows.start, band.rows.end)
+
+    spec cell = rides.cells[done]
+    proof index_is_inside(
+      stride,
+      band.rows.end - band.rows.start,
+      cell.column,
+      cell.row - band.rows.start,
+    )
+    if band.rows.start * stride <= slot < band.rows.end * stride and not is_served[slot] {
+      prove band.demand.at(slot - band.demand.top * stride)
+        == heatmap.demand_at(cell.column, cell.row)
+      prove band.supply.at(slot - band.supply.top * stride)
+        == heatmap.supply_at(cell.column, cell.row)
+      shortfall += Int(band.demand.at_slot(slot)) - band.supply.at_slot(slot)
+    }
+  }
+
+  shortfall
 }
 
 fn slot_of(city: City, cell: Cell) -> Size {
@@ -154,11 +199,6 @@ fn set_all_false(edit marks: List<Bool>, size: Size) {
 
   marks.clear()
   marks.grow_to(size, false)
-}
-
-// There's a ride of at most this many steps from one of the spots to a cell.
-internal spec fn is_near_any(city: City, spots: [Cell], steps: Int, cell: Cell) -> Bool {
-  any spot in spots { city.is_within(spot, steps, cell) }
 }
 
 // Its bits and marks are those of the spots in `cells`.
@@ -176,7 +216,7 @@ internal spec fn Coverage.is_right(self, city: City) -> Bool {
     and (every cell: Cell { @spots.bit(cell.column, cell.row) == @cells.has(cell) })
     and if fits_in_patch(@settings.separation) {
       every cell: Cell {
-        @near.bit(cell.column, cell.row) == is_near_any(city, @cells, steps, cell)
+        @near.bit(cell.column, cell.row) == city.is_near_any(@cells, steps, cell)
       }
     } else {
       @rides.is_ready(city)
@@ -188,7 +228,7 @@ internal spec fn Coverage.is_right(self, city: City) -> Bool {
 spec fn marks_near(city: City, marks: [Bool], spots: [Cell], steps: Int) -> Bool {
   marks.size == city.layout.slot_count() and every cell: Cell {
     if city.has(cell) {
-      is_marked(city, marks, cell) == is_near_any(city, spots, steps, cell)
+      is_marked(city, marks, cell) == city.is_near_any(spots, steps, cell)
     }
   }
 }

@@ -175,6 +175,37 @@ internal spec fn Heatmap.unmet_at(self, cell: Cell) -> Int {
   max(@demand_at(cell.column, cell.row) - @supply_at(cell.column, cell.row), 0)
 }
 
+// Demand less supply, in a cell.
+internal spec fn Heatmap.shortfall_at(self, column: Int, row: Int) -> Int {
+  @demand_at(column, row) - @supply_at(column, row)
+}
+
+// The same in all the cells that are within reach of one, but not within reach of any of the spots.
+internal spec fn Heatmap.shortfall_around(
+  self,
+  city: City,
+  cell: Cell,
+  reach: Int,
+  spots: [Cell],
+) -> Int {
+  opaque
+  total_in(
+    city,
+    other => is_in_share(city, cell, reach, spots, other),
+    (column, row) => @shortfall_at(column, row),
+  )
+}
+
+internal spec fn is_in_share(
+  city: City,
+  cell: Cell,
+  reach: Int,
+  spots: [Cell],
+  other: Cell,
+) -> Bool {
+  city.is_within(cell, reach, other) and not city.is_near_any(spots, reach, other)
+}
+
 spec fn Heatmap.band_at(self, column: Int, row: Int) -> Band? {
   if 0 <= column < @layout.columns and 0 <= row < @layout.rows {
     @bands.get(row / @band_height)

@@ -3,14 +3,15 @@
 // A patch has a bit for each cell of a small square, with a row in each lane. One step of every
 // possible ride is then a few shifts and masks.
 
-part proofs/patches
+part proofs/patches, proofs/patch_sums
 
 import masks
 import ./bitmap { Bitmap, has_lane }
 import ./city { City, are_within, one_step_further, ride_is_short, six_neighbors }
-import ./heatmap { Heatmap }
+import ./heatmap { Band, Heatmap, is_in_share }
 import ./hex { Cell, Lane, Stride }
-import ./layer { Layer }
+import ./layer { Layer, Spill, spilled_at }
+import ./spreading { along, inside }
 
 // A patch of 16 rows holds the rides of up to 7 steps from its middle, and one of 32 up to 15.
 internal type Reach = Int where 0 <= it <= 7
@@ -47,7 +48,8 @@ internal simd fn survey(
   steps: Radius,
   edit patches: List<u32>,
 ) -> Int {
-  proved require city.has(cell)
+  proved require city.has(cell), heatmap.fits(city)
+  claim result == heatmap.shortfall_around(city, cell, steps / 2, [])
   claim patches.size == old patches.size + patch_height(steps)
     and (old patches).is_prefix_of(patches)
   claim is_ride(city, patches[old patches.size..], cell, steps)
@@ -58,12 +60,19 @@ internal simd fn survey(
     ride_on<32>(city, cell, steps, edit patches)
   }
 
-  shortfall_in(city, heatmap, area, cell, steps / 2)
+  shortfall_in(city, heatmap, area, cell, steps / 2, proof_only([]))
 }
 
 // Appends the patch for the whole ride, and returns the smaller one for its first half.
 inline fn ride_on<n>(city: City, cell: Cell, steps: Radius, edit patches: List<u32>) -> [u32; 16] {
   proved require city.has(cell), n == patch_height(steps)
+  claim is_area(
+    city,
+    result,
+    cell,
+    steps / 2,
+    other => is_in_share(city, cell, steps / 2, [], other),
+  )
   claim patches.size == old patches.size + n and (old patches).is_prefix_of(patches)
   claim is_ride(city, patches[old patches.size..], cell, steps)
 
@@ -76,6 +85,7 @@ inline fn ride_on<n>(city: City, cell: Cell, steps: Radius, edit patches: List<u
   whole = streets.ride(halfway, rest)
   proof whole_ride(city, corner, halfway, whole, cell, steps / 2, rest)
   patches.extend(whole)
+  proof ride_fits(city, cell, steps / 2)
   inner(halfway, rest)
 }
 
@@ -167,20 +177,50 @@ internal simd fn unserved_shortfall_within(
   spots: Bitmap,
   cell: Cell,
   reach: Reach,
+  cells: ProofOnly<List<Cell>>,
 ) -> Int {
-  proved require city.has(cell), spots.fits(city.layout)
+  proved require city.has(cell), heatmap.fits(city), spots.fits(city.layout)
+  proved require every other: Cell { spots.bit(other.column, other.row) == cells.has(other) }
+  claim result == heatmap.shortfall_around(city, cell, reach, cells)
 
   corner = corner_of(cell, 2 * reach)
   streets = streets_in<32>(city, corner)
-  whole = streets.ride(just_middle<32>(2 * reach), reach)
-  served = streets.ride(cut_out<32>(spots, corner), reach)
+  (middle, sources) = (just_middle<32>(2 * reach), cut_out<32>(spots, corner))
+  whole = streets.ride(middle, reach)
+  proof whole_ride(city, corner, middle, whole, cell, 0, reach)
+  proof ride_fits(city, cell, reach)
+  served = streets.ride(sources, reach)
+  prove every other: Cell {
+    if is_in_patch(corner, 32, other) { shows(sources, corner, other) == cells.has(other) }
+  }
+
+  prove every other: Cell {
+    if are_within(cell, reach, other) {
+      shows(served, corner, other) == city.is_near_any(cells, reach, other)
+    }
+  } by {
+    ride_from_many(city, corner, sources, cells, reach, other)
+  }
+
   var unserved = [u32(0); 32]
   for row in 0..32 { unserved[row] = whole[row] & ~served[row] }
-  shortfall_in(city, heatmap, inner(unserved, reach), cell, reach)
+  prove every other: Cell {
+    shows(unserved, corner, other)
+      == (shows(whole, corner, other) and not shows(served, corner, other))
+  }
+
+  shortfall_in(city, heatmap, inner(unserved, reach), cell, reach, cells)
 }
 
 // Moves a patch's corner in by some rows and columns.
 inline fn inner<n>(patch: [u32; n], inset: Inset) -> [u32; 16] {
+  proved require n >= 16
+  claim every row in 0..16 {
+    every lane in 0..32 {
+      has_bit(result[row], lane) == marks(patch, row + inset, lane + inset)
+    }
+  }
+
   var padded = [u32(0); n + 8], moved = [u32(0); 16]
   for row in 0..n { padded[row] = patch[row] >> inset }
   for row in 0..16 { moved[row] = padded[row + inset] }
@@ -193,38 +233,92 @@ inline fn shortfall_in(
   area: [u32; 16],
   cell: Cell,
   reach: Reach,
+  spots: ProofOnly<List<Cell>>,
 ) -> Int {
+  proved require city.has(cell), heatmap.fits(city)
+  proved require is_area(
+    city,
+    area,
+    cell,
+    reach,
+    other => is_in_share(city, cell, reach, spots, other),
+  )
+  claim result == heatmap.shortfall_around(city, cell, reach, spots)
+
   corner = corner_of(cell, reach)
   end = min(cell.row + reach + 1, city.rows())
   var shortfall = 0, row = max(corner.row, 0)
+  proof empty_rows(city, heatmap, other => is_in_share(city, cell, reach, spots, other), 0, row)
   while row < end {
+    invariant max(corner.row, 0) <= row <= end
+    invariant shortfall
+      == shortfall_before(city, heatmap, other => is_in_share(city, cell, reach, spots, other), row)
+
     band = heatmap.band_of(row)
     band_end = min(end, band.rows.end)
     part = area[row - corner.row..band_end - corner.row]
     first = Cell { column: corner.column, row }
+    proof part_adds_up(
+      city,
+      heatmap,
+      band,
+      other => is_in_share(city, cell, reach, spots, other),
+      first,
+      part,
+    )
     shortfall += total(band.demand, first, part) - total(band.supply, first, part)
     row = band_end
   }
 
+  proof empty_rows(
+    city,
+    heatmap,
+    other => is_in_share(city, cell, reach, spots, other),
+    end,
+    city.layout.rows,
+  )
+  proof unfold heatmap.shortfall_around(city, cell, reach, spots)
   shortfall
 }
 
 // Adds up a layer's values in an area that's at most 16 cells wide.
 inline fn total(layer: Layer, corner: Cell, area: [u32]) -> Int {
+  claim result == layer_sum(layer, corner, area)
+
   start = layer.index(corner)
   if not layer.is_wide() {
-    narrow = total_by(layer.narrow[start..], layer.stride, area, value => u32(value))
-    return narrow + spilled(layer, start, area)
+    narrow = layer.narrow[start..]
+    proof narrow_parts(layer, corner, area, narrow)
+    return total_by(narrow, layer.stride, area, all_bits) + spilled(layer, start, area)
   }
 
   values = layer.wide[start..]
-  total_by(values, layer.stride, area, value => value & 0xffff)
-    + 0x1_0000 * total_by(values, layer.stride, area, value => value >> 16)
+  proof wide_parts(layer, corner, area, values)
+  total_by(values, layer.stride, area, low_bits)
+    + 0x1_0000 * total_by(values, layer.stride, area, high_bits)
 }
 
+inline fn all_bits(value: u16) -> u32 { value }
+
+inline fn low_bits(value: u32) -> u32 { value & 0xffff }
+
+inline fn high_bits(value: u32) -> u32 { value >> 16 }
+
 inline fn spilled(layer: Layer, start: Int, area: [u32]) -> Int {
+  claim result == spilled_in(area, layer.stride, start, layer.spills)
+
   var sum = 0
-  for spill in layer.spills {
+  for number, spill in layer.spills {
+    invariant sum == spilled_in(area, layer.stride, start, layer.spills[..number])
+
+    proof one_more_spill(
+      area,
+      layer.stride,
+      start,
+      layer.spills[..number],
+      spill,
+      layer.spills[..number + 1],
+    )
     offset = spill.index - start
     if not (0 <= offset < area.size * layer.stride) { continue }
     column = offset % layer.stride
@@ -237,18 +331,40 @@ inline fn spilled(layer: Layer, start: Int, area: [u32]) -> Int {
 // Adds up 16 bits of each value. There are at most 256 of them, so no sum wraps.
 inline fn total_by<T: Plain>(values: [T], stride: Stride, area: [u32], bits: fn(T) -> u32) -> Int {
   require area.size <= 16, values.size >= (area.size - 1) * stride + 16
+  proved require every value in values { bits(value) <= 0xffff }
+  claim result == area_sum(area, (lane, row) => bits_at(values, stride, bits, lane, row))
 
   var sums = [u32(0); 16]
   for row, word in area {
+    invariant every lane in 0..16 { sums[lane] <= row * 0xffff }
+    invariant sums.sum()
+      == area_sum(area[..row], (lane, y) => bits_at(values, stride, bits, lane, y))
+
     columns = u16.wrap(word)
+    spec earlier = sums
     for lane in 0..16 {
+      invariant every k in 0..16 {
+        sums[k] <= if k < lane { (row + 1) * 0xffff } else { row * 0xffff }
+      }
+
+      invariant sums.sum()
+        == earlier.sum() + lane_sum(word, lane, k => bits_at(values, stride, bits, k, row))
+
       value = bits(values[row * stride + lane])
+      prove value <= 0xffff and ((columns >> lane) & 1 != 0) == has_bit(word, lane)
       sums[lane] = if (columns >> lane) & 1 != 0 { sums[lane] +% value } else { sums[lane] }
     }
+
+    proof last_row(area[..row + 1], (lane, y) => bits_at(values, stride, bits, lane, y))
   }
 
   var sum = u32(0)
-  for lane in 0..16 { sum = sum +% sums[lane] }
+  for lane in 0..16 {
+    invariant sum == sums[..lane].sum() and sum <= lane * 16 * 0xffff
+
+    sum = sum +% sums[lane]
+  }
+
   sum
 }
 

@@ -70,11 +70,11 @@ internal spec fn total_in(
     .sum(row => along((x, y) => inside(is_inside, value, x, y), city.layout.columns, row))
 }
 
-spec fn along(value: fn(Int, Int) -> Int, columns: Int, row: Int) -> Int {
+internal spec fn along(value: fn(Int, Int) -> Int, columns: Int, row: Int) -> Int {
   range_list(0, columns).sum(column => value(column, row))
 }
 
-spec fn inside(
+internal spec fn inside(
   is_inside: fn(Cell) -> Bool,
   value: fn(Int, Int) -> Int,
   column: Int,

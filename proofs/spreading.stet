@@ -103,10 +103,50 @@ proof fn same_total(
   b: fn(Int, Int) -> Int,
 ) {
   require every row in 0..city.layout.rows {
-    every column in 0..city.layout.columns { a(column, row) == b(column, row) }
+    every column in 0..city.layout.columns {
+      inside(is_inside, a, column, row) == inside(is_inside, b, column, row)
+    }
   }
 
   claim total_in(city, is_inside, a) == total_in(city, is_inside, b)
+}
+
+// A region's total can be added up from any list that has each of its cells once.
+internal proof fn listed_total(
+  city: City,
+  cells: [Cell],
+  is_inside: fn(Cell) -> Bool,
+  value: fn(Int, Int) -> Int,
+) {
+  require cells.all_distinct(cell => cell), every cell in cells { city.has(cell) }
+  require every cell: Cell {
+    if is_inside(cell) { cells.has(cell) }
+  }
+
+  claim total_in(city, is_inside, value)
+    == cells.sum(cell => if is_inside(cell) { value(cell.column, cell.row) } else { 0 })
+
+  amounts = cells.map(cell => Amount { cell, units: value(cell.column, cell.row) })
+  placing_keeps_total(city, amounts, is_inside)
+  prove every row in 0..city.layout.rows {
+    every column in 0..city.layout.columns {
+      if is_inside(Cell { column, row }) { value(column, row) == placed(amounts, column, row) }
+    }
+  } by {
+    placed_once(amounts, Cell { column, row }, value(column, row))
+  }
+
+  same_total(city, is_inside, value, (column, row) => placed(amounts, column, row))
+}
+
+proof fn placed_once(amounts: [Amount], cell: Cell, units: Int) {
+  require amounts.all_distinct(amount => amount.cell),
+    every amount in amounts { amount.cell != cell or amount.units == units }
+  decreases amounts.size
+  claim placed(amounts, cell.column, cell.row)
+    == if any amount in amounts { amount.cell == cell } { units } else { 0 }
+
+  if amounts.size > 0 { placed_once(amounts[..amounts.size - 1], cell, units) }
 }
 
 proof fn placing_keeps_total(city: City, amounts: [Amount], is_inside: fn(Cell) -> Bool) {

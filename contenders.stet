@@ -8,7 +8,8 @@ import ./coverage { fits_in_patch }
 import ./heatmap { Band, Heatmap }
 import ./hex { Cell, Rows }
 import ./patches { is_ride, patch_height, survey }
-import ./peaks { find_peaks, is_peak_of }
+import ./peaks { find_peaks }
+import ./promises { Round, is_peak_of }
 import ./settings { Settings }
 import ./spots { Spot }
 
@@ -286,7 +287,9 @@ inline fn Contenders.hold(
   proved require field.is_of(city, heatmap, settings),
     heatmap.fits(city),
     heatmap.agrees_with(city, band)
-  proved require city.has(spot.cell), band.rows.has(spot.cell.row), field.is_existing(spot.cell)
+  proved require city.has(spot.cell),
+    band.rows.has(spot.cell.row),
+    field.round().is_existing(spot.cell)
   proved require field.has_held_keys(@held_line.keys, @held), field.has_patches(@patches, @held)
   claim field.has_held_keys(@held_line.keys, @held)
     and field.has_patches(@patches, @held)
@@ -369,7 +372,7 @@ internal spec fn Field.are_peaks(self, cells: [Cell]) -> Bool {
 internal spec fn Field.are_holders(self, cells: [Cell]) -> Bool {
   @are_best_first(cells)
     and cells.all_distinct(cell => cell)
-    and (every cell in cells { @is_existing(cell) })
+    and (every cell in cells { @round().is_existing(cell) })
     and every spot in @existing { not @city.has(spot.cell) or cells.has(spot.cell) }
 }
 

@@ -12,6 +12,7 @@ import ./city { City, six_neighbors }
 import ./heatmap { Band, Heatmap }
 import ./hex { Cell, Direction, Lane, Tiles, are_adjacent, index_is_unique, lanes, turn_to }
 import ./layer { Layer }
+import ./promises { is_peak_of }
 import ./width { Width }
 
 // A row's number modulo 2.
@@ -391,18 +392,5 @@ inline fn list_cells(words: [u32], row: Int, edit cells: List<Cell>) {
     }
 
     start += 16
-  }
-}
-
-// What claims mean by a peak.
-internal spec fn is_peak_of(city: City, heatmap: Heatmap, cell: Cell) -> Bool {
-  opaque
-
-  claim if result { city.allows(cell) and heatmap.unmet_at(cell) > 0 }
-
-  city.allows(cell) and heatmap.unmet_at(cell) > 0 and every other: Cell {
-    if city.joins(cell, other) and city.allows(other) {
-      heatmap.unmet_at(other) <= heatmap.unmet_at(cell)
-    }
   }
 }

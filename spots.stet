@@ -3,11 +3,14 @@
 // All of them are taken in order of rank, and an existing spot has a head start of the margin. So
 // whatever crowds one out, by being near it or by filling the list, is better by the margin.
 
-import ./city { City }
+part proofs/spots
+
+import ./city { City, ride_back }
 import ./contenders { Contenders, Field, cell_at }
 import ./coverage { Coverage, fits_in_patch }
 import ./heatmap { Heatmap }
 import ./hex { Cell }
+import ./promises { Round, cells_of, is_peak_of }
 import ./settings { CellOrders, CourierLoad, Orders, Settings }
 
 pub data Spot {
@@ -46,12 +49,9 @@ internal fn Chooser.choose(
   claim result.size <= settings.max_spots
   claim every spot in result { city.allows(spot.cell) }
   claim every spot in result { spot.unmet.units == heatmap.unmet_at(spot.cell) }
-  tested claim every held in existing {
-    bar = heatmap.unmet(held.cell).units + max(settings.margin.units, 1)
-    not city.can_wait(held.cell)
-      or stays_or_moves(held.cell, bar, result, settings)
-      or is_crowded_out(bar, existing, result, settings)
-  }
+  spec round = Round { city, heatmap, existing, settings }
+  claim result.all_distinct(spot => spot.cell)
+  claim round.keeps_margin(cells_of(result)) and round.has_separated_peaks(cells_of(result))
 
   var (spots, cut) = @choose_above_floor(city, heatmap, existing, settings)
   if @floor > 1 and cut < @floor {
@@ -72,65 +72,130 @@ fn Chooser.choose_above_floor(
   existing: [Spot],
   settings: Settings,
 ) -> (List<Spot>, Int) {
-  proved require heatmap.fits(city)
-  claim result.0.size <= settings.max_spots
+  spec round = Round { city, heatmap, existing, settings }
+  proved require heatmap.fits(city), existing.size <= settings.max_spots
+  claim result.0.size <= settings.max_spots and result.0.all_distinct(spot => spot.cell)
   claim every spot in result.0 {
     city.allows(spot.cell) and spot.unmet.units == heatmap.unmet_at(spot.cell)
   }
 
+  claim round.keeps_margin(cells_of(result.0)) and round.has_separated_peaks(cells_of(result.0))
+
   field: ProofOnly<Field> = proof_only(Field { city, heatmap, existing, floor: @floor, settings })
   @coverage.reset(city, settings)
   @contenders.line_up(city, heatmap, existing, @floor, settings, edit @parts)
+  proof nothing_taken(@progress(field))
   var kept = List<Spot>(), added = List<Spot>(), rank = Int.max_value()
+  spec var chosen: List<Spot> = []
   kept.reserve_exact(existing.size)
   head_start = max(settings.margin.units, 1)
   while kept.size + added.size < settings.max_spots {
-    invariant @is_set_for(field)
-    invariant every spot in kept {
-      city.allows(spot.cell) and spot.unmet.units == heatmap.unmet_at(spot.cell)
-    }
-
-    invariant every spot in added {
+    invariant @is_set_for(field) and @progress(field).is_fair()
+    invariant is_permutation(kept + added, chosen)
+      and cells_of(chosen) == @coverage.cells
+      and chosen.size <= settings.max_spots
+    invariant every spot in chosen {
       city.allows(spot.cell) and spot.unmet.units == heatmap.unmet_at(spot.cell)
     }
 
     held_rank = @contenders.held_line.best().map(unmet => unmet + head_start) else 0
     peak_rank = Int(@contenders.peak_line.best() else 0)
+    prove held_rank == @progress(field).held_rank() and peak_rank == @progress(field).peak_rank()
     rank = max(held_rank, peak_rank)
     if rank == 0 { break }
 
     // A peak that's better by just the margin goes before an existing spot.
     if peak_rank >= held_rank {
-      cell = cell_at(@contenders.peak_line.take_best())
-      if not city.can_wait(cell) { continue }
-      if @offer_peak(city, heatmap, cell, settings, field) is some(couriers) {
-        added.push(Spot { cell, couriers, unmet: Orders.units(peak_rank) })
+      if @take_peak(city, heatmap, Orders.units(peak_rank), settings, field) is some(spot) {
+        added.push(spot)
+        spec chosen = chosen + [spot]
       }
 
       @skip_near_peaks(city, field)
-    } else {
-      index = @contenders.held_line.take_best()
-      cell = cell_at(@contenders.held[index].place)
-      if not city.can_wait(cell) { continue }
-      if @offer_held(city, heatmap, index, settings, field) is some(couriers) {
-        kept.push(Spot { cell, couriers, unmet: Orders.units(held_rank - head_start) })
-      }
+    } else if @take_held(city, heatmap, Orders.units(held_rank - head_start), settings, field)
+        is some(spot) {
+      kept.push(spot)
+      spec chosen = chosen + [spot]
     }
   }
 
-  (merged(kept, added), rank)
+  spots = merged(kept, added)
+  proof same_cells(spots, chosen)
+  proof promises_are_kept(field, @progress(field), cells_of(spots))
+  (spots, rank)
+}
+
+// Gives the best peak its turn, and returns its spot if it gets one.
+inline fn Chooser.take_peak(
+  edit self,
+  city: City,
+  heatmap: Heatmap,
+  unmet: Orders,
+  settings: Settings,
+  field: ProofOnly<Field>,
+) -> Spot? {
+  spec before = (old self).progress(field)
+  proved require @is_set_for(field), field.is_of(city, heatmap, settings), before.is_fair()
+  proved require unmet.units == before.peak_rank(), unmet.units >= max(before.held_rank(), 1)
+  claim @is_set_for(field)
+    and @progress(field).is_fair()
+    and @has_added(old self, field, result, unmet)
+
+  cell = cell_at(@contenders.peak_line.take_best())
+  prove cell == before.peaks[before.peaks_taken] and is_peak_of(city, heatmap, cell)
+  couriers = @offer_peak(city, heatmap, cell, settings, field) else {
+    proof peak_is_passed(field, before, @progress(field))
+    return none
+  }
+
+  proof peak_is_added(field, before, @progress(field))
+  Spot { cell, couriers, unmet }
+}
+
+// Gives the best existing spot its turn, and returns it if it stays.
+inline fn Chooser.take_held(
+  edit self,
+  city: City,
+  heatmap: Heatmap,
+  unmet: Orders,
+  settings: Settings,
+  field: ProofOnly<Field>,
+) -> Spot? {
+  spec before = (old self).progress(field)
+  proved require @is_set_for(field), field.is_of(city, heatmap, settings), before.is_fair()
+  proved require unmet.units + max(settings.margin.units, 1) == before.held_rank(),
+    before.held_rank() > before.peak_rank()
+  claim @is_set_for(field)
+    and @progress(field).is_fair()
+    and @has_added(old self, field, result, unmet)
+
+  index = @contenders.held_line.take_best()
+  cell = cell_at(@contenders.held[index].place)
+  prove cell == before.holders[before.holders_taken]
+  if city.can_wait(cell) and @offer_held(city, heatmap, index, settings, field) is some(couriers) {
+    proof holder_is_kept(field, before, @progress(field))
+    return Spot { cell, couriers, unmet }
+  }
+
+  proof holder_is_passed(field, before, @progress(field))
+  none
 }
 
 // A peak that's near a spot stays so, and needn't wait for its turn to be turned down.
 inline fn Chooser.skip_near_peaks(edit self, city: City, field: ProofOnly<Field>) {
-  proved require @is_set_for(field), field.city == city
+  proved require @is_set_for(field), field.city == city, @progress(field).is_fair()
   claim @is_set_for(field)
+    and @progress(field).is_fair()
+    and @coverage == old @coverage
+    and @floor == old @floor
 
   while @contenders.peak_line.peek() is some(place)
       and @coverage.is_near_spot(city, cell_at(place)) {
-    invariant @is_set_for(field)
+    invariant @is_set_for(field) and @progress(field).is_fair()
 
+    spec before = @progress(field)
     _ = @contenders.peak_line.take_best()
+    proof peak_is_passed(field, before, @progress(field))
   }
 }
 
@@ -145,6 +210,11 @@ fn Chooser.offer_peak(
 ) -> Size? {
   proved require @is_set_for(field), field.is_of(city, heatmap, settings), city.has(cell)
   claim @is_set_for(field) and @contenders == old @contenders and @floor == old @floor
+  claim @coverage.cells
+    == if result is none { old @coverage.cells } else { old @coverage.cells + [cell] }
+  claim if result is not none {
+    every spot in old @coverage.cells { not field.round().is_too_near(spot, cell) }
+  }
 
   if @coverage.is_near_spot(city, cell) { return none }
   couriers =
@@ -167,9 +237,15 @@ fn Chooser.offer_held(
     field.is_of(city, heatmap, settings),
     index < @contenders.held.size
   claim @is_set_for(field) and @contenders == old @contenders and @floor == old @floor
+  spec own = cell_at((old @contenders).held[index].place)
+  claim @coverage.cells
+    == if result is none { old @coverage.cells } else { old @coverage.cells + [own] }
+  claim (result is none) == field.round().is_replaced(own, old @coverage.cells)
 
   held = @contenders.held[index]
   cell = cell_at(held.place)
+
+  proof near_both_ways(field.round(), @coverage.cells, cell)
 
   // If no spot is near it, none serves any of its area.
   is_near_spot = @coverage.is_near_spot(city, cell)
@@ -197,10 +273,24 @@ fn Chooser.has_better_near(
   claim @coverage.is_right(city)
     and @coverage.settings == old @coverage.settings
     and @coverage.cells == old @coverage.cells
+  claim result == any rival in @coverage.cells {
+    heatmap.unmet_at(rival) >= heatmap.unmet_at(cell) + max(margin.units, 1)
+      and city.is_within(cell, @coverage.settings.separation - 1, rival)
+  }
+
   claim @contenders == old @contenders and @floor == old @floor
 
   unmet = heatmap.unmet(cell)
-  @coverage.spots_near(city, cell).any(rival => is_better(heatmap.unmet(rival), unmet, margin))
+  rivals = @coverage.spots_near(city, cell)
+  for done, rival in rivals {
+    invariant every other in rivals[..done] {
+      heatmap.unmet_at(other) < heatmap.unmet_at(cell) + max(margin.units, 1)
+    }
+
+    if is_better(heatmap.unmet(rival), unmet, margin) { return true }
+  }
+
+  false
 }
 
 // Even with a margin of 0, a tie isn't better.
@@ -210,12 +300,13 @@ fn is_better(challenger: Orders, existing: Orders, margin: CellOrders) -> Bool {
 
 // Joins two lists that are each best first. Ties go to the cell that's first in reading order.
 fn merged(kept: [Spot], added: [Spot]) -> List<Spot> {
-  claim result.size == kept.size + added.size
-  claim every spot in result { kept.has(spot) or added.has(spot) }
+  claim is_permutation(result, kept + added)
 
   var spots = List<Spot>(), from: Size = 0
   spots.reserve_exact(kept.size + added.size)
-  for spot in added {
+  for done, spot in added {
+    invariant from <= kept.size and is_permutation(spots, kept[..from] + added[..done])
+
     count = kept[from..].partition_point(other => {
       (-other.unmet, other.cell.row, other.cell.column)
         < (-spot.unmet, spot.cell.row, spot.cell.column)
@@ -247,36 +338,4 @@ fn couriers_for(shortfall: Int, load: CourierLoad, advised: Size?) -> Size {
   }
 
   Size((u64(need) + u64(load.units / 2)) / u64(load.units))
-}
-
-// The claims above are written in terms of these definitions, which are never compiled.
-
-// The advice has a spot at this cell, or a nearby one whose unmet demand reaches the bar.
-internal spec fn stays_or_moves(cell: Cell, bar: Int, advice: [Spot], settings: Settings) -> Bool {
-  any spot in advice {
-    spot.cell == cell
-      or (spot.unmet.units >= bar and spot.cell.distance(cell) < settings.separation)
-  }
-}
-
-// The advice is full, and has a spot that reaches the bar, as each of its new spots does.
-internal spec fn is_crowded_out(
-  bar: Int,
-  existing: [Spot],
-  advice: [Spot],
-  settings: Settings,
-) -> Bool {
-  advice.size == settings.max_spots
-    and (any spot in advice { spot.unmet.units >= bar })
-    and every spot in advice {
-      spot.unmet.units >= bar or existing.any(held => held.cell == spot.cell)
-    }
-}
-
-// The contenders are in line, and the coverage is that of the spots so far.
-spec fn Chooser.is_set_for(self, field: Field) -> Bool {
-  field.heatmap.fits(field.city)
-    and @contenders.are_in_line(field)
-    and @coverage.is_right(field.city)
-    and @coverage.settings == field.settings
 }

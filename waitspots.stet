@@ -6,8 +6,9 @@ import ./city
 import ./heatmap
 import ./hex
 import ./problem
+import ./promises { Round, cells_of }
 import ./settings
-import ./spots { Chooser, is_crowded_out, stays_or_moves }
+import ./spots { Chooser }
 import ./tally { is_fault_of }
 
 pub type Separation = settings.Separation
@@ -61,7 +62,10 @@ pub fn Planner.advise(
   claim if succeeds { @heatmap.keeps_totals(city, orders, couriers, settings) }
   claim if succeeds { @heatmap.has_no_leak(city, orders, couriers, settings) }
 
-  claim if succeeds { result.size <= settings.max_spots }
+  claim if succeeds {
+    result.size <= settings.max_spots and result.all_distinct(spot => spot.cell)
+  }
+
   claim if succeeds {
     every spot in result { city.can_wait(spot.cell) }
   }
@@ -71,13 +75,13 @@ pub fn Planner.advise(
   }
 
   // A spot that's still allowed only goes for one that's better by the margin.
-  tested claim if succeeds {
-    every held in existing {
-      bar = @heatmap.unmet(held.cell).units + max(settings.margin.units, 1)
-      not city.can_wait(held.cell)
-        or stays_or_moves(held.cell, bar, result, settings)
-        or is_crowded_out(bar, existing, result, settings)
-    }
+  claim if succeeds {
+    @round(city, existing, settings).keeps_margin(cells_of(result))
+  }
+
+  // A new spot is a peak, and is well away from the others.
+  claim if succeeds {
+    @round(city, existing, settings).has_separated_peaks(cells_of(result))
   }
 
   // Some would have to go with nothing better in their place, which is for the caller to decide.
@@ -85,4 +89,8 @@ pub fn Planner.advise(
 
   @heatmap.update(city, orders, couriers, settings)
   @chooser.choose(city, @heatmap, existing, settings)
+}
+
+spec fn Planner.round(self, city: City, existing: [Spot], settings: Settings) -> Round {
+  Round { city, heatmap: @heatmap, existing, settings }
 }

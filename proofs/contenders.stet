@@ -11,8 +11,8 @@ internal spec data Field {
   settings: Settings,
 }
 
-internal spec fn Field.is_existing(self, cell: Cell) -> Bool {
-  any spot in @existing { spot.cell == cell }
+internal spec fn Field.round(self) -> Round {
+  Round { city: @city, heatmap: @heatmap, existing: @existing, settings: @settings }
 }
 
 // The two halves of a key.
@@ -49,7 +49,7 @@ spec fn Field.has_held(self, held: [Held], start: Int, end: Int) -> Bool {
 
 internal spec fn Field.is_held(self, held: Held) -> Bool {
   cell = cell_at(held.place)
-  @city.has(cell) and @is_existing(cell)
+  @city.has(cell) and @round().is_existing(cell)
 }
 
 // Before the line is sorted, each existing spot's key is at its own index.

@@ -1,0 +1,83 @@
+// What the advice promises. Only claims use these definitions, so they're never compiled.
+
+import ./city { City }
+import ./heatmap { Heatmap }
+import ./hex { Cell }
+import ./settings { Settings }
+import ./spots { Spot }
+
+// What a call has to go by, once it has its heatmap.
+internal spec data Round { city: City, heatmap: Heatmap, existing: List<Spot>, settings: Settings }
+
+internal spec fn cells_of(spots: [Spot]) -> List<Cell> { spots.map(spot => spot.cell) }
+
+// An existing spot that's still allowed stays, unless a spot that's better by the margin is nearer
+// than the separation by the ride, or it's crowded out.
+internal spec fn Round.keeps_margin(self, spots: [Cell]) -> Bool {
+  every held in @existing {
+    not @city.allows(held.cell)
+      or spots.has(held.cell)
+      or @is_replaced(held.cell, spots)
+      or @is_crowded_out(held.cell, spots)
+  }
+}
+
+internal spec fn Round.is_replaced(self, cell: Cell, spots: [Cell]) -> Bool {
+  any spot in spots {
+    @heatmap.unmet_at(spot) >= @bar(cell) and @is_too_near(spot, cell)
+  }
+}
+
+// The list is full, each of its new spots is better by the margin, and there's a new spot for each
+// existing one that has gone.
+internal spec fn Round.is_crowded_out(self, cell: Cell, spots: [Cell]) -> Bool {
+  @is_full_from(@bar(cell), spots)
+    and spots.count(spot => not @is_existing(spot))
+      >= @existing.count(held => not spots.has(held.cell))
+}
+
+// The least unmet demand that's better than a cell's by the margin. A tie is never better.
+internal spec fn Round.bar(self, cell: Cell) -> Int {
+  @heatmap.unmet_at(cell) + max(@settings.margin.units, 1)
+}
+
+// The unmet demand that it takes to go before a spot. An existing one has a head start.
+internal spec fn Round.rank(self, spot: Cell) -> Int {
+  if @is_existing(spot) { @bar(spot) } else { @heatmap.unmet_at(spot) }
+}
+
+internal spec fn Round.is_full_from(self, rank: Int, spots: [Cell]) -> Bool {
+  spots.size == @settings.max_spots and every spot in spots { @rank(spot) >= rank }
+}
+
+internal spec fn Round.is_existing(self, cell: Cell) -> Bool {
+  any spot in @existing { spot.cell == cell }
+}
+
+// The ride from a spot to a cell is shorter than the separation.
+internal spec fn Round.is_too_near(self, spot: Cell, cell: Cell) -> Bool {
+  @city.is_within(spot, @settings.separation - 1, cell)
+}
+
+// Each new spot is a peak, and is at least the separation from every other spot, by the ride.
+internal spec fn Round.has_separated_peaks(self, spots: [Cell]) -> Bool {
+  every spot in spots {
+    if not @is_existing(spot) {
+      is_peak_of(@city, @heatmap, spot)
+        and every other in spots { other == spot or not @is_too_near(other, spot) }
+    }
+  }
+}
+
+// A peak has unmet demand, allows waiting, and has no such open neighbor with more.
+internal spec fn is_peak_of(city: City, heatmap: Heatmap, cell: Cell) -> Bool {
+  opaque
+
+  claim if result { city.allows(cell) and heatmap.unmet_at(cell) > 0 }
+
+  city.allows(cell) and heatmap.unmet_at(cell) > 0 and every other: Cell {
+    if city.joins(cell, other) and city.allows(other) {
+      heatmap.unmet_at(other) <= heatmap.unmet_at(cell)
+    }
+  }
+}

@@ -1,0 +1,224 @@
+// Why taking the contenders in order of rank keeps the promises.
+
+part of spots
+
+// How far a call has got along its two lines, and the spots that it has chosen.
+spec data Progress {
+  round: Round,
+  peaks: List<Cell>,
+  holders: List<Cell>,
+  peaks_taken: Int,
+  holders_taken: Int,
+  spots: List<Cell>,
+}
+
+spec fn Chooser.progress(self, field: Field) -> Progress {
+  Progress {
+    round: field.round(),
+    peaks: @contenders.peaks(),
+    holders: @contenders.holders(),
+    peaks_taken: @contenders.peak_line.taken,
+    holders_taken: @contenders.held_line.taken,
+    spots: @coverage.cells,
+  }
+}
+
+// The contenders are in line, and the coverage is that of the spots so far.
+spec fn Chooser.is_set_for(self, field: Field) -> Bool {
+  field.heatmap.fits(field.city)
+    and @contenders.are_in_line(field)
+    and @coverage.is_right(field.city)
+    and @coverage.settings == field.settings
+}
+
+// A turn has added its spot, if it gave one, and that's allowed and has its cell's unmet demand.
+spec fn Chooser.has_added(
+  self,
+  earlier: Chooser,
+  field: Field,
+  added: Spot?,
+  unmet: Orders,
+) -> Bool {
+  @floor == earlier.floor
+    and if added is some(spot) {
+      @coverage.cells == earlier.coverage.cells + [spot.cell]
+        and field.city.allows(spot.cell)
+        and spot.unmet == unmet
+        and unmet.units == field.heatmap.unmet_at(spot.cell)
+    } else {
+      @coverage.cells == earlier.coverage.cells
+    }
+}
+
+spec fn Progress.is_of(self, field: Field) -> Bool {
+  @round == field.round() and field.are_peaks(@peaks) and field.are_holders(@holders)
+}
+
+// The rank at the front of each line, or 0 if it's empty.
+spec fn Progress.peak_rank(self) -> Int {
+  if @peaks.get(@peaks_taken) is some(cell) { @round.heatmap.unmet_at(cell) } else { 0 }
+}
+
+spec fn Progress.held_rank(self) -> Int {
+  if @holders.get(@holders_taken) is some(cell) { @round.bar(cell) } else { 0 }
+}
+
+// Each contender that has had its turn was dealt with fairly, and no spot has jumped the line.
+spec fn Progress.is_fair(self) -> Bool {
+  opaque
+
+  claim if result {
+    0 <= @peaks_taken <= @peaks.size and 0 <= @holders_taken <= @holders.size
+  }
+
+  claim if result {
+    every spot in @spots { @round.rank(spot) >= max(@peak_rank(), @held_rank()) }
+  }
+
+  0 <= @peaks_taken <= @peaks.size
+    and 0 <= @holders_taken <= @holders.size
+    and @spots.all_distinct(spot => spot)
+    and @round.has_separated_peaks(@spots)
+    and (every spot in @spots { @round.rank(spot) >= max(@peak_rank(), @held_rank()) })
+    and (every index in @holders_taken..@holders.size { not @spots.has(@holders[index]) })
+    and every index in 0..@holders_taken {
+      cell = @holders[index]
+      not @round.city.allows(cell) or @spots.has(cell) or @round.is_replaced(cell, @spots)
+    }
+}
+
+proof fn nothing_taken(progress: Progress) {
+  require progress.peaks_taken == 0, progress.holders_taken == 0, progress.spots.is_empty()
+  claim progress.is_fair()
+}
+
+proof fn near_both_ways(round: Round, spots: [Cell], cell: Cell) {
+  spec steps = round.settings.separation - 1
+  claim every spot in spots {
+    round.is_too_near(spot, cell) == round.is_too_near(cell, spot)
+  } by {
+    if round.is_too_near(spot, cell) { ride_back(round.city, spot, steps, cell) }
+    if round.is_too_near(cell, spot) { ride_back(round.city, cell, steps, spot) }
+  }
+}
+
+proof fn peak_is_passed(field: Field, before: Progress, after: Progress) {
+  require before.is_of(field), before.is_fair(), before.peaks_taken < before.peaks.size
+  require after == Progress { ..before, peaks_taken: before.peaks_taken + 1 }
+  claim after.is_fair()
+
+  unfold before.is_fair()
+  unfold after.is_fair()
+  prove after.peak_rank() <= before.peak_rank()
+}
+
+proof fn peak_is_added(field: Field, before: Progress, after: Progress) {
+  require before.is_of(field), before.is_fair(), before.peaks_taken < before.peaks.size
+
+  spec cell = before.peaks[before.peaks_taken]
+
+  require before.peak_rank() >= before.held_rank(),
+    every spot in before.spots { not before.round.is_too_near(spot, cell) }
+  require after
+    == Progress { ..before, peaks_taken: before.peaks_taken + 1, spots: before.spots + [cell] }
+
+  claim after.is_fair() and not before.round.is_existing(cell)
+
+  unfold before.is_fair()
+  unfold after.is_fair()
+  near_both_ways(before.round, before.spots, cell)
+  prove after.peak_rank() <= before.peak_rank()
+  prove is_peak_of(field.city, field.heatmap, cell)
+    and field.city.has(cell)
+    and not before.spots.has(cell)
+
+  // An existing spot's turn comes before that of a peak in its cell, which it then keeps out.
+  prove every index, holder in before.holders { holder != cell } by {
+    cases index < before.holders_taken
+  }
+
+  prove not before.round.is_existing(cell)
+  prove after.round.has_separated_peaks(after.spots)
+}
+
+proof fn holder_is_passed(field: Field, before: Progress, after: Progress) {
+  require before.is_of(field), before.is_fair(), before.holders_taken < before.holders.size
+
+  spec cell = before.holders[before.holders_taken]
+
+  require not field.city.allows(cell) or before.round.is_replaced(cell, before.spots)
+  require after == Progress { ..before, holders_taken: before.holders_taken + 1 }
+
+  claim after.is_fair()
+
+  unfold before.is_fair()
+  unfold after.is_fair()
+  prove after.held_rank() <= before.held_rank()
+}
+
+proof fn holder_is_kept(field: Field, before: Progress, after: Progress) {
+  require before.is_of(field), before.is_fair(), before.holders_taken < before.holders.size
+
+  spec cell = before.holders[before.holders_taken]
+
+  require before.peak_rank() < before.held_rank(), not before.round.is_replaced(cell, before.spots)
+  require after
+    == Progress { ..before, holders_taken: before.holders_taken + 1, spots: before.spots + [cell] }
+
+  claim after.is_fair() and before.round.is_existing(cell)
+
+  unfold before.is_fair()
+  unfold after.is_fair()
+  near_both_ways(before.round, before.spots, cell)
+  prove after.held_rank() <= before.held_rank()
+  prove before.round.is_existing(cell) and not before.spots.has(cell)
+
+  // Each new spot is better by the margin, so it would have replaced this one if it were too near.
+  prove after.round.has_separated_peaks(after.spots)
+}
+
+// The list is full or both lines are empty, and the advice has the same cells in another order.
+proof fn promises_are_kept(field: Field, progress: Progress, advice: [Cell]) {
+  spec round = progress.round
+
+  require progress.is_of(field), progress.is_fair(), is_permutation(advice, progress.spots)
+  require field.existing.size <= field.settings.max_spots
+  require advice.size == field.settings.max_spots
+    or (progress.peak_rank() == 0 and progress.held_rank() == 0)
+
+  claim advice.all_distinct(cell => cell)
+    and round.has_separated_peaks(advice)
+    and round.keeps_margin(advice)
+
+  unfold progress.is_fair()
+  prove every cell: Cell { advice.has(cell) == progress.spots.has(cell) }
+  prove advice.all_distinct(cell => cell)
+  room_for_each(round, advice)
+  prove every index, cell in progress.holders {
+    not field.city.allows(cell)
+      or advice.has(cell)
+      or round.is_replaced(cell, advice)
+      or round.is_crowded_out(cell, advice)
+  } by {
+    if index >= progress.holders_taken {
+      prove round.bar(cell) <= progress.held_rank() and round.is_full_from(round.bar(cell), advice)
+    }
+  }
+}
+
+// No spot is listed twice, so a full list has as many new spots as it has lost.
+proof fn room_for_each(round: Round, spots: [Cell]) {
+  require spots.all_distinct(cell => cell)
+  claim spots.count(spot => not round.is_existing(spot))
+      - round.existing.count(held => not spots.has(held.cell))
+    >= spots.size - round.existing.size
+
+  kept = spots.filter(spot => round.is_existing(spot))
+  staying = round.existing.filter(held => spots.has(held.cell))
+  pigeonhole(kept, cell => cell, cells_of(staying))
+}
+
+proof fn same_cells(advice: [Spot], chosen: [Spot]) {
+  require is_permutation(advice, chosen)
+  claim is_permutation(cells_of(advice), cells_of(chosen))
+}

@@ -69,6 +69,36 @@ internal spec fn Round.has_separated_peaks(self, spots: [Cell]) -> Bool {
   }
 }
 
+// A peak with this much unmet demand only goes without a spot if it's outranked or needless, or the
+// list is full of spots that rank as high.
+internal spec fn Round.misses_no_peak(self, least: Int, spots: [Cell]) -> Bool {
+  every cell: Cell {
+    if is_peak_of(@city, @heatmap, cell) and @heatmap.unmet_at(cell) >= least {
+      spots.has(cell)
+        or @is_outranked(cell, spots)
+        or @is_needless(cell)
+        or @is_full_from(@heatmap.unmet_at(cell), spots)
+    }
+  }
+}
+
+// A spot that's nearer than the separation ranks at least as high.
+internal spec fn Round.is_outranked(self, cell: Cell, spots: [Cell]) -> Bool {
+  any spot in spots {
+    @rank(spot) >= @heatmap.unmet_at(cell) and @is_too_near(spot, cell)
+  }
+}
+
+// Its area's demand outruns its supply by less than half a courier.
+internal spec fn Round.is_needless(self, cell: Cell) -> Bool {
+  2 * @shortfall(cell, []) < @settings.orders_per_courier.units
+}
+
+// Demand less supply in a cell's area, apart from what's in the area of one of the other spots.
+internal spec fn Round.shortfall(self, cell: Cell, others: [Cell]) -> Int {
+  @heatmap.shortfall_around(@city, cell, (@settings.separation - 1) / 2, others)
+}
+
 // A peak has unmet demand, allows waiting, and has no such open neighbor with more.
 internal spec fn is_peak_of(city: City, heatmap: Heatmap, cell: Cell) -> Bool {
   opaque

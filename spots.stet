@@ -5,10 +5,10 @@
 
 part proofs/spots
 
-import ./city { City, ride_back }
+import ./city { City, joined_rides, longer_ride, ride_back }
 import ./contenders { Contenders, Field, cell_at }
 import ./coverage { Coverage, fits_in_patch }
-import ./heatmap { Heatmap }
+import ./heatmap { Heatmap, is_in_share, same_shares }
 import ./hex { Cell }
 import ./promises { Round, cells_of, is_peak_of }
 import ./settings { CellOrders, CourierLoad, Orders, Settings }
@@ -52,6 +52,7 @@ internal fn Chooser.choose(
   spec round = Round { city, heatmap, existing, settings }
   claim result.all_distinct(spot => spot.cell)
   claim round.keeps_margin(cells_of(result)) and round.has_separated_peaks(cells_of(result))
+  claim round.misses_no_peak(1, cells_of(result))
 
   var (spots, cut) = @choose_above_floor(city, heatmap, existing, settings)
   if @floor > 1 and cut < @floor {
@@ -80,6 +81,10 @@ fn Chooser.choose_above_floor(
   }
 
   claim round.keeps_margin(cells_of(result.0)) and round.has_separated_peaks(cells_of(result.0))
+  claim round.misses_no_peak(
+    if result.1 >= old @floor { 1 } else { old @floor },
+    cells_of(result.0),
+  ) and @floor == old @floor
 
   field: ProofOnly<Field> = proof_only(Field { city, heatmap, existing, floor: @floor, settings })
   @coverage.reset(city, settings)
@@ -94,6 +99,9 @@ fn Chooser.choose_above_floor(
     invariant is_permutation(kept + added, chosen)
       and cells_of(chosen) == @coverage.cells
       and chosen.size <= settings.max_spots
+    invariant @floor == old @floor
+      and rank > 0
+      and every spot in @coverage.cells { round.rank(spot) >= rank }
     invariant every spot in chosen {
       city.allows(spot.cell) and spot.unmet.units == heatmap.unmet_at(spot.cell)
     }
@@ -122,6 +130,7 @@ fn Chooser.choose_above_floor(
   spots = merged(kept, added)
   proof same_cells(spots, chosen)
   proof promises_are_kept(field, @progress(field), cells_of(spots))
+  proof no_peak_is_missed(field, @progress(field), cells_of(spots), rank)
   (spots, rank)
 }
 
@@ -139,7 +148,7 @@ inline fn Chooser.take_peak(
   proved require unmet.units == before.peak_rank(), unmet.units >= max(before.held_rank(), 1)
   claim @is_set_for(field)
     and @progress(field).is_fair()
-    and @has_added(old self, field, result, unmet)
+    and @has_added(old self, field, result, unmet, before.peak_rank())
 
   cell = cell_at(@contenders.peak_line.take_best())
   prove cell == before.peaks[before.peaks_taken] and is_peak_of(city, heatmap, cell)
@@ -167,7 +176,7 @@ inline fn Chooser.take_held(
     before.held_rank() > before.peak_rank()
   claim @is_set_for(field)
     and @progress(field).is_fair()
-    and @has_added(old self, field, result, unmet)
+    and @has_added(old self, field, result, unmet, before.held_rank())
 
   index = @contenders.held_line.take_best()
   cell = cell_at(@contenders.held[index].place)
@@ -216,7 +225,13 @@ fn Chooser.offer_peak(
     every spot in old @coverage.cells { not field.round().is_too_near(spot, cell) }
   }
 
+  claim if result is none {
+    field.round().is_needless(cell)
+      or any spot in old @coverage.cells { field.round().is_too_near(spot, cell) }
+  }
+
   if @coverage.is_near_spot(city, cell) { return none }
+  proof area_is_whole(field.round(), @coverage.cells, cell)
   couriers =
     couriers_for(@coverage.shortfall(city, heatmap, cell), settings.orders_per_courier, none)
   if couriers == 0 { return none }
@@ -329,6 +344,7 @@ fn couriers_for(shortfall: Int, load: CourierLoad, advised: Size?) -> Size {
   claim 4 * (result * load.units - max(shortfall, 0)).abs() <= 3 * load.units
   claim if advised is none {
     2 * (result * load.units - max(shortfall, 0)).abs() <= load.units
+      and (result == 0) == (2 * shortfall < load.units)
   }
 
   need = max(shortfall, 0)

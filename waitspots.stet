@@ -84,6 +84,11 @@ pub fn Planner.advise(
     @round(city, existing, settings).has_separated_peaks(cells_of(result))
   }
 
+  // No peak is passed over without a reason in this call's own input, whatever calls came before.
+  claim if succeeds {
+    @round(city, existing, settings).misses_no_peak(1, cells_of(result))
+  }
+
   // Some would have to go with nothing better in their place, which is for the caller to decide.
   if existing.size > settings.max_spots { fail :too_many_existing_spots }
 

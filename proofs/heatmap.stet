@@ -139,3 +139,22 @@ proof fn demand_adds_up(orders: [OrderCount], is_inside: fn(Cell) -> Bool) {
 proof fn supply_adds_up(couriers: [Cell], load: Int, is_inside: fn(Cell) -> Bool) {
   claim units_in(supply_of(couriers, load), is_inside) == couriers.count(is_inside) * load
 }
+
+internal proof fn same_shares(
+  heatmap: Heatmap,
+  city: City,
+  cell: Cell,
+  reach: Int,
+  a: [Cell],
+  b: [Cell],
+) {
+  require every other: Cell {
+    is_in_share(city, cell, reach, a, other) == is_in_share(city, cell, reach, b, other)
+  }
+
+  claim heatmap.shortfall_around(city, cell, reach, a)
+    == heatmap.shortfall_around(city, cell, reach, b)
+
+  unfold heatmap.shortfall_around(city, cell, reach, a)
+  unfold heatmap.shortfall_around(city, cell, reach, b)
+}

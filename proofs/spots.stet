@@ -38,11 +38,13 @@ spec fn Chooser.has_added(
   field: Field,
   added: Spot?,
   unmet: Orders,
+  rank: Int,
 ) -> Bool {
   @floor == earlier.floor
     and if added is some(spot) {
       @coverage.cells == earlier.coverage.cells + [spot.cell]
         and field.city.allows(spot.cell)
+        and field.round().rank(spot.cell) == rank
         and spot.unmet == unmet
         and unmet.units == field.heatmap.unmet_at(spot.cell)
     } else {
@@ -80,6 +82,9 @@ spec fn Progress.is_fair(self) -> Bool {
     and @spots.all_distinct(spot => spot)
     and @round.has_separated_peaks(@spots)
     and (every spot in @spots { @round.rank(spot) >= max(@peak_rank(), @held_rank()) })
+    and (every index in 0..@peaks_taken {
+      @round.is_outranked(@peaks[index], @spots) or @round.is_needless(@peaks[index])
+    })
     and (every index in @holders_taken..@holders.size { not @spots.has(@holders[index]) })
     and every index in 0..@holders_taken {
       cell = @holders[index]
@@ -104,7 +109,13 @@ proof fn near_both_ways(round: Round, spots: [Cell], cell: Cell) {
 
 proof fn peak_is_passed(field: Field, before: Progress, after: Progress) {
   require before.is_of(field), before.is_fair(), before.peaks_taken < before.peaks.size
+
+  spec cell = before.peaks[before.peaks_taken]
+
+  require before.round.is_needless(cell)
+    or any spot in before.spots { before.round.is_too_near(spot, cell) }
   require after == Progress { ..before, peaks_taken: before.peaks_taken + 1 }
+
   claim after.is_fair()
 
   unfold before.is_fair()
@@ -204,6 +215,51 @@ proof fn promises_are_kept(field: Field, progress: Progress, advice: [Cell]) {
       prove round.bar(cell) <= progress.held_rank() and round.is_full_from(round.bar(cell), advice)
     }
   }
+}
+
+proof fn no_peak_is_missed(field: Field, progress: Progress, advice: [Cell], cut: Int) {
+  spec round = progress.round
+
+  require progress.is_of(field), progress.is_fair(), is_permutation(advice, progress.spots)
+  require if cut > 0 { round.is_full_from(cut, progress.spots) } else { progress.peak_rank() == 0 }
+
+  claim round.misses_no_peak(if cut >= field.floor { 1 } else { field.floor }, advice)
+
+  unfold progress.is_fair()
+  prove every cell: Cell { advice.has(cell) == progress.spots.has(cell) }
+  prove cut <= 0 or round.is_full_from(cut, advice)
+  prove every index, cell in progress.peaks {
+    round.is_outranked(cell, advice)
+      or round.is_needless(cell)
+      or round.is_full_from(field.heatmap.unmet_at(cell), advice)
+  } by {
+    if index >= progress.peaks_taken {
+      prove 0 < field.heatmap.unmet_at(cell) <= progress.peak_rank()
+    }
+  }
+}
+
+// If no spot is too near a cell, then none of their areas overlaps its own.
+proof fn area_is_whole(round: Round, spots: [Cell], cell: Cell) {
+  require every spot in spots { not round.is_too_near(spot, cell) }
+  claim round.shortfall(cell, spots) == round.shortfall(cell, [])
+
+  (city, reach) = (round.city, (round.settings.separation - 1) / 2)
+  prove every other: Cell {
+    is_in_share(city, cell, reach, spots, other) == is_in_share(city, cell, reach, [], other)
+  } by {
+    prove every spot in spots {
+      not (city.is_within(spot, reach, other) and city.is_within(cell, reach, other))
+    } by {
+      if city.is_within(spot, reach, other) and city.is_within(cell, reach, other) {
+        ride_back(city, cell, reach, other)
+        joined_rides(city, spot, reach, other, reach, cell)
+        longer_ride(city, spot, 2 * reach, cell, round.settings.separation - 1)
+      }
+    }
+  }
+
+  same_shares(round.heatmap, city, cell, reach, spots, [])
 }
 
 // No spot is listed twice, so a full list has as many new spots as it has lost.

@@ -94,6 +94,28 @@ internal spec fn Round.is_needless(self, cell: Cell) -> Bool {
   2 * @shortfall(cell, []) < @settings.orders_per_courier.units
 }
 
+// The spots can take turns so that each asks for couriers for just what the earlier ones have left
+// of its area. So no cell is counted twice.
+internal spec fn Round.shares_out_orders(self, spots: [Spot]) -> Bool {
+  any turns: List<Spot> { is_permutation(spots, turns) and @ask_in_turn(turns) }
+}
+
+internal spec fn Round.ask_in_turn(self, spots: [Spot]) -> Bool {
+  every turn, spot in spots {
+    @asks_fairly(spot.cell, spot.couriers, cells_of(spots)[..turn])
+  }
+}
+
+// An existing spot is out by at most three quarters of a courier. A new one has its whole area, is
+// out by at most half, and asks for somebody.
+internal spec fn Round.asks_fairly(self, cell: Cell, couriers: Int, earlier: [Cell]) -> Bool {
+  opaque
+  load = @settings.orders_per_courier.units
+  error = (couriers * load - max(@shortfall(cell, earlier), 0)).abs()
+  if @is_existing(cell) { return 4 * error <= 3 * load }
+  @shortfall(cell, earlier) == @shortfall(cell, []) and 2 * error <= load and couriers >= 1
+}
+
 // Demand less supply in a cell's area, apart from what's in the area of one of the other spots.
 internal spec fn Round.shortfall(self, cell: Cell, others: [Cell]) -> Int {
   @heatmap.shortfall_around(@city, cell, (@settings.separation - 1) / 2, others)

@@ -52,7 +52,7 @@ internal fn Chooser.choose(
   spec round = Round { city, heatmap, existing, settings }
   claim result.all_distinct(spot => spot.cell)
   claim round.keeps_margin(cells_of(result)) and round.has_separated_peaks(cells_of(result))
-  claim round.misses_no_peak(1, cells_of(result))
+  claim round.misses_no_peak(1, cells_of(result)) and round.shares_out_orders(result)
 
   var (spots, cut) = @choose_above_floor(city, heatmap, existing, settings)
   if @floor > 1 and cut < @floor {
@@ -81,6 +81,7 @@ fn Chooser.choose_above_floor(
   }
 
   claim round.keeps_margin(cells_of(result.0)) and round.has_separated_peaks(cells_of(result.0))
+  claim round.shares_out_orders(result.0)
   claim round.misses_no_peak(
     if result.1 >= old @floor { 1 } else { old @floor },
     cells_of(result.0),
@@ -102,6 +103,7 @@ fn Chooser.choose_above_floor(
     invariant @floor == old @floor
       and rank > 0
       and every spot in @coverage.cells { round.rank(spot) >= rank }
+    invariant round.ask_in_turn(chosen)
     invariant every spot in chosen {
       city.allows(spot.cell) and spot.unmet.units == heatmap.unmet_at(spot.cell)
     }
@@ -116,6 +118,7 @@ fn Chooser.choose_above_floor(
     if peak_rank >= held_rank {
       if @take_peak(city, heatmap, Orders.units(peak_rank), settings, field) is some(spot) {
         added.push(spot)
+        proof one_more_turn(round, chosen, spot)
         spec chosen = chosen + [spot]
       }
 
@@ -123,12 +126,14 @@ fn Chooser.choose_above_floor(
     } else if @take_held(city, heatmap, Orders.units(held_rank - head_start), settings, field)
         is some(spot) {
       kept.push(spot)
+      proof one_more_turn(round, chosen, spot)
       spec chosen = chosen + [spot]
     }
   }
 
   spots = merged(kept, added)
   proof same_cells(spots, chosen)
+  proof turns_are_found(round, spots, chosen)
   proof promises_are_kept(field, @progress(field), cells_of(spots))
   proof no_peak_is_missed(field, @progress(field), cells_of(spots), rank)
   (spots, rank)
@@ -225,6 +230,10 @@ fn Chooser.offer_peak(
     every spot in old @coverage.cells { not field.round().is_too_near(spot, cell) }
   }
 
+  claim if result is some(couriers) {
+    field.round().asks_fairly(cell, couriers, old @coverage.cells)
+  }
+
   claim if result is none {
     field.round().is_needless(cell)
       or any spot in old @coverage.cells { field.round().is_too_near(spot, cell) }
@@ -256,6 +265,9 @@ fn Chooser.offer_held(
   claim @coverage.cells
     == if result is none { old @coverage.cells } else { old @coverage.cells + [own] }
   claim (result is none) == field.round().is_replaced(own, old @coverage.cells)
+  claim if result is some(couriers) {
+    field.round().asks_fairly(own, couriers, old @coverage.cells)
+  }
 
   held = @contenders.held[index]
   cell = cell_at(held.place)
@@ -265,6 +277,7 @@ fn Chooser.offer_held(
   // If no spot is near it, none serves any of its area.
   is_near_spot = @coverage.is_near_spot(city, cell)
   if not is_near_spot and fits_in_patch(settings.separation) {
+    proof area_is_whole(field.round(), @coverage.cells, cell)
     @coverage.add_surveyed_spot(city, cell, @contenders.patch(index, settings, field))
     return couriers_for(held.shortfall, settings.orders_per_courier, held.couriers)
   }

@@ -89,6 +89,9 @@ pub fn Planner.advise(
     @round(city, existing, settings).misses_no_peak(1, cells_of(result))
   }
 
+  // No two spots ask for couriers for the same orders.
+  claim if succeeds { @round(city, existing, settings).shares_out_orders(result) }
+
   // Some would have to go with nothing better in their place, which is for the caller to decide.
   if existing.size > settings.max_spots { fail :too_many_existing_spots }
 

@@ -49,7 +49,9 @@ spec fn Field.has_held(self, held: [Held], start: Int, end: Int) -> Bool {
 
 internal spec fn Field.is_held(self, held: Held) -> Bool {
   cell = cell_at(held.place)
-  @city.has(cell) and @round().is_existing(cell)
+  @city.has(cell)
+    and @round().is_existing(cell)
+    and (not fits_in_patch(@settings.separation) or held.shortfall == @round().shortfall(cell, []))
 }
 
 // Before the line is sorted, each existing spot's key is at its own index.

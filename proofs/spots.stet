@@ -44,6 +44,7 @@ spec fn Chooser.has_added(
     and if added is some(spot) {
       @coverage.cells == earlier.coverage.cells + [spot.cell]
         and field.city.allows(spot.cell)
+        and field.round().asks_fairly(spot.cell, spot.couriers, earlier.coverage.cells)
         and field.round().rank(spot.cell) == rank
         and spot.unmet == unmet
         and unmet.units == field.heatmap.unmet_at(spot.cell)
@@ -277,4 +278,18 @@ proof fn room_for_each(round: Round, spots: [Cell]) {
 proof fn same_cells(advice: [Spot], chosen: [Spot]) {
   require is_permutation(advice, chosen)
   claim is_permutation(cells_of(advice), cells_of(chosen))
+}
+
+proof fn one_more_turn(round: Round, chosen: [Spot], spot: Spot) {
+  require round.ask_in_turn(chosen), round.asks_fairly(spot.cell, spot.couriers, cells_of(chosen))
+  claim round.ask_in_turn(chosen + [spot])
+
+  prove every turn in 0..chosen.size + 1 {
+    cells_of(chosen + [spot])[..turn] == cells_of(chosen)[..turn]
+  }
+}
+
+proof fn turns_are_found(round: Round, advice: [Spot], chosen: [Spot]) {
+  require is_permutation(advice, chosen), round.ask_in_turn(chosen), advice.size <= 1 << 48
+  claim round.shares_out_orders(advice)
 }

@@ -11,6 +11,12 @@ internal spec data Round { city: City, heatmap: Heatmap, existing: List<Spot>, s
 
 internal spec fn cells_of(spots: [Spot]) -> List<Cell> { spots.map(spot => spot.cell) }
 
+internal spec fn is_best_first(spots: [Spot]) -> Bool {
+  every later in 0..spots.size {
+    every earlier in 0..later { spots[earlier].unmet >= spots[later].unmet }
+  }
+}
+
 // An existing spot that's still allowed stays, unless a spot that's better by the margin is nearer
 // than the separation by the ride, or it's crowded out.
 internal spec fn Round.keeps_margin(self, spots: [Cell]) -> Bool {

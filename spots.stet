@@ -10,7 +10,7 @@ import ./contenders { Contenders, Field, cell_at }
 import ./coverage { Coverage, fits_in_patch }
 import ./heatmap { Heatmap, is_in_share, same_shares }
 import ./hex { Cell }
-import ./promises { Round, cells_of, is_peak_of }
+import ./promises { Round, cells_of, is_best_first, is_peak_of }
 import ./settings { CellOrders, CourierLoad, Orders, Settings }
 
 pub data Spot {
@@ -50,7 +50,7 @@ internal fn Chooser.choose(
   claim every spot in result { city.allows(spot.cell) }
   claim every spot in result { spot.unmet.units == heatmap.unmet_at(spot.cell) }
   spec round = Round { city, heatmap, existing, settings }
-  claim result.all_distinct(spot => spot.cell)
+  claim result.all_distinct(spot => spot.cell) and is_best_first(result)
   claim round.keeps_margin(cells_of(result)) and round.has_separated_peaks(cells_of(result))
   claim round.misses_no_peak(1, cells_of(result)) and round.shares_out_orders(result)
 
@@ -81,7 +81,7 @@ fn Chooser.choose_above_floor(
   }
 
   claim round.keeps_margin(cells_of(result.0)) and round.has_separated_peaks(cells_of(result.0))
-  claim round.shares_out_orders(result.0)
+  claim round.shares_out_orders(result.0) and is_best_first(result.0)
   claim round.misses_no_peak(
     if result.1 >= old @floor { 1 } else { old @floor },
     cells_of(result.0),
@@ -104,6 +104,12 @@ fn Chooser.choose_above_floor(
       and rank > 0
       and every spot in @coverage.cells { round.rank(spot) >= rank }
     invariant round.ask_in_turn(chosen)
+    invariant is_best_first(kept) and every spot in kept {
+      spot.unmet.units + head_start >= @progress(field).held_rank()
+    }
+
+    invariant is_best_first(added)
+      and every spot in added { spot.unmet.units >= @progress(field).peak_rank() }
     invariant every spot in chosen {
       city.allows(spot.cell) and spot.unmet.units == heatmap.unmet_at(spot.cell)
     }
@@ -154,6 +160,7 @@ inline fn Chooser.take_peak(
   claim @is_set_for(field)
     and @progress(field).is_fair()
     and @has_added(old self, field, result, unmet, before.peak_rank())
+  claim @progress(field).is_past(before)
 
   cell = cell_at(@contenders.peak_line.take_best())
   prove cell == before.peaks[before.peaks_taken] and is_peak_of(city, heatmap, cell)
@@ -182,6 +189,7 @@ inline fn Chooser.take_held(
   claim @is_set_for(field)
     and @progress(field).is_fair()
     and @has_added(old self, field, result, unmet, before.held_rank())
+  claim @progress(field).is_past(before)
 
   index = @contenders.held_line.take_best()
   cell = cell_at(@contenders.held[index].place)
@@ -202,10 +210,12 @@ inline fn Chooser.skip_near_peaks(edit self, city: City, field: ProofOnly<Field>
     and @progress(field).is_fair()
     and @coverage == old @coverage
     and @floor == old @floor
+  claim @progress(field).is_past((old self).progress(field))
 
   while @contenders.peak_line.peek() is some(place)
       and @coverage.is_near_spot(city, cell_at(place)) {
     invariant @is_set_for(field) and @progress(field).is_fair()
+    invariant @progress(field).is_past((old self).progress(field))
 
     spec before = @progress(field)
     _ = @contenders.peak_line.take_best()
@@ -328,12 +338,17 @@ fn is_better(challenger: Orders, existing: Orders, margin: CellOrders) -> Bool {
 
 // Joins two lists that are each best first. Ties go to the cell that's first in reading order.
 fn merged(kept: [Spot], added: [Spot]) -> List<Spot> {
-  claim is_permutation(result, kept + added)
+  proved require is_best_first(kept), is_best_first(added)
+  claim is_permutation(result, kept + added) and is_best_first(result)
 
   var spots = List<Spot>(), from: Size = 0
   spots.reserve_exact(kept.size + added.size)
   for done, spot in added {
     invariant from <= kept.size and is_permutation(spots, kept[..from] + added[..done])
+    invariant is_best_first(spots) and every placed in spots {
+      (from == kept.size or placed.unmet >= kept[from].unmet)
+        and (done == added.size or placed.unmet >= added[done].unmet)
+    }
 
     count = kept[from..].partition_point(other => {
       (-other.unmet, other.cell.row, other.cell.column)

@@ -6,7 +6,7 @@ import ./city
 import ./heatmap
 import ./hex
 import ./problem
-import ./promises { Round, cells_of }
+import ./promises { Round, cells_of, is_best_first }
 import ./settings
 import ./spots { Chooser }
 import ./tally { is_fault_of }
@@ -65,6 +65,8 @@ pub fn Planner.advise(
   claim if succeeds {
     result.size <= settings.max_spots and result.all_distinct(spot => spot.cell)
   }
+
+  claim if succeeds { is_best_first(result) }
 
   claim if succeeds {
     every spot in result { city.can_wait(spot.cell) }

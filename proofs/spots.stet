@@ -66,6 +66,11 @@ spec fn Progress.held_rank(self) -> Int {
   if @holders.get(@holders_taken) is some(cell) { @round.bar(cell) } else { 0 }
 }
 
+// The lines are best first, so the ranks at their fronts only go down.
+spec fn Progress.is_past(self, earlier: Progress) -> Bool {
+  @peak_rank() <= earlier.peak_rank() and @held_rank() <= earlier.held_rank()
+}
+
 // Each contender that has had its turn was dealt with fairly, and no spot has jumped the line.
 spec fn Progress.is_fair(self) -> Bool {
   opaque

@@ -88,3 +88,18 @@ test "the spots never ask for more couriers than there's work for, but for round
     expect round.settings.orders_per_courier * quarters <= work * 4
   })
 }
+
+// The proofs leave ties open, so this is what shows that earlier calls don't decide one.
+test "a planner that has been used gives a new one's advice" (seed: u32) {
+  var rng = random.new(seed), used = Planner.new(), advice = List<Spot>()
+  twins = any_city(edit rng)
+  for _ in 0..6 {
+    scene = any_scene(twins, edit rng)
+    settings = any_settings(edit rng)
+    advice.truncate(rng.below(settings.max_spots + 1))
+    var fresh = Planner.new()
+    expected = fresh.advise(twins.real, scene.orders, scene.couriers, advice, settings)
+    advice = used.advise(twins.real, scene.orders, scene.couriers, advice, settings)
+    expect advice == expected
+  }
+}

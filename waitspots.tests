@@ -1,5 +1,5 @@
 import random
-import ./plain { any_city, any_scene, any_settings, at }
+import ./plain { Scene, Twins, any_city, any_scene, any_settings, at }
 
 // Most examples are on one street of 40 cells, and give its orders as (column, count).
 fn street() -> City { City.new(40, 1) }
@@ -186,4 +186,59 @@ test "a refused call leaves the heatmap as it was, and doesn't affect the next c
   expect planner.heatmap.demand(at(10, 0)) == 5 and planner.heatmap.supply(at(30, 0)) == 1
   expect planner.heatmap.demand(at(3, 0)) == 0
   expect planner.advise(street(), orders, [at(30, 0)], advice, one) == advice
+}
+
+// The proofs only cover calls that return, so the tests below look for a panic at the limits.
+
+// Some neighboring cells have about as many orders as fit in a byte, in 16 bits or in a cell.
+fn crowded_scene(twins: Twins, edit rng: random.Rng) -> Scene {
+  var scene = any_scene(twins, edit rng), cell = twins.any_cell(edit rng)
+  for _ in 0..rng.below(8) {
+    count = [7, 255, 256, 65_536, 214_748, 429_495, 429_496][rng.below(7)]
+    scene.orders.push(OrderCount { cell, count })
+    scene.couriers.extend(List.filled([0, 0, 0, 1, 256][rng.below(5)], cell))
+    cell = twins.plain.open_neighbors(cell).get(rng.below(6)) else twins.any_cell(edit rng)
+  }
+
+  scene
+}
+
+fn is_overfull(scene: Scene, settings: Settings, cell: Cell) -> Bool {
+  orders = scene.orders.filter(order => order.cell == cell).sum(order => order.count)
+  couriers = scene.couriers.count(courier => courier == cell)
+  max(Orders(orders), settings.orders_per_courier * couriers) > 429_496.7295
+}
+
+test "crowded cells get the plain version's advice, and overfull ones are refused" (seed: u32) {
+  var rng = random.new(seed), planner = Planner.new(), advice = List<Spot>()
+  twins = any_city(edit rng)
+  load = Orders.units([1, 10_000, 65_536, 16_777_215, 0xffff_ffff][rng.below(5)])
+  settings = Settings { ..any_settings(edit rng), orders_per_courier: load }
+  for _ in 0..3 {
+    scene = crowded_scene(twins, edit rng)
+    if twins.plain.cells().any(cell => is_overfull(scene, settings, cell)) {
+      expect planner.advise(
+        twins.real, scene.orders, scene.couriers, advice, settings,
+      ) fails :overfull(_)
+      continue
+    }
+
+    expected = twins.plain.advise(scene, advice, settings)
+    planner.heatmap.update(twins.real, scene.orders, scene.couriers, settings, 1 + rng.below(10))
+    advice = planner.chooser.choose(twins.real, planner.heatmap, advice, settings)
+    expect advice == expected
+  }
+}
+
+test "the largest settings, and existing spots with any numbers in them, are accepted" {
+  most = 1 << 56
+  settings = Settings { max_spots: most, separation: each(1, 16, 17, most), margin: 429_496.7295 }
+  far = each(Int.min_value(), -1, 1 << 32, Int.max_value())
+  existing = [at(far, 0), at(0, far), at(far, far), at(39, 0)].map(cell => {
+    Spot { cell, couriers: most, unmet: Orders.units(far) }
+  })
+
+  var planner = Planner.new()
+  advice = planner.advise(street(), on_street([(39, 429_496)]), [], existing, settings)
+  expect advice.map(spot => spot.cell) == [at(39, 0)] and 0 < advice[0].couriers <= 429_496
 }

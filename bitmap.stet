@@ -1,5 +1,7 @@
 // A bit for each cell of a grid.
 
+part proofs/bitmap
+
 import ./hex { Cell, Lane, Layout, lanes }
 
 // The empty rows above and below the grid. There's also an empty tile on either side, so a cell's
@@ -171,23 +173,6 @@ spec fn Bitmap.word_at(self, tile: Int, row: Int) -> u32 {
   @words.get((tile + 1) * @height + margin + row) else 0
 }
 
-// Writing some rows of one tile leaves the bits of every other cell alone.
-proof fn bits_after_write(before: Bitmap, after: Bitmap, tile: Int, start: Int, end: Int) {
-  require after.height == before.height, after.words.size == before.words.size
-  require -margin <= start <= end <= after.height - margin
-  require every index in 0..after.words.size {
-    start <= index - (tile + 1) * after.height - margin < end
-      or after.words[index] == before.words[index]
-  }
-
-  claim every column: Int {
-    every row: Int {
-      (column.floor_div(lanes) == tile and start <= row < end)
-        or after.bit(column, row) == before.bit(column, row)
-    }
-  }
-}
-
 // A word has the bits of the 32 cells from one on.
 internal spec fn Bitmap.has_run(self, word: u32, column: Int, row: Int) -> Bool {
   every lane in 0..lanes { has_bit(word, lane) == @bit(column + lane, row) }
@@ -209,40 +194,4 @@ internal spec fn Bitmap.has_words(
       }
     }
   }
-}
-
-internal proof fn words_hold(bitmap: Bitmap, layout: Layout, first: Int) {
-  require bitmap.fits(layout), -1 <= first <= layout.rows
-  claim bitmap.has_words(
-    bitmap.words[bitmap.height + margin + first..],
-    bitmap.height,
-    layout.tiles(),
-    first,
-    4,
-  )
-}
-
-proof fn bits_after_adding(before: Bitmap, after: Bitmap, tile: Int, first: Int, added: [u32]) {
-  spec start = (tile + 1) * after.height + margin + first
-
-  require after.height == before.height, after.words.size == before.words.size, added.size == 16
-  require after.has_row(first), after.has_row(first + 15), 0 <= start <= after.words.size - 16
-  require every index in 0..after.words.size {
-    after.words[index]
-      == if 0 <= index - start < 16 {
-        before.words[index] | added[index - start]
-      } else {
-        before.words[index]
-      }
-  }
-
-  claim every column: Int {
-    every row: Int {
-      after.bit(column, row)
-        == (before.bit(column, row)
-          or has_bit(added.get(row - first) else 0, column - tile * lanes))
-    }
-  }
-
-  bits_after_write(before, after, tile, first, first + 16)
 }

@@ -326,6 +326,24 @@ internal inline fn Contenders.patch(
   @patches.chunk(index, patch_height(settings.separation - 1))
 }
 
+// What a call's contenders are drawn from.
+internal spec data Field {
+  city: City,
+  heatmap: Heatmap,
+  existing: List<Spot>,
+  floor: Int,
+  settings: Settings,
+}
+
+internal spec fn Field.round(self) -> Round {
+  Round { city: @city, heatmap: @heatmap, existing: @existing, settings: @settings }
+}
+
+// The two halves of a key.
+internal spec fn unmet_of(key: u64) -> Int { u32.max_value() - key / (1 << 32) }
+
+internal spec fn number_of(key: u64) -> u32 { u32(key % (1 << 32)) }
+
 internal spec fn Field.is_of(self, city: City, heatmap: Heatmap, settings: Settings) -> Bool {
   @city == city and @heatmap == heatmap and @settings == settings
 }

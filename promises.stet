@@ -1,4 +1,5 @@
-// What the advice promises. Only claims use these definitions, so they're never compiled.
+// What the advice promises. Only claims use these definitions, so they're never compiled. The
+// heatmap's promises are at the end of heatmap.stet.
 
 import ./city { City }
 import ./heatmap { Heatmap }

@@ -46,11 +46,11 @@ internal fn Chooser.choose(
 ) -> List<Spot> {
   require existing.size <= settings.max_spots
   proved require heatmap.fits(city)
+  spec round = Round { city, heatmap, existing, settings }
   claim result.size <= settings.max_spots
+  claim result.all_distinct(spot => spot.cell) and is_best_first(result)
   claim every spot in result { city.allows(spot.cell) }
   claim every spot in result { spot.unmet.units == heatmap.unmet_at(spot.cell) }
-  spec round = Round { city, heatmap, existing, settings }
-  claim result.all_distinct(spot => spot.cell) and is_best_first(result)
   claim round.keeps_margin(cells_of(result)) and round.has_separated_peaks(cells_of(result))
   claim round.misses_no_peak(1, cells_of(result)) and round.shares_out_orders(result)
 
@@ -82,10 +82,8 @@ fn Chooser.choose_above_floor(
 
   claim round.keeps_margin(cells_of(result.0)) and round.has_separated_peaks(cells_of(result.0))
   claim round.shares_out_orders(result.0) and is_best_first(result.0)
-  claim round.misses_no_peak(
-    if result.1 >= old @floor { 1 } else { old @floor },
-    cells_of(result.0),
-  ) and @floor == old @floor
+  claim @floor == old @floor
+  claim round.misses_no_peak(if result.1 >= @floor { 1 } else { @floor }, cells_of(result.0))
 
   field: ProofOnly<Field> = proof_only(Field { city, heatmap, existing, floor: @floor, settings })
   @coverage.reset(city, settings)

@@ -62,11 +62,11 @@ pub fn Planner.advise(
   claim if succeeds { @heatmap.keeps_totals(city, orders, couriers, settings) }
   claim if succeeds { @heatmap.has_no_leak(city, orders, couriers, settings) }
 
+  // The spots are in different cells, best first, and nobody is sent where waiting is forbidden.
+  claim if succeeds { result.size <= settings.max_spots }
   claim if succeeds {
-    result.size <= settings.max_spots and result.all_distinct(spot => spot.cell)
+    result.all_distinct(spot => spot.cell) and is_best_first(result)
   }
-
-  claim if succeeds { is_best_first(result) }
 
   claim if succeeds {
     every spot in result { city.can_wait(spot.cell) }

@@ -2,24 +2,6 @@
 
 part of contenders
 
-// What a call's contenders are drawn from.
-internal spec data Field {
-  city: City,
-  heatmap: Heatmap,
-  existing: List<Spot>,
-  floor: Int,
-  settings: Settings,
-}
-
-internal spec fn Field.round(self) -> Round {
-  Round { city: @city, heatmap: @heatmap, existing: @existing, settings: @settings }
-}
-
-// The two halves of a key.
-internal spec fn unmet_of(key: u64) -> Int { u32.max_value() - key / (1 << 32) }
-
-internal spec fn number_of(key: u64) -> u32 { u32(key % (1 << 32)) }
-
 // The keys are those of the peaks in some rows that reach the floor.
 spec fn Field.has_peaks(self, keys: [u64], start: Int, end: Int) -> Bool {
   (every key in keys { @is_peak_key(key) }) and every cell: Cell {

@@ -32,7 +32,6 @@ internal fn Bitmap.filled(layout: Layout, columns: Size, rows: Size) -> Bitmap {
   var bitmap = Bitmap {}
   bitmap.reset(layout)
   for tile in 0..columns.ceil_div(lanes) {
-    invariant bitmap.fits(layout)
     invariant every column: Int {
       every row: Int {
         bitmap.bit(column, row) == (0 <= column < min(columns, tile * lanes) and 0 <= row < rows)
@@ -42,9 +41,7 @@ internal fn Bitmap.filled(layout: Layout, columns: Size, rows: Size) -> Bitmap {
     word = u32.max_value() >> max((tile + 1) * lanes - columns, 0)
     prove every lane in 0..lanes { has_bit(word, lane) == (tile * lanes + lane < columns) }
     start = bitmap.index(tile, 0)
-    spec before = bitmap
     bitmap.words[start..start + rows].fill(word)
-    proof bits_after_write(before, bitmap, tile, 0, rows)
   }
 
   bitmap
@@ -112,9 +109,6 @@ internal fn Bitmap.set(edit self, cell: Cell, is_set: Bool) {
   bit = u32(1) << (cell.column & 31)
   edit word = @words[@index(cell.column >> 5, cell.row)]
   word = if is_set { word | bit } else { word & ~bit }
-  proof if @has_row(cell.row) {
-    bits_after_write(old self, self, cell.column >> 5, cell.row, cell.row + 1)
-  }
 }
 
 // Sets the bits of 16 rows, each of 32 cells that begin at the corner's column.

@@ -111,7 +111,6 @@ internal fn Contenders.line_up(
   })
 
   @clear()
-  proof unfold field.has_patches(@patches, @held)
   for number, part in parts {
     invariant @are_from(field, 0, heatmap.rows_before(number))
       and @peak_line.taken == 0
@@ -153,13 +152,8 @@ inline fn Contenders.gather(
   }
 
   prove field.has_peaks(@peak_line.keys, band.rows.start, band.rows.end)
-  spec peak_keys = @peak_line.keys
-  proof unfold field.has_patches(@patches, @held)
   indexes = held_in(city, band, existing)
   for done, index in indexes {
-    invariant @peak_line.keys == peak_keys
-      and field.has_held_keys(@held_line.keys, @held)
-      and field.has_patches(@patches, @held)
     invariant @held.size == done and every number, held in @held {
       cell_at(held.place) == existing[indexes[number]].cell and field.is_held(held)
     }
@@ -184,8 +178,6 @@ inline fn Contenders.append(
   claim @peak_line.taken == old @peak_line.taken and @held_line.taken == old @held_line.taken
 
   proof joined_peaks(field, @peak_line.keys, part.peak_line.keys, rows.start, rows.end)
-  proof joined_held(field, @held, part.held, rows.start, rows.end)
-  proof joined_patches(field, @patches, @held, part.patches, part.held)
   @peak_line.keys.extend(part.peak_line.keys)
   for done, key in part.held_line.keys {
     invariant field.has_held_keys(@held_line.keys, @held + part.held[..done])
@@ -306,7 +298,6 @@ inline fn Contenders.hold(
   @held_line.add(band.unmet(spot.cell), u32(@held.size))
   @held.push(Held { place: place_of(spot.cell), couriers: spot.couriers, shortfall })
   spec (patch, held) = (@patches[old @patches.size..], @held[old @held.size..])
-  proof unfold field.has_patches(patch, held)
   proof joined_patches(field, old @patches, old @held, patch, held)
 }
 
@@ -322,7 +313,6 @@ internal inline fn Contenders.patch(
     index < @held.size
   claim is_ride(field.city, result, cell_at(@held[index].place), settings.separation - 1)
 
-  proof unfold field.has_patches(@patches, @held)
   @patches.chunk(index, patch_height(settings.separation - 1))
 }
 

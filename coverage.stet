@@ -145,7 +145,6 @@ internal fn Coverage.shortfall(edit self, city: City, heatmap: Heatmap, cell: Ce
     invariant shortfall
       == unserved_in(city, heatmap, @is_served, @rides.cells, 0, heatmap.rows_before(number))
 
-    proof rows_add_up(city, heatmap, @is_served, @rides.cells, band.rows)
     if band.rows.end <= reach.start or reach.end <= band.rows.start { continue }
     shortfall += found_shortfall(city, band, @rides, @is_served, proof_only(heatmap))
   }
@@ -181,8 +180,6 @@ inline fn found_shortfall(
     if band.rows.start * stride <= slot < band.rows.end * stride and not is_served[slot] {
       prove band.demand.at(slot - band.demand.top * stride)
         == heatmap.demand_at(cell.column, cell.row)
-      prove band.supply.at(slot - band.supply.top * stride)
-        == heatmap.supply_at(cell.column, cell.row)
       shortfall += Int(band.demand.at_slot(slot)) - band.supply.at_slot(slot)
     }
   }

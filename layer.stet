@@ -86,9 +86,6 @@ simd fn add_up<n>(
   var start: Size = 0
   while start + lanes <= values.size {
     invariant start % lanes == 0 and start <= values.size
-    invariant every index in 0..start {
-      values[index] + spilled_at(spills, first + index) == count_at(sheets, index) * units
-    }
 
     invariant every index in start..values.size { spilled_at(spills, first + index) == 0 }
 
@@ -118,7 +115,6 @@ simd fn add_up<n>(
         values[index] + spilled_at(spills, first + index) == count_at(sheets, index) * units
       }
 
-      invariant every index in start + lanes..values.size { spilled_at(spills, first + index) == 0 }
       invariant every index in start..start + lanes {
         if has_bit(too_large, index - start) {
           spilled_at(spills, first + index) == 0
@@ -130,7 +126,6 @@ simd fn add_up<n>(
       index = start + masks.first_set_bit(too_large)
       value = u32(sheets.sum(sheet => Int(sheet[index])) * units)
       prove value == count_at(sheets, index) * units
-      prove (value & 0xffff_0000) == value - value % 65_536
       spec earlier = spills
       spills.push(Spill { index: u32(first + index), units: value & 0xffff_0000 })
       proof pushed_spill(earlier, spills[spills.size - 1], spills)
@@ -165,9 +160,7 @@ internal inline fn Layer.at_slot(self, slot: Int) -> u32 {
   index = slot - @top * @stride
   if @is_wide() { return @wide[index] }
   var value = u32(@narrow[index])
-  for number, spill in @spills {
-    invariant value == @narrow[index] + spilled_at(@spills[..number], index)
-
+  for spill in @spills {
     if spill.index == index { value += spill.units }
   }
 
@@ -200,7 +193,6 @@ internal fn Layer.smooth(
   claim @holds(city, amounts, passes, rows.start, rows.end)
 
   for passes_left in reverse 0..passes {
-    invariant @has_shape_of(old self)
     invariant @holds(
       city,
       amounts,
@@ -306,7 +298,6 @@ inline fn Layer.spread_spill(
   spec lane = cell.column % lanes
   var kept = spill.units
   for number, (open, offset) in sides {
-    invariant @has_shape_of(old self) and @wide.is_empty()
     invariant kept
       == spill.units - sides[..number].sum(side => eighth_if(has_bit(side.0, lane), spill.units))
     invariant is_added(
@@ -347,14 +338,7 @@ simd fn Layer.widen(edit self) {
     @wide.push(value)
   }
 
-  for number, spill in @spills {
-    invariant @wide.size == @narrow.size
-    invariant every index in 0..@wide.size {
-      @wide[index] == @narrow[index] + spilled_at(@spills[..number], index)
-    }
-
-    @wide[spill.index] += spill.units
-  }
+  for spill in @spills { @wide[spill.index] += spill.units }
 
   @spills.clear()
 }
@@ -370,7 +354,6 @@ inline fn add_narrow(edit narrow: [u16], edit spills: List<Spill>, index: Int, u
   narrow[index] = u16.wrap(sum)
   if sum > u16.max_value() {
     spills.push(Spill { index: u32(index), units: u32(sum >> 16 << 16) })
-    proof pushed_spill(old spills, spills[spills.size - 1], spills)
   }
 }
 

@@ -336,7 +336,6 @@ inline fn total_by<T: Plain>(values: [T], stride: Stride, area: [u32], bits: fn(
 
   var sums = [u32(0); 16]
   for row, word in area {
-    invariant every lane in 0..16 { sums[lane] <= row * 0xffff }
     invariant sums.sum()
       == area_sum(area[..row], (lane, y) => bits_at(values, stride, bits, lane, y))
 
@@ -351,11 +350,8 @@ inline fn total_by<T: Plain>(values: [T], stride: Stride, area: [u32], bits: fn(
         == earlier.sum() + lane_sum(word, lane, k => bits_at(values, stride, bits, k, row))
 
       value = bits(values[row * stride + lane])
-      prove value <= 0xffff and ((columns >> lane) & 1 != 0) == has_bit(word, lane)
       sums[lane] = if (columns >> lane) & 1 != 0 { sums[lane] +% value } else { sums[lane] }
     }
-
-    proof last_row(area[..row + 1], (lane, y) => bits_at(values, stride, bits, lane, y))
   }
 
   var sum = u32(0)
@@ -399,17 +395,9 @@ inline fn cut_out<n>(bitmap: Bitmap, corner: Cell) -> [u32; n] {
   shift = corner.column & 31
   var patch = [u32(0); n]
   for row in 0..n {
-    invariant every done in 0..row {
-      bitmap.has_run(patch[done], corner.column, corner.row + done)
-    }
-
     patch[row] = west[row] >> shift | (east[row] <<% 1) <<% (31 - shift)
     prove bitmap.has_run(west[row], corner.column - shift, corner.row + row)
     prove bitmap.has_run(east[row], corner.column - shift + 32, corner.row + row)
-    prove every lane in 0..32 {
-      has_bit(patch[row], lane)
-        == (has_bit(west[row], lane + shift) or has_bit(east[row], lane + shift - 32))
-    }
   }
 
   patch
@@ -438,6 +426,7 @@ inline fn Streets.ride(self, start: [u32; n], steps: Radius) -> [u32; n] {
 
   var reached = start
   for done in 0..steps {
+    // The bits are the cells that a ride gets to without leaving the patch.
     invariant every cell: Cell {
       shows(reached, @corner, cell) == gets_to(@city, @corner, start, done, cell)
     }
@@ -484,11 +473,6 @@ inline fn Streets.step(self, reached: [u32; n]) -> [u32; n] {
 
   spec level = next
   for row in 0..n { next[row] |= from_above[row] }
-  prove every row in 0..n {
-    every lane in 0..32 {
-      has_bit(next[row], lane) == (has_bit(level[row], lane) or marks(to_below, row - 1, lane))
-    }
-  }
 
   proof rows_are_stepped(self, reached, to_below, level, next)
   next

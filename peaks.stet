@@ -86,9 +86,7 @@ fn with_neighbors(cells: [Cell]) -> List<Cell> {
   claim every other: Cell { result.has(other) == is_near_any(cells, other) }
 
   var around = List<Cell>()
-  for done, cell in cells {
-    invariant every other: Cell { around.has(other) == is_near_any(cells[..done], other) }
-
+  for cell in cells {
     around.push_unique(cell)
     spec earlier = around
     for turn, direction in Direction.all {
@@ -159,7 +157,6 @@ simd fn scan<D: Width + Number, S: Width + Number>(
   var heights = List.filled(3 * size, zero), found = List.filled(tiles.round_up(16), u32(0))
   var peaks = List<Cell>()
   for row in band.rows.start - 1..band.rows.end + 1 {
-    invariant heights.size == 3 * size and found.size == tiles.round_up(16)
     invariant every tile in tiles..found.size { found[tile] == 0 }
     invariant row < band.rows.start or relief.has_row(heights.chunk((row + 2) % 3, size), row - 1)
     invariant row <= band.rows.start or relief.has_row(heights.chunk((row + 1) % 3, size), row - 2)
@@ -168,8 +165,6 @@ simd fn scan<D: Width + Number, S: Width + Number>(
         == (band.rows.start <= cell.row < row - 1 and relief.is_top(floor, cell.column, cell.row))
     }
 
-    spec earlier = heights
-    proof words_hold(city.waiting, city.layout, row)
     first = band.demand.index(Cell { column: 0, row })
     waiting = city.waiting.words_from(row)
     edit newest = heights.chunk((row + 3) % 3, size)
@@ -185,8 +180,6 @@ simd fn scan<D: Width + Number, S: Width + Number>(
     )
     if row > band.rows.start {
       middle = row - 1
-      prove heights.chunk(middle % 3, size) == earlier.chunk((row + 2) % 3, size)
-      prove heights.chunk((middle + 2) % 3, size) == earlier.chunk((row + 1) % 3, size)
       proof words_hold(city.across, city.layout, middle - 1)
       proof words_hold(city.down, city.layout, middle - 1)
       proof words_hold(city.slanted, city.layout, middle - 1)
@@ -234,10 +227,6 @@ inline fn write_heights<D: Width + Number, S: Width + Number>(
   claim relief.has_row(heights, row)
 
   for tile in 0..tiles {
-    invariant every column in 0..tile * lanes {
-      heights[lanes + column].widened() == relief.height(column, row)
-    }
-
     start = tile * lanes
     word = waiting[tile * height]
     var unmet: [D; lanes] = [0; lanes]
@@ -248,10 +237,6 @@ inline fn write_heights<D: Width + Number, S: Width + Number>(
 
     prove every lane in 0..lanes {
       has_bit(word, lane) == relief.city.waiting.bit(start + lane, row)
-    }
-
-    prove every lane in 0..lanes { unmet[lane].widened() == relief.height(start + lane, row) } by {
-      unfold relief.height(start + lane, row)
     }
 
     for lane in 0..lanes { heights[lanes + start + lane] = unmet[lane] }
@@ -297,14 +282,10 @@ simd fn mark_peaks<T: Width + Number>(
 
   var east = u64(0), slanted_above = u64(0), slanted_below = u64(0)
   for tile in 0..tiles {
-    invariant every column in 0..tile * lanes {
-      is_marked(found, column) == relief.is_top(floor.widened(), column, row)
-    }
-
-    invariant every later in tiles..found.size { found[later] == (old found)[later] }
+    // Each of the three carries the bit of the column just before this tile.
+    invariant has_bit(slanted_below, 63) == city.slanted.bit(tile * lanes - 1, row)
     invariant has_bit(east, 63) == city.across.bit(tile * lanes - 1, row)
     invariant has_bit(slanted_above, 63) == city.slanted.bit(tile * lanes - 1, row - 1)
-    invariant has_bit(slanted_below, 63) == city.slanted.bit(tile * lanes - 1, row)
 
     start = lanes + tile * lanes
     word = tile * height
@@ -315,9 +296,13 @@ simd fn mark_peaks<T: Width + Number>(
       and city.down.has_run(down[word + 1], first, row)
     prove city.slanted.has_run(slanted[word], first, row - 1)
       and city.slanted.has_run(slanted[word + 1], first, row)
-    proof carried_run(city.across, east, across[word + 1], first, row, 0)
-    proof carried_run(city.slanted, slanted_above, slanted[word], first, row - 1, parity)
-    proof carried_run(city.slanted, slanted_below, slanted[word + 1], first, row, parity)
+
+    // So a shift of any of them gives the bits of the boundaries that lead west.
+    proof {
+      carried_run(city.across, east, across[word + 1], first, row, 0)
+      carried_run(city.slanted, slanted_above, slanted[word], first, row - 1, parity)
+      carried_run(city.slanted, slanted_below, slanted[word + 1], first, row, parity)
+    }
 
     // A boundary that leads west has its bit a column to the west, which may be in the last tile.
     // So each of these has the tile's word in its high half, and the last tile's in its low half.
@@ -333,7 +318,6 @@ simd fn mark_peaks<T: Width + Number>(
         (heights[start + k] >= bar[k]) == relief.is_top(floor.widened(), first + k, row)
       }
 
-      proof unfold relief.is_top(floor.widened(), first + lane, row)
       bar[lane] = floor
         .larger(if_open(across[word + 1], lane, heights[start + lane + 1]))
         .larger(if_open(u32.wrap(east >> 31), lane, heights[start + lane - 1]))

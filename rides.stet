@@ -40,8 +40,6 @@ internal simd fn RideFinder.reset(edit self, city: City) {
   @flags.clear()
   @cells = proof_only([])
   for row in 0..city.rows() {
-    invariant is_flagged_up_to(city, @flags, 0, row)
-
     for tile in 0..city.layout.tiles() {
       invariant is_flagged_up_to(city, @flags, tile * lanes, row)
 
@@ -54,9 +52,7 @@ internal simd fn RideFinder.reset(edit self, city: City) {
         flags[lane] = flags_of(exits, lane, row % 2 == 1)
       }
 
-      spec earlier = @flags
       @flags.extend(flags)
-      proof one_more_tile(city, earlier, flags, @flags, tile * lanes, row)
     }
   }
 }
@@ -85,8 +81,6 @@ internal fn RideFinder.search(edit self, city: City, from: Cell, steps: Size) {
   claim @has_searched(city) and @from == from and @steps == steps
 
   for done, slot in @found {
-    invariant marks_just(city, @flags, @cells[done..])
-
     spec earlier = @flags
     @flags[slot] &= ~is_found
     proof remarked(city, earlier, @cells[done..], @flags, @cells[done + 1..], @cells[done])
@@ -115,6 +109,8 @@ internal fn RideFinder.go_further(edit self, city: City, steps: Size) {
       and @from == old @from
       and @steps == old @steps
       and @has_passed(city, @ring_start)
+
+    // Each turn of the loop makes the ride one step longer.
     invariant is_ride(city, @cells, @from, @steps + done)
 
     ring_end = @found.size
@@ -125,10 +121,6 @@ internal fn RideFinder.go_further(edit self, city: City, steps: Size) {
 
     spec inner = @cells
     for index in @ring_start..ring_end {
-      invariant @is_ready(city)
-        and @from == old @from
-        and @steps == old @steps
-        and inner.is_prefix_of(@cells)
       invariant every cell: Cell {
         @cells.has(cell) == (inner.has(cell) or is_next_to(city, inner[..index], cell))
       }
@@ -158,7 +150,6 @@ inline fn RideFinder.visit_neighbors(edit self, city: City, index: Size) {
   spec cell = @cells[index]
   spec (column, row) = (cell.column, cell.row)
   spec aside = if row.floor_mod(2) == 1 { column + 1 } else { column - 1 }
-  prove city.has(cell) and is_flagged(city, flags, column, row, true)
   prove has_sides(city, flags, column, row)
   prove slanted == row * stride + aside
   proof six_neighbors(city, cell)
@@ -198,8 +189,6 @@ inline fn RideFinder.visit(
   }
 
   if not is_open { return }
-  prove @flags.get(slot) is some(own)
-    and is_flagged(city, own, cell.column, cell.row, @cells.has(cell))
   if (@flags[slot] & is_found) != 0 { return }
   @flags[slot] |= is_found
   @found.push(u32(slot))

@@ -60,12 +60,13 @@ internal simd fn smooth_rows<T: Width + Number>(
   var row = working_rows(rows).start
   while row < rows.end {
     invariant row.floor_mod(2) == 1 and first <= row < rows.end + group
+
+    // The rows that are still to come have their old values, and the scratch row has their inflow.
     invariant every index in (row - top) * stride..scratch { values[index] == before.values[index] }
     invariant row == first
       or every column in 0..stride { values[scratch + column] == before.from_above(column, row) }
     invariant before.is_done(values, first + 1, row)
 
-    spec earlier = values
     proof words_hold(city.across, city.layout, row)
     proof words_hold(city.down, city.layout, row)
     proof words_hold(city.slanted, city.layout, row)
@@ -83,18 +84,9 @@ internal simd fn smooth_rows<T: Width + Number>(
       proof_only(row),
     )
 
-    proof group_is_done(
-      before,
-      earlier,
-      values,
-      values[(row - top) * stride..scratch],
-      first + 1,
-      row,
-    )
     row += group
   }
 
-  prove before.is_done(values, rows.start, rows.end)
   proof rows_are_exact(before, values, rows)
 }
 
@@ -265,26 +257,17 @@ inline fn smooth_group<T: Width + Number>(
             }
         }
 
-        invariant every k in 0..(if row % 2 == 0 { lane } else { lanes }) {
-          taken_by_above[k] == before.slant(start + k, first + row - row % 2)
-        }
-
         proof flows_at(before, start + lane, first + row)
         from_east = flow(across_word, lane, east[row][lane], own[row][lane])
         to_below = flow(down_word, lane, own[row][lane], own[row + 1][lane])
-        prove from_east == before.from_east(start + lane, first + row)
-        prove to_below == before.to_below(start + lane, first + row)
-        prove values[row * stride + start + lane] == before.at(start + lane, first + row)
         value =
           values[row * stride + start + lane].plus(from_east).minus(to_below).plus(from_above[lane])
         if row % 2 == 0 {
           from_slant = flow(slanted_word, lane, east[row + 1][lane], own[row][lane])
-          prove from_slant == before.slant(start + lane, first + row)
           (sum[lane], taken[lane]) = (value.plus(from_slant), from_east)
           (from_above[lane], taken_by_above[lane]) = (to_below, from_slant)
         } else {
           to_slant = flow(slanted_word, lane, east[row][lane], own[row + 1][lane])
-          prove to_slant == before.slant(start + lane, first + row)
           (sum[lane], taken[lane]) = (value, from_east.plus(to_slant).plus(taken_by_above[lane]))
           from_above[lane] = to_below.plus(to_slant)
         }

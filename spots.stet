@@ -88,7 +88,6 @@ fn Chooser.choose_above_floor(
   field: ProofOnly<Field> = proof_only(Field { city, heatmap, existing, floor: @floor, settings })
   @coverage.reset(city, settings)
   @contenders.line_up(city, heatmap, existing, @floor, settings, edit @parts)
-  proof nothing_taken(@progress(field))
   var kept = List<Spot>(), added = List<Spot>(), rank = Int.max_value()
   spec var chosen: List<Spot> = []
   kept.reserve_exact(existing.size)
@@ -130,14 +129,12 @@ fn Chooser.choose_above_floor(
     } else if @take_held(city, heatmap, Orders.units(held_rank - head_start), settings, field)
         is some(spot) {
       kept.push(spot)
-      proof one_more_turn(round, chosen, spot)
       spec chosen = chosen + [spot]
     }
   }
 
   spots = merged(kept, added)
   proof same_cells(spots, chosen)
-  proof turns_are_found(round, spots, chosen)
   proof promises_are_kept(field, @progress(field), cells_of(spots))
   proof no_peak_is_missed(field, @progress(field), cells_of(spots), rank)
   (spots, rank)
@@ -280,8 +277,6 @@ fn Chooser.offer_held(
   held = @contenders.held[index]
   cell = cell_at(held.place)
 
-  proof near_both_ways(field.round(), @coverage.cells, cell)
-
   // If no spot is near it, none serves any of its area.
   is_near_spot = @coverage.is_near_spot(city, cell)
   if not is_near_spot and fits_in_patch(settings.separation) {
@@ -318,11 +313,7 @@ fn Chooser.has_better_near(
 
   unmet = heatmap.unmet(cell)
   rivals = @coverage.spots_near(city, cell)
-  for done, rival in rivals {
-    invariant every other in rivals[..done] {
-      heatmap.unmet_at(other) < heatmap.unmet_at(cell) + max(margin.units, 1)
-    }
-
+  for rival in rivals {
     if is_better(heatmap.unmet(rival), unmet, margin) { return true }
   }
 

@@ -55,10 +55,6 @@ internal fn Tally.count(
     })
   }
 
-  prove every number, sheet in @sheets {
-    sheet.is_filled_in(number, shares, layout, orders, couriers)
-  }
-
   proof shares_add_up(layout, @sheets, orders, couriers, shares)
   proof unfold @sheets[0].has_couriers(layout, couriers)
   if not @sheets.all(sheet => sheet.is_sound)
@@ -85,7 +81,6 @@ internal fn Tally.write_demand(
     }
   } by {
     orders_are_placed(layout, orders, column, row)
-    index_is_inside(layout.stride(), layout.rows, column, row)
   }
 }
 
@@ -107,7 +102,6 @@ internal fn Tally.write_supply(
     }
   } by {
     couriers_are_placed(layout, couriers, load, column, row)
-    index_is_inside(layout.stride(), layout.rows, column, row)
   }
 }
 
@@ -130,13 +124,8 @@ fn write_layer(sheets: [Sheet], layout: Layout, rows: Rows, units: u32, edit lay
     count_at(parts, slot - start) == sheets.sum(sheet => sheet.counts.get(slot) else 0)
   }
 
-  prove every slot in start..end {
-    layer.at(slot - first) == count_at(parts, slot - start) * units
-  }
-
   spec bytes = layer
   for number, sheet in sheets {
-    invariant layer.has_shape_of(bytes) and layer.wide.is_empty()
     invariant every slot in start..end {
       layer.at(slot - first)
         == bytes.at(slot - first)
@@ -145,7 +134,6 @@ fn write_layer(sheets: [Sheet], layout: Layout, rows: Rows, units: u32, edit lay
 
     spec earlier = layer
     for index, carry in sheet.carries {
-      invariant layer.has_shape_of(bytes) and layer.wide.is_empty()
       invariant every slot in start..end {
         layer.at(slot - first)
           == earlier.at(slot - first) + carried(sheet.carries[..index], slot) * units
@@ -221,21 +209,12 @@ inline fn count_items<T: Plain>(
 
   var done: Size = 0
   while done < items.size {
-    invariant done <= items.size
-    invariant every item in items[..done] {
-      layout.has(cell_of(item)) and count_of(item) <= most_orders
-    }
-
     invariant every slot in 0..counts.size {
       counts[slot] + carried(carries, slot)
         == tallied(layout, items[..done], cell_of, count_of, slot)
     }
 
     done += count_run(layout, items[done..], cell_of, count_of, edit counts)
-    prove every slot in 0..counts.size {
-      counts[slot] + carried(carries, slot)
-        == tallied(layout, items[..done], cell_of, count_of, slot)
-    }
 
     item = items.get(done) else break
     slot = layout.slot(cell_of(item)) else return false
@@ -268,13 +247,12 @@ fn count_run<T: Plain>(
   stride = layout.stride()
   var start: Size = 0
   while start + 8 <= items.size {
+    // The counts have gained just the items so far.
     invariant start <= items.size
       and is_counted(layout, items[..start], cell_of, count_of, old counts, counts)
 
     for ahead in [96, 99, 101] { items.prefetch(start + ahead) }
     for index in 0..8 {
-      invariant is_counted(layout, items[..start + index], cell_of, count_of, old counts, counts)
-
       cell = cell_of(items[start + index])
       if u64.wrap(cell.column) >= u64(layout.columns) { return start + index }
       if u64.wrap(cell.row) >= u64(layout.rows) { return start + index }
@@ -300,7 +278,6 @@ fn check_input(layout: Layout, orders: [OrderCount], couriers: [Cell], load: u32
 
   var totals = List.filled(layout.slot_count(), u32(0))
   for done, order in orders {
-    invariant are_sound(layout, orders[..done]) and totals.size == layout.slot_count()
     invariant every cell: Cell {
       if layout.has(cell) {
         totals[layout.slot_at(cell)] == orders_at(orders[..done], cell) * units_per_order
@@ -314,7 +291,6 @@ fn check_input(layout: Layout, orders: [OrderCount], couriers: [Cell], load: u32
 
   totals.fill(0)
   for done, cell in couriers {
-    invariant every earlier in couriers[..done] { layout.has(earlier) }
     invariant totals.size == layout.slot_count() and every other: Cell {
       if layout.has(other) {
         totals[layout.slot_at(other)] == couriers[..done].count(at => at == other) * load

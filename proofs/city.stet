@@ -9,7 +9,6 @@ internal proof fn one_step_further(city: City, from: Cell, steps: Int, to: Cell)
     == (city.is_within(from, steps, to)
       or any via: Cell { city.joins(via, to) and city.is_within(from, steps, via) })
 
-  unfold city.is_within(from, steps + 1, to)
   if city.is_within(from, steps, to) { longer_ride(city, from, steps, to, steps + 1) }
 }
 
@@ -18,8 +17,6 @@ internal proof fn longer_ride(city: City, from: Cell, steps: Int, to: Cell, more
   decreases steps
   claim city.is_within(from, more, to)
 
-  unfold city.is_within(from, steps, to)
-  unfold city.is_within(from, more, to)
   if steps > 0 {
     prove every via: Cell {
       if city.is_within(from, steps - 1, via) { city.is_within(from, more - 1, via) }
@@ -44,8 +41,6 @@ internal proof fn joined_rides(
   decreases second
   claim city.is_within(from, first + second, to)
 
-  unfold city.is_within(middle, second, to)
-  unfold city.is_within(from, first + second, to)
   longer_ride(city, from, first, middle, first + second)
   if second > 0 {
     prove every via: Cell {
@@ -62,7 +57,6 @@ internal proof fn ride_back(city: City, from: Cell, steps: Int, to: Cell) {
   decreases steps
   claim city.is_within(to, steps, from)
 
-  unfold city.is_within(from, steps, to)
   if steps > 0 {
     prove every via: Cell {
       if city.joins(via, to) and city.is_within(from, steps - 1, via) {
@@ -70,8 +64,6 @@ internal proof fn ride_back(city: City, from: Cell, steps: Int, to: Cell) {
       }
     } by {
       ride_back(city, from, steps - 1, via)
-      prove city.joins(to, via) and city.is_within(to, 0, to)
-      unfold city.is_within(to, 1, via)
       joined_rides(city, to, 1, via, steps - 1, from)
     }
   }
@@ -83,7 +75,6 @@ internal proof fn ride_is_short(city: City, from: Cell, steps: Int, to: Cell) {
   decreases steps
   claim city.has(to) == city.has(from) and are_within(from, steps, to)
 
-  unfold city.is_within(from, steps, to)
   if steps > 0 {
     prove every via: Cell {
       if city.is_within(from, steps - 1, via) {

@@ -70,34 +70,11 @@ proof fn joined_patches(
 ) {
   require field.has_patches(first, first_held), field.has_patches(second, second_held)
   claim field.has_patches(first + second, first_held + second_held)
-
-  unfold field.has_patches(first, first_held)
-  unfold field.has_patches(second, second_held)
-  unfold field.has_patches(first + second, first_held + second_held)
-  if fits_in_patch(field.settings.separation) {
-    height = patch_height(field.settings.separation - 1)
-    prove every index in 0..first_held.size + second_held.size {
-      later = index - first_held.size
-      (first + second)[index * height..(index + 1) * height]
-        == if later < 0 {
-          first[index * height..(index + 1) * height]
-        } else {
-          second[later * height..(later + 1) * height]
-        }
-    } by {
-      cases height == 16
-    }
-  }
 }
 
 proof fn joined_peaks(field: Field, first: [u64], second: [u64], middle: Int, end: Int) {
   require field.has_peaks(first, 0, middle), field.has_peaks(second, middle, end)
   claim field.has_peaks(first + second, 0, end)
-}
-
-proof fn joined_held(field: Field, first: [Held], second: [Held], middle: Int, end: Int) {
-  require 0 <= middle <= end, field.has_held(first, 0, middle), field.has_held(second, middle, end)
-  claim field.has_held(first + second, 0, end)
 }
 
 spec fn is_ascending(keys: [u64]) -> Bool {
@@ -151,11 +128,5 @@ proof fn sorted_held(field: Field, keys: [u64], sorted: Contenders) {
   prove every key in line {
     number_of(key) < sorted.held.size
       and unmet_of(key) == field.heatmap.unmet_at(cell_at(sorted.held[number_of(key)].place))
-  }
-
-  prove keys.all_distinct(key => number_of(key))
-  prove line.all_distinct(key => number_of(key))
-  prove every index, one in sorted.held {
-    line.has(keys[index]) and sorted.holders().has(cell_at(one.place))
   }
 }

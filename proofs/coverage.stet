@@ -18,15 +18,6 @@ spec fn unserved_in(
   })
 }
 
-proof fn rows_add_up(city: City, heatmap: Heatmap, is_served: [Bool], cells: [Cell], rows: Rows) {
-  require 0 <= rows.start <= rows.end
-
-  spec own = unserved_in(city, heatmap, is_served, cells, rows.start, rows.end)
-  claim unserved_in(city, heatmap, is_served, cells, 0, rows.end)
-    == unserved_in(city, heatmap, is_served, cells, 0, rows.start) + own
-  claim if every cell in cells { not rows.has(cell.row) } { own == 0 }
-}
-
 proof fn found_adds_up(
   city: City,
   heatmap: Heatmap,
@@ -42,7 +33,6 @@ proof fn found_adds_up(
   claim unserved_in(city, heatmap, is_served, found, 0, city.layout.rows)
     == heatmap.shortfall_around(city, cell, reach, spots)
 
-  unfold heatmap.shortfall_around(city, cell, reach, spots)
   listed_total(
     city,
     found,

@@ -45,9 +45,6 @@ proof fn bands_show(
   }
 
   prove heatmap.shows(city, orders, couriers, settings)
-  prove every band in bands { heatmap.agrees_with(city, band) } by {
-    unfold band.is_smoothed(city, orders, couriers, settings)
-  }
 }
 
 proof fn nothing_leaks(
@@ -69,6 +66,7 @@ proof fn nothing_leaks(
     smoothing_follows_rides(city, demand_of(orders), passes, cell)
   }
 
+  // The couriers follow the same rides.
   prove every cell: Cell {
     if city.has(cell) and every courier in couriers { not city.is_within(courier, passes, cell) } {
       heatmap.supply_at(cell.column, cell.row) == 0
@@ -154,7 +152,4 @@ internal proof fn same_shares(
 
   claim heatmap.shortfall_around(city, cell, reach, a)
     == heatmap.shortfall_around(city, cell, reach, b)
-
-  unfold heatmap.shortfall_around(city, cell, reach, a)
-  unfold heatmap.shortfall_around(city, cell, reach, b)
 }

@@ -39,8 +39,6 @@ proof fn low_bits_of_product(count: Int, units: u32) {
   require 0 <= count <= 765, units > 0
   claim u16(count) *% u16.wrap(units) == (count * units) % 65_536
   claim (count > u16.max_value() / units) == (count * units > u16.max_value())
-
-  prove count * units == count * (units % 65_536) + 65_536 * (count * (units / 65_536))
 }
 
 proof fn one_more_spill(
@@ -86,19 +84,6 @@ proof fn one_more_spill_at(
       + share(city, cell, spills[number].units, column, row)
 
   (earlier, later, units) = (spills[..number], spills[..number + 1], spills[number].units)
-  prove every y in row - 1..row + 2 {
-    every x in 0..city.layout.columns {
-      index = (y - top) * stride + x
-      spilled_at(later, index)
-          == spilled_at(earlier, index)
-            + (if x == cell.column and y == cell.row { units } else { 0 })
-        and spilled_at(earlier, index) >= 0
-    }
-  } by {
-    index_is_unique(stride, x, y - top, cell.column, cell.row - top)
-    next_spill(spills, number, (y - top) * stride + x)
-    spills_divide(earlier, (y - top) * stride + x)
-  }
 
   passes_add_up(
     city,
@@ -114,17 +99,7 @@ proof fn spills_divide(spills: [Spill], index: Int) {
   decreases spills.size
   claim spilled_at(spills, index) >= 0 and spilled_at(spills, index) % 8 == 0
 
-  if spills.size > 0 {
-    spills_divide(spills[..spills.size - 1], index)
-    next_spill(spills, spills.size - 1, index)
-  }
-}
-
-proof fn next_spill(spills: [Spill], number: Int, index: Int) {
-  require 0 <= number < spills.size
-  claim spilled_at(spills[..number + 1], index)
-    == spilled_at(spills[..number], index)
-      + if spills[number].index == index { spills[number].units } else { 0 }
+  if spills.size > 0 { spills_divide(spills[..spills.size - 1], index) }
 }
 
 // A spill divides by 8, so it doesn't change how the rest of a value is rounded.
@@ -229,31 +204,7 @@ proof fn pass_is_right(
       after_pass(city, (x, y) => before.value(x, y), column, row)
         == after_pass(city, (x, y) => smoothed(city, amounts, passes, x, y), column, row)
     }
-  } by {
-    same_pass(
-      city,
-      (x, y) => before.value(x, y),
-      (x, y) => smoothed(city, amounts, passes, x, y),
-      column,
-      row,
-    )
   }
-}
-
-// A pass only reads the cells of the city that are in a cell's own row and the two beside it.
-proof fn same_pass(
-  city: City,
-  a: fn(Int, Int) -> Int,
-  b: fn(Int, Int) -> Int,
-  column: Int,
-  row: Int,
-) {
-  require 0 <= column < city.layout.columns, 0 <= row < city.layout.rows
-  require every y in max(row - 1, 0)..min(row + 2, city.layout.rows) {
-    every x in 0..city.layout.columns { a(x, y) == b(x, y) }
-  }
-
-  claim after_pass(city, a, column, row) == after_pass(city, b, column, row)
 }
 
 spec fn Layer.is_one_pass_on(self, before: Layer, city: City, rows: Rows) -> Bool {
@@ -389,7 +340,6 @@ proof fn sides_share(
   shares_of(city, cell, units, column, row)
   prove row - cell.row <= 1 or offset > stride
   prove row - cell.row >= -1 or offset < -stride
-  cases row == cell.row, row == cell.row + 1, row == cell.row - 1
 }
 
 proof fn sum_of_six(sides: [(u32, Int)], term: fn((u32, Int)) -> Int) {

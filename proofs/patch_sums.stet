@@ -225,11 +225,7 @@ proof fn window_so_far(term: fn(Int) -> Int, columns: Size, first: Int, lanes: S
   claim range_list(0, done).sum(lane => term(first + lane))
     == range_list(0, min(max(first + done, 0), columns)).sum(term)
 
-  if done > 0 {
-    window_so_far(term, columns, first, lanes, done - 1)
-  } else {
-    zero_between(term, 0, min(max(first, 0), columns))
-  }
+  if done > 0 { window_so_far(term, columns, first, lanes, done - 1) }
 }
 
 proof fn zero_between(term: fn(Int) -> Int, start: Int, end: Int) {
@@ -376,7 +372,6 @@ proof fn ride_from_many(
   decreases steps
   claim gets_to(city, corner, start, steps, cell) == city.is_near_any(spots, steps, cell)
 
-  unfold gets_to(city, corner, start, steps, cell)
   if steps > 0 {
     prove every via: Cell {
       if via == cell or city.joins(via, cell) {
@@ -394,7 +389,5 @@ proof fn ride_from_many(
     } by {
       one_step_further(city, spot, steps - 1, cell)
     }
-  } else {
-    prove every spot in spots { city.is_within(spot, 0, cell) == (spot == cell) }
   }
 }

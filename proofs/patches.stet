@@ -63,9 +63,6 @@ proof fn row_is_stepped<n>(
       | ((below >> odd) & slanted) <<% even)
 
   claim streets.is_stepped(reached, down, level, row)
-
-  unfold streets.is_stepped(reached, down, level, row)
-  cases even == 1
 }
 
 proof fn rows_are_stepped<n>(
@@ -88,10 +85,8 @@ proof fn rows_are_stepped<n>(
       marks(next, row, lane) == streets.leads_to(reached, row, lane)
     }
   } by {
-    unfold streets.leads_to(reached, row, lane)
     unfold streets.is_stepped(reached, down[row], level[row], row)
     if row > 0 {
-      unfold streets.is_stepped(reached, down[row - 1], level[row - 1], row - 1)
       prove marks(streets.is_even, row, 0) != marks(streets.is_even, row - 1, 0)
     }
   }
@@ -136,7 +131,6 @@ proof fn step_follows_streets<n>(streets: Streets<n>, reached: [u32], next: [u32
     }
   }
 
-  prove marks(streets.is_even, row, 0) == (cell.row.floor_mod(2) == 0)
   if city.has(cell) { six_neighbors(city, cell) }
 }
 
@@ -163,7 +157,6 @@ proof fn one_more_step<n>(
   claim every cell: Cell {
     shows(next, corner, cell) == gets_to(city, corner, start, steps + 1, cell)
   } by {
-    unfold gets_to(city, corner, start, steps + 1, cell)
     if is_in_patch(corner, n, cell) { step_follows_streets(streets, reached, next, cell) }
   }
 }
@@ -189,7 +182,6 @@ proof fn ride_from_one(
   decreases steps
   claim gets_to(city, corner, start, steps, cell) == city.is_within(from, done + steps, cell)
 
-  unfold gets_to(city, corner, start, steps, cell)
   if steps > 0 {
     prove every via: Cell {
       gets_to(city, corner, start, steps - 1, via) == city.is_within(from, done + steps - 1, via)

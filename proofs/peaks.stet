@@ -87,23 +87,6 @@ proof fn unspilled_value(layer: Layer, spilled: [Cell], cell: Cell) {
 
   spec index = (cell.row - layer.top) * layer.stride + cell.column
   claim layer.value(cell.column, cell.row) == layer.stored(index)
-
-  prove every other in spilled {
-    not (0 <= other.column < layer.stride)
-      or (other.row - layer.top) * layer.stride + other.column != index
-  } by {
-    if 0 <= other.column < layer.stride {
-      index_is_unique(
-        layer.stride,
-        cell.column,
-        cell.row - layer.top,
-        other.column,
-        other.row - layer.top,
-      )
-    }
-  }
-
-  prove every spill in layer.spills { spill.index != index }
 }
 
 proof fn true_height(city: City, heatmap: Heatmap, band: Band, spilled: [Cell], cell: Cell) {
@@ -139,7 +122,6 @@ proof fn top_is_peak(
     == (is_peak_of(city, heatmap, cell) and heatmap.unmet_at(cell) >= floor)
 
   true_height(city, heatmap, band, spilled, cell)
-  unfold relief.is_top(floor, cell.column, cell.row)
   if city.has(cell) {
     prove every other: Cell {
       if city.joins(cell, other) {
@@ -162,9 +144,4 @@ proof fn carried_run(bitmap: Bitmap, last: u64, word: u32, column: Int, row: Int
   spec both = u64(word) << 32 | last >> 32
   claim bitmap.has_run(u32.wrap(both >> (31 + parity)), column - 1 + parity, row)
   claim has_bit(both, 63) == bitmap.bit(column + lanes - 1, row)
-
-  prove every lane in 0..lanes {
-    has_bit(u32.wrap(both >> (31 + parity)), lane)
-      == if lane + parity == 0 { has_bit(last, 63) } else { has_bit(word, lane + parity - 1) }
-  }
 }

@@ -39,16 +39,6 @@ spec fn is_flagged_up_to(city: City, flags: [u8], column: Int, row: Int) -> Bool
   }
 }
 
-proof fn one_more_tile(city: City, before: [u8], tile: [u8], after: [u8], column: Int, row: Int) {
-  require is_flagged_up_to(city, before, column, row),
-    after == before + tile,
-    tile.size == lanes,
-    row >= 0,
-    0 <= column <= city.layout.stride() - lanes
-  require every lane in 0..lanes { is_flagged(city, tile[lane], column + lane, row, false) }
-  claim is_flagged_up_to(city, after, column + lanes, row)
-}
-
 // Changing one cell's mark leaves the other cells alone.
 proof fn remarked(
   city: City,
@@ -71,11 +61,6 @@ proof fn remarked(
 
   prove is_flagged(city, before[slot], cell.column, cell.row, old_cells.has(cell))
   prove is_flagged(city, after[slot], cell.column, cell.row, cells.has(cell))
-  prove every other: Cell {
-    if city.has(other) and other != cell { city.layout.slot_at(other) != slot }
-  } by {
-    index_is_unique(city.layout.stride(), cell.column, cell.row, other.column, other.row)
-  }
 }
 
 spec fn is_next_to(city: City, cells: [Cell], other: Cell) -> Bool {
@@ -110,8 +95,5 @@ proof fn nowhere_further(city: City, cells: [Cell], from: Cell, steps: Int, more
   decreases more - steps
   claim is_ride(city, cells, from, more)
 
-  if steps < more {
-    next_ring(city, cells, cells, from, steps)
-    nowhere_further(city, cells, from, steps + 1, more)
-  }
+  if steps < more { nowhere_further(city, cells, from, steps + 1, more) }
 }

@@ -214,36 +214,6 @@ proof fn group_is_unchanged<T: Width + Number>(before: Before<T>, part: [T], fir
   }
 }
 
-proof fn group_is_done<T: Width + Number>(
-  before: Before<T>,
-  earlier: [T],
-  values: [T],
-  part: [T],
-  start: Int,
-  first: Int,
-) {
-  spec stride = before.city.layout.stride()
-  spec offset = (first - before.top) * stride
-
-  require before.top <= first,
-    before.top <= start,
-    part.size >= group * stride,
-    offset + part.size <= values.size,
-    earlier.size == values.size
-  require before.is_done(earlier, start, first)
-  require every index in 0..offset { values[index] == earlier[index] }
-  require part == values[offset..offset + part.size]
-  require every row in 0..group {
-    every column in 0..stride {
-      if first + row >= start {
-        part[row * stride + column] == before.next(column, first + row)
-      }
-    }
-  }
-
-  claim before.is_done(values, start, first + group)
-}
-
 proof fn cell_is_exact<T: Width + Number>(
   before: Before<T>,
   values: [T],
@@ -277,12 +247,6 @@ proof fn wrapping_is_exact<T: Width + Number>(before: Before<T>, column: Int, ro
   above = before.exact_to_below(column, row - 1)
   west = before.exact_from_east(column - 1, row)
   flows_stand(before, column, row)
-  flows_stand(before, column, row - 1)
-  flows_stand(before, column - 1, row)
-  flows_stand(before, column - 1, row - 1)
-  stays_in_range(before, column, row)
-  stands_for_itself(value, value.widened())
-  plus_stands(value, value.widened(), before.from_east(column, row), east)
   with_east = value.plus(before.from_east(column, row))
   minus_stands(with_east, value.widened() + east, before.to_below(column, row), below)
   kept = with_east.minus(before.to_below(column, row))
@@ -325,6 +289,9 @@ proof fn wrapping_is_exact<T: Width + Number>(before: Before<T>, column: Int, ro
   }
 
   unfold before.next(column, row)
+
+  // A cell's new value fits, so it's the one that its wrapped value stands for.
+  prove 0 <= exact < modulus<T>()
   stands_for_itself(before.next(column, row), exact)
 }
 
@@ -366,36 +333,8 @@ proof fn minus_stands<T: Width + Number>(a: T, exact_a: Int, b: T, exact_b: Int)
   claim stands_for(a.minus(b), exact_a - exact_b)
 }
 
-proof fn crossing_stands<T: Width + Number>(is_open: Bool, from: T, to: T) {
-  claim stands_for(crossing(is_open, from, to), gain(is_open, from.widened(), to.widened()))
-}
-
 proof fn flows_stand<T: Width + Number>(before: Before<T>, column: Int, row: Int) {
   claim stands_for(before.from_east(column, row), before.exact_from_east(column, row))
   claim stands_for(before.to_below(column, row), before.exact_to_below(column, row))
   claim stands_for(before.slant(column, row), before.exact_slant(column, row))
-
-  (odd, even) = if row.floor_mod(2) == 1 { (row, row + 1) } else { (row + 1, row) }
-  crossing_stands(
-    before.city.across.bit(column, row),
-    before.at(column + 1, row),
-    before.at(column, row),
-  )
-  crossing_stands(
-    before.city.down.bit(column, row),
-    before.at(column, row),
-    before.at(column, row + 1),
-  )
-  crossing_stands(
-    before.city.slanted.bit(column, row),
-    before.at(column + 1, even),
-    before.at(column, odd),
-  )
-}
-
-// A cell's new value fits, so it's the one that its wrapped value stands for.
-proof fn stays_in_range<T: Width + Number>(before: Before<T>, column: Int, row: Int) {
-  claim 0
-    <= after_pass(before.city, (x, y) => before.at(x, y).widened(), column, row)
-    < modulus<T>()
 }

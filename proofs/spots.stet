@@ -98,18 +98,12 @@ spec fn Progress.is_fair(self) -> Bool {
     }
 }
 
-proof fn nothing_taken(progress: Progress) {
-  require progress.peaks_taken == 0, progress.holders_taken == 0, progress.spots.is_empty()
-  claim progress.is_fair()
-}
-
 proof fn near_both_ways(round: Round, spots: [Cell], cell: Cell) {
   spec steps = round.settings.separation - 1
   claim every spot in spots {
     round.is_too_near(spot, cell) == round.is_too_near(cell, spot)
   } by {
     if round.is_too_near(spot, cell) { ride_back(round.city, spot, steps, cell) }
-    if round.is_too_near(cell, spot) { ride_back(round.city, cell, steps, spot) }
   }
 }
 
@@ -123,10 +117,6 @@ proof fn peak_is_passed(field: Field, before: Progress, after: Progress) {
   require after == Progress { ..before, peaks_taken: before.peaks_taken + 1 }
 
   claim after.is_fair()
-
-  unfold before.is_fair()
-  unfold after.is_fair()
-  prove after.peak_rank() <= before.peak_rank()
 }
 
 proof fn peak_is_added(field: Field, before: Progress, after: Progress) {
@@ -141,13 +131,7 @@ proof fn peak_is_added(field: Field, before: Progress, after: Progress) {
 
   claim after.is_fair() and not before.round.is_existing(cell)
 
-  unfold before.is_fair()
-  unfold after.is_fair()
   near_both_ways(before.round, before.spots, cell)
-  prove after.peak_rank() <= before.peak_rank()
-  prove is_peak_of(field.city, field.heatmap, cell)
-    and field.city.has(cell)
-    and not before.spots.has(cell)
 
   // An existing spot's turn comes before that of a peak in its cell, which it then keeps out.
   prove every index, holder in before.holders { holder != cell } by {
@@ -167,10 +151,6 @@ proof fn holder_is_passed(field: Field, before: Progress, after: Progress) {
   require after == Progress { ..before, holders_taken: before.holders_taken + 1 }
 
   claim after.is_fair()
-
-  unfold before.is_fair()
-  unfold after.is_fair()
-  prove after.held_rank() <= before.held_rank()
 }
 
 proof fn holder_is_kept(field: Field, before: Progress, after: Progress) {
@@ -184,11 +164,7 @@ proof fn holder_is_kept(field: Field, before: Progress, after: Progress) {
 
   claim after.is_fair() and before.round.is_existing(cell)
 
-  unfold before.is_fair()
-  unfold after.is_fair()
   near_both_ways(before.round, before.spots, cell)
-  prove after.held_rank() <= before.held_rank()
-  prove before.round.is_existing(cell) and not before.spots.has(cell)
 
   // Each new spot is better by the margin, so it would have replaced this one if it were too near.
   prove after.round.has_separated_peaks(after.spots)
@@ -207,9 +183,6 @@ proof fn promises_are_kept(field: Field, progress: Progress, advice: [Cell]) {
     and round.has_separated_peaks(advice)
     and round.keeps_margin(advice)
 
-  unfold progress.is_fair()
-  prove every cell: Cell { advice.has(cell) == progress.spots.has(cell) }
-  prove advice.all_distinct(cell => cell)
   room_for_each(round, advice)
   prove every index, cell in progress.holders {
     not field.city.allows(cell)
@@ -231,9 +204,6 @@ proof fn no_peak_is_missed(field: Field, progress: Progress, advice: [Cell], cut
 
   claim round.misses_no_peak(if cut >= field.floor { 1 } else { field.floor }, advice)
 
-  unfold progress.is_fair()
-  prove every cell: Cell { advice.has(cell) == progress.spots.has(cell) }
-  prove cut <= 0 or round.is_full_from(cut, advice)
   prove every index, cell in progress.peaks {
     round.is_outranked(cell, advice)
       or round.is_needless(cell)
@@ -288,13 +258,4 @@ proof fn same_cells(advice: [Spot], chosen: [Spot]) {
 proof fn one_more_turn(round: Round, chosen: [Spot], spot: Spot) {
   require round.ask_in_turn(chosen), round.asks_fairly(spot.cell, spot.couriers, cells_of(chosen))
   claim round.ask_in_turn(chosen + [spot])
-
-  prove every turn in 0..chosen.size + 1 {
-    cells_of(chosen + [spot])[..turn] == cells_of(chosen)[..turn]
-  }
-}
-
-proof fn turns_are_found(round: Round, advice: [Spot], chosen: [Spot]) {
-  require is_permutation(advice, chosen), round.ask_in_turn(chosen), advice.size <= 1 << 48
-  claim round.shares_out_orders(advice)
 }

@@ -31,7 +31,6 @@ internal proof fn smoothing_follows_rides(city: City, amounts: [Amount], passes:
   decreases passes
   claim smoothed(city, amounts, passes, cell.column, cell.row) == 0
 
-  unfold smoothed(city, amounts, passes, cell.column, cell.row)
   if passes > 0 {
     prove every via: Cell {
       if via == cell or city.joins(cell, via) {
@@ -91,8 +90,6 @@ internal proof fn one_more_pass(city: City, amounts: [Amount], passes: Int) {
       smoothed(city, amounts, passes + 1, column, row)
         == after_pass(city, (x, y) => smoothed(city, amounts, passes, x, y), column, row)
     }
-  } by {
-    unfold smoothed(city, amounts, passes + 1, column, row)
   }
 }
 

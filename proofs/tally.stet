@@ -47,8 +47,6 @@ proof fn bytes_and_carries(sheets: [Sheet], slot: Int, units: Int) {
   spec bytes = sheets.sum(sheet => sheet.counts.get(slot) else 0)
   spec carries = sheets.sum(sheet => carried(sheet.carries, slot))
   claim sheets.sum(sheet => sheet.count(slot)) * units == bytes * units + carries * units
-
-  prove sheets.sum(sheet => sheet.count(slot)) == bytes + carries
 }
 
 // Where a share of the orders begins.
@@ -119,29 +117,7 @@ proof fn shares_add_up(
     }
   }
 
-  if done > 0 {
-    shares_add_up(layout, sheets, orders, couriers, done - 1)
-    start = share_start(orders.size, shares, done - 1)
-    share = orders[start..share_start(orders.size, shares, done)]
-    prove sheets[done].has_orders(layout, share)
-    unfold sheets[done].has_orders(layout, share)
-    prove counted == orders[..start] + share
-    joined_orders(layout, orders[..start], share, counted)
-  }
-}
-
-proof fn joined_orders(
-  layout: Layout,
-  first: [OrderCount],
-  second: [OrderCount],
-  both: [OrderCount],
-) {
-  require both == first + second
-  claim are_sound(layout, both) == (are_sound(layout, first) and are_sound(layout, second))
-  claim every slot in 0..layout.slot_count() {
-    orders_in(layout, both, slot)
-      == orders_in(layout, first, slot) + orders_in(layout, second, slot)
-  }
+  if done > 0 { shares_add_up(layout, sheets, orders, couriers, done - 1) }
 }
 
 // A cell on the grid has a slot of its own, so counting by slots is counting by cells.
@@ -153,7 +129,6 @@ proof fn orders_are_placed(layout: Layout, orders: [OrderCount], column: Int, ro
 
   if orders.last() is some(last) {
     orders_are_placed(layout, orders[..orders.size - 1], column, row)
-    index_is_unique(layout.stride(), column, row, last.cell.column, last.cell.row)
   }
 }
 

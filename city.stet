@@ -27,6 +27,12 @@ pub type City {
   // Nor does anything open a boundary by accident.
   claim every pub method except [open] { @keeps_barriers_of(old self) }
 
+  // A change to the boundaries leaves the bans alone, and the other way round.
+  claim every pub method except [allow_waiting, forbid_waiting] { @waiting == old @waiting }
+  claim every pub method except [close, close_around, open] {
+    @across == old @across and @down == old @down and @slanted == old @slanted
+  }
+
   // A refused call changes nothing.
   claim every pub method except [close_around] {
     if fails { identical(self, old self) }

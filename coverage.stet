@@ -19,6 +19,8 @@ internal fn fits_in_patch(separation: Separation) -> Bool { separation <= 16 }
 
 internal type Coverage {
   internal readonly settings: Settings = Settings {},
+
+  // The spots, as a list for proofs and as bits for the code.
   internal readonly cells: ProofOnly<List<Cell>> = proof_only([]),
   spots: Bitmap,
 

@@ -178,7 +178,8 @@ internal fn Layer.add(edit self, slot: Size, units: u32) {
   add_narrow(edit @narrow, edit @spills, slot - @top * @stride, units)
 }
 
-// Leaves `rows` smoothed. The layer has to have every row that's within `passes` of them.
+// Leaves `rows` smoothed. The layer has to have every row that's within `passes` of them. For the
+// proof, `amounts` is what it was filled from.
 internal fn Layer.smooth(
   edit self,
   city: City,

@@ -93,6 +93,8 @@ internal simd fn smooth_rows<T: Width + Number>(
 // Smooths the first four rows of `values`, and reads the fifth. `inflow` is what the first row gets
 // from the row above, and becomes what the fifth gets from the fourth.
 //
+// For the proof, `before` is the whole layer as it was, and `first` is the first row's number.
+//
 // A flow may be negative, so the sums wrap. A cell's new value always fits, since it's at most the
 // largest of the seven values around it with its low three bits set.
 inline fn smooth_group<T: Width + Number>(

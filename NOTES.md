@@ -17,6 +17,10 @@
 5. A new spot is a peak of unmet demand, and is never nearer to another spot than the separation.
 6. Two spots never ask for couriers for the same orders.
 7. The same orders and couriers never change the advice that they led to.
+8. A peak that could use a courier only goes without a spot because of spots that rank as high,
+   which are too near it or fill the list. A planner's earlier calls never change its advice.
+9. A refused call changes nothing.
+10. Only `allow_waiting` lifts a ban, and only `open` opens a boundary.
 
 ## Other rules that a user would notice
 - A new spot has to be able to use at least half a courier. So a peak gets none if idle couriers

@@ -100,23 +100,48 @@ takes about 4 MB for Greater Jakarta. A city and its planner need about 9 bytes 
 up to 20 with crowded cells and a long separation.
 
 ## What's proved
-These hold whenever `advise` returns.
-- No spot is where waiting has been forbidden, and only `allow_waiting` lifts a ban.
-- There are never more spots than `max_spots`.
-- Rounding a shortfall is out by at most half a courier, or three quarters where a number was
-  already advised. Adding up the shortfall is only tested.
+These hold for every input, of the tuned code itself, whenever a call returns or is refused. The
+claims are on `Planner.advise` and in city.stet. Their terms are defined in promises.stet,
+spreading.stet and at the end of heatmap.stet, and the longer proofs are in proofs/.
+
+**Smoothing**
+- Each cell's `demand` and `supply` are exactly what step 1 makes of the orders and couriers.
+- Both totals are exact, for the whole city and for any region that's closed all round.
+- A cell only has demand or supply if an order or a courier is within a ride of `passes` steps.
+
+**The advice**
+- No spot is where waiting is forbidden. The spots are in different cells and best first, there are
+  at most `max_spots`, and each one's `unmet` is the heatmap's.
+- An existing spot that's still allowed only goes in two cases. One is that a spot that's better by
+  the margin is nearer than the separation, by the ride. The other is that the list is full, each of
+  its new spots is better by the margin, and there's a new spot for each one that has gone.
+- A new spot is a peak, and is at least the separation from every other spot, by the ride.
+- A peak only goes without a spot if its area needs less than half a courier, or a spot that's as
+  good is nearer than the separation, or the list is full of spots that are as good. Here an
+  existing spot gets the margin as a head start. The planner's earlier calls make no difference.
+- Each spot asks for the demand less the supply of its area, and no cell counts for two spots. The
+  number is out by at most half a courier at a new spot, and three quarters at an existing one.
+
+**The map, and refusals**
+- Only `allow_waiting` lifts a ban, and only `open` opens a boundary. Each change does just what the
+  table says. For `close_around`, that's proved for the region tests that this project passes it.
+- A call is only refused for a fault that its input really has. The city, the heatmap and the next
+  call's advice are then as they would have been without it.
+
+## Where the proofs stop
+They don't show that a call ends, or that it doesn't panic. About 140 indexes and sums are checked
+at run time instead, so a slip in one of those would stop the program, and not give a wrong number.
+The proofs take the claims of Stet's own libraries as given, such as that a sort sorts.
 
 ## What's only tested
-- Smoothing keeps the exact totals, and nothing crosses a closed boundary.
-- An existing spot that's still allowed stays, unless a spot that's better by the margin is nearer
-  than the separation, or the list is full and each of its new spots is better by the margin.
-- A spot's `unmet` is the heatmap's.
-- New spots are the best peaks, and are the separation apart by the ride.
-- `advise` only fails for the reasons above.
-- No two spots ask for couriers for the same orders, and the same input never changes the advice.
-- The advice doesn't depend on the planner's earlier calls.
+- No call panics, even with full cells and the largest settings.
+- `advise` refuses every faulty input, and reports the first fault.
+- Ties go to the first cell in reading order, whatever the planner's earlier calls were.
+- Where existing spots' areas overlap, it's the better spot that gets the orders.
+- A number of couriers that's already advised stands while it's close enough.
+- The same input never changes the advice that it led to.
 
 The tests compare each stage with a slow, plain version (plain.tests) on generated cities, and check
 the rules directly (rules.tests). Two scripts run the built package on several cores: one checks the
 rules on a million cells, and the other compares its answers with those of the first, untuned
-version. Indexes and sums that the compiler couldn't prove safe are checked at run time.
+version.

@@ -357,6 +357,9 @@ fn merged(kept: [Spot], added: [Spot]) -> List<Spot> {
 // number that's already advised stands while it's within three quarters of a courier, so that a
 // need for about 4.5 doesn't flicker between 4 and 5.
 fn couriers_for(shortfall: Int, load: CourierLoad, advised: Size?) -> Size {
+  // There's an answer however large the shortfall is, and however little one courier makes up for.
+  claim never panics
+
   // The answer is never out by more than three quarters of a courier, or half of one at a new spot.
   claim 4 * (result * load.units - max(shortfall, 0)).abs() <= 3 * load.units
   claim if advised is none {

@@ -11,11 +11,11 @@ import ./patches { is_ride, patch_height, survey }
 import ./peaks { find_peaks }
 import ./promises { Round, is_peak_of }
 import ./settings { Settings }
-import ./spots { Spot }
+import ./spots { Couriers, Spot }
 
 // An existing spot that's on the grid. Nearly all of them stay, so if the separation fits in a
 // patch, each is surveyed in advance. `shortfall` is then demand less supply in its whole area.
-internal data Held { place: u32, couriers: Size, shortfall: Int }
+internal data Held { place: u32, couriers: Couriers, shortfall: Int }
 
 // Numbers that leave in order of their unmet demand, and then with the least first. Each key has
 // the inverse of the unmet demand in its high half, and the number in its low half.

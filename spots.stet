@@ -13,11 +13,14 @@ import ./hex { Cell }
 import ./promises { Round, cells_of, is_best_first, is_peak_of }
 import ./settings { CellOrders, CourierLoad, Orders, Settings }
 
+// A number of couriers. A large area of full cells could use more than a Size holds.
+pub type Couriers = Int where it >= 0
+
 pub data Spot {
   cell: Cell,
 
   // How many couriers it could use, on top of those who are idle in its area.
-  couriers: Size,
+  couriers: Couriers,
 
   // The smoothed unmet demand in its cell, which is what makes one spot better than another.
   unmet: Orders,
@@ -226,7 +229,7 @@ fn Chooser.offer_peak(
   cell: Cell,
   settings: Settings,
   field: ProofOnly<Field>,
-) -> Size? {
+) -> Couriers? {
   proved require @is_set_for(field), field.is_of(city, heatmap, settings), city.has(cell)
   claim @is_set_for(field) and @contenders == old @contenders and @floor == old @floor
   claim @coverage.cells
@@ -261,7 +264,7 @@ fn Chooser.offer_held(
   index: u32,
   settings: Settings,
   field: ProofOnly<Field>,
-) -> Size? {
+) -> Couriers? {
   proved require @is_set_for(field),
     field.is_of(city, heatmap, settings),
     index < @contenders.held.size
@@ -356,7 +359,7 @@ fn merged(kept: [Spot], added: [Spot]) -> List<Spot> {
 // The nearest whole number of couriers to a shortfall, which is in ten-thousandths of an order. A
 // number that's already advised stands while it's within three quarters of a courier, so that a
 // need for about 4.5 doesn't flicker between 4 and 5.
-fn couriers_for(shortfall: Int, load: CourierLoad, advised: Size?) -> Size {
+fn couriers_for(shortfall: Int, load: CourierLoad, advised: Couriers?) -> Couriers {
   // There's an answer however large the shortfall is, and however little one courier makes up for.
   claim never panics
 
@@ -373,5 +376,5 @@ fn couriers_for(shortfall: Int, load: CourierLoad, advised: Size?) -> Size {
     if 4 * max(error, -error) <= 3 * load.units { return couriers }
   }
 
-  Size((u64(need) + u64(load.units / 2)) / u64(load.units))
+  Couriers((u64(need) + u64(load.units / 2)) / u64(load.units))
 }

@@ -25,6 +25,7 @@ pub type Orders = settings.Orders
 pub type Settings = settings.Settings
 pub type OrderCount = tally.OrderCount
 pub type Heatmap = heatmap.Heatmap
+pub type Couriers = spots.Couriers
 pub type Spot = spots.Spot
 pub type Problem = problem.Problem
 

@@ -234,8 +234,9 @@ test "the largest settings, and existing spots with any numbers in them, are acc
   most = 1 << 56
   settings = Settings { max_spots: most, separation: each(1, 16, 17, most), margin: 429_496.7295 }
   far = each(Int.min_value(), -1, 1 << 32, Int.max_value())
+  advised = each(most, Int.max_value())
   existing = [at(far, 0), at(0, far), at(far, far), at(39, 0)].map(cell => {
-    Spot { cell, couriers: most, unmet: Orders.units(far) }
+    Spot { cell, couriers: advised, unmet: Orders.units(far) }
   })
 
   var planner = Planner.new()

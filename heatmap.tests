@@ -105,6 +105,20 @@ test "the first fault in a long input is the one that's reported" {
   expect refusal(city, orders, couriers) == :overfull(at(1, 1))
 }
 
+test "a cell is refused at one order too many, however its orders are spread through a long input" {
+  var orders = List.filled(each(9000, 17_000, 25_000), orders_at(1, 1, 1))
+  city = City.new(5, 5)
+  parts = each(2, 3, 2000)
+  for part in 0..parts {
+    orders[part * orders.size / parts] = orders_at(3, 3, 429_496 / parts)
+  }
+
+  orders.push(orders_at(3, 3, 429_496 % parts))
+  expect refusal(city, orders, []) is none
+  orders.push(orders_at(3, 3, 1))
+  expect refusal(city, orders, []) == :overfull(at(3, 3))
+}
+
 fn refusal(city: City, orders: [OrderCount], couriers: [Cell]) -> Problem? {
   var heatmap = Heatmap.new()
   heatmap.update(city, orders, couriers, Settings {}) catch problem { return problem }

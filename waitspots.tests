@@ -77,6 +77,18 @@ test "a spot only moves to a nearby peak that's better by the margin" {
   expect revise(street(), [10], [(10, 5), (12, 8)], unsmoothed) == [12]
 }
 
+test "with the default settings, it takes three more orders to move a spot" {
+  var planner = Planner.new()
+  (more, expected) = each((2, at(10, 10)), (3, at(16, 10)))
+  orders = [
+    OrderCount { cell: at(10, 10), count: 12 },
+    OrderCount { cell: at(16, 10), count: 12 + more },
+  ]
+
+  existing = [Spot { cell: at(10, 10), couriers: 12, unmet: 0 }]
+  expect planner.advise(City.new(30, 30), orders, [], existing).map(spot => spot.cell) == [expected]
+}
+
 test "a peak only replaces the nearby spots if it beats each of them" {
   expect revise(street(), [10, 16], [(10, 5), (13, 8), (16, 6)], unsmoothed) == [16, 10]
   expect revise(street(), [10, 16], [(10, 5), (13, 9), (16, 6)], unsmoothed) == [13]
@@ -228,6 +240,19 @@ test "crowded cells get the plain version's advice, and overfull ones are refuse
     advice = planner.chooser.choose(twins.real, planner.heatmap, advice, settings)
     expect advice == expected
   }
+}
+
+test "both ends of the longest city get a spot, and keep it" {
+  (columns, rows) = each((65_000, 1), (1, 65_000))
+  settings = Settings { ..unsmoothed, separation: each(16, 17) }
+  ends = [at(0, 0), at(columns - 1, rows - 1)]
+  orders = ends.map(cell => OrderCount { cell, count: 9 })
+  city = City.new(columns, rows)
+
+  var planner = Planner.new()
+  advice = planner.advise(city, orders, [], [], settings)
+  expect advice == ends.map(cell => Spot { cell, couriers: 9, unmet: 9 })
+  expect planner.advise(city, orders, [], advice, settings) == advice
 }
 
 test "the largest settings, and existing spots with any numbers in them, are accepted" {

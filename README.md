@@ -91,13 +91,17 @@ a fifth. To measure them, run `stet build bench/rounds.stet -o tmp/bench && tmp/
 
 With an order for each cell, 185 x 185 cells take 0.1 ms, and 2,000 x 2,000 take 16 ms
 (bench/main.stet). bench/odd.stet times unusual inputs. These are the slow ones:
-- **A separation over 16** is searched cell by cell on one core. At 41, a round takes 14 ms.
+- **A separation over 16** is searched cell by cell on one core. At 41, a busy round takes 14 ms.
+  A quiet one, in which couriers outnumber orders, takes about 0.1 s, and that grows with the square
+  of the separation: 2 s at 201, and 35 s once an area is the whole city. Existing spots that are
+  much closer together than the separation cost about as much.
 - **Many cells with over six orders** each, or couriers for that many, are smoothed at half speed.
 - **A very narrow city** costs as much as one that's 32 cells wide.
+- **Many passes** take about 0.1 ms each, and nothing limits how many you may ask for.
 
 Keep the planner from round to round, as it reuses its memory and learns which peaks to skip. It
-takes about 4 MB for Greater Jakarta. A city and its planner need about 9 bytes for each cell, and
-up to 20 with crowded cells and a long separation.
+takes about 4 MB for Greater Jakarta. A city and its planner need about 9 bytes for each cell. That
+grows to about 25 if most cells have over six orders, and to about 75 if they all tie with hundreds.
 
 ## What's proved
 These hold for every input, of the tuned code itself, whenever a call returns or is refused. The

@@ -1,8 +1,9 @@
 // Times inputs that are unlike a usual round, so that tuning for one doesn't slow the others. It
 // prints what each asks for, so that two builds can be compared, and logs the times.
 
+import random
 import waitspots { City, OrderCount, Planner, Settings, Spot }
-import ./jakarta { Rush, lunch_rush }
+import ./jakarta { Rush, any_cell, lunch_rush }
 
 // With `keeps_spots`, each call is given the last one's spots.
 fn time_advice(title: Str, rush: Rush, settings: Settings, keeps_spots: Bool = true) {
@@ -29,6 +30,15 @@ fn in_corridor(rush: Rush) -> Rush {
   corridor
 }
 
+// One order for every 16 cells, and three couriers for each order.
+fn quiet_hour(rush: Rush) -> Rush {
+  var rng = random.new(1)
+  side = rush.city.columns()
+  orders =
+    List.filled_by(side * side / 16, _ => OrderCount { cell: any_cell(side, edit rng), count: 1 })
+  Rush { ..rush, orders, couriers: rush.couriers[..3 * orders.size] }
+}
+
 fn main() {
   rush = lunch_rush(570)
   usual = Settings { max_spots: 1000 }
@@ -47,6 +57,14 @@ fn main() {
     orders_per_courier: 7,
     separation: 21,
   })
+
+  // Few peaks get a spot that would rule out those around it, so nearly every area is searched.
+  for separation in [7, 41, 201] {
+    time_advice("a quiet hour, separation {separation}", quiet_hour(rush), Settings {
+      ..usual,
+      separation,
+    })
+  }
 
   heavy = rush.orders.map(order => OrderCount { ..order, count: order.count * 1000 })
   time_advice("huge counts", Rush { ..rush, orders: heavy }, usual)

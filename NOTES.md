@@ -3,7 +3,23 @@
 ## Open questions about the spec
 - **Does a spot go away when its demand does?** The spec only lets an allowed spot go for a better
   one, so it stays in the advice, and asks for 0 couriers. A caller who wants it gone can leave it
-  out of the spots that they pass back.
+  out of the spots that they pass back. Until then it takes up a place in the list, and keeps new
+  spots away unless they're better by the margin.
+- **Should a spot that needs nobody outrank one that needs couriers?** We compare the unmet demand
+  in a spot's own cell, and not in its area. So an existing spot with 10 orders and 20 idle couriers
+  three steps away asks for 0, and still keeps a spot from 8 orders six steps the other way. It can
+  even replace an existing one when a bridge opens. And barriers keep demand in a cell, so 12 orders
+  on a river bank outrank 20 on open ground. The alternative is to compare areas.
+- **Should couriers just beside a rush cancel it?** They push its peak away from them, and part of
+  their supply then lies outside the spot's area. With the defaults, 100 orders with 100 idle
+  couriers in the next cell get a spot that asks for 17 more. The alternative is to count the
+  couriers and orders in an area before smoothing.
+- **Should every order count for some spot?** An area only reaches half the separation, so some
+  don't. With the defaults, 100 orders six steps from a spot with 101 get no courier. Nor do orders
+  that are over `passes` steps from any cell that allows waiting, as in an airport. The alternative
+  is to give each order to the nearest spot.
+- **Should `passes` and `separation` have limits?** The spec gives none, so we accept any, though a
+  huge one keeps `advise` busy for minutes or far longer. README.md has the times.
 - **Is separation measured in a straight line?** We measure the ride, which goes round rivers and
   toll roads. So two spots may face each other across a river, as they serve different orders.
 - **What if two existing spots become too close,** because a crossing opened or the separation was

@@ -43,7 +43,7 @@ have up to 65,000 cells. Barriers run between cells, and a city can be changed b
 |-|-|
 | `close_around(is_inside)` | Closes every boundary of a region, which draws a river with no gaps |
 | `close(cell, direction)`, `open(cell, direction)` | Closes or opens one boundary, both ways |
-| `forbid_waiting(cell)`, `allow_waiting(cell)` | Bans or allows spots in a cell. Its orders still count |
+| `forbid_waiting(cell)`, `allow_waiting(cell)` | Bans or allows spots there. Its orders still spread |
 | `has(cell)`, `can_wait(cell)`, `is_open(cell, direction)` | Read the map |
 
 ## The advice
@@ -100,8 +100,8 @@ With an order for each cell, 185 x 185 cells take 0.1 ms, and 2,000 x 2,000 take
 - **Many passes** take about 0.1 ms each, and nothing limits how many you may ask for.
 
 Keep the planner from round to round, as it reuses its memory and learns which peaks to skip. It
-takes about 4 MB for Greater Jakarta. A city and its planner need about 9 bytes for each cell. That
-grows to about 25 if most cells have over six orders, and to about 75 if they all tie with hundreds.
+takes about 4 MB for Greater Jakarta. A city and its planner need about 9 bytes for each cell. If
+most cells are crowded, or tie with their neighbors, that grows to between 25 and 75.
 
 ## What's proved
 These hold for every input, of the tuned code itself, whenever a call returns or is refused. The
@@ -113,7 +113,7 @@ spreading.stet and at the end of heatmap.stet, and the longer proofs are in proo
 - Both totals are exact, for the whole city and for any region that's closed all round.
 - A cell only has demand or supply if an order or a courier is within a ride of `passes` steps.
 
-**The advice**
+**The advice**, where "better" only ever means more unmet demand in the spot's own cell
 - No spot is where waiting is forbidden. The spots are in different cells and best first, there are
   at most `max_spots`, and each one's `unmet` is the heatmap's.
 - An existing spot that's still allowed only goes in two cases. One is that a spot that's better by
@@ -122,7 +122,7 @@ spreading.stet and at the end of heatmap.stet, and the longer proofs are in proo
 - A new spot is a peak, and is at least the separation from every other spot, by the ride.
 - A peak only goes without a spot if its area needs less than half a courier, or a spot that's as
   good is nearer than the separation, or the list is full of spots that are as good. Here an
-  existing spot gets the margin as a head start. The planner's earlier calls make no difference.
+  existing spot gets the margin as a head start. That holds whatever calls the planner had before.
 - Each spot asks for the demand less the supply of its area, and no cell counts for two spots. The
   number is out by at most half a courier at a new spot, and three quarters at an existing one.
 
@@ -135,17 +135,22 @@ spreading.stet and at the end of heatmap.stet, and the longer proofs are in proo
 ## Where the proofs stop
 They don't show that a call ends, or that it doesn't panic. About 140 indexes and sums are checked
 at run time instead, so a slip in one of those would stop the program, and not give a wrong number.
-The proofs take the claims of Stet's own libraries as given, such as that a sort sorts.
+The proofs take the claims of Stet's own libraries as given, such as that a sort sorts, and that a
+loop on several cores has a plain loop's result.
+
+Two kinds of input can overflow, and so panic. One is a column or a row beyond 10^18, either way, in
+`Cell.neighbor` or `Cell.distance`. The other is a spot's area with over two billion full cells.
 
 ## What's only tested
-- No call panics, even with full cells and the largest settings.
+- No other input panics, even with full cells, the longest city and the largest settings.
 - `advise` refuses every faulty input, and reports the first fault.
 - Ties go to the first cell in reading order, whatever the planner's earlier calls were.
 - Where existing spots' areas overlap, it's the better spot that gets the orders.
+- Of two existing spots that are too near, the worse goes once the other is better by the margin.
 - A number of couriers that's already advised stands while it's close enough.
 - The same input never changes the advice that it led to.
 
 The tests compare each stage with a slow, plain version (plain.tests) on generated cities, and check
-the rules directly (rules.tests). Two scripts run the built package on several cores: one checks the
-rules on a million cells, and the other compares its answers with those of the first, untuned
-version.
+the rules directly (rules.tests). Three scripts run the built package on several cores. One checks
+the rules on a million cells, one fills 17 million cells to their limit, and one compares the
+answers with those of the first, untuned version.

@@ -1,29 +1,7 @@
 # Notes
 
 ## Open questions about the spec
-- **Does a spot go away when its demand does?** The spec only lets an allowed spot go for a better
-  one, so it stays in the advice, and asks for 0 couriers. A caller who wants it gone can leave it
-  out of the spots that they pass back. Until then it takes up a place in the list, and keeps new
-  spots away unless they're better by the margin.
-- **Should a spot that needs nobody outrank one that needs couriers?** We compare the unmet demand
-  in a spot's own cell, and not in its area. So an existing spot with 10 orders and 20 idle couriers
-  three steps away asks for 0, and still keeps a spot from 8 orders six steps the other way. It can
-  even replace an existing one when a bridge opens. And barriers keep demand in a cell, so 12 orders
-  on a river bank outrank 20 on open ground. The alternative is to compare areas.
-- **Should couriers just beside a rush cancel it?** They push its peak away from them, and part of
-  their supply then lies outside the spot's area. With the defaults, 100 orders with 100 idle
-  couriers in the next cell get a spot that asks for 17 more. The alternative is to count the
-  couriers and orders in an area before smoothing.
-- **Should every order count for some spot?** An area only reaches half the separation, so some
-  don't. With the defaults, 100 orders six steps from a spot with 101 get no courier. Nor do orders
-  that are over `passes` steps from any cell that allows waiting, as in an airport. The alternative
-  is to give each order to the nearest spot.
-- **Should `passes` and `separation` have limits?** The spec gives none, so we accept any, though a
-  huge one keeps `advise` busy for minutes or far longer. README.md has the times.
-- **Is separation measured in a straight line?** We measure the ride, which goes round rivers and
-  toll roads. So two spots may face each other across a river, as they serve different orders.
-- **What if two existing spots become too close,** because a crossing opened or the separation was
-  raised? The spec's promise about existing spots wins: both stay until one is better by the margin.
+None.
 
 ## Rules that must always hold
 1. Smoothing never makes or loses an order or a courier: both totals are exact.
@@ -37,15 +15,49 @@
    which are too near it or fill the list. A planner's earlier calls never change its advice.
 9. A refused call changes nothing.
 10. Only `allow_waiting` lifts a ban, and only `open` opens a boundary.
+11. A round that places the couriers has the same advice, and the same refusals, as one that doesn't.
+12. No spot is sent more couriers than it asks for, or one who's in its area already. Nobody is sent
+    across a closed boundary, or further than the longest ride.
+13. No spot still lacks a courier while one who's available is within the longest ride.
+14. Asking again with the same orders and couriers, and with the spots and placings just returned,
+    changes nobody's placing.
 
 ## Other rules that a user would notice
+**Spots**
+- A spot stays when its demand goes, and asks for 0 couriers. A caller who wants it gone can leave it
+  out of the spots that they pass back. Until then it takes up a place in the list, and keeps new
+  spots away unless they're better by the margin.
+- Spots are compared by the unmet demand in their own cells, and not in their areas. So one that asks
+  for 0 can keep out one that needs couriers, or replace it when a bridge opens. And barriers keep
+  demand in a cell, so 12 orders on a river bank outrank 20 on open ground.
+- Couriers just beside a rush don't cancel it. They push its peak away from them, and part of their
+  supply then lies outside the spot's area. With the defaults, 100 orders with 100 idle couriers in
+  the next cell get a spot that asks for 17 more.
+- Demand that's in no spot's area counts for no spot, and isn't given to the nearest.
+- `passes` and `separation` have no limits, however long a huge one takes.
+- Separation is measured by the ride, so two spots may face each other across a river.
+- Two existing spots that become too near, because a crossing opened or the separation was raised,
+  both stay until one is better by the margin.
 - A new spot has to be able to use at least half a courier. So a peak gets none if idle couriers
   elsewhere in its area cover its orders, which is likelier the larger the separation is.
 - Among equally good cells, the first in reading order wins, from the north-west.
 - With a margin of 0, a cell still has to be strictly better to replace a spot.
 - One new spot may replace several nearby ones, if it's better than each by the margin.
-- If existing spots' areas overlap, the orders that they share go to the better spot.
+- If existing spots' areas overlap, the cells that they share are the better spot's, with their
+  orders and couriers.
 - An existing spot that's off the grid counts as forbidden, and is dropped. One that's listed twice
   comes back once.
+
+**Placings**
+- Those on their way go on first. Then the shortest rides fill what's left, from the couriers who are
+  in no area or whom a spot that asks for nobody can spare. Everyone else waits, or has no spot.
+- A cell that two areas share is outside the worse spot's. So a courier there can be sent to the
+  worse spot, even by a ride of 0 steps, and the cell's demand isn't part of what that spot keeps
+  couriers for.
+- A last spot is just a cell. So a courier who was waiting at a spot, and has since left its area,
+  counts as on their way to it.
+- A spot's number isn't raised, in that round, for a courier who leaves its area to go on elsewhere.
+
+**Input**
 - A cell that's listed twice in the orders has both counts.
 - The grid's rim is closed. Closing it again does nothing, and opening it fails with `:off_grid`.

@@ -71,6 +71,15 @@ At four passes, an order leaves about 0.08 in its own cell, so the default margi
 orders. With more passes, lower the margin, and raise the separation so that a spot's area still
 holds most of the orders that made its peak.
 
+**Some orders count for no spot.** A spot only counts the smoothed demand that lies in its area, and
+nobody is asked for the rest, though it's still in the heatmap. That leaves out:
+- **Orders that are outside a spot's area, but too near it for a spot of their own.** With the
+  defaults, 100 orders six steps from a spot with 101 get no courier.
+- **Orders deep in a no-waiting zone,** such as an airport. If they're over `passes` steps from any
+  cell that allows waiting, they make no peak, and only count as far as another spot's area reaches.
+- **Orders whose peak gets no spot,** as when the list is full, and the thin edge of a rush that
+  smoothing has spread beyond its spot's area.
+
 `advise` fails, and changes nothing, with `:off_grid(cell)` for an order or a courier outside the
 city, `:overfull(cell)` for over 429,496 orders in a cell or couriers for that many, and
 `:too_many_existing_spots` if it's given more than `max_spots`. After lowering that limit, pass

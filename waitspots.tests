@@ -61,6 +61,22 @@ test "orders where waiting is forbidden are served from next door" {
   expect summary(advise(city, on_street([(10, 6)]), [], Settings {})) == [(9, 6)]
 }
 
+test "orders that are outside every spot's area count for no spot" {
+  var city = City.new(30, 30)
+  rush = OrderCount { cell: at(10, 10), count: 101 }
+  beside = OrderCount { cell: at(16, 10), count: 100 }
+
+  // Smoothing spreads about two of the rush's own orders beyond the area.
+  expect summary(advise(city, [rush], [], Settings {})) == [(10, 99)]
+  expect summary(advise(city, [rush, beside], [], Settings {})) == [(10, 99)]
+
+  for row in 6..=14 {
+    for column in 6..=14 { city.forbid_waiting(at(column, row)) }
+  }
+
+  expect advise(city, [rush], [], Settings {}) == []
+}
+
 fn spots_at(columns: [Int]) -> List<Spot> {
   columns.map(column => Spot { cell: at(column, 0), couriers: 0, unmet: 0 })
 }

@@ -80,14 +80,7 @@ internal fn RideFinder.search(edit self, city: City, from: Cell, steps: Size) {
   proved require @is_ready(city), city.has(from)
   claim @has_searched(city) and @from == from and @steps == steps
 
-  for done, slot in @found {
-    spec earlier = @flags
-    @flags[slot] &= ~is_found
-    proof remarked(city, earlier, @cells[done..], @flags, @cells[done + 1..], @cells[done])
-  }
-
-  @found.clear()
-  @cells = proof_only([])
+  @forget(proof_only(city))
   @visit(
     true,
     city.layout.slot(from) else panic("a ride begins on the grid"),
@@ -133,6 +126,56 @@ internal fn RideFinder.go_further(edit self, city: City, steps: Size) {
   }
 
   @steps = proof_only(@steps + steps)
+}
+
+// The cells whose shortest ride from one cell is just `steps` long. It holds all that's needed to
+// go on from there, so the searches from many cells can take turns with one finder.
+internal type Ring {
+  internal readonly steps: Size = 0,
+  internal readonly slots: List<u32>,
+
+  // The ring that's one step nearer.
+  inner_slots: List<u32> = [],
+}
+
+internal fn Ring.new(city: City, from: Cell) -> Ring {
+  slot = city.layout.slot(from) else panic("a ride begins on the grid")
+  Ring { slots: [u32(slot)] }
+}
+
+// Moves a ring one step further out.
+internal fn RideFinder.widen(edit self, city: City, edit ring: Ring) {
+  // A step only leads to the next ring, or else to this one or the last, which are marked first.
+  @forget(proof_only(city))
+  for slot in ring.inner_slots {
+    @visit(true, slot, proof_only(city), proof_only(city.layout.cell(slot)))
+  }
+
+  for slot in ring.slots {
+    @visit(true, slot, proof_only(city), proof_only(city.layout.cell(slot)))
+  }
+
+  ring_end = @found.size
+  for index in ring.inner_slots.size..ring_end { @visit_neighbors(city, index) }
+
+  swap(edit ring.slots, edit ring.inner_slots)
+  ring.slots.clear()
+  ring.slots.extend(@found[ring_end..])
+  ring.steps += 1
+}
+
+inline fn RideFinder.forget(edit self, city: ProofOnly<City>) {
+  proved require @is_ready(city)
+  claim @is_ready(city) and @cells.is_empty()
+
+  for done, slot in @found {
+    spec earlier = @flags
+    @flags[slot] &= ~is_found
+    proof remarked(city, earlier, @cells[done..], @flags, @cells[done + 1..], @cells[done])
+  }
+
+  @found.clear()
+  @cells = proof_only([])
 }
 
 inline fn RideFinder.visit_neighbors(edit self, city: City, index: Size) {

@@ -32,3 +32,20 @@ test "rides reach the plain version's cells, once each, in city after city" (see
     expect Set.of(cells) == expected and cells.size == expected.size
   }
 }
+
+test "rings that take turns with one finder each have the cells at just their ride" (seed: u32) {
+  var rng = random.new(seed), finder = RideFinder.new()
+  twins = any_city(edit rng)
+  starts = List.filled_by(3, _ => twins.any_cell(edit rng))
+  var rings = starts.map(start => Ring.new(twins.real, start))
+  finder.reset(twins.real)
+  for _ in 0..20 {
+    turn = rng.below(starts.size)
+    edit ring = rings[turn]
+    nearer = twins.plain.within(starts[turn], ring.steps)
+    finder.widen(twins.real, edit ring)
+    cells = ring.slots.map(slot => twins.real.layout.cell(slot))
+    expected = twins.plain.within(starts[turn], ring.steps).difference(nearer)
+    expect Set.of(cells) == expected and cells.size == expected.size
+  }
+}

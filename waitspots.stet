@@ -3,6 +3,7 @@
 pub module
 
 import ./city
+import ./dispatch { place_couriers }
 import ./heatmap
 import ./hex
 import ./problem
@@ -27,6 +28,9 @@ pub type OrderCount = tally.OrderCount
 pub type Heatmap = heatmap.Heatmap
 pub type Couriers = spots.Couriers
 pub type Spot = spots.Spot
+pub type IdleCourier = dispatch.IdleCourier
+pub type Placing = dispatch.Placing
+pub type Dispatch = dispatch.Dispatch
 pub type Problem = problem.Problem
 
 // Holds the last call's heatmap, and memory that the next call reuses. No call's advice depends on
@@ -100,6 +104,19 @@ pub fn Planner.advise(
 
   @heatmap.update(city, orders, couriers, settings)
   @chooser.choose(city, @heatmap, existing, settings)
+}
+
+// Gives the same advice as `advise`, and also tells each courier which spot to go to.
+pub fn Planner.dispatch(
+  edit self,
+  city: City,
+  orders: [OrderCount],
+  couriers: [IdleCourier],
+  existing: [Spot],
+  settings: Settings = Settings {},
+) -> Dispatch fails Problem {
+  advice = @advise(city, orders, couriers.map(courier => courier.cell), existing, settings)
+  place_couriers(city, couriers, advice, settings)
 }
 
 spec fn Planner.round(self, city: City, existing: [Spot], settings: Settings) -> Round {

@@ -3,9 +3,9 @@
 import ./areas { find_homes }
 import ./city { City }
 import ./hex { Cell }
-import ./rides { RideFinder }
+import ./rides { RideFinder, Ring }
 import ./roster { Roster }
-import ./settings { Settings }
+import ./settings { LongestRide, Settings }
 import ./spots { Couriers, Spot }
 
 pub data IdleCourier {
@@ -54,5 +54,45 @@ internal fn place_couriers(
   })
 
   lacking = spots.map(spot => spot.couriers)
-  Dispatch { spots, placings, lacking }
+  var board = Board { spots, placings, lacking }
+  board.fill(city, roster, settings.longest_ride, edit rides)
+  Dispatch { spots: take board.spots, placings: take board.placings, lacking: take board.lacking }
 }
+
+// A dispatch that's being worked out. Until a courier is sent, they're waiting or have no spot.
+type Board { spots: List<Spot>, placings: List<Placing>, lacking: List<Couriers> }
+
+// Sends couriers by the shortest rides first, then in the order of the spots, and then in their
+// own.
+//
+// The spots search outward in step with each other, and each stops once it's full. So the rides are
+// found in the order that they're taken, and never have to be listed all at once.
+fn Board.fill(
+  edit self,
+  city: City,
+  roster: Roster,
+  longest_ride: LongestRide,
+  edit rides: RideFinder,
+) {
+  var rings = @spots.map(spot => Ring.new(city, spot.cell))
+  for steps in 0..longest_ride + 1 {
+    for spot in 0..rings.size {
+      if @lacking[spot] == 0 { continue }
+      if steps > 0 { rides.widen(city, edit rings[spot]) }
+      @send_some(roster.couriers_on(rings[spot]), spot, steps)
+    }
+  }
+}
+
+// Sends a spot the first listed of some couriers who are all the same ride away, until it's full.
+fn Board.send_some(edit self, take candidates: List<Size>, spot: Size, steps: Size) {
+  candidates.retain(courier => @is_available(courier))
+  candidates.sort()
+  for courier in candidates {
+    if @lacking[spot] == 0 { return }
+    @placings[courier] = :sent(@spots[spot].cell, steps)
+    @lacking[spot] -= 1
+  }
+}
+
+fn Board.is_available(self, courier: Size) -> Bool { @placings[courier] is :no_spot }

@@ -1,5 +1,5 @@
 import ./plain { at }
-import ./waitspots { OrderCount, Planner }
+import ./waitspots { OrderCount, Orders, Planner }
 
 // Most examples are on one street of 40 cells, where a cell is named by its column. An area reaches
 // 2 steps.
@@ -32,6 +32,8 @@ fn spots_at(columns: [Int]) -> List<Spot> {
   columns.map(column => Spot { cell: at(column, 0), couriers: 0, unmet: 0 })
 }
 
+fn sent(column: Int, steps: Size) -> Placing { :sent(at(column, 0), steps) }
+
 fn waiting(column: Int, steps: Size) -> Placing { :waiting(at(column, 0), steps) }
 
 // Each spot's column and number.
@@ -62,4 +64,94 @@ test "a round may have no couriers, or no spots" {
   expect Street { orders: [(10, 3)] }.dispatch([]).lacking == [3]
   expect Street { orders: [] }.dispatch(idle_at([3]))
     == Dispatch { spots: [], placings: [:no_spot], lacking: [] }
+}
+
+const two_spots = Street { orders: [(10, 3), (20, 2)] }
+const six_couriers = idle_at([11, 14, 15, 16, 25, 39])
+
+test "couriers are shared out by the shortest rides" {
+  plan = two_spots.dispatch(six_couriers)
+  expect plan.asks() == [(10, 2), (20, 2)] and plan.lacking == [0, 0]
+  expect plan.placings
+    == [waiting(10, 1), sent(10, 4), sent(10, 5), sent(20, 4), sent(20, 5), :no_spot]
+}
+
+test "a tie goes to the earlier spot, and then to the first courier listed" {
+  between = two_spots.dispatch(idle_at([15]))
+  expect between.placings == [sent(10, 5)] and between.lacking == [2, 2]
+
+  either_side = idle_at(each([14, 6], [6, 14]))
+  expect Street { orders: [(10, 1)] }.dispatch(either_side).placings == [sent(10, 4), :no_spot]
+}
+
+test "a ride goes round by the bridge, and nobody crosses without one" {
+  var city = City.new(30, 20), planner = Planner.new()
+  city.close_around(cell => cell.column < 15)
+  city.open(at(14, 18), :east)
+  orders = [OrderCount { cell: at(16, 4), count: 2 }]
+  couriers = [IdleCourier { cell: at(14, 4) }, IdleCourier { cell: at(26, 4) }]
+
+  usual = planner.dispatch(city, orders, couriers, [], unsmoothed)
+  expect usual.placings == [:no_spot, :sent(at(16, 4), 10)] and usual.lacking == [1]
+
+  far = planner.dispatch(city, orders, couriers, [], Settings { ..unsmoothed, longest_ride: 40 })
+  expect far.placings == [:sent(at(16, 4), 29), :sent(at(16, 4), 10)] and far.lacking == [0]
+
+  city.close(at(14, 18), :east)
+  cut_off =
+    planner.dispatch(city, orders, couriers, [], Settings { ..unsmoothed, longest_ride: 100 })
+  expect cut_off.placings == [:no_spot, :sent(at(16, 4), 10)]
+}
+
+test "the longest ride limits who's sent, but not who's waiting, and bans don't block a ride" {
+  var street = Street { orders: [(10, 3)] }
+  street.city.forbid_waiting(at(20, 0))
+  street.city.forbid_waiting(at(30, 0))
+  usual = street.dispatch(idle_at([30, 31]))
+  expect usual.placings == [sent(10, 20), :no_spot] and usual.lacking == [2]
+
+  street.settings.longest_ride = 0
+  still = street.dispatch(idle_at([30, 31, 12]))
+  expect still.placings == [:no_spot, :no_spot, waiting(10, 2)] and still.lacking == [2]
+}
+
+test "the longest ride may be up to 100 steps" {
+  settings = Settings { ..unsmoothed, longest_ride: 100 }
+  street = Street { city: City.new(200, 1), orders: [(0, 2)], settings }
+  expect street.dispatch(idle_at([101, 100])).placings == [:no_spot, sent(0, 100)]
+  expect LongestRide.of(101) is none and LongestRide.of(-1) is none
+}
+
+fn street_readings(planner: Planner) -> List<(Orders, Orders)> {
+  List.filled_by(
+    40,
+    column => (planner.heatmap.demand(at(column, 0)), planner.heatmap.supply(at(column, 0))),
+  )
+}
+
+test "a refused round changes nothing" {
+  var planner = Planner.new()
+  first = two_spots.ask(edit planner, six_couriers)
+  readings = street_readings(planner)
+
+  expect two_spots.ask(edit planner, six_couriers + idle_at([40])) fails :off_grid(Cell {
+    column: 40,
+    row: 0,
+  })
+
+  expect Street { orders: [(-1, 1)] }.ask(edit planner, []) fails :off_grid(Cell {
+    column: -1,
+    row: 0,
+  })
+
+  expect Street { orders: [(3, 429_497)] }.ask(edit planner, []) fails :overfull(Cell {
+    column: 3,
+    row: 0,
+  })
+
+  crowded = Street { orders: [], existing: spots_at([0, 10]), settings: Settings { max_spots: 1 } }
+  expect crowded.ask(edit planner, []) fails :too_many_existing_spots
+
+  expect street_readings(planner) == readings
+  expect two_spots.ask(edit planner, six_couriers) == first
 }

@@ -10,6 +10,8 @@ pub type CourierLoad = CellOrders where it > 0
 
 pub type Separation = Size where it >= 1
 
+pub type LongestRide = Size where it <= 100
+
 pub data Settings {
   // Each pass spreads orders and couriers one cell further.
   passes: Size = 4,
@@ -25,6 +27,9 @@ pub data Settings {
   // How much more unmet demand a cell needs, after smoothing, to replace an existing spot. At four
   // passes, one order adds about 0.08 to its own cell.
   margin: CellOrders = 0.25,
+
+  // The furthest that `dispatch` sends a courier, in steps. It has no effect on the advice.
+  longest_ride: LongestRide = 20,
 }
 
 // A spot serves the cells within this many steps. It's the longest ride at which the areas of two

@@ -14,6 +14,8 @@ import ./tally { is_fault_of }
 
 pub type Separation = settings.Separation
 
+pub type LongestRide = settings.LongestRide
+
 pub type CellOrders = settings.CellOrders
 
 pub type CourierLoad = settings.CourierLoad

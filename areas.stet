@@ -2,9 +2,12 @@
 // in the area of the earliest.
 
 import ./city { City }
+import ./coverage { mark_found }
+import ./heatmap { Heatmap }
 import ./rides { RideFinder, Ring }
 import ./roster { Roster }
-import ./spots { Spot }
+import ./settings { Settings }
+import ./spots { Couriers, Spot, couriers_for }
 
 // The spot whose area a courier is in, by its place in the advice, and the ride to it.
 internal data Home { spot: Size, steps: Size }
@@ -30,4 +33,27 @@ internal fn find_homes(
   }
 
   homes
+}
+
+// Returns how many couriers it takes to meet the smoothed demand of each spot's area.
+internal fn find_needs(
+  city: City,
+  heatmap: Heatmap,
+  spots: [Spot],
+  settings: Settings,
+  edit rides: RideFinder,
+) -> List<Couriers> {
+  var needs = List<Couriers>(), is_served = List.filled(city.layout.slot_count(), false)
+  for spot in spots {
+    rides.search(city, spot.cell, settings.reach())
+    var demand = 0
+    for slot in rides.found {
+      if not is_served[slot] { demand += heatmap.demand(city.layout.cell(slot)).units }
+    }
+
+    needs.push(couriers_for(demand, settings.orders_per_courier, none))
+    mark_found(city, rides, edit is_served)
+  }
+
+  needs
 }

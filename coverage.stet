@@ -70,7 +70,7 @@ internal fn Coverage.add_spot(edit self, city: City, cell: Cell) {
   @cells = proof_only(@cells + [cell])
 }
 
-inline fn mark_found(city: City, rides: RideFinder, edit marks: [Bool]) {
+internal inline fn mark_found(city: City, rides: RideFinder, edit marks: [Bool]) {
   proved require rides.has_searched(city), marks.size == city.layout.slot_count()
   claim every cell: Cell {
     if city.has(cell) {

@@ -1,7 +1,8 @@
 // Tells each idle courier which of the advised spots to go to.
 
-import ./areas { find_homes }
+import ./areas { Home, find_homes, find_needs }
 import ./city { City }
+import ./heatmap { Heatmap }
 import ./hex { Cell }
 import ./rides { RideFinder, Ring }
 import ./roster { Roster }
@@ -40,6 +41,7 @@ pub data Dispatch {
 // Places the couriers at the spots that a round has just advised.
 internal fn place_couriers(
   city: City,
+  heatmap: Heatmap,
   couriers: [IdleCourier],
   take spots: List<Spot>,
   settings: Settings,
@@ -48,19 +50,39 @@ internal fn place_couriers(
   rides.reset(city)
   roster = Roster.new(city, couriers.map(courier => courier.cell))
   homes = find_homes(city, spots, settings.reach(), roster, edit rides)
-  placings: List<Placing> = homes.map(found => match found {
-    some(home) => :waiting(spots[home.spot].cell, home.steps)
-    none => :no_spot
-  })
-
-  lacking = spots.map(spot => spot.couriers)
-  var board = Board { spots, placings, lacking }
+  needs = find_needs(city, heatmap, spots, settings, edit rides)
+  var board = Board.new(spots, homes, needs)
   board.fill(city, roster, settings.longest_ride, edit rides)
   Dispatch { spots: take board.spots, placings: take board.placings, lacking: take board.lacking }
 }
 
 // A dispatch that's being worked out. Until a courier is sent, they're waiting or have no spot.
-type Board { spots: List<Spot>, placings: List<Placing>, lacking: List<Couriers> }
+type Board {
+  // For each courier.
+  homes: List<Home?>,
+  placings: List<Placing>,
+
+  // For each spot. Its surplus is the couriers who are waiting there less those that its area
+  // needs.
+  spots: List<Spot>,
+  lacking: List<Couriers>,
+  surplus: List<Int>,
+}
+
+fn Board.new(take spots: List<Spot>, take homes: List<Home?>, needs: [Couriers]) -> Board {
+  var placings = List<Placing>(), surplus = needs.map(need => -need)
+  for found in homes {
+    if found is some(home) {
+      placings.push(:waiting(spots[home.spot].cell, home.steps))
+      surplus[home.spot] += 1
+    } else {
+      placings.push(:no_spot)
+    }
+  }
+
+  lacking = spots.map(spot => spot.couriers)
+  Board { homes, placings, spots, lacking, surplus }
+}
 
 // Sends couriers by the shortest rides first, then in the order of the spots, and then in their
 // own.
@@ -90,9 +112,20 @@ fn Board.send_some(edit self, take candidates: List<Size>, spot: Size, steps: Si
   candidates.sort()
   for courier in candidates {
     if @lacking[spot] == 0 { return }
-    @placings[courier] = :sent(@spots[spot].cell, steps)
-    @lacking[spot] -= 1
+
+    // Their area may have just spared the last that it can.
+    if @is_available(courier) { @send(courier, spot, steps) }
   }
 }
 
-fn Board.is_available(self, courier: Size) -> Bool { @placings[courier] is :no_spot }
+fn Board.send(edit self, courier: Size, spot: Size, steps: Size) {
+  @placings[courier] = :sent(@spots[spot].cell, steps)
+  @lacking[spot] -= 1
+  if @homes[courier] is some(home) { @surplus[home.spot] -= 1 }
+}
+
+fn Board.is_available(self, courier: Size) -> Bool {
+  if @placings[courier] is :sent(_, _) { return false }
+  home = @homes[courier] else return true
+  @spots[home.spot].couriers == 0 and @surplus[home.spot] > 0
+}

@@ -155,3 +155,55 @@ test "a refused round changes nothing" {
   expect street_readings(planner) == readings
   expect two_spots.ask(edit planner, six_couriers) == first
 }
+
+const batching = Settings { ..unsmoothed, orders_per_courier: 2 }
+
+const well_served = Street {
+  orders: [(10, 3), (20, 8)],
+  existing: spots_at([10]),
+  settings: batching,
+}
+
+test "a spot that asks for nobody keeps enough for its area, and spares the rest" {
+  plan = well_served.dispatch(idle_at([9, 10, 10, 11, 12]))
+  expect plan.asks() == [(20, 4), (10, 0)] and plan.lacking == [1, 0]
+  expect plan.placings == [waiting(10, 1), sent(20, 10), waiting(10, 0), sent(20, 9), sent(20, 8)]
+}
+
+test "a spot that asks for anyone spares nobody" {
+  // Smoothing carries enough of the couriers' supply out of the area that it still asks for one.
+  street = Street { orders: [(10, 9), (20, 30)], settings: Settings { ..unsmoothed, passes: 4 } }
+  plan = street.dispatch(idle_at(List.filled(10, 12)))
+  expect plan.asks() == [(20, 30), (10, 2)] and plan.placings == List.filled(10, waiting(10, 2))
+}
+
+test "a spot keeps nobody for the orders that a better spot's area has" {
+  settings = Settings { ..unsmoothed, margin: 9 }
+  street = Street { orders: [(12, 5), (14, 1)], existing: spots_at([12, 15]), settings }
+  plan = street.dispatch(idle_at([16]))
+  expect plan.asks() == [(12, 6), (15, 0)] and plan.placings == [sent(12, 4)]
+}
+
+test "with the default settings, couriers are spared, sent, kept and left" {
+  orders = [OrderCount { cell: at(10, 10), count: 1 }, OrderCount { cell: at(22, 10), count: 6 }]
+  (quiet, busy) = (at(10, 10), at(22, 10))
+  couriers = [quiet, quiet, quiet, quiet, at(22, 13), at(22, 16), at(39, 39)].map(
+    cell => IdleCourier { cell }
+  )
+
+  var planner = Planner.new()
+  plan = planner.dispatch(City.new(40, 40), orders, couriers, [
+    Spot { cell: quiet, couriers: 0, unmet: 0 },
+  ])
+  expect plan.spots.map(spot => (spot.cell, spot.couriers)) == [(busy, 5), (quiet, 0)]
+  expect plan.lacking == [1, 0]
+  expect plan.placings == [
+    :sent(busy, 12),
+    :sent(busy, 12),
+    :sent(busy, 12),
+    :waiting(quiet, 0),
+    :waiting(busy, 3),
+    :sent(busy, 6),
+    :no_spot,
+  ]
+}

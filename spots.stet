@@ -359,7 +359,7 @@ fn merged(kept: [Spot], added: [Spot]) -> List<Spot> {
 // The nearest whole number of couriers to a shortfall, which is in ten-thousandths of an order. A
 // number that's already advised stands while it's within three quarters of a courier, so that a
 // need for about 4.5 doesn't flicker between 4 and 5.
-fn couriers_for(shortfall: Int, load: CourierLoad, advised: Couriers?) -> Couriers {
+internal fn couriers_for(shortfall: Int, load: CourierLoad, advised: Couriers?) -> Couriers {
   // There's an answer however large the shortfall is, and however little one courier makes up for.
   claim never panics
 

@@ -118,7 +118,7 @@ pub fn Planner.dispatch(
   settings: Settings = Settings {},
 ) -> Dispatch fails Problem {
   advice = @advise(city, orders, couriers.map(courier => courier.cell), existing, settings)
-  place_couriers(city, couriers, advice, settings)
+  place_couriers(city, @heatmap, couriers, advice, settings)
 }
 
 spec fn Planner.round(self, city: City, existing: [Spot], settings: Settings) -> Round {

@@ -51,14 +51,19 @@ internal fn place_couriers(
   roster = Roster.new(city, couriers.map(courier => courier.cell))
   homes = find_homes(city, spots, settings.reach(), roster, edit rides)
   needs = find_needs(city, heatmap, spots, settings, edit rides)
-  var board = Board.new(spots, homes, needs)
-  board.fill(city, roster, settings.longest_ride, edit rides)
+  var board = Board.new(couriers, homes, spots, needs)
+  board.fill(:on_their_way, city, roster, settings.longest_ride, edit rides)
+  board.fill(:available, city, roster, settings.longest_ride, edit rides)
   Dispatch { spots: take board.spots, placings: take board.placings, lacking: take board.lacking }
 }
+
+// The couriers whom the spots are drawing on.
+type Pool = on_their_way | available
 
 // A dispatch that's being worked out. Until a courier is sent, they're waiting or have no spot.
 type Board {
   // For each courier.
+  last_spots: List<Cell?>,
   homes: List<Home?>,
   placings: List<Placing>,
 
@@ -69,7 +74,12 @@ type Board {
   surplus: List<Int>,
 }
 
-fn Board.new(take spots: List<Spot>, take homes: List<Home?>, needs: [Couriers]) -> Board {
+fn Board.new(
+  couriers: [IdleCourier],
+  take homes: List<Home?>,
+  take spots: List<Spot>,
+  needs: [Couriers],
+) -> Board {
   var placings = List<Placing>(), surplus = needs.map(need => -need)
   for found in homes {
     if found is some(home) {
@@ -80,17 +90,19 @@ fn Board.new(take spots: List<Spot>, take homes: List<Home?>, needs: [Couriers])
     }
   }
 
+  last_spots = couriers.map(courier => courier.last_spot)
   lacking = spots.map(spot => spot.couriers)
-  Board { homes, placings, spots, lacking, surplus }
+  Board { last_spots, homes, placings, spots, lacking, surplus }
 }
 
-// Sends couriers by the shortest rides first, then in the order of the spots, and then in their
-// own.
+// Sends a pool's couriers by the shortest rides first. Ties go to the earlier spot, and then to the
+// earlier courier.
 //
 // The spots search outward in step with each other, and each stops once it's full. So the rides are
 // found in the order that they're taken, and never have to be listed all at once.
 fn Board.fill(
   edit self,
+  pool: Pool,
   city: City,
   roster: Roster,
   longest_ride: LongestRide,
@@ -101,20 +113,20 @@ fn Board.fill(
     for spot in 0..rings.size {
       if @lacking[spot] == 0 { continue }
       if steps > 0 { rides.widen(city, edit rings[spot]) }
-      @send_some(roster.couriers_on(rings[spot]), spot, steps)
+      @send_some(pool, roster.couriers_on(rings[spot]), spot, steps)
     }
   }
 }
 
 // Sends a spot the first listed of some couriers who are all the same ride away, until it's full.
-fn Board.send_some(edit self, take candidates: List<Size>, spot: Size, steps: Size) {
-  candidates.retain(courier => @is_available(courier))
+fn Board.send_some(edit self, pool: Pool, take candidates: List<Size>, spot: Size, steps: Size) {
+  candidates.retain(courier => @may_send(pool, courier, spot))
   candidates.sort()
   for courier in candidates {
     if @lacking[spot] == 0 { return }
 
     // Their area may have just spared the last that it can.
-    if @is_available(courier) { @send(courier, spot, steps) }
+    if @may_send(pool, courier, spot) { @send(courier, spot, steps) }
   }
 }
 
@@ -124,8 +136,13 @@ fn Board.send(edit self, courier: Size, spot: Size, steps: Size) {
   if @homes[courier] is some(home) { @surplus[home.spot] -= 1 }
 }
 
-fn Board.is_available(self, courier: Size) -> Bool {
+fn Board.may_send(self, pool: Pool, courier: Size, spot: Size) -> Bool {
   if @placings[courier] is :sent(_, _) { return false }
-  home = @homes[courier] else return true
-  @spots[home.spot].couriers == 0 and @surplus[home.spot] > 0
+  home = @homes[courier]
+  match pool {
+    :on_their_way => @last_spots[courier] == @spots[spot].cell and home?.spot != spot
+    :available => if home is some(own) { @can_spare(own.spot) } else { true }
+  }
 }
+
+fn Board.can_spare(self, spot: Size) -> Bool { @spots[spot].couriers == 0 and @surplus[spot] > 0 }

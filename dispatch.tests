@@ -168,6 +168,13 @@ test "a spot that asks for nobody keeps enough for its area, and spares the rest
   plan = well_served.dispatch(idle_at([9, 10, 10, 11, 12]))
   expect plan.asks() == [(20, 4), (10, 0)] and plan.lacking == [1, 0]
   expect plan.placings == [waiting(10, 1), sent(20, 10), waiting(10, 0), sent(20, 9), sent(20, 8)]
+
+  again = Street { ..well_served, existing: plan.spots }
+  couriers = idle_at([9, 10, 10, 11, 12])
+  expect again.dispatch(List.filled_by(5, i => IdleCourier {
+    ..couriers[i],
+    last_spot: plan.placings[i].spot(),
+  })) == plan
 }
 
 test "a spot that asks for anyone spares nobody" {
@@ -206,4 +213,56 @@ test "with the default settings, couriers are spared, sent, kept and left" {
     :sent(busy, 6),
     :no_spot,
   ]
+}
+
+fn last_given(column: Int, spot: Int) -> IdleCourier {
+  IdleCourier { cell: at(column, 0), last_spot: at(spot, 0) }
+}
+
+const one_order = Street { orders: [(10, 1)] }
+
+test "a courier who's on their way goes on, though another is nearer" {
+  plan = one_order.dispatch(idle_at([14]) + [last_given(25, 10)])
+  expect plan.placings == [:no_spot, sent(10, 15)]
+}
+
+test "of too many who are on their way, the nearest go on, and then the first listed" {
+  expect one_order.dispatch([last_given(14, 10), last_given(25, 10)]).placings
+    == [sent(10, 4), :no_spot]
+  expect one_order.dispatch([last_given(25, 10), last_given(14, 10)]).placings
+    == [:no_spot, sent(10, 4)]
+  expect one_order.dispatch([last_given(14, 10), last_given(6, 10)]).placings
+    == [sent(10, 4), :no_spot]
+
+  // The other is free to go elsewhere.
+  street = Street { orders: [(10, 1), (30, 1)] }
+  expect street.dispatch([last_given(14, 10), last_given(15, 10)]).placings
+    == [sent(10, 4), sent(30, 15)]
+}
+
+test "a last spot that isn't advised, or is beyond the longest ride, is ignored" {
+  other =
+    each(last_given(25, 9), last_given(25, -5), last_given(25, Int.min_value()), last_given(31, 10))
+  expect one_order.dispatch(idle_at([14]) + [other]).placings == [sent(10, 4), :no_spot]
+}
+
+test "a courier goes on through another spot's area, and waits once they're in their own" {
+  street = Street { orders: [(10, 3), (20, 1)] }
+  passing = street.dispatch([last_given(11, 20)])
+  expect passing.asks() == [(10, 2), (20, 1)]
+  expect passing.placings == [sent(20, 9)] and passing.lacking == [2, 0]
+
+  staying = street.dispatch(each(idle_at([11]), [last_given(11, 10)]))
+  expect staying.placings == [waiting(10, 1)] and staying.lacking == [2, 1]
+}
+
+test "a courier who goes on isn't one of those whom a spot keeps" {
+  plan = well_served.dispatch([last_given(9, 20)] + idle_at([10, 10, 11]))
+  expect plan.placings == [sent(20, 11), waiting(10, 0), waiting(10, 0), sent(20, 9)]
+}
+
+test "a courier in a better spot's area can be sent to the spot that they're standing on" {
+  settings = Settings { ..unsmoothed, margin: 9, longest_ride: 0 }
+  street = Street { orders: [(10, 5), (14, 1)], existing: spots_at([10, 12]), settings }
+  expect street.dispatch([last_given(12, 12)]).placings == [sent(12, 0)]
 }

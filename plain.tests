@@ -3,9 +3,10 @@
 
 import random
 import ./city { City }
+import ./dispatch { Dispatch, IdleCourier, Placing }
 import ./hex { Cell, Direction }
 import ./settings { Orders, Settings }
-import ./spots { Spot }
+import ./spots { Couriers, Spot }
 import ./tally { OrderCount }
 
 pub data PlainCity {
@@ -209,4 +210,106 @@ pub fn PlainCity.advise(self, scene: Scene, existing: [Spot], settings: Settings
 fn PlainHeatmap.beats(self, challenger: Cell, holder: Cell, settings: Settings) -> Bool {
   gain = @unmet(challenger) - @unmet(holder)
   gain > 0 and gain >= settings.margin.units
+}
+
+// The shortest ride from a cell to each one that it can reach.
+pub fn PlainCity.rides_from(self, start: Cell) -> Map<Cell, Int> {
+  var rides = Map.of_pairs([(start, 0)]), queue = Deque<Cell>()
+  queue.push_back(start)
+  while queue.pop_front() is some(cell) {
+    for other in @open_neighbors(cell).filter(other => not rides.has(other)) {
+      rides[other] = rides[cell] + 1
+      queue.push_back(other)
+    }
+  }
+
+  rides
+}
+
+// The spots' rides and areas, and how many couriers each would keep.
+pub data PlainAreas { rides: List<Map<Cell, Int>>, owners: Map<Cell, Int>, keeps: List<Int> }
+
+pub fn PlainCity.areas(self, scene: Scene, spots: [Spot], settings: Settings) -> PlainAreas {
+  rides = spots.map(spot => @rides_from(spot.cell))
+  var owners = Map<Cell, Int>()
+  for cell in @cells() {
+    reaches = rides.map(from => from.get(cell) is some(ride) and 2 * ride < settings.separation)
+    if reaches.find(true) is some(spot) { owners[cell] = spot }
+  }
+
+  demand = @heatmap(scene, settings).demand
+  keeps = List.filled_by(spots.size, spot => {
+    total = owners.keys().filter(cell => owners[cell] == spot).sum(cell => demand[cell])
+    (2 * total + settings.orders_per_courier.units) / (2 * settings.orders_per_courier.units)
+  })
+
+  PlainAreas { rides, owners, keeps }
+}
+
+// Follows README.md's four rules, one courier at a time.
+pub fn PlainCity.dispatch(
+  self,
+  orders: [OrderCount],
+  couriers: [IdleCourier],
+  existing: [Spot],
+  settings: Settings,
+) -> Dispatch {
+  scene = Scene { orders, couriers: couriers.map(courier => courier.cell) }
+  spots = @advise(scene, existing, settings)
+  areas = @areas(scene, spots, settings)
+  homes = scene.couriers.map(cell => copy areas.owners.get(cell))
+
+  // Each ride that's short enough, as its steps, its spot and its courier.
+  var trips = List<(Int, Int, Int)>()
+  for spot, rides in areas.rides {
+    for courier, cell in scene.couriers {
+      if rides.get(cell) is some(ride)
+          and ride <= settings.longest_ride
+          and homes[courier] != spot {
+        trips.push((ride, spot, courier))
+      }
+    }
+  }
+
+  var sent = Map<Int, Int>()
+  for spot, advised in spots {
+    followers = trips.filter(trip => trip.1 == spot and couriers[trip.2].last_spot == advised.cell)
+    for trip in followers.sorted().first_items(advised.couriers) { sent[trip.2] = spot }
+  }
+
+  var spare = List.filled(spots.size, 0)
+  for spot, advised in spots {
+    staying =
+      List.filled_by(couriers.size, courier => homes[courier] == spot and not sent.has(courier))
+    if advised.couriers == 0 {
+      spare[spot] = staying.count(stays => stays) - areas.keeps[spot]
+    }
+  }
+
+  loop {
+    open = trips.filter(((_, spot, courier)) => {
+      sent.count((_, to) => to == spot) < spots[spot].couriers
+        and not sent.has(courier)
+        and (homes[courier].map(home => spare[home] > 0) else true)
+    })
+
+    (_, spot, courier) = open.min() else break
+    sent[courier] = spot
+    if homes[courier] is some(home) { spare[home] -= 1 }
+  }
+
+  var placings = List<Placing>()
+  for courier, cell in scene.couriers {
+    if sent.get(courier) is some(spot) {
+      placings.push(:sent(spots[spot].cell, areas.rides[spot][cell]))
+    } else if homes[courier] is some(spot) {
+      placings.push(:waiting(spots[spot].cell, areas.rides[spot][cell]))
+    } else {
+      placings.push(:no_spot)
+    }
+  }
+
+  lacking: List<Couriers> =
+    List.filled_by(spots.size, spot => spots[spot].couriers - sent.count((_, to) => to == spot))
+  Dispatch { spots, placings, lacking }
 }

@@ -28,7 +28,7 @@ internal fn find_homes(
         if homes[courier] is none { homes[courier] = Home { spot: number, steps: ring.steps } }
       }
 
-      rides.widen(city, edit ring)
+      rides.widen(city, edit ring, proof_only(spot.cell))
     }
   }
 

@@ -241,6 +241,11 @@ internal spec fn City.is_within(self, from: Cell, steps: Int, to: Cell) -> Bool 
     or (steps > 0 and any via: Cell { @joins(via, to) and @is_within(from, steps - 1, via) })
 }
 
+// The shortest such ride is just this many steps.
+internal spec fn City.is_exactly(self, from: Cell, steps: Int, to: Cell) -> Bool {
+  steps >= 0 and @is_within(from, steps, to) and (steps == 0 or not @is_within(from, steps - 1, to))
+}
+
 // One of some cells is within such a ride.
 internal spec fn City.is_near_any(self, cells: [Cell], steps: Int, to: Cell) -> Bool {
   any from in cells { @is_within(from, steps, to) }

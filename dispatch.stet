@@ -112,7 +112,10 @@ fn Board.fill(
   for steps in 0..longest_ride + 1 {
     for spot in 0..rings.size {
       if @lacking[spot] == 0 { continue }
-      if steps > 0 { rides.widen(city, edit rings[spot]) }
+      if steps > 0 {
+        rides.widen(city, edit rings[spot], proof_only(@spots[spot].cell))
+      }
+
       @send_some(pool, roster.couriers_on(rings[spot]), spot, steps)
     }
   }

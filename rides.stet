@@ -3,7 +3,7 @@
 part proofs/rides
 
 import ./bitmap { has_lane }
-import ./city { City, Exits, lean, one_step_further, six_neighbors }
+import ./city { City, Exits, lean, longer_ride, one_step_further, six_neighbors }
 import ./hex { Cell, Lane, index_is_unique, lanes }
 
 // The bits of a slot's flags. Six of them say which of the cell's sides are open.
@@ -136,32 +136,76 @@ internal type Ring {
 
   // The ring that's one step nearer.
   inner_slots: List<u32> = [],
+
+  // The cells in those slots.
+  internal readonly cells: ProofOnly<List<Cell>>,
+  inner_cells: ProofOnly<List<Cell>> = proof_only([]),
 }
 
 internal fn Ring.new(city: City, from: Cell) -> Ring {
+  claim result.is_around(city, from) and result.steps == 0
+
   slot = city.layout.slot(from) else panic("a ride begins on the grid")
-  Ring { slots: [u32(slot)] }
+  Ring { slots: [u32(slot)], cells: proof_only([from]) }
 }
 
 // Moves a ring one step further out.
-internal fn RideFinder.widen(edit self, city: City, edit ring: Ring) {
+internal fn RideFinder.widen(edit self, city: City, edit ring: Ring, from: ProofOnly<Cell>) {
+  proved require @is_ready(city), ring.is_around(city, from)
+  claim @is_ready(city) and ring.is_around(city, from) and ring.steps == old ring.steps + 1
+
   // A step only leads to the next ring, or else to this one or the last, which are marked first.
   @forget(proof_only(city))
-  for slot in ring.inner_slots {
-    @visit(true, slot, proof_only(city), proof_only(city.layout.cell(slot)))
+  @visit_all(ring.inner_slots, proof_only(city), ring.inner_cells)
+  start = @found.size
+  @visit_all(ring.slots, proof_only(city), ring.cells)
+  end = @found.size
+  spec known = @cells
+  prove every cell: Cell { known[start..].has(cell) == ring.cells.has(cell) } by {
+    rings_differ(city, from, ring.steps, cell)
   }
 
-  for slot in ring.slots {
-    @visit(true, slot, proof_only(city), proof_only(city.layout.cell(slot)))
+  for index in start..end {
+    invariant @is_ready(city) and known.is_prefix_of(@cells)
+    invariant every cell: Cell {
+      @cells.has(cell) == (known.has(cell) or is_next_to(city, known[start..index], cell))
+    }
+
+    @visit_neighbors(city, index)
   }
 
-  ring_end = @found.size
-  for index in ring.inner_slots.size..ring_end { @visit_neighbors(city, index) }
+  prove every cell: Cell {
+    @cells[end..].has(cell) == (is_next_to(city, ring.cells, cell) and not known.has(cell))
+  }
 
+  proof ring_follows(city, from, ring.steps, ring.inner_cells, ring.cells, @cells[end..])
   swap(edit ring.slots, edit ring.inner_slots)
   ring.slots.clear()
-  ring.slots.extend(@found[ring_end..])
+  ring.slots.extend(@found[end..])
+  (ring.inner_cells, ring.cells) = (ring.cells, proof_only(@cells[end..]))
   ring.steps += 1
+}
+
+inline fn RideFinder.visit_all(
+  edit self,
+  slots: [u32],
+  city: ProofOnly<City>,
+  cells: ProofOnly<List<Cell>>,
+) {
+  proved require @is_ready(city), are_slots_of(city, slots, cells)
+  claim @is_ready(city) and (old @cells).is_prefix_of(@cells)
+  claim every cell: Cell {
+    @cells.has(cell) == ((old @cells).has(cell) or cells.has(cell))
+  }
+
+  for done, slot in slots {
+    invariant @is_ready(city) and (old @cells).is_prefix_of(@cells)
+    invariant every cell: Cell {
+      @cells.has(cell) == ((old @cells).has(cell) or cells[..done].has(cell))
+    }
+
+    @visit(true, slot, city, proof_only(cells[done]))
+  }
 }
 
 inline fn RideFinder.forget(edit self, city: ProofOnly<City>) {
@@ -270,4 +314,27 @@ spec fn RideFinder.continues(self, earlier: RideFinder) -> Bool {
     and @ring_start == earlier.ring_start
     and @from == earlier.from
     and @steps == earlier.steps
+}
+
+internal spec fn are_slots_of(city: City, slots: [u32], cells: [Cell]) -> Bool {
+  slots.size == cells.size
+    and every index, cell in cells { city.has(cell) and slots[index] == city.layout.slot_at(cell) }
+}
+
+// It has just the cells at its ride from one, and can go further.
+internal spec fn Ring.is_around(self, city: City, from: Cell) -> Bool {
+  opaque
+
+  claim if result {
+    are_slots_of(city, @slots, @cells) and is_ring(city, @cells, from, @steps)
+  }
+
+  are_slots_of(city, @slots, @cells)
+    and are_slots_of(city, @inner_slots, @inner_cells)
+    and is_ring(city, @cells, from, @steps)
+    and is_ring(city, @inner_cells, from, @steps - 1)
+}
+
+internal spec fn is_ring(city: City, cells: [Cell], from: Cell, steps: Int) -> Bool {
+  every cell: Cell { cells.has(cell) == city.is_exactly(from, steps, cell) }
 }

@@ -43,7 +43,7 @@ test "rings that take turns with one finder each have the cells at just their ri
     turn = rng.below(starts.size)
     edit ring = rings[turn]
     nearer = twins.plain.within(starts[turn], ring.steps)
-    finder.widen(twins.real, edit ring)
+    finder.widen(twins.real, edit ring, proof_only(starts[turn]))
     cells = ring.slots.map(slot => twins.real.layout.cell(slot))
     expected = twins.plain.within(starts[turn], ring.steps).difference(nearer)
     expect Set.of(cells) == expected and cells.size == expected.size

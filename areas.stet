@@ -1,13 +1,19 @@
 // What's in each spot's area. The spots are best first, so a cell that's within reach of several is
 // in the area of the earliest.
 
-import ./city { City }
-import ./coverage { mark_found }
+part proofs/areas
+
+import ./city { City, longer_ride }
+import ./coverage { is_marked, mark_found, marks_near }
+import ./dispatch_promises { Shift }
 import ./heatmap { Heatmap }
-import ./rides { RideFinder, Ring }
+import ./hex { Cell }
+import ./promises { cells_of }
+import ./rides { RideFinder, Ring, last_ring }
 import ./roster { Roster }
 import ./settings { Settings }
 import ./spots { Couriers, Spot, couriers_for }
+import ./spreading { listed_total }
 
 // The spot whose area a courier is in, by its place in the advice, and the ride to it.
 internal data Home { spot: Size, steps: Size }
@@ -20,16 +26,51 @@ internal fn find_homes(
   roster: Roster,
   edit rides: RideFinder,
 ) -> List<Home?> {
+  proved require rides.is_ready(city), roster.city == city
+  claim rides.is_ready(city) and are_homes(city, cells_of(spots), reach, roster.cells, result)
+
   var homes = List<Home?>.filled(roster.size(), none)
   for number, spot in spots {
+    invariant rides.is_ready(city)
+      and are_homes(city, cells_of(spots)[..number], reach, roster.cells, homes)
+
+    spec before = homes
     var ring = Ring.new(city, spot.cell)
     while ring.steps <= reach and not ring.slots.is_empty() {
-      for courier in roster.couriers_on(ring) {
+      invariant rides.is_ready(city) and ring.is_around(city, spot.cell) and ring.steps <= reach + 1
+      invariant are_settled(city, spot.cell, number, ring.steps, roster.cells, before, homes)
+
+      spec nearer = homes
+      couriers = roster.couriers_on(ring)
+      for done, courier in couriers {
+        invariant homes.size == nearer.size and every other, home in homes {
+          home
+            == if nearer[other] is none and couriers[..done].has(other) {
+              Home { spot: number, steps: ring.steps }
+            } else {
+              nearer[other]
+            }
+        }
+
         if homes[courier] is none { homes[courier] = Home { spot: number, steps: ring.steps } }
       }
 
+      proof ring_is_settled(
+        city, spot.cell, number, ring.steps, roster.cells, before, nearer, homes,
+      )
       rides.widen(city, edit ring, proof_only(spot.cell))
     }
+
+    proof area_is_settled(
+      city,
+      cells_of(spots),
+      number,
+      reach,
+      ring.steps,
+      roster.cells,
+      before,
+      homes,
+    )
   }
 
   homes
@@ -42,18 +83,53 @@ internal fn find_needs(
   spots: [Spot],
   settings: Settings,
   edit rides: RideFinder,
+  shift: ProofOnly<Shift>,
 ) -> List<Couriers> {
+  proved require rides.is_ready(city), shift.is_on_grid()
+  proved require shift == Shift { ..shift, city, heatmap, spots, settings }
+  claim rides.is_ready(city)
+  claim result.size == spots.size and every number, need in result { need == shift.need(number) }
+
   var needs = List<Couriers>(), is_served = List.filled(city.layout.slot_count(), false)
-  for spot in spots {
+  for number, spot in spots {
+    invariant rides.is_ready(city)
+      and marks_near(city, is_served, cells_of(spots)[..number], settings.reach())
+    invariant needs.size == number and every earlier, need in needs { need == shift.need(earlier) }
+
     rides.search(city, spot.cell, settings.reach())
     var demand = 0
-    for slot in rides.found {
+    for done, slot in rides.found {
+      invariant demand >= 0
+        and demand == unserved_demand(city, heatmap, is_served, rides.cells[..done])
+
+      prove city.layout.cell(slot) == rides.cells[done]
       if not is_served[slot] { demand += heatmap.demand(city.layout.cell(slot)).units }
     }
 
+    proof demand_adds_up(shift, number, is_served, rides.cells)
     needs.push(couriers_for(demand, settings.orders_per_courier, none))
     mark_found(city, rides, edit is_served)
   }
 
   needs
+}
+
+// Each of the cells has the first spot that's within reach of it, if any is, and the ride to that.
+internal spec fn are_homes(
+  city: City,
+  spots: [Cell],
+  reach: Int,
+  cells: [Cell],
+  homes: [Home?],
+) -> Bool {
+  homes.size == cells.size
+    and every courier, cell in cells { is_home(city, spots, reach, cell, homes[courier]) }
+}
+
+internal spec fn is_home(city: City, spots: [Cell], reach: Int, cell: Cell, found: Home?) -> Bool {
+  home = found else return not city.is_near_any(spots, reach, cell)
+  home.spot < spots.size
+    and city.is_within(spots[home.spot], reach, cell)
+    and city.is_exactly(spots[home.spot], home.steps, cell)
+    and not city.is_near_any(spots[..home.spot], reach, cell)
 }

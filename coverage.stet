@@ -224,7 +224,7 @@ internal spec fn Coverage.is_right(self, city: City) -> Bool {
     }
 }
 
-spec fn marks_near(city: City, marks: [Bool], spots: [Cell], steps: Int) -> Bool {
+internal spec fn marks_near(city: City, marks: [Bool], spots: [Cell], steps: Int) -> Bool {
   marks.size == city.layout.slot_count() and every cell: Cell {
     if city.has(cell) {
       is_marked(city, marks, cell) == city.is_near_any(spots, steps, cell)
@@ -232,6 +232,6 @@ spec fn marks_near(city: City, marks: [Bool], spots: [Cell], steps: Int) -> Bool
   }
 }
 
-spec fn is_marked(city: City, marks: [Bool], cell: Cell) -> Bool {
+internal spec fn is_marked(city: City, marks: [Bool], cell: Cell) -> Bool {
   marks.get(city.layout.slot_at(cell)) else false
 }

@@ -1,9 +1,13 @@
 // Tells each idle courier which of the advised spots to go to.
 
-import ./areas { Home, find_homes, find_needs }
-import ./city { City }
+part proofs/dispatch
+
+import ./areas { Home, are_homes, find_homes, find_needs, is_home }
+import ./city { City, longer_ride }
+import ./dispatch_promises { Shift, is_sent_to, is_waiting_at, waiting_at }
 import ./heatmap { Heatmap }
 import ./hex { Cell }
+import ./promises { cells_of }
 import ./rides { RideFinder, Ring }
 import ./roster { Roster }
 import ./settings { LongestRide, Settings }
@@ -43,17 +47,35 @@ internal fn place_couriers(
   city: City,
   heatmap: Heatmap,
   couriers: [IdleCourier],
-  take spots: List<Spot>,
+  spots: [Spot],
   settings: Settings,
 ) -> Dispatch {
+  spec given = Shift { city, heatmap, couriers, spots, settings }
+  proved require spots.all_distinct(spot => spot.cell), every spot in spots { city.has(spot.cell) }
+  claim result.spots == spots
+  claim given.mobs_no_spot(result.placings, result.lacking)
+    and given.has_true_placings(result.placings)
+  claim given.turns_nobody_back(result.placings, result.lacking)
+  claim given.strips_no_area(result.placings)
+    and given.wastes_nobody(result.placings, result.lacking)
+
+  shift: ProofOnly<Shift> = proof_only(given)
   var rides = RideFinder.new()
   rides.reset(city)
   roster = Roster.new(city, couriers.map(courier => courier.cell))
   homes = find_homes(city, spots, settings.reach(), roster, edit rides)
-  needs = find_needs(city, heatmap, spots, settings, edit rides)
-  var board = Board.new(couriers, homes, spots, needs)
+  needs = find_needs(city, heatmap, spots, settings, edit rides, shift)
+
+  var board = Board.new(couriers, homes, spots, needs, shift)
+  spec first = board
   board.fill(:on_their_way, city, roster, settings.longest_ride, edit rides)
+  spec halfway = board
   board.fill(:available, city, roster, settings.longest_ride, edit rides)
+
+  proof placings_are_true(board)
+  proof nobody_is_turned_back(first, halfway, board)
+  proof no_area_is_stripped(first, halfway, board)
+  proof nobody_is_wasted(board)
   Dispatch { spots: take board.spots, placings: take board.placings, lacking: take board.lacking }
 }
 
@@ -67,21 +89,40 @@ type Board {
   homes: List<Home?>,
   placings: List<Placing>,
 
-  // For each spot. Its surplus is the couriers who are waiting there less those that its area
-  // needs.
+  // For each spot. Its surplus is those who are waiting there, less those that its area needs.
   spots: List<Spot>,
   lacking: List<Couriers>,
   surplus: List<Int>,
+
+  shift: ProofOnly<Shift>,
 }
 
 fn Board.new(
   couriers: [IdleCourier],
   take homes: List<Home?>,
-  take spots: List<Spot>,
+  spots: [Spot],
   needs: [Couriers],
+  shift: ProofOnly<Shift>,
 ) -> Board {
+  proved require shift.couriers == couriers, shift.spots == spots, shift.is_on_grid()
+  proved require are_homes(
+    shift.city,
+    cells_of(spots),
+    shift.settings.reach(),
+    couriers.map(courier => courier.cell),
+    homes,
+  )
+  proved require needs.size == spots.size,
+    every number, need in needs { need == shift.need(number) }
+  claim result.shift == shift and result.is_right() and result.has_sent_nobody()
+
+  proof homes_are_areas(shift, homes)
   var placings = List<Placing>(), surplus = needs.map(need => -need)
-  for found in homes {
+  for done, found in homes {
+    invariant placings.size == done
+      and every courier, placing in placings { is_at_home(spots, homes[courier], placing) }
+    invariant has_surplus(shift, placings, surplus)
+
     if found is some(home) {
       placings.push(:waiting(spots[home.spot].cell, home.steps))
       surplus[home.spot] += 1
@@ -92,7 +133,7 @@ fn Board.new(
 
   last_spots = couriers.map(courier => courier.last_spot)
   lacking = spots.map(spot => spot.couriers)
-  Board { last_spots, homes, placings, spots, lacking, surplus }
+  Board { last_spots, homes, placings, spots, lacking, surplus, shift }
 }
 
 // Sends a pool's couriers by the shortest rides first. Ties go to the earlier spot, and then to the
@@ -108,38 +149,71 @@ fn Board.fill(
   longest_ride: LongestRide,
   edit rides: RideFinder,
 ) {
+  proved require @is_right(),
+    rides.is_ready(city),
+    city == @shift.city,
+    longest_ride == @shift.settings.longest_ride
+  proved require roster.city == city, roster.cells == @shift.couriers.map(courier => courier.cell)
+  claim @is_right() and @follows(old self, pool) and rides.is_ready(city)
+  claim every spot in 0..@spots.size { @has_tried(pool, spot, longest_ride + 1) }
+
   var rings = @spots.map(spot => Ring.new(city, spot.cell))
   for steps in 0..longest_ride + 1 {
+    invariant @is_right() and @follows(old self, pool) and rides.is_ready(city)
+    invariant @has_searched(pool, rings, steps, 0)
+
     for spot in 0..rings.size {
+      invariant @is_right() and @follows(old self, pool) and rides.is_ready(city)
+      invariant @has_searched(pool, rings, steps, spot)
+
       if @lacking[spot] == 0 { continue }
+      spec (before, old_rings) = (self, rings)
       if steps > 0 {
         rides.widen(city, edit rings[spot], proof_only(@spots[spot].cell))
       }
 
       @send_some(pool, roster.couriers_on(rings[spot]), spot, steps)
+      proof follows_on(old self, before, self, pool)
+      proof one_more_ring(before, self, pool, old_rings, rings, steps, spot)
     }
   }
 }
 
 // Sends a spot the first listed of some couriers who are all the same ride away, until it's full.
-fn Board.send_some(edit self, pool: Pool, take candidates: List<Size>, spot: Size, steps: Size) {
-  candidates.retain(courier => @may_send(pool, courier, spot))
+fn Board.send_some(edit self, pool: Pool, couriers: [Size], spot: Size, steps: Size) {
+  proved require @is_right(), spot < @spots.size
+  proved require every courier in couriers { @is_trip(courier, spot, steps) }
+  claim @is_right() and @follows(old self, pool)
+  claim @lacking[spot] == 0 or every courier in couriers { not @allows(pool, courier, spot) }
+
+  var candidates = couriers.filter(courier => @may_send(pool, courier, spot))
   candidates.sort()
-  for courier in candidates {
+  for done, courier in candidates {
+    invariant @is_right() and @follows(old self, pool)
+    invariant every tried in candidates[..done] { not @allows(pool, tried, spot) }
+
     if @lacking[spot] == 0 { return }
 
     // Their area may have just spared the last that it can.
-    if @may_send(pool, courier, spot) { @send(courier, spot, steps) }
+    spec before = self
+    if @may_send(pool, courier, spot) { @send(courier, spot, steps, proof_only(pool)) }
+    proof follows_on(old self, before, self, pool)
   }
 }
 
-fn Board.send(edit self, courier: Size, spot: Size, steps: Size) {
+fn Board.send(edit self, courier: Size, spot: Size, steps: Size, pool: ProofOnly<Pool>) {
+  proved require @is_right(), @is_trip(courier, spot, steps)
+  proved require @lacking[spot] > 0, @allows(pool, courier, spot)
+  claim @is_right() and @follows(old self, pool) and @placings[courier] is :sent(_, _)
+
   @placings[courier] = :sent(@spots[spot].cell, steps)
   @lacking[spot] -= 1
   if @homes[courier] is some(home) { @surplus[home.spot] -= 1 }
 }
 
 fn Board.may_send(self, pool: Pool, courier: Size, spot: Size) -> Bool {
+  claim result == @allows(pool, courier, spot)
+
   if @placings[courier] is :sent(_, _) { return false }
   home = @homes[courier]
   match pool {

@@ -370,6 +370,11 @@ internal fn couriers_for(shortfall: Int, load: CourierLoad, advised: Couriers?) 
       and (result == 0) == (2 * shortfall < load.units)
   }
 
+  // Just half a courier is rounded up.
+  claim if advised is none {
+    result == (2 * max(shortfall, 0) + load.units) / (2 * load.units)
+  }
+
   need = max(shortfall, 0)
   if advised is some(couriers) {
     error = need - i128(couriers) * load.units

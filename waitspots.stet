@@ -4,6 +4,7 @@ pub module
 
 import ./city
 import ./dispatch { place_couriers }
+import ./dispatch_promises { Shift }
 import ./heatmap
 import ./hex
 import ./problem
@@ -117,10 +118,62 @@ pub fn Planner.dispatch(
   existing: [Spot],
   settings: Settings = Settings {},
 ) -> Dispatch fails Problem {
+  // It's only refused for a fault that its input has, and then changes nothing.
+  claim if fails problem {
+    if existing.size > settings.max_spots {
+      problem == :too_many_existing_spots
+    } else {
+      cells = couriers.map(courier => courier.cell)
+      is_fault_of(problem, city.layout, orders, cells, settings.orders_per_courier.units)
+    }
+  }
+
+  claim if fails {
+    @heatmap.reads_like(old @heatmap) and identical(@chooser, old @chooser)
+  }
+
+  // Each courier's ride is the shortest over open boundaries, and is to a spot that allows waiting.
+  claim if succeeds {
+    @shift(city, couriers, result.spots, settings).has_true_placings(result.placings)
+  }
+
+  claim if succeeds {
+    every spot in result.spots { city.can_wait(spot.cell) }
+  }
+
+  // No spot is sent more than it asks for, or goes without a courier whom it could have had.
+  claim if succeeds {
+    @shift(city, couriers, result.spots, settings).mobs_no_spot(result.placings, result.lacking)
+  }
+
+  claim if succeeds {
+    @shift(city, couriers, result.spots, settings).wastes_nobody(result.placings, result.lacking)
+  }
+
+  // Those on their way go first, and nobody else is taken from an area that needs them.
+  claim if succeeds {
+    @shift(city, couriers, result.spots, settings)
+      .turns_nobody_back(result.placings, result.lacking)
+  }
+
+  claim if succeeds {
+    @shift(city, couriers, result.spots, settings).strips_no_area(result.placings)
+  }
+
   advice = @advise(city, orders, couriers.map(courier => courier.cell), existing, settings)
   place_couriers(city, @heatmap, couriers, advice, settings)
 }
 
 spec fn Planner.round(self, city: City, existing: [Spot], settings: Settings) -> Round {
   Round { city, heatmap: @heatmap, existing, settings }
+}
+
+spec fn Planner.shift(
+  self,
+  city: City,
+  couriers: [IdleCourier],
+  spots: [Spot],
+  settings: Settings,
+) -> Shift {
+  Shift { city, heatmap: @heatmap, couriers, spots, settings }
 }

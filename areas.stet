@@ -92,8 +92,6 @@ internal fn find_needs(
 
   var needs = List<Couriers>(), is_served = List.filled(city.layout.slot_count(), false)
   for number, spot in spots {
-    invariant rides.is_ready(city)
-      and marks_near(city, is_served, cells_of(spots)[..number], settings.reach())
     invariant needs.size == number and every earlier, need in needs { need == shift.need(earlier) }
 
     rides.search(city, spot.cell, settings.reach())
@@ -126,7 +124,7 @@ internal spec fn are_homes(
     and every courier, cell in cells { is_home(city, spots, reach, cell, homes[courier]) }
 }
 
-internal spec fn is_home(city: City, spots: [Cell], reach: Int, cell: Cell, found: Home?) -> Bool {
+spec fn is_home(city: City, spots: [Cell], reach: Int, cell: Cell, found: Home?) -> Bool {
   home = found else return not city.is_near_any(spots, reach, cell)
   home.spot < spots.size
     and city.is_within(spots[home.spot], reach, cell)

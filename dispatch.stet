@@ -2,9 +2,9 @@
 
 part proofs/dispatch
 
-import ./areas { Home, are_homes, find_homes, find_needs, is_home }
-import ./city { City, longer_ride }
-import ./dispatch_promises { Shift, is_sent_to, is_waiting_at, waiting_at }
+import ./areas { Home, are_homes, find_homes, find_needs }
+import ./city { City }
+import ./dispatch_promises { Shift, is_sent_to, waiting_at }
 import ./heatmap { Heatmap }
 import ./hex { Cell }
 import ./promises { cells_of }
@@ -72,7 +72,6 @@ internal fn place_couriers(
   spec halfway = board
   board.fill(:available, city, roster, settings.longest_ride, edit rides)
 
-  proof placings_are_true(board)
   proof nobody_is_turned_back(first, halfway, board)
   proof no_area_is_stripped(first, halfway, board)
   proof nobody_is_wasted(board)
@@ -116,7 +115,6 @@ fn Board.new(
     every number, need in needs { need == shift.need(number) }
   claim result.shift == shift and result.is_right() and result.has_sent_nobody()
 
-  proof homes_are_areas(shift, homes)
   var placings = List<Placing>(), surplus = needs.map(need => -need)
   for done, found in homes {
     invariant placings.size == done
@@ -189,15 +187,12 @@ fn Board.send_some(edit self, pool: Pool, couriers: [Size], spot: Size, steps: S
   var candidates = couriers.filter(courier => @may_send(pool, courier, spot))
   candidates.sort()
   for done, courier in candidates {
-    invariant @is_right() and @follows(old self, pool)
     invariant every tried in candidates[..done] { not @allows(pool, tried, spot) }
 
     if @lacking[spot] == 0 { return }
 
     // Their area may have just spared the last that it can.
-    spec before = self
     if @may_send(pool, courier, spot) { @send(courier, spot, steps, proof_only(pool)) }
-    proof follows_on(old self, before, self, pool)
   }
 }
 

@@ -131,7 +131,7 @@ internal spec fn is_sent_to(placing: Placing, spot: Cell) -> Bool {
   placing is :sent(cell, _) and cell == spot
 }
 
-internal spec fn is_waiting_at(placing: Placing, spot: Cell) -> Bool {
+spec fn is_waiting_at(placing: Placing, spot: Cell) -> Bool {
   placing is :waiting(cell, _) and cell == spot
 }
 

@@ -3,7 +3,7 @@
 part proofs/rides
 
 import ./bitmap { has_lane }
-import ./city { City, Exits, lean, longer_ride, one_step_further, six_neighbors }
+import ./city { City, Exits, lean, one_step_further, six_neighbors }
 import ./hex { Cell, Lane, index_is_unique, lanes }
 
 // The bits of a slot's flags. Six of them say which of the cell's sides are open.
@@ -161,9 +161,7 @@ internal fn RideFinder.widen(edit self, city: City, edit ring: Ring, from: Proof
   @visit_all(ring.slots, proof_only(city), ring.cells)
   end = @found.size
   spec known = @cells
-  prove every cell: Cell { known[start..].has(cell) == ring.cells.has(cell) } by {
-    rings_differ(city, from, ring.steps, cell)
-  }
+  prove every cell: Cell { known[start..].has(cell) == ring.cells.has(cell) }
 
   for index in start..end {
     invariant @is_ready(city) and known.is_prefix_of(@cells)
@@ -198,14 +196,7 @@ inline fn RideFinder.visit_all(
     @cells.has(cell) == ((old @cells).has(cell) or cells.has(cell))
   }
 
-  for done, slot in slots {
-    invariant @is_ready(city) and (old @cells).is_prefix_of(@cells)
-    invariant every cell: Cell {
-      @cells.has(cell) == ((old @cells).has(cell) or cells[..done].has(cell))
-    }
-
-    @visit(true, slot, city, proof_only(cells[done]))
-  }
+  for done, slot in slots { @visit(true, slot, city, proof_only(cells[done])) }
 }
 
 inline fn RideFinder.forget(edit self, city: ProofOnly<City>) {

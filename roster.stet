@@ -57,7 +57,6 @@ internal fn Roster.couriers_on(self, ring: Ring) -> List<Size> {
     var courier = @first[slot]
     while courier < @next.size {
       invariant courier <= @cells.size and (courier == @cells.size or @cells[courier] == here)
-      invariant every found in couriers { found < @cells.size and ring.cells.has(@cells[found]) }
       invariant every number, cell in @cells {
         if ring.cells[..done].has(cell) or (cell == here and number < courier) {
           couriers.has(number)

@@ -69,15 +69,7 @@ proof fn area_is_settled(
   require steps > reach or every cell: Cell { not city.is_exactly(spots[number], steps, cell) }
   claim are_homes(city, spots[..number + 1], reach, cells, after)
 
-  prove city.is_exactly(spots[number], 0, spots[number])
-
   if steps <= reach { last_ring(city, spots[number], steps, reach) }
-  prove every courier, cell in cells {
-    is_home(city, spots[..number + 1], reach, cell, after[courier])
-  } by {
-    prove is_home(city, spots[..number], reach, cell, before[courier])
-    cases before[courier] is none
-  }
 }
 
 spec fn unserved_demand(city: City, heatmap: Heatmap, is_served: [Bool], cells: [Cell]) -> Int {
@@ -108,5 +100,4 @@ proof fn demand_adds_up(shift: Shift, number: Size, is_served: [Bool], found: [C
     cell => shift.is_in_area(number, cell),
     (column, row) => shift.heatmap.demand_at(column, row),
   )
-  unfold shift.need(number)
 }

@@ -55,18 +55,6 @@ spec fn is_area(shift: Shift, cell: Cell, found: Home?) -> Bool {
     }
 }
 
-proof fn homes_are_areas(shift: Shift, homes: [Home?]) {
-  spec (spots, reach) = (cells_of(shift.spots), shift.settings.reach())
-
-  require are_homes(shift.city, spots, reach, shift.couriers.map(courier => courier.cell), homes)
-
-  claim are_areas(shift, homes)
-
-  prove every number, courier in shift.couriers { is_area(shift, courier.cell, homes[number]) } by {
-    prove is_home(shift.city, spots, reach, courier.cell, homes[number])
-  }
-}
-
 spec fn is_at_home(spots: [Spot], found: Home?, placing: Placing) -> Bool {
   home = found else return placing is :no_spot
   home.spot < spots.size and placing == :waiting(spots[home.spot].cell, home.steps)
@@ -176,18 +164,6 @@ proof fn one_more_ring(
   }
 
   claim after.has_searched(pool, rings, steps, turn + 1)
-
-  prove every spot in 0..rings.size {
-    every courier in 0..after.placings.size {
-      if after.allows(pool, courier, spot) { before.allows(pool, courier, spot) }
-    }
-  }
-}
-
-proof fn placings_are_true(board: Board) {
-  require board.is_right()
-  claim board.shift.has_true_placings(board.placings)
-    and board.shift.mobs_no_spot(board.placings, board.lacking)
 }
 
 proof fn nobody_is_turned_back(first: Board, halfway: Board, last: Board) {

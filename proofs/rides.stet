@@ -98,10 +98,6 @@ proof fn nowhere_further(city: City, cells: [Cell], from: Cell, steps: Int, more
   if steps < more { nowhere_further(city, cells, from, steps + 1, more) }
 }
 
-proof fn rings_differ(city: City, from: Cell, steps: Int, cell: Cell) {
-  claim not (city.is_exactly(from, steps, cell) and city.is_exactly(from, steps - 1, cell))
-}
-
 // The next ring is what's next to this one, and isn't in it or the last.
 proof fn ring_follows(
   city: City,
@@ -120,12 +116,8 @@ proof fn ring_follows(
 
   prove every cell: Cell { outer.has(cell) == city.is_exactly(from, steps + 1, cell) } by {
     one_step_further(city, from, steps, cell)
-    if steps > 0 { one_step_further(city, from, steps - 1, cell) }
     prove every via in ring {
       if steps > 1 and city.joins(via, cell) { not city.is_within(from, steps - 2, cell) }
-    } by {
-      prove city.joins(cell, via)
-      one_step_further(city, from, steps - 2, via)
     }
   }
 }
@@ -139,11 +131,4 @@ internal proof fn last_ring(city: City, from: Cell, steps: Int, more: Int) {
   }
 
   if more > steps { last_ring(city, from, steps, more - 1) }
-  prove every cell: Cell {
-    city.is_within(from, more, cell) == city.is_within(from, steps - 1, cell)
-  } by {
-    one_step_further(city, from, more - 1, cell)
-    one_step_further(city, from, steps - 1, cell)
-    prove not city.is_exactly(from, steps, cell)
-  }
 }

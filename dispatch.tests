@@ -266,3 +266,25 @@ test "a courier in a better spot's area can be sent to the spot that they're sta
   street = Street { orders: [(10, 5), (14, 1)], existing: spots_at([10, 12]), settings }
   expect street.dispatch([last_given(12, 12)]).placings == [sent(12, 0)]
 }
+
+test "couriers are sent to both ends of the longest city" {
+  (columns, rows) = each((65_000, 1), (1, 65_000))
+  ends = [at(0, 0), at(columns - 1, rows - 1)]
+  orders = ends.map(cell => OrderCount { cell, count: 429_496 })
+  couriers = [
+    at(min(100, columns - 1), min(100, rows - 1)),
+    at(max(columns - 101, 0), max(rows - 101, 0)),
+  ]
+  settings = Settings { ..unsmoothed, orders_per_courier: 0.0001, longest_ride: 100 }
+
+  var planner = Planner.new()
+  plan = planner.dispatch(
+    City.new(columns, rows),
+    orders,
+    couriers.map(cell => IdleCourier { cell }),
+    [],
+    settings,
+  )
+  expect plan.placings == [:sent(ends[0], 100), :sent(ends[1], 100)]
+  expect plan.lacking == [4_294_959_999, 4_294_959_999]
+}

@@ -132,6 +132,11 @@ pub fn Planner.dispatch(
     @heatmap.reads_like(old @heatmap) and identical(@chooser, old @chooser)
   }
 
+  // The heatmap, which says what each area needs, is this round's.
+  claim if succeeds {
+    @heatmap.shows(city, orders, couriers.map(courier => courier.cell), settings)
+  }
+
   // Each courier's ride is the shortest over open boundaries, and is to a spot that allows waiting.
   claim if succeeds {
     @shift(city, couriers, result.spots, settings).has_true_placings(result.placings)

@@ -2,7 +2,8 @@
 
 A Stet package that tells food couriers where to wait. It smooths recent orders and idle couriers
 over a hexagonal grid, without crossing rivers or toll roads, and picks well-separated peaks of
-unmet demand. It says how many couriers each spot could use, and ignores tiny differences.
+unmet demand. It says how many couriers each spot could use, and ignores tiny differences. It can
+also tell each courier which spot to go to.
 
 Add it to a program with `stet add DIR local/waitspots`, where DIR is this folder.
 
@@ -66,6 +67,7 @@ have up to 65,000 cells. Barriers run between cells, and a city can be changed b
 | `max_spots` | 20 | The most spots to advise |
 | `separation` | 7 | The shortest ride from a new spot to any other, in steps |
 | `margin` | 0.25 | How much more unmet demand, in its own cell, it takes to replace a spot |
+| `longest_ride` | 20 | The furthest that `dispatch` sends a courier, from 0 to 100 steps |
 
 At four passes, an order leaves about 0.08 in its own cell, so the default margin is about three
 orders. With more passes, lower the margin, and raise the separation so that a spot's area still
@@ -84,6 +86,63 @@ nobody is asked for the rest, though it's still in the heatmap. That leaves out:
 city, `:overfull(cell)` for over 429,496 orders in a cell or couriers for that many, and
 `:too_many_existing_spots` if it's given more than `max_spots`. After lowering that limit, pass
 `spots.first_items(max_spots)`.
+
+## Who goes where
+If everyone rides to the nearest spot, some spots are mobbed and others stay empty. So call
+`dispatch` in place of `advise`. It gives the same advice, and also a placing for each courier.
+
+```stet
+import local/waitspots { Cell, City, IdleCourier, OrderCount, Planner, Spot }
+
+fn at(column: Int, row: Int) -> Cell { Cell { column, row } }
+
+fn main() {
+  city = City.new(40, 20)
+  orders = [OrderCount { cell: at(10, 10), count: 2 }, OrderCount { cell: at(24, 10), count: 3 }]
+  var couriers = [at(10, 10), at(14, 10), at(15, 10), at(0, 0)].map(cell => IdleCourier { cell })
+
+  // Keep the planner, the spots and each courier's last spot from round to round.
+  var planner = Planner.new(), spots = List<Spot>()
+  plan = planner.dispatch(city, orders, couriers, spots)
+  spots = plan.spots
+  for number, placing in plan.placings {
+    couriers[number].last_spot = placing.spot()
+    match placing {
+      :sent(spot, steps) => Console.print("Courier {number} is sent to {spot}, {steps} steps away")
+      :waiting(spot, _) => Console.print("Courier {number} is waiting at {spot}")
+      :no_spot => Console.print("Courier {number} has no spot")
+    }
+  }
+
+  for number, spot in spots { Console.print("{spot.cell} still lacks {plan.lacking[number]}") }
+}
+```
+```text
+Courier 0 is waiting at (10, 10)
+Courier 1 is sent to (10, 10), 4 steps away
+Courier 2 is sent to (24, 10), 9 steps away
+Courier 3 has no spot
+(24, 10) still lacks 2
+(10, 10) still lacks 0
+```
+
+`placings` is in the order of the couriers, and `lacking` in that of the spots. A ride is the
+shortest way over open boundaries, and may start in or pass through cells where waiting is forbidden.
+A courier in a spot's area already counts for it, and so is never sent to it. Where areas overlap, a
+cell is the better spot's. The rules apply in this order:
+
+1. **Those on their way go on.** A courier whose last spot is still advised, and who's outside its
+   area but within the longest ride, is sent there again, even from another spot's area. If there are
+   more than its number, the nearest go on, and then the first listed. Any other last spot is ignored.
+2. **A spot that asks for nobody can spare some.** Of the couriers in its area who aren't going on, it
+   keeps enough for the area's smoothed demand, to the nearest courier, with a half rounded up.
+3. **The shortest rides fill what's left,** up to the longest ride. A courier is available if they
+   aren't yet sent, and are in no area or in one whose spot can still spare one. Ties go to the
+   earlier spot, and then to the first courier listed.
+4. **Everyone else** is waiting at the spot whose area they're in, whatever the longest ride is, or
+   else has no spot.
+
+`dispatch` fails for the same faults as `advise`, and then changes nothing.
 
 ## Speed
 `advise` uses several cores: four for a city the size of Greater Jakarta, and more for a larger one.
@@ -112,10 +171,25 @@ Keep the planner from round to round, as it reuses its memory and learns which p
 takes about 4 MB for Greater Jakarta. A city and its planner need about 9 bytes for each cell. If
 most cells are crowded, or tie with their neighbors, that grows to between 25 and 75.
 
+`dispatch` places the couriers on one core. These are its times for the same Greater Jakarta
+(bench/dispatch.stet), on an AMD EPYC where `advise` takes 0.3 ms. In a first round nobody has a last
+spot, and in a later one nine in ten couriers pass theirs back.
+
+| Longest ride | A first round | A later round | With only 100 couriers |
+|-|-:|-:|-:|
+| 20, the default | 25 ms | 18 ms | 18 ms |
+| 100 | 280 ms | 220 ms | 380 ms |
+
+Each spot searches outward until it's full, so the time grows with the number of spots, and with the
+square of the longest ride. On 2,000 x 2,000 cells with two million couriers and 10,000 spots, it's
+1 s at the default and 10 s at 100. While it runs, a call takes about 10 more bytes for each cell, and
+100 for each courier.
+
 ## What's proved
 These hold for every input, of the tuned code itself, whenever a call returns or is refused. The
-claims are on `Planner.advise` and in city.stet. Their terms are defined in promises.stet,
-spreading.stet and at the end of heatmap.stet, and the longer proofs are in proofs/.
+claims are on `Planner.advise` and `Planner.dispatch`, and in city.stet. Their terms are defined in
+promises.stet, dispatch_promises.stet, spreading.stet and at the end of heatmap.stet, and the longer
+proofs are in proofs/.
 
 **Smoothing**
 - Each cell's `demand` and `supply` are exactly what step 1 makes of the orders and couriers.
@@ -135,6 +209,16 @@ spreading.stet and at the end of heatmap.stet, and the longer proofs are in proo
 - Each spot asks for the demand less the supply of its area, and no cell counts for two spots. The
   number is out by at most half a courier at a new spot, and three quarters at an existing one.
 
+**Placings**
+- No spot is sent more couriers than it asks for, and what it lacks is its number less those sent.
+- A courier is only sent to an advised spot, from outside its area and within the longest ride.
+  Anyone else is waiting at the spot whose area they're in, or is in no area and has no spot.
+- Each placing's steps are those of the shortest ride over open boundaries.
+- No spot still lacks a courier while one who's available is within the longest ride.
+- A courier who's on their way, as in rule 1, goes on unless the spot is full of others who were.
+- Apart from those sent to their last spot, a courier is only taken from an area whose spot asks for
+  nobody, and which is left with all the couriers that rule 2 keeps.
+
 **The map, and refusals**
 - Only `allow_waiting` lifts a ban, and only `open` opens a boundary. Each change does just what the
   table says. For `close_around`, that's proved for the region tests that this project passes it.
@@ -142,7 +226,7 @@ spreading.stet and at the end of heatmap.stet, and the longer proofs are in proo
   call's advice are then as they would have been without it.
 
 ## Where the proofs stop
-They don't show that a call ends, or that it doesn't panic. About 140 indexes and sums are checked
+They don't show that a call ends, or that it doesn't panic. About 160 indexes and sums are checked
 at run time instead, so a slip in one of those would stop the program, and not give a wrong number.
 The proofs take the claims of Stet's own libraries as given, such as that a sort sorts, and that a
 loop on several cores has a plain loop's result.
@@ -152,14 +236,17 @@ Two kinds of input can overflow, and so panic. One is a column or a row beyond 1
 
 ## What's only tested
 - No other input panics, even with full cells, the longest city and the largest settings.
-- `advise` refuses every faulty input, and reports the first fault.
+- `advise` and `dispatch` refuse every faulty input, and report the first fault.
 - Ties go to the first cell in reading order, whatever the planner's earlier calls were.
 - Where existing spots' areas overlap, it's the better spot that gets the orders.
 - Of two existing spots that are too near, the worse goes once the other is better by the margin.
 - A number of couriers that's already advised stands while it's close enough.
 - The same input never changes the advice that it led to.
+- `dispatch` gives the same advice as `advise`, which it calls.
+- The nearest couriers are sent first, and ties go to the earlier spot and then the earlier courier.
+- Asking again with the spots and placings just returned changes nobody's placing.
 
 The tests compare each stage with a slow, plain version (plain.tests) on generated cities, and check
-the rules directly (rules.tests). Three scripts run the built package on several cores. One checks
-the rules on a million cells, one fills 17 million cells to their limit, and one compares the
-answers with those of the first, untuned version.
+the rules directly (rules.tests and shifts.tests). Four scripts run the built package on several
+cores. Two check the advice and the placings on a million cells, one fills 17 million cells to their
+limit, and one compares the answers with those of the first, untuned version.

@@ -15,7 +15,8 @@ None.
    which are too near it or fill the list. A planner's earlier calls never change its advice.
 9. A refused call changes nothing.
 10. Only `allow_waiting` lifts a ban, and only `open` opens a boundary.
-11. A round that places the couriers has the same advice, and the same refusals, as one that doesn't.
+11. A round that places the couriers has the same advice, and the same refusals, as one that
+    doesn't.
 12. No spot is sent more couriers than it asks for, or one who's in its area already. Nobody is sent
     across a closed boundary, or further than the longest ride.
 13. No spot still lacks a courier while one who's available is within the longest ride.
@@ -24,12 +25,12 @@ None.
 
 ## Other rules that a user would notice
 **Spots**
-- A spot stays when its demand goes, and asks for 0 couriers. A caller who wants it gone can leave it
-  out of the spots that they pass back. Until then it takes up a place in the list, and keeps new
+- A spot stays when its demand goes, and asks for 0 couriers. A caller who wants it gone can leave
+  it out of the spots that they pass back. Until then it takes up a place in the list, and keeps new
   spots away unless they're better by the margin.
-- Spots are compared by the unmet demand in their own cells, and not in their areas. So one that asks
-  for 0 can keep out one that needs couriers, or replace it when a bridge opens. And barriers keep
-  demand in a cell, so 12 orders on a river bank outrank 20 on open ground.
+- Spots are compared by the unmet demand in their own cells, and not in their areas. So one that
+  asks for 0 can keep out one that needs couriers, or replace it when a bridge opens. And barriers
+  keep demand in a cell, so 12 orders on a river bank outrank 20 on open ground.
 - Couriers just beside a rush don't cancel it. They push its peak away from them, and part of their
   supply then lies outside the spot's area. With the defaults, 100 orders with 100 idle couriers in
   the next cell get a spot that asks for 17 more.
@@ -49,8 +50,8 @@ None.
   comes back once.
 
 **Placings**
-- Those on their way go on first. Then the shortest rides fill what's left, from the couriers who are
-  in no area or whom a spot that asks for nobody can spare. Everyone else waits, or has no spot.
+- Those on their way go on first. Then the shortest rides fill what's left, from the couriers who
+  are in no area or whom a spot that asks for nobody can spare. Everyone else waits, or has no spot.
 - A cell that two areas share is outside the worse spot's. So a courier there can be sent to the
   worse spot, even by a ride of 0 steps, and the cell's demand isn't part of what that spot keeps
   couriers for.

@@ -127,15 +127,16 @@ Courier 3 has no spot
 ```
 
 `placings` is in the order of the couriers, and `lacking` in that of the spots. A ride is the
-shortest way over open boundaries, and may start in or pass through cells where waiting is forbidden.
-A courier in a spot's area already counts for it, and so is never sent to it. Where areas overlap, a
-cell is the better spot's. The rules apply in this order:
+shortest way over open boundaries, and may start in or pass through cells where waiting is
+forbidden. A courier in a spot's area already counts for it, and so is never sent to it. Where areas
+overlap, a cell is the better spot's. The rules apply in this order:
 
 1. **Those on their way go on.** A courier whose last spot is still advised, and who's outside its
-   area but within the longest ride, is sent there again, even from another spot's area. If there are
-   more than its number, the nearest go on, and then the first listed. Any other last spot is ignored.
-2. **A spot that asks for nobody can spare some.** Of the couriers in its area who aren't going on, it
-   keeps enough for the area's smoothed demand, to the nearest courier, with a half rounded up.
+   area but within the longest ride, is sent there again, even from another spot's area. If there
+   are more than its number, the nearest go on, and then the first listed. Any other last spot is
+   ignored.
+2. **A spot that asks for nobody can spare some.** Of the couriers in its area who aren't going on,
+   it keeps enough for the area's smoothed demand, to the nearest courier, with a half rounded up.
 3. **The shortest rides fill what's left,** up to the longest ride. A courier is available if they
    aren't yet sent, and are in no area or in one whose spot can still spare one. Ties go to the
    earlier spot, and then to the first courier listed.
@@ -172,8 +173,8 @@ takes about 4 MB for Greater Jakarta. A city and its planner need about 9 bytes 
 most cells are crowded, or tie with their neighbors, that grows to between 25 and 75.
 
 `dispatch` places the couriers on one core. These are its times for the same Greater Jakarta
-(bench/dispatch.stet), on an AMD EPYC where `advise` takes 0.3 ms. In a first round nobody has a last
-spot, and in a later one nine in ten couriers pass theirs back.
+(bench/dispatch.stet), on an AMD EPYC where `advise` takes 0.3 ms. In a first round nobody has a
+last spot, and in a later one nine in ten couriers pass theirs back.
 
 | Longest ride | A first round | A later round | With only 100 couriers |
 |-|-:|-:|-:|
@@ -182,8 +183,8 @@ spot, and in a later one nine in ten couriers pass theirs back.
 
 Each spot searches outward until it's full, so the time grows with the number of spots, and with the
 square of the longest ride. On 2,000 x 2,000 cells with two million couriers and 10,000 spots, it's
-1 s at the default and 10 s at 100. While it runs, a call takes about 10 more bytes for each cell, and
-100 for each courier.
+1 s at the default and 10 s at 100. While it runs, a call takes about 10 more bytes for each cell,
+and 100 for each courier.
 
 ## What's proved
 These hold for every input, of the tuned code itself, whenever a call returns or is refused. The

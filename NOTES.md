@@ -1,7 +1,11 @@
 # Notes
 
 ## Open questions about the spec
-None.
+- **Should orders in a no-waiting zone be counted across a river?** The ticket for `count_at_edge`
+  says "the nearest cell that allows waiting", in "steps from cell to cell", and doesn't mention
+  barriers. Rule 2 outranks it, so a step never crosses a closed boundary. A mall on a river bank is
+  counted on its own bank, or over a bridge, even if a cell on the far bank is nearer. And if no
+  ride leads to a cell that allows waiting, the orders stay where they are, and count for no spot.
 
 ## Rules that must always hold
 1. Smoothing never makes or loses an order or a courier: both totals are exact.
@@ -22,6 +26,7 @@ None.
 13. No spot still lacks a courier while one who's available is within the longest ride.
 14. Asking again with the same orders and couriers, and with the spots and placings just returned,
     changes nobody's placing.
+15. An order in a cell that allows waiting is never moved. With `count_at_edge` off, no order is.
 
 ## Other rules that a user would notice
 **Spots**
@@ -58,6 +63,14 @@ None.
 - A last spot is just a cell. So a courier who was waiting at a spot, and has since left its area,
   counts as on their way to it.
 - A spot's number isn't raised, in that round, for a courier who leaves its area to go on elsewhere.
+
+**Orders in a no-waiting zone, with `count_at_edge` on**
+- They're counted in the cell that allows waiting and is the shortest ride away, however long that
+  is. Among equally near cells, the first in reading order gets them all.
+- The round is then just as if they had been given there, in the same place in the list. So it's
+  that cell that's refused as overfull, even for one count that's too large by itself.
+- Couriers aren't moved. So one who's deep in a zone doesn't make up for its orders, and may be sent
+  out to its edge.
 
 **Input**
 - A cell that's listed twice in the orders has both counts.

@@ -85,6 +85,18 @@ pub fn Twins.change_at_random(edit self, edit rng: random.Rng) {
   }
 }
 
+// Forbids waiting in a block of cells, which may be cut by barriers or be the whole city.
+pub fn Twins.add_zone(edit self, edit rng: random.Rng) {
+  middle = @any_cell(edit rng)
+  (across, down) = (rng.below(6), rng.below(4))
+  for cell in @plain.cells() {
+    if (cell.column - middle.column).abs() <= across and (cell.row - middle.row).abs() <= down {
+      @real.forbid_waiting(cell)
+      @plain.forbidden.add(cell)
+    }
+  }
+}
+
 // Whether a cell is west of a slanted line through another.
 fn is_west_of(cell: Cell, line: Cell) -> Bool {
   cell.column < line.column + (cell.row - line.row) * (line.row % 3 - 1)
@@ -135,6 +147,14 @@ pub fn any_settings(edit rng: random.Rng) -> Settings {
     separation: 1 + rng.below([7, 7, 20][rng.below(3)]),
     margin: Orders.units([0, 1, 2_500, 10_000, 50_000][rng.below(5)]),
   }
+}
+
+// The nearest cell that allows waiting, or the cell itself if no ride leads to one.
+pub fn PlainCity.edge_of(self, cell: Cell) -> Cell {
+  if not @forbidden.has(cell) { return cell }
+  rides = @rides_from(cell)
+  allowed = rides.keys().filter(other => @can_wait(other))
+  allowed.min_by(other => (rides[other], other.row, other.column)) else cell
 }
 
 // The values are in ten-thousandths of an order.

@@ -6,6 +6,7 @@
 part proofs/heatmap
 
 import ./city { City }
+import ./edges { moved_to_edges }
 import ./hex { Cell, Layout, Rows, Side }
 import ./layer { Layer }
 import ./problem { Problem }
@@ -95,7 +96,11 @@ internal fn Heatmap.update(
 
   // This comes first, so that a failure leaves the last heatmap as it was.
   load = u32(settings.orders_per_courier.units)
-  @tally.count(layout, orders, couriers, load)
+  if settings.count_at_edge {
+    @tally.count(layout, moved_to_edges(city, orders), couriers, load)
+  } else {
+    @tally.count(layout, orders, couriers, load)
+  }
 
   (@layout, @band_height) = (layout, band_height)
   @bands.truncate(layout.rows.ceil_div(band_height))

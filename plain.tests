@@ -102,11 +102,12 @@ fn is_west_of(cell: Cell, line: Cell) -> Bool {
   cell.column < line.column + (cell.row - line.row) * (line.row % 3 - 1)
 }
 
-// Some are over one or two vectors wide.
+// Some are over one or two vectors wide, and some have a no-waiting zone.
 pub fn any_city(edit rng: random.Rng) -> Twins {
   columns =
     [1 + rng.below(19), 1 + rng.below(19), 30 + rng.below(6), 62 + rng.below(5)][rng.below(4)]
   var twins = Twins.new(columns, 1 + rng.below(if columns < 40 { 10 } else { 5 }))
+  if rng.chance(0.3) { twins.add_zone(edit rng) }
   for _ in 0..rng.below(30) { twins.change_at_random(edit rng) }
   twins
 }
@@ -146,6 +147,7 @@ pub fn any_settings(edit rng: random.Rng) -> Settings {
     max_spots: rng.below(9),
     separation: 1 + rng.below([7, 7, 20][rng.below(3)]),
     margin: Orders.units([0, 1, 2_500, 10_000, 50_000][rng.below(5)]),
+    count_at_edge: rng.chance(0.4),
   }
 }
 
@@ -157,12 +159,18 @@ pub fn PlainCity.edge_of(self, cell: Cell) -> Cell {
   allowed.min_by(other => (rides[other], other.row, other.column)) else cell
 }
 
+// The orders, in the cells where they're counted.
+pub fn PlainCity.counted(self, orders: [OrderCount], settings: Settings) -> List<OrderCount> {
+  if not settings.count_at_edge { return orders }
+  orders.map(order => OrderCount { ..order, cell: @edge_of(order.cell) })
+}
+
 // The values are in ten-thousandths of an order.
 pub data PlainHeatmap { demand: Map<Cell, Int>, supply: Map<Cell, Int> }
 
 pub fn PlainCity.heatmap(self, scene: Scene, settings: Settings) -> PlainHeatmap {
   var demand = Map.of(@cells(), cell => (cell, 0)), supply = Map.of(@cells(), cell => (cell, 0))
-  for order in scene.orders { demand[order.cell] += order.count * 10_000 }
+  for order in @counted(scene.orders, settings) { demand[order.cell] += order.count * 10_000 }
   for cell in scene.couriers { supply[cell] += settings.orders_per_courier.units }
   for _ in 0..settings.passes { (demand, supply) = (@smoothed(demand), @smoothed(supply)) }
   PlainHeatmap { demand, supply }

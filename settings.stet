@@ -30,6 +30,10 @@ pub data Settings {
 
   // The furthest that `dispatch` sends a courier, in steps. It has no effect on the advice.
   longest_ride: LongestRide = 20,
+
+  // Whether orders in a cell where waiting is forbidden are counted in the nearest one that allows
+  // it, by the ride, before smoothing.
+  count_at_edge: Bool = false,
 }
 
 // A spot serves the cells within this many steps. It's the longest ride at which the areas of two

@@ -244,7 +244,8 @@ test "crowded cells get the plain version's advice, and overfull ones are refuse
   settings = Settings { ..any_settings(edit rng), orders_per_courier: load }
   for _ in 0..3 {
     scene = crowded_scene(twins, edit rng)
-    if twins.plain.cells().any(cell => is_overfull(scene, settings, cell)) {
+    counted = Scene { ..scene, orders: twins.plain.counted(scene.orders, settings) }
+    if twins.plain.cells().any(cell => is_overfull(counted, settings, cell)) {
       expect planner.advise(
         twins.real, scene.orders, scene.couriers, advice, settings,
       ) fails :overfull(_)

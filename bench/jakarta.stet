@@ -60,3 +60,24 @@ pub fn near(cell: Cell, side: Side, edit rng: random.Rng) -> Cell {
     row: (cell.row + rng.below(5) - 2).clamp(0, side - 1),
   }
 }
+
+// Forbids waiting in the cells that are at most some steps from one, if nothing is in the way.
+pub fn add_zone(edit city: City, middle: Cell, steps: Size) {
+  for row in middle.row - steps..=middle.row + steps {
+    for column in middle.column - steps..=middle.column + steps {
+      cell = Cell { column, row }
+      if city.has(cell) and cell.distance(middle) <= steps { city.forbid_waiting(cell) }
+    }
+  }
+}
+
+// The malls are 3 to 9 cells across, and cover about a tenth of the city. The airport is 41 across.
+pub fn add_malls_and_airport(edit city: City) {
+  var rng = random.new(2)
+  side = city.columns()
+  for _ in 0..side * side / 290 {
+    add_zone(edit city, any_cell(side, edit rng), 1 + rng.below(4))
+  }
+
+  add_zone(edit city, Cell { column: side / 8, row: side / 8 }, 20)
+}

@@ -6,7 +6,7 @@
 part proofs/heatmap
 
 import ./city { City }
-import ./edges { moved_to_edges }
+import ./edges { as_counted, moved_to_edges, stays_inside }
 import ./hex { Cell, Layout, Rows, Side }
 import ./layer { Layer }
 import ./problem { Problem }
@@ -82,14 +82,16 @@ internal fn Heatmap.update(
   settings: Settings,
   forced_band_height: Side? = none,
 ) fails Problem {
+  spec counted = as_counted(city, orders, settings)
+
   claim if fails { @reads_like(old self) }
   claim if fails problem {
-    is_fault_of(problem, city.layout, orders, couriers, settings.orders_per_courier.units)
+    is_fault_of(problem, city.layout, counted, couriers, settings.orders_per_courier.units)
   }
 
-  claim if succeeds { @fits(city) and @shows(city, orders, couriers, settings) }
+  claim if succeeds { @fits(city) and @shows(city, counted, couriers, settings) }
   claim if succeeds { @keeps_totals(city, orders, couriers, settings) }
-  claim if succeeds { @has_no_leak(city, orders, couriers, settings) }
+  claim if succeeds { @has_no_leak(city, counted, couriers, settings) }
 
   layout = city.layout
   band_height = forced_band_height else best_band_height(layout, settings.passes)
@@ -106,12 +108,12 @@ internal fn Heatmap.update(
   @bands.truncate(layout.rows.ceil_div(band_height))
   @bands.grow_to(layout.rows.ceil_div(band_height), Band.new())
   tally = @tally
-  counted_orders: ProofOnly<List<OrderCount>> = proof_only(orders)
+  counted_orders: ProofOnly<List<OrderCount>> = proof_only(counted)
   counted_couriers: ProofOnly<List<Cell>> = proof_only(couriers)
   @bands.parallel_each((number, edit band) => {
     invariant every done in 0..number {
       @bands[done].is_number(done, band_height, city)
-        and @bands[done].is_smoothed(city, orders, couriers, settings)
+        and @bands[done].is_smoothed(city, counted, couriers, settings)
     }
 
     band.smooth(
@@ -124,9 +126,9 @@ internal fn Heatmap.update(
     )
   })
 
-  proof bands_show(self, city, orders, couriers, settings)
+  proof bands_show(self, city, counted, couriers, settings)
   proof totals_are_kept(self, city, orders, couriers, settings)
-  proof nothing_leaks(self, city, orders, couriers, settings)
+  proof nothing_leaks(self, city, counted, couriers, settings)
 }
 
 inline fn band_rows(layout: Layout, band_height: Side, number: Int) -> Rows {

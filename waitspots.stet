@@ -5,6 +5,7 @@ pub module
 import ./city
 import ./dispatch { place_couriers }
 import ./dispatch_promises { Shift }
+import ./edges { as_counted }
 import ./heatmap
 import ./hex
 import ./problem
@@ -52,12 +53,14 @@ pub fn Planner.advise(
   existing: [Spot],
   settings: Settings = Settings {},
 ) -> List<Spot> fails Problem {
+  spec counted = as_counted(city, orders, settings)
+
   // A call is only refused for a fault that its input has, and then changes nothing.
   claim if fails problem {
     if existing.size > settings.max_spots {
       problem == :too_many_existing_spots
     } else {
-      is_fault_of(problem, city.layout, orders, couriers, settings.orders_per_courier.units)
+      is_fault_of(problem, city.layout, counted, couriers, settings.orders_per_courier.units)
     }
   }
 
@@ -65,10 +68,11 @@ pub fn Planner.advise(
     @heatmap.reads_like(old @heatmap) and identical(@chooser, old @chooser)
   }
 
-  // Smoothing makes and loses nothing, and nothing crosses a closed boundary.
-  claim if succeeds { @heatmap.shows(city, orders, couriers, settings) }
+  // Smoothing makes and loses nothing, and nothing crosses a closed boundary. The totals go by the
+  // cells that the orders were given in, so that covers the move to an edge too.
+  claim if succeeds { @heatmap.shows(city, counted, couriers, settings) }
   claim if succeeds { @heatmap.keeps_totals(city, orders, couriers, settings) }
-  claim if succeeds { @heatmap.has_no_leak(city, orders, couriers, settings) }
+  claim if succeeds { @heatmap.has_no_leak(city, counted, couriers, settings) }
 
   // The spots are in different cells, best first, and nobody is sent where waiting is forbidden.
   claim if succeeds { result.size <= settings.max_spots }
@@ -118,13 +122,15 @@ pub fn Planner.dispatch(
   existing: [Spot],
   settings: Settings = Settings {},
 ) -> Dispatch fails Problem {
+  spec counted = as_counted(city, orders, settings)
+
   // It's only refused for a fault that its input has, and then changes nothing.
   claim if fails problem {
     if existing.size > settings.max_spots {
       problem == :too_many_existing_spots
     } else {
       cells = couriers.map(courier => courier.cell)
-      is_fault_of(problem, city.layout, orders, cells, settings.orders_per_courier.units)
+      is_fault_of(problem, city.layout, counted, cells, settings.orders_per_courier.units)
     }
   }
 
@@ -134,7 +140,7 @@ pub fn Planner.dispatch(
 
   // The heatmap, which says what each area needs, is this round's.
   claim if succeeds {
-    @heatmap.shows(city, orders, couriers.map(courier => courier.cell), settings)
+    @heatmap.shows(city, counted, couriers.map(courier => courier.cell), settings)
   }
 
   // Each courier's ride is the shortest over open boundaries, and is to a spot that allows waiting.

@@ -83,8 +83,11 @@ proof fn totals_are_kept(
   couriers: [Cell],
   settings: Settings,
 ) {
-  require heatmap.shows(city, orders, couriers, settings)
-  require every order in orders { city.has(order.cell) }, every cell in couriers { city.has(cell) }
+  spec counted = as_counted(city, orders, settings)
+
+  require heatmap.shows(city, counted, couriers, settings)
+  require every order in counted { city.has(order.cell) }, every cell in couriers { city.has(cell) }
+
   claim heatmap.keeps_totals(city, orders, couriers, settings)
 
   region_keeps_totals(heatmap, city, _ => true, orders, couriers, settings)
@@ -105,12 +108,15 @@ proof fn region_keeps_totals(
   couriers: [Cell],
   settings: Settings,
 ) {
-  require heatmap.shows(city, orders, couriers, settings), is_enclosed(city, is_inside)
-  require every order in orders { city.has(order.cell) }, every cell in couriers { city.has(cell) }
+  spec counted = as_counted(city, orders, settings)
+
+  require heatmap.shows(city, counted, couriers, settings), is_enclosed(city, is_inside)
+  require every order in counted { city.has(order.cell) }, every cell in couriers { city.has(cell) }
+
   claim heatmap.has_totals_in(city, is_inside, orders, couriers, settings)
 
   (passes, load) = (settings.passes, settings.orders_per_courier.units)
-  (demand, supply) = (demand_of(orders), supply_of(couriers, load))
+  (demand, supply) = (demand_of(counted), supply_of(couriers, load))
   smoothing_keeps_total(
     city,
     demand,
@@ -125,8 +131,27 @@ proof fn region_keeps_totals(
     is_inside,
     (column, row) => heatmap.supply_at(column, row),
   )
-  demand_adds_up(orders, is_inside)
+  demand_adds_up(counted, is_inside)
+  orders_stay_inside(city, orders, settings, is_inside)
   supply_adds_up(couriers, load, is_inside)
+}
+
+proof fn orders_stay_inside(
+  city: City,
+  orders: [OrderCount],
+  settings: Settings,
+  is_inside: fn(Cell) -> Bool,
+) {
+  require is_enclosed(city, is_inside)
+  decreases orders.size
+  claim as_counted(city, orders, settings)
+      .sum(order => if is_inside(order.cell) { order.count } else { 0 })
+    == orders.sum(order => if is_inside(order.cell) { order.count } else { 0 })
+
+  if orders.last() is some(last) {
+    orders_stay_inside(city, orders[..orders.size - 1], settings, is_inside)
+    stays_inside(city, is_inside, last.cell)
+  }
 }
 
 proof fn demand_adds_up(orders: [OrderCount], is_inside: fn(Cell) -> Bool) {

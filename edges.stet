@@ -2,8 +2,8 @@
 
 part proofs/edges
 
-import ./city { City, longer_ride }
-import ./hex { Cell, Direction, Layout, index_is_inside, index_is_unique, turn_to }
+import ./city { City }
+import ./hex { Cell, Direction, Layout, turn_to }
 import ./settings { Settings }
 import ./spreading { is_enclosed }
 import ./tally { OrderCount }

@@ -91,10 +91,7 @@ proof fn edge_is_nearest(ways: WaysOut, city: City, cell: Cell) {
   claim nearest_edge(city, cell)
     == if ways.way_at(city, cell) is some(way) { city.layout.cell(way.edge) } else { cell }
 
-  if city.allows(cell) or not city.has(cell) {
-    stays_put(city, cell)
-    return
-  }
+  if city.allows(cell) or not city.has(cell) { return }
 
   prove every edge: Cell {
     every steps: Size {
@@ -121,11 +118,8 @@ proof fn best_way_is_nearest(city: City, cell: Cell, steps: Size, edge: u32) {
 
   claim nearest_edge(city, cell) == city.layout.cell(edge)
 
-  prove edge < city.layout.slot_count()
   prove is_nearest(city, city.layout.cell(edge), cell)
-  prove every slot in 0..edge { not is_nearest(city, city.layout.cell(slot), cell) } by {
-    prove city.layout.slot_at(city.layout.cell(slot)) == slot
-  }
+  prove every slot in 0..edge { not is_nearest(city, city.layout.cell(slot), cell) }
 
   prove range_list(0, city.layout.slot_count())[edge] == edge
 }

@@ -44,7 +44,7 @@ have up to 65,000 cells. Barriers run between cells, and a city can be changed b
 |-|-|
 | `close_around(is_inside)` | Closes every boundary of a region, which draws a river with no gaps |
 | `close(cell, direction)`, `open(cell, direction)` | Closes or opens one boundary, both ways |
-| `forbid_waiting(cell)`, `allow_waiting(cell)` | Bans or allows spots there. Its orders still spread |
+| `forbid_waiting(cell)`, `allow_waiting(cell)` | Bans or allows spots there. Its orders still count |
 | `has(cell)`, `can_wait(cell)`, `is_open(cell, direction)` | Read the map |
 
 ## The advice
@@ -68,17 +68,33 @@ have up to 65,000 cells. Barriers run between cells, and a city can be changed b
 | `separation` | 7 | The shortest ride from a new spot to any other, in steps |
 | `margin` | 0.25 | How much more unmet demand, in its own cell, it takes to replace a spot |
 | `longest_ride` | 20 | The furthest that `dispatch` sends a courier, from 0 to 100 steps |
+| `count_at_edge` | false | Whether a no-waiting zone's orders are counted at its edge |
 
 At four passes, an order leaves about 0.08 in its own cell, so the default margin is about three
 orders. With more passes, lower the margin, and raise the separation so that a spot's area still
 holds most of the orders that made its peak.
 
+**Malls and airports.** With `count_at_edge: true`, orders in a cell where waiting is forbidden are
+counted in the nearest cell that allows it, before smoothing. Nearness is by the ride, however long,
+so it never crosses a closed boundary. Among equally near cells, the first in reading order gets
+them all. The round is then just as if they had been given in that cell: the heatmap, the advice,
+the placings and the limit on a cell's orders. Other orders, and all couriers, are counted where
+they are. Each round goes by the city as it then is. With the other defaults, 100 orders get:
+
+| In the middle of a ban that reaches | With the setting off | With it on |
+|-|-|-|
+| 2 steps | A spot that asks for 59 | A spot that asks for 98 |
+| 4 steps | No spot | A spot that asks for 98 |
+
 **Some orders count for no spot.** A spot only counts the smoothed demand that lies in its area, and
 nobody is asked for the rest, though it's still in the heatmap. That leaves out:
 - **Orders that are outside a spot's area, but too near it for a spot of their own.** With the
   defaults, 100 orders six steps from a spot with 101 get no courier.
-- **Orders deep in a no-waiting zone,** such as an airport. If they're over `passes` steps from any
-  cell that allows waiting, they make no peak, and only count as far as another spot's area reaches.
+- **Orders deep in a no-waiting zone, unless `count_at_edge` is on.** If they're over `passes` steps
+  from any cell that allows waiting, they make no peak, and only count as far as another spot's area
+  reaches.
+- **Orders in a zone with no way out,** from which no ride leads to a cell that allows waiting. They
+  stay where they are, even with `count_at_edge` on.
 - **Orders whose peak gets no spot,** as when the list is full, and the thin edge of a rush that
   smoothing has spread beyond its spot's area.
 
@@ -172,6 +188,12 @@ Keep the planner from round to round, as it reuses its memory and learns which p
 takes about 4 MB for Greater Jakarta. A city and its planner need about 9 bytes for each cell. If
 most cells are crowded, or tie with their neighbors, that grows to between 25 and 75.
 
+With `count_at_edge` on, each round first finds the edges, on one core. On an AMD EPYC, advice for
+Greater Jakarta then takes 12 ms, with a tenth of its cells in malls and an airport 41 cells across
+(bench/zones.stet). It takes 16 ms if only one cell allows waiting. The time grows with the city's
+cells, to between 5 and 9 s for 15,000 x 15,000. While it runs, a call takes 24 more bytes for each
+entry in `orders`, and 12 for each cell, or about 35 if nearly every cell is just inside a zone.
+
 `dispatch` places the couriers on one core. These are its times for the same Greater Jakarta
 (bench/dispatch.stet), on an AMD EPYC where `advise` takes 0.3 ms. In a first round nobody has a
 last spot, and in a later one nine in ten couriers pass theirs back.
@@ -188,13 +210,21 @@ and 100 for each courier.
 
 ## What's proved
 These hold for every input, of the tuned code itself, whenever a call returns or is refused. The
-claims are on `Planner.advise` and `Planner.dispatch`, and in city.stet. Their terms are defined in
-promises.stet, dispatch_promises.stet, spreading.stet and at the end of heatmap.stet, and the longer
-proofs are in proofs/.
+claims are on `Planner.advise` and `Planner.dispatch`, and in city.stet and edges.stet. Their terms
+are defined in promises.stet, dispatch_promises.stet, spreading.stet and at the ends of heatmap.stet
+and edges.stet, and the longer proofs are in proofs/.
+
+**Where orders are counted**
+- With `count_at_edge` off, no order is moved. Nor is one ever moved from a cell that allows
+  waiting, or from off the grid.
+- With it on, any other is counted in the cell that allows waiting and is the shortest ride away,
+  or the first such in reading order. It stays if there's none. Below, an order is in the cell where
+  it's counted.
 
 **Smoothing**
 - Each cell's `demand` and `supply` are exactly what step 1 makes of the orders and couriers.
-- Both totals are exact, for the whole city and for any region that's closed all round.
+- Both totals are exact, for the whole city and for any region that's closed all round. That also
+  holds of the orders as they were given, so none is moved to an edge outside such a region.
 - A cell only has demand or supply if an order or a courier is within a ride of `passes` steps.
 
 **The advice**, where "better" only ever means more unmet demand in the spot's own cell
@@ -243,11 +273,14 @@ Two kinds of input can overflow, and so panic. One is a column or a row beyond 1
 - Of two existing spots that are too near, the worse goes once the other is better by the margin.
 - A number of couriers that's already advised stands while it's close enough.
 - The same input never changes the advice that it led to.
+- With `count_at_edge` on, the advice and the placings are those for the same orders given at the
+  edges. What's proved is that the heatmap is, and that the rules above hold.
 - `dispatch` gives the same advice as `advise`, which it calls.
 - The nearest couriers are sent first, and ties go to the earlier spot and then the earlier courier.
 - Asking again with the spots and placings just returned changes nobody's placing.
 
 The tests compare each stage with a slow, plain version (plain.tests) on generated cities, and check
-the rules directly (rules.tests and shifts.tests). Four scripts run the built package on several
-cores. Two check the advice and the placings on a million cells, one fills 17 million cells to their
-limit, and one compares the answers with those of the first, untuned version.
+the rules directly (rules.tests, shifts.tests and zones.tests). Five scripts run the built package
+on several cores. Three check the advice, the placings and the edges on a million cells, one fills
+17 million cells to their limit, and one compares the answers with those of the first, untuned
+version.

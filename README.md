@@ -274,7 +274,7 @@ Two kinds of input can overflow, and so panic. One is a column or a row beyond 1
 - A number of couriers that's already advised stands while it's close enough.
 - The same input never changes the advice that it led to.
 - With `count_at_edge` on, the advice and the placings are those for the same orders given at the
-  edges. What's proved is that the heatmap is, and that the rules above hold.
+  edges. It's proved that the heatmap is the same, and that the rules above hold.
 - `dispatch` gives the same advice as `advise`, which it calls.
 - The nearest couriers are sent first, and ties go to the earlier spot and then the earlier courier.
 - Asking again with the spots and placings just returned changes nobody's placing.

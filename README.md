@@ -209,52 +209,63 @@ square of the longest ride. On 2,000 x 2,000 cells with two million couriers and
 and 100 for each courier.
 
 ## What's proved
-These hold for every input, of the tuned code itself, whenever a call returns or is refused. The
-claims are on `Planner.advise` and `Planner.dispatch`, and in city.stet and edges.stet. Their terms
-are defined in promises.stet, dispatch_promises.stet, spreading.stet and at the ends of heatmap.stet
-and edges.stet, and the longer proofs are in proofs/.
+These rules hold for every input, and are proved of the code that really runs. A ride is always the
+shortest way over open boundaries.
 
 **Where orders are counted**
-- With `count_at_edge` off, no order is moved. Nor is one ever moved from a cell that allows
-  waiting, or from off the grid.
-- With it on, any other is counted in the cell that allows waiting and is the shortest ride away,
-  or the first such in reading order. It stays if there's none. Below, an order is in the cell where
-  it's counted.
+- With `count_at_edge` off, no order is moved.
+- With it on, an order in a cell where waiting is forbidden is counted in the cell that allows
+  waiting and is the shortest ride away. A tie goes to the first in reading order. If no ride leads
+  to such a cell, the order stays. No other order is moved.
 
 **Smoothing**
-- Each cell's `demand` and `supply` are exactly what step 1 makes of the orders and couriers.
-- Both totals are exact, for the whole city and for any region that's closed all round. That also
-  holds of the orders as they were given, so none is moved to an edge outside such a region.
-- A cell only has demand or supply if an order or a courier is within a ride of `passes` steps.
+- Each cell's `demand` and `supply` are exactly what the passes make of the couriers, and of the
+  orders in the cells where they're counted.
+- No order or courier is made or lost. None enters or leaves a region that's closed all round,
+  either by smoothing or by being counted at an edge.
+- Nothing spreads further than a ride of `passes` steps from the cell where it's counted.
 
-**The advice**, where "better" only ever means more unmet demand in the spot's own cell
-- No spot is where waiting is forbidden. The spots are in different cells and best first, there are
-  at most `max_spots`, and each one's `unmet` is the heatmap's.
+**The advice.** These are proved of `advise`. Of the spots that `dispatch` returns, it's only proved
+that they allow waiting, and it's tested that they're the same as those of `advise`. "Better" always
+means more unmet demand in the spot's own cell.
+- No spot is where waiting is forbidden.
+- There are at most `max_spots` spots, in different cells and best first. Each one's `unmet` is the
+  heatmap's.
 - An existing spot that's still allowed only goes in two cases. One is that a spot that's better by
-  the margin is nearer than the separation, by the ride. The other is that the list is full, each of
-  its new spots is better by the margin, and there's a new spot for each one that has gone.
-- A new spot is a peak, and is at least the separation from every other spot, by the ride.
+  the margin is a shorter ride away than the separation. The other is that the list is full, each
+  of its new spots is better by the margin, and there's a new spot for each one that has gone.
+- A new spot is a peak, and the ride to every other spot is at least the separation.
 - A peak only goes without a spot if its area needs less than half a courier, or a spot that's as
   good is nearer than the separation, or the list is full of spots that are as good. Here an
-  existing spot gets the margin as a head start. That holds whatever calls the planner had before.
-- Each spot asks for the demand less the supply of its area, and no cell counts for two spots. The
-  number is out by at most half a courier at a new spot, and three quarters at an existing one.
+  existing spot gets the margin as a head start. The planner's earlier calls don't affect this rule.
+- Each spot asks for enough couriers to cover its area's demand less its supply, if that's above 0.
+  The number is out by at most half a courier at a new spot, and three quarters at an existing one.
+  No cell counts for two spots.
 
 **Placings**
 - No spot is sent more couriers than it asks for, and what it lacks is its number less those sent.
 - A courier is only sent to an advised spot, from outside its area and within the longest ride.
   Anyone else is waiting at the spot whose area they're in, or is in no area and has no spot.
-- Each placing's steps are those of the shortest ride over open boundaries.
+- Each placing's steps are those of the ride to its spot.
 - No spot still lacks a courier while one who's available is within the longest ride.
-- A courier who's on their way, as in rule 1, goes on unless the spot is full of others who were.
-- Apart from those sent to their last spot, a courier is only taken from an area whose spot asks for
-  nobody, and which is left with all the couriers that rule 2 keeps.
+- A courier who's on their way to a spot is sent there again, unless it gets all that it asks for
+  from others who had it as their last spot.
+- A courier only leaves a spot's area to go on to their last spot, or because that area can spare
+  them. Then its spot asks for nobody, and keeps enough couriers for its demand in this round.
 
-**The map, and refusals**
-- Only `allow_waiting` lifts a ban, and only `open` opens a boundary. Each change does just what the
-  table says. For `close_around`, that's proved for the region tests that this project passes it.
-- A call is only refused for a fault that its input really has. The city, the heatmap and the next
-  call's advice are then as they would have been without it.
+**The map**
+- Only `allow_waiting` lifts a ban, and only `open` opens a boundary.
+- Each change does just what the table under "The city" says.
+- For `close_around`, both are only proved for the `is_inside` functions that this project itself
+  uses, and not for yours.
+
+**Refusals**
+- A call is only refused for a fault that its input really has.
+- A refused call changes nothing in the city or the planner, apart from scratch memory.
+
+The claims are on `Planner.advise` and `Planner.dispatch`, and in city.stet and edges.stet. Their
+terms are defined in promises.stet, dispatch_promises.stet and spreading.stet, and at the ends of
+heatmap.stet and edges.stet. The longer proofs are in proofs/.
 
 ## Where the proofs stop
 They don't show that a call ends, or that it doesn't panic. About 160 indexes and sums are checked
@@ -274,7 +285,7 @@ Two kinds of input can overflow, and so panic. One is a column or a row beyond 1
 - A number of couriers that's already advised stands while it's close enough.
 - The same input never changes the advice that it led to.
 - With `count_at_edge` on, the advice and the placings are those for the same orders given at the
-  edges. It's proved that the heatmap is the same, and that the rules above hold.
+  edges. That the heatmap is the same is proved.
 - `dispatch` gives the same advice as `advise`, which it calls.
 - The nearest couriers are sent first, and ties go to the earlier spot and then the earlier courier.
 - Asking again with the spots and placings just returned changes nobody's placing.

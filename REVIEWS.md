@@ -46,3 +46,50 @@ in README.md or NOTES.md. Settings are the defaults, and the city is open, unles
    - A spot that asks for nobody can keep one from orders six steps away: from 2 if its own demand
      has gone, or from 8 if it has 10 orders, and 20 couriers three steps the other way.
    - A quiet hour in Greater Jakarta takes 1 s at a separation of 201, and 16 s at 1,200.
+
+## 2027-01-07, a second review, of e1e5efe
+**No bug found.**
+
+### What was tried
+All of it was from a separate caller, and aimed at what the review above left out.
+- 20,000 generated rounds of `dispatch` were each repeated with the town fenced inside a larger
+  city, its orders split and shuffled, and its existing spots shuffled. Some came just after a
+  refused call. The answers were the same but for the shift, the totals were exact, and a new
+  planner, as after a restart, repeated each answer. Counts and loads were at the limits of 8 and 16
+  bits, cells were full, and separations were on both sides of 16.
+- 1,000 of those rounds had the same checksum in release, plain, development and `--no-avx512`
+  builds, and on 1, 3 and 4 cores. So did 100 as JavaScript.
+- `close_around` with a caller's own functions, which the proofs leave out, on 300 maps. The least
+  and greatest Ints as cells, last spots and existing spots, and the greatest as a spot's number.
+- Times in Greater Jakarta with every cell tied or full, 1,000 passes, and 10 million entries in
+  `orders`. Memory for 4,000 x 4,000 cells was 8 bytes a cell, or about 12 with 100 passes.
+
+### For the owner to decide
+Each of these follows the written rules, but could hurt a user. Settings are the defaults, and the
+city is open, unless it says otherwise.
+
+1. **A wide, busy district gets just one spot, though the list has room.** In 120 x 21 cells, a
+   street runs along row 10 from column 10 to 109. With 10 orders in each cell, it gets 14 spots
+   that ask for 824. Add orders, so that the counts rise by 1 every five cells from 10 to 29. Those
+   1,950 orders get one spot, (106, 10), that asks for 161, and 100 couriers at (50, 0) have no
+   spot. Likewise, 3,000 random orders in a mound 31 cells across got one spot for under 500, in
+   three tries of three. A slope has no peak, and README.md's list of orders that count for no spot
+   only mentions a rush's "thin edge". Should a slope that's far from any spot get one?
+2. **A spot gets twice the couriers it needs if they stop once they're told `:waiting`.** In 60 x 21
+   cells, there are 20 orders at (20, 10) and 60 couriers at (35, 10). Each rides a step a round
+   while they're `:sent`. They stop at the area's rim, where half of their supply lies outside it,
+   so 40 end up waiting there. It's 10 for 5 orders, and 201 for 100. If they ride on to the spot's
+   cell, the 20 orders get 20. Should README.md say that a waiting courier has to ride on?
+3. **A spot can hop between two cells for ever, though the orders never change.** In that city,
+   there are 30 orders and 30 couriers, who each ride a step a round to their spot's cell. The spot
+   moved in 985 of 1,000 rounds, between (19, 10) and (21, 10). Each move is better by the margin,
+   as the couriers push the peak ahead of them. It's the same with 100 of each, but didn't happen
+   with 20, or in 160 shifts where the couriers began scattered. Should the margin grow with demand?
+4. **Gaps that README.md or NOTES.md names,** at their worst:
+   - Once their demand has gone, 20 spots that ask for nobody keep the whole list from 20 other
+     places with 2 orders each. With no existing spots, each of those gets a spot that asks for 2.
+   - With `max_spots: 1`, 2 orders in a cell that's closed all round, where no courier can ride in,
+     take the spot from 20 orders on open ground.
+   - `dispatch` searches from every spot even if there are no couriers. In Greater Jakarta, at a
+     longest ride of 100, that took 5 s for 7,443 spots, and 173 s with a spot in every cell.
+   - A quiet hour at a separation of 201 took 7 s with 0 passes, against 0.5 s with 4.

@@ -39,6 +39,6 @@ test "the peaks are the plain version's, in city after city" (seed: u32) {
     peaks = all_peaks(twins.real, heatmap, floor)
     expected = twins.plain.heatmap(scene, settings)
     expect peaks.sorted_by(cell => (cell.row, cell.column))
-      == twins.plain.peaks(expected).filter(cell => expected.unmet(cell) >= floor)
+      == twins.plain.peaks(expected, settings).filter(cell => expected.unmet(cell) >= floor)
   }
 }

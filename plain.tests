@@ -178,12 +178,13 @@ pub fn PlainCity.heatmap(self, scene: Scene, settings: Settings) -> PlainHeatmap
 
 pub fn PlainHeatmap.unmet(self, cell: Cell) -> Int { max(@demand[cell] - @supply[cell], 0) }
 
-pub fn PlainCity.peaks(self, heatmap: PlainHeatmap) -> List<Cell> {
+pub fn PlainCity.peaks(self, heatmap: PlainHeatmap, settings: Settings) -> List<Cell> {
   @cells().filter(cell => {
     rivals = @open_neighbors(cell).filter(other => @can_wait(other))
     @can_wait(cell)
       and heatmap.unmet(cell) > 0
-      and rivals.all(other => heatmap.unmet(other) <= heatmap.unmet(cell))
+      and (4 * heatmap.unmet(cell) >= settings.orders_per_courier.units
+        or rivals.all(other => heatmap.unmet(other) <= heatmap.unmet(cell)))
   })
 }
 
@@ -205,7 +206,7 @@ pub fn PlainCity.advise(self, scene: Scene, existing: [Spot], settings: Settings
   var held = @cells()
     .filter(cell => @can_wait(cell) and existing.any(spot => spot.cell == cell))
     .sorted_by(cell => -heatmap.unmet(cell))
-  var peaks = @peaks(heatmap).sorted_by(cell => -heatmap.unmet(cell))
+  var peaks = @peaks(heatmap, settings).sorted_by(cell => -heatmap.unmet(cell))
 
   var spots = List<Spot>(), served = Set<Cell>()
   while spots.size < settings.max_spots and held.size + peaks.size > 0 {

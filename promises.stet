@@ -76,17 +76,32 @@ internal spec fn Round.has_separated_peaks(self, spots: [Cell]) -> Bool {
   }
 }
 
-// A peak with this much unmet demand only goes without a spot if it's outranked or needless, or the
-// list is full of spots that rank as high.
+// No peak with this much unmet demand is passed over without a reason.
 internal spec fn Round.misses_no_peak(self, least: Int, spots: [Cell]) -> Bool {
   every cell: Cell {
     if is_peak_of(@city, @heatmap, cell) and @heatmap.unmet_at(cell) >= least {
-      spots.has(cell)
-        or @is_outranked(cell, spots)
-        or @is_needless(cell)
-        or @is_full_from(@heatmap.unmet_at(cell), spots)
+      @had_its_chance(cell, spots)
     }
   }
+}
+
+// Nor is any cell that allows waiting and has a quarter of a courier's unmet demand, whatever lies
+// around it.
+internal spec fn Round.misses_no_busy_cell(self, spots: [Cell]) -> Bool {
+  every cell: Cell {
+    if @city.allows(cell) and 4 * @heatmap.unmet_at(cell) >= @settings.orders_per_courier.units {
+      @had_its_chance(cell, spots)
+    }
+  }
+}
+
+// A cell only goes without a spot if it's outranked or needless, or the list is full of spots that
+// rank as high.
+spec fn Round.had_its_chance(self, cell: Cell, spots: [Cell]) -> Bool {
+  spots.has(cell)
+    or @is_outranked(cell, spots)
+    or @is_needless(cell)
+    or @is_full_from(@heatmap.unmet_at(cell), spots)
 }
 
 // A spot that's nearer than the separation ranks at least as high.

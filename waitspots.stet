@@ -103,6 +103,11 @@ pub fn Planner.advise(
     @round(city, existing, settings).misses_no_peak(1, cells_of(result))
   }
 
+  // A busy district doesn't go short just because it lies on the slope of a busier one.
+  claim if succeeds {
+    @round(city, existing, settings).misses_no_busy_cell(cells_of(result))
+  }
+
   // No two spots ask for couriers for the same orders.
   claim if succeeds { @round(city, existing, settings).shares_out_orders(result) }
 

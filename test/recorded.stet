@@ -1,16 +1,22 @@
-// Compares the answers for generated cities with a digest of those that the first, untuned version
+// Compares the answers for generated cities with digests of those that the first, untuned version
 // gave. The cities are large enough to use several cores, and too large for the plain version.
 
 import random
 import waitspots { Cell, City, Direction, OrderCount, Orders, Planner, Settings, Spot }
 
 const cities = 100
-const recorded = 7202188303027758200
+const recorded_heatmaps_and_refusals = -5787450040609337771
+const recorded_advice = 2881642191023246343
 
 type Digest { value: Int = 0 }
 
 fn Digest.add(edit self, numbers: [Int]) {
   for number in numbers { @value = @value *% 1_000_003 +% number }
+}
+
+fn Digest.check(self, title: Str, recorded: Int) {
+  Console.print("The digest of the {title} is {@value}")
+  if @value != recorded { panic("the answers have changed") }
 }
 
 fn one_of(choices: [Int], edit rng: random.Rng) -> Int { choices[rng.below(choices.size)] }
@@ -72,7 +78,8 @@ fn any_settings(edit rng: random.Rng) -> Settings {
 }
 
 fn main() {
-  var rng = random.new(1), planner = Planner.new(), spots = List<Spot>(), digest = Digest {}
+  var rng = random.new(1), planner = Planner.new(), spots = List<Spot>()
+  var heatmaps_and_refusals = Digest {}, advice = Digest {}
   for _ in 0..cities {
     city = any_city(edit rng)
     var settings = any_settings(edit rng), orders = any_orders(city, edit rng)
@@ -82,23 +89,24 @@ fn main() {
       couriers = List.filled_by(rng.below(orders.size / 2 + 9), _ => any_cell(city, edit rng))
       spots.truncate(settings.max_spots)
       spots = planner.advise(city, orders, couriers, spots, settings) catch problem {
-        digest.add("{problem}".bytes.map(byte => Int(byte)))
+        heatmaps_and_refusals.add("{problem}".bytes.map(byte => Int(byte)))
         copy spots
       }
 
       for spot in spots {
-        digest.add([spot.cell.column, spot.cell.row, spot.couriers, spot.unmet.units])
+        advice.add([spot.cell.column, spot.cell.row, spot.couriers, spot.unmet.units])
       }
 
       for row in 0..city.rows() {
         for column in 0..city.columns() {
           cell = Cell { column, row }
-          digest.add([planner.heatmap.demand(cell).units, planner.heatmap.supply(cell).units])
+          (demand, supply) = (planner.heatmap.demand(cell), planner.heatmap.supply(cell))
+          heatmaps_and_refusals.add([demand.units, supply.units])
         }
       }
     }
   }
 
-  Console.print("{cities} cities have the digest {digest.value}")
-  if digest.value != recorded { panic("the answers have changed") }
+  heatmaps_and_refusals.check("heatmaps and refusals", recorded_heatmaps_and_refusals)
+  advice.check("advice", recorded_advice)
 }

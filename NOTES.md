@@ -13,6 +13,7 @@
 3. No courier is sent to wait where waiting is forbidden.
 4. A spot that's still allowed is only replaced by one that's better by the margin.
 5. A new spot is a peak of unmet demand, and is never nearer to another spot than the separation.
+   Any cell that allows waiting, and has a quarter of a courier's unmet demand, is a peak.
 6. Two spots never ask for couriers for the same orders.
 7. The same orders and couriers never change the advice that they led to.
 8. A peak that could use a courier only goes without a spot because of spots that rank as high,

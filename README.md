@@ -53,7 +53,10 @@ have up to 65,000 cells. Barriers run between cells, and a city can be changed b
 
 1. **Smoothing.** In each pass, a cell gives an eighth of what it has to each neighbor across an
    open boundary. It counts in whole ten-thousandths of an order, so the totals stay exact.
-2. **Peaks.** A peak has unmet demand, allows waiting, and has no such open neighbor with more.
+2. **Peaks.** A peak has unmet demand, allows waiting, and has no such open neighbor with more. A
+   *busy* cell that allows waiting is a peak too, whatever its neighbors have. That's one whose
+   unmet demand is at least a quarter of `orders_per_courier`, with no rounding. So a wide district
+   gets spots all over it.
 3. **Spots.** The best peaks are taken, skipping any that's too short a ride from a spot or couldn't
    use a courier. An existing spot only gives way to one that's better by the margin.
 4. **Couriers.** A spot's area is a ride of up to `(separation - 1) / 2` steps. It asks for the
@@ -88,8 +91,10 @@ they are. Each round goes by the city as it then is. With the other defaults, 10
 
 **Some orders count for no spot.** A spot only counts the smoothed demand that lies in its area, and
 nobody is asked for the rest, though it's still in the heatmap. That leaves out:
-- **Orders that are outside a spot's area, but too near it for a spot of their own.** With the
-  defaults, 100 orders six steps from a spot with 101 get no courier.
+- **Orders that are outside a spot's area, but too near it for a spot of their own.** Areas don't
+  fill the space between spots. With the defaults, 3 orders six steps from a spot with 101 get no
+  courier. But 100 orders there make the cells beyond them busy, and one of those asks for 93.
+- **Thin demand on a slope,** where no cell is busy and each has a neighbor with more.
 - **Orders deep in a no-waiting zone, unless `count_at_edge` is on.** If they're over `passes` steps
   from any cell that allows waiting, they make no peak, and only count as far as another spot's area
   reaches.
@@ -238,6 +243,7 @@ means more unmet demand in the spot's own cell.
 - A peak only goes without a spot if its area needs less than half a courier, or a spot that's as
   good is nearer than the separation, or the list is full of spots that are as good. Here an
   existing spot gets the margin as a head start. The planner's earlier calls don't affect this rule.
+- A busy cell that allows waiting only goes without a spot for those same reasons.
 - Each spot asks for enough couriers to cover its area's demand less its supply, if that's above 0.
   The number is out by at most half a courier at a new spot, and three quarters at an existing one.
   No cell counts for two spots.

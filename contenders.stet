@@ -141,7 +141,7 @@ inline fn Contenders.gather(
   claim @are_from(field, band.rows.start, band.rows.end)
 
   @clear()
-  peaks = find_peaks(city, band, floor, proof_only(heatmap))
+  peaks = find_peaks(city, band, floor, settings, proof_only(heatmap))
   for done, cell in peaks {
     invariant @peak_line.keys.size == done and every index, key in @peak_line.keys {
       cell_at(number_of(key)) == peaks[index] and unmet_of(key) == heatmap.unmet_at(peaks[index])
@@ -370,9 +370,11 @@ internal spec fn Field.are_keys_of(self, keys: [u64], cells: [Cell]) -> Bool {
 // They're peaks, best first, and no peak that reaches the floor is missing.
 internal spec fn Field.are_peaks(self, cells: [Cell]) -> Bool {
   @are_best_first(cells)
-    and (every cell in cells { is_peak_of(@city, @heatmap, cell) })
+    and (every cell in cells { is_peak_of(@city, @heatmap, @settings, cell) })
     and every cell: Cell {
-      if is_peak_of(@city, @heatmap, cell) and @heatmap.unmet_at(cell) >= @floor { cells.has(cell) }
+      if is_peak_of(@city, @heatmap, @settings, cell) and @heatmap.unmet_at(cell) >= @floor {
+        cells.has(cell)
+      }
     }
 }
 

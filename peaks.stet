@@ -1,8 +1,9 @@
 // Finds the peaks of unmet demand, in vector code.
 //
 // A peak is a cell where couriers may wait and demand outruns supply, and that has no open neighbor
-// of that kind with more unmet demand. So a busy place where waiting is forbidden gets peaks at its
-// edge.
+// of that kind with more unmet demand. So a rush where waiting is forbidden gets peaks at its
+// edge. A cell's neighbors don't matter if it's busy, with a quarter of a courier's orders unmet.
+// So a wide district has peaks all over its slopes.
 
 part proofs/peaks
 
@@ -13,6 +14,7 @@ import ./heatmap { Band, Heatmap }
 import ./hex { Cell, Direction, Lane, Tiles, are_adjacent, index_is_unique, lanes, turn_to }
 import ./layer { Layer }
 import ./promises { is_peak_of }
+import ./settings { Settings }
 import ./width { Width }
 
 // A row's number modulo 2.
@@ -23,6 +25,7 @@ internal fn find_peaks(
   city: City,
   band: Band,
   floor: u32,
+  settings: Settings,
   heatmap: ProofOnly<Heatmap>,
 ) -> List<Cell> {
   require floor >= 1
@@ -30,17 +33,18 @@ internal fn find_peaks(
   claim every cell: Cell {
     result.has(cell)
       == (band.rows.has(cell.row)
-        and is_peak_of(city, heatmap, cell)
+        and is_peak_of(city, heatmap, settings, cell)
         and heatmap.unmet_at(cell) >= floor)
   }
 
   demand = band.demand
   supply = band.supply
+  busy = settings.busy_unmet()
   var peaks = match (demand.is_wide(), supply.is_wide()) {
-    (false, false) => scan(city, band, floor, demand.narrow, supply.narrow)
-    (false, true) => scan(city, band, floor, demand.narrow, supply.wide)
-    (true, false) => scan(city, band, floor, demand.wide, supply.narrow)
-    (true, true) => scan(city, band, floor, demand.wide, supply.wide)
+    (false, false) => scan(city, band, floor, busy, demand.narrow, supply.narrow)
+    (false, true) => scan(city, band, floor, busy, demand.narrow, supply.wide)
+    (true, false) => scan(city, band, floor, busy, demand.wide, supply.narrow)
+    (true, true) => scan(city, band, floor, busy, demand.wide, supply.wide)
   }
 
   // The scan doesn't see spills, so the cells around them are judged again.
@@ -50,10 +54,11 @@ internal fn find_peaks(
   prove lists_spills(spilled, demand) and lists_spills(spilled, supply)
   prove every cell: Cell {
     if band.rows.has(cell.row) and not is_near_any(spilled, cell) {
-      peaks.has(cell) == (is_peak_of(city, heatmap, cell) and heatmap.unmet_at(cell) >= floor)
+      peaks.has(cell)
+        == (is_peak_of(city, heatmap, settings, cell) and heatmap.unmet_at(cell) >= floor)
     }
   } by {
-    top_is_peak(city, heatmap, band, spilled, floor, cell)
+    top_is_peak(city, heatmap, settings, band, spilled, floor, cell)
   }
 
   if spilled.is_empty() { return peaks }
@@ -72,11 +77,13 @@ internal fn find_peaks(
         == (sure.has(other)
           or (doubtful[..done].has(other)
             and band.rows.has(other.row)
-            and is_peak_of(city, heatmap, other)
+            and is_peak_of(city, heatmap, settings, other)
             and heatmap.unmet_at(other) >= floor))
     }
 
-    if band.rows.has(cell.row) and is_peak(city, band, cell, floor, heatmap) { peaks.push(cell) }
+    if band.rows.has(cell.row) and is_peak(city, band, cell, floor, settings, heatmap) {
+      peaks.push(cell)
+    }
   }
 
   peaks
@@ -102,13 +109,21 @@ fn with_neighbors(cells: [Cell]) -> List<Cell> {
   around
 }
 
-fn is_peak(city: City, band: Band, cell: Cell, floor: u32, heatmap: ProofOnly<Heatmap>) -> Bool {
+fn is_peak(
+  city: City,
+  band: Band,
+  cell: Cell,
+  floor: u32,
+  settings: Settings,
+  heatmap: ProofOnly<Heatmap>,
+) -> Bool {
   proved require heatmap.agrees_with(city, band), band.rows.has(cell.row), floor >= 1
-  claim result == (is_peak_of(city, heatmap, cell) and heatmap.unmet_at(cell) >= floor)
+  claim result == (is_peak_of(city, heatmap, settings, cell) and heatmap.unmet_at(cell) >= floor)
 
   if not city.can_wait(cell) { return false }
   height = band.unmet(cell)
   if height < floor { return false }
+  if height >= settings.busy_unmet() { return true }
   for turn, direction in Direction.all {
     invariant every other: Cell {
       if city.joins(cell, other) and city.allows(other) and turn_to(cell, other) < turn {
@@ -129,6 +144,7 @@ simd fn scan<D: Width + Number, S: Width + Number>(
   city: City,
   band: Band,
   floor: u32,
+  busy: u32,
   demand: [D],
   supply: [S],
 ) -> List<Cell> {
@@ -139,11 +155,12 @@ simd fn scan<D: Width + Number, S: Width + Number>(
   proved require every index in 0..1 << 56 { band.demand.stored(index) == 0 or index < demand.size }
   claim every cell: Cell {
     result.has(cell)
-      == (band.rows.has(cell.row) and Relief { city, band }.is_top(floor, cell.column, cell.row))
+      == (band.rows.has(cell.row)
+        and Relief { city, band }.is_top(floor, busy, cell.column, cell.row))
   }
 
   relief: ProofOnly<Relief> = proof_only(Relief { city, band })
-  proof tops_are_on_grid(relief, floor)
+  proof tops_are_on_grid(relief, floor, busy)
 
   zero: D = 0
   least = D.nearest(floor)
@@ -162,7 +179,8 @@ simd fn scan<D: Width + Number, S: Width + Number>(
     invariant row <= band.rows.start or relief.has_row(heights.chunk((row + 1) % 3, size), row - 2)
     invariant every cell: Cell {
       peaks.has(cell)
-        == (band.rows.start <= cell.row < row - 1 and relief.is_top(floor, cell.column, cell.row))
+        == (band.rows.start <= cell.row < row - 1
+          and relief.is_top(floor, busy, cell.column, cell.row))
     }
 
     first = band.demand.index(Cell { column: 0, row })
@@ -191,6 +209,7 @@ simd fn scan<D: Width + Number, S: Width + Number>(
         tiles,
         middle % 2,
         least,
+        busy,
         heights.chunk((middle + 2) % 3, size),
         heights.chunk(middle % 3, size),
         heights.chunk(row % 3, size),
@@ -252,6 +271,7 @@ simd fn mark_peaks<T: Width + Number>(
   tiles: Tiles,
   parity: Parity,
   floor: T,
+  busy: u32,
   above: [T],
   heights: [T],
   below: [T],
@@ -275,11 +295,13 @@ simd fn mark_peaks<T: Width + Number>(
     relief.has_row(heights, row),
     relief.has_row(below, row + 1)
   claim every column in 0..tiles * lanes {
-    is_marked(found, column) == relief.is_top(floor.widened(), column, row)
+    is_marked(found, column) == relief.is_top(floor.widened(), busy, column, row)
   }
 
   claim every tile in tiles..found.size { found[tile] == (old found)[tile] }
 
+  // If `busy` is too large for a lane, no neighbor is higher than this, so it lowers no bar.
+  enough = T.nearest(busy)
   var east = u64(0), slanted_above = u64(0), slanted_below = u64(0)
   for tile in 0..tiles {
     // Each of the three carries the bit of the column just before this tile.
@@ -315,16 +337,16 @@ simd fn mark_peaks<T: Width + Number>(
     var bar = [floor; lanes]
     for lane in 0..lanes {
       invariant every k in 0..lane {
-        (heights[start + k] >= bar[k]) == relief.is_top(floor.widened(), first + k, row)
+        (heights[start + k] >= bar[k]) == relief.is_top(floor.widened(), busy, first + k, row)
       }
 
-      bar[lane] = floor
-        .larger(if_open(across[word + 1], lane, heights[start + lane + 1]))
+      highest_neighbor = if_open(across[word + 1], lane, heights[start + lane + 1])
         .larger(if_open(u32.wrap(east >> 31), lane, heights[start + lane - 1]))
         .larger(if_open(down[word], lane, above[start + lane]))
         .larger(if_open(down[word + 1], lane, below[start + lane]))
         .larger(if_open(u32.wrap(slanted_above >> (31 + parity)), lane, above[beside + lane]))
         .larger(if_open(u32.wrap(slanted_below >> (31 + parity)), lane, below[beside + lane]))
+      bar[lane] = floor.larger(min(highest_neighbor, enough))
     }
 
     found[tile] = masks.bitmask_x32(lane => heights[start + lane] >= bar[lane])

@@ -70,7 +70,7 @@ internal spec fn Round.is_too_near(self, spot: Cell, cell: Cell) -> Bool {
 internal spec fn Round.has_separated_peaks(self, spots: [Cell]) -> Bool {
   every spot in spots {
     if not @is_existing(spot) {
-      is_peak_of(@city, @heatmap, spot)
+      is_peak_of(@city, @heatmap, @settings, spot)
         and every other in spots { other == spot or not @is_too_near(other, spot) }
     }
   }
@@ -79,7 +79,7 @@ internal spec fn Round.has_separated_peaks(self, spots: [Cell]) -> Bool {
 // No peak with this much unmet demand is passed over without a reason.
 internal spec fn Round.misses_no_peak(self, least: Int, spots: [Cell]) -> Bool {
   every cell: Cell {
-    if is_peak_of(@city, @heatmap, cell) and @heatmap.unmet_at(cell) >= least {
+    if is_peak_of(@city, @heatmap, @settings, cell) and @heatmap.unmet_at(cell) >= least {
       @had_its_chance(cell, spots)
     }
   }
@@ -143,15 +143,19 @@ internal spec fn Round.shortfall(self, cell: Cell, others: [Cell]) -> Int {
   @heatmap.shortfall_around(@city, cell, (@settings.separation - 1) / 2, others)
 }
 
-// A peak has unmet demand, allows waiting, and has no such open neighbor with more.
-internal spec fn is_peak_of(city: City, heatmap: Heatmap, cell: Cell) -> Bool {
+// A peak has unmet demand and allows waiting. Either that demand is at least a quarter of what a
+// courier makes up for, or no such open neighbor has more.
+internal spec fn is_peak_of(city: City, heatmap: Heatmap, settings: Settings, cell: Cell) -> Bool {
   opaque
 
   claim if result { city.allows(cell) and heatmap.unmet_at(cell) > 0 }
+  claim if city.allows(cell) and 4 * heatmap.unmet_at(cell) >= settings.orders_per_courier.units {
+    result
+  }
 
-  city.allows(cell) and heatmap.unmet_at(cell) > 0 and every other: Cell {
-    if city.joins(cell, other) and city.allows(other) {
-      heatmap.unmet_at(other) <= heatmap.unmet_at(cell)
-    }
+  unmet = heatmap.unmet_at(cell)
+  if not city.allows(cell) or unmet == 0 { return false }
+  4 * unmet >= settings.orders_per_courier.units or every other: Cell {
+    if city.joins(cell, other) and city.allows(other) { heatmap.unmet_at(other) <= unmet }
   }
 }

@@ -71,8 +71,9 @@ test "a new spot is a peak that needs a courier, and is well away from the other
     expect round.after.size <= round.settings.max_spots
     for spot in not_in(round.after, round.before) {
       expect spot.couriers >= 1 and spot.unmet > 0 and spot.unmet == heatmap.unmet(spot.cell)
+      is_busy = spot.unmet * 4 >= round.settings.orders_per_courier
       for other in round.city.open_neighbors(spot.cell) {
-        expect not round.city.can_wait(other) or heatmap.unmet(other) <= spot.unmet
+        expect is_busy or not round.city.can_wait(other) or heatmap.unmet(other) <= spot.unmet
       }
 
       near = round.city.within(spot.cell, round.settings.separation - 1)

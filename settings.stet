@@ -39,3 +39,7 @@ pub data Settings {
 // A spot serves the cells within this many steps. It's the longest ride at which the areas of two
 // separated spots can't overlap.
 pub fn Settings.reach(self) -> Size { (@separation - 1) / 2 }
+
+// The least unmet demand that's a quarter of a courier's orders, in ten-thousandths of an order. A
+// cell with that much is busy.
+internal fn Settings.busy_unmet(self) -> u32 { u32(@orders_per_courier.units.ceil_div(4)) }

@@ -161,7 +161,7 @@ inline fn Chooser.take_peak(
   claim @progress(field).is_past(before)
 
   cell = cell_at(@contenders.peak_line.take_best())
-  prove cell == before.peaks[before.peaks_taken] and is_peak_of(city, heatmap, cell)
+  prove cell == before.peaks[before.peaks_taken] and is_peak_of(city, heatmap, settings, cell)
   couriers = @offer_peak(city, heatmap, cell, settings, field) else {
     proof peak_is_passed(field, before, @progress(field))
     return none

@@ -68,7 +68,11 @@ test "orders that are outside every spot's area count for no spot" {
 
   // Smoothing spreads about two of the rush's own orders beyond the area.
   expect summary(advise(city, [rush], [], Settings {})) == [(10, 99)]
-  expect summary(advise(city, [rush, beside], [], Settings {})) == [(10, 99)]
+
+  // Orders that are too near that spot only get their own if they make a cell further out busy.
+  expect summary(advise(city, [rush, beside], [], Settings {})) == [(10, 99), (16, 93)]
+  few = OrderCount { ..beside, count: 3 }
+  expect summary(advise(city, [rush, few], [], Settings {})) == [(10, 99)]
 
   for row in 6..=14 {
     for column in 6..=14 { city.forbid_waiting(at(column, row)) }
@@ -95,14 +99,16 @@ test "a spot only moves to a nearby peak that's better by the margin" {
 
 test "with the default settings, it takes three more orders to move a spot" {
   var planner = Planner.new()
-  (more, expected) = each((2, at(10, 10)), (3, at(16, 10)))
+
+  // Whichever rush doesn't have the spot gets one on its far side.
+  (more, expected) = each((2, [at(10, 10), at(16, 9)]), (3, [at(16, 10), at(9, 9)]))
   orders = [
     OrderCount { cell: at(10, 10), count: 12 },
     OrderCount { cell: at(16, 10), count: 12 + more },
   ]
 
   existing = [Spot { cell: at(10, 10), couriers: 12, unmet: 0 }]
-  expect planner.advise(City.new(30, 30), orders, [], existing).map(spot => spot.cell) == [expected]
+  expect planner.advise(City.new(30, 30), orders, [], existing).map(spot => spot.cell) == expected
 }
 
 test "a peak only replaces the nearby spots if it beats each of them" {
@@ -283,5 +289,8 @@ test "the largest settings, and existing spots with any numbers in them, are acc
 
   var planner = Planner.new()
   advice = planner.advise(street(), on_street([(39, 429_496)]), [], existing, settings)
-  expect advice.map(spot => spot.cell) == [at(39, 0)] and 0 < advice[0].couriers <= 429_496
+
+  // With no separation to keep, each cell that the orders spread to has a spot.
+  cells = List.filled_by(if settings.separation == 1 { 5 } else { 1 }, i => at(39 - i, 0))
+  expect advice.map(spot => spot.cell) == cells and 0 < advice[0].couriers <= 429_496
 }

@@ -16,7 +16,7 @@ fn time_advice(title: Str, rush: Rush, settings: Settings, keeps_spots: Bool = t
   }
 
   Console.print("{title}: {spots.size} spots for {spots.sum(spot => spot.couriers)} couriers")
-  Log.line("{title}: {times.sorted()[times.size / 2]}")
+  Log.line("{title}: {times[0]} at first, and then {times.sorted()[times.size / 2]}")
 }
 
 // The same orders and couriers, in a city that's 3 cells wide.
@@ -44,8 +44,11 @@ fn main() {
   usual = Settings { max_spots: 1000 }
   time_advice("10 x 10", lunch_rush(10), Settings {})
   time_advice("40 x 40", lunch_rush(40), Settings {})
+  time_advice("20 spots", rush, Settings {})
   time_advice("a corridor", in_corridor(rush), usual)
   time_advice("no existing spots", rush, usual, keeps_spots: false)
+  time_advice("room for every spot", rush, Settings { max_spots: 1_000_000 })
+  time_advice("every cell busy", Rush { ..rush, couriers: [] }, Settings { max_spots: 1_000_000 })
   time_advice("no orders", Rush { ..rush, orders: [] }, usual)
   time_advice("no smoothing", rush, Settings { ..usual, passes: 0 })
   time_advice("300 passes", rush, Settings { ..usual, passes: 300 })
@@ -64,6 +67,12 @@ fn main() {
       ..usual,
       separation,
     })
+  }
+
+  // The food streets are busy, and so are full of peaks, but a wide area has enough couriers.
+  for separation in [7, 41, 201] {
+    settings = Settings { ..usual, orders_per_courier: 3, separation }
+    time_advice("a well-served rush, separation {separation}", rush, settings)
   }
 
   heavy = rush.orders.map(order => OrderCount { ..order, count: order.count * 1000 })

@@ -6,7 +6,7 @@ part of contenders
 spec fn Field.has_peaks(self, keys: [u64], start: Int, end: Int) -> Bool {
   (every key in keys { @is_peak_key(key) }) and every cell: Cell {
     if start <= cell.row < end
-        and is_peak_of(@city, @heatmap, cell)
+        and is_peak_of(@city, @heatmap, @settings, cell)
         and @heatmap.unmet_at(cell) >= @floor {
       any key in keys { cell_at(number_of(key)) == cell }
     }
@@ -15,7 +15,7 @@ spec fn Field.has_peaks(self, keys: [u64], start: Int, end: Int) -> Bool {
 
 spec fn Field.is_peak_key(self, key: u64) -> Bool {
   cell = cell_at(number_of(key))
-  is_peak_of(@city, @heatmap, cell) and unmet_of(key) == @heatmap.unmet_at(cell)
+  is_peak_of(@city, @heatmap, @settings, cell) and unmet_of(key) == @heatmap.unmet_at(cell)
 }
 
 // They're the existing spots in some rows, once each.

@@ -18,11 +18,12 @@ spec fn Relief.height(self, column: Int, row: Int) -> Int {
   }
 }
 
-// A cell is as high as the floor, and as each of its open neighbors.
-spec fn Relief.is_top(self, floor: Int, column: Int, row: Int) -> Bool {
+// A cell is as high as the floor, and either is busy or is as high as each of its open neighbors.
+spec fn Relief.is_top(self, floor: Int, busy: Int, column: Int, row: Int) -> Bool {
   opaque
   city = @city
   here = @height(column, row)
+  if here >= busy { return here >= floor }
   slanted = if row.floor_mod(2) == 1 { column + 1 } else { column - 1 }
   here >= floor
     and (not city.across.bit(column, row) or @height(column + 1, row) <= here)
@@ -59,10 +60,10 @@ spec fn has_listed(words: [u32], row: Int, before: [Cell], cells: [Cell], end: I
 }
 
 // A top is on the grid.
-proof fn tops_are_on_grid(relief: Relief, floor: Int) {
+proof fn tops_are_on_grid(relief: Relief, floor: Int, busy: Int) {
   require floor >= 1
   claim every cell: Cell {
-    if relief.is_top(floor, cell.column, cell.row) {
+    if relief.is_top(floor, busy, cell.column, cell.row) {
       relief.city.has(cell) and relief.height(cell.column, cell.row) >= floor
     }
   }
@@ -107,6 +108,7 @@ proof fn true_height(city: City, heatmap: Heatmap, band: Band, spilled: [Cell], 
 proof fn top_is_peak(
   city: City,
   heatmap: Heatmap,
+  settings: Settings,
   band: Band,
   spilled: [Cell],
   floor: Int,
@@ -118,8 +120,8 @@ proof fn top_is_peak(
     not is_near_any(spilled, cell)
 
   spec relief = Relief { city, band }
-  claim relief.is_top(floor, cell.column, cell.row)
-    == (is_peak_of(city, heatmap, cell) and heatmap.unmet_at(cell) >= floor)
+  claim relief.is_top(floor, settings.busy_unmet(), cell.column, cell.row)
+    == (is_peak_of(city, heatmap, settings, cell) and heatmap.unmet_at(cell) >= floor)
 
   true_height(city, heatmap, band, spilled, cell)
   if city.has(cell) {

@@ -1,12 +1,13 @@
-// Compares the answers for generated cities with digests of those that the first, untuned version
-// gave. The cities are large enough to use several cores, and too large for the plain version.
+// Compares the answers for generated cities with recorded digests. The heatmaps and refusals are
+// those of the first, untuned version. The advice is that of the plain version (plain.tests), which
+// is too slow to run here each time, as the cities are large enough to use several cores.
 
 import random
 import waitspots { Cell, City, Direction, OrderCount, Orders, Planner, Settings, Spot }
 
 const cities = 100
 const recorded_heatmaps_and_refusals = -5787450040609337771
-const recorded_advice = 2881642191023246343
+const recorded_advice = -3771337812909906800
 
 type Digest { value: Int = 0 }
 

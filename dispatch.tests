@@ -288,3 +288,56 @@ test "couriers are sent to both ends of the longest city" {
   expect plan.placings == [:sent(ends[0], 100), :sent(ends[1], 100)]
   expect plan.lacking == [4_294_959_999, 4_294_959_999]
 }
+
+// The next examples have the default settings, and two spots that are 14 steps apart. The eastern
+// one has 25 orders.
+const west = at(10, 10)
+const east = at(24, 10)
+
+fn two_districts(west_orders: Size, couriers: [IdleCourier]) -> Dispatch {
+  orders = [OrderCount { cell: west, count: west_orders }, OrderCount { cell: east, count: 25 }]
+  existing = [west, east].map(cell => Spot { cell, couriers: 0, unmet: 0 })
+  var planner = Planner.new()
+  planner.dispatch(City.new(40, 20), orders, couriers, existing)
+}
+
+fn crowd(count: Size, cell: Cell) -> List<IdleCourier> { List.filled(count, IdleCourier { cell }) }
+
+fn Dispatch.advice(self) -> List<(Cell, Int)> { @spots.map(spot => (spot.cell, spot.couriers)) }
+
+// Each placing, as many times as its count.
+fn runs(counts: [(Size, Placing)]) -> List<Placing> {
+  counts.flat_map(((count, placing)) => List.filled(count, placing))
+}
+
+test "a spot doesn't spare a courier whom it would then ask for" {
+  plan = two_districts(25, crowd(25, west) + crowd(24, east))
+  expect plan.advice() == [(east, 1), (west, 0)]
+  expect plan.placings == runs([(25, :waiting(west, 0)), (24, :waiting(east, 0))])
+  expect plan.lacking == [1, 0]
+}
+
+test "a spot only spares as many as its area's supply outruns its demand by" {
+  plan = two_districts(25, crowd(27, west) + crowd(22, east))
+  expect plan.advice() == [(east, 3), (west, 0)] and plan.lacking == [1, 0]
+  expect plan.placings
+    == runs([(2, :sent(east, 14)), (25, :waiting(west, 0)), (22, :waiting(east, 0))])
+}
+
+test "a courier who goes on comes off the supply that a spot can spare" {
+  going_on = IdleCourier { cell: west, last_spot: east }
+  plan = two_districts(25, crowd(26, west) + [going_on] + crowd(22, east))
+  expect plan.advice() == [(east, 3), (west, 0)] and plan.lacking == [1, 0]
+  expect plan.placings == runs([
+    (1, :sent(east, 14)),
+    (25, :waiting(west, 0)),
+    (1, :sent(east, 14)),
+    (22, :waiting(east, 0)),
+  ])
+}
+
+test "couriers at an area's rim are only spared for the supply that lies in it" {
+  plan = two_districts(2, crowd(6, at(13, 10)))
+  expect plan.advice() == [(east, 24), (west, 0)] and plan.lacking == [23, 0]
+  expect plan.placings == runs([(1, :sent(east, 11)), (5, :waiting(west, 3))])
+}

@@ -67,13 +67,29 @@ internal spec fn Shift.turns_nobody_back(self, placings: [Placing], lacking: [Co
 internal spec fn Shift.strips_no_area(self, placings: [Placing]) -> Bool {
   placings.size == @couriers.size and every number, spot in @spots {
     every listed, courier in @couriers {
-      if placings[listed] is :sent(to, _)
-          and courier.last_spot != to
-          and @is_in_area(number, courier.cell) {
+      if @is_spared_by(number, courier, placings[listed]) {
         spot.couriers == 0 and waiting_at(placings, spot.cell) >= @need(number)
       }
     }
   }
+}
+
+// A spot that spares anyone is left at most half a courier short, if a whole courier comes off its
+// area's supply for each who's sent out of it.
+internal spec fn Shift.leaves_no_area_short(self, placings: [Placing]) -> Bool {
+  load = @settings.orders_per_courier.units
+  placings.size == @couriers.size and every number in 0..@spots.size {
+    every listed, courier in @couriers {
+      if @is_spared_by(number, courier, placings[listed]) {
+        2 * (@shortfall(number) + @sent_out(placings, number) * load) <= load
+      }
+    }
+  }
+}
+
+// A courier is sent out of a spot's area, and not to go on to their last spot.
+spec fn Shift.is_spared_by(self, number: Int, courier: IdleCourier, placing: Placing) -> Bool {
+  placing is :sent(to, _) and courier.last_spot != to and @is_in_area(number, courier.cell)
 }
 
 // No spot lacks a courier while one who's available is within the longest ride.
@@ -121,6 +137,25 @@ internal spec fn Shift.need(self, number: Int) -> Int {
     (column, row) => @heatmap.demand_at(column, row),
   )
   (2 * demand + load) / (2 * load)
+}
+
+// Smoothed demand less smoothed supply, in a spot's area.
+internal spec fn Shift.shortfall(self, number: Int) -> Int {
+  opaque
+  total_in(
+    @city,
+    cell => @is_in_area(number, cell),
+    (column, row) => @heatmap.shortfall_at(column, row),
+  )
+}
+
+// How many of the couriers in a spot's area are sent, whether they're spared or are going on.
+internal spec fn Shift.sent_out(self, placings: [Placing], number: Int) -> Int {
+  range_list(0, @couriers.size).count(listed => {
+    placings.get(listed) is some(:sent(_, _))
+      and @couriers.get(listed) is some(courier)
+      and @is_in_area(number, courier.cell)
+  })
 }
 
 internal spec fn waiting_at(placings: [Placing], spot: Cell) -> Int {

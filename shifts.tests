@@ -110,6 +110,28 @@ test "no spot lacks a courier while one who's available is within the longest ri
   })
 }
 
+test "a spot that spares anyone is left at most half a courier short" (seed: u32) {
+  each_round(seed, round => {
+    heatmap = round.city.plain.heatmap(round.scene(), round.settings)
+    owners = round.city.plain.areas(round.scene(), round.plan.spots, round.settings).owners
+    load = round.settings.orders_per_courier.units
+
+    var shortfalls = List.filled(round.plan.spots.size, 0), sparing = List<Int>()
+    for cell, spot in owners {
+      shortfalls[spot] += heatmap.demand[cell] - heatmap.supply[cell]
+    }
+
+    for number, courier in round.couriers {
+      :sent(to, _) = round.plan.placings[number] else continue
+      home = owners.get(courier.cell) else continue
+      shortfalls[home] += load
+      if courier.last_spot != to { sparing.push(home) }
+    }
+
+    expect sparing.all(spot => 2 * shortfalls[spot] <= load)
+  })
+}
+
 test "asking again with the spots and placings just returned changes nothing" (seed: u32) {
   each_round(seed, round => {
     var planner = Planner.new()

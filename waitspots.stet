@@ -176,6 +176,11 @@ pub fn Planner.dispatch(
     @shift(city, couriers, result.spots, settings).strips_no_area(result.placings)
   }
 
+  // No spot spares so many that it's left short.
+  claim if succeeds {
+    @shift(city, couriers, result.spots, settings).leaves_no_area_short(result.placings)
+  }
+
   advice = @advise(city, orders, couriers.map(courier => courier.cell), existing, settings)
   place_couriers(city, @heatmap, couriers, advice, settings)
 }

@@ -28,6 +28,8 @@
 14. Asking again with the same orders and couriers, and with the spots and placings just returned,
     changes nobody's placing.
 15. An order in a cell that allows waiting is never moved. With `count_at_edge` off, no order is.
+16. A spot that spares anyone is left at most half a courier short, counting a whole courier off its
+    area's supply for each who's sent out of it.
 
 ## Other rules that a user would notice
 **Spots**
@@ -64,6 +66,8 @@
 - A last spot is just a cell. So a courier who was waiting at a spot, and has since left its area,
   counts as on their way to it.
 - A spot's number isn't raised, in that round, for a courier who leaves its area to go on elsewhere.
+- An area's supply includes what spreads in from couriers just outside it. That still counts toward
+  what its spot can spare, even if they're sent elsewhere in the same round.
 
 **Orders in a no-waiting zone, with `count_at_edge` on**
 - They're counted in the cell that allows waiting and is the shortest ride away, however long that

@@ -158,6 +158,9 @@ overlap, a cell is the better spot's. The rules apply in this order:
    ignored.
 2. **A spot that asks for nobody can spare some.** Of the couriers in its area who aren't going on,
    it keeps enough for the area's smoothed demand, to the nearest courier, with a half rounded up.
+   Nor does it spare more than the area's smoothed supply less that demand, to the nearest courier,
+   with a half rounded down, and less those in the area who are going on. So it doesn't give up a
+   courier whom it would then ask for.
 3. **The shortest rides fill what's left,** up to the longest ride. A courier is available if they
    aren't yet sent, and are in no area or in one whose spot can still spare one. Ties go to the
    earlier spot, and then to the first courier listed.
@@ -258,6 +261,8 @@ means more unmet demand in the spot's own cell.
   from others who had it as their last spot.
 - A courier only leaves a spot's area to go on to their last spot, or because that area can spare
   them. Then its spot asks for nobody, and keeps enough couriers for its demand in this round.
+- A spot that spares anyone is left at most half a courier short, counting a whole courier off its
+  area's supply for each who's sent out of it.
 
 **The map**
 - Only `allow_waiting` lifts a ban, and only `open` opens a boundary.

@@ -4,19 +4,28 @@
 part proofs/areas
 
 import ./city { City, longer_ride }
-import ./coverage { is_marked, mark_found, marks_near }
+import ./coverage { found_adds_up, is_marked, mark_found, marks_near, unserved_in }
 import ./dispatch_promises { Shift }
 import ./heatmap { Heatmap }
 import ./hex { Cell }
 import ./promises { cells_of }
 import ./rides { RideFinder, Ring, last_ring }
 import ./roster { Roster }
-import ./settings { Settings }
+import ./settings { CourierLoad, Settings }
 import ./spots { Couriers, Spot, couriers_for }
 import ./spreading { listed_total }
 
 // The spot whose area a courier is in, by its place in the advice, and the ride to it.
 internal data Home { spot: Size, steps: Size }
+
+// What limits the couriers that a spot can spare. Both are to the nearest courier.
+internal data Balance {
+  // Its area's smoothed demand, with a half rounded up.
+  need: Couriers,
+
+  // Its area's smoothed supply less that demand, with a half rounded down.
+  excess: Int,
+}
 
 // Returns each courier's home, if they have one.
 internal fn find_homes(
@@ -76,40 +85,67 @@ internal fn find_homes(
   homes
 }
 
-// Returns how many couriers it takes to meet the smoothed demand of each spot's area.
-internal fn find_needs(
+// Adds up the smoothed demand and supply of each spot's area.
+internal fn find_balances(
   city: City,
   heatmap: Heatmap,
   spots: [Spot],
   settings: Settings,
   edit rides: RideFinder,
   shift: ProofOnly<Shift>,
-) -> List<Couriers> {
+) -> List<Balance> {
   proved require rides.is_ready(city), shift.is_on_grid()
   proved require shift == Shift { ..shift, city, heatmap, spots, settings }
   claim rides.is_ready(city)
-  claim result.size == spots.size and every number, need in result { need == shift.need(number) }
+  claim result.size == spots.size and are_balances(shift, result)
 
-  var needs = List<Couriers>(), is_served = List.filled(city.layout.slot_count(), false)
+  var balances = List<Balance>(), is_served = List.filled(city.layout.slot_count(), false)
   for number, spot in spots {
-    invariant needs.size == number and every earlier, need in needs { need == shift.need(earlier) }
+    invariant balances.size == number and are_balances(shift, balances)
 
     rides.search(city, spot.cell, settings.reach())
-    var demand = 0
+    var demand = 0, shortfall = 0
     for done, slot in rides.found {
       invariant demand >= 0
         and demand == unserved_demand(city, heatmap, is_served, rides.cells[..done])
+      invariant shortfall
+        == unserved_in(city, heatmap, is_served, rides.cells[..done], 0, city.layout.rows)
 
       prove city.layout.cell(slot) == rides.cells[done]
-      if not is_served[slot] { demand += heatmap.demand(city.layout.cell(slot)).units }
+      if is_served[slot] { continue }
+      cell = city.layout.cell(slot)
+      orders = heatmap.demand(cell).units
+      demand += orders
+      shortfall += orders - heatmap.supply(cell).units
     }
 
     proof demand_adds_up(shift, number, is_served, rides.cells)
-    needs.push(couriers_for(demand, settings.orders_per_courier, none))
+    spec better = cells_of(spots)[..number]
+    proof found_adds_up(city, heatmap, is_served, rides.cells, spot.cell, settings.reach(), better)
+
+    load = settings.orders_per_courier
+    balances.push(Balance {
+      need: couriers_for(demand, load, none),
+      excess: excess_for(shortfall, load),
+    })
+
     mark_found(city, rides, edit is_served)
   }
 
-  needs
+  balances
+}
+
+// How many couriers too many there are, for a shortfall in ten-thousandths of an order.
+fn excess_for(shortfall: Int, load: CourierLoad) -> Int {
+  claim result == -(2 * shortfall + load.units).floor_div(2 * load.units)
+
+  -(shortfall + load.units / 2).floor_div(load.units)
+}
+
+internal spec fn are_balances(shift: Shift, balances: [Balance]) -> Bool {
+  every number, balance in balances {
+    balance.need == shift.need(number) and balance.excess == shift.excess(number)
+  }
 }
 
 // Each of the cells has the first spot that's within reach of it, if any is, and the ride to that.

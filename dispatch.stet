@@ -2,7 +2,7 @@
 
 part proofs/dispatch
 
-import ./areas { Home, are_homes, find_homes, find_needs }
+import ./areas { Balance, Home, are_balances, are_homes, find_balances, find_homes }
 import ./city { City }
 import ./dispatch_promises { Shift, is_sent_to, waiting_at }
 import ./heatmap { Heatmap }
@@ -58,15 +58,16 @@ internal fn place_couriers(
   claim given.turns_nobody_back(result.placings, result.lacking)
   claim given.strips_no_area(result.placings)
     and given.wastes_nobody(result.placings, result.lacking)
+  claim given.leaves_no_area_short(result.placings)
 
   shift: ProofOnly<Shift> = proof_only(given)
   var rides = RideFinder.new()
   rides.reset(city)
   roster = Roster.new(city, couriers.map(courier => courier.cell))
   homes = find_homes(city, spots, settings.reach(), roster, edit rides)
-  needs = find_needs(city, heatmap, spots, settings, edit rides, shift)
+  balances = find_balances(city, heatmap, spots, settings, edit rides, shift)
 
-  var board = Board.new(couriers, homes, spots, needs, shift)
+  var board = Board.new(couriers, homes, spots, balances, shift)
   spec first = board
   board.fill(:on_their_way, city, roster, settings.longest_ride, edit rides)
   spec halfway = board
@@ -74,6 +75,7 @@ internal fn place_couriers(
 
   proof nobody_is_turned_back(first, halfway, board)
   proof no_area_is_stripped(first, halfway, board)
+  proof no_area_is_left_short(first, halfway, board)
   proof nobody_is_wasted(board)
   Dispatch { spots: take board.spots, placings: take board.placings, lacking: take board.lacking }
 }
@@ -89,6 +91,7 @@ type Board {
   placings: List<Placing>,
 
   // For each spot. Its surplus is those who are waiting there, less those that its area needs.
+  // But it's no more than its area's excess, less those who have been sent out.
   spots: List<Spot>,
   lacking: List<Couriers>,
   surplus: List<Int>,
@@ -100,7 +103,7 @@ fn Board.new(
   couriers: [IdleCourier],
   take homes: List<Home?>,
   spots: [Spot],
-  needs: [Couriers],
+  balances: [Balance],
   shift: ProofOnly<Shift>,
 ) -> Board {
   proved require shift.couriers == couriers, shift.spots == spots, shift.is_on_grid()
@@ -111,19 +114,19 @@ fn Board.new(
     couriers.map(courier => courier.cell),
     homes,
   )
-  proved require needs.size == spots.size,
-    every number, need in needs { need == shift.need(number) }
+  proved require balances.size == spots.size, are_balances(shift, balances)
   claim result.shift == shift and result.is_right() and result.has_sent_nobody()
 
-  var placings = List<Placing>(), surplus = needs.map(need => -need)
+  var placings = List<Placing>(), waiting = List.filled(spots.size, 0)
   for done, found in homes {
     invariant placings.size == done
       and every courier, placing in placings { is_at_home(spots, homes[courier], placing) }
-    invariant has_surplus(shift, placings, surplus)
+    invariant waiting.size == spots.size
+      and every number, spot in spots { waiting[number] == waiting_at(placings, spot.cell) }
 
     if found is some(home) {
       placings.push(:waiting(spots[home.spot].cell, home.steps))
-      surplus[home.spot] += 1
+      waiting[home.spot] += 1
     } else {
       placings.push(:no_spot)
     }
@@ -131,6 +134,10 @@ fn Board.new(
 
   last_spots = couriers.map(courier => courier.last_spot)
   lacking = spots.map(spot => spot.couriers)
+  surplus = List.filled_by(spots.size, spot => {
+    min(waiting[spot] - balances[spot].need, balances[spot].excess)
+  })
+
   Board { last_spots, homes, placings, spots, lacking, surplus, shift }
 }
 
@@ -204,6 +211,7 @@ fn Board.send(edit self, courier: Size, spot: Size, steps: Size, pool: ProofOnly
   @placings[courier] = :sent(@spots[spot].cell, steps)
   @lacking[spot] -= 1
   if @homes[courier] is some(home) { @surplus[home.spot] -= 1 }
+  proof one_more_sent(@shift, old @placings, @placings, courier)
 }
 
 fn Board.may_send(self, pool: Pool, courier: Size, spot: Size) -> Bool {

@@ -261,6 +261,24 @@ test "a courier who goes on isn't one of those whom a spot keeps" {
   expect plan.placings == [sent(20, 11), waiting(10, 0), waiting(10, 0), sent(20, 9)]
 }
 
+// One pass carries an eighth of the supply at column 12 out of the area of the spot at 10.
+const deserted = Street {
+  orders: [(25, 20)],
+  existing: spots_at([10]),
+  settings: Settings { ..unsmoothed, passes: 1 },
+}
+
+test "just half a courier's supply isn't spared" {
+  expect deserted.dispatch(idle_at([12, 12, 12])).placings == List.filled(3, sent(25, 13))
+  expect deserted.dispatch(idle_at([12, 12, 12, 12])).placings
+    == List.filled(3, sent(25, 13)) + [waiting(10, 2)]
+}
+
+test "those on their way all go on, even if that's more than the supply could spare" {
+  plan = deserted.dispatch(idle_at([12]) + List.filled(15, last_given(12, 25)))
+  expect plan.placings == [waiting(10, 2)] + List.filled(15, sent(25, 13))
+}
+
 test "a courier in a better spot's area can be sent to the spot that they're standing on" {
   settings = Settings { ..unsmoothed, margin: 9, longest_ride: 0 }
   street = Street { orders: [(10, 5), (14, 1)], existing: spots_at([10, 12]), settings }

@@ -108,6 +108,7 @@ internal spec fn Shift.is_available(self, placings: [Placing], placing: Placing)
     is_waiting_at(placing, spot.cell)
       and spot.couriers == 0
       and waiting_at(placings, spot.cell) > @need(number)
+      and @sent_out(placings, number) < @excess(number)
   }
 }
 
@@ -139,14 +140,18 @@ internal spec fn Shift.need(self, number: Int) -> Int {
   (2 * demand + load) / (2 * load)
 }
 
+// The smoothed supply of a spot's area less its demand, to the nearest courier, with a half rounded
+// down.
+internal spec fn Shift.excess(self, number: Int) -> Int {
+  load = @settings.orders_per_courier.units
+  -(2 * @shortfall(number) + load).floor_div(2 * load)
+}
+
 // Smoothed demand less smoothed supply, in a spot's area.
-internal spec fn Shift.shortfall(self, number: Int) -> Int {
-  opaque
-  total_in(
-    @city,
-    cell => @is_in_area(number, cell),
-    (column, row) => @heatmap.shortfall_at(column, row),
-  )
+spec fn Shift.shortfall(self, number: Int) -> Int {
+  spot = @spots.get(number) else return 0
+  reach = (@settings.separation - 1) / 2
+  @heatmap.shortfall_around(@city, spot.cell, reach, cells_of(@spots)[..number])
 }
 
 // How many of the couriers in a spot's area are sent, whether they're spared or are going on.

@@ -255,8 +255,13 @@ pub fn PlainCity.rides_from(self, start: Cell) -> Map<Cell, Int> {
   rides
 }
 
-// The spots' rides and areas, and how many couriers each would keep.
-pub data PlainAreas { rides: List<Map<Cell, Int>>, owners: Map<Cell, Int>, keeps: List<Int> }
+// The spots' rides and areas, how many couriers each would keep, and how many its supply lets go.
+pub data PlainAreas {
+  rides: List<Map<Cell, Int>>,
+  owners: Map<Cell, Int>,
+  keeps: List<Int>,
+  excesses: List<Int>,
+}
 
 pub fn PlainCity.areas(self, scene: Scene, spots: [Spot], settings: Settings) -> PlainAreas {
   rides = spots.map(spot => @rides_from(spot.cell))
@@ -266,13 +271,20 @@ pub fn PlainCity.areas(self, scene: Scene, spots: [Spot], settings: Settings) ->
     if reaches.find(true) is some(spot) { owners[cell] = spot }
   }
 
-  demand = @heatmap(scene, settings).demand
+  PlainHeatmap { demand, supply } = @heatmap(scene, settings)
   keeps = List.filled_by(spots.size, spot => {
     total = owners.keys().filter(cell => owners[cell] == spot).sum(cell => demand[cell])
     (2 * total + settings.orders_per_courier.units) / (2 * settings.orders_per_courier.units)
   })
 
-  PlainAreas { rides, owners, keeps }
+  excesses = List.filled_by(spots.size, spot => {
+    total =
+      owners.keys().filter(cell => owners[cell] == spot).sum(cell => supply[cell] - demand[cell])
+    load = settings.orders_per_courier.units
+    total.floor_div(load) + Int(2 * total.floor_mod(load) > load)
+  })
+
+  PlainAreas { rides, owners, keeps, excesses }
 }
 
 // Follows README.md's four rules, one courier at a time.
@@ -310,8 +322,10 @@ pub fn PlainCity.dispatch(
   for spot, advised in spots {
     staying =
       List.filled_by(couriers.size, courier => homes[courier] == spot and not sent.has(courier))
+    going_on = sent.count((courier, _) => homes[courier] == spot)
     if advised.couriers == 0 {
-      spare[spot] = staying.count(stays => stays) - areas.keeps[spot]
+      spare[spot] =
+        min(staying.count(stays => stays) - areas.keeps[spot], areas.excesses[spot] - going_on)
     }
   }
 

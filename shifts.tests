@@ -99,6 +99,8 @@ test "no spot lacks a courier while one who's available is within the longest ri
       if areas.owners.get(cell) is some(home) {
         waiting = placings.count(other => other is :waiting(at, _) and at == spots[home].cell)
         if spots[home].couriers > 0 or waiting <= areas.keeps[home] { continue }
+        sent_out = round.couriers.count(other => areas.owners.get(other.cell) == home) - waiting
+        if sent_out >= areas.excesses[home] { continue }
       }
 
       for spot, rides in areas.rides {

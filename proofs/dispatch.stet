@@ -62,7 +62,24 @@ spec fn is_at_home(spots: [Spot], found: Home?, placing: Placing) -> Bool {
 
 spec fn has_surplus(shift: Shift, placings: [Placing], surplus: [Int]) -> Bool {
   surplus.size == shift.spots.size and every number, spot in shift.spots {
-    surplus[number] == waiting_at(placings, spot.cell) - shift.need(number)
+    surplus[number] == min(
+      waiting_at(placings, spot.cell) - shift.need(number),
+      shift.excess(number) - shift.sent_out(placings, number),
+    )
+  }
+}
+
+// Sending a courier adds one to those who are sent out of their own area, and of no other.
+proof fn one_more_sent(shift: Shift, before: [Placing], after: [Placing], courier: Size) {
+  require courier < shift.couriers.size,
+    before.size == shift.couriers.size,
+    after.size == before.size
+  require before[courier] is not :sent(_, _), after[courier] is :sent(_, _)
+  require every other in 0..before.size { other == courier or after[other] == before[other] }
+
+  spec cell = shift.couriers[courier].cell
+  claim every spot in 0..shift.spots.size {
+    shift.sent_out(after, spot) == shift.sent_out(before, spot) + Int(shift.is_in_area(spot, cell))
   }
 }
 
@@ -190,6 +207,18 @@ proof fn no_area_is_stripped(first: Board, halfway: Board, last: Board) {
     last.follows(halfway, :available),
     last.is_right()
   claim last.shift.strips_no_area(last.placings)
+
+  prove every courier, placing in halfway.placings {
+    if placing is :sent(to, _) { last.shift.couriers[courier].last_spot == to }
+  }
+}
+
+proof fn no_area_is_left_short(first: Board, halfway: Board, last: Board) {
+  require first.has_sent_nobody(),
+    halfway.follows(first, :on_their_way),
+    last.follows(halfway, :available),
+    last.is_right()
+  claim last.shift.leaves_no_area_short(last.placings)
 
   prove every courier, placing in halfway.placings {
     if placing is :sent(to, _) { last.shift.couriers[courier].last_spot == to }

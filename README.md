@@ -169,6 +169,18 @@ overlap, a cell is the better spot's. The rules apply in this order:
 
 `dispatch` fails for the same faults as `advise`, and then changes nothing.
 
+**A courier who's waiting rides on to the spot's own cell,** so tell them to. `:waiting` only means
+that they're in its area, and has the steps that are left. At the area's rim, smoothing carries
+about half of their supply outside it, so the spot goes on asking for more. With the defaults, 20
+orders get 20 couriers if they ride on, and 40 if they stop once they're told that they're waiting.
+Likewise, couriers inside a no-waiting zone make up for few of its edge's orders, or none, until
+they ride out.
+
+**A spot can hop between two cells every round,** if a pack of couriers follows it. They push the
+peak ahead of them, so each move is better by the margin. Use a larger `margin` where spots are that
+busy. With 30 orders and a pack of 30 couriers, a spot moves 85 times in 100 rounds at the default,
+and never at 0.5.
+
 ## Speed
 `advise` uses several cores: four for a city the size of Greater Jakarta, and more for a larger one.
 Set `STET_CORES=1` to keep a program to one. The advice is the same on any number.

@@ -21,6 +21,11 @@ pub data IdleCourier {
 }
 
 // The first two cases have the spot's cell, and the ride to it in steps.
+//
+// A courier who's waiting is in the spot's area, and should still ride on to its own cell. At the
+// area's rim, about half of their supply is smoothed out of it, so the spot could ask for twice the
+// couriers that it needs. And those inside a no-waiting zone make up for few of its edge's orders,
+// or none, until they ride out.
 pub type Placing = sent(Cell, Size) | waiting(Cell, Size) | no_spot
 
 // The cell of the courier's spot, which is their `last_spot` in the next round.

@@ -1,11 +1,7 @@
 # Notes
 
 ## Open questions about the spec
-- **Should orders in a no-waiting zone be counted across a river?** The ticket for `count_at_edge`
-  says "the nearest cell that allows waiting", in "steps from cell to cell", and doesn't mention
-  barriers. Rule 2 outranks it, so a step never crosses a closed boundary. A mall on a river bank is
-  counted on its own bank, or over a bridge, even if a cell on the far bank is nearer. And if no
-  ride leads to a cell that allows waiting, the orders stay where they are, and count for no spot.
+None.
 
 ## Rules that must always hold
 1. Smoothing never makes or loses an order or a courier: both totals are exact.
@@ -72,6 +68,9 @@
 **Orders in a no-waiting zone, with `count_at_edge` on**
 - They're counted in the cell that allows waiting and is the shortest ride away, however long that
   is. Among equally near cells, the first in reading order gets them all.
+- A ride never crosses a closed boundary. So a mall on a river bank is counted on its own bank, or
+  over a bridge, even if a cell on the far bank is nearer. If no ride leads to a cell that allows
+  waiting, the orders stay where they are, and count for no spot.
 - The round is then just as if they had been given there, in the same place in the list. So it's
   that cell that's refused as overfull, even for one count that's too large by itself.
 - Couriers aren't moved. So one who's deep in a zone doesn't make up for its orders, and may be sent

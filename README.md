@@ -186,42 +186,46 @@ and never at 0.5.
 Set `STET_CORES=1` to keep a program to one. The advice is the same on any number.
 
 These are the times for one round in Greater Jakarta, which is 570 x 570 cells of 150 m, with
-100,000 orders, 50,000 couriers and 1,000 spots. They're from a shared Intel Xeon, and vary by about
+100,000 orders, 50,000 couriers and 1,000 spots. They're from a shared AMD EPYC, and vary by about
 a fifth. To measure them, run `stet build bench/rounds.stet -o tmp/bench && tmp/bench`.
 
 | Settings | 4 cores, AVX-512 | 4 cores, AVX2 | 1 core, AVX-512 |
 |-|-:|-:|-:|
-| The defaults | 0.65 ms | 1.1 ms | 1.5 ms |
-| 12 passes and a separation of 13 | 1.0 ms | 1.9 ms | 2.5 ms |
+| The defaults | 0.6 ms | 1.0 ms | 0.9 ms |
+| 12 passes and a separation of 13 | 0.85 ms | 1.6 ms | 1.4 ms |
 
-With an order for each cell, 185 x 185 cells take 0.1 ms, and 2,000 x 2,000 take 16 ms
+With an order for each cell, 185 x 185 cells take 0.1 ms, and 2,000 x 2,000 take 12 ms
 (bench/main.stet). bench/odd.stet times unusual inputs. These are the slow ones:
-- **A separation over 16** is searched cell by cell on one core. At 41, a busy round takes 14 ms.
-  A quiet one, in which couriers outnumber orders, takes about 0.1 s, and that grows with the square
-  of the separation: 2 s at 201, and 35 s once an area is the whole city. Existing spots that are
-  much closer together than the separation cost about as much.
+- **Many busy cells** all have to be ranked in a planner's first round, and whenever the list
+  doesn't fill. A lunch rush then takes 1 to 2 ms. If nearly every cell is busy, it's 3 to 4 ms, or
+  5 to 7 ms with AVX2.
+- **A separation over 16** is searched cell by cell on one core. At 41, a busy round takes 7 ms.
+  If couriers outnumber orders, nearly every peak's area is searched, and the time grows with the
+  square of the separation. A quiet hour takes 40 ms at 41, 1 s at 201, and 15 s once an area is the
+  whole city. A rush has more peaks, and with that many couriers takes 90 ms, 5 s and 85 s. Existing
+  spots that are much closer together than the separation are slow in the same way.
 - **Many cells with over six orders** each, or couriers for that many, are smoothed at half speed.
 - **A very narrow city** costs as much as one that's 32 cells wide.
-- **Many passes** take about 0.1 ms each, and nothing limits how many you may ask for.
+- **Many passes** take about 0.05 ms each, and nothing limits how many you may ask for.
 
 Keep the planner from round to round, as it reuses its memory and learns which peaks to skip. It
-takes about 4 MB for Greater Jakarta. A city and its planner need about 9 bytes for each cell. If
-most cells are crowded, or tie with their neighbors, that grows to between 25 and 75.
+takes about 5 MB for Greater Jakarta. A city and its planner need about 9 bytes for each cell. If
+most cells are busy or crowded, or tie with their neighbors, that grows to between 25 and 75.
 
-With `count_at_edge` on, each round first finds the edges, on one core. On an AMD EPYC, advice for
-Greater Jakarta then takes 12 ms, with a tenth of its cells in malls and an airport 41 cells across
-(bench/zones.stet). It takes 16 ms if only one cell allows waiting. The time grows with the city's
+With `count_at_edge` on, each round first finds the edges, on one core. A round of advice for
+Greater Jakarta then takes 8 ms, with a tenth of its cells in malls and an airport 41 cells across
+(bench/zones.stet). It takes 11 ms if only one cell allows waiting. The time grows with the city's
 cells, to between 5 and 9 s for 15,000 x 15,000. While it runs, a call takes 24 more bytes for each
 entry in `orders`, and 12 for each cell, or about 35 if nearly every cell is just inside a zone.
 
 `dispatch` places the couriers on one core. These are its times for the same Greater Jakarta
-(bench/dispatch.stet), on an AMD EPYC where `advise` takes 0.3 ms. In a first round nobody has a
-last spot, and in a later one nine in ten couriers pass theirs back.
+(bench/dispatch.stet). In a first round nobody has a last spot, and in a later one nine in ten
+couriers pass theirs back.
 
 | Longest ride | A first round | A later round | With only 100 couriers |
 |-|-:|-:|-:|
-| 20, the default | 25 ms | 18 ms | 18 ms |
-| 100 | 280 ms | 220 ms | 380 ms |
+| 20, the default | 32 ms | 22 ms | 20 ms |
+| 100 | 330 ms | 250 ms | 400 ms |
 
 Each spot searches outward until it's full, so the time grows with the number of spots, and with the
 square of the longest ride. On 2,000 x 2,000 cells with two million couriers and 10,000 spots, it's
@@ -312,9 +316,10 @@ Two kinds of input can overflow, and so panic. One is a column or a row beyond 1
 - `dispatch` gives the same advice as `advise`, which it calls.
 - The nearest couriers are sent first, and ties go to the earlier spot and then the earlier courier.
 - Asking again with the spots and placings just returned changes nobody's placing.
+- What happens over several rounds, as couriers follow the advice.
 
 The tests compare each stage with a slow, plain version (plain.tests) on generated cities, and check
 the rules directly (rules.tests, shifts.tests and zones.tests). Five scripts run the built package
 on several cores. Three check the advice, the placings and the edges on a million cells, one fills
-17 million cells to their limit, and one compares the answers with those of the first, untuned
-version.
+17 million cells to their limit, and one compares the answers with recorded ones. Those are the
+first, untuned version's heatmaps and refusals, and the plain version's advice.

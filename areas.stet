@@ -101,6 +101,7 @@ internal fn find_balances(
 
   var balances = List<Balance>(), is_served = List.filled(city.layout.slot_count(), false)
   for number, spot in spots {
+    // The better spots have their balances, and `is_served` marks their areas.
     invariant balances.size == number and are_balances(shift, balances)
 
     rides.search(city, spot.cell, settings.reach())

@@ -159,8 +159,8 @@ overlap, a cell is the better spot's. The rules apply in this order:
 2. **A spot that asks for nobody can spare some.** Of the couriers in its area who aren't going on,
    it keeps enough for the area's smoothed demand, to the nearest courier, with a half rounded up.
    Nor does it spare more than the area's smoothed supply less that demand, to the nearest courier,
-   with a half rounded down, and less those in the area who are going on. So it doesn't give up a
-   courier whom it would then ask for.
+   with a half rounded down, and less those in the area who are going on. So sparing leaves it at
+   most half a courier short.
 3. **The shortest rides fill what's left,** up to the longest ride. A courier is available if they
    aren't yet sent, and are in no area or in one whose spot can still spare one. Ties go to the
    earlier spot, and then to the first courier listed.

@@ -1,5 +1,6 @@
 import random
-import ./plain { any_city, at, beside }
+import ./generated { any_city }
+import ./plain { at, beside }
 
 test "a boundary closes and opens both ways" {
   var city = City.new(4, 4)

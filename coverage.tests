@@ -1,5 +1,5 @@
 import random
-import ./plain { Scene, Twins, any_scene }
+import ./generated { Twins, any_scene }
 
 // The city is large enough for a whole patch, and for one that lies across two tiles and two bands.
 test "what spots cover is the plain version's, at short and long separations" (seed: u32) {

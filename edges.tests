@@ -1,5 +1,6 @@
 import random
-import ./plain { any_city, at }
+import ./generated { any_city }
+import ./plain { at }
 
 fn edges_of(city: City, cells: [Cell]) -> List<Cell> {
   moved_to_edges(city, cells.map(cell => OrderCount { cell, count: 1 })).map(order => order.cell)

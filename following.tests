@@ -1,6 +1,7 @@
 // Shows the limits that README.md gives for couriers who follow the advice, round after round.
 
-import ./plain { Scene, Twins, at }
+import ./generated { Twins }
+import ./plain { Scene, at }
 import ./waitspots {
   Cell, City, Direction, Dispatch, IdleCourier, OrderCount, Planner, Settings, Spot,
 }

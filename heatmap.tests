@@ -1,5 +1,6 @@
 import random
-import ./plain { Scene, Twins, any_city, any_scene, any_settings, at }
+import ./generated { Twins, any_city, any_scene, any_settings }
+import ./plain { Scene, at }
 
 fn orders_at(column: Int, row: Int, count: Size) -> OrderCount {
   OrderCount { cell: at(column, row), count }

@@ -1,5 +1,6 @@
 import random
-import ./plain { Twins, any_city, at }
+import ./generated { Twins, any_city }
+import ./plain { at }
 
 // Smooths a value for each of a city's cells.
 fn after_passes(city: City, values: Map<Cell, Int>, passes: Int) -> Map<Cell, Int> {

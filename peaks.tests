@@ -1,5 +1,6 @@
 import random
-import ./plain { any_city, any_scene, any_settings, at }
+import ./generated { any_city, any_scene, any_settings }
+import ./plain { at }
 import ./settings { CourierLoad }
 import ./tally { OrderCount }
 

@@ -1,5 +1,6 @@
 import random
-import ./plain { any_city, at }
+import ./generated { any_city }
+import ./plain { at }
 
 fn RideFinder.within(edit self, city: City, start: Cell, steps: Size) -> List<Cell> {
   @reset(city)

@@ -2,7 +2,8 @@
 // only at what a caller sees, and don't say how the spots are chosen.
 
 import random
-import ./plain { PlainCity, Scene, any_city, any_scene, any_settings }
+import ./generated { any_city, any_scene, any_settings }
+import ./plain { PlainCity, Scene }
 import ./waitspots { OrderCount, Planner, Settings, Spot }
 
 // One call, with everything that went in and came out.

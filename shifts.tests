@@ -2,7 +2,8 @@
 // version, and checked against what NOTES.md promises about placings.
 
 import random
-import ./plain { PlainCity, Scene, Twins, any_city, any_scene, any_settings }
+import ./generated { Twins, any_city, any_scene, any_settings }
+import ./plain { PlainCity, Scene }
 import ./waitspots { City, Dispatch, IdleCourier, OrderCount, Planner, Settings, Spot }
 
 // One call, with everything that went in and came out.

@@ -1,5 +1,6 @@
 import random
-import ./plain { Scene, Twins, any_city, any_scene, any_settings, at }
+import ./generated { Twins, any_city, any_scene, any_settings }
+import ./plain { Scene, at }
 
 // Most examples are on one street of 40 cells, and give its orders as (column, count).
 fn street() -> City { City.new(40, 1) }

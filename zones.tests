@@ -1,7 +1,8 @@
 // Checks whole rounds in which a no-waiting zone's orders are counted at its edge.
 
 import random
-import ./plain { any_city, any_scene, any_settings, at }
+import ./generated { any_city, any_scene, any_settings }
+import ./plain { at }
 import ./waitspots {
   Cell, City, Couriers, IdleCourier, OrderCount, Orders, Planner, Problem, Settings, Spot,
 }

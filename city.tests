@@ -1,6 +1,7 @@
 import random
 import ./generated { any_city }
-import ./plain { at, beside }
+import ./helpers { at }
+import ./plain { beside }
 
 test "a boundary closes and opens both ways" {
   var city = City.new(4, 4)

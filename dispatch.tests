@@ -1,12 +1,11 @@
-import ./plain { at }
+import ./helpers {
+  asks, at, orders_at, street, street_asks, street_cells, street_orders, street_spots, unsmoothed,
+}
 import ./waitspots { OrderCount, Orders, Planner }
 
-// Most examples are on one street of 40 cells, where a cell is named by its column. An area reaches
-// 2 steps.
-const unsmoothed = Settings { passes: 0, separation: 5 }
-
+// A round on one street, where a cell is named by its column.
 data Street {
-  city: City = City.new(40, 1),
+  city: City = street(),
 
   // Each is a column and a count.
   orders: List<(Int, Size)>,
@@ -15,8 +14,7 @@ data Street {
 }
 
 fn Street.ask(self, edit planner: Planner, couriers: [IdleCourier]) -> Dispatch {
-  orders = @orders.map(((column, count)) => OrderCount { cell: at(column, 0), count })
-  planner.dispatch(@city, orders, couriers, @existing, @settings)
+  planner.dispatch(@city, street_orders(@orders), couriers, @existing, @settings)
 }
 
 fn Street.dispatch(self, couriers: [IdleCourier]) -> Dispatch {
@@ -25,38 +23,31 @@ fn Street.dispatch(self, couriers: [IdleCourier]) -> Dispatch {
 }
 
 fn idle_at(columns: [Int]) -> List<IdleCourier> {
-  columns.map(column => IdleCourier { cell: at(column, 0) })
-}
-
-fn spots_at(columns: [Int]) -> List<Spot> {
-  columns.map(column => Spot { cell: at(column, 0), couriers: 0, unmet: 0 })
+  street_cells(columns).map(cell => IdleCourier { cell })
 }
 
 fn sent(column: Int, steps: Size) -> Placing { :sent(at(column, 0), steps) }
 
 fn waiting(column: Int, steps: Size) -> Placing { :waiting(at(column, 0), steps) }
 
-// Each spot's column and number.
-fn Dispatch.asks(self) -> List<(Int, Int)> { @spots.map(spot => (spot.cell.column, spot.couriers)) }
-
 test "a courier in a spot's area waits there, unless a river is between them" {
-  var street = Street { orders: [(10, 9)] }
-  street.city.close(at(10, 0), :east)
-  plan = street.dispatch(idle_at([8, 11, 10, 8]))
-  expect plan.asks() == [(10, 6)] and plan.lacking == [6]
+  var round = Street { orders: [(10, 9)] }
+  round.city.close(at(10, 0), :east)
+  plan = round.dispatch(idle_at([8, 11, 10, 8]))
+  expect street_asks(plan.spots) == [(10, 6)] and plan.lacking == [6]
   expect plan.placings == [waiting(10, 2), :no_spot, waiting(10, 0), waiting(10, 2)]
   expect plan.placings.map(placing => placing.spot()) == [at(10, 0), none, at(10, 0), at(10, 0)]
 }
 
 test "where areas overlap, a courier waits at the better spot, or else the first" {
   (count, expected) = each((6, waiting(12, 2)), (5, waiting(10, 0)))
-  street = Street { orders: [(10, 6), (12, count)], existing: spots_at([12, 10]) }
-  expect street.dispatch(idle_at([10])).placings == [expected]
+  round = Street { orders: [(10, 6), (12, count)], existing: street_spots([12, 10]) }
+  expect round.dispatch(idle_at([10])).placings == [expected]
 }
 
 test "an area may be as large as the city" {
-  street = Street { orders: [(0, 9)], settings: Settings { ..unsmoothed, separation: 1 << 56 } }
-  expect Street { ..street, city: City.new(400, 1) }.dispatch(idle_at([399])).placings
+  round = Street { orders: [(0, 9)], settings: Settings { ..unsmoothed, separation: 1 << 56 } }
+  expect Street { ..round, city: City.new(400, 1) }.dispatch(idle_at([399])).placings
     == [waiting(0, 399)]
 }
 
@@ -71,7 +62,7 @@ const six_couriers = idle_at([11, 14, 15, 16, 25, 39])
 
 test "couriers are shared out by the shortest rides" {
   plan = two_spots.dispatch(six_couriers)
-  expect plan.asks() == [(10, 2), (20, 2)] and plan.lacking == [0, 0]
+  expect street_asks(plan.spots) == [(10, 2), (20, 2)] and plan.lacking == [0, 0]
   expect plan.placings
     == [waiting(10, 1), sent(10, 4), sent(10, 5), sent(20, 4), sent(20, 5), :no_spot]
 }
@@ -88,7 +79,7 @@ test "a ride goes round by the bridge, and nobody crosses without one" {
   var city = City.new(30, 20), planner = Planner.new()
   city.close_around(cell => cell.column < 15)
   city.open(at(14, 18), :east)
-  orders = [OrderCount { cell: at(16, 4), count: 2 }]
+  orders = [orders_at(16, 4, 2)]
   couriers = [IdleCourier { cell: at(14, 4) }, IdleCourier { cell: at(26, 4) }]
 
   usual = planner.dispatch(city, orders, couriers, [], unsmoothed)
@@ -104,21 +95,21 @@ test "a ride goes round by the bridge, and nobody crosses without one" {
 }
 
 test "the longest ride limits who's sent, but not who's waiting, and bans don't block a ride" {
-  var street = Street { orders: [(10, 3)] }
-  street.city.forbid_waiting(at(20, 0))
-  street.city.forbid_waiting(at(30, 0))
-  usual = street.dispatch(idle_at([30, 31]))
+  var round = Street { orders: [(10, 3)] }
+  round.city.forbid_waiting(at(20, 0))
+  round.city.forbid_waiting(at(30, 0))
+  usual = round.dispatch(idle_at([30, 31]))
   expect usual.placings == [sent(10, 20), :no_spot] and usual.lacking == [2]
 
-  street.settings.longest_ride = 0
-  still = street.dispatch(idle_at([30, 31, 12]))
+  round.settings.longest_ride = 0
+  still = round.dispatch(idle_at([30, 31, 12]))
   expect still.placings == [:no_spot, :no_spot, waiting(10, 2)] and still.lacking == [2]
 }
 
 test "the longest ride may be up to 100 steps" {
   settings = Settings { ..unsmoothed, longest_ride: 100 }
-  street = Street { city: City.new(200, 1), orders: [(0, 2)], settings }
-  expect street.dispatch(idle_at([101, 100])).placings == [:no_spot, sent(0, 100)]
+  round = Street { city: City.new(200, 1), orders: [(0, 2)], settings }
+  expect round.dispatch(idle_at([101, 100])).placings == [:no_spot, sent(0, 100)]
   expect LongestRide.of(101) is none and LongestRide.of(-1) is none
 }
 
@@ -149,7 +140,12 @@ test "a refused round changes nothing" {
     row: 0,
   })
 
-  crowded = Street { orders: [], existing: spots_at([0, 10]), settings: Settings { max_spots: 1 } }
+  crowded = Street {
+    orders: [],
+    existing: street_spots([0, 10]),
+    settings: Settings { max_spots: 1 },
+  }
+
   expect crowded.ask(edit planner, []) fails :too_many_existing_spots
 
   expect street_readings(planner) == readings
@@ -160,13 +156,13 @@ const batching = Settings { ..unsmoothed, orders_per_courier: 2 }
 
 const well_served = Street {
   orders: [(10, 3), (20, 8)],
-  existing: spots_at([10]),
+  existing: street_spots([10]),
   settings: batching,
 }
 
 test "a spot that asks for nobody keeps enough for its area, and spares the rest" {
   plan = well_served.dispatch(idle_at([9, 10, 10, 11, 12]))
-  expect plan.asks() == [(20, 4), (10, 0)] and plan.lacking == [1, 0]
+  expect street_asks(plan.spots) == [(20, 4), (10, 0)] and plan.lacking == [1, 0]
   expect plan.placings == [waiting(10, 1), sent(20, 10), waiting(10, 0), sent(20, 9), sent(20, 8)]
 
   again = Street { ..well_served, existing: plan.spots }
@@ -179,20 +175,21 @@ test "a spot that asks for nobody keeps enough for its area, and spares the rest
 
 test "a spot that asks for anyone spares nobody" {
   // Smoothing carries enough of the couriers' supply out of the area that it still asks for one.
-  street = Street { orders: [(10, 9), (20, 30)], settings: Settings { ..unsmoothed, passes: 4 } }
-  plan = street.dispatch(idle_at(List.filled(10, 12)))
-  expect plan.asks() == [(20, 30), (10, 2)] and plan.placings == List.filled(10, waiting(10, 2))
+  round = Street { orders: [(10, 9), (20, 30)], settings: Settings { ..unsmoothed, passes: 4 } }
+  plan = round.dispatch(idle_at(List.filled(10, 12)))
+  expect street_asks(plan.spots) == [(20, 30), (10, 2)]
+    and plan.placings == List.filled(10, waiting(10, 2))
 }
 
 test "a spot keeps nobody for the orders that a better spot's area has" {
   settings = Settings { ..unsmoothed, margin: 9 }
-  street = Street { orders: [(12, 5), (14, 1)], existing: spots_at([12, 15]), settings }
-  plan = street.dispatch(idle_at([16]))
-  expect plan.asks() == [(12, 6), (15, 0)] and plan.placings == [sent(12, 4)]
+  round = Street { orders: [(12, 5), (14, 1)], existing: street_spots([12, 15]), settings }
+  plan = round.dispatch(idle_at([16]))
+  expect street_asks(plan.spots) == [(12, 6), (15, 0)] and plan.placings == [sent(12, 4)]
 }
 
 test "with the default settings, couriers are spared, sent, kept and left" {
-  orders = [OrderCount { cell: at(10, 10), count: 1 }, OrderCount { cell: at(22, 10), count: 6 }]
+  orders = [orders_at(10, 10, 1), orders_at(22, 10, 6)]
   (quiet, busy) = (at(10, 10), at(22, 10))
   couriers = [quiet, quiet, quiet, quiet, at(22, 13), at(22, 16), at(39, 39)].map(
     cell => IdleCourier { cell }
@@ -202,7 +199,7 @@ test "with the default settings, couriers are spared, sent, kept and left" {
   plan = planner.dispatch(City.new(40, 40), orders, couriers, [
     Spot { cell: quiet, couriers: 0, unmet: 0 },
   ])
-  expect plan.spots.map(spot => (spot.cell, spot.couriers)) == [(busy, 5), (quiet, 0)]
+  expect asks(plan.spots) == [(busy, 5), (quiet, 0)]
   expect plan.lacking == [1, 0]
   expect plan.placings == [
     :sent(busy, 12),
@@ -235,8 +232,8 @@ test "of too many who are on their way, the nearest go on, and then the first li
     == [sent(10, 4), :no_spot]
 
   // The other is free to go elsewhere.
-  street = Street { orders: [(10, 1), (30, 1)] }
-  expect street.dispatch([last_given(14, 10), last_given(15, 10)]).placings
+  round = Street { orders: [(10, 1), (30, 1)] }
+  expect round.dispatch([last_given(14, 10), last_given(15, 10)]).placings
     == [sent(10, 4), sent(30, 15)]
 }
 
@@ -247,12 +244,12 @@ test "a last spot that isn't advised, or is beyond the longest ride, is ignored"
 }
 
 test "a courier goes on through another spot's area, and waits once they're in their own" {
-  street = Street { orders: [(10, 3), (20, 1)] }
-  passing = street.dispatch([last_given(11, 20)])
-  expect passing.asks() == [(10, 2), (20, 1)]
+  round = Street { orders: [(10, 3), (20, 1)] }
+  passing = round.dispatch([last_given(11, 20)])
+  expect street_asks(passing.spots) == [(10, 2), (20, 1)]
   expect passing.placings == [sent(20, 9)] and passing.lacking == [2, 0]
 
-  staying = street.dispatch(each(idle_at([11]), [last_given(11, 10)]))
+  staying = round.dispatch(each(idle_at([11]), [last_given(11, 10)]))
   expect staying.placings == [waiting(10, 1)] and staying.lacking == [2, 1]
 }
 
@@ -264,7 +261,7 @@ test "a courier who goes on isn't one of those whom a spot keeps" {
 // One pass carries an eighth of the supply at column 12 out of the area of the spot at 10.
 const deserted = Street {
   orders: [(25, 20)],
-  existing: spots_at([10]),
+  existing: street_spots([10]),
   settings: Settings { ..unsmoothed, passes: 1 },
 }
 
@@ -281,8 +278,8 @@ test "those on their way all go on, even if that's more than the supply could sp
 
 test "a courier in a better spot's area can be sent to the spot that they're standing on" {
   settings = Settings { ..unsmoothed, margin: 9, longest_ride: 0 }
-  street = Street { orders: [(10, 5), (14, 1)], existing: spots_at([10, 12]), settings }
-  expect street.dispatch([last_given(12, 12)]).placings == [sent(12, 0)]
+  round = Street { orders: [(10, 5), (14, 1)], existing: street_spots([10, 12]), settings }
+  expect round.dispatch([last_given(12, 12)]).placings == [sent(12, 0)]
 }
 
 test "couriers are sent to both ends of the longest city" {
@@ -321,8 +318,6 @@ fn two_districts(west_orders: Size, couriers: [IdleCourier]) -> Dispatch {
 
 fn crowd(count: Size, cell: Cell) -> List<IdleCourier> { List.filled(count, IdleCourier { cell }) }
 
-fn Dispatch.advice(self) -> List<(Cell, Int)> { @spots.map(spot => (spot.cell, spot.couriers)) }
-
 // Each placing, as many times as its count.
 fn runs(counts: [(Size, Placing)]) -> List<Placing> {
   counts.flat_map(((count, placing)) => List.filled(count, placing))
@@ -330,14 +325,14 @@ fn runs(counts: [(Size, Placing)]) -> List<Placing> {
 
 test "a spot doesn't spare a courier whom it would then ask for" {
   plan = two_districts(25, crowd(25, west) + crowd(24, east))
-  expect plan.advice() == [(east, 1), (west, 0)]
+  expect asks(plan.spots) == [(east, 1), (west, 0)]
   expect plan.placings == runs([(25, :waiting(west, 0)), (24, :waiting(east, 0))])
   expect plan.lacking == [1, 0]
 }
 
 test "a spot only spares as many as its area's supply outruns its demand by" {
   plan = two_districts(25, crowd(27, west) + crowd(22, east))
-  expect plan.advice() == [(east, 3), (west, 0)] and plan.lacking == [1, 0]
+  expect asks(plan.spots) == [(east, 3), (west, 0)] and plan.lacking == [1, 0]
   expect plan.placings
     == runs([(2, :sent(east, 14)), (25, :waiting(west, 0)), (22, :waiting(east, 0))])
 }
@@ -345,7 +340,7 @@ test "a spot only spares as many as its area's supply outruns its demand by" {
 test "a courier who goes on comes off the supply that a spot can spare" {
   going_on = IdleCourier { cell: west, last_spot: east }
   plan = two_districts(25, crowd(26, west) + [going_on] + crowd(22, east))
-  expect plan.advice() == [(east, 3), (west, 0)] and plan.lacking == [1, 0]
+  expect asks(plan.spots) == [(east, 3), (west, 0)] and plan.lacking == [1, 0]
   expect plan.placings == runs([
     (1, :sent(east, 14)),
     (25, :waiting(west, 0)),
@@ -356,6 +351,6 @@ test "a courier who goes on comes off the supply that a spot can spare" {
 
 test "couriers at an area's rim are only spared for the supply that lies in it" {
   plan = two_districts(2, crowd(6, at(13, 10)))
-  expect plan.advice() == [(east, 24), (west, 0)] and plan.lacking == [23, 0]
+  expect asks(plan.spots) == [(east, 24), (west, 0)] and plan.lacking == [23, 0]
   expect plan.placings == runs([(1, :sent(east, 11)), (5, :waiting(west, 3))])
 }

@@ -1,7 +1,7 @@
 // Shows the limits that README.md gives for couriers who follow the advice, round after round.
 
-import ./generated { Twins }
-import ./plain { Scene, at }
+import ./helpers { asks, at, mall, orders_at }
+import ./plain { PlainCity, Scene }
 import ./waitspots {
   Cell, City, Direction, Dispatch, IdleCourier, OrderCount, Planner, Settings, Spot,
 }
@@ -20,7 +20,7 @@ data Rush {
 // Returns each round's plan. Those who ride take one step between rounds.
 fn Rush.follow(self, rounds: Size) -> List<Dispatch> {
   city = City.new(60, 21)
-  orders = [OrderCount { cell: at(20, 10), count: @orders }]
+  orders = [orders_at(20, 10, @orders)]
   var couriers = List.filled(@couriers, IdleCourier { cell: at(35, 10) })
   var planner = Planner.new(), spots = List<Spot>(), plans = List<Dispatch>()
   for _ in 0..rounds {
@@ -63,20 +63,17 @@ test "a spot hops ahead of a pack of couriers unless the margin is larger" {
 
 test "couriers inside a zone make up for few of its edge's orders, or none, until they ride out" {
   (reach, edge, expected) = each((2, at(18, 17), 49), (4, at(17, 15), 92), (8, at(15, 11), 98))
-  var planner = Planner.new(), city = Twins.new(40, 40)
-  middle = at(20, 20)
-  for cell in city.plain.cells().filter(cell => cell.distance(middle) <= reach) {
-    city.real.forbid_waiting(cell)
-    city.plain.forbidden.add(cell)
-  }
+  (city, middle) = (mall(reach), at(20, 20))
+  var planner = Planner.new(), plain = PlainCity { columns: 40, rows: 40 }
+  plain.forbidden = Set.of(plain.cells().filter(cell => not city.can_wait(cell)))
 
   orders = [OrderCount { cell: middle, count: 100 }]
   settings = Settings { count_at_edge: true }
   couriers = List.filled(100, middle)
-  inside = planner.advise(city.real, orders, couriers, [], settings)
-  expect inside == city.plain.advise(Scene { orders, couriers }, [], settings)
-  expect inside.map(spot => (spot.cell, spot.couriers)) == [(edge, expected)]
+  inside = planner.advise(city, orders, couriers, [], settings)
+  expect inside == plain.advise(Scene { orders, couriers }, [], settings)
+  expect asks(inside) == [(edge, expected)]
 
-  outside = planner.advise(city.real, orders, List.filled(100, edge), inside, settings)
-  expect outside.map(spot => (spot.cell, spot.couriers)) == [(edge, 0)]
+  outside = planner.advise(city, orders, List.filled(100, edge), inside, settings)
+  expect asks(outside) == [(edge, 0)]
 }

@@ -3,7 +3,8 @@
 import random
 import ./city { City }
 import ./hex { Cell, Direction }
-import ./plain { PlainCity, Scene, at, beside }
+import ./helpers { at }
+import ./plain { PlainCity, Scene, beside }
 import ./settings { Orders, Settings }
 import ./tally { OrderCount }
 

@@ -1,10 +1,7 @@
 import random
 import ./generated { Twins, any_city, any_scene, any_settings }
-import ./plain { Scene, at }
-
-fn orders_at(column: Int, row: Int, count: Size) -> OrderCount {
-  OrderCount { cell: at(column, row), count }
-}
+import ./helpers { at, orders_at }
+import ./plain { Scene }
 
 test "orders and couriers spread one cell in each pass" {
   var heatmap = Heatmap.new()

@@ -1,4 +1,5 @@
-import ./plain { PlainCity, at }
+import ./helpers { at }
+import ./plain { PlainCity }
 
 fn neighbors_text(cell: Cell) -> Text {
   Direction.all.map(direction => "{cell.neighbor(direction)}").join(" ")

@@ -1,6 +1,6 @@
 import random
 import ./generated { Twins, any_city }
-import ./plain { at }
+import ./helpers { at }
 
 // Smooths a value for each of a city's cells.
 fn after_passes(city: City, values: Map<Cell, Int>, passes: Int) -> Map<Cell, Int> {

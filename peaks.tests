@@ -1,8 +1,7 @@
 import random
 import ./generated { any_city, any_scene, any_settings }
-import ./plain { at }
+import ./helpers { at, orders_at }
 import ./settings { CourierLoad }
-import ./tally { OrderCount }
 
 fn all_peaks(city: City, heatmap: Heatmap, floor: u32, settings: Settings) -> List<Cell> {
   whole: ProofOnly<Heatmap> = proof_only(heatmap)
@@ -13,7 +12,7 @@ fn all_peaks(city: City, heatmap: Heatmap, floor: u32, settings: Settings) -> Li
 // a courier makes up for so many orders that no cell is busy.
 fn peak_columns(city: City, counts: [Size], orders_per_courier: CourierLoad = 100) -> List<Int> {
   var heatmap = Heatmap.new()
-  orders = List.filled_by(counts.size, i => OrderCount { cell: at(i, 0), count: counts[i] })
+  orders = List.filled_by(counts.size, i => orders_at(i, 0, counts[i]))
   settings = Settings { passes: 0, orders_per_courier }
   heatmap.update(city, orders, [], settings)
   all_peaks(city, heatmap, 1, settings).map(cell => cell.column).sorted()

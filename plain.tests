@@ -2,6 +2,7 @@
 // with. It shares the package's data types, but none of its geometry, layout or arithmetic.
 
 import ./dispatch { Dispatch, IdleCourier, Placing }
+import ./helpers { at }
 import ./hex { Cell, Direction }
 import ./settings { Orders, Settings }
 import ./spots { Couriers, Spot }
@@ -13,8 +14,6 @@ pub data PlainCity {
   closed: Set<(Cell, Cell)> = Set(),
   forbidden: Set<Cell> = Set(),
 }
-
-pub fn at(column: Int, row: Int) -> Cell { Cell { column, row } }
 
 // Goes by the cells' centers, in half cells from the west.
 pub fn beside(cell: Cell, direction: Direction) -> Cell {

@@ -1,6 +1,6 @@
 import random
 import ./generated { any_city }
-import ./plain { at }
+import ./helpers { at }
 
 fn RideFinder.within(edit self, city: City, start: Cell, steps: Size) -> List<Cell> {
   @reset(city)

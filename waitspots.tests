@@ -1,101 +1,83 @@
 import random
 import ./generated { Twins, any_city, any_scene, any_settings }
-import ./plain { Scene, at }
-
-// Most examples are on one street of 40 cells, and give its orders as (column, count).
-fn street() -> City { City.new(40, 1) }
-
-fn on_street(counts: [(Int, Size)]) -> List<OrderCount> {
-  counts.map(((column, count)) => OrderCount { cell: at(column, 0), count })
+import ./helpers {
+  advise, asks, at, orders_at, street, street_asks, street_orders, street_spots, unsmoothed,
 }
-
-// With no smoothing, a cell's unmet demand is just its orders.
-const unsmoothed = Settings { passes: 0, separation: 5, margin: 3 }
-
-fn advise(city: City, orders: [OrderCount], couriers: [Cell], settings: Settings) -> List<Spot> {
-  var planner = Planner.new()
-  planner.advise(city, orders, couriers, [], settings)
-}
-
-// Each spot's column and couriers.
-fn summary(advice: [Spot]) -> List<(Int, Int)> {
-  advice.map(spot => (spot.cell.column, spot.couriers))
-}
+import ./plain { Scene }
 
 test "a rush gets one spot, with couriers for the orders that nobody nearby can take" {
-  orders = [OrderCount { cell: at(10, 10), count: 12 }]
-  advice = advise(City.new(30, 30), orders, [at(10, 10), at(10, 10), at(25, 25)], Settings {})
-  expect advice.map(spot => (spot.cell, spot.couriers)) == [(at(10, 10), 10)]
+  orders = [orders_at(10, 10, 12)]
+  advice = advise(City.new(30, 30), orders, [at(10, 10), at(10, 10), at(25, 25)])
+  expect asks(advice) == [(at(10, 10), 10)]
 }
 
 test "there are no spots unless demand outruns supply" {
-  expect advise(street(), [], [], Settings {}) == []
-  expect advise(street(), on_street([(9, 2)]), [at(9, 0), at(9, 0)], Settings {}) == []
-  expect advise(street(), on_street([(9, 1)]), [at(10, 0)], Settings {}) == []
+  expect advise(street(), []) == []
+  expect advise(street(), street_orders([(9, 2)]), [at(9, 0), at(9, 0)]) == []
+  expect advise(street(), street_orders([(9, 1)]), [at(10, 0)]) == []
 }
 
 test "the best peaks are chosen, at least the separation apart" {
-  orders = on_street([(0, 3), (6, 7), (10, 9), (15, 8), (30, 3)])
-  expect summary(advise(street(), orders, [], unsmoothed)) == [(10, 9), (15, 8), (0, 3), (30, 3)]
+  orders = street_orders([(0, 3), (6, 7), (10, 9), (15, 8), (30, 3)])
+  expect street_asks(advise(street(), orders, settings: unsmoothed))
+    == [(10, 9), (15, 8), (0, 3), (30, 3)]
   three = Settings { ..unsmoothed, max_spots: 3 }
-  expect summary(advise(street(), orders, [], three)) == [(10, 9), (15, 8), (0, 3)]
+  expect street_asks(advise(street(), orders, settings: three)) == [(10, 9), (15, 8), (0, 3)]
 }
 
 test "a spot counts the orders and couriers within its reach, to the nearest courier" {
-  orders = on_street([(7, 1), (8, 2), (10, 9), (12, 1)])
+  orders = street_orders([(7, 1), (8, 2), (10, 9), (12, 1)])
   couriers = [at(11, 0), at(13, 0)]
-  expect summary(advise(street(), orders, couriers, unsmoothed)) == [(10, 11)]
+  expect street_asks(advise(street(), orders, couriers, settings: unsmoothed)) == [(10, 11)]
   batching = Settings { ..unsmoothed, orders_per_courier: 2.5 }
-  expect summary(advise(street(), orders, couriers, batching)) == [(10, 4)]
+  expect street_asks(advise(street(), orders, couriers, settings: batching)) == [(10, 4)]
 }
 
 test "each bank of a river gets its own spot, and couriers on one don't help the other" {
   var city = street()
   city.close(at(10, 0), :east)
-  orders = on_street([(10, 5), (11, 4)])
-  expect summary(advise(city, orders, [at(10, 0), at(10, 0)], Settings {})) == [(11, 4), (10, 3)]
+  orders = street_orders([(10, 5), (11, 4)])
+  expect street_asks(advise(city, orders, [at(10, 0), at(10, 0)])) == [(11, 4), (10, 3)]
 }
 
 test "orders where waiting is forbidden are served from next door" {
   var city = street()
   city.forbid_waiting(at(10, 0))
-  expect summary(advise(city, on_street([(10, 6)]), [], Settings {})) == [(9, 6)]
+  expect street_asks(advise(city, street_orders([(10, 6)]))) == [(9, 6)]
 }
 
 test "orders that are outside every spot's area count for no spot" {
   var city = City.new(30, 30)
-  rush = OrderCount { cell: at(10, 10), count: 101 }
-  beside = OrderCount { cell: at(16, 10), count: 100 }
+  rush = orders_at(10, 10, 101)
+  beside = orders_at(16, 10, 100)
 
   // Smoothing spreads about two of the rush's own orders beyond the area.
-  expect summary(advise(city, [rush], [], Settings {})) == [(10, 99)]
+  expect asks(advise(city, [rush])) == [(at(10, 10), 99)]
 
   // Orders that are too near that spot only get their own if they make a cell further out busy.
-  expect summary(advise(city, [rush, beside], [], Settings {})) == [(10, 99), (16, 93)]
+  expect asks(advise(city, [rush, beside])) == [(at(10, 10), 99), (at(16, 9), 93)]
   few = OrderCount { ..beside, count: 3 }
-  expect summary(advise(city, [rush, few], [], Settings {})) == [(10, 99)]
+  expect asks(advise(city, [rush, few])) == [(at(10, 10), 99)]
 
   for row in 6..=14 {
     for column in 6..=14 { city.forbid_waiting(at(column, row)) }
   }
 
-  expect advise(city, [rush], [], Settings {}) == []
+  expect advise(city, [rush]) == []
 }
 
-fn spots_at(columns: [Int]) -> List<Spot> {
-  columns.map(column => Spot { cell: at(column, 0), couriers: 0, unmet: 0 })
-}
+// It takes three more orders to replace a spot.
+const margin_of_3 = Settings { ..unsmoothed, margin: 3 }
 
 // The columns of the spots that follow those at `existing`.
 fn revise(city: City, existing: [Int], counts: [(Int, Size)], settings: Settings) -> List<Int> {
-  var planner = Planner.new()
-  planner.advise(city, on_street(counts), [], spots_at(existing), settings)
+  advise(city, street_orders(counts), [], street_spots(existing), settings)
     .map(spot => spot.cell.column)
 }
 
 test "a spot only moves to a nearby peak that's better by the margin" {
-  expect revise(street(), [10], [(10, 5), (12, 7)], unsmoothed) == [10]
-  expect revise(street(), [10], [(10, 5), (12, 8)], unsmoothed) == [12]
+  expect revise(street(), [10], [(10, 5), (12, 7)], margin_of_3) == [10]
+  expect revise(street(), [10], [(10, 5), (12, 8)], margin_of_3) == [12]
 }
 
 test "with the default settings, it takes three more orders to move a spot" {
@@ -103,22 +85,19 @@ test "with the default settings, it takes three more orders to move a spot" {
 
   // Whichever rush doesn't have the spot gets one on its far side.
   (more, expected) = each((2, [at(10, 10), at(16, 9)]), (3, [at(16, 10), at(9, 9)]))
-  orders = [
-    OrderCount { cell: at(10, 10), count: 12 },
-    OrderCount { cell: at(16, 10), count: 12 + more },
-  ]
+  orders = [orders_at(10, 10, 12), orders_at(16, 10, 12 + more)]
 
   existing = [Spot { cell: at(10, 10), couriers: 12, unmet: 0 }]
   expect planner.advise(City.new(30, 30), orders, [], existing).map(spot => spot.cell) == expected
 }
 
 test "a peak only replaces the nearby spots if it beats each of them" {
-  expect revise(street(), [10, 16], [(10, 5), (13, 8), (16, 6)], unsmoothed) == [16, 10]
-  expect revise(street(), [10, 16], [(10, 5), (13, 9), (16, 6)], unsmoothed) == [13]
+  expect revise(street(), [10, 16], [(10, 5), (13, 8), (16, 6)], margin_of_3) == [16, 10]
+  expect revise(street(), [10, 16], [(10, 5), (13, 9), (16, 6)], margin_of_3) == [13]
 }
 
 test "a full list only gives up its worst spot to a peak that's better by the margin" {
-  two = Settings { ..unsmoothed, max_spots: 2 }
+  two = Settings { ..margin_of_3, max_spots: 2 }
   expect revise(street(), [0, 10], [(0, 6), (10, 5), (30, 7)], two) == [0, 10]
   expect revise(street(), [0, 10], [(0, 6), (10, 5), (30, 8)], two) == [30, 0]
 }
@@ -131,14 +110,14 @@ test "with a margin of 0, a tie still changes nothing" {
 
 test "a spot whose demand has gone stays, and asks for nobody" {
   var planner = Planner.new()
-  expect summary(planner.advise(street(), [], [], spots_at([10]))) == [(10, 0)]
+  expect street_asks(planner.advise(street(), [], [], street_spots([10]))) == [(10, 0)]
 }
 
 test "a spot's couriers only change when they're out by over three quarters of one" {
   var planner = Planner.new(), advice = List<Spot>(), history = List<Int>()
-  settings = Settings { ..unsmoothed, orders_per_courier: 4 }
+  settings = Settings { ..margin_of_3, orders_per_courier: 4 }
   for count in [17, 18, 19, 20, 18, 17, 16, 3, 1, 0, 3, 4] {
-    advice = planner.advise(street(), on_street([(10, count)]), [], advice, settings)
+    advice = planner.advise(street(), street_orders([(10, count)]), [], advice, settings)
     history.push(advice[0].couriers)
   }
 
@@ -148,19 +127,19 @@ test "a spot's couriers only change when they're out by over three quarters of o
 test "a spot that's now forbidden or off the grid goes at once" {
   var city = street()
   city.forbid_waiting(at(10, 0))
-  expect revise(city, [10, 40], [(10, 9), (12, 1)], unsmoothed) == [12]
+  expect revise(city, [10, 40], [(10, 9), (12, 1)], margin_of_3) == [12]
 }
 
 test "existing spots that have become too near share out their orders, until one is better" {
   var planner = Planner.new()
-  orders = on_street([(10, 5), (11, 1), (12, 4)])
-  advice = planner.advise(street(), orders, [], spots_at([12, 10, 12]), unsmoothed)
-  expect summary(advice) == [(10, 10), (12, 0)]
-  expect revise(street(), [10, 12], [(10, 7), (12, 4)], unsmoothed) == [10]
+  orders = street_orders([(10, 5), (11, 1), (12, 4)])
+  advice = planner.advise(street(), orders, [], street_spots([12, 10, 12]), margin_of_3)
+  expect street_asks(advice) == [(10, 10), (12, 0)]
+  expect revise(street(), [10, 12], [(10, 7), (12, 4)], margin_of_3) == [10]
 }
 
 test "more existing spots than the limit are refused" {
-  one = Settings { ..unsmoothed, max_spots: 1 }
+  one = Settings { ..margin_of_3, max_spots: 1 }
   expect revise(street(), [0, 10], [], one) fails :too_many_existing_spots
 }
 
@@ -180,15 +159,16 @@ test "the advice is the plain version's, as the city and the settings change" (s
 
 test "a quiet round after a rush finds the low peaks that the rush had no room for" {
   var planner = Planner.new()
-  two = Settings { ..unsmoothed, max_spots: 2 }
-  rush = on_street([(0, 90), (10, 80), (20, 3), (30, 2)])
-  expect summary(planner.advise(street(), rush, [], [], two)) == [(0, 90), (10, 80)]
-  expect summary(planner.advise(street(), rush[1..], [], [], two)) == [(10, 80), (20, 3)]
-  expect summary(planner.advise(street(), rush, [], [], two)) == [(0, 90), (10, 80)]
+  two = Settings { ..margin_of_3, max_spots: 2 }
+  rush = street_orders([(0, 90), (10, 80), (20, 3), (30, 2)])
+  expect street_asks(planner.advise(street(), rush, [], [], two)) == [(0, 90), (10, 80)]
+  expect street_asks(planner.advise(street(), rush[1..], [], [], two)) == [(10, 80), (20, 3)]
+  expect street_asks(planner.advise(street(), rush, [], [], two)) == [(0, 90), (10, 80)]
 
   // The list fills without the low peaks, but only by reaching a spot that one of them beats.
-  quiet = on_street([(0, 90), (20, 5)])
-  expect summary(planner.advise(street(), quiet, [], spots_at([0, 10]), two)) == [(0, 90), (20, 5)]
+  quiet = street_orders([(0, 90), (20, 5)])
+  expect street_asks(planner.advise(street(), quiet, [], street_spots([0, 10]), two))
+    == [(0, 90), (20, 5)]
 }
 
 test "the advice is the plain version's in a city of several bands" (seed: u32) {
@@ -206,15 +186,15 @@ test "the advice is the plain version's in a city of several bands" (seed: u32) 
 
 test "a refused call leaves the heatmap as it was, and doesn't affect the next call" {
   var planner = Planner.new()
-  one = Settings { ..unsmoothed, max_spots: 1 }
-  orders = on_street([(10, 5), (30, 4)])
+  one = Settings { ..margin_of_3, max_spots: 1 }
+  orders = street_orders([(10, 5), (30, 4)])
   advice = planner.advise(street(), orders, [at(30, 0)], [], one)
 
   (bad_orders, bad_couriers, existing) = each(
-    (on_street([(3, 9), (40, 1)]), List<Cell>(), advice),
-    (on_street([(3, 429_497)]), List<Cell>(), advice),
-    (on_street([(3, 9)]), List.filled(1, at(0, 2)), advice),
-    (on_street([(3, 9)]), List<Cell>(), spots_at([0, 10])),
+    (street_orders([(3, 9), (40, 1)]), List<Cell>(), advice),
+    (street_orders([(3, 429_497)]), List<Cell>(), advice),
+    (street_orders([(3, 9)]), List.filled(1, at(0, 2)), advice),
+    (street_orders([(3, 9)]), List<Cell>(), street_spots([0, 10])),
   )
 
   expect planner.advise(City.new(20, 2), bad_orders, bad_couriers, existing, one) fails
@@ -268,7 +248,7 @@ test "crowded cells get the plain version's advice, and overfull ones are refuse
 
 test "both ends of the longest city get a spot, and keep it" {
   (columns, rows) = each((65_000, 1), (1, 65_000))
-  settings = Settings { ..unsmoothed, separation: each(16, 17) }
+  settings = Settings { ..margin_of_3, separation: each(16, 17) }
   ends = [at(0, 0), at(columns - 1, rows - 1)]
   orders = ends.map(cell => OrderCount { cell, count: 9 })
   city = City.new(columns, rows)
@@ -289,7 +269,7 @@ test "the largest settings, and existing spots with any numbers in them, are acc
   })
 
   var planner = Planner.new()
-  advice = planner.advise(street(), on_street([(39, 429_496)]), [], existing, settings)
+  advice = planner.advise(street(), street_orders([(39, 429_496)]), [], existing, settings)
 
   // With no separation to keep, each cell that the orders spread to has a spot.
   cells = List.filled_by(if settings.separation == 1 { 5 } else { 1 }, i => at(39 - i, 0))

@@ -2,28 +2,14 @@
 
 import random
 import ./generated { any_city, any_scene, any_settings }
-import ./plain { at }
+import ./helpers {
+  advise, asks, at, mall, orders_at, street_asks, street_orders, street_with_zone, unsmoothed,
+}
 import ./waitspots {
   Cell, City, Couriers, IdleCourier, OrderCount, Orders, Planner, Problem, Settings, Spot,
 }
 
-// Most examples are on one street of 40 cells, where a cell is named by its column.
-fn street(first_banned: Int = 10, last_banned: Int = 20) -> City {
-  var city = City.new(40, 1)
-  for column in first_banned..=last_banned { city.forbid_waiting(at(column, 0)) }
-  city
-}
-
-fn on_street(counts: [(Int, Size)]) -> List<OrderCount> {
-  counts.map(((column, count)) => OrderCount { cell: at(column, 0), count })
-}
-
-const at_edge = Settings { passes: 0, separation: 5, count_at_edge: true }
-
-// Each spot's column and couriers.
-fn summary(advice: [Spot]) -> List<(Int, Int)> {
-  advice.map(spot => (spot.cell.column, spot.couriers))
-}
+const at_edge = Settings { ..unsmoothed, count_at_edge: true }
 
 // Asks for a round with no couriers, in one way or the other.
 type Call = advise | dispatch
@@ -35,9 +21,9 @@ fn Call.ask(
   counts: [(Int, Size)],
   settings: Settings = at_edge,
 ) -> List<(Int, Int)> {
-  summary(match self {
-    :advise => planner.advise(city, on_street(counts), [], [], settings)
-    :dispatch => planner.dispatch(city, on_street(counts), [], [], settings).spots
+  street_asks(match self {
+    :advise => planner.advise(city, street_orders(counts), [], [], settings)
+    :dispatch => planner.dispatch(city, street_orders(counts), [], [], settings).spots
   })
 }
 
@@ -56,35 +42,35 @@ fn demand_along(planner: Planner) -> List<(Int, Orders)> {
 test "a zone's orders are counted at both of its edges, but only with the setting on" {
   var planner = Planner.new()
   call = each(Call.all)
-  expect call.ask(edit planner, street(), [(13, 4), (18, 3)]) == [(9, 4), (21, 3)]
+  expect call.ask(edit planner, street_with_zone(), [(13, 4), (18, 3)]) == [(9, 4), (21, 3)]
   expect demand_along(planner) == [(9, Orders(4)), (21, Orders(3))]
 
-  off = Settings { passes: 0, separation: 5 }
-  expect call.ask(edit planner, street(), [(13, 4), (18, 3)], off) == []
+  expect call.ask(edit planner, street_with_zone(), [(13, 4), (18, 3)], unsmoothed) == []
   expect demand_along(planner) == [(13, Orders(4)), (18, Orders(3))]
 }
 
 test "the first of two equally near cells gets all of the orders, on top of its own" {
   var planner = Planner.new()
-  expect each(Call.all).ask(edit planner, street(), [(15, 5), (9, 2), (30, 1)]) == [(9, 7), (30, 1)]
+  expect each(Call.all).ask(edit planner, street_with_zone(), [(15, 5), (9, 2), (30, 1)])
+    == [(9, 7), (30, 1)]
 }
 
 test "couriers are counted where they are, and are sent to the edge" {
   var planner = Planner.new()
   couriers = [13, 8, 3].map(column => IdleCourier { cell: at(column, 0) })
-  plan = planner.dispatch(street(), on_street([(13, 4)]), couriers, [], at_edge)
-  expect summary(plan.spots) == [(9, 3)] and plan.lacking == [1]
+  plan = planner.dispatch(street_with_zone(), street_orders([(13, 4)]), couriers, [], at_edge)
+  expect street_asks(plan.spots) == [(9, 3)] and plan.lacking == [1]
   expect planner.heatmap.supply(at(13, 0)) == 1
   expect plan.placings == [:sent(at(9, 0), 4), :waiting(at(9, 0), 1), :sent(at(9, 0), 6)]
 }
 
 test "the grid's rim isn't an edge" {
   var planner = Planner.new()
-  expect each(Call.all).ask(edit planner, street(0, 5), [(0, 3)]) == [(6, 3)]
+  expect each(Call.all).ask(edit planner, street_with_zone(0, 5), [(0, 3)]) == [(6, 3)]
 }
 
 test "each round goes by the bans and barriers as they then are" {
-  var planner = Planner.new(), city = street()
+  var planner = Planner.new(), city = street_with_zone()
   call = each(Call.all)
   expect call.ask(edit planner, city, [(13, 4), (18, 3)]) == [(9, 4), (21, 3)]
   city.allow_waiting(at(14, 0))
@@ -101,7 +87,7 @@ test "each round goes by the bans and barriers as they then are" {
 test "the limit is on the cell where the orders are counted" {
   var planner = Planner.new()
   call = each(Call.all)
-  expect call.ask(edit planner, street(), [(12, 429_495), (9, 1)]) == [(9, 429_496)]
+  expect call.ask(edit planner, street_with_zone(), [(12, 429_495), (9, 1)]) == [(9, 429_496)]
 
   (counts, column): (List<(Int, Size)>, Int) = each(
     ([(12, 429_496), (9, 1)], 9),
@@ -109,32 +95,26 @@ test "the limit is on the cell where the orders are counted" {
     ([(18, 1 << 56), (19, 1 << 56), (40, 1)], 21),
   )
 
-  expect refusal(call, edit planner, street(), counts) == :overfull(at(column, 0))
+  expect refusal(call, edit planner, street_with_zone(), counts) == :overfull(at(column, 0))
   expect demand_along(planner) == [(9, Orders(429_496))]
 }
 
 test "an order off the grid is still refused, even if it's beside a zone" {
   var planner = Planner.new()
-  city = each(street(), street(10, 39))
+  city = each(street_with_zone(), street_with_zone(10, 39))
   expect refusal(each(Call.all), edit planner, city, [(12, 1), (40, 1)]) == :off_grid(at(40, 0))
 }
 
 test "with the default settings, a mall's and an airport's orders get their couriers" {
-  (reach, count_at_edge, expected): (Int, Bool, List<(Cell, Couriers)>) = each(
+  (reach, count_at_edge, expected): (Int, Bool, List<(Cell, Int)>) = each(
     (2, true, [(at(18, 17), 98)]),
     (2, false, [(at(19, 17), 59)]),
     (4, true, [(at(17, 15), 98)]),
     (4, false, []),
   )
 
-  var planner = Planner.new(), city = City.new(40, 40)
-  for cell in List.filled_by(1600, i => at(i % 40, i / 40)) {
-    if cell.distance(at(20, 20)) <= reach { city.forbid_waiting(cell) }
-  }
-
-  orders = [OrderCount { cell: at(20, 20), count: 100 }]
-  advice = planner.advise(city, orders, [], [], Settings { count_at_edge })
-  expect advice.map(spot => (spot.cell, spot.couriers)) == expected
+  advice = advise(mall(reach), [orders_at(20, 20, 100)], settings: Settings { count_at_edge })
+  expect asks(advice) == expected
 }
 
 test "a round is just as if the orders had been given at the edges" (seed: u32) {

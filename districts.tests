@@ -1,7 +1,7 @@
 // Checks that a busy cell counts as a peak, even on the slope of a busier one.
 
 import ./helpers { advise, asks, at, mall, orders_at, street, street_asks, unsmoothed }
-import ./waitspots { Cell, City, OrderCount, Planner, Settings, Spot }
+import ./waitspots { City, Settings, Spot }
 
 // The first examples are on a street whose orders rise from 1 in column 11 to 12 in column 22.
 const slope = List.filled_by(12, i => orders_at(11 + i, 0, 1 + i))
@@ -51,9 +51,4 @@ test "a mall whose orders are counted at two edges gets a spot for each" {
   orders = [orders_at(20, 20, 51), orders_at(20, 21, 50)]
   expect asks(advise(mall(2), orders, settings: Settings { count_at_edge: true }))
     == [(at(18, 17), 51), (at(23, 21), 47)]
-}
-
-test "a rush that's too near a spot gets one on its far side" {
-  orders = [orders_at(10, 10, 101), orders_at(16, 10, 100)]
-  expect asks(advise(City.new(40, 20), orders)) == [(at(10, 10), 99), (at(16, 9), 93)]
 }

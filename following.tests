@@ -1,10 +1,7 @@
 // Shows the limits that README.md gives for couriers who follow the advice, round after round.
 
-import ./helpers { asks, at, mall, orders_at }
-import ./plain { PlainCity, Scene }
-import ./waitspots {
-  Cell, City, Direction, Dispatch, IdleCourier, OrderCount, Planner, Settings, Spot,
-}
+import ./helpers { at, orders_at }
+import ./waitspots { Cell, City, Direction, Dispatch, IdleCourier, Planner, Settings, Spot }
 
 // Who rides toward their spot's cell.
 type Riders = sent_and_waiting | only_sent
@@ -59,21 +56,4 @@ test "a spot hops ahead of a pack of couriers unless the margin is larger" {
   var cells = plans.map(plan => plan.spots.map(spot => spot.cell))
   cells.dedup()
   expect cells.size - 1 == expected
-}
-
-test "couriers inside a zone make up for few of its edge's orders, or none, until they ride out" {
-  (reach, edge, expected) = each((2, at(18, 17), 49), (4, at(17, 15), 92), (8, at(15, 11), 98))
-  (city, middle) = (mall(reach), at(20, 20))
-  var planner = Planner.new(), plain = PlainCity { columns: 40, rows: 40 }
-  plain.forbidden = Set.of(plain.cells().filter(cell => not city.can_wait(cell)))
-
-  orders = [OrderCount { cell: middle, count: 100 }]
-  settings = Settings { count_at_edge: true }
-  couriers = List.filled(100, middle)
-  inside = planner.advise(city, orders, couriers, [], settings)
-  expect inside == plain.advise(Scene { orders, couriers }, [], settings)
-  expect asks(inside) == [(edge, expected)]
-
-  outside = planner.advise(city, orders, List.filled(100, edge), inside, settings)
-  expect asks(outside) == [(edge, 0)]
 }

@@ -3,8 +3,8 @@
 
 import random
 import ./generated { Twins, any_city, any_scene, any_settings }
-import ./plain { PlainCity, Scene }
-import ./waitspots { City, Dispatch, IdleCourier, OrderCount, Planner, Settings, Spot }
+import ./plain { Scene }
+import ./waitspots { Dispatch, IdleCourier, OrderCount, Planner, Settings, Spot }
 
 // One call, with everything that went in and came out.
 data Round {

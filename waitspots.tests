@@ -47,7 +47,7 @@ test "orders where waiting is forbidden are served from next door" {
 }
 
 test "orders that are outside every spot's area count for no spot" {
-  var city = City.new(30, 30)
+  var city = each(City.new(30, 30), City.new(40, 20))
   rush = orders_at(10, 10, 101)
   beside = orders_at(16, 10, 100)
 

@@ -5,9 +5,8 @@ import ./generated { any_city, any_scene, any_settings }
 import ./helpers {
   advise, asks, at, mall, orders_at, street_asks, street_orders, street_with_zone, unsmoothed,
 }
-import ./waitspots {
-  Cell, City, Couriers, IdleCourier, OrderCount, Orders, Planner, Problem, Settings, Spot,
-}
+import ./plain { PlainCity, Scene }
+import ./waitspots { Cell, City, IdleCourier, OrderCount, Orders, Planner, Problem, Settings, Spot }
 
 const at_edge = Settings { ..unsmoothed, count_at_edge: true }
 
@@ -115,6 +114,23 @@ test "with the default settings, a mall's and an airport's orders get their cour
 
   advice = advise(mall(reach), [orders_at(20, 20, 100)], settings: Settings { count_at_edge })
   expect asks(advice) == expected
+}
+
+test "couriers inside a zone make up for few of its edge's orders, or none, until they ride out" {
+  (reach, edge, expected) = each((2, at(18, 17), 49), (4, at(17, 15), 92), (8, at(15, 11), 98))
+  (city, middle) = (mall(reach), at(20, 20))
+  var planner = Planner.new(), plain = PlainCity { columns: 40, rows: 40 }
+  plain.forbidden = Set.of(plain.cells().filter(cell => not city.can_wait(cell)))
+
+  orders = [OrderCount { cell: middle, count: 100 }]
+  settings = Settings { count_at_edge: true }
+  couriers = List.filled(100, middle)
+  inside = planner.advise(city, orders, couriers, [], settings)
+  expect inside == plain.advise(Scene { orders, couriers }, [], settings)
+  expect asks(inside) == [(edge, expected)]
+
+  outside = planner.advise(city, orders, List.filled(100, edge), inside, settings)
+  expect asks(outside) == [(edge, 0)]
 }
 
 test "a round is just as if the orders had been given at the edges" (seed: u32) {

@@ -51,6 +51,16 @@ test "an area may be as large as the city" {
     == [waiting(0, 399)]
 }
 
+test "a peak gets no spot if its area is wide enough to hold couriers for its orders" {
+  round = Street { orders: [(10, 3)], settings: Settings { passes: 0, separation: 16 } }
+  plan = round.dispatch(idle_at([18, 18, 18]))
+  expect street_asks(plan.spots) == [(10, 3)] and plan.placings == List.filled(3, sent(10, 8))
+
+  wider = Street { ..round, settings: Settings { passes: 0, separation: 17 } }
+  expect wider.dispatch(idle_at([18, 18, 18]))
+    == Dispatch { spots: [], placings: [:no_spot, :no_spot, :no_spot], lacking: [] }
+}
+
 test "a round may have no couriers, or no spots" {
   expect Street { orders: [(10, 3)] }.dispatch([]).lacking == [3]
   expect Street { orders: [] }.dispatch(idle_at([3]))
@@ -271,6 +281,14 @@ test "just half a courier's supply isn't spared" {
     == List.filled(3, sent(25, 13)) + [waiting(10, 2)]
 }
 
+test "supply that spreads into an area counts toward what its spot can spare" {
+  var planner = Planner.new()
+  plan = deserted.ask(edit planner, idle_at([12, 12, 12, 12, 13]))
+  expect street_asks(plan.spots) == [(25, 20), (10, 0)] and plan.lacking == [15, 0]
+  expect street_cells([8, 9, 10, 11, 12]).sum(cell => planner.heatmap.supply(cell)) == 3.625
+  expect plan.placings == List.filled(4, sent(25, 13)) + [sent(25, 12)]
+}
+
 test "those on their way all go on, even if that's more than the supply could spare" {
   plan = deserted.dispatch(idle_at([12]) + List.filled(15, last_given(12, 25)))
   expect plan.placings == [waiting(10, 2)] + List.filled(15, sent(25, 13))
@@ -353,4 +371,13 @@ test "couriers at an area's rim are only spared for the supply that lies in it" 
   plan = two_districts(2, crowd(6, at(13, 10)))
   expect asks(plan.spots) == [(east, 24), (west, 0)] and plan.lacking == [23, 0]
   expect plan.placings == runs([(1, :sent(east, 11)), (5, :waiting(west, 3))])
+}
+
+test "couriers just beside a rush push its peak away, and those in its cell cancel it" {
+  var planner = Planner.new()
+  (city, orders) = (City.new(40, 20), [orders_at(10, 10, 100)])
+  beside = planner.dispatch(city, orders, crowd(100, at(11, 10)), [])
+  expect asks(beside.spots) == [(at(9, 10), 17)] and beside.lacking == [17]
+  expect beside.placings == runs([(100, :waiting(at(9, 10), 2))])
+  expect planner.dispatch(city, orders, crowd(100, at(10, 10)), []).spots == []
 }

@@ -40,6 +40,19 @@ test "each bank of a river gets its own spot, and couriers on one don't help the
   expect street_asks(advise(city, orders, [at(10, 0), at(10, 0)])) == [(11, 4), (10, 3)]
 }
 
+test "whether a river bank outranks open ground depends on how many of its sides are closed" {
+  var river = City.new(40, 20)
+  river.close_around(cell => cell.column <= 10)
+  one = Settings { max_spots: 1 }
+  inland = orders_at(24, 10, 20)
+  expect advise(river, [inland, orders_at(10, 11, 12)], settings: one)
+    == [Spot { cell: at(10, 11), couriers: 12, unmet: 3.047 }]
+
+  (city, row) = each((river, 10), (City.new(40, 20), 11))
+  expect advise(city, [inland, orders_at(10, row, 12)], settings: one)
+    == [Spot { cell: at(24, 10), couriers: 20, unmet: 1.6892 }]
+}
+
 test "orders where waiting is forbidden are served from next door" {
   var city = street()
   city.forbid_waiting(at(10, 0))
@@ -113,6 +126,14 @@ test "a spot whose demand has gone stays, and asks for nobody" {
   expect street_asks(planner.advise(street(), [], [], street_spots([10]))) == [(10, 0)]
 }
 
+test "a spot that asks for nobody keeps a new one away, until that's better by the margin" {
+  city = City.new(40, 20)
+  idle = [Spot { cell: at(10, 10), couriers: 0, unmet: 0 }]
+  expect asks(advise(city, [orders_at(16, 10, 2)], existing: idle)) == [(at(10, 10), 0)]
+  expect asks(advise(city, [orders_at(16, 10, 3)], existing: idle)) == [(at(16, 10), 3)]
+  expect asks(advise(city, [orders_at(16, 10, 2)])) == [(at(16, 10), 2)]
+}
+
 test "a spot's couriers only change when they're out by over three quarters of one" {
   var planner = Planner.new(), advice = List<Spot>(), history = List<Int>()
   settings = Settings { ..margin_of_3, orders_per_courier: 4 }
@@ -122,6 +143,14 @@ test "a spot's couriers only change when they're out by over three quarters of o
   }
 
   expect history == [4, 4, 4, 5, 5, 5, 4, 1, 1, 0, 0, 1]
+}
+
+test "a spot that's listed twice keeps its last number" {
+  (first, last) = each((4, 5), (5, 4))
+  existing = [first, last].map(couriers => Spot { cell: at(10, 0), couriers, unmet: 0 })
+  settings = Settings { ..unsmoothed, orders_per_courier: 4 }
+  expect street_asks(advise(street(), street_orders([(10, 18)]), [], existing, settings))
+    == [(10, last)]
 }
 
 test "a spot that's now forbidden or off the grid goes at once" {
@@ -141,6 +170,18 @@ test "existing spots that have become too near share out their orders, until one
 test "more existing spots than the limit are refused" {
   one = Settings { ..margin_of_3, max_spots: 1 }
   expect revise(street(), [0, 10], [], one) fails :too_many_existing_spots
+}
+
+fn refusal_text(counts: [(Int, Size)], max_spots: Size) -> Text? {
+  _ = revise(street(), [0, 10], counts, Settings { max_spots }) catch problem { return "{problem}" }
+  none
+}
+
+test "too many existing spots are reported before any other fault, and each refusal has its words" {
+  expect refusal_text([(40, 1)], 1) == "there are more existing spots than max_spots"
+  expect refusal_text([(40, 1)], 2) == "cell (40, 0) is off the grid"
+  expect refusal_text([(3, 429_497)], 2)
+    == "cell (3, 0) has over 429,496.7295 orders, or couriers for that many"
 }
 
 test "the advice is the plain version's, as the city and the settings change" (seed: u32) {

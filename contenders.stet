@@ -7,7 +7,7 @@ import ./city { City }
 import ./coverage { fits_in_patch }
 import ./heatmap { Band, Heatmap }
 import ./hex { Cell, Rows }
-import ./patches { is_ride, patch_height, survey }
+import ./patches { is_ride_patch, patch_height, survey }
 import ./peaks { find_peaks }
 import ./promises { Round, is_peak_of }
 import ./settings { Settings }
@@ -311,7 +311,7 @@ internal inline fn Contenders.patch(
     field.settings == settings,
     fits_in_patch(settings.separation),
     index < @held.size
-  claim is_ride(field.city, result, cell_at(@held[index].place), settings.separation - 1)
+  claim is_ride_patch(field.city, result, cell_at(@held[index].place), settings.separation - 1)
 
   @patches.chunk(index, patch_height(settings.separation - 1))
 }

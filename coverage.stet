@@ -10,7 +10,7 @@ import ./bitmap { Bitmap }
 import ./city { City, ride_is_short }
 import ./heatmap { Band, Heatmap, is_in_share }
 import ./hex { Cell, Rows, index_is_inside }
-import ./patches { is_ride, paint, ride_within, spots_within, unserved_shortfall_within }
+import ./patches { is_ride_patch, paint, ride_within, spots_within, unserved_shortfall_within }
 import ./rides { RideFinder }
 import ./settings { Separation, Settings }
 import ./spreading { listed_total }
@@ -94,7 +94,7 @@ internal inline fn mark_found(city: City, rides: RideFinder, edit marks: [Bool])
 // Adds a spot whose patch is already known.
 internal inline fn Coverage.add_surveyed_spot(edit self, city: City, cell: Cell, patch: [u32]) {
   proved require @is_right(city), city.has(cell), fits_in_patch(@settings.separation)
-  proved require is_ride(city, patch, cell, @settings.separation - 1)
+  proved require is_ride_patch(city, patch, cell, @settings.separation - 1)
   claim @is_right(city) and @settings == old @settings and @cells == old @cells + [cell]
 
   @spots.set(cell, true)
@@ -107,7 +107,11 @@ internal inline fn Coverage.is_near_spot(self, city: City, cell: Cell) -> Bool {
   proved require @is_right(city), city.has(cell)
   claim result == city.is_near_any(@cells, @settings.separation - 1, cell)
 
-  if fits_in_patch(@settings.separation) { @near.has(cell) } else { @is_near[slot_of(city, cell)] }
+  if fits_in_patch(@settings.separation) {
+    @near.has(cell)
+  } else {
+    @is_near[city.layout.slot_of(cell)]
+  }
 }
 
 // Lists the spots that are nearer to a cell than the separation.
@@ -137,8 +141,8 @@ internal fn Coverage.shortfall(edit self, city: City, heatmap: Heatmap, cell: Ce
   }
 
   @rides.search(city, cell, @settings.reach())
-  reach = city.layout.rows_near(Rows { start: cell.row, end: cell.row + 1 }, @settings.reach())
-  prove every other in @rides.cells { reach.has(other.row) } by {
+  rows = city.layout.rows_near(Rows { start: cell.row, end: cell.row + 1 }, @settings.reach())
+  prove every other in @rides.cells { rows.has(other.row) } by {
     ride_is_short(city, cell, @settings.reach(), other)
   }
 
@@ -147,7 +151,7 @@ internal fn Coverage.shortfall(edit self, city: City, heatmap: Heatmap, cell: Ce
     invariant shortfall
       == unserved_in(city, heatmap, @is_served, @rides.cells, 0, heatmap.rows_before(number))
 
-    if band.rows.end <= reach.start or reach.end <= band.rows.start { continue }
+    if band.rows.end <= rows.start or rows.end <= band.rows.start { continue }
     shortfall += found_shortfall(city, band, @rides, @is_served, proof_only(heatmap))
   }
 
@@ -187,10 +191,6 @@ inline fn found_shortfall(
   }
 
   shortfall
-}
-
-fn slot_of(city: City, cell: Cell) -> Size {
-  city.layout.slot(cell) else panic("a spot or a peak is on the grid")
 }
 
 fn set_all_false(edit marks: List<Bool>, size: Size) {

@@ -3,7 +3,7 @@
 part proofs/edges
 
 import ./city { City }
-import ./hex { Cell, Direction, Layout, turn_to }
+import ./hex { Cell, Direction, turn_to }
 import ./settings { Settings }
 import ./spreading { is_enclosed }
 import ./tally { OrderCount }
@@ -52,7 +52,7 @@ fn WaysOut.new(city: City) -> WaysOut {
 
       cell = Cell { column, row }
       if city.can_wait(cell) {
-        ways.offer_around(city, cell, WayOut { steps: 1, edge: u32(slot_of(city.layout, cell)) })
+        ways.offer_around(city, cell, WayOut { steps: 1, edge: u32(city.layout.slot_of(cell)) })
       }
     }
   }
@@ -62,7 +62,7 @@ fn WaysOut.new(city: City) -> WaysOut {
       and ways.has_begun(city, 0, city.rows())
       and ways.forgets_none(city)
 
-    way = ways.best[slot_of(city.layout, cell)] else panic("a pending cell has a way out")
+    way = ways.best[city.layout.slot_of(cell)] else panic("a pending cell has a way out")
     ways.offer_around(city, cell, WayOut { ..way, steps: way.steps + 1 })
   }
 
@@ -86,7 +86,7 @@ fn WaysOut.offer_around(edit self, city: City, cell: Cell, way: WayOut) {
     other = cell.neighbor(direction)
     if city.can_wait(other) or not city.is_open(cell, direction) { continue }
 
-    slot = slot_of(city.layout, other)
+    slot = city.layout.slot_of(other)
     if @best[slot] is some(known) and not way.beats(known) { continue }
     @best[slot] = way
     @pending.push_back(other)
@@ -101,10 +101,6 @@ fn WaysOut.edge_of(self, city: City, cell: Cell) -> Cell {
   slot = city.layout.slot(cell) else return cell
   way = @best[slot] else return cell
   city.layout.cell(way.edge)
-}
-
-fn slot_of(layout: Layout, cell: Cell) -> Size {
-  layout.slot(cell) else panic("the search stays on the grid")
 }
 
 // The orders, in the cells where a round counts them.

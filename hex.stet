@@ -89,7 +89,12 @@ pub fn Layout.slot(self, cell: Cell) -> Size? {
   cell.row * @stride() + cell.column
 }
 
-// What claims say for `slot`, of a cell that's on the grid.
+// The slot of a cell that's known to be on the grid.
+internal fn Layout.slot_of(self, cell: Cell) -> Size {
+  @slot(cell) else panic("the cell is on the grid")
+}
+
+// What claims say for `slot_of`.
 internal spec fn Layout.slot_at(self, cell: Cell) -> Int { cell.row * @stride() + cell.column }
 
 // The inverse of `slot`.

@@ -21,7 +21,7 @@ test "the distance is the ride's length on open ground" {
 }
 
 fn expect_sound_slot(layout: Layout, cell: Cell) {
-  slot = layout.slot(cell) else panic("the cell is on the grid")
+  slot = layout.slot_of(cell)
   expect layout.cell(slot) == cell
   expect slot < layout.slot_count() and slot % lanes == cell.column % lanes
 }

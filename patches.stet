@@ -52,7 +52,7 @@ internal simd fn survey(
   claim result == heatmap.shortfall_around(city, cell, steps / 2, [])
   claim patches.size == old patches.size + patch_height(steps)
     and (old patches).is_prefix_of(patches)
-  claim is_ride(city, patches[old patches.size..], cell, steps)
+  claim is_ride_patch(city, patches[old patches.size..], cell, steps)
 
   area = if steps <= 7 {
     ride_on<16>(city, cell, steps, edit patches)
@@ -66,7 +66,7 @@ internal simd fn survey(
 // Appends the patch for the whole ride, and returns the smaller one for its first half.
 inline fn ride_on<n>(city: City, cell: Cell, steps: Radius, edit patches: List<u32>) -> [u32; 16] {
   proved require city.has(cell), n == patch_height(steps)
-  claim is_area(
+  claim is_area_patch(
     city,
     result,
     cell,
@@ -74,7 +74,7 @@ inline fn ride_on<n>(city: City, cell: Cell, steps: Radius, edit patches: List<u
     other => is_in_share(city, cell, steps / 2, [], other),
   )
   claim patches.size == old patches.size + n and (old patches).is_prefix_of(patches)
-  claim is_ride(city, patches[old patches.size..], cell, steps)
+  claim is_ride_patch(city, patches[old patches.size..], cell, steps)
 
   corner = corner_of(cell, steps)
   streets = streets_in<n>(city, corner)
@@ -92,7 +92,7 @@ inline fn ride_on<n>(city: City, cell: Cell, steps: Radius, edit patches: List<u
 // The patch of the cells that are at most `steps` from one.
 internal simd fn ride_within(city: City, cell: Cell, steps: Radius) -> [u32; 32] {
   proved require city.has(cell)
-  claim is_ride(city, result, cell, steps)
+  claim is_ride_patch(city, result, cell, steps)
 
   corner = corner_of(cell, steps)
   middle = just_middle<32>(steps)
@@ -109,7 +109,7 @@ internal simd fn paint(
   patch: [u32],
   city: ProofOnly<City>,
 ) {
-  proved require city.has(cell), bitmap.fits(city.layout), is_ride(city, patch, cell, steps)
+  proved require city.has(cell), bitmap.fits(city.layout), is_ride_patch(city, patch, cell, steps)
   claim bitmap.fits(city.layout)
   claim every other: Cell {
     bitmap.bit(other.column, other.row)
@@ -236,7 +236,7 @@ inline fn shortfall_in(
   spots: ProofOnly<List<Cell>>,
 ) -> Int {
   proved require city.has(cell), heatmap.fits(city)
-  proved require is_area(
+  proved require is_area_patch(
     city,
     area,
     cell,
@@ -484,7 +484,7 @@ spec fn shows(patch: [u32], corner: Cell, cell: Cell) -> Bool {
 }
 
 // A patch has just the cells that are within a ride of its middle.
-internal spec fn is_ride(city: City, patch: [u32], from: Cell, steps: Int) -> Bool {
+internal spec fn is_ride_patch(city: City, patch: [u32], from: Cell, steps: Int) -> Bool {
   opaque
   every cell: Cell {
     marks(patch, cell.row - from.row + steps, cell.column - from.column + steps)

@@ -53,7 +53,7 @@ internal fn find_peaks(
   spec relief = Relief { city, band }
   prove lists_spills(spilled, demand) and lists_spills(spilled, supply)
   prove every cell: Cell {
-    if band.rows.has(cell.row) and not is_near_any(spilled, cell) {
+    if band.rows.has(cell.row) and not is_beside_any(spilled, cell) {
       peaks.has(cell)
         == (is_peak_of(city, heatmap, settings, cell) and heatmap.unmet_at(cell) >= floor)
     }
@@ -67,7 +67,7 @@ internal fn find_peaks(
   spec scanned = peaks
   peaks.retain(peak => not spilled.any(cell => cell.is_beside(peak)))
   prove every cell: Cell {
-    peaks.has(cell) == (scanned.has(cell) and not is_near_any(spilled, cell))
+    peaks.has(cell) == (scanned.has(cell) and not is_beside_any(spilled, cell))
   }
 
   spec sure = peaks
@@ -90,7 +90,7 @@ internal fn find_peaks(
 }
 
 fn with_neighbors(cells: [Cell]) -> List<Cell> {
-  claim every other: Cell { result.has(other) == is_near_any(cells, other) }
+  claim every other: Cell { result.has(other) == is_beside_any(cells, other) }
 
   var around = List<Cell>()
   for cell in cells {
@@ -295,7 +295,7 @@ simd fn mark_peaks<T: Width + Number>(
     relief.has_row(heights, row),
     relief.has_row(below, row + 1)
   claim every column in 0..tiles * lanes {
-    is_marked(found, column) == relief.is_top(floor.widened(), busy, column, row)
+    has_column(found, column) == relief.is_top(floor.widened(), busy, column, row)
   }
 
   claim every tile in tiles..found.size { found[tile] == (old found)[tile] }

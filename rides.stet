@@ -81,12 +81,7 @@ internal fn RideFinder.search(edit self, city: City, from: Cell, steps: Size) {
   claim @has_searched(city) and @from == from and @steps == steps
 
   @forget(proof_only(city))
-  @visit(
-    true,
-    city.layout.slot(from) else panic("a ride begins on the grid"),
-    proof_only(city),
-    proof_only(from),
-  )
+  @visit(true, city.layout.slot_of(from), proof_only(city), proof_only(from))
   @ring_start = 0
   (@from, @steps) = (proof_only(from), proof_only(0))
   @go_further(city, steps)
@@ -104,7 +99,7 @@ internal fn RideFinder.go_further(edit self, city: City, steps: Size) {
       and @has_passed(city, @ring_start)
 
     // Each turn of the loop makes the ride one step longer.
-    invariant is_ride(city, @cells, @from, @steps + done)
+    invariant lists_ride(city, @cells, @from, @steps + done)
 
     ring_end = @found.size
     if @ring_start == ring_end {
@@ -145,8 +140,7 @@ internal type Ring {
 internal fn Ring.new(city: City, from: Cell) -> Ring {
   claim result.is_around(city, from) and result.steps == 0
 
-  slot = city.layout.slot(from) else panic("a ride begins on the grid")
-  Ring { slots: [u32(slot)], cells: proof_only([from]) }
+  Ring { slots: [u32(city.layout.slot_of(from))], cells: proof_only([from]) }
 }
 
 // Moves a ring one step further out.
@@ -289,7 +283,7 @@ internal spec fn RideFinder.lists_cells(self, city: City) -> Bool {
 internal spec fn RideFinder.has_searched(self, city: City) -> Bool {
   @is_ready(city)
     and @steps >= 0
-    and is_ride(city, @cells, @from, @steps)
+    and lists_ride(city, @cells, @from, @steps)
     and @has_passed(city, @ring_start)
 }
 

@@ -24,7 +24,7 @@ internal fn Roster.new(city: City, cells: [Cell]) -> Roster {
   for courier, cell in reverse cells {
     invariant are_chained(city, cells, first, next, courier)
 
-    slot = city.layout.slot(cell) else panic("a courier is on the grid")
+    slot = city.layout.slot_of(cell)
     next[courier] = first[slot]
     first[slot] = courier
   }

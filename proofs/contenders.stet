@@ -49,7 +49,7 @@ spec fn Field.has_patches(self, patches: [u32], held: [Held]) -> Bool {
   steps = @settings.separation - 1
   height = patch_height(steps)
   patches.size == held.size * height and every index, one in held {
-    is_ride(@city, patches[index * height..(index + 1) * height], cell_at(one.place), steps)
+    is_ride_patch(@city, patches[index * height..(index + 1) * height], cell_at(one.place), steps)
   }
 }
 

@@ -193,7 +193,7 @@ proof fn wide_parts(layer: Layer, corner: Cell, area: [u32], values: [u32]) {
 }
 
 // An area has a bit for just the cells of a region, which is on the grid and within its lanes.
-spec fn is_area(
+spec fn is_area_patch(
   city: City,
   area: [u32],
   cell: Cell,

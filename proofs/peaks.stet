@@ -46,16 +46,16 @@ spec fn is_stored_in<T: Width + Number>(layer: Layer, first: Int, values: [T]) -
 }
 
 // Whether a cell's bit is set, in a word for each tile of its row.
-spec fn is_marked(words: [u32], column: Int) -> Bool {
+spec fn has_column(words: [u32], column: Int) -> Bool {
   0 <= column and has_bit(words.get(column / lanes) else 0, column % lanes)
 }
 
-// The marked cells to the west of a column have been added.
+// The cells whose bits are set, to the west of a column, have been added.
 spec fn has_listed(words: [u32], row: Int, before: [Cell], cells: [Cell], end: Int) -> Bool {
   every cell: Cell {
     cells.has(cell)
       == (before.has(cell)
-        or (cell.row == row and cell.column < end and is_marked(words, cell.column)))
+        or (cell.row == row and cell.column < end and has_column(words, cell.column)))
   }
 }
 
@@ -69,7 +69,8 @@ proof fn tops_are_on_grid(relief: Relief, floor: Int, busy: Int) {
   }
 }
 
-spec fn is_near_any(cells: [Cell], other: Cell) -> Bool {
+// A cell is one of some others, or a neighbor of one.
+spec fn is_beside_any(cells: [Cell], other: Cell) -> Bool {
   any cell in cells { cell == other or are_adjacent(cell, other) }
 }
 
@@ -117,7 +118,7 @@ proof fn top_is_peak(
   require heatmap.agrees_with(city, band), band.rows.has(cell.row), floor >= 1
   require lists_spills(spilled, band.demand),
     lists_spills(spilled, band.supply),
-    not is_near_any(spilled, cell)
+    not is_beside_any(spilled, cell)
 
   spec relief = Relief { city, band }
   claim relief.is_top(floor, settings.busy_unmet(), cell.column, cell.row)

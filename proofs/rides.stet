@@ -14,9 +14,9 @@ spec fn has_sides(city: City, flags: u8, column: Int, row: Int) -> Bool {
     and ((flags & is_in_odd_row) != 0) == (row.floor_mod(2) == 1)
 }
 
-spec fn is_flagged(city: City, flags: u8, column: Int, row: Int, is_marked: Bool) -> Bool {
+spec fn is_flagged(city: City, flags: u8, column: Int, row: Int, is_listed: Bool) -> Bool {
   opaque
-  has_sides(city, flags, column, row) and ((flags & is_found) != 0) == is_marked
+  has_sides(city, flags, column, row) and ((flags & is_found) != 0) == is_listed
 }
 
 // Each cell has its sides, and is marked as found if it's one of these.
@@ -68,17 +68,17 @@ spec fn is_next_to(city: City, cells: [Cell], other: Cell) -> Bool {
 }
 
 // The list has just the cells that are within a ride.
-spec fn is_ride(city: City, cells: [Cell], from: Cell, steps: Int) -> Bool {
+spec fn lists_ride(city: City, cells: [Cell], from: Cell, steps: Int) -> Bool {
   every cell: Cell { cells.has(cell) == city.is_within(from, steps, cell) }
 }
 
 proof fn next_ring(city: City, before: [Cell], after: [Cell], from: Cell, steps: Int) {
-  require steps >= 0, is_ride(city, before, from, steps)
+  require steps >= 0, lists_ride(city, before, from, steps)
   require every cell: Cell {
     after.has(cell) == (before.has(cell) or is_next_to(city, before, cell))
   }
 
-  claim is_ride(city, after, from, steps + 1)
+  claim lists_ride(city, after, from, steps + 1)
 
   prove every cell: Cell { after.has(cell) == city.is_within(from, steps + 1, cell) } by {
     one_step_further(city, from, steps, cell)
@@ -87,13 +87,13 @@ proof fn next_ring(city: City, before: [Cell], after: [Cell], from: Cell, steps:
 
 // Once a step finds nothing new, no later one would.
 proof fn nowhere_further(city: City, cells: [Cell], from: Cell, steps: Int, more: Int) {
-  require 0 <= steps <= more, is_ride(city, cells, from, steps)
+  require 0 <= steps <= more, lists_ride(city, cells, from, steps)
   require every cell: Cell {
     if is_next_to(city, cells, cell) { cells.has(cell) }
   }
 
   decreases more - steps
-  claim is_ride(city, cells, from, more)
+  claim lists_ride(city, cells, from, more)
 
   if steps < more { nowhere_further(city, cells, from, steps + 1, more) }
 }

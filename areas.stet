@@ -1,170 +1,181 @@
-// What's in each spot's area. The spots are best first, so a cell that's within reach of several is
-// in the area of the earliest.
+// Who and what is in each spot's area. The spots are best first, so a cell that's within reach of
+// several is in the area of the earliest.
 
 part proofs/areas
 
 import ./city { City, longer_ride }
-import ./coverage { found_adds_up, is_marked, mark_found, marks_near, unserved_in }
 import ./dispatch_promises { Shift }
-import ./heatmap { Heatmap }
+import ./heatmap { Heatmap, is_in_share }
 import ./hex { Cell }
 import ./promises { cells_of }
 import ./rides { RideFinder, Ring, last_ring }
 import ./roster { Roster }
-import ./settings { CourierLoad, Settings }
-import ./spots { Couriers, Spot, couriers_for }
-import ./spreading { listed_total }
+import ./spots { Spot }
+import ./spreading { listed_total, total_in }
 
 // The spot whose area a courier is in, by its place in the advice, and the ride to it.
 internal data Home { spot: Size, steps: Size }
 
-// What limits the couriers that a spot can spare. Both are to the nearest courier.
-internal data Balance {
-  // Its area's smoothed demand, with a half rounded up.
-  need: Couriers,
+// An area's smoothed demand and supply, in ten-thousandths of an order.
+internal data Totals { demand: Int = 0, supply: Int = 0 }
 
-  // Its area's smoothed supply less that demand, with a half rounded down.
-  excess: Int,
-}
+// Each courier's home, if they have one, and each spot's totals.
+internal data Areas { homes: List<Home?>, totals: List<Totals> }
 
-// Returns each courier's home, if they have one.
-internal fn find_homes(
+// A cell of an area, and the ride to its spot. An area can be a whole city, so the numbers are kept
+// small.
+data AreaCell { slot: u32, steps: u32 }
+
+internal fn find_areas(
   city: City,
+  heatmap: Heatmap,
   spots: [Spot],
   reach: Size,
   roster: Roster,
   edit rides: RideFinder,
-) -> List<Home?> {
-  proved require rides.is_ready(city), roster.city == city
-  claim rides.is_ready(city) and are_homes(city, cells_of(spots), reach, roster.cells, result)
+  shift: ProofOnly<Shift>,
+) -> Areas {
+  proved require rides.is_ready(city), shift.is_on_grid(), reach == shift.settings.reach()
+  proved require shift == Shift { ..shift, city, heatmap, spots }
+  proved require roster.city == city, roster.cells == shift.couriers.map(courier => courier.cell)
+  claim rides.is_ready(city) and are_homes(shift, spots.size, result.homes)
+  claim result.totals.size == spots.size and are_totals(shift, result.totals)
 
-  var homes = List<Home?>.filled(roster.size(), none)
+  var homes = List<Home?>.filled(roster.size(), none), totals = List<Totals>()
+  var is_taken = List.filled(city.layout.slot_count(), false)
   for number, spot in spots {
-    invariant rides.is_ready(city)
-      and are_homes(city, cells_of(spots)[..number], reach, roster.cells, homes)
+    invariant rides.is_ready(city) and are_taken(city, is_taken, cells_of(spots)[..number], reach)
+    invariant are_homes(shift, number, homes)
+    invariant totals.size == number and are_totals(shift, totals)
 
+    better: ProofOnly<List<Cell>> = proof_only(cells_of(spots)[..number])
+    area = take_area(city, spot.cell, reach, edit is_taken, edit rides, better)
     spec before = homes
-    var ring = Ring.new(city, spot.cell)
-    while ring.steps <= reach and not ring.slots.is_empty() {
-      invariant rides.is_ready(city) and ring.is_around(city, spot.cell) and ring.steps <= reach + 1
-      invariant are_settled(city, spot.cell, number, ring.steps, roster.cells, before, homes)
+    settle(city, area, number, roster, edit homes)
+    proof one_more_area(shift, number, area, before, homes)
+    totals.push(totals_of(city, heatmap, area))
+    proof area_adds_up(shift, number, cells_in(city, area))
+  }
 
-      spec nearer = homes
-      couriers = roster.couriers_on(ring)
-      for done, courier in couriers {
-        invariant homes.size == nearer.size and every other, home in homes {
-          home
-            == if nearer[other] is none and couriers[..done].has(other) {
-              Home { spot: number, steps: ring.steps }
-            } else {
-              nearer[other]
-            }
-        }
+  Areas { homes, totals }
+}
 
-        if homes[courier] is none { homes[courier] = Home { spot: number, steps: ring.steps } }
+// Lists the cells within a spot's reach that no better spot has taken, and marks them as taken.
+fn take_area(
+  city: City,
+  spot: Cell,
+  reach: Size,
+  edit is_taken: [Bool],
+  edit rides: RideFinder,
+  better: ProofOnly<List<Cell>>,
+) -> List<AreaCell> {
+  proved require rides.is_ready(city), city.has(spot), are_taken(city, is_taken, better, reach)
+  claim rides.is_ready(city) and are_taken(city, is_taken, better + [spot], reach)
+  claim are_rides_to(city, spot, result)
+  claim every cell: Cell {
+    cells_in(city, result).has(cell) == is_in_share(city, spot, reach, better, cell)
+  }
+
+  var area = List<AreaCell>(), ring = Ring.new(city, spot)
+  while ring.steps <= reach and not ring.slots.is_empty() {
+    invariant rides.is_ready(city) and ring.is_around(city, spot) and ring.steps <= reach + 1
+    invariant are_rides_to(city, spot, area) and has_taken(city, is_taken, better, reach, area)
+    invariant every cell: Cell {
+      cells_in(city, area).has(cell)
+        == (ring.steps > 0
+          and city.is_within(spot, ring.steps - 1, cell)
+          and not city.is_near_any(better, reach, cell))
+    }
+
+    spec inner = cells_in(city, area)
+    for done, slot in ring.slots {
+      invariant are_rides_to(city, spot, area) and has_taken(city, is_taken, better, reach, area)
+      invariant every cell: Cell {
+        cells_in(city, area).has(cell)
+          == (inner.has(cell)
+            or (ring.cells[..done].has(cell) and not city.is_near_any(better, reach, cell)))
       }
 
-      proof ring_is_settled(
-        city, spot.cell, number, ring.steps, roster.cells, before, nearer, homes,
-      )
-      rides.widen(city, edit ring, proof_only(spot.cell))
+      prove city.layout.cell(slot) == ring.cells[done]
+      if is_taken[slot] { continue }
+      is_taken[slot] = true
+      area.push(AreaCell { slot, steps: u32(ring.steps) })
     }
 
-    proof area_is_settled(
-      city,
-      cells_of(spots),
-      number,
-      reach,
-      ring.steps,
-      roster.cells,
-      before,
-      homes,
-    )
+    proof one_ring_further(city, spot, ring.steps)
+    rides.widen(city, edit ring, proof_only(spot))
   }
 
-  homes
+  proof if ring.steps <= reach { last_ring(city, spot, ring.steps, reach) }
+  area
 }
 
-// Adds up the smoothed demand and supply of each spot's area.
-internal fn find_balances(
-  city: City,
-  heatmap: Heatmap,
-  spots: [Spot],
-  settings: Settings,
-  edit rides: RideFinder,
-  shift: ProofOnly<Shift>,
-) -> List<Balance> {
-  proved require rides.is_ready(city), shift.is_on_grid()
-  proved require shift == Shift { ..shift, city, heatmap, spots, settings }
-  claim rides.is_ready(city)
-  claim result.size == spots.size and are_balances(shift, result)
+// Makes a spot the home of each courier in its area.
+fn settle(city: City, area: [AreaCell], spot: Size, roster: Roster, edit homes: [Home?]) {
+  proved require roster.city == city, homes.size == roster.cells.size
+  proved require every part in area { city.has(city.layout.cell(part.slot)) }
+  claim are_settled(city, area, spot, roster.cells, old homes, homes)
 
-  var balances = List<Balance>(), is_served = List.filled(city.layout.slot_count(), false)
-  for number, spot in spots {
-    // The better spots have their balances, and `is_served` marks their areas.
-    invariant balances.size == number and are_balances(shift, balances)
+  for done, part in area {
+    invariant are_settled(city, area[..done], spot, roster.cells, old homes, homes)
 
-    rides.search(city, spot.cell, settings.reach())
-    var demand = 0, shortfall = 0
-    for done, slot in rides.found {
-      invariant demand >= 0
-        and demand == unserved_demand(city, heatmap, is_served, rides.cells[..done])
-      invariant shortfall
-        == unserved_in(city, heatmap, is_served, rides.cells[..done], 0, city.layout.rows)
+    spec before = homes
+    couriers = roster.couriers_in(part.slot)
+    for count, courier in couriers {
+      invariant homes.size == before.size and every other, home in homes {
+        home
+          == if couriers[..count].has(other) {
+            Home { spot, steps: part.steps }
+          } else {
+            before[other]
+          }
+      }
 
-      prove city.layout.cell(slot) == rides.cells[done]
-      if is_served[slot] { continue }
-      cell = city.layout.cell(slot)
-      orders = heatmap.demand(cell).units
-      demand += orders
-      shortfall += orders - heatmap.supply(cell).units
+      homes[courier] = Home { spot, steps: part.steps }
     }
-
-    proof demand_adds_up(shift, number, is_served, rides.cells)
-    spec better = cells_of(spots)[..number]
-    proof found_adds_up(city, heatmap, is_served, rides.cells, spot.cell, settings.reach(), better)
-
-    load = settings.orders_per_courier
-    balances.push(Balance {
-      need: couriers_for(demand, load, none),
-      excess: excess_for(shortfall, load),
-    })
-
-    mark_found(city, rides, edit is_served)
-  }
-
-  balances
-}
-
-// How many couriers too many there are, for a shortfall in ten-thousandths of an order.
-fn excess_for(shortfall: Int, load: CourierLoad) -> Int {
-  claim result == -(2 * shortfall + load.units).floor_div(2 * load.units)
-
-  -(shortfall + load.units / 2).floor_div(load.units)
-}
-
-internal spec fn are_balances(shift: Shift, balances: [Balance]) -> Bool {
-  every number, balance in balances {
-    balance.need == shift.need(number) and balance.excess == shift.excess(number)
   }
 }
 
-// Each of the cells has the first spot that's within reach of it, if any is, and the ride to that.
-internal spec fn are_homes(
-  city: City,
-  spots: [Cell],
-  reach: Int,
-  cells: [Cell],
-  homes: [Home?],
-) -> Bool {
-  homes.size == cells.size
-    and every courier, cell in cells { is_home(city, spots, reach, cell, homes[courier]) }
+fn totals_of(city: City, heatmap: Heatmap, area: [AreaCell]) -> Totals {
+  claim result.demand == demand_in(heatmap, cells_in(city, area))
+  claim result.supply == supply_in(heatmap, cells_in(city, area))
+
+  var totals = Totals {}
+  for done, part in area {
+    invariant totals.demand == demand_in(heatmap, cells_in(city, area)[..done])
+    invariant totals.supply == supply_in(heatmap, cells_in(city, area)[..done])
+
+    cell = city.layout.cell(part.slot)
+    totals.demand += heatmap.demand(cell).units
+    totals.supply += heatmap.supply(cell).units
+  }
+
+  totals
 }
 
-spec fn is_home(city: City, spots: [Cell], reach: Int, cell: Cell, found: Home?) -> Bool {
-  home = found else return not city.is_near_any(spots, reach, cell)
-  home.spot < spots.size
-    and city.is_within(spots[home.spot], reach, cell)
-    and city.is_exactly(spots[home.spot], home.steps, cell)
-    and not city.is_near_any(spots[..home.spot], reach, cell)
+internal spec fn are_totals(shift: Shift, totals: [Totals]) -> Bool {
+  every number, area in totals {
+    area.demand >= 0
+      and area.demand == shift.demand(number)
+      and area.demand - area.supply == shift.shortfall(number)
+  }
+}
+
+// Each courier who's in the area of one of the first spots has that spot as their home, with the
+// ride to it, and the others have none.
+internal spec fn are_homes(shift: Shift, count: Int, homes: [Home?]) -> Bool {
+  homes.size == shift.couriers.size and every number, courier in shift.couriers {
+    is_home(shift, count, courier.cell, homes[number])
+  }
+}
+
+spec fn is_home(shift: Shift, count: Int, cell: Cell, found: Home?) -> Bool {
+  (every spot in 0..count {
+    shift.is_in_area(spot, cell) == (found is some(home) and home.spot == spot)
+  })
+    and if found is some(home) {
+      home.spot < count
+        and home.spot < shift.spots.size
+        and shift.city.is_exactly(shift.spots[home.spot].cell, home.steps, cell)
+    }
 }

@@ -70,7 +70,7 @@ internal fn Coverage.add_spot(edit self, city: City, cell: Cell) {
   @cells = proof_only(@cells + [cell])
 }
 
-internal inline fn mark_found(city: City, rides: RideFinder, edit marks: [Bool]) {
+inline fn mark_found(city: City, rides: RideFinder, edit marks: [Bool]) {
   proved require rides.has_searched(city), marks.size == city.layout.slot_count()
   claim every cell: Cell {
     if city.has(cell) {
@@ -224,7 +224,7 @@ internal spec fn Coverage.is_right(self, city: City) -> Bool {
     }
 }
 
-internal spec fn marks_near(city: City, marks: [Bool], spots: [Cell], steps: Int) -> Bool {
+spec fn marks_near(city: City, marks: [Bool], spots: [Cell], steps: Int) -> Bool {
   marks.size == city.layout.slot_count() and every cell: Cell {
     if city.has(cell) {
       is_marked(city, marks, cell) == city.is_near_any(spots, steps, cell)
@@ -232,6 +232,6 @@ internal spec fn marks_near(city: City, marks: [Bool], spots: [Cell], steps: Int
   }
 }
 
-internal spec fn is_marked(city: City, marks: [Bool], cell: Cell) -> Bool {
+spec fn is_marked(city: City, marks: [Bool], cell: Cell) -> Bool {
   marks.get(city.layout.slot_at(cell)) else false
 }

@@ -2,16 +2,15 @@
 
 part proofs/dispatch
 
-import ./areas { Balance, Home, are_balances, are_homes, find_balances, find_homes }
+import ./areas { Areas, Home, Totals, are_homes, are_totals, find_areas }
 import ./city { City }
 import ./dispatch_promises { Shift, is_sent_to, waiting_at }
 import ./heatmap { Heatmap }
 import ./hex { Cell }
-import ./promises { cells_of }
 import ./rides { RideFinder, Ring }
 import ./roster { Roster }
-import ./settings { LongestRide, Settings }
-import ./spots { Couriers, Spot }
+import ./settings { CourierLoad, LongestRide, Settings }
+import ./spots { Couriers, Spot, couriers_for }
 
 pub data IdleCourier {
   cell: Cell,
@@ -69,20 +68,42 @@ internal fn place_couriers(
   var rides = RideFinder.new()
   rides.reset(city)
   roster = Roster.new(city, couriers.map(courier => courier.cell))
-  homes = find_homes(city, spots, settings.reach(), roster, edit rides)
-  balances = find_balances(city, heatmap, spots, settings, edit rides, shift)
+  areas = find_areas(city, heatmap, spots, settings.reach(), roster, edit rides, shift)
 
-  var board = Board.new(couriers, homes, spots, balances, shift)
+  var board = Board.new(couriers, spots, areas, settings.orders_per_courier, shift)
   spec first = board
   board.fill(:on_their_way, city, roster, settings.longest_ride, edit rides)
   spec halfway = board
   board.fill(:available, city, roster, settings.longest_ride, edit rides)
 
-  proof nobody_is_turned_back(first, halfway, board)
-  proof no_area_is_stripped(first, halfway, board)
-  proof no_area_is_left_short(first, halfway, board)
+  proof pools_are_fair(first, halfway, board)
   proof nobody_is_wasted(board)
   Dispatch { spots: take board.spots, placings: take board.placings, lacking: take board.lacking }
+}
+
+// How many of the couriers who are in a spot's area it can do without. It may be negative.
+fn couriers_to_spare(spot: Spot, present: Int, area: Totals, load: CourierLoad) -> Int {
+  proved require area.demand >= 0
+  claim result
+    == if spot.couriers > 0 {
+      0
+    } else {
+      min(
+        present - (2 * area.demand + load.units) / (2 * load.units),
+        -(2 * (area.demand - area.supply) + load.units).floor_div(2 * load.units),
+      )
+    }
+
+  if spot.couriers > 0 { return 0 }
+
+  // It keeps enough of them for its demand, to the nearest courier, with a half rounded up.
+  by_count = present - couriers_for(area.demand, load, none)
+
+  // Smoothing carries some of their supply out of the area, so that isn't always enough. It also
+  // spares no more than its supply less its demand, to the nearest courier, with a half rounded
+  // down.
+  by_supply = -(area.demand - area.supply + load.units / 2).floor_div(load.units)
+  min(by_count, by_supply)
 }
 
 // The couriers whom the spots are drawing on.
@@ -95,33 +116,30 @@ type Board {
   homes: List<Home?>,
   placings: List<Placing>,
 
-  // For each spot. Its surplus is those who are waiting there, less those that its area needs.
-  // But it's no more than its area's excess, less those who have been sent out.
+  // For each spot.
   spots: List<Spot>,
   lacking: List<Couriers>,
-  surplus: List<Int>,
+
+  // What each spot could spare at first, less those who have since been sent out of its area.
+  spare: List<Int>,
 
   shift: ProofOnly<Shift>,
 }
 
 fn Board.new(
   couriers: [IdleCourier],
-  take homes: List<Home?>,
   spots: [Spot],
-  balances: [Balance],
+  take areas: Areas,
+  load: CourierLoad,
   shift: ProofOnly<Shift>,
 ) -> Board {
   proved require shift.couriers == couriers, shift.spots == spots, shift.is_on_grid()
-  proved require are_homes(
-    shift.city,
-    cells_of(spots),
-    shift.settings.reach(),
-    couriers.map(courier => courier.cell),
-    homes,
-  )
-  proved require balances.size == spots.size, are_balances(shift, balances)
+  proved require are_homes(shift, spots.size, areas.homes),
+    load == shift.settings.orders_per_courier
+  proved require areas.totals.size == spots.size, are_totals(shift, areas.totals)
   claim result.shift == shift and result.is_right() and result.has_sent_nobody()
 
+  Areas { homes, totals } = take areas
   var placings = List<Placing>(), waiting = List.filled(spots.size, 0)
   for done, found in homes {
     invariant placings.size == done
@@ -139,11 +157,11 @@ fn Board.new(
 
   last_spots = couriers.map(courier => courier.last_spot)
   lacking = spots.map(spot => spot.couriers)
-  surplus = List.filled_by(spots.size, spot => {
-    min(waiting[spot] - balances[spot].need, balances[spot].excess)
+  spare = List.filled_by(spots.size, spot => {
+    couriers_to_spare(spots[spot], waiting[spot], totals[spot], load)
   })
 
-  Board { last_spots, homes, placings, spots, lacking, surplus, shift }
+  Board { last_spots, homes, placings, spots, lacking, spare, shift }
 }
 
 // Sends a pool's couriers by the shortest rides first. Ties go to the earlier spot, and then to the
@@ -215,7 +233,7 @@ fn Board.send(edit self, courier: Size, spot: Size, steps: Size, pool: ProofOnly
 
   @placings[courier] = :sent(@spots[spot].cell, steps)
   @lacking[spot] -= 1
-  if @homes[courier] is some(home) { @surplus[home.spot] -= 1 }
+  if @homes[courier] is some(home) { @spare[home.spot] -= 1 }
   proof one_more_sent(@shift, old @placings, @placings, courier)
 }
 
@@ -226,8 +244,6 @@ fn Board.may_send(self, pool: Pool, courier: Size, spot: Size) -> Bool {
   home = @homes[courier]
   match pool {
     :on_their_way => @last_spots[courier] == @spots[spot].cell and home?.spot != spot
-    :available => if home is some(own) { @can_spare(own.spot) } else { true }
+    :available => if home is some(own) { @spare[own.spot] > 0 } else { true }
   }
 }
-
-fn Board.can_spare(self, spot: Size) -> Bool { @spots[spot].couriers == 0 and @surplus[spot] > 0 }

@@ -130,14 +130,8 @@ internal spec fn Shift.is_in_area(self, number: Int, cell: Cell) -> Bool {
 
 // The smoothed demand of a spot's area, to the nearest courier, with a half rounded up.
 internal spec fn Shift.need(self, number: Int) -> Int {
-  opaque
   load = @settings.orders_per_courier.units
-  demand = total_in(
-    @city,
-    cell => @is_in_area(number, cell),
-    (column, row) => @heatmap.demand_at(column, row),
-  )
-  (2 * demand + load) / (2 * load)
+  (2 * @demand(number) + load) / (2 * load)
 }
 
 // The smoothed supply of a spot's area less its demand, to the nearest courier, with a half rounded
@@ -147,8 +141,18 @@ internal spec fn Shift.excess(self, number: Int) -> Int {
   -(2 * @shortfall(number) + load).floor_div(2 * load)
 }
 
+// The smoothed demand in a spot's area.
+internal spec fn Shift.demand(self, number: Int) -> Int {
+  opaque
+  total_in(
+    @city,
+    cell => @is_in_area(number, cell),
+    (column, row) => @heatmap.demand_at(column, row),
+  )
+}
+
 // Smoothed demand less smoothed supply, in a spot's area.
-spec fn Shift.shortfall(self, number: Int) -> Int {
+internal spec fn Shift.shortfall(self, number: Int) -> Int {
   spot = @spots.get(number) else return 0
   reach = (@settings.separation - 1) / 2
   @heatmap.shortfall_around(@city, spot.cell, reach, cells_of(@spots)[..number])

@@ -38,6 +38,17 @@ internal fn Roster.size(self) -> Size {
   @next.size
 }
 
+// Lists the couriers who are in a slot's cell.
+internal inline fn Roster.couriers_in(self, slot: Size) -> List<Size> {
+  spec here = @city.layout.cell(slot)
+  proved require @city.has(here)
+  claim every courier: Size { result.has(courier) == @is_in(courier, here) }
+
+  var couriers = List<Size>()
+  @add_couriers_in(slot, edit couriers)
+  couriers
+}
+
 // Lists the couriers who are in a ring's cells, in no particular order.
 internal fn Roster.couriers_on(self, ring: Ring) -> List<Size> {
   proved require are_slots_of(@city, ring.slots, ring.cells)
@@ -48,27 +59,39 @@ internal fn Roster.couriers_on(self, ring: Ring) -> List<Size> {
 
   var couriers = List<Size>()
   for done, slot in ring.slots {
-    invariant every found in couriers { found < @cells.size and ring.cells.has(@cells[found]) }
-    invariant every number, cell in @cells {
-      if ring.cells[..done].has(cell) { couriers.has(number) }
+    invariant every courier: Size {
+      couriers.has(courier) == (courier < @cells.size and ring.cells[..done].has(@cells[courier]))
     }
 
-    spec here = ring.cells[done]
-    var courier = @first[slot]
-    while courier < @next.size {
-      invariant courier <= @cells.size and (courier == @cells.size or @cells[courier] == here)
-      invariant every number, cell in @cells {
-        if ring.cells[..done].has(cell) or (cell == here and number < courier) {
-          couriers.has(number)
-        }
-      }
-
-      couriers.push(courier)
-      courier = @next[courier]
-    }
+    prove @city.layout.cell(slot) == ring.cells[done]
+    @add_couriers_in(slot, edit couriers)
   }
 
   couriers
+}
+
+inline fn Roster.add_couriers_in(self, slot: Size, edit couriers: List<Size>) {
+  spec here = @city.layout.cell(slot)
+  proved require @city.has(here)
+  claim every courier: Size {
+    couriers.has(courier) == ((old couriers).has(courier) or @is_in(courier, here))
+  }
+
+  var courier = @first[slot]
+  while courier < @next.size {
+    invariant courier == @cells.size or @is_in(courier, here)
+    invariant every other: Size {
+      couriers.has(other)
+        == ((old couriers).has(other) or (other < courier and @is_in(other, here)))
+    }
+
+    couriers.push(courier)
+    courier = @next[courier]
+  }
+}
+
+internal spec fn Roster.is_in(self, courier: Int, cell: Cell) -> Bool {
+  0 <= courier < @cells.size and @cells[courier] == cell
 }
 
 // The chains are right for the couriers from one on.

@@ -3,7 +3,7 @@
 part of coverage
 
 // Demand less supply in those of the cells that are in some rows, and aren't served.
-internal spec fn unserved_in(
+spec fn unserved_in(
   city: City,
   heatmap: Heatmap,
   is_served: [Bool],
@@ -18,7 +18,7 @@ internal spec fn unserved_in(
   })
 }
 
-internal proof fn found_adds_up(
+proof fn found_adds_up(
   city: City,
   heatmap: Heatmap,
   is_served: [Bool],

@@ -11,9 +11,9 @@ spec fn Board.is_right(self) -> Bool {
   @is_shaped()
     and @shift.is_on_grid()
     and @last_spots == @shift.couriers.map(courier => courier.last_spot)
-    and are_areas(@shift, @homes)
+    and are_homes(@shift, @spots.size, @homes)
     and @shift.mobs_no_spot(@placings, @lacking)
-    and has_surplus(@shift, @placings, @surplus)
+    and is_spare(@shift, @placings, @spare)
     and every courier, placing in @placings {
       if placing is :sent(_, _) {
         @shift.is_true(placing, @shift.couriers[courier].cell)
@@ -26,7 +26,7 @@ spec fn Board.is_right(self) -> Bool {
 spec fn Board.is_shaped(self) -> Bool {
   @spots == @shift.spots
     and @lacking.size == @spots.size
-    and @surplus.size == @spots.size
+    and @spare.size == @spots.size
     and @last_spots.size == @shift.couriers.size
     and @homes.size == @shift.couriers.size
     and @placings.size == @shift.couriers.size
@@ -39,33 +39,22 @@ spec fn Board.has_sent_nobody(self) -> Bool {
   every placing in @placings { placing is not :sent(_, _) }
 }
 
-// Each courier's home is the one spot whose area they're in.
-spec fn are_areas(shift: Shift, homes: [Home?]) -> Bool {
-  homes.size == shift.couriers.size
-    and every number, courier in shift.couriers { is_area(shift, courier.cell, homes[number]) }
-}
-
-spec fn is_area(shift: Shift, cell: Cell, found: Home?) -> Bool {
-  (every spot in 0..shift.spots.size {
-    shift.is_in_area(spot, cell) == (found is some(home) and home.spot == spot)
-  })
-    and if found is some(home) {
-      home.spot < shift.spots.size
-        and shift.city.is_exactly(shift.spots[home.spot].cell, home.steps, cell)
-    }
-}
-
 spec fn is_at_home(spots: [Spot], found: Home?, placing: Placing) -> Bool {
   home = found else return placing is :no_spot
   home.spot < spots.size and placing == :waiting(spots[home.spot].cell, home.steps)
 }
 
-spec fn has_surplus(shift: Shift, placings: [Placing], surplus: [Int]) -> Bool {
-  surplus.size == shift.spots.size and every number, spot in shift.spots {
-    surplus[number] == min(
-      waiting_at(placings, spot.cell) - shift.need(number),
-      shift.excess(number) - shift.sent_out(placings, number),
-    )
+// A spot that asks for anyone has nobody to spare. Any other has the lesser of its two limits.
+spec fn is_spare(shift: Shift, placings: [Placing], spare: [Int]) -> Bool {
+  spare.size == shift.spots.size and every number, spot in shift.spots {
+    if spot.couriers > 0 {
+      spare[number] <= 0
+    } else {
+      spare[number] == min(
+        waiting_at(placings, spot.cell) - shift.need(number),
+        shift.excess(number) - shift.sent_out(placings, number),
+      )
+    }
   }
 }
 
@@ -100,12 +89,7 @@ spec fn Board.allows(self, pool: Pool, courier: Int, spot: Int) -> Bool {
       and 0 <= spot < @spots.size
       and @last_spots[courier] == @spots[spot].cell
       and not (found is some(home) and home.spot == spot)
-    :available => if found is some(home) {
-      home.spot < @spots.size
-        and home.spot < @surplus.size
-        and @spots[home.spot].couriers == 0
-        and @surplus[home.spot] > 0
-    }
+    :available => if found is some(home) { home.spot < @spare.size and @spare[home.spot] > 0 }
   }
 }
 
@@ -118,8 +102,8 @@ spec fn Board.follows(self, earlier: Board, pool: Pool) -> Bool {
     and @last_spots == earlier.last_spots
     and (every spot in 0..@spots.size {
       @lacking[spot] <= earlier.lacking[spot]
-        and @surplus[spot] <= earlier.surplus[spot]
-        and if pool is :available { @surplus[spot] >= min(earlier.surplus[spot], 0) }
+        and @spare[spot] <= earlier.spare[spot]
+        and if pool is :available { @spare[spot] >= min(earlier.spare[spot], 0) }
     })
     and every courier, placing in @placings {
       placing == earlier.placings[courier] or earlier.could_send(pool, courier, placing)
@@ -183,45 +167,23 @@ proof fn one_more_ring(
   claim after.has_searched(pool, rings, steps, turn + 1)
 }
 
-proof fn nobody_is_turned_back(first: Board, halfway: Board, last: Board) {
-  require first.has_sent_nobody(),
-    halfway.follows(first, :on_their_way),
-    last.follows(halfway, :available),
-    last.is_right()
+// The first pool only has those who are going on, and the second takes nobody whom an area needs.
+proof fn pools_are_fair(first: Board, halfway: Board, last: Board) {
+  require first.has_sent_nobody(), halfway.is_right(), last.is_right()
+  require halfway.follows(first, :on_their_way), last.follows(halfway, :available)
   require every spot in 0..halfway.spots.size {
     halfway.has_tried(:on_their_way, spot, last.shift.settings.longest_ride + 1)
   }
 
   claim last.shift.turns_nobody_back(last.placings, last.lacking)
+  claim last.shift.strips_no_area(last.placings)
+  claim last.shift.leaves_no_area_short(last.placings)
 
+  // Whoever is sent first is going to their last spot.
   prove every courier, placing in halfway.placings {
     if placing is :sent(to, _) {
       last.shift.couriers[courier].last_spot == to and last.placings[courier] == placing
     }
-  }
-}
-
-proof fn no_area_is_stripped(first: Board, halfway: Board, last: Board) {
-  require first.has_sent_nobody(),
-    halfway.follows(first, :on_their_way),
-    last.follows(halfway, :available),
-    last.is_right()
-  claim last.shift.strips_no_area(last.placings)
-
-  prove every courier, placing in halfway.placings {
-    if placing is :sent(to, _) { last.shift.couriers[courier].last_spot == to }
-  }
-}
-
-proof fn no_area_is_left_short(first: Board, halfway: Board, last: Board) {
-  require first.has_sent_nobody(),
-    halfway.follows(first, :on_their_way),
-    last.follows(halfway, :available),
-    last.is_right()
-  claim last.shift.leaves_no_area_short(last.placings)
-
-  prove every courier, placing in halfway.placings {
-    if placing is :sent(to, _) { last.shift.couriers[courier].last_spot == to }
   }
 }
 

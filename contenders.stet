@@ -15,7 +15,7 @@ import ./spots { Couriers, Spot }
 
 // An existing spot that's on the grid. Nearly all of them stay, so if the separation fits in a
 // patch, each is surveyed in advance. `shortfall` is then demand less supply in its whole area.
-internal data Held { place: u32, couriers: Couriers, shortfall: Int }
+internal data ExistingSpot { place: u32, couriers: Couriers, shortfall: Int }
 
 // Numbers that leave in order of their unmet demand, and then with the least first. Each key has
 // the inverse of the unmet demand in its high half, and the number in its low half.
@@ -61,12 +61,12 @@ internal inline fn Line.peek(self) -> u32? {
   @keys.get(@taken).map(key => u32.wrap(key))
 }
 
-// `peak_line` has places. `held_line` has indexes into `held`, which is in reading order, and whose
-// patches are one after another in `patches`.
+// `peak_line` has places. `existing_line` has indexes into `existing`, which is in reading order,
+// and whose patches are one after another in `patches`.
 internal data Contenders {
   peak_line: Line = Line {},
-  held_line: Line = Line {},
-  held: List<Held> = [],
+  existing_line: Line = Line {},
+  existing: List<ExistingSpot> = [],
   patches: List<u32> = [],
 }
 
@@ -94,7 +94,7 @@ internal fn Contenders.line_up(
 ) {
   spec drawn = Field { city, heatmap, existing, floor, settings }
   proved require heatmap.fits(city)
-  claim @are_in_line(drawn) and @peak_line.taken == 0 and @held_line.taken == 0
+  claim @are_in_line(drawn) and @peak_line.taken == 0 and @existing_line.taken == 0
 
   field: ProofOnly<Field> = proof_only(drawn)
   parts.truncate(heatmap.bands.size)
@@ -114,16 +114,16 @@ internal fn Contenders.line_up(
   for number, part in parts {
     invariant @are_from(field, 0, heatmap.rows_before(number))
       and @peak_line.taken == 0
-      and @held_line.taken == 0
+      and @existing_line.taken == 0
 
     @append(part, field, proof_only(heatmap.bands[number].rows))
   }
 
   spec unsorted = self
   numbers.sort_u64s(edit @peak_line.keys)
-  numbers.sort_u64s(edit @held_line.keys)
+  numbers.sort_u64s(edit @existing_line.keys)
   proof sorted_peaks(field, unsorted.peak_line.keys, self)
-  proof sorted_held(field, unsorted.held_line.keys, self)
+  proof sorted_existing(field, unsorted.existing_line.keys, self)
 }
 
 // Starts again with a band's contenders.
@@ -152,16 +152,16 @@ inline fn Contenders.gather(
   }
 
   prove field.has_peaks(@peak_line.keys, band.rows.start, band.rows.end)
-  indexes = held_in(city, band, existing)
+  indexes = existing_in(city, band, existing)
   for done, index in indexes {
-    invariant @held.size == done and every number, held in @held {
-      cell_at(held.place) == existing[indexes[number]].cell and field.is_held(held)
+    invariant @existing.size == done and every number, spot in @existing {
+      cell_at(spot.place) == existing[indexes[number]].cell and field.is_recorded_right(spot)
     }
 
-    @hold(city, heatmap, band, existing[index], settings, proof_only(field))
+    @add_existing(city, heatmap, band, existing[index], settings, proof_only(field))
   }
 
-  prove field.has_held(@held, band.rows.start, band.rows.end)
+  prove field.has_existing(@existing, band.rows.start, band.rows.end)
 }
 
 // Adds the contenders of the next rows.
@@ -175,30 +175,31 @@ inline fn Contenders.append(
     @are_from(field, 0, rows.start),
     part.are_from(field, rows.start, rows.end)
   claim @are_from(field, 0, rows.end)
-  claim @peak_line.taken == old @peak_line.taken and @held_line.taken == old @held_line.taken
+  claim @peak_line.taken == old @peak_line.taken
+    and @existing_line.taken == old @existing_line.taken
 
   proof joined_peaks(field, @peak_line.keys, part.peak_line.keys, rows.start, rows.end)
   @peak_line.keys.extend(part.peak_line.keys)
-  for done, key in part.held_line.keys {
-    invariant field.has_held_keys(@held_line.keys, @held + part.held[..done])
+  for done, key in part.existing_line.keys {
+    invariant field.has_existing_keys(@existing_line.keys, @existing + part.existing[..done])
 
-    @held_line.add(~u32(key >> 32), u32(@held_line.keys.size))
+    @existing_line.add(~u32(key >> 32), u32(@existing_line.keys.size))
   }
 
-  @held.extend(part.held)
+  @existing.extend(part.existing)
   @patches.extend(part.patches)
 }
 
 fn Contenders.clear(edit self) {
   @peak_line.clear()
-  @held_line.clear()
-  @held.clear()
+  @existing_line.clear()
+  @existing.clear()
   @patches.clear()
 }
 
 // The indexes of a band's existing spots that are on the grid, in reading order. If a cell is
 // listed twice, the last one counts.
-fn held_in(city: City, band: Band, existing: [Spot]) -> List<u32> {
+fn existing_in(city: City, band: Band, existing: [Spot]) -> List<u32> {
   claim every index in result {
     index < existing.size
       and city.has(existing[index].cell)
@@ -267,7 +268,7 @@ fn held_in(city: City, band: Band, existing: [Spot]) -> List<u32> {
   keys.map(key => ~u32.wrap(key))
 }
 
-inline fn Contenders.hold(
+inline fn Contenders.add_existing(
   edit self,
   city: City,
   heatmap: Heatmap,
@@ -282,12 +283,14 @@ inline fn Contenders.hold(
   proved require city.has(spot.cell),
     band.rows.has(spot.cell.row),
     field.round().is_existing(spot.cell)
-  proved require field.has_held_keys(@held_line.keys, @held), field.has_patches(@patches, @held)
-  claim field.has_held_keys(@held_line.keys, @held)
-    and field.has_patches(@patches, @held)
+  proved require field.has_existing_keys(@existing_line.keys, @existing),
+    field.has_patches(@patches, @existing)
+  claim field.has_existing_keys(@existing_line.keys, @existing)
+    and field.has_patches(@patches, @existing)
     and @peak_line == old @peak_line
-  claim @held.size == old @held.size + 1 and (old @held).is_prefix_of(@held)
-  claim cell_at(@held[old @held.size].place) == spot.cell and field.is_held(@held[old @held.size])
+  claim @existing.size == old @existing.size + 1 and (old @existing).is_prefix_of(@existing)
+  claim cell_at(@existing[old @existing.size].place) == spot.cell
+    and field.is_recorded_right(@existing[old @existing.size])
 
   shortfall = if fits_in_patch(settings.separation) {
     survey(city, heatmap, spot.cell, settings.separation - 1, edit @patches)
@@ -295,10 +298,10 @@ inline fn Contenders.hold(
     0
   }
 
-  @held_line.add(band.unmet(spot.cell), u32(@held.size))
-  @held.push(Held { place: place_of(spot.cell), couriers: spot.couriers, shortfall })
-  spec (patch, held) = (@patches[old @patches.size..], @held[old @held.size..])
-  proof joined_patches(field, old @patches, old @held, patch, held)
+  @existing_line.add(band.unmet(spot.cell), u32(@existing.size))
+  @existing.push(ExistingSpot { place: place_of(spot.cell), couriers: spot.couriers, shortfall })
+  spec (patch, added) = (@patches[old @patches.size..], @existing[old @existing.size..])
+  proof joined_patches(field, old @patches, old @existing, patch, added)
 }
 
 internal inline fn Contenders.patch(
@@ -307,11 +310,11 @@ internal inline fn Contenders.patch(
   settings: Settings,
   field: ProofOnly<Field>,
 ) -> [u32] {
-  proved require field.has_patches(@patches, @held),
+  proved require field.has_patches(@patches, @existing),
     field.settings == settings,
     fits_in_patch(settings.separation),
-    index < @held.size
-  claim is_ride_patch(field.city, result, cell_at(@held[index].place), settings.separation - 1)
+    index < @existing.size
+  claim is_ride_patch(field.city, result, cell_at(@existing[index].place), settings.separation - 1)
 
   @patches.chunk(index, patch_height(settings.separation - 1))
 }
@@ -339,27 +342,29 @@ internal spec fn Field.is_of(self, city: City, heatmap: Heatmap, settings: Setti
 }
 
 // The cells in the two lines, including those that have been taken.
-internal spec fn Contenders.peaks(self) -> List<Cell> {
+internal spec fn Contenders.peak_cells(self) -> List<Cell> {
   @peak_line.keys.map(key => cell_at(number_of(key)))
 }
 
-internal spec fn Contenders.holders(self) -> List<Cell> {
-  @held_line.keys.map(key => cell_at(@held.get(number_of(key))?.place else 0))
+internal spec fn Contenders.existing_cells(self) -> List<Cell> {
+  @existing_line.keys.map(key => cell_at(@existing.get(number_of(key))?.place else 0))
 }
 
 internal spec fn Contenders.are_in_line(self, field: Field) -> Bool {
-  @has_peaks_in_line(field) and @has_held_in_line(field) and field.has_patches(@patches, @held)
+  @has_peaks_in_line(field)
+    and @has_existing_in_line(field)
+    and field.has_patches(@patches, @existing)
 }
 
 spec fn Contenders.has_peaks_in_line(self, field: Field) -> Bool {
-  field.are_peaks(@peaks()) and field.are_keys_of(@peak_line.keys, @peaks())
+  field.are_peaks(@peak_cells()) and field.are_keys_of(@peak_line.keys, @peak_cells())
 }
 
-spec fn Contenders.has_held_in_line(self, field: Field) -> Bool {
-  field.are_holders(@holders())
-    and field.are_keys_of(@held_line.keys, @holders())
-    and (every key in @held_line.keys { number_of(key) < @held.size })
-    and every held in @held { field.is_held(held) }
+spec fn Contenders.has_existing_in_line(self, field: Field) -> Bool {
+  field.are_existing(@existing_cells())
+    and field.are_keys_of(@existing_line.keys, @existing_cells())
+    and (every key in @existing_line.keys { number_of(key) < @existing.size })
+    and every spot in @existing { field.is_recorded_right(spot) }
 }
 
 internal spec fn Field.are_keys_of(self, keys: [u64], cells: [Cell]) -> Bool {
@@ -379,7 +384,7 @@ internal spec fn Field.are_peaks(self, cells: [Cell]) -> Bool {
 }
 
 // They're the existing spots that are on the grid, best first, and once each.
-internal spec fn Field.are_holders(self, cells: [Cell]) -> Bool {
+internal spec fn Field.are_existing(self, cells: [Cell]) -> Bool {
   @are_best_first(cells)
     and cells.all_distinct(cell => cell)
     and (every cell in cells { @round().is_existing(cell) })

@@ -107,16 +107,16 @@ pub fn PlainCity.advise(self, scene: Scene, existing: [Spot], settings: Settings
   load = settings.orders_per_courier.units
 
   // The existing spots and the peaks wait in two lines, best first.
-  var held = @cells()
+  var existing_cells = @cells()
     .filter(cell => @can_wait(cell) and existing.any(spot => spot.cell == cell))
     .sorted_by(cell => -heatmap.unmet(cell))
   var peaks = @peaks(heatmap, settings).sorted_by(cell => -heatmap.unmet(cell))
 
   var spots = List<Spot>(), served = Set<Cell>()
-  while spots.size < settings.max_spots and held.size + peaks.size > 0 {
-    is_new =
-      held.is_empty() or (not peaks.is_empty() and heatmap.beats(peaks[0], held[0], settings))
-    cell = if is_new { peaks.remove(0) } else { held.remove(0) }
+  while spots.size < settings.max_spots and existing_cells.size + peaks.size > 0 {
+    is_new = existing_cells.is_empty()
+      or (not peaks.is_empty() and heatmap.beats(peaks[0], existing_cells[0], settings))
+    cell = if is_new { peaks.remove(0) } else { existing_cells.remove(0) }
 
     too_near = @within(cell, settings.separation - 1)
     rivals = spots.filter(spot => too_near.has(spot.cell))
@@ -140,8 +140,8 @@ pub fn PlainCity.advise(self, scene: Scene, existing: [Spot], settings: Settings
   @cells().flat_map(cell => spots.filter(spot => spot.cell == cell)).sorted_by(spot => -spot.unmet)
 }
 
-fn PlainHeatmap.beats(self, challenger: Cell, holder: Cell, settings: Settings) -> Bool {
-  gain = @unmet(challenger) - @unmet(holder)
+fn PlainHeatmap.beats(self, challenger: Cell, existing: Cell, settings: Settings) -> Bool {
+  gain = @unmet(challenger) - @unmet(existing)
   gain > 0 and gain >= settings.margin.units
 }
 

@@ -21,11 +21,11 @@ internal spec fn is_best_first(spots: [Spot]) -> Bool {
 // An existing spot that's still allowed stays, unless a spot that's better by the margin is nearer
 // than the separation by the ride, or it's crowded out.
 internal spec fn Round.keeps_margin(self, spots: [Cell]) -> Bool {
-  every held in @existing {
-    not @city.allows(held.cell)
-      or spots.has(held.cell)
-      or @is_replaced(held.cell, spots)
-      or @is_crowded_out(held.cell, spots)
+  every spot in @existing {
+    not @city.allows(spot.cell)
+      or spots.has(spot.cell)
+      or @is_replaced(spot.cell, spots)
+      or @is_crowded_out(spot.cell, spots)
   }
 }
 
@@ -40,7 +40,7 @@ internal spec fn Round.is_replaced(self, cell: Cell, spots: [Cell]) -> Bool {
 internal spec fn Round.is_crowded_out(self, cell: Cell, spots: [Cell]) -> Bool {
   @is_full_from(@bar(cell), spots)
     and spots.count(spot => not @is_existing(spot))
-      >= @existing.count(held => not spots.has(held.cell))
+      >= @existing.count(spot => not spots.has(spot.cell))
 }
 
 // The least unmet demand that's better than a cell's by the margin. A tie is never better.

@@ -105,7 +105,7 @@ fn Chooser.choose_above_floor(
       and every spot in @coverage.cells { round.rank(spot) >= rank }
     invariant round.ask_in_turn(chosen)
     invariant is_best_first(kept) and every spot in kept {
-      spot.unmet.units + head_start >= @progress(field).held_rank()
+      spot.unmet.units + head_start >= @progress(field).existing_rank()
     }
 
     invariant is_best_first(added)
@@ -114,14 +114,15 @@ fn Chooser.choose_above_floor(
       city.allows(spot.cell) and spot.unmet.units == heatmap.unmet_at(spot.cell)
     }
 
-    held_rank = @contenders.held_line.best().map(unmet => unmet + head_start) else 0
+    existing_rank = @contenders.existing_line.best().map(unmet => unmet + head_start) else 0
     peak_rank = Int(@contenders.peak_line.best() else 0)
-    prove held_rank == @progress(field).held_rank() and peak_rank == @progress(field).peak_rank()
-    rank = max(held_rank, peak_rank)
+    prove existing_rank == @progress(field).existing_rank()
+      and peak_rank == @progress(field).peak_rank()
+    rank = max(existing_rank, peak_rank)
     if rank == 0 { break }
 
     // A peak that's better by just the margin goes before an existing spot.
-    if peak_rank >= held_rank {
+    if peak_rank >= existing_rank {
       if @take_peak(city, heatmap, Orders.units(peak_rank), settings, field) is some(spot) {
         added.push(spot)
         proof one_more_turn(round, chosen, spot)
@@ -129,8 +130,13 @@ fn Chooser.choose_above_floor(
       }
 
       @skip_near_peaks(city, field)
-    } else if @take_held(city, heatmap, Orders.units(held_rank - head_start), settings, field)
-        is some(spot) {
+    } else if @take_existing(
+      city,
+      heatmap,
+      Orders.units(existing_rank - head_start),
+      settings,
+      field,
+    ) is some(spot) {
       kept.push(spot)
       spec chosen = chosen + [spot]
     }
@@ -154,7 +160,7 @@ inline fn Chooser.take_peak(
 ) -> Spot? {
   spec before = (old self).progress(field)
   proved require @is_set_for(field), field.is_of(city, heatmap, settings), before.is_fair()
-  proved require unmet.units == before.peak_rank(), unmet.units >= max(before.held_rank(), 1)
+  proved require unmet.units == before.peak_rank(), unmet.units >= max(before.existing_rank(), 1)
   claim @is_set_for(field)
     and @progress(field).is_fair()
     and @has_added(old self, field, result, unmet, before.peak_rank())
@@ -172,7 +178,7 @@ inline fn Chooser.take_peak(
 }
 
 // Gives the best existing spot its turn, and returns it if it stays.
-inline fn Chooser.take_held(
+inline fn Chooser.take_existing(
   edit self,
   city: City,
   heatmap: Heatmap,
@@ -182,22 +188,23 @@ inline fn Chooser.take_held(
 ) -> Spot? {
   spec before = (old self).progress(field)
   proved require @is_set_for(field), field.is_of(city, heatmap, settings), before.is_fair()
-  proved require unmet.units + max(settings.margin.units, 1) == before.held_rank(),
-    before.held_rank() > before.peak_rank()
+  proved require unmet.units + max(settings.margin.units, 1) == before.existing_rank(),
+    before.existing_rank() > before.peak_rank()
   claim @is_set_for(field)
     and @progress(field).is_fair()
-    and @has_added(old self, field, result, unmet, before.held_rank())
+    and @has_added(old self, field, result, unmet, before.existing_rank())
   claim @progress(field).is_past(before)
 
-  index = @contenders.held_line.take_best()
-  cell = cell_at(@contenders.held[index].place)
-  prove cell == before.holders[before.holders_taken]
-  if city.can_wait(cell) and @offer_held(city, heatmap, index, settings, field) is some(couriers) {
-    proof holder_is_kept(field, before, @progress(field))
+  index = @contenders.existing_line.take_best()
+  cell = cell_at(@contenders.existing[index].place)
+  prove cell == before.existing[before.existing_taken]
+  if city.can_wait(cell)
+      and @offer_existing(city, heatmap, index, settings, field) is some(couriers) {
+    proof existing_is_kept(field, before, @progress(field))
     return Spot { cell, couriers, unmet }
   }
 
-  proof holder_is_passed(field, before, @progress(field))
+  proof existing_is_passed(field, before, @progress(field))
   none
 }
 
@@ -257,7 +264,7 @@ fn Chooser.offer_peak(
 }
 
 // Keeps an existing spot unless a better one is too near, and then returns its couriers.
-fn Chooser.offer_held(
+fn Chooser.offer_existing(
   edit self,
   city: City,
   heatmap: Heatmap,
@@ -267,9 +274,9 @@ fn Chooser.offer_held(
 ) -> Couriers? {
   proved require @is_set_for(field),
     field.is_of(city, heatmap, settings),
-    index < @contenders.held.size
+    index < @contenders.existing.size
   claim @is_set_for(field) and @contenders == old @contenders and @floor == old @floor
-  spec own = cell_at((old @contenders).held[index].place)
+  spec own = cell_at((old @contenders).existing[index].place)
   claim @coverage.cells
     == if result is none { old @coverage.cells } else { old @coverage.cells + [own] }
   claim (result is none) == field.round().is_replaced(own, old @coverage.cells)
@@ -277,22 +284,22 @@ fn Chooser.offer_held(
     field.round().asks_fairly(own, couriers, old @coverage.cells)
   }
 
-  held = @contenders.held[index]
-  cell = cell_at(held.place)
+  spot = @contenders.existing[index]
+  cell = cell_at(spot.place)
 
   // If no spot is near it, none serves any of its area.
   is_near_spot = @coverage.is_near_spot(city, cell)
   if not is_near_spot and fits_in_patch(settings.separation) {
     proof area_is_whole(field.round(), @coverage.cells, cell)
     @coverage.add_surveyed_spot(city, cell, @contenders.patch(index, settings, field))
-    return couriers_for(held.shortfall, settings.orders_per_courier, held.couriers)
+    return couriers_for(spot.shortfall, settings.orders_per_courier, spot.couriers)
   }
 
   // It can also be near one that isn't better, if the city or settings have changed.
   if is_near_spot and @has_better_near(city, heatmap, cell, settings.margin) { return none }
   shortfall = @coverage.shortfall(city, heatmap, cell)
   @coverage.add_spot(city, cell)
-  couriers_for(shortfall, settings.orders_per_courier, held.couriers)
+  couriers_for(shortfall, settings.orders_per_courier, spot.couriers)
 }
 
 // Whether one of the spots is too near a cell, and is better than it by the margin.

@@ -19,36 +19,38 @@ spec fn Field.is_peak_key(self, key: u64) -> Bool {
 }
 
 // They're the existing spots in some rows, once each.
-spec fn Field.has_held(self, held: [Held], start: Int, end: Int) -> Bool {
-  held.all_distinct(one => cell_at(one.place))
-    and (every one in held { start <= cell_at(one.place).row < end and @is_held(one) })
+spec fn Field.has_existing(self, spots: [ExistingSpot], start: Int, end: Int) -> Bool {
+  spots.all_distinct(one => cell_at(one.place))
+    and (every one in spots {
+      start <= cell_at(one.place).row < end and @is_recorded_right(one)
+    })
     and every spot in @existing {
       if @city.has(spot.cell) and start <= spot.cell.row < end {
-        any one in held { cell_at(one.place) == spot.cell }
+        any one in spots { cell_at(one.place) == spot.cell }
       }
     }
 }
 
-internal spec fn Field.is_held(self, held: Held) -> Bool {
-  cell = cell_at(held.place)
+internal spec fn Field.is_recorded_right(self, spot: ExistingSpot) -> Bool {
+  cell = cell_at(spot.place)
   @city.has(cell)
     and @round().is_existing(cell)
-    and (not fits_in_patch(@settings.separation) or held.shortfall == @round().shortfall(cell, []))
+    and (not fits_in_patch(@settings.separation) or spot.shortfall == @round().shortfall(cell, []))
 }
 
 // Before the line is sorted, each existing spot's key is at its own index.
-spec fn Field.has_held_keys(self, keys: [u64], held: [Held]) -> Bool {
-  keys.size == held.size and every index, key in keys {
-    number_of(key) == index and unmet_of(key) == @heatmap.unmet_at(cell_at(held[index].place))
+spec fn Field.has_existing_keys(self, keys: [u64], spots: [ExistingSpot]) -> Bool {
+  keys.size == spots.size and every index, key in keys {
+    number_of(key) == index and unmet_of(key) == @heatmap.unmet_at(cell_at(spots[index].place))
   }
 }
 
-spec fn Field.has_patches(self, patches: [u32], held: [Held]) -> Bool {
+spec fn Field.has_patches(self, patches: [u32], spots: [ExistingSpot]) -> Bool {
   opaque
   if not fits_in_patch(@settings.separation) { return true }
   steps = @settings.separation - 1
   height = patch_height(steps)
-  patches.size == held.size * height and every index, one in held {
+  patches.size == spots.size * height and every index, one in spots {
     is_ride_patch(@city, patches[index * height..(index + 1) * height], cell_at(one.place), steps)
   }
 }
@@ -56,20 +58,20 @@ spec fn Field.has_patches(self, patches: [u32], held: [Held]) -> Bool {
 // They're the contenders of some rows, in no particular order.
 spec fn Contenders.are_from(self, field: Field, start: Int, end: Int) -> Bool {
   field.has_peaks(@peak_line.keys, start, end)
-    and field.has_held(@held, start, end)
-    and field.has_held_keys(@held_line.keys, @held)
-    and field.has_patches(@patches, @held)
+    and field.has_existing(@existing, start, end)
+    and field.has_existing_keys(@existing_line.keys, @existing)
+    and field.has_patches(@patches, @existing)
 }
 
 proof fn joined_patches(
   field: Field,
   first: [u32],
-  first_held: [Held],
+  first_spots: [ExistingSpot],
   second: [u32],
-  second_held: [Held],
+  second_spots: [ExistingSpot],
 ) {
-  require field.has_patches(first, first_held), field.has_patches(second, second_held)
-  claim field.has_patches(first + second, first_held + second_held)
+  require field.has_patches(first, first_spots), field.has_patches(second, second_spots)
+  claim field.has_patches(first + second, first_spots + second_spots)
 }
 
 proof fn joined_peaks(field: Field, first: [u64], second: [u64], middle: Int, end: Int) {
@@ -116,17 +118,17 @@ proof fn sorted_peaks(field: Field, keys: [u64], sorted: Contenders) {
   prove field.has_peaks(sorted.peak_line.keys, 0, field.city.layout.rows)
 }
 
-proof fn sorted_held(field: Field, keys: [u64], sorted: Contenders) {
-  spec line = sorted.held_line.keys
+proof fn sorted_existing(field: Field, keys: [u64], sorted: Contenders) {
+  spec line = sorted.existing_line.keys
 
-  require field.has_held(sorted.held, 0, field.city.layout.rows),
-    field.has_held_keys(keys, sorted.held)
+  require field.has_existing(sorted.existing, 0, field.city.layout.rows),
+    field.has_existing_keys(keys, sorted.existing)
   require is_permutation(line, keys), is_ascending(line)
 
-  claim sorted.has_held_in_line(field)
+  claim sorted.has_existing_in_line(field)
 
   prove every key in line {
-    number_of(key) < sorted.held.size
-      and unmet_of(key) == field.heatmap.unmet_at(cell_at(sorted.held[number_of(key)].place))
+    number_of(key) < sorted.existing.size
+      and unmet_of(key) == field.heatmap.unmet_at(cell_at(sorted.existing[number_of(key)].place))
   }
 }

@@ -6,19 +6,19 @@ part of spots
 spec data Progress {
   round: Round,
   peaks: List<Cell>,
-  holders: List<Cell>,
+  existing: List<Cell>,
   peaks_taken: Int,
-  holders_taken: Int,
+  existing_taken: Int,
   spots: List<Cell>,
 }
 
 spec fn Chooser.progress(self, field: Field) -> Progress {
   Progress {
     round: field.round(),
-    peaks: @contenders.peaks(),
-    holders: @contenders.holders(),
+    peaks: @contenders.peak_cells(),
+    existing: @contenders.existing_cells(),
     peaks_taken: @contenders.peak_line.taken,
-    holders_taken: @contenders.held_line.taken,
+    existing_taken: @contenders.existing_line.taken,
     spots: @coverage.cells,
   }
 }
@@ -54,7 +54,7 @@ spec fn Chooser.has_added(
 }
 
 spec fn Progress.is_of(self, field: Field) -> Bool {
-  @round == field.round() and field.are_peaks(@peaks) and field.are_holders(@holders)
+  @round == field.round() and field.are_peaks(@peaks) and field.are_existing(@existing)
 }
 
 // The rank at the front of each line, or 0 if it's empty.
@@ -62,13 +62,13 @@ spec fn Progress.peak_rank(self) -> Int {
   if @peaks.get(@peaks_taken) is some(cell) { @round.heatmap.unmet_at(cell) } else { 0 }
 }
 
-spec fn Progress.held_rank(self) -> Int {
-  if @holders.get(@holders_taken) is some(cell) { @round.bar(cell) } else { 0 }
+spec fn Progress.existing_rank(self) -> Int {
+  if @existing.get(@existing_taken) is some(cell) { @round.bar(cell) } else { 0 }
 }
 
 // The lines are best first, so the ranks at their fronts only go down.
 spec fn Progress.is_past(self, earlier: Progress) -> Bool {
-  @peak_rank() <= earlier.peak_rank() and @held_rank() <= earlier.held_rank()
+  @peak_rank() <= earlier.peak_rank() and @existing_rank() <= earlier.existing_rank()
 }
 
 // Each contender that has had its turn was dealt with fairly, and no spot has jumped the line.
@@ -76,24 +76,24 @@ spec fn Progress.is_fair(self) -> Bool {
   opaque
 
   claim if result {
-    0 <= @peaks_taken <= @peaks.size and 0 <= @holders_taken <= @holders.size
+    0 <= @peaks_taken <= @peaks.size and 0 <= @existing_taken <= @existing.size
   }
 
   claim if result {
-    every spot in @spots { @round.rank(spot) >= max(@peak_rank(), @held_rank()) }
+    every spot in @spots { @round.rank(spot) >= max(@peak_rank(), @existing_rank()) }
   }
 
   0 <= @peaks_taken <= @peaks.size
-    and 0 <= @holders_taken <= @holders.size
+    and 0 <= @existing_taken <= @existing.size
     and @spots.all_distinct(spot => spot)
     and @round.has_separated_peaks(@spots)
-    and (every spot in @spots { @round.rank(spot) >= max(@peak_rank(), @held_rank()) })
+    and (every spot in @spots { @round.rank(spot) >= max(@peak_rank(), @existing_rank()) })
     and (every index in 0..@peaks_taken {
       @round.is_outranked(@peaks[index], @spots) or @round.is_needless(@peaks[index])
     })
-    and (every index in @holders_taken..@holders.size { not @spots.has(@holders[index]) })
-    and every index in 0..@holders_taken {
-      cell = @holders[index]
+    and (every index in @existing_taken..@existing.size { not @spots.has(@existing[index]) })
+    and every index in 0..@existing_taken {
+      cell = @existing[index]
       not @round.city.allows(cell) or @spots.has(cell) or @round.is_replaced(cell, @spots)
     }
 }
@@ -124,7 +124,7 @@ proof fn peak_is_added(field: Field, before: Progress, after: Progress) {
 
   spec cell = before.peaks[before.peaks_taken]
 
-  require before.peak_rank() >= before.held_rank(),
+  require before.peak_rank() >= before.existing_rank(),
     every spot in before.spots { not before.round.is_too_near(spot, cell) }
   require after
     == Progress { ..before, peaks_taken: before.peaks_taken + 1, spots: before.spots + [cell] }
@@ -134,33 +134,37 @@ proof fn peak_is_added(field: Field, before: Progress, after: Progress) {
   near_both_ways(before.round, before.spots, cell)
 
   // An existing spot's turn comes before that of a peak in its cell, which it then keeps out.
-  prove every index, holder in before.holders { holder != cell } by {
-    cases index < before.holders_taken
+  prove every index, other in before.existing { other != cell } by {
+    cases index < before.existing_taken
   }
 
   prove not before.round.is_existing(cell)
   prove after.round.has_separated_peaks(after.spots)
 }
 
-proof fn holder_is_passed(field: Field, before: Progress, after: Progress) {
-  require before.is_of(field), before.is_fair(), before.holders_taken < before.holders.size
+proof fn existing_is_passed(field: Field, before: Progress, after: Progress) {
+  require before.is_of(field), before.is_fair(), before.existing_taken < before.existing.size
 
-  spec cell = before.holders[before.holders_taken]
+  spec cell = before.existing[before.existing_taken]
 
   require not field.city.allows(cell) or before.round.is_replaced(cell, before.spots)
-  require after == Progress { ..before, holders_taken: before.holders_taken + 1 }
+  require after == Progress { ..before, existing_taken: before.existing_taken + 1 }
 
   claim after.is_fair()
 }
 
-proof fn holder_is_kept(field: Field, before: Progress, after: Progress) {
-  require before.is_of(field), before.is_fair(), before.holders_taken < before.holders.size
+proof fn existing_is_kept(field: Field, before: Progress, after: Progress) {
+  require before.is_of(field), before.is_fair(), before.existing_taken < before.existing.size
 
-  spec cell = before.holders[before.holders_taken]
+  spec cell = before.existing[before.existing_taken]
 
-  require before.peak_rank() < before.held_rank(), not before.round.is_replaced(cell, before.spots)
-  require after
-    == Progress { ..before, holders_taken: before.holders_taken + 1, spots: before.spots + [cell] }
+  require before.peak_rank() < before.existing_rank(),
+    not before.round.is_replaced(cell, before.spots)
+  require after == Progress {
+    ..before,
+    existing_taken: before.existing_taken + 1,
+    spots: before.spots + [cell],
+  }
 
   claim after.is_fair() and before.round.is_existing(cell)
 
@@ -177,21 +181,22 @@ proof fn promises_are_kept(field: Field, progress: Progress, advice: [Cell]) {
   require progress.is_of(field), progress.is_fair(), is_permutation(advice, progress.spots)
   require field.existing.size <= field.settings.max_spots
   require advice.size == field.settings.max_spots
-    or (progress.peak_rank() == 0 and progress.held_rank() == 0)
+    or (progress.peak_rank() == 0 and progress.existing_rank() == 0)
 
   claim advice.all_distinct(cell => cell)
     and round.has_separated_peaks(advice)
     and round.keeps_margin(advice)
 
   room_for_each(round, advice)
-  prove every index, cell in progress.holders {
+  prove every index, cell in progress.existing {
     not field.city.allows(cell)
       or advice.has(cell)
       or round.is_replaced(cell, advice)
       or round.is_crowded_out(cell, advice)
   } by {
-    if index >= progress.holders_taken {
-      prove round.bar(cell) <= progress.held_rank() and round.is_full_from(round.bar(cell), advice)
+    if index >= progress.existing_taken {
+      prove round.bar(cell) <= progress.existing_rank()
+        and round.is_full_from(round.bar(cell), advice)
     }
   }
 }
@@ -242,11 +247,11 @@ proof fn area_is_whole(round: Round, spots: [Cell], cell: Cell) {
 proof fn room_for_each(round: Round, spots: [Cell]) {
   require spots.all_distinct(cell => cell)
   claim spots.count(spot => not round.is_existing(spot))
-      - round.existing.count(held => not spots.has(held.cell))
+      - round.existing.count(spot => not spots.has(spot.cell))
     >= spots.size - round.existing.size
 
   kept = spots.filter(spot => round.is_existing(spot))
-  staying = round.existing.filter(held => spots.has(held.cell))
+  staying = round.existing.filter(spot => spots.has(spot.cell))
   pigeonhole(kept, cell => cell, cells_of(staying))
 }
 

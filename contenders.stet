@@ -92,16 +92,21 @@ internal fn Contenders.line_up(
   settings: Settings,
   edit parts: List<Contenders>,
 ) {
-  spec drawn = Field { city, heatmap, existing, floor, settings }
+  spec given = Round { city, heatmap, existing, settings }
   proved require heatmap.fits(city)
-  claim @are_in_line(drawn) and @peak_line.taken == 0 and @existing_line.taken == 0
+  claim @are_in_line(given, floor) and @peak_line.taken == 0 and @existing_line.taken == 0
 
-  field: ProofOnly<Field> = proof_only(drawn)
+  round: ProofOnly<Round> = proof_only(given)
   parts.truncate(heatmap.bands.size)
   parts.grow_to(heatmap.bands.size, Contenders {})
   parts.parallel_each((number, edit part) => {
     invariant every done in 0..number {
-      parts[done].are_from(field, heatmap.bands[done].rows.start, heatmap.bands[done].rows.end)
+      parts[done].are_from(
+        round,
+        floor,
+        heatmap.bands[done].rows.start,
+        heatmap.bands[done].rows.end,
+      )
     }
 
     // The parts are side by side in memory, so each is moved away from the others while it changes.
@@ -112,18 +117,18 @@ internal fn Contenders.line_up(
 
   @clear()
   for number, part in parts {
-    invariant @are_from(field, 0, heatmap.rows_before(number))
+    invariant @are_from(round, floor, 0, heatmap.rows_before(number))
       and @peak_line.taken == 0
       and @existing_line.taken == 0
 
-    @append(part, field, proof_only(heatmap.bands[number].rows))
+    @append(part, round, proof_only(floor), proof_only(heatmap.bands[number].rows))
   }
 
   spec unsorted = self
   numbers.sort_u64s(edit @peak_line.keys)
   numbers.sort_u64s(edit @existing_line.keys)
-  proof sorted_peaks(field, unsorted.peak_line.keys, self)
-  proof sorted_existing(field, unsorted.existing_line.keys, self)
+  proof sorted_peaks(round, floor, unsorted.peak_line.keys, self)
+  proof sorted_existing(round, unsorted.existing_line.keys, self)
 }
 
 // Starts again with a band's contenders.
@@ -136,9 +141,9 @@ inline fn Contenders.gather(
   floor: u32,
   settings: Settings,
 ) {
-  spec field = Field { city, heatmap, existing, floor, settings }
+  spec round = Round { city, heatmap, existing, settings }
   proved require heatmap.fits(city), heatmap.agrees_with(city, band)
-  claim @are_from(field, band.rows.start, band.rows.end)
+  claim @are_from(round, floor, band.rows.start, band.rows.end)
 
   @clear()
   peaks = find_peaks(city, band, floor, settings, proof_only(heatmap))
@@ -151,37 +156,38 @@ inline fn Contenders.gather(
     @peak_line.add(band.unmet(cell), place_of(cell))
   }
 
-  prove field.has_peaks(@peak_line.keys, band.rows.start, band.rows.end)
+  prove has_peaks(round, @peak_line.keys, floor, band.rows.start, band.rows.end)
   indexes = existing_in(city, band, existing)
   for done, index in indexes {
     invariant @existing.size == done and every number, spot in @existing {
-      cell_at(spot.place) == existing[indexes[number]].cell and field.is_recorded_right(spot)
+      cell_at(spot.place) == existing[indexes[number]].cell and is_recorded_right(round, spot)
     }
 
-    @add_existing(city, heatmap, band, existing[index], settings, proof_only(field))
+    @add_existing(city, heatmap, band, existing[index], settings, proof_only(round))
   }
 
-  prove field.has_existing(@existing, band.rows.start, band.rows.end)
+  prove has_existing(round, @existing, band.rows.start, band.rows.end)
 }
 
 // Adds the contenders of the next rows.
 inline fn Contenders.append(
   edit self,
   part: Contenders,
-  field: ProofOnly<Field>,
+  round: ProofOnly<Round>,
+  floor: ProofOnly<Int>,
   rows: ProofOnly<Rows>,
 ) {
   proved require 0 <= rows.start <= rows.end,
-    @are_from(field, 0, rows.start),
-    part.are_from(field, rows.start, rows.end)
-  claim @are_from(field, 0, rows.end)
+    @are_from(round, floor, 0, rows.start),
+    part.are_from(round, floor, rows.start, rows.end)
+  claim @are_from(round, floor, 0, rows.end)
   claim @peak_line.taken == old @peak_line.taken
     and @existing_line.taken == old @existing_line.taken
 
-  proof joined_peaks(field, @peak_line.keys, part.peak_line.keys, rows.start, rows.end)
+  proof joined_peaks(round, floor, @peak_line.keys, part.peak_line.keys, rows.start, rows.end)
   @peak_line.keys.extend(part.peak_line.keys)
   for done, key in part.existing_line.keys {
-    invariant field.has_existing_keys(@existing_line.keys, @existing + part.existing[..done])
+    invariant has_existing_keys(round, @existing_line.keys, @existing + part.existing[..done])
 
     @existing_line.add(~u32(key >> 32), u32(@existing_line.keys.size))
   }
@@ -275,22 +281,20 @@ inline fn Contenders.add_existing(
   band: Band,
   spot: Spot,
   settings: Settings,
-  field: ProofOnly<Field>,
+  round: ProofOnly<Round>,
 ) {
-  proved require field.is_of(city, heatmap, settings),
+  proved require round.is_of(city, heatmap, settings),
     heatmap.fits(city),
     heatmap.agrees_with(city, band)
-  proved require city.has(spot.cell),
-    band.rows.has(spot.cell.row),
-    field.round().is_existing(spot.cell)
-  proved require field.has_existing_keys(@existing_line.keys, @existing),
-    field.has_patches(@patches, @existing)
-  claim field.has_existing_keys(@existing_line.keys, @existing)
-    and field.has_patches(@patches, @existing)
+  proved require city.has(spot.cell), band.rows.has(spot.cell.row), round.is_existing(spot.cell)
+  proved require has_existing_keys(round, @existing_line.keys, @existing),
+    has_patches(round, @patches, @existing)
+  claim has_existing_keys(round, @existing_line.keys, @existing)
+    and has_patches(round, @patches, @existing)
     and @peak_line == old @peak_line
   claim @existing.size == old @existing.size + 1 and (old @existing).is_prefix_of(@existing)
   claim cell_at(@existing[old @existing.size].place) == spot.cell
-    and field.is_recorded_right(@existing[old @existing.size])
+    and is_recorded_right(round, @existing[old @existing.size])
 
   shortfall = if fits_in_patch(settings.separation) {
     survey(city, heatmap, spot.cell, settings.separation - 1, edit @patches)
@@ -301,45 +305,28 @@ inline fn Contenders.add_existing(
   @existing_line.add(band.unmet(spot.cell), u32(@existing.size))
   @existing.push(ExistingSpot { place: place_of(spot.cell), couriers: spot.couriers, shortfall })
   spec (patch, added) = (@patches[old @patches.size..], @existing[old @existing.size..])
-  proof joined_patches(field, old @patches, old @existing, patch, added)
+  proof joined_patches(round, old @patches, old @existing, patch, added)
 }
 
 internal inline fn Contenders.patch(
   self,
   index: u32,
   settings: Settings,
-  field: ProofOnly<Field>,
+  round: ProofOnly<Round>,
 ) -> [u32] {
-  proved require field.has_patches(@patches, @existing),
-    field.settings == settings,
+  proved require has_patches(round, @patches, @existing),
+    round.settings == settings,
     fits_in_patch(settings.separation),
     index < @existing.size
-  claim is_ride_patch(field.city, result, cell_at(@existing[index].place), settings.separation - 1)
+  claim is_ride_patch(round.city, result, cell_at(@existing[index].place), settings.separation - 1)
 
   @patches.chunk(index, patch_height(settings.separation - 1))
-}
-
-// What a call's contenders are drawn from.
-internal spec data Field {
-  city: City,
-  heatmap: Heatmap,
-  existing: List<Spot>,
-  floor: Int,
-  settings: Settings,
-}
-
-internal spec fn Field.round(self) -> Round {
-  Round { city: @city, heatmap: @heatmap, existing: @existing, settings: @settings }
 }
 
 // The two halves of a key.
 internal spec fn unmet_of(key: u64) -> Int { u32.max_value() - key / (1 << 32) }
 
 internal spec fn number_of(key: u64) -> u32 { u32(key % (1 << 32)) }
-
-internal spec fn Field.is_of(self, city: City, heatmap: Heatmap, settings: Settings) -> Bool {
-  @city == city and @heatmap == heatmap and @settings == settings
-}
 
 // The cells in the two lines, including those that have been taken.
 internal spec fn Contenders.peak_cells(self) -> List<Cell> {
@@ -350,51 +337,52 @@ internal spec fn Contenders.existing_cells(self) -> List<Cell> {
   @existing_line.keys.map(key => cell_at(@existing.get(number_of(key))?.place else 0))
 }
 
-internal spec fn Contenders.are_in_line(self, field: Field) -> Bool {
-  @has_peaks_in_line(field)
-    and @has_existing_in_line(field)
-    and field.has_patches(@patches, @existing)
+internal spec fn Contenders.are_in_line(self, round: Round, floor: Int) -> Bool {
+  @has_peaks_in_line(round, floor)
+    and @has_existing_in_line(round)
+    and has_patches(round, @patches, @existing)
 }
 
-spec fn Contenders.has_peaks_in_line(self, field: Field) -> Bool {
-  field.are_peaks(@peak_cells()) and field.are_keys_of(@peak_line.keys, @peak_cells())
+spec fn Contenders.has_peaks_in_line(self, round: Round, floor: Int) -> Bool {
+  are_peaks(round, @peak_cells(), floor) and are_keys_of(round, @peak_line.keys, @peak_cells())
 }
 
-spec fn Contenders.has_existing_in_line(self, field: Field) -> Bool {
-  field.are_existing(@existing_cells())
-    and field.are_keys_of(@existing_line.keys, @existing_cells())
+spec fn Contenders.has_existing_in_line(self, round: Round) -> Bool {
+  are_existing(round, @existing_cells())
+    and are_keys_of(round, @existing_line.keys, @existing_cells())
     and (every key in @existing_line.keys { number_of(key) < @existing.size })
-    and every spot in @existing { field.is_recorded_right(spot) }
+    and every spot in @existing { is_recorded_right(round, spot) }
 }
 
-internal spec fn Field.are_keys_of(self, keys: [u64], cells: [Cell]) -> Bool {
+spec fn are_keys_of(round: Round, keys: [u64], cells: [Cell]) -> Bool {
   keys.size == cells.size
-    and every index, key in keys { unmet_of(key) == @heatmap.unmet_at(cells[index]) }
+    and every index, key in keys { unmet_of(key) == round.heatmap.unmet_at(cells[index]) }
 }
 
 // They're peaks, best first, and no peak that reaches the floor is missing.
-internal spec fn Field.are_peaks(self, cells: [Cell]) -> Bool {
-  @are_best_first(cells)
-    and (every cell in cells { is_peak_of(@city, @heatmap, @settings, cell) })
+internal spec fn are_peaks(round: Round, cells: [Cell], floor: Int) -> Bool {
+  are_best_first(round, cells)
+    and (every cell in cells { is_peak_of(round.city, round.heatmap, round.settings, cell) })
     and every cell: Cell {
-      if is_peak_of(@city, @heatmap, @settings, cell) and @heatmap.unmet_at(cell) >= @floor {
+      if is_peak_of(round.city, round.heatmap, round.settings, cell)
+          and round.heatmap.unmet_at(cell) >= floor {
         cells.has(cell)
       }
     }
 }
 
 // They're the existing spots that are on the grid, best first, and once each.
-internal spec fn Field.are_existing(self, cells: [Cell]) -> Bool {
-  @are_best_first(cells)
+internal spec fn are_existing(round: Round, cells: [Cell]) -> Bool {
+  are_best_first(round, cells)
     and cells.all_distinct(cell => cell)
-    and (every cell in cells { @round().is_existing(cell) })
-    and every spot in @existing { not @city.has(spot.cell) or cells.has(spot.cell) }
+    and (every cell in cells { round.is_existing(cell) })
+    and every spot in round.existing { not round.city.has(spot.cell) or cells.has(spot.cell) }
 }
 
-spec fn Field.are_best_first(self, cells: [Cell]) -> Bool {
+spec fn are_best_first(round: Round, cells: [Cell]) -> Bool {
   every later in 0..cells.size {
     every earlier in 0..later {
-      @heatmap.unmet_at(cells[earlier]) >= @heatmap.unmet_at(cells[later])
+      round.heatmap.unmet_at(cells[earlier]) >= round.heatmap.unmet_at(cells[later])
     }
   }
 }

@@ -10,6 +10,10 @@ import ./spots { Spot }
 // What a call has to go by, once it has its heatmap.
 internal spec data Round { city: City, heatmap: Heatmap, existing: List<Spot>, settings: Settings }
 
+internal spec fn Round.is_of(self, city: City, heatmap: Heatmap, settings: Settings) -> Bool {
+  @city == city and @heatmap == heatmap and @settings == settings
+}
+
 internal spec fn cells_of(spots: [Spot]) -> List<Cell> { spots.map(spot => spot.cell) }
 
 internal spec fn is_best_first(spots: [Spot]) -> Bool {

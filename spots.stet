@@ -6,7 +6,7 @@
 part proofs/spots
 
 import ./city { City, joined_rides, longer_ride, ride_back }
-import ./contenders { Contenders, Field, cell_at }
+import ./contenders { Contenders, are_existing, are_peaks, cell_at }
 import ./coverage { Coverage, fits_in_patch }
 import ./heatmap { Heatmap, is_in_share, same_shares }
 import ./hex { Cell }
@@ -76,19 +76,19 @@ fn Chooser.choose_above_floor(
   existing: [Spot],
   settings: Settings,
 ) -> (List<Spot>, Int) {
-  spec round = Round { city, heatmap, existing, settings }
+  spec given = Round { city, heatmap, existing, settings }
   proved require heatmap.fits(city), existing.size <= settings.max_spots
   claim result.0.size <= settings.max_spots and result.0.all_distinct(spot => spot.cell)
   claim every spot in result.0 {
     city.allows(spot.cell) and spot.unmet.units == heatmap.unmet_at(spot.cell)
   }
 
-  claim round.keeps_margin(cells_of(result.0)) and round.has_separated_peaks(cells_of(result.0))
-  claim round.shares_out_orders(result.0) and is_best_first(result.0)
+  claim given.keeps_margin(cells_of(result.0)) and given.has_separated_peaks(cells_of(result.0))
+  claim given.shares_out_orders(result.0) and is_best_first(result.0)
   claim @floor == old @floor
-  claim round.misses_no_peak(if result.1 >= @floor { 1 } else { @floor }, cells_of(result.0))
+  claim given.misses_no_peak(if result.1 >= @floor { 1 } else { @floor }, cells_of(result.0))
 
-  field: ProofOnly<Field> = proof_only(Field { city, heatmap, existing, floor: @floor, settings })
+  round: ProofOnly<Round> = proof_only(given)
   @coverage.reset(city, settings)
   @contenders.line_up(city, heatmap, existing, @floor, settings, edit @parts)
   var kept = List<Spot>(), added = List<Spot>(), rank = Int.max_value()
@@ -96,7 +96,7 @@ fn Chooser.choose_above_floor(
   kept.reserve_exact(existing.size)
   head_start = max(settings.margin.units, 1)
   while kept.size + added.size < settings.max_spots {
-    invariant @is_set_for(field) and @progress(field).is_fair()
+    invariant @is_set_for(round) and @progress(round).is_fair()
     invariant is_permutation(kept + added, chosen)
       and cells_of(chosen) == @coverage.cells
       and chosen.size <= settings.max_spots
@@ -105,37 +105,37 @@ fn Chooser.choose_above_floor(
       and every spot in @coverage.cells { round.rank(spot) >= rank }
     invariant round.ask_in_turn(chosen)
     invariant is_best_first(kept) and every spot in kept {
-      spot.unmet.units + head_start >= @progress(field).existing_rank()
+      spot.unmet.units + head_start >= @progress(round).existing_rank()
     }
 
     invariant is_best_first(added)
-      and every spot in added { spot.unmet.units >= @progress(field).peak_rank() }
+      and every spot in added { spot.unmet.units >= @progress(round).peak_rank() }
     invariant every spot in chosen {
       city.allows(spot.cell) and spot.unmet.units == heatmap.unmet_at(spot.cell)
     }
 
     existing_rank = @contenders.existing_line.best().map(unmet => unmet + head_start) else 0
     peak_rank = Int(@contenders.peak_line.best() else 0)
-    prove existing_rank == @progress(field).existing_rank()
-      and peak_rank == @progress(field).peak_rank()
+    prove existing_rank == @progress(round).existing_rank()
+      and peak_rank == @progress(round).peak_rank()
     rank = max(existing_rank, peak_rank)
     if rank == 0 { break }
 
     // A peak that's better by just the margin goes before an existing spot.
     if peak_rank >= existing_rank {
-      if @take_peak(city, heatmap, Orders.units(peak_rank), settings, field) is some(spot) {
+      if @take_peak(city, heatmap, Orders.units(peak_rank), settings, round) is some(spot) {
         added.push(spot)
         proof one_more_turn(round, chosen, spot)
         spec chosen = chosen + [spot]
       }
 
-      @skip_near_peaks(city, field)
+      @skip_near_peaks(city, round)
     } else if @take_existing(
       city,
       heatmap,
       Orders.units(existing_rank - head_start),
       settings,
-      field,
+      round,
     ) is some(spot) {
       kept.push(spot)
       spec chosen = chosen + [spot]
@@ -144,8 +144,8 @@ fn Chooser.choose_above_floor(
 
   spots = merged(kept, added)
   proof same_cells(spots, chosen)
-  proof promises_are_kept(field, @progress(field), cells_of(spots))
-  proof no_peak_is_missed(field, @progress(field), cells_of(spots), rank)
+  proof promises_are_kept(@progress(round), cells_of(spots))
+  proof no_peak_is_missed(@progress(round), cells_of(spots), rank)
   (spots, rank)
 }
 
@@ -156,24 +156,24 @@ inline fn Chooser.take_peak(
   heatmap: Heatmap,
   unmet: Orders,
   settings: Settings,
-  field: ProofOnly<Field>,
+  round: ProofOnly<Round>,
 ) -> Spot? {
-  spec before = (old self).progress(field)
-  proved require @is_set_for(field), field.is_of(city, heatmap, settings), before.is_fair()
+  spec before = (old self).progress(round)
+  proved require @is_set_for(round), round.is_of(city, heatmap, settings), before.is_fair()
   proved require unmet.units == before.peak_rank(), unmet.units >= max(before.existing_rank(), 1)
-  claim @is_set_for(field)
-    and @progress(field).is_fair()
-    and @has_added(old self, field, result, unmet, before.peak_rank())
-  claim @progress(field).is_past(before)
+  claim @is_set_for(round)
+    and @progress(round).is_fair()
+    and @has_added(old self, round, result, unmet, before.peak_rank())
+  claim @progress(round).is_past(before)
 
   cell = cell_at(@contenders.peak_line.take_best())
   prove cell == before.peaks[before.peaks_taken] and is_peak_of(city, heatmap, settings, cell)
-  couriers = @offer_peak(city, heatmap, cell, settings, field) else {
-    proof peak_is_passed(field, before, @progress(field))
+  couriers = @offer_peak(city, heatmap, cell, settings, round) else {
+    proof peak_is_passed(before, @progress(round))
     return none
   }
 
-  proof peak_is_added(field, before, @progress(field))
+  proof peak_is_added(before, @progress(round))
   Spot { cell, couriers, unmet }
 }
 
@@ -184,47 +184,47 @@ inline fn Chooser.take_existing(
   heatmap: Heatmap,
   unmet: Orders,
   settings: Settings,
-  field: ProofOnly<Field>,
+  round: ProofOnly<Round>,
 ) -> Spot? {
-  spec before = (old self).progress(field)
-  proved require @is_set_for(field), field.is_of(city, heatmap, settings), before.is_fair()
+  spec before = (old self).progress(round)
+  proved require @is_set_for(round), round.is_of(city, heatmap, settings), before.is_fair()
   proved require unmet.units + max(settings.margin.units, 1) == before.existing_rank(),
     before.existing_rank() > before.peak_rank()
-  claim @is_set_for(field)
-    and @progress(field).is_fair()
-    and @has_added(old self, field, result, unmet, before.existing_rank())
-  claim @progress(field).is_past(before)
+  claim @is_set_for(round)
+    and @progress(round).is_fair()
+    and @has_added(old self, round, result, unmet, before.existing_rank())
+  claim @progress(round).is_past(before)
 
   index = @contenders.existing_line.take_best()
   cell = cell_at(@contenders.existing[index].place)
   prove cell == before.existing[before.existing_taken]
   if city.can_wait(cell)
-      and @offer_existing(city, heatmap, index, settings, field) is some(couriers) {
-    proof existing_is_kept(field, before, @progress(field))
+      and @offer_existing(city, heatmap, index, settings, round) is some(couriers) {
+    proof existing_is_kept(before, @progress(round))
     return Spot { cell, couriers, unmet }
   }
 
-  proof existing_is_passed(field, before, @progress(field))
+  proof existing_is_passed(before, @progress(round))
   none
 }
 
 // A peak that's near a spot stays so, and needn't wait for its turn to be turned down.
-inline fn Chooser.skip_near_peaks(edit self, city: City, field: ProofOnly<Field>) {
-  proved require @is_set_for(field), field.city == city, @progress(field).is_fair()
-  claim @is_set_for(field)
-    and @progress(field).is_fair()
+inline fn Chooser.skip_near_peaks(edit self, city: City, round: ProofOnly<Round>) {
+  proved require @is_set_for(round), round.city == city, @progress(round).is_fair()
+  claim @is_set_for(round)
+    and @progress(round).is_fair()
     and @coverage == old @coverage
     and @floor == old @floor
-  claim @progress(field).is_past((old self).progress(field))
+  claim @progress(round).is_past((old self).progress(round))
 
   while @contenders.peak_line.peek() is some(place)
       and @coverage.is_near_spot(city, cell_at(place)) {
-    invariant @is_set_for(field) and @progress(field).is_fair()
-    invariant @progress(field).is_past((old self).progress(field))
+    invariant @is_set_for(round) and @progress(round).is_fair()
+    invariant @progress(round).is_past((old self).progress(round))
 
-    spec before = @progress(field)
+    spec before = @progress(round)
     _ = @contenders.peak_line.take_best()
-    proof peak_is_passed(field, before, @progress(field))
+    proof peak_is_passed(before, @progress(round))
   }
 }
 
@@ -235,27 +235,24 @@ fn Chooser.offer_peak(
   heatmap: Heatmap,
   cell: Cell,
   settings: Settings,
-  field: ProofOnly<Field>,
+  round: ProofOnly<Round>,
 ) -> Couriers? {
-  proved require @is_set_for(field), field.is_of(city, heatmap, settings), city.has(cell)
-  claim @is_set_for(field) and @contenders == old @contenders and @floor == old @floor
+  proved require @is_set_for(round), round.is_of(city, heatmap, settings), city.has(cell)
+  claim @is_set_for(round) and @contenders == old @contenders and @floor == old @floor
   claim @coverage.cells
     == if result is none { old @coverage.cells } else { old @coverage.cells + [cell] }
   claim if result is not none {
-    every spot in old @coverage.cells { not field.round().is_too_near(spot, cell) }
+    every spot in old @coverage.cells { not round.is_too_near(spot, cell) }
   }
 
-  claim if result is some(couriers) {
-    field.round().asks_fairly(cell, couriers, old @coverage.cells)
-  }
+  claim if result is some(couriers) { round.asks_fairly(cell, couriers, old @coverage.cells) }
 
   claim if result is none {
-    field.round().is_needless(cell)
-      or any spot in old @coverage.cells { field.round().is_too_near(spot, cell) }
+    round.is_needless(cell) or any spot in old @coverage.cells { round.is_too_near(spot, cell) }
   }
 
   if @coverage.is_near_spot(city, cell) { return none }
-  proof area_is_whole(field.round(), @coverage.cells, cell)
+  proof area_is_whole(round, @coverage.cells, cell)
   couriers =
     couriers_for(@coverage.shortfall(city, heatmap, cell), settings.orders_per_courier, none)
   if couriers == 0 { return none }
@@ -270,19 +267,17 @@ fn Chooser.offer_existing(
   heatmap: Heatmap,
   index: u32,
   settings: Settings,
-  field: ProofOnly<Field>,
+  round: ProofOnly<Round>,
 ) -> Couriers? {
-  proved require @is_set_for(field),
-    field.is_of(city, heatmap, settings),
+  proved require @is_set_for(round),
+    round.is_of(city, heatmap, settings),
     index < @contenders.existing.size
-  claim @is_set_for(field) and @contenders == old @contenders and @floor == old @floor
+  claim @is_set_for(round) and @contenders == old @contenders and @floor == old @floor
   spec own = cell_at((old @contenders).existing[index].place)
   claim @coverage.cells
     == if result is none { old @coverage.cells } else { old @coverage.cells + [own] }
-  claim (result is none) == field.round().is_replaced(own, old @coverage.cells)
-  claim if result is some(couriers) {
-    field.round().asks_fairly(own, couriers, old @coverage.cells)
-  }
+  claim (result is none) == round.is_replaced(own, old @coverage.cells)
+  claim if result is some(couriers) { round.asks_fairly(own, couriers, old @coverage.cells) }
 
   spot = @contenders.existing[index]
   cell = cell_at(spot.place)
@@ -290,8 +285,8 @@ fn Chooser.offer_existing(
   // If no spot is near it, none serves any of its area.
   is_near_spot = @coverage.is_near_spot(city, cell)
   if not is_near_spot and fits_in_patch(settings.separation) {
-    proof area_is_whole(field.round(), @coverage.cells, cell)
-    @coverage.add_surveyed_spot(city, cell, @contenders.patch(index, settings, field))
+    proof area_is_whole(round, @coverage.cells, cell)
+    @coverage.add_surveyed_spot(city, cell, @contenders.patch(index, settings, round))
     return couriers_for(spot.shortfall, settings.orders_per_courier, spot.couriers)
   }
 

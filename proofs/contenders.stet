@@ -3,80 +3,94 @@
 part of contenders
 
 // The keys are those of the peaks in some rows that reach the floor.
-spec fn Field.has_peaks(self, keys: [u64], start: Int, end: Int) -> Bool {
-  (every key in keys { @is_peak_key(key) }) and every cell: Cell {
+spec fn has_peaks(round: Round, keys: [u64], floor: Int, start: Int, end: Int) -> Bool {
+  (every key in keys { is_peak_key(round, key) }) and every cell: Cell {
     if start <= cell.row < end
-        and is_peak_of(@city, @heatmap, @settings, cell)
-        and @heatmap.unmet_at(cell) >= @floor {
+        and is_peak_of(round.city, round.heatmap, round.settings, cell)
+        and round.heatmap.unmet_at(cell) >= floor {
       any key in keys { cell_at(number_of(key)) == cell }
     }
   }
 }
 
-spec fn Field.is_peak_key(self, key: u64) -> Bool {
+spec fn is_peak_key(round: Round, key: u64) -> Bool {
   cell = cell_at(number_of(key))
-  is_peak_of(@city, @heatmap, @settings, cell) and unmet_of(key) == @heatmap.unmet_at(cell)
+  is_peak_of(round.city, round.heatmap, round.settings, cell)
+    and unmet_of(key) == round.heatmap.unmet_at(cell)
 }
 
 // They're the existing spots in some rows, once each.
-spec fn Field.has_existing(self, spots: [ExistingSpot], start: Int, end: Int) -> Bool {
+spec fn has_existing(round: Round, spots: [ExistingSpot], start: Int, end: Int) -> Bool {
   spots.all_distinct(one => cell_at(one.place))
     and (every one in spots {
-      start <= cell_at(one.place).row < end and @is_recorded_right(one)
+      start <= cell_at(one.place).row < end and is_recorded_right(round, one)
     })
-    and every spot in @existing {
-      if @city.has(spot.cell) and start <= spot.cell.row < end {
+    and every spot in round.existing {
+      if round.city.has(spot.cell) and start <= spot.cell.row < end {
         any one in spots { cell_at(one.place) == spot.cell }
       }
     }
 }
 
-internal spec fn Field.is_recorded_right(self, spot: ExistingSpot) -> Bool {
+spec fn is_recorded_right(round: Round, spot: ExistingSpot) -> Bool {
   cell = cell_at(spot.place)
-  @city.has(cell)
-    and @round().is_existing(cell)
-    and (not fits_in_patch(@settings.separation) or spot.shortfall == @round().shortfall(cell, []))
+  round.city.has(cell)
+    and round.is_existing(cell)
+    and (not fits_in_patch(round.settings.separation)
+      or spot.shortfall == round.shortfall(cell, []))
 }
 
 // Before the line is sorted, each existing spot's key is at its own index.
-spec fn Field.has_existing_keys(self, keys: [u64], spots: [ExistingSpot]) -> Bool {
+spec fn has_existing_keys(round: Round, keys: [u64], spots: [ExistingSpot]) -> Bool {
   keys.size == spots.size and every index, key in keys {
-    number_of(key) == index and unmet_of(key) == @heatmap.unmet_at(cell_at(spots[index].place))
+    number_of(key) == index and unmet_of(key) == round.heatmap.unmet_at(cell_at(spots[index].place))
   }
 }
 
-spec fn Field.has_patches(self, patches: [u32], spots: [ExistingSpot]) -> Bool {
+spec fn has_patches(round: Round, patches: [u32], spots: [ExistingSpot]) -> Bool {
   opaque
-  if not fits_in_patch(@settings.separation) { return true }
-  steps = @settings.separation - 1
+  if not fits_in_patch(round.settings.separation) { return true }
+  steps = round.settings.separation - 1
   height = patch_height(steps)
   patches.size == spots.size * height and every index, one in spots {
-    is_ride_patch(@city, patches[index * height..(index + 1) * height], cell_at(one.place), steps)
+    is_ride_patch(
+      round.city,
+      patches[index * height..(index + 1) * height],
+      cell_at(one.place),
+      steps,
+    )
   }
 }
 
 // They're the contenders of some rows, in no particular order.
-spec fn Contenders.are_from(self, field: Field, start: Int, end: Int) -> Bool {
-  field.has_peaks(@peak_line.keys, start, end)
-    and field.has_existing(@existing, start, end)
-    and field.has_existing_keys(@existing_line.keys, @existing)
-    and field.has_patches(@patches, @existing)
+spec fn Contenders.are_from(self, round: Round, floor: Int, start: Int, end: Int) -> Bool {
+  has_peaks(round, @peak_line.keys, floor, start, end)
+    and has_existing(round, @existing, start, end)
+    and has_existing_keys(round, @existing_line.keys, @existing)
+    and has_patches(round, @patches, @existing)
 }
 
 proof fn joined_patches(
-  field: Field,
+  round: Round,
   first: [u32],
   first_spots: [ExistingSpot],
   second: [u32],
   second_spots: [ExistingSpot],
 ) {
-  require field.has_patches(first, first_spots), field.has_patches(second, second_spots)
-  claim field.has_patches(first + second, first_spots + second_spots)
+  require has_patches(round, first, first_spots), has_patches(round, second, second_spots)
+  claim has_patches(round, first + second, first_spots + second_spots)
 }
 
-proof fn joined_peaks(field: Field, first: [u64], second: [u64], middle: Int, end: Int) {
-  require field.has_peaks(first, 0, middle), field.has_peaks(second, middle, end)
-  claim field.has_peaks(first + second, 0, end)
+proof fn joined_peaks(
+  round: Round,
+  floor: Int,
+  first: [u64],
+  second: [u64],
+  middle: Int,
+  end: Int,
+) {
+  require has_peaks(round, first, floor, 0, middle), has_peaks(round, second, floor, middle, end)
+  claim has_peaks(round, first + second, floor, 0, end)
 }
 
 spec fn is_ascending(keys: [u64]) -> Bool {
@@ -109,26 +123,26 @@ proof fn one_for_each_place(keys: [u64]) {
   if keys.size > 0 { one_for_each_place(keys[..keys.size - 1]) }
 }
 
-proof fn sorted_peaks(field: Field, keys: [u64], sorted: Contenders) {
-  require field.has_peaks(keys, 0, field.city.layout.rows),
+proof fn sorted_peaks(round: Round, floor: Int, keys: [u64], sorted: Contenders) {
+  require has_peaks(round, keys, floor, 0, round.city.layout.rows),
     is_permutation(sorted.peak_line.keys, keys),
     is_ascending(sorted.peak_line.keys)
-  claim sorted.has_peaks_in_line(field)
+  claim sorted.has_peaks_in_line(round, floor)
 
-  prove field.has_peaks(sorted.peak_line.keys, 0, field.city.layout.rows)
+  prove has_peaks(round, sorted.peak_line.keys, floor, 0, round.city.layout.rows)
 }
 
-proof fn sorted_existing(field: Field, keys: [u64], sorted: Contenders) {
+proof fn sorted_existing(round: Round, keys: [u64], sorted: Contenders) {
   spec line = sorted.existing_line.keys
 
-  require field.has_existing(sorted.existing, 0, field.city.layout.rows),
-    field.has_existing_keys(keys, sorted.existing)
+  require has_existing(round, sorted.existing, 0, round.city.layout.rows),
+    has_existing_keys(round, keys, sorted.existing)
   require is_permutation(line, keys), is_ascending(line)
 
-  claim sorted.has_existing_in_line(field)
+  claim sorted.has_existing_in_line(round)
 
   prove every key in line {
     number_of(key) < sorted.existing.size
-      and unmet_of(key) == field.heatmap.unmet_at(cell_at(sorted.existing[number_of(key)].place))
+      and unmet_of(key) == round.heatmap.unmet_at(cell_at(sorted.existing[number_of(key)].place))
   }
 }

@@ -5,6 +5,7 @@ part of spots
 // How far a call has got along its two lines, and the spots that it has chosen.
 spec data Progress {
   round: Round,
+  floor: Int,
   peaks: List<Cell>,
   existing: List<Cell>,
   peaks_taken: Int,
@@ -12,9 +13,10 @@ spec data Progress {
   spots: List<Cell>,
 }
 
-spec fn Chooser.progress(self, field: Field) -> Progress {
+spec fn Chooser.progress(self, round: Round) -> Progress {
   Progress {
-    round: field.round(),
+    round,
+    floor: @floor,
     peaks: @contenders.peak_cells(),
     existing: @contenders.existing_cells(),
     peaks_taken: @contenders.peak_line.taken,
@@ -24,18 +26,18 @@ spec fn Chooser.progress(self, field: Field) -> Progress {
 }
 
 // The contenders are in line, and the coverage is that of the spots so far.
-spec fn Chooser.is_set_for(self, field: Field) -> Bool {
-  field.heatmap.fits(field.city)
-    and @contenders.are_in_line(field)
-    and @coverage.is_right(field.city)
-    and @coverage.settings == field.settings
+spec fn Chooser.is_set_for(self, round: Round) -> Bool {
+  round.heatmap.fits(round.city)
+    and @contenders.are_in_line(round, @floor)
+    and @coverage.is_right(round.city)
+    and @coverage.settings == round.settings
 }
 
 // A turn has added its spot, if it gave one, and that's allowed and has its cell's unmet demand.
 spec fn Chooser.has_added(
   self,
   earlier: Chooser,
-  field: Field,
+  round: Round,
   added: Spot?,
   unmet: Orders,
   rank: Int,
@@ -43,18 +45,18 @@ spec fn Chooser.has_added(
   @floor == earlier.floor
     and if added is some(spot) {
       @coverage.cells == earlier.coverage.cells + [spot.cell]
-        and field.city.allows(spot.cell)
-        and field.round().asks_fairly(spot.cell, spot.couriers, earlier.coverage.cells)
-        and field.round().rank(spot.cell) == rank
+        and round.city.allows(spot.cell)
+        and round.asks_fairly(spot.cell, spot.couriers, earlier.coverage.cells)
+        and round.rank(spot.cell) == rank
         and spot.unmet == unmet
-        and unmet.units == field.heatmap.unmet_at(spot.cell)
+        and unmet.units == round.heatmap.unmet_at(spot.cell)
     } else {
       @coverage.cells == earlier.coverage.cells
     }
 }
 
-spec fn Progress.is_of(self, field: Field) -> Bool {
-  @round == field.round() and field.are_peaks(@peaks) and field.are_existing(@existing)
+spec fn Progress.is_lined_up(self) -> Bool {
+  are_peaks(@round, @peaks, @floor) and are_existing(@round, @existing)
 }
 
 // The rank at the front of each line, or 0 if it's empty.
@@ -107,8 +109,8 @@ proof fn near_both_ways(round: Round, spots: [Cell], cell: Cell) {
   }
 }
 
-proof fn peak_is_passed(field: Field, before: Progress, after: Progress) {
-  require before.is_of(field), before.is_fair(), before.peaks_taken < before.peaks.size
+proof fn peak_is_passed(before: Progress, after: Progress) {
+  require before.is_lined_up(), before.is_fair(), before.peaks_taken < before.peaks.size
 
   spec cell = before.peaks[before.peaks_taken]
 
@@ -119,8 +121,8 @@ proof fn peak_is_passed(field: Field, before: Progress, after: Progress) {
   claim after.is_fair()
 }
 
-proof fn peak_is_added(field: Field, before: Progress, after: Progress) {
-  require before.is_of(field), before.is_fair(), before.peaks_taken < before.peaks.size
+proof fn peak_is_added(before: Progress, after: Progress) {
+  require before.is_lined_up(), before.is_fair(), before.peaks_taken < before.peaks.size
 
   spec cell = before.peaks[before.peaks_taken]
 
@@ -142,19 +144,19 @@ proof fn peak_is_added(field: Field, before: Progress, after: Progress) {
   prove after.round.has_separated_peaks(after.spots)
 }
 
-proof fn existing_is_passed(field: Field, before: Progress, after: Progress) {
-  require before.is_of(field), before.is_fair(), before.existing_taken < before.existing.size
+proof fn existing_is_passed(before: Progress, after: Progress) {
+  require before.is_lined_up(), before.is_fair(), before.existing_taken < before.existing.size
 
   spec cell = before.existing[before.existing_taken]
 
-  require not field.city.allows(cell) or before.round.is_replaced(cell, before.spots)
+  require not before.round.city.allows(cell) or before.round.is_replaced(cell, before.spots)
   require after == Progress { ..before, existing_taken: before.existing_taken + 1 }
 
   claim after.is_fair()
 }
 
-proof fn existing_is_kept(field: Field, before: Progress, after: Progress) {
-  require before.is_of(field), before.is_fair(), before.existing_taken < before.existing.size
+proof fn existing_is_kept(before: Progress, after: Progress) {
+  require before.is_lined_up(), before.is_fair(), before.existing_taken < before.existing.size
 
   spec cell = before.existing[before.existing_taken]
 
@@ -175,12 +177,12 @@ proof fn existing_is_kept(field: Field, before: Progress, after: Progress) {
 }
 
 // The list is full or both lines are empty, and the advice has the same cells in another order.
-proof fn promises_are_kept(field: Field, progress: Progress, advice: [Cell]) {
+proof fn promises_are_kept(progress: Progress, advice: [Cell]) {
   spec round = progress.round
 
-  require progress.is_of(field), progress.is_fair(), is_permutation(advice, progress.spots)
-  require field.existing.size <= field.settings.max_spots
-  require advice.size == field.settings.max_spots
+  require progress.is_lined_up(), progress.is_fair(), is_permutation(advice, progress.spots)
+  require round.existing.size <= round.settings.max_spots
+  require advice.size == round.settings.max_spots
     or (progress.peak_rank() == 0 and progress.existing_rank() == 0)
 
   claim advice.all_distinct(cell => cell)
@@ -189,7 +191,7 @@ proof fn promises_are_kept(field: Field, progress: Progress, advice: [Cell]) {
 
   room_for_each(round, advice)
   prove every index, cell in progress.existing {
-    not field.city.allows(cell)
+    not round.city.allows(cell)
       or advice.has(cell)
       or round.is_replaced(cell, advice)
       or round.is_crowded_out(cell, advice)
@@ -201,21 +203,21 @@ proof fn promises_are_kept(field: Field, progress: Progress, advice: [Cell]) {
   }
 }
 
-proof fn no_peak_is_missed(field: Field, progress: Progress, advice: [Cell], cut: Int) {
+proof fn no_peak_is_missed(progress: Progress, advice: [Cell], cut: Int) {
   spec round = progress.round
 
-  require progress.is_of(field), progress.is_fair(), is_permutation(advice, progress.spots)
+  require progress.is_lined_up(), progress.is_fair(), is_permutation(advice, progress.spots)
   require if cut > 0 { round.is_full_from(cut, progress.spots) } else { progress.peak_rank() == 0 }
 
-  claim round.misses_no_peak(if cut >= field.floor { 1 } else { field.floor }, advice)
+  claim round.misses_no_peak(if cut >= progress.floor { 1 } else { progress.floor }, advice)
 
   prove every index, cell in progress.peaks {
     round.is_outranked(cell, advice)
       or round.is_needless(cell)
-      or round.is_full_from(field.heatmap.unmet_at(cell), advice)
+      or round.is_full_from(round.heatmap.unmet_at(cell), advice)
   } by {
     if index >= progress.peaks_taken {
-      prove 0 < field.heatmap.unmet_at(cell) <= progress.peak_rank()
+      prove 0 < round.heatmap.unmet_at(cell) <= progress.peak_rank()
     }
   }
 }

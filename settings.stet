@@ -40,6 +40,10 @@ pub data Settings {
 // separated spots can't overlap.
 pub fn Settings.reach(self) -> Size { (@separation - 1) / 2 }
 
+// How much more unmet demand it takes to be better than an existing spot, in ten-thousandths of an
+// order. Even with a margin of 0, a tie isn't better.
+internal fn Settings.head_start(self) -> Int { max(@margin.units, 1) }
+
 // The least unmet demand that's a quarter of a courier's orders, in ten-thousandths of an order. A
 // cell with that much is busy.
 internal fn Settings.busy_unmet(self) -> u32 { u32(@orders_per_courier.units.ceil_div(4)) }

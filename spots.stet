@@ -11,7 +11,7 @@ import ./coverage { Coverage, fits_in_patch }
 import ./heatmap { Heatmap, is_in_share, same_shares }
 import ./hex { Cell }
 import ./promises { Round, cells_of, is_best_first, is_peak_of }
-import ./settings { CellOrders, CourierLoad, Orders, Settings }
+import ./settings { CourierLoad, Orders, Settings }
 
 // A number of couriers. A large area of full cells could use more than a Size holds.
 pub type Couriers = Int where it >= 0
@@ -94,7 +94,7 @@ fn Chooser.choose_above_floor(
   var kept = List<Spot>(), added = List<Spot>(), rank = Int.max_value()
   spec var chosen: List<Spot> = []
   kept.reserve_exact(existing.size)
-  head_start = max(settings.margin.units, 1)
+  head_start = settings.head_start()
   while kept.size + added.size < settings.max_spots {
     invariant @is_set_for(round) and @progress(round).is_fair()
     invariant is_permutation(kept + added, chosen)
@@ -130,15 +130,12 @@ fn Chooser.choose_above_floor(
       }
 
       @skip_near_peaks(city, round)
-    } else if @take_existing(
-      city,
-      heatmap,
-      Orders.units(existing_rank - head_start),
-      settings,
-      round,
-    ) is some(spot) {
-      kept.push(spot)
-      spec chosen = chosen + [spot]
+    } else {
+      unmet = Orders.units(existing_rank - head_start)
+      if @take_existing(city, heatmap, unmet, settings, round) is some(spot) {
+        kept.push(spot)
+        spec chosen = chosen + [spot]
+      }
     }
   }
 
@@ -188,7 +185,7 @@ inline fn Chooser.take_existing(
 ) -> Spot? {
   spec before = (old self).progress(round)
   proved require @is_set_for(round), round.is_of(city, heatmap, settings), before.is_fair()
-  proved require unmet.units + max(settings.margin.units, 1) == before.existing_rank(),
+  proved require unmet.units + settings.head_start() == before.existing_rank(),
     before.existing_rank() > before.peak_rank()
   claim @is_set_for(round)
     and @progress(round).is_fair()
@@ -291,7 +288,7 @@ fn Chooser.offer_existing(
   }
 
   // It can also be near one that isn't better, if the city or settings have changed.
-  if is_near_spot and @has_better_near(city, heatmap, cell, settings.margin) { return none }
+  if is_near_spot and @has_better_near(city, heatmap, cell, settings.head_start()) { return none }
   shortfall = @coverage.shortfall(city, heatmap, cell)
   @coverage.add_spot(city, cell)
   couriers_for(shortfall, settings.orders_per_courier, spot.couriers)
@@ -303,31 +300,26 @@ fn Chooser.has_better_near(
   city: City,
   heatmap: Heatmap,
   cell: Cell,
-  margin: CellOrders,
+  head_start: Int,
 ) -> Bool {
   proved require @coverage.is_right(city), city.has(cell)
   claim @coverage.is_right(city)
     and @coverage.settings == old @coverage.settings
     and @coverage.cells == old @coverage.cells
   claim result == any rival in @coverage.cells {
-    heatmap.unmet_at(rival) >= heatmap.unmet_at(cell) + max(margin.units, 1)
+    heatmap.unmet_at(rival) >= heatmap.unmet_at(cell) + head_start
       and city.is_within(cell, @coverage.settings.separation - 1, rival)
   }
 
   claim @contenders == old @contenders and @floor == old @floor
 
-  unmet = heatmap.unmet(cell)
+  rank = heatmap.unmet(cell).units + head_start
   rivals = @coverage.spots_near(city, cell)
   for rival in rivals {
-    if is_better(heatmap.unmet(rival), unmet, margin) { return true }
+    if heatmap.unmet(rival).units >= rank { return true }
   }
 
   false
-}
-
-// Even with a margin of 0, a tie isn't better.
-fn is_better(challenger: Orders, existing: Orders, margin: CellOrders) -> Bool {
-  challenger > existing and challenger - existing >= margin
 }
 
 // Joins two lists that are each best first. Ties go to the cell that's first in reading order.

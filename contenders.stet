@@ -146,7 +146,7 @@ inline fn Contenders.gather(
   claim @are_from(round, floor, band.rows.start, band.rows.end)
 
   @clear()
-  peaks = find_peaks(city, band, floor, settings, proof_only(heatmap))
+  peaks = find_peaks(city, band, floor, settings.busy_unmet(), proof_only(round))
   for done, cell in peaks {
     invariant @peak_line.keys.size == done and every index, key in @peak_line.keys {
       cell_at(number_of(key)) == peaks[index] and unmet_of(key) == heatmap.unmet_at(peaks[index])

@@ -13,80 +13,104 @@ import ./city { City, six_neighbors }
 import ./heatmap { Band, Heatmap }
 import ./hex { Cell, Direction, Lane, Tiles, are_adjacent, index_is_unique, lanes, turn_to }
 import ./layer { Layer }
-import ./promises { is_peak_of }
-import ./settings { Settings }
+import ./promises { Round, is_peak_of }
 import ./width { Width }
 
 // A row's number modulo 2.
 type Parity = Int where 0 <= it <= 1
 
-// Returns a band's peaks that have at least `floor` unmet demand, in no particular order.
+// Returns a band's peaks that have at least `floor` unmet demand, in no particular order. A cell is
+// busy if it has at least `busy`.
 internal fn find_peaks(
   city: City,
   band: Band,
   floor: u32,
-  settings: Settings,
-  heatmap: ProofOnly<Heatmap>,
+  busy: u32,
+  round: ProofOnly<Round>,
 ) -> List<Cell> {
   require floor >= 1
-  proved require heatmap.agrees_with(city, band)
-  claim every cell: Cell {
-    result.has(cell)
-      == (band.rows.has(cell.row)
-        and is_peak_of(city, heatmap, settings, cell)
-        and heatmap.unmet_at(cell) >= floor)
+  proved require is_from(round, city, band, busy)
+  claim every cell: Cell { result.has(cell) == is_wanted(round, band, floor, cell) }
+
+  var peaks = scan_band(city, band, floor, busy)
+
+  // The scan doesn't see spills, so it's only right about the cells that aren't beside one.
+  spilled = spilled_cells(band)
+  prove every cell: Cell {
+    if band.rows.has(cell.row) and not is_beside_any(spilled, cell) {
+      peaks.has(cell) == is_wanted(round, band, floor, cell)
+    }
+  } by {
+    top_is_peak(round, band, spilled, floor, cell)
   }
+
+  if not spilled.is_empty() {
+    judge_again(city, band, floor, busy, spilled, edit peaks, round)
+  }
+
+  peaks
+}
+
+// Runs the scan that suits the widths of a band's two layers.
+inline fn scan_band(city: City, band: Band, floor: u32, busy: u32) -> List<Cell> {
+  proved require floor >= 1, band.is_shaped_for(city)
+  claim Relief { city, band }.has_tops(floor, busy, result)
 
   demand = band.demand
   supply = band.supply
-  busy = settings.busy_unmet()
-  var peaks = match (demand.is_wide(), supply.is_wide()) {
+  match (demand.is_wide(), supply.is_wide()) {
     (false, false) => scan(city, band, floor, busy, demand.narrow, supply.narrow)
     (false, true) => scan(city, band, floor, busy, demand.narrow, supply.wide)
     (true, false) => scan(city, band, floor, busy, demand.wide, supply.narrow)
     (true, true) => scan(city, band, floor, busy, demand.wide, supply.wide)
   }
+}
 
-  // The scan doesn't see spills, so the cells around them are judged again.
-  spilled = demand.spills.map(spill => demand.cell(spill.index))
-    + supply.spills.map(spill => supply.cell(spill.index))
-  spec relief = Relief { city, band }
-  prove lists_spills(spilled, demand) and lists_spills(spilled, supply)
-  prove every cell: Cell {
-    if band.rows.has(cell.row) and not is_beside_any(spilled, cell) {
-      peaks.has(cell)
-        == (is_peak_of(city, heatmap, settings, cell) and heatmap.unmet_at(cell) >= floor)
-    }
-  } by {
-    top_is_peak(city, heatmap, settings, band, spilled, floor, cell)
+inline fn spilled_cells(band: Band) -> List<Cell> {
+  claim lists_spills(result, band.demand) and lists_spills(result, band.supply)
+
+  band.demand.spills.map(spill => band.demand.cell(spill.index))
+    + band.supply.spills.map(spill => band.supply.cell(spill.index))
+}
+
+// Corrects the list of peaks for the spilled cells and their neighbors, one cell at a time.
+inline fn judge_again(
+  city: City,
+  band: Band,
+  floor: u32,
+  busy: u32,
+  spilled: [Cell],
+  edit peaks: List<Cell>,
+  round: ProofOnly<Round>,
+) {
+  proved require is_from(round, city, band, busy), floor >= 1
+  claim every cell: Cell {
+    peaks.has(cell)
+      == if is_beside_any(spilled, cell) {
+        is_wanted(round, band, floor, cell)
+      } else {
+        (old peaks).has(cell)
+      }
   }
 
-  if spilled.is_empty() { return peaks }
-
-  doubtful = with_neighbors(spilled)
-  spec scanned = peaks
   peaks.retain(peak => not spilled.any(cell => cell.is_beside(peak)))
   prove every cell: Cell {
-    peaks.has(cell) == (scanned.has(cell) and not is_beside_any(spilled, cell))
+    peaks.has(cell) == ((old peaks).has(cell) and not is_beside_any(spilled, cell))
   }
 
   spec sure = peaks
+  doubtful = with_neighbors(spilled)
   for done, cell in doubtful {
     invariant every other: Cell {
       peaks.has(other)
         == (sure.has(other)
-          or (doubtful[..done].has(other)
-            and band.rows.has(other.row)
-            and is_peak_of(city, heatmap, settings, other)
-            and heatmap.unmet_at(other) >= floor))
+          or (doubtful[..done].has(other) and is_wanted(round, band, floor, other)))
     }
 
-    if band.rows.has(cell.row) and is_peak(city, band, cell, floor, settings, heatmap) {
+    if band.rows.has(cell.row) and is_peak(city, band, floor, busy, cell, round) {
       peaks.push(cell)
     }
   }
-
-  peaks
 }
 
 fn with_neighbors(cells: [Cell]) -> List<Cell> {
@@ -109,25 +133,26 @@ fn with_neighbors(cells: [Cell]) -> List<Cell> {
   around
 }
 
+// The rule for one cell. `height_to_reach` is the same rule for the vector code.
 fn is_peak(
   city: City,
   band: Band,
-  cell: Cell,
   floor: u32,
-  settings: Settings,
-  heatmap: ProofOnly<Heatmap>,
+  busy: u32,
+  cell: Cell,
+  round: ProofOnly<Round>,
 ) -> Bool {
-  proved require heatmap.agrees_with(city, band), band.rows.has(cell.row), floor >= 1
-  claim result == (is_peak_of(city, heatmap, settings, cell) and heatmap.unmet_at(cell) >= floor)
+  proved require is_from(round, city, band, busy), band.rows.has(cell.row), floor >= 1
+  claim result == is_wanted(round, band, floor, cell)
 
   if not city.can_wait(cell) { return false }
   height = band.unmet(cell)
   if height < floor { return false }
-  if height >= settings.busy_unmet() { return true }
+  if height >= busy { return true }
   for turn, direction in Direction.all {
     invariant every other: Cell {
       if city.joins(cell, other) and city.allows(other) and turn_to(cell, other) < turn {
-        heatmap.unmet_at(other) <= height
+        round.heatmap.unmet_at(other) <= height
       }
     }
 
@@ -138,6 +163,15 @@ fn is_peak(
   }
 
   true
+}
+
+// The least height at which a cell is a peak. It has to reach the floor. It also has to be either
+// as high as its highest neighbor or busy, so the lower of those two will do.
+//
+// If `busy` is too large for a lane, the lane's largest number stands in for it. No neighbor is
+// higher than that, so the neighbors still decide.
+inline fn height_to_reach<T: Width + Number>(floor: T, busy: u32, highest_neighbor: T) -> T {
+  floor.larger(min(highest_neighbor, T.nearest(busy)))
 }
 
 simd fn scan<D: Width + Number, S: Width + Number>(
@@ -153,24 +187,20 @@ simd fn scan<D: Width + Number, S: Width + Number>(
     is_stored_in(band.demand, 0, demand),
     is_stored_in(band.supply, 0, supply)
   proved require every index in 0..1 << 56 { band.demand.stored(index) == 0 or index < demand.size }
-  claim every cell: Cell {
-    result.has(cell)
-      == (band.rows.has(cell.row)
-        and Relief { city, band }.is_top(floor, busy, cell.column, cell.row))
-  }
+  claim Relief { city, band }.has_tops(floor, busy, result)
 
   relief: ProofOnly<Relief> = proof_only(Relief { city, band })
   proof tops_are_on_grid(relief, floor, busy)
 
-  zero: D = 0
-  least = D.nearest(floor)
-  if least.widened() < floor { return [] }
+  // No cell reaches a floor that's too large for a lane.
+  if D.nearest(floor).widened() < floor { return [] }
 
   // A cell's height is its unmet demand, or 0 where waiting is forbidden. Only three rows of them
   // are kept, with an empty tile at each end.
   tiles = city.layout.tiles()
   height = city.waiting.height
   size = (tiles + 2) * lanes
+  zero: D = 0
   var heights = List.filled(3 * size, zero), found = List.filled(tiles.round_up(16), u32(0))
   var peaks = List<Cell>()
   for row in band.rows.start - 1..band.rows.end + 1 {
@@ -208,7 +238,7 @@ simd fn scan<D: Width + Number, S: Width + Number>(
         height,
         tiles,
         middle % 2,
-        least,
+        D.nearest(floor),
         busy,
         heights.chunk((middle + 2) % 3, size),
         heights.chunk(middle % 3, size),
@@ -300,8 +330,6 @@ simd fn mark_peaks<T: Width + Number>(
 
   claim every tile in tiles..found.size { found[tile] == (old found)[tile] }
 
-  // If `busy` is too large for a lane, no neighbor is higher than this, so it lowers no bar.
-  enough = T.nearest(busy)
   var east = u64(0), slanted_above = u64(0), slanted_below = u64(0)
   for tile in 0..tiles {
     // Each of the three carries the bit of the column just before this tile.
@@ -346,7 +374,7 @@ simd fn mark_peaks<T: Width + Number>(
         .larger(if_open(down[word + 1], lane, below[start + lane]))
         .larger(if_open(u32.wrap(slanted_above >> (31 + parity)), lane, above[beside + lane]))
         .larger(if_open(u32.wrap(slanted_below >> (31 + parity)), lane, below[beside + lane]))
-      bar[lane] = floor.larger(min(highest_neighbor, enough))
+      bar[lane] = height_to_reach(floor, busy, highest_neighbor)
     }
 
     found[tile] = masks.bitmask_x32(lane => heights[start + lane] >= bar[lane])

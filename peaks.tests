@@ -1,11 +1,11 @@
 import random
 import ./generated { any_city, any_scene, any_settings }
 import ./helpers { at, orders_at }
-import ./settings { CourierLoad }
+import ./settings { CourierLoad, Settings }
 
 fn all_peaks(city: City, heatmap: Heatmap, floor: u32, settings: Settings) -> List<Cell> {
-  whole: ProofOnly<Heatmap> = proof_only(heatmap)
-  heatmap.bands.flat_map(band => find_peaks(city, band, floor, settings, whole))
+  round: ProofOnly<Round> = proof_only(Round { city, heatmap, existing: [], settings })
+  heatmap.bands.flat_map(band => find_peaks(city, band, floor, settings.busy_unmet(), round))
 }
 
 // Finds the peaks among the unsmoothed counts of a city's first row. Unless a test says otherwise,

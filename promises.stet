@@ -80,10 +80,10 @@ internal spec fn Round.has_separated_peaks(self, spots: [Cell]) -> Bool {
   }
 }
 
-// No peak with this much unmet demand is passed over without a reason.
-internal spec fn Round.misses_no_peak(self, least: Int, spots: [Cell]) -> Bool {
+// No peak that reaches the floor is passed over without a reason.
+internal spec fn Round.misses_no_peak(self, floor: Int, spots: [Cell]) -> Bool {
   every cell: Cell {
-    if is_peak_of(@city, @heatmap, @settings, cell) and @heatmap.unmet_at(cell) >= least {
+    if is_peak_of(@city, @heatmap, @settings, cell) and @heatmap.unmet_at(cell) >= floor {
       @had_its_chance(cell, spots)
     }
   }

@@ -2,6 +2,20 @@
 
 part of peaks
 
+// The city, the band and the threshold for a busy cell are all the round's.
+spec fn is_from(round: Round, city: City, band: Band, busy: Int) -> Bool {
+  city == round.city
+    and round.heatmap.agrees_with(city, band)
+    and busy == round.settings.busy_unmet()
+}
+
+// A cell is one of a band's peaks, and reaches the floor.
+spec fn is_wanted(round: Round, band: Band, floor: Int, cell: Cell) -> Bool {
+  band.rows.has(cell.row)
+    and is_peak_of(round.city, round.heatmap, round.settings, cell)
+    and round.heatmap.unmet_at(cell) >= floor
+}
+
 // What the scan sees of a band, which is its values without their spills.
 spec data Relief { city: City, band: Band }
 
@@ -32,6 +46,13 @@ spec fn Relief.is_top(self, floor: Int, busy: Int, column: Int, row: Int) -> Boo
     and (not city.down.bit(column, row) or @height(column, row + 1) <= here)
     and (not city.slanted.bit(min(column, slanted), row - 1) or @height(slanted, row - 1) <= here)
     and (not city.slanted.bit(min(column, slanted), row) or @height(slanted, row + 1) <= here)
+}
+
+// The list has just the band's tops.
+spec fn Relief.has_tops(self, floor: Int, busy: Int, cells: [Cell]) -> Bool {
+  every cell: Cell {
+    cells.has(cell) == (@band.rows.has(cell.row) and @is_top(floor, busy, cell.column, cell.row))
+  }
 }
 
 // The list has a row's heights, after an empty tile.
@@ -106,15 +127,9 @@ proof fn true_height(city: City, heatmap: Heatmap, band: Band, spilled: [Cell], 
 }
 
 // Away from any spill, the scan is right.
-proof fn top_is_peak(
-  city: City,
-  heatmap: Heatmap,
-  settings: Settings,
-  band: Band,
-  spilled: [Cell],
-  floor: Int,
-  cell: Cell,
-) {
+proof fn top_is_peak(round: Round, band: Band, spilled: [Cell], floor: Int, cell: Cell) {
+  spec (city, heatmap, settings) = (round.city, round.heatmap, round.settings)
+
   require heatmap.agrees_with(city, band), band.rows.has(cell.row), floor >= 1
   require lists_spills(spilled, band.demand),
     lists_spills(spilled, band.supply),

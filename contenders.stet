@@ -4,18 +4,23 @@ part proofs/contenders
 
 import sorted/numbers
 import ./city { City }
-import ./coverage { fits_in_patch }
 import ./heatmap { Band, Heatmap }
 import ./hex { Cell, Rows }
-import ./patches { is_ride_patch, patch_height, survey }
+import ./patches { fits_in_patch, is_ride_patch, patch_height, survey }
 import ./peaks { find_peaks }
 import ./promises { Round, is_peak_of }
 import ./settings { Settings }
 import ./spots { Couriers, Spot }
 
 // An existing spot that's on the grid. Nearly all of them stay, so if the separation fits in a
-// patch, each is surveyed in advance. `shortfall` is then demand less supply in its whole area.
-internal data ExistingSpot { place: u32, couriers: Couriers, shortfall: Int }
+// patch, each is surveyed in advance.
+internal data ExistingSpot {
+  place: u32,
+  couriers: Couriers,
+
+  // Demand less supply in its whole area, if it was surveyed.
+  shortfall: Int?,
+}
 
 // Numbers that leave in order of their unmet demand, and then with the least first. Each key has
 // the inverse of the unmet demand in its high half, and the number in its low half.
@@ -296,10 +301,10 @@ inline fn Contenders.add_existing(
   claim cell_at(@existing[old @existing.size].place) == spot.cell
     and is_recorded_right(round, @existing[old @existing.size])
 
-  shortfall = if fits_in_patch(settings.separation) {
+  shortfall: Int? = if fits_in_patch(settings.separation) {
     survey(city, heatmap, spot.cell, settings.separation - 1, edit @patches)
   } else {
-    0
+    none
   }
 
   @existing_line.add(band.unmet(spot.cell), u32(@existing.size))

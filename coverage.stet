@@ -10,12 +10,12 @@ import ./bitmap { Bitmap }
 import ./city { City, ride_is_short }
 import ./heatmap { Band, Heatmap, is_in_share }
 import ./hex { Cell, Rows, index_is_inside }
-import ./patches { is_ride_patch, paint, ride_within, spots_within, unserved_shortfall_within }
+import ./patches {
+  fits_in_patch, is_ride_patch, paint, ride_within, spots_within, unserved_shortfall_within,
+}
 import ./rides { RideFinder }
-import ./settings { Separation, Settings }
+import ./settings { Settings }
 import ./spreading { listed_total }
-
-internal fn fits_in_patch(separation: Separation) -> Bool { separation <= 16 }
 
 internal type Coverage {
   internal readonly settings: Settings = Settings {},

@@ -16,6 +16,10 @@ import ./spreading {
 }
 import ./tally { OrderCount, Tally, demand_of, is_fault_of, supply_of, units_per_order }
 
+// A city with fewer slots than this, which is 128 x 128 cells, is one band. It takes so little time
+// to smooth that it isn't worth waking other cores for.
+const least_slots_to_split = 16_384
+
 // The orders in some rows of the city, and the orders that the couriers there could take. Both
 // layers are also right for one more row on either side.
 internal data Band { rows: Rows, demand: Layer, supply: Layer }
@@ -162,7 +166,7 @@ inline fn Band.smooth(
 // Each band repeats some of its neighbors' work, so there are only as many as it takes to use four
 // cores, and to keep a band in a core's cache.
 fn best_band_height(layout: Layout, passes: Size) -> Side {
-  if layout.slot_count() < 16_384 { return layout.rows }
+  if layout.slot_count() < least_slots_to_split { return layout.rows }
   wanted = 4 * layout.slot_count().ceil_div(1 << 20)
   layout.rows.ceil_div((layout.rows / (2 * passes + 2)).clamp(1, wanted))
 }

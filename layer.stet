@@ -95,6 +95,8 @@ simd fn add_up<n>(
         counts[lane] == count_at(sheets[..number], start + lane) and counts[lane] <= 255 * number
       }
 
+      // A sheet was usually filled in by another core, and so isn't in this one's cache. Asking
+      // for it 64 tiles ahead gives it time to arrive.
       sheets[number].prefetch(start + 2048)
       for lane in 0..lanes { counts[lane] += sheets[number][start + lane] }
     }

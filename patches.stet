@@ -11,11 +11,15 @@ import ./city { City, are_within, one_step_further, ride_is_short, six_neighbors
 import ./heatmap { Band, Heatmap, is_in_share }
 import ./hex { Cell, Lane, Stride }
 import ./layer { Layer, Spill, spilled_at }
+import ./settings { Separation }
 import ./spreading { along, inside }
 
 // A patch of 16 rows holds the rides of up to 7 steps from its middle, and one of 32 up to 15.
-internal type Reach = Int where 0 <= it <= 7
-internal type Radius = Int where 0 <= it <= 15
+const small_radius = 7
+const large_radius = 15
+
+internal type Reach = Int where 0 <= it <= small_radius
+internal type Radius = Int where 0 <= it <= large_radius
 type Inset = Int where 0 <= it <= 8
 
 // The city's open boundaries in a patch. `is_even` is 1 in the even rows, and 0 in the others.
@@ -34,9 +38,13 @@ type Streets<n> {
     has_bit(@is_even[row], 0) == ((@corner.row + row).floor_mod(2) == 0)
   }
 
+// Whether a patch holds all the rides that are shorter than a separation. A spot's area reaches
+// half as far, and so then fits in a small patch.
+internal fn fits_in_patch(separation: Separation) -> Bool { separation - 1 <= large_radius }
+
 // The number of rows in the patch for rides of this many steps.
 internal fn patch_height(steps: Radius) -> Size {
-  if steps <= 7 { 16 } else { 32 }
+  if steps <= small_radius { 16 } else { 32 }
 }
 
 // Appends the patch of the cells that are at most `steps` from one, and returns demand less supply
@@ -54,7 +62,7 @@ internal simd fn survey(
     and (old patches).is_prefix_of(patches)
   claim is_ride_patch(city, patches[old patches.size..], cell, steps)
 
-  area = if steps <= 7 {
+  area = if steps <= small_radius {
     ride_on<16>(city, cell, steps, edit patches)
   } else {
     ride_on<32>(city, cell, steps, edit patches)
@@ -119,7 +127,7 @@ internal simd fn paint(
   proof ride_fits(city, cell, steps)
   corner = corner_of(cell, steps)
   bitmap.add_rows(corner, patch[..16])
-  if steps > 7 {
+  if steps > small_radius {
     bitmap.add_rows(Cell { ..corner, row: corner.row + 16 }, patch[16..32])
   }
 }
@@ -404,7 +412,7 @@ inline fn cut_out<n>(bitmap: Bitmap, corner: Cell) -> [u32; n] {
 }
 
 inline fn streets_in<n>(city: City, corner: Cell) -> Streets<n> {
-  proved require -15 <= corner.row < city.layout.rows, n <= 32
+  proved require -large_radius <= corner.row < city.layout.rows, n <= 32
   claim result.city == city and result.corner == corner
 
   var is_even = [u32(0); n]

@@ -7,7 +7,7 @@ part proofs/spots
 
 import ./city { City, joined_rides, longer_ride, ride_back }
 import ./contenders { Contenders, are_existing, are_peaks, cell_at }
-import ./coverage { Coverage, fits_in_patch }
+import ./coverage { Coverage }
 import ./heatmap { Heatmap, is_in_share, same_shares }
 import ./hex { Cell }
 import ./promises { Round, cells_of, is_best_first, is_peak_of }
@@ -281,10 +281,10 @@ fn Chooser.offer_existing(
 
   // If no spot is near it, none serves any of its area.
   is_near_spot = @coverage.is_near_spot(city, cell)
-  if not is_near_spot and fits_in_patch(settings.separation) {
+  if not is_near_spot and spot.shortfall is some(surveyed) {
     proof area_is_whole(round, @coverage.cells, cell)
     @coverage.add_surveyed_spot(city, cell, @contenders.patch(index, settings, round))
-    return couriers_for(spot.shortfall, settings.orders_per_courier, spot.couriers)
+    return couriers_for(surveyed, settings.orders_per_courier, spot.couriers)
   }
 
   // It can also be near one that isn't better, if the city or settings have changed.

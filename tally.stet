@@ -57,11 +57,13 @@ internal fn Tally.count(
 
   proof shares_add_up(layout, @sheets, orders, couriers, shares)
   proof unfold @sheets[0].has_couriers(layout, couriers)
-  if not @sheets.all(sheet => sheet.is_sound)
-      or @sheets[1..].sum(sheet => sheet.most_in_a_cell()) > most_orders
-      or i128(@sheets[0].most_in_a_cell()) * load > u32.max_value() {
-    check_input(layout, orders, couriers, load)
-  }
+
+  // This is only a cheap suspicion. It misses no fault, but `most_in_a_cell` is a loose bound, so
+  // good input can raise it too. `check_input` is slower, and settles it.
+  may_have_fault = not @sheets.all(sheet => sheet.is_sound)
+    or @sheets[1..].sum(sheet => sheet.most_in_a_cell()) > most_orders
+    or i128(@sheets[0].most_in_a_cell()) * load > u32.max_value()
+  if may_have_fault { check_input(layout, orders, couriers, load) }
 }
 
 internal fn Tally.write_demand(
@@ -251,6 +253,8 @@ fn count_run<T: Plain>(
     invariant start <= items.size
       and is_counted(layout, items[..start], cell_of, count_of, old counts, counts)
 
+    // This fetches the items for twelve turns from now, so that the loop doesn't wait for memory.
+    // Eight orders fill three cache lines, so it asks for three that are about a line apart.
     for ahead in [96, 99, 101] { items.prefetch(start + ahead) }
     for index in 0..8 {
       cell = cell_of(items[start + index])

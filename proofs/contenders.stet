@@ -36,8 +36,11 @@ spec fn is_recorded_right(round: Round, spot: ExistingSpot) -> Bool {
   cell = cell_at(spot.place)
   round.city.has(cell)
     and round.is_existing(cell)
-    and (not fits_in_patch(round.settings.separation)
-      or spot.shortfall == round.shortfall(cell, []))
+    and if fits_in_patch(round.settings.separation) {
+      spot.shortfall == round.shortfall(cell, [])
+    } else {
+      spot.shortfall is none
+    }
 }
 
 // Before the line is sorted, each existing spot's key is at its own index.

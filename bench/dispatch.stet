@@ -3,21 +3,16 @@
 
 import random
 import waitspots { Cell, City, IdleCourier, OrderCount, Planner, Settings, Spot }
-import ./jakarta { any_cell, draw_city, near }
+import ./jakarta { any_cell, draw_city, food_streets, near, order_cell }
+import ./timing { log_times }
 
 const side = 570
 
 // Half of the orders are around a food street.
 fn lunch_orders(edit rng: random.Rng) -> List<OrderCount> {
-  streets = List.filled_by(650, _ => any_cell(side, edit rng))
+  streets = food_streets(side, edit rng)
   List.filled_by(100_000, order => {
-    cell = if order % 2 == 0 {
-      any_cell(side, edit rng)
-    } else {
-      near(streets[rng.below(streets.size)], side, edit rng)
-    }
-
-    OrderCount { cell, count: 1 }
+    OrderCount { cell: order_cell(order % 2 == 0, streets, side, edit rng), count: 1 }
   })
 }
 
@@ -38,7 +33,7 @@ fn time_dispatch(title: Str, city: City, orders: [OrderCount], cells: [Cell], se
   }
 
   Console.print("{title}: {sent} couriers are sent to {spots.size} spots")
-  Log.line("{title}: {times[0]} at first, and then {times.sorted()[times.size / 2]}")
+  log_times(title, times)
 }
 
 fn main() {

@@ -11,15 +11,10 @@ const rivers = 13
 pub fn lunch_rush(side: Side) -> Rush {
   var rng = random.new(1)
   cells = side * side
-  streets = List.filled_by(cells / 500 + 1, _ => any_cell(side, edit rng))
+  streets = food_streets(side, edit rng)
   var counts = List.filled(cells, 0)
   for order in 0..cells {
-    cell = if order % 2 == 0 {
-      any_cell(side, edit rng)
-    } else {
-      near(streets[rng.below(streets.size)], side, edit rng)
-    }
-
+    cell = order_cell(order % 2 == 0, streets, side, edit rng)
     counts[cell.row * side + cell.column] += 1
   }
 
@@ -31,6 +26,17 @@ pub fn lunch_rush(side: Side) -> Rush {
 
   couriers = List.filled_by(cells / 2, _ => any_cell(side, edit rng))
   Rush { city: draw_city(side, edit rng), orders, couriers }
+}
+
+// There's a food street for every 500 cells.
+pub fn food_streets(side: Side, edit rng: random.Rng) -> List<Cell> {
+  List.filled_by(side * side / 500 + 1, _ => any_cell(side, edit rng))
+}
+
+// A scattered order may be anywhere, and any other is around one of the food streets.
+pub fn order_cell(is_scattered: Bool, streets: [Cell], side: Side, edit rng: random.Rng) -> Cell {
+  if is_scattered { return any_cell(side, edit rng) }
+  near(streets[rng.below(streets.size)], side, edit rng)
 }
 
 pub fn draw_city(side: Side, edit rng: random.Rng) -> City {

@@ -2,22 +2,9 @@
 // prints what each asks for, so that two builds can be compared, and logs the times.
 
 import random
-import waitspots { City, OrderCount, Planner, Settings, Spot }
+import waitspots { City, OrderCount, Settings }
 import ./jakarta { Rush, any_cell, lunch_rush }
-
-// With `keeps_spots`, each call is given the last one's spots.
-fn time_advice(title: Str, rush: Rush, settings: Settings, keeps_spots: Bool = true) {
-  var planner = Planner.new(), spots = List<Spot>(), times = List<Duration>()
-  for _ in 0..11 {
-    if not keeps_spots { spots.clear() }
-    start = Clock.monotonic()
-    spots = planner.advise(rush.city, rush.orders, rush.couriers, spots, settings)
-    times.push(Clock.monotonic() - start)
-  }
-
-  Console.print("{title}: {spots.size} spots for {spots.sum(spot => spot.couriers)} couriers")
-  Log.line("{title}: {times[0]} at first, and then {times.sorted()[times.size / 2]}")
-}
+import ./timing { report_advice }
 
 // The same orders and couriers, in a city that's 3 cells wide.
 fn in_corridor(rush: Rush) -> Rush {
@@ -42,20 +29,20 @@ fn quiet_hour(rush: Rush) -> Rush {
 fn main() {
   rush = lunch_rush(570)
   usual = Settings { max_spots: 1000 }
-  time_advice("10 x 10", lunch_rush(10), Settings {})
-  time_advice("40 x 40", lunch_rush(40), Settings {})
-  time_advice("20 spots", rush, Settings {})
-  time_advice("a corridor", in_corridor(rush), usual)
-  time_advice("no existing spots", rush, usual, keeps_spots: false)
-  time_advice("room for every spot", rush, Settings { max_spots: 1_000_000 })
-  time_advice("every cell busy", Rush { ..rush, couriers: [] }, Settings { max_spots: 1_000_000 })
-  time_advice("no orders", Rush { ..rush, orders: [] }, usual)
-  time_advice("no smoothing", rush, Settings { ..usual, passes: 0 })
-  time_advice("300 passes", rush, Settings { ..usual, passes: 300 })
-  time_advice("every peak", rush, Settings { max_spots: 1_000_000, separation: 1 })
-  time_advice("separation 41", rush, Settings { ..usual, separation: 41 })
-  time_advice("separation 201", rush, Settings { ..usual, separation: 201 })
-  time_advice("too many couriers", rush, Settings {
+  report_advice("10 x 10", lunch_rush(10), Settings {})
+  report_advice("40 x 40", lunch_rush(40), Settings {})
+  report_advice("20 spots", rush, Settings {})
+  report_advice("a corridor", in_corridor(rush), usual)
+  report_advice("no existing spots", rush, usual, keeps_spots: false)
+  report_advice("room for every spot", rush, Settings { max_spots: 1_000_000 })
+  report_advice("every cell busy", Rush { ..rush, couriers: [] }, Settings { max_spots: 1_000_000 })
+  report_advice("no orders", Rush { ..rush, orders: [] }, usual)
+  report_advice("no smoothing", rush, Settings { ..usual, passes: 0 })
+  report_advice("300 passes", rush, Settings { ..usual, passes: 300 })
+  report_advice("every peak", rush, Settings { max_spots: 1_000_000, separation: 1 })
+  report_advice("separation 41", rush, Settings { ..usual, separation: 41 })
+  report_advice("separation 201", rush, Settings { ..usual, separation: 201 })
+  report_advice("too many couriers", rush, Settings {
     ..usual,
     orders_per_courier: 7,
     separation: 21,
@@ -63,7 +50,7 @@ fn main() {
 
   // Few peaks get a spot that would rule out those around it, so nearly every area is searched.
   for separation in [7, 41, 201] {
-    time_advice("a quiet hour, separation {separation}", quiet_hour(rush), Settings {
+    report_advice("a quiet hour, separation {separation}", quiet_hour(rush), Settings {
       ..usual,
       separation,
     })
@@ -72,13 +59,13 @@ fn main() {
   // The food streets are busy, and so are full of peaks, but a wide area has enough couriers.
   for separation in [7, 41, 201] {
     settings = Settings { ..usual, orders_per_courier: 3, separation }
-    time_advice("a well-served rush, separation {separation}", rush, settings)
+    report_advice("a well-served rush, separation {separation}", rush, settings)
   }
 
   heavy = rush.orders.map(order => OrderCount { ..order, count: order.count * 1000 })
-  time_advice("huge counts", Rush { ..rush, orders: heavy }, usual)
+  report_advice("huge counts", Rush { ..rush, orders: heavy }, usual)
 
   var maze = copy rush
   maze.city.close_around(cell => (cell.column * 7 + cell.row * cell.row / 3) % 11 < 3)
-  time_advice("a maze", maze, usual)
+  report_advice("a maze", maze, usual)
 }

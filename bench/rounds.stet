@@ -3,19 +3,14 @@
 
 import random
 import waitspots { Cell, OrderCount, Planner, Settings, Spot }
-import ./jakarta { any_cell, draw_city, near }
+import ./jakarta { any_cell, draw_city, food_streets, order_cell }
 
 const side = 570
 
 // Half of the orders are around a food street.
 fn next_order(streets: [Cell], edit rng: random.Rng) -> OrderCount {
-  cell = if rng.chance(0.5) {
-    any_cell(side, edit rng)
-  } else {
-    near(streets[rng.below(streets.size)], side, edit rng)
-  }
-
-  OrderCount { cell, count: 1 }
+  is_scattered = rng.chance(0.5)
+  OrderCount { cell: order_cell(is_scattered, streets, side, edit rng), count: 1 }
 }
 
 fn with_spot(digest: Int, spot: Spot) -> Int {
@@ -30,7 +25,7 @@ fn with_spot(digest: Int, spot: Spot) -> Int {
 fn main() {
   var rng = random.new(1)
   city = draw_city(side, edit rng)
-  streets = List.filled_by(650, _ => any_cell(side, edit rng))
+  streets = food_streets(side, edit rng)
   var orders = List.filled_by(100_000, _ => next_order(streets, edit rng))
   var couriers = List.filled_by(50_000, _ => any_cell(side, edit rng))
 

@@ -2,12 +2,9 @@
 
 import waitspots { Cell, Dispatch, IdleCourier, Planner, Settings }
 import ../bench/jakarta { lunch_rush }
+import ./checks { check }
 
 const side = 1000
-
-fn check(holds: Bool, rule: Str) {
-  if not holds { panic("broken: {rule}") }
-}
 
 fn is_north(cell: Cell) -> Bool { cell.row < side / 2 }
 

@@ -2,12 +2,9 @@
 
 import waitspots { Cell, Orders, Planner, Settings }
 import ../bench/jakarta { lunch_rush }
+import ./checks { check }
 
 const side = 1000
-
-fn check(holds: Bool, rule: Str) {
-  if not holds { panic("broken: {rule}") }
-}
 
 fn main() {
   var rush = lunch_rush(side), planner = Planner.new()

@@ -2,12 +2,9 @@
 
 import waitspots { Cell, City, Direction, IdleCourier, OrderCount, Planner, Settings }
 import ../bench/jakarta { add_malls_and_airport, lunch_rush }
+import ./checks { check }
 
 const side = 1000
-
-fn check(holds: Bool, rule: Str) {
-  if not holds { panic("broken: {rule}") }
-}
 
 // Searches outward from one cell, where the package searches inward from all the edges.
 fn edge_of(city: City, start: Cell) -> Cell {

@@ -28,14 +28,12 @@ None.
 
 ## Other rules that a user would notice
 **Spots**
-- A spot stays when its demand goes, and asks for 0 couriers. A caller who wants it gone can leave
-  it out of the spots that they pass back. Until then it takes up a place in the list, and keeps new
-  spots away unless they're better by the margin.
 - Spots are compared by the unmet demand in their own cells, and not in their areas. So one that
   asks for 0 can keep out one that needs couriers, or replace it when a bridge opens.
 - A cell with closed boundaries keeps more of its demand, and so ranks higher. On a river that runs
   from north to south, the bank's cells have three closed sides and one by turns. With the defaults,
   12 orders in a cell with three outrank 20 on open ground, but in a cell with one they don't.
+  In a cell that's closed all round, which no courier can ride into, 2 orders are enough.
 - Couriers just beside a rush don't cancel it. They push its peak away from them, and part of their
   supply then lies outside the spot's area. With the defaults, 100 orders with 100 idle couriers in
   the next cell get a spot that asks for 17 more.

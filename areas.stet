@@ -116,11 +116,13 @@ fn settle(city: City, area: [AreaCell], spot: Size, roster: Roster, edit homes: 
   proved require every part in area { city.has(city.layout.cell(part.slot)) }
   claim are_settled(city, area, spot, roster.cells, old homes, homes)
 
+  var couriers = List<Size>()
   for done, part in area {
     invariant are_settled(city, area[..done], spot, roster.cells, old homes, homes)
 
     spec before = homes
-    couriers = roster.couriers_in(part.slot)
+    couriers.clear()
+    roster.add_couriers_in(part.slot, edit couriers)
     for count, courier in couriers {
       invariant homes.size == before.size and every other, home in homes {
         home

@@ -38,17 +38,6 @@ internal fn Roster.size(self) -> Size {
   @next.size
 }
 
-// Lists the couriers who are in a slot's cell.
-internal inline fn Roster.couriers_in(self, slot: Size) -> List<Size> {
-  spec here = @city.layout.cell(slot)
-  proved require @city.has(here)
-  claim every courier: Size { result.has(courier) == @is_in(courier, here) }
-
-  var couriers = List<Size>()
-  @add_couriers_in(slot, edit couriers)
-  couriers
-}
-
 // Lists the couriers who are in a ring's cells, in no particular order.
 internal fn Roster.couriers_on(self, ring: Ring) -> List<Size> {
   proved require are_slots_of(@city, ring.slots, ring.cells)
@@ -70,7 +59,8 @@ internal fn Roster.couriers_on(self, ring: Ring) -> List<Size> {
   couriers
 }
 
-inline fn Roster.add_couriers_in(self, slot: Size, edit couriers: List<Size>) {
+// Adds the couriers who are in a slot's cell to a list.
+internal inline fn Roster.add_couriers_in(self, slot: Size, edit couriers: List<Size>) {
   spec here = @city.layout.cell(slot)
   proved require @city.has(here)
   claim every courier: Size {

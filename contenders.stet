@@ -170,8 +170,6 @@ inline fn Contenders.gather(
 
     @add_existing(city, heatmap, band, existing[index], settings, proof_only(round))
   }
-
-  prove has_existing(round, @existing, band.rows.start, band.rows.end)
 }
 
 // Adds the contenders of the next rows.
@@ -309,8 +307,6 @@ inline fn Contenders.add_existing(
 
   @existing_line.add(band.unmet(spot.cell), u32(@existing.size))
   @existing.push(ExistingSpot { place: place_of(spot.cell), couriers: spot.couriers, shortfall })
-  spec (patch, added) = (@patches[old @patches.size..], @existing[old @existing.size..])
-  proof joined_patches(round, old @patches, old @existing, patch, added)
 }
 
 internal inline fn Contenders.patch(

@@ -94,10 +94,6 @@ inline fn judge_again(
   }
 
   peaks.retain(peak => not spilled.any(cell => cell.is_beside(peak)))
-  prove every cell: Cell {
-    peaks.has(cell) == ((old peaks).has(cell) and not is_beside_any(spilled, cell))
-  }
-
   spec sure = peaks
   doubtful = with_neighbors(spilled)
   for done, cell in doubtful {

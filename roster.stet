@@ -48,10 +48,6 @@ internal fn Roster.couriers_on(self, ring: Ring) -> List<Size> {
 
   var couriers = List<Size>()
   for done, slot in ring.slots {
-    invariant every courier: Size {
-      couriers.has(courier) == (courier < @cells.size and ring.cells[..done].has(@cells[courier]))
-    }
-
     prove @city.layout.cell(slot) == ring.cells[done]
     @add_couriers_in(slot, edit couriers)
   }

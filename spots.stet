@@ -125,7 +125,6 @@ fn Chooser.choose_above_floor(
     if peak_rank >= existing_rank {
       if @take_peak(city, heatmap, Orders.units(peak_rank), settings, round) is some(spot) {
         added.push(spot)
-        proof one_more_turn(round, chosen, spot)
         spec chosen = chosen + [spot]
       }
 

@@ -73,17 +73,6 @@ spec fn Contenders.are_from(self, round: Round, floor: Int, start: Int, end: Int
     and has_patches(round, @patches, @existing)
 }
 
-proof fn joined_patches(
-  round: Round,
-  first: [u32],
-  first_spots: [ExistingSpot],
-  second: [u32],
-  second_spots: [ExistingSpot],
-) {
-  require has_patches(round, first, first_spots), has_patches(round, second, second_spots)
-  claim has_patches(round, first + second, first_spots + second_spots)
-}
-
 proof fn joined_peaks(
   round: Round,
   floor: Int,

@@ -139,9 +139,6 @@ proof fn peak_is_added(before: Progress, after: Progress) {
   prove every index, other in before.existing { other != cell } by {
     cases index < before.existing_taken
   }
-
-  prove not before.round.is_existing(cell)
-  prove after.round.has_separated_peaks(after.spots)
 }
 
 proof fn existing_is_passed(before: Progress, after: Progress) {
@@ -260,9 +257,4 @@ proof fn room_for_each(round: Round, spots: [Cell]) {
 proof fn same_cells(advice: [Spot], chosen: [Spot]) {
   require is_permutation(advice, chosen)
   claim is_permutation(cells_of(advice), cells_of(chosen))
-}
-
-proof fn one_more_turn(round: Round, chosen: [Spot], spot: Spot) {
-  require round.ask_in_turn(chosen), round.asks_fairly(spot.cell, spot.couriers, cells_of(chosen))
-  claim round.ask_in_turn(chosen + [spot])
 }

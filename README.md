@@ -60,10 +60,9 @@ takes just the couriers' cells. To see a lunch hour drawn as a map, run `stet ru
 this folder.
 
 **A courier who's waiting rides on to the spot's own cell, so tell them to.** `:waiting` only means
-that they're near enough to count for the spot, and it has the steps that are left.
-If they stop as soon as they're told it, only about half of their supply counts, and the spot goes
-on asking for more. With the defaults, 20 orders get 20 couriers if they ride on, and 40 if they
-stop.
+that they're near enough to count for the spot, and it has the steps that are left. If they stop as
+soon as they're told it, only about half of their supply counts, and the spot goes on asking for
+more. With the defaults, 20 orders get 20 couriers if they ride on, and 40 if they stop.
 
 ## Draw your city
 Cells are counted from the north-west corner, and odd rows lie half a cell to the east. Barriers run
